@@ -1,0 +1,22 @@
+// Tests of the whole server. They find each route by themselves, including any that's added.
+import server/access_test { Customer }
+import server/request_search
+import server/scenarios
+import ./scenes { add_project, sign_up, with_server }
+
+fn set_up_customer(name: Str) -> Customer {
+  lead = sign_up(name)
+  _ = add_project(lead, 10, name)
+  Customer { people: [lead] }
+}
+
+test "each route keeps projects apart" with scenarios {
+  set_time_limit(5m)
+  access_test.run(with_server, set_up_customer)
+}
+
+// This sends thousands of generated requests, and fails if one breaks a rule in state.stet, causes
+// a panic or gets a 500.
+test "no sequence of requests breaks a rule" (seed: request_search.Seed) with scenarios {
+  request_search.run(with_server, seed, set_up_customer)
+}
