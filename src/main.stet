@@ -8,14 +8,22 @@ import server/auth
 import server/config
 import server/http
 import server/members
+import server/private_rows
 import server/saved_state
+import ./access
 import ./accounts
 import ./projects
 import ./state { database }
+import ./team
+
+// A project's rows can only be read for a member of its team. That takes this claim and those in
+// src/access.stet. It trusts sign-in, and doesn't hide keys, counts or roles.
+claim never uses private_rows.read_as except [access.viewer_for, access.writer_for]
 
 fn add_routes(edit router: http.Router<Text>) {
   accounts.add_routes(edit router)
   projects.add_routes(edit router)
+  team.add_routes(edit router)
   router.health("/healthz", () => true)
 }
 

@@ -2,17 +2,31 @@
 import server/access_test { Customer }
 import server/request_search
 import server/scenarios
-import ./scenes { add_project, sign_up, with_server }
+import ./scenes { add_member, add_project, log_in, sign_up, with_server }
 
 fn set_up_customer(name: Str) -> Customer {
-  lead = sign_up(name)
-  _ = add_project(lead, 10, name)
-  Customer { people: [lead] }
+  (lead, artist, spare) = (sign_up(name), sign_up("{name}-artist"), sign_up("{name}-spare"))
+  project = add_project(lead, 10, name)
+  _ = add_member(lead, project, "{name}-artist", "artist")
+  spares_place = add_member(lead, project, "{name}-spare", "lead")
+  session = log_in(name)
+  Customer {
+    people: [lead, artist],
+    refused: [(artist, "POST /projects/:project/team")],
+    leavers: [
+      (spare, lead.new_request("DELETE", spares_place, "")),
+      (session, session.new_request("POST", "/logout", "")),
+    ],
+  }
 }
 
 test "each route keeps projects apart" with scenarios {
   set_time_limit(5m)
-  access_test.run(with_server, set_up_customer)
+
+  // Accounts belong to the whole firm, so a lead may add anyone to their own team by name.
+  access_test.run(with_server, set_up_customer, [
+    :shared_input("POST /projects/:project/team", "name"),
+  ])
 }
 
 // This sends thousands of generated requests, and fails if one breaks a rule in state.stet, causes

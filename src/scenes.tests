@@ -14,3 +14,14 @@ pub fn add_project(lead: TestClient, hours: Int, name: Str = "Tower") -> Text {
   body = json.object().put("name", name).put("hours", hours).finish()
   "/projects/{lead.post("/projects", body).text_at("id")}"
 }
+
+pub fn log_in(name: Str) -> TestClient {
+  as_user(name)
+    .with_login(anonymous().post("/login", "name={name}&password={name}+password", :form))
+}
+
+// Returns the path of their place on the team.
+pub fn add_member(lead: TestClient, project: Str, name: Str, role: Str) -> Text {
+  body = json.object().put("name", name).put("role", role).finish()
+  "{project}/team/{lead.post("{project}/team", body).text_at("id")}"
+}

@@ -1,5 +1,6 @@
 // The stored data, and the rules that it follows. Rows are kept in memory, and each change is
 // synced to a log on disk before its response is sent.
+import json { Json }
 import server/private_rows { Private }
 import server/saved_state { Tx }
 import server/store
@@ -7,22 +8,83 @@ import ./amounts { Ms }
 
 pub type Name = Text where 1 <= it.size <= 200
 
-pub data Project { name: Name, allowance: Ms }
+pub data Project { name: Name, creator: Text, allowance: Ms }
+pub data ProjectIndexes { creator: store.Index<Text> }
 
-// The owner of each `Private` row is its project's id.
-pub type State { pub projects: store.Table<Text, Private<Project>> = store.Table() }
+pub ProjectIndexes is store.Indexes<Text, Private<Project>> {
+  fn add_keys(edit self, _id: Text, stored: Private<Project>) {
+    @creator.add(stored.read_for_index(@creator).creator)
+  }
+}
+
+// `farm` is for the account that the render farm reports with.
+pub type Role = lead | artist | farm
+pub Role is Json
+
+pub data RoleIndexes { member: store.Index<Text>, lead_of: store.Index<Text> }
+
+pub RoleIndexes is store.Indexes<(Text, Text), Role> {
+  fn add_keys(edit self, key: (Text, Text), role: Role) {
+    (project, member) = key
+    @member.add(member)
+    if role is :lead { @lead_of.add(project) }
+  }
+}
+
+// Every key begins with a project's id, and that's also the owner of each `Private` row.
+pub type State {
+  pub projects: store.Table<Text, Private<Project>, store.InMemory, ProjectIndexes> = store.Table(),
+  // By project and member.
+  pub roles: store.Table<(Text, Text), Role, store.InMemory, RoleIndexes> = store.Table(),
+}
+
 pub State is store.Tables
 
 pub const database = saved_state.Database<State>.new()
+
+// Whoever creates a project acts as its lead in that change.
+fn acting_role(before: State, user_id: Str, project: Str) -> Role? {
+  if before.projects.has(project) { before.roles.get((project, user_id)) } else { :lead }
+}
 
 pub State is saved_state.Stored {
   keeps_members = true
 
   // This runs after every change. If a rule is broken, nothing is saved.
   fn rules(before: State, after: State, edit tx: Tx) {
-    State { projects } = after  // A new table won't compile until it's listed here.
+    State { projects, roles } = after  // A new table won't compile until it's listed here.
+    user_id = copy tx.user_id
 
     is_filed = projects.all_changes(before.projects, (id, _, row) => row?.owner == id)
     tx.guard_rule("a row stays under its own project", is_filed)
+
+    by_team = projects.all_changes(
+      before.projects,
+      (id, _, _) => acting_role(before, user_id, id) is not none,
+    )
+
+    tx.guard_rule("only its team changes a project", by_team)
+
+    by_lead = roles.all_changes(before.roles, ((project, member), _, role) => {
+      acting_role(before, user_id, project) == :lead or (member == user_id and role is none)
+    })
+
+    tx.guard_rule("only a lead changes the team, though anyone may leave it", by_lead)
+
+    // A request may break the rest, so they have messages, which are sent with a 409.
+    has_lead = roles.all_changes(
+      before.roles,
+      ((project, _), _, _) => roles.count_by(it => it.lead_of, project) > 0,
+    )
+
+    tx.guard_rule("a project has a lead", has_lead, message: "A project needs a lead.")
+
+    is_small =
+      roles.all_changes(before.roles, ((project, _), _, _) => roles.count_under(project) <= 1_000)
+
+    tx.guard_rule("a team's size", is_small, message: "A team can have 1,000 members.")
+
+    has_few = projects.count_by(it => it.creator, user_id) <= 1_000
+    tx.guard_rule("a member's projects", has_few, message: "You can create 1,000 projects.")
   }
 }

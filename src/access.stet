@@ -1,0 +1,59 @@
+// Who may do what. Handlers look inside rows only through these functions, and don't test the
+// caller themselves.
+import error
+import server/http
+import server/private_rows { Reader }
+import server/saved_state { Tx }
+import ./state { Project, Role, State }
+
+// A member of one project's team. The fields are private, so that handlers can't test a role or
+// read a row themselves.
+pub check Viewer { reader: Reader, id: Text, role: Role }
+
+// To someone outside its team, a project doesn't exist.
+fn team_member(state: State, id: Str, project: Str) -> Viewer {
+  claim succeeds == (state.roles.row((project, id)) is not none)
+  claim if succeeds { result.reader.owner == project and result.id == id }
+  claim if succeeds { state.roles.row((project, id)) == result.role }
+
+  role = error.found(state.roles.get((project, id)))
+  Viewer { reader: private_rows.read_as(project), id, role }
+}
+
+pub fn viewer_for(state: State, caller: http.SignedIn<Text>, project: Str) -> Viewer {
+  claim if succeeds {
+    state.roles.row((result.reader.owner, caller.id)) == result.role
+  }
+
+  team_member(state, caller.id, project)
+}
+
+// Use this inside a change.
+pub fn writer_for(state: State, tx: Tx, project: Str) -> Viewer {
+  claim if succeeds {
+    state.roles.row((result.reader.owner, tx.user_id)) == result.role
+  }
+
+  team_member(state, tx.user_id, project)
+}
+
+pub fn Viewer.project_id(self) -> Str { @reader.owner }
+
+// The whole team may read everything in its project, so these are only the changes.
+pub type Action = manage_team | leave_team
+
+// `is_own` says whether the viewer is the member that the action is about.
+table may(role: Role, action: Action, is_own: Bool) -> Bool {
+  :lead | _           | _    => true
+  _     | :leave_team | true => true
+  _     | _           | _    => false
+}
+
+pub fn Viewer.permit(self, action: Action, about: Str? = none) {
+  if not may(@role, action, about == @id) { fail error.forbidden(code: "not_allowed") }
+}
+
+pub fn project(state: State, viewer: Viewer) -> Project {
+  stored = state.projects.get(viewer.project_id()) else panic("a team has a project")
+  stored.read(viewer.reader) else panic("a row stays under its own project")
+}

@@ -1,0 +1,36 @@
+import server/scenarios
+import ./scenes { add_member, add_project, sign_up, with_server }
+
+test "a project is seen by its team, for as long as they're on it" with scenarios {
+  with_server(() => {
+    (lea, art) = (sign_up("lea"), sign_up("art"))
+    project = add_project(lea, 10)
+    expect art.get(project).status() == 404
+    expect art.get("/projects").int_at("projects.size") == 0
+
+    place = add_member(lea, project, "art", "artist")
+    expect art.get(project).text_at("name") == "Tower"
+    expect art.get("/projects").int_at("projects.size") == 1
+    expect art.get("{project}/team").int_at("team.size") == 2
+
+    expect art.delete(place).status() == 204
+    expect art.get(project).status() == 404
+  })
+}
+
+test "only a lead changes the team, and the last lead has to stay" with scenarios {
+  with_server(() => {
+    (lea, art) = (sign_up("lea"), sign_up("art"))
+    project = add_project(lea, 10)
+    leas_place = add_member(lea, project, "lea", "lead")
+    _ = add_member(lea, project, "art", "artist")
+    expect art.post("{project}/team", `{"name":"art","role":"lead"}`).status() == 403
+    expect art.delete(leas_place).status() == 403
+    expect lea.post("{project}/team", `{"name":"nobody","role":"lead"}`).status() == 400
+    expect lea.post("{project}/team", `{"name":"lea","role":"artist"}`).status() == 409
+    expect lea.delete(leas_place).status() == 409
+
+    _ = add_member(lea, project, "art", "lead")
+    expect art.delete(leas_place).status() == 204
+  })
+}
