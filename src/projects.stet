@@ -5,6 +5,7 @@ import server/private_rows { Private }
 import server/verbs { Verbs }
 import ./access
 import ./amounts { Allowance, Amount }
+import ./ledger { Ledger }
 import ./paging { Wanted }
 import ./state { database, Name, Project }
 
@@ -14,10 +15,31 @@ pub fn add_routes(edit router: http.Router<Text>) {
   router.read("GET /projects/:project", show)
 }
 
-data ProjectView is Json { id: Text, name: Text, allowance: Amount }
+data ProjectView is Json {
+  id: Text,
+  name: Text,
+  allowance: Amount,
+  spent: Amount,
+  reserved: Amount,
+  free: Amount,
+  overdrawn: Amount,
+  running_jobs: List<Text>,
+  paused_jobs: List<Text>,
+}
 
 fn view(id: Str, project: Project) -> ProjectView {
-  ProjectView { id, name: project.name, allowance: Amount(project.allowance) }
+  Project { name, ledger, .. } = project
+  ProjectView {
+    id,
+    name,
+    allowance: Amount(ledger.allowance),
+    spent: Amount(ledger.spent),
+    reserved: Amount(ledger.reserved()),
+    free: Amount(max(ledger.free(), 0)),
+    overdrawn: Amount(max(-ledger.free(), 0)),
+    running_jobs: ledger.holds.filter(hold => hold.is_running).map(hold => hold.job),
+    paused_jobs: ledger.holds.filter(hold => not hold.is_running).map(hold => hold.job),
+  }
 }
 
 data NewProject is Json { name: Name, hours: Allowance }
@@ -25,8 +47,8 @@ data NewProject is Json { name: Name, hours: Allowance }
 fn create(caller: SignedIn<Text>, request: Request, new: NewProject) -> Response {
   database.write(request, caller, (state, tx) => {
     id = tx.new_id()
-    allowance = amounts.ms_of_hours(new.hours)
-    project = Project { name: new.name, creator: tx.user_id, allowance }
+    ledger = Ledger(amounts.ms_of_hours(new.hours))
+    project = Project { name: new.name, creator: tx.user_id, ledger }
     state.projects.insert(id, Private(id, project))
     state.roles.insert((id, tx.user_id), :lead)
     Created(view(id, project)).respond()

@@ -4,11 +4,11 @@ import json { Json }
 import server/private_rows { Private }
 import server/saved_state { Tx }
 import server/store
-import ./amounts { Ms }
+import ./ledger { Ledger }
 
 pub type Name = Text where 1 <= it.size <= 200
 
-pub data Project { name: Name, creator: Text, allowance: Ms }
+pub data Project { name: Name, creator: Text, ledger: Ledger }
 pub data ProjectIndexes { creator: store.Index<Text> }
 
 pub ProjectIndexes is store.Indexes<Text, Private<Project>> {

@@ -2,7 +2,7 @@
 // would notice if a rule were weakened or removed.
 
 fn put_project(edit state: State, id: Str, name: Name = "Tower") {
-  state.projects.put(id, Private(id, Project { name, creator: "lea", allowance: 0 }))
+  state.projects.put(id, Private(id, Project { name, creator: "lea", ledger: Ledger(0) }))
 }
 
 // Returns the rule that `user_id` breaks by making this edit, or its message if it has one. At the
@@ -19,7 +19,7 @@ fn broken_by(user_id: Str, make_edit: fn(edit State)) -> Text? {
 }
 
 test "a row stays under its own project" {
-  project = Project { name: "Tower", creator: "lea", allowance: 0 }
+  project = Project { name: "Tower", creator: "lea", ledger: Ledger(0) }
   expect broken_by("lea", state => state.projects.put("p", Private("q", project)))
     == "a row stays under its own project"
 }
