@@ -2,9 +2,10 @@
 // caller themselves.
 import error
 import server/http
-import server/private_rows { Reader }
+import server/private_rows { Private, Reader }
 import server/saved_state { Tx }
-import ./state { Project, Role, State }
+import ./shot { Shot }
+import ./state { Job, Project, Role, State }
 
 // A member of one project's team. The fields are private, so that handlers can't test a role or
 // read a row themselves.
@@ -40,20 +41,36 @@ pub fn writer_for(state: State, tx: Tx, project: Str) -> Viewer {
 pub fn Viewer.project_id(self) -> Str { @reader.owner }
 
 // The whole team may read everything in its project, so these are only the changes.
-pub type Action = manage_team | leave_team
+pub type Action = manage_team | leave_team | submit_job
 
 // `is_own` says whether the viewer is the member that the action is about.
 table may(role: Role, action: Action, is_own: Bool) -> Bool {
-  :lead | _           | _    => true
-  _     | :leave_team | true => true
-  _     | _           | _    => false
+  :lead   | _           | _    => true
+  _       | :leave_team | true => true
+  :artist | :submit_job | _    => true
+  _       | _           | _    => false
 }
 
 pub fn Viewer.permit(self, action: Action, about: Str? = none) {
   if not may(@role, action, about == @id) { fail error.forbidden(code: "not_allowed") }
 }
 
-pub fn project(state: State, viewer: Viewer) -> Project {
-  stored = state.projects.get(viewer.project_id()) else panic("a team has a project")
+fn open<T: Copy>(viewer: Viewer, stored: Private<T>) -> T {
   stored.read(viewer.reader) else panic("a row stays under its own project")
+}
+
+pub fn project(state: State, viewer: Viewer) -> Project {
+  open(viewer, state.projects.get(viewer.project_id()) else panic("a team has a project"))
+}
+
+pub fn job(state: State, viewer: Viewer, id: Str) -> Job {
+  open(viewer, error.found(state.jobs.get((viewer.project_id(), id))))
+}
+
+// Returns a job's shots in the order of their numbers.
+pub fn shots(state: State, viewer: Viewer, job_id: Str) -> List<Shot> {
+  state.shots.all()
+    .under((viewer.project_id(), job_id))
+    .values()
+    .map(stored => open(viewer, stored))
 }

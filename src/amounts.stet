@@ -9,6 +9,9 @@ pub type Seconds = Decimal(3)
 // Hours as a lead gives them.
 pub type Allowance = Hours where 0 <= it <= 100_000_000
 
+// One frame's time, which is at most 30 days.
+pub type FrameSeconds = Seconds where 0.001 <= it <= 2_592_000
+
 const ms_per_hundredth_of_hour = 36_000
 
 pub fn ms_of_hours(hours: Allowance) -> Ms { hours.units * ms_per_hundredth_of_hour }

@@ -6,8 +6,9 @@ import server/verbs { Verbs }
 import ./access
 import ./amounts { Allowance, Amount }
 import ./ledger { Ledger }
+import ./names { Name }
 import ./paging { Wanted }
-import ./state { database, Name, Project }
+import ./state { database, Project }
 
 pub fn add_routes(edit router: http.Router<Text>) {
   router.write("POST /projects", create)

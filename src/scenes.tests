@@ -1,7 +1,10 @@
 // What the scenes share. They run the real server on a simulated network, disk and clock.
 import json
-import server/scenarios { TestClient, anonymous, as_user }
+import server/scenarios { Reply, TestClient, anonymous, as_user }
+import ./amounts { FrameSeconds }
+import ./estimate { Quality }
 import ./main
+import ./shot_list { NewShot, ShotList, TestFrame }
 
 pub fn with_server(scene: fn()) { scenarios.run(main.main, scene) }
 
@@ -24,4 +27,51 @@ pub fn log_in(name: Str) -> TestClient {
 pub fn add_member(lead: TestClient, project: Str, name: Str, role: Str) -> Text {
   body = json.object().put("name", name).put("role", role).finish()
   "{project}/team/{lead.post("{project}/team", body).text_at("id")}"
+}
+
+pub fn seconds_of(hours: Int) -> FrameSeconds {
+  FrameSeconds.of(amounts.Seconds.units(hours * 3_600_000))
+    else panic("that's too long for a frame")
+}
+
+// A final-quality shot, whose first frame was tested with the shot's own settings.
+pub fn new_shot(frames: Int, hours_each: Int, minimum: Quality = :draft) -> NewShot {
+  (width, height) = (1920, 1080)
+  sample = TestFrame { frame: 1, seconds: seconds_of(hours_each), width, height, quality: :final }
+  NewShot {
+    name: "Atrium",
+    frames,
+    width,
+    height,
+    quality: :final,
+    minimum_quality: minimum,
+    test_frames: [sample],
+  }
+}
+
+pub fn post_job(
+  artist: TestClient,
+  project: Str,
+  shots: List<NewShot>,
+  name: Str = "Tour",
+) -> Reply {
+  artist.post("{project}/jobs", json.encode(ShotList { name, shots }))
+}
+
+// Returns the new job's path.
+pub fn add_job(artist: TestClient, project: Str, shots: List<NewShot>, name: Str = "Tour") -> Text {
+  "{project}/jobs/{post_job(artist, project, shots, name).text_at("id")}"
+}
+
+// An amount in a reply, such as "12.50".
+pub fn hours(reply: Reply, field: Str) -> Text { reply.json_at("{field}.hours") }
+
+pub data Team { lead: TestClient, artist: TestClient, farm: TestClient, project: Text }
+
+pub fn team_with(allowance: Int) -> Team {
+  (lead, artist, farm) = (sign_up("lea"), sign_up("art"), sign_up("farm"))
+  project = add_project(lead, allowance)
+  _ = add_member(lead, project, "art", "artist")
+  _ = add_member(lead, project, "farm", "farm")
+  Team { lead, artist, farm, project }
 }

@@ -5,8 +5,8 @@ import server/private_rows { Private }
 import server/saved_state { Tx }
 import server/store
 import ./ledger { Ledger }
-
-pub type Name = Text where 1 <= it.size <= 200
+import ./names { Name }
+import ./shot { Shot }
 
 pub data Project { name: Name, creator: Text, ledger: Ledger }
 pub data ProjectIndexes { creator: store.Index<Text> }
@@ -31,11 +31,18 @@ pub RoleIndexes is store.Indexes<(Text, Text), Role> {
   }
 }
 
+// `frames` counts those of all its shots.
+pub data Job { name: Name, artist: Text, frames: Size }
+
 // Every key begins with a project's id, and that's also the owner of each `Private` row.
 pub type State {
   pub projects: store.Table<Text, Private<Project>, store.InMemory, ProjectIndexes> = store.Table(),
   // By project and member.
   pub roles: store.Table<(Text, Text), Role, store.InMemory, RoleIndexes> = store.Table(),
+  // By project and job.
+  pub jobs: store.Table<(Text, Text), Private<Job>> = store.Table(),
+  // By project, job and the shot's number, which counts from 1.
+  pub shots: store.Table<(Text, Text, Int), Private<Shot>> = store.Table(),
 }
 
 pub State is store.Tables
@@ -47,21 +54,28 @@ fn acting_role(before: State, user_id: Str, project: Str) -> Role? {
   if before.projects.has(project) { before.roles.get((project, user_id)) } else { :lead }
 }
 
+fn is_on_team(before: State, user_id: Str, project: Str) -> Bool {
+  acting_role(before, user_id, project) is not none
+}
+
 pub State is saved_state.Stored {
   keeps_members = true
 
   // This runs after every change. If a rule is broken, nothing is saved.
   fn rules(before: State, after: State, edit tx: Tx) {
-    State { projects, roles } = after  // A new table won't compile until it's listed here.
+    // A new table won't compile until it's listed here.
+    State { projects, roles, jobs, shots } = after
     user_id = copy tx.user_id
 
     is_filed = projects.all_changes(before.projects, (id, _, row) => row?.owner == id)
+      and jobs.all_changes(before.jobs, ((id, _), _, row) => row?.owner == id)
+      and shots.all_changes(before.shots, ((id, _, _), _, row) => row?.owner == id)
+
     tx.guard_rule("a row stays under its own project", is_filed)
 
-    by_team = projects.all_changes(
-      before.projects,
-      (id, _, _) => acting_role(before, user_id, id) is not none,
-    )
+    by_team = projects.all_changes(before.projects, (id, _, _) => is_on_team(before, user_id, id))
+      and jobs.all_changes(before.jobs, ((id, _), _, _) => is_on_team(before, user_id, id))
+      and shots.all_changes(before.shots, ((id, _, _), _, _) => is_on_team(before, user_id, id))
 
     tx.guard_rule("only its team changes a project", by_team)
 
@@ -86,5 +100,8 @@ pub State is saved_state.Stored {
 
     has_few = projects.count_by(it => it.creator, user_id) <= 1_000
     tx.guard_rule("a member's projects", has_few, message: "You can create 1,000 projects.")
+
+    has_room = jobs.all_changes(before.jobs, ((id, _), _, _) => jobs.count_under(id) <= 10_000)
+    tx.guard_rule("a project's jobs", has_room, message: "A project can have 10,000 jobs.")
   }
 }

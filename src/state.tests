@@ -30,6 +30,23 @@ test "only its team changes a project" {
     == "only its team changes a project"
 }
 
+fn put_job(edit state: State, id: Str, owner: Str = "p") {
+  state.jobs.put(("p", id), Private(owner, Job { name: "Lobby", artist: "art", frames: 1 }))
+}
+
+test "a job is kept under its project, by its team" {
+  expect broken_by("art", state => put_job(edit state, "k")) is none
+  expect broken_by("art", state => put_job(edit state, "k", owner: "q"))
+    == "a row stays under its own project"
+  expect broken_by("bo", state => put_job(edit state, "k")) == "only its team changes a project"
+}
+
+test "a project has at most 10,000 jobs" {
+  expect broken_by("art", state => for i in 0..10_000 { put_job(edit state, "{i}") }) is none
+  expect broken_by("art", state => for i in 0..10_001 { put_job(edit state, "{i}") })
+    == "A project can have 10,000 jobs."
+}
+
 test "only a lead changes the team, though anyone may leave it" {
   expect broken_by("lea", state => state.roles.put(("p", "art"), :lead)) is none
   expect broken_by("art", state => state.roles.remove(("p", "art"))) is none

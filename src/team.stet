@@ -4,7 +4,8 @@ import json { Json }
 import server/http { Request, Response, SignedIn }
 import server/verbs { Verbs }
 import ./access
-import ./state { database, Name, Role }
+import ./names { Name }
+import ./state { database, Role }
 
 pub fn add_routes(edit router: http.Router<Text>) {
   router.read("GET /projects/:project/team", list)

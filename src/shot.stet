@@ -1,0 +1,63 @@
+// One shot of a job: its settings, its test frames, and the estimate for what's left of it.
+import server/store
+import ./amounts { Ms }
+import ./estimate { DraftMs, Frame, FrameMs, ImageSize, Quality, Render, max_frames }
+import ./names { Name }
+
+// A shot's frames are numbered from 1.
+pub type FrameNumber = Int where 1 <= it <= max_frames
+
+// What the artist asked for. `tests` has the draft time of each test frame, at the shot's size.
+pub data Plan {
+  name: Name,
+  frames: FrameNumber,
+  size: ImageSize,
+  minimum: Quality,
+  tests: Map<Int, FrameMs>,
+}
+
+// `draft_left` is the draft time of the frames that aren't finished.
+pub type Shot {
+  pub readonly plan: Plan,
+  pub readonly quality: Quality,
+  pub readonly draft_left: DraftMs,
+}
+  claim @quality.weight >= @plan.minimum.weight
+
+pub Shot is store.Row
+pub Shot is Equal
+
+// Returns none if `quality` is below the plan's minimum. One of the frames has to have a test.
+pub fn Shot.start(take plan: Plan, quality: Quality) -> Shot? {
+  claim (result is none) == (quality.weight < plan.minimum.weight)
+
+  if quality.weight < plan.minimum.weight { return none }
+  draft_left = estimate.draft_left(plan.timeline(Map()))
+  Shot { plan, quality, draft_left }
+}
+
+// Returns what's known of each frame, given the finished ones by their numbers.
+pub fn Plan.timeline(self, finished: Map<Int, Render>) -> List<Frame> {
+  claim result.size == @frames
+
+  // A real time replaces whatever else was known of its frame, even a test.
+  claim every at in 0..@frames {
+    match result[at] {
+      :finished(render) => finished.get(at + 1) == render
+      :tested(ms) => not finished.has(at + 1) and @tests.get(at + 1) == ms
+      :untimed => not finished.has(at + 1) and not @tests.has(at + 1)
+    }
+  }
+
+  List.filled_by(@frames, at => @frame(at + 1, finished))
+}
+
+fn Plan.frame(self, number: Int, finished: Map<Int, Render>) -> Frame {
+  if finished.get(number) is some(render) { return :finished(render) }
+  if @tests.get(number) is some(ms) { :tested(ms) } else { :untimed }
+}
+
+// The estimate for the frames that aren't finished.
+pub fn Shot.estimate(self) -> Ms { @draft_left * @quality.weight }
+
+pub fn total_estimate(shots: [Shot]) -> Ms { shots.sum(shot => shot.estimate()) }

@@ -1,0 +1,64 @@
+// The shot list that an artist submits, and the checks that turn it into shots.
+import error
+import json { Json }
+import ./amounts { FrameSeconds }
+import ./estimate { FrameMs, ImageSize, Pixels, Quality, Render }
+import ./names { Name }
+import ./shot { FrameNumber, Plan, Shot }
+
+pub const max_shots = 200
+
+// A test frame says how it was rendered, since that's often smaller and rougher than its shot.
+pub data TestFrame {
+  frame: FrameNumber,
+  seconds: FrameSeconds,
+  width: Pixels,
+  height: Pixels,
+  quality: Quality,
+}
+
+pub type TestFrames = List<TestFrame> where 1 <= it.size <= 50
+
+pub data NewShot {
+  name: Name,
+  frames: FrameNumber,
+  width: Pixels,
+  height: Pixels,
+  quality: Quality,
+  minimum_quality: Quality,
+  test_frames: TestFrames,
+}
+
+pub type NewShots = List<NewShot> where 1 <= it.size <= max_shots
+
+pub data ShotList is Json { name: Name, shots: NewShots }
+
+// Fails with a 400 that names the first field that's wrong.
+pub fn ShotList.to_shots(self) -> List<Shot> {
+  var shots = List<Shot>()
+  for at, new in @shots { shots.push(new.to_shot("shots[{at}]")) }
+  shots
+}
+
+fn NewShot.to_shot(self, path: Str) -> Shot {
+  size = ImageSize { width: @width, height: @height }
+  var tests = Map<Int, FrameMs>()
+  for at, sample in @test_frames {
+    field = "{path}.test_frames[{at}]"
+    if sample.frame > @frames {
+      fail error.with_field(error.bad_request("isn't in the shot"), "{field}.frame")
+    }
+
+    if tests.has(sample.frame) {
+      fail error.with_field(error.bad_request("is tested twice"), "{field}.frame")
+    }
+
+    render = Render { ms: sample.seconds.units, quality: sample.quality }
+    scaled = estimate.scale(render, ImageSize { width: sample.width, height: sample.height }, size)
+    tests[sample.frame] =
+      error.check_field("{field}.seconds", scaled, "would be over 30 days at the shot's size")
+  }
+
+  plan = Plan { name: @name, frames: @frames, size, minimum: @minimum_quality, tests }
+  error.check_field("{path}.quality", Shot.start(plan, @quality), "is below the shot's minimum")
+}
