@@ -70,3 +70,98 @@ pub fn Ledger.submit(edit self, job: Str, estimate: Ms) {
   is_running = wanted <= @free()
   @holds.push(Hold { job, is_running, estimate, reserved: if is_running { wanted } else { 0 } })
 }
+
+// Charges a job for a finished frame, and takes its new estimate for the frames that are left.
+//
+// A running job may grow into the free hours, and gives up its margin before it's paused. A paused
+// job keeps what's left of its reservation, which pays for frames that were already under way.
+pub fn Ledger.record_frame(edit self, at: Size, frame: Ms, estimate: Ms) {
+  require at < @holds.size
+  spec was = old @holds
+  spec others = was.sum(hold => hold.reserved) - was[at].reserved
+  spec room = old @allowance - old @spent - frame - others
+  claim @allowance == old @allowance and @spent == old @spent + frame
+  claim is_same_jobs_and_none_started(was, @holds) and @holds[at].estimate == estimate
+
+  // It's paused exactly when its estimate would eat into what the others have reserved.
+  claim @holds[at].is_running == (was[at].is_running and estimate <= room)
+  claim if @holds[at].is_running { @holds[at].reserved == min(cautious(estimate), room) }
+  claim if not @holds[at].is_running { @holds[at].reserved <= was[at].reserved }
+
+  // However large the estimate, other jobs only lose hours that the frame has really used up.
+  claim if room >= 0 {
+    every i in 0..was.size { i == at or @holds[i] == was[i] }
+  }
+
+  claim @holds.sum(hold => hold.reserved) - @holds[at].reserved >= others + min(room, 0)
+
+  available = @room_for(at) - frame
+  wanted = cautious(estimate)
+  edit hold = @holds[at]
+  hold.estimate = estimate
+  hold.is_running = hold.is_running and estimate <= available
+  hold.reserved =
+    min(wanted, if hold.is_running { available } else { max(hold.reserved - frame, 0) })
+  @spent += frame
+  shrink_to(edit @holds, max(@allowance - @spent, 0))
+}
+
+spec fn is_same_jobs_and_none_started(was: [Hold], now: [Hold]) -> Bool {
+  now.size == was.size and every i in 0..was.size {
+    now[i].job == was[i].job and (was[i].is_running or not now[i].is_running)
+  }
+}
+
+// What a job can't give up without being paused.
+fn Hold.essential(self) -> Ms {
+  if @is_running { @estimate } else { 0 }
+}
+
+spec fn is_shrunk(was: [Hold], now: [Hold]) -> Bool {
+  is_same_jobs_and_none_started(was, now) and every i in 0..was.size {
+    now[i].estimate == was[i].estimate
+      and now[i].essential() <= now[i].reserved <= was[i].reserved
+      and (now[i].reserved < was[i].reserved or now[i] == was[i])
+  }
+}
+
+// Takes back reservations until they add up to `limit`, when frames have used the hours behind
+// them. Margins and paused jobs' hours go first, and then running jobs are paused, newest first.
+fn shrink_to(edit holds: List<Hold>, limit: Ms) {
+  proved require every hold in holds { hold.essential() <= hold.reserved }
+  spec was = old holds
+  claim is_shrunk(was, holds)
+  claim holds.sum(hold => hold.reserved) == min(was.sum(hold => hold.reserved), limit)
+  claim if was.sum(hold => hold.reserved) <= limit { holds == was }
+
+  var excess = holds.sum(hold => hold.reserved) - limit
+  if excess <= 0 { return }
+  for at in reverse 0..holds.size {
+    invariant is_shrunk(was, holds) and excess >= 0
+    invariant holds.sum(hold => hold.reserved) == limit + excess
+
+    taken = min(excess, holds[at].reserved - holds[at].essential())
+    holds[at].reserved -= taken
+    excess -= taken
+  }
+
+  for at in reverse 0..holds.size {
+    invariant is_shrunk(was, holds) and excess >= 0
+    invariant holds.sum(hold => hold.reserved) == limit + excess
+    invariant excess == 0 or every i in at..holds.size { holds[i].reserved == 0 }
+
+    taken = min(excess, holds[at].reserved)
+    if taken > 0 { holds[at].is_running = false }
+    holds[at].reserved -= taken
+    excess -= taken
+  }
+}
+
+// Ends a job, and frees its reservation.
+pub fn Ledger.close(edit self, at: Size) {
+  require at < @holds.size
+  claim @allowance == old @allowance and @spent == old @spent
+  claim @holds == (old @holds)[..at] + (old @holds)[at + 1..]
+
+  _ = @holds.remove(at)
+}

@@ -13,3 +13,50 @@ test "a job runs only if its estimate and a quarter more are free" {
   expect ledger.summary() == "a runs 50, b waits 0, c runs 50"
   expect ledger.free() == 0 and ledger.shortfall(1) == 52
 }
+
+// Two jobs of 40 each, which reserve 50 each.
+fn two_jobs(allowance: Ms) -> Ledger {
+  var ledger = Ledger(allowance)
+  for job in ["a", "b"] { ledger.submit(job, 40) }
+  ledger
+}
+
+test "a reservation follows its estimate, down and up" {
+  var ledger = two_jobs(120)
+  ledger.record_frame(0, frame: 5, estimate: 20)
+  expect ledger.summary() == "a runs 25, b runs 50"
+  ledger.record_frame(0, frame: 5, estimate: 48)
+  expect ledger.summary() == "a runs 60, b runs 50" and ledger.spent == 10
+}
+
+test "a job gives up its margin, and is paused just when it would need another's hours" {
+  var ledger = two_jobs(100)
+  ledger.record_frame(0, frame: 10, estimate: 40)
+  expect ledger.summary() == "a runs 40, b runs 50"
+  ledger.record_frame(0, frame: 10, estimate: 31)
+  expect ledger.summary() == "a waits 30, b runs 50"
+}
+
+test "a paused job stays paused when its estimate falls" {
+  var ledger = two_jobs(100)
+  ledger.record_frame(0, frame: 10, estimate: 1_000_000)
+  ledger.record_frame(0, frame: 1, estimate: 4)
+  expect ledger.summary() == "a waits 5, b runs 50"
+}
+
+test "a frame that really uses other jobs' hours takes their margins, and then pauses the newest" {
+  var ledger = two_jobs(150)
+  ledger.submit("c", 40)
+  ledger.record_frame(0, frame: 65, estimate: 9)
+  expect ledger.summary() == "a waits 0, b runs 45, c runs 40"
+  ledger.record_frame(0, frame: 6, estimate: 8)
+  expect ledger.summary() == "a waits 0, b runs 40, c waits 39"
+  ledger.record_frame(0, frame: 100, estimate: 7)
+  expect ledger.summary() == "a waits 0, b waits 0, c waits 0" and ledger.free() == -21
+}
+
+test "closing a job frees its hours" {
+  var ledger = two_jobs(100)
+  ledger.close(0)
+  expect ledger.summary() == "b runs 50" and ledger.free() == 50
+}
