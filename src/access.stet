@@ -4,6 +4,7 @@ import error
 import server/http
 import server/private_rows { Private, Reader }
 import server/saved_state { Tx }
+import ./estimate { Render }
 import ./shot { Shot }
 import ./state { Job, Project, Role, State }
 
@@ -41,14 +42,16 @@ pub fn writer_for(state: State, tx: Tx, project: Str) -> Viewer {
 pub fn Viewer.project_id(self) -> Str { @reader.owner }
 
 // The whole team may read everything in its project, so these are only the changes.
-pub type Action = manage_team | leave_team | submit_job
+pub type Action = manage_team | leave_team | submit_job | report_frame
 
-// `is_own` says whether the viewer is the member that the action is about.
+// `is_own` says whether the viewer is the member, or the job's artist, that the action is about.
 table may(role: Role, action: Action, is_own: Bool) -> Bool {
-  :lead   | _           | _    => true
-  _       | :leave_team | true => true
-  :artist | :submit_job | _    => true
-  _       | _           | _    => false
+  :lead   | _             | _    => true
+  _       | :leave_team   | true => true
+  :farm   | :report_frame | _    => true
+  :artist | :report_frame | true => true
+  :artist | :submit_job   | _    => true
+  _       | _             | _    => false
 }
 
 pub fn Viewer.permit(self, action: Action, about: Str? = none) {
@@ -73,4 +76,28 @@ pub fn shots(state: State, viewer: Viewer, job_id: Str) -> List<Shot> {
     .under((viewer.project_id(), job_id))
     .values()
     .map(stored => open(viewer, stored))
+}
+
+pub fn shot(state: State, viewer: Viewer, job_id: Str, number: Int) -> Shot {
+  open(viewer, error.found(state.shots.get((viewer.project_id(), job_id, number))))
+}
+
+// Returns none if the frame isn't finished.
+pub fn frame(state: State, viewer: Viewer, job_id: Str, shot_number: Int, number: Int) -> Render? {
+  open(viewer, try state.frames.get((viewer.project_id(), job_id, shot_number, number)))
+}
+
+// Returns a shot's finished frames by their numbers.
+pub fn finished_frames(
+  state: State,
+  viewer: Viewer,
+  job_id: Str,
+  shot_number: Int,
+) -> Map<Int, Render> {
+  var finished = Map<Int, Render>()
+  for row in state.frames.all().under((viewer.project_id(), job_id, shot_number)) {
+    finished[row.key().3] = open(viewer, row.value())
+  }
+
+  finished
 }

@@ -48,6 +48,11 @@ pub fn scale(render: Render, from: ImageSize, to: ImageSize) -> FrameMs? {
 // What's known of one frame. A finished frame has no room for a test's time or an estimate.
 pub type Frame = untimed | tested(draft_ms: FrameMs) | finished(Render)
 
+// What a frame has cost so far. A test is only a measurement, so it's never charged.
+pub fn Frame.real_ms(self) -> Int {
+  if self is :finished(render) { render.ms } else { 0 }
+}
+
 fn Frame.draft_ms(self) -> FrameMs? {
   match self {
     :untimed => none

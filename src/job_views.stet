@@ -4,9 +4,10 @@ import json { Json }
 import ./access { Viewer }
 import ./amounts { Amount }
 import ./estimate { Quality }
-import ./state { Job, State }
+import ./ledger { Hold }
+import ./state { State }
 
-pub type Status = running | paused
+pub type Status = running | paused | done
 
 // `estimate` is for the unfinished frames alone, and `total` adds what the finished ones took.
 // `needs` is what a lead would have to add to let a paused job run.
@@ -16,7 +17,10 @@ pub data Summary is Json {
   artist: Text,
   status: Status,
   frames: Int,
+  frames_done: Int,
+  spent: Amount,
   estimate: Amount,
+  total: Amount,
   reserved: Amount,
   needs: Amount?,
 }
@@ -24,17 +28,33 @@ pub data Summary is Json {
 pub fn summary(state: State, viewer: Viewer, id: Str) -> Summary {
   job = access.job(state, viewer, id)
   ledger = access.project(state, viewer).ledger
-  at = ledger.find(id) else panic("every job is open")
-  hold = ledger.holds[at]
+  at = ledger.find(id)
+  hold = at.map(position => ledger.holds[position])
+  status = status_of(hold)
+  left = hold?.estimate else 0
   Summary {
     id,
     name: job.name,
     artist: job.artist,
-    status: if hold.is_running { :running } else { :paused },
+    status,
     frames: job.frames,
-    estimate: Amount(hold.estimate),
-    reserved: Amount(hold.reserved),
-    needs: if hold.is_running { none } else { Amount(ledger.shortfall(at)) },
+    frames_done: job.frames_done,
+    spent: Amount(job.spent),
+    estimate: Amount(left),
+    total: Amount(job.spent + left),
+    reserved: Amount(hold?.reserved else 0),
+    needs: if status is :paused {
+      at.map(position => Amount(ledger.shortfall(position)))
+    } else {
+      none
+    },
+  }
+}
+
+fn status_of(hold: Hold?) -> Status {
+  match hold {
+    some(open) => if open.is_running { :running } else { :paused }
+    none => :done
   }
 }
 
@@ -46,6 +66,8 @@ pub data ShotView {
   quality: Quality,
   minimum_quality: Quality,
   frames: Int,
+  frames_done: Int,
+  spent: Amount,
   estimate: Amount,
 }
 
@@ -62,6 +84,8 @@ pub fn details(state: State, viewer: Viewer, id: Str) -> Details {
       quality: shot.quality,
       minimum_quality: shot.plan.minimum,
       frames: shot.plan.frames,
+      frames_done: shot.frames_done,
+      spent: Amount(shot.spent),
       estimate: Amount(shot.estimate()),
     })
   }

@@ -12,6 +12,7 @@ import server/private_rows
 import server/saved_state
 import ./access
 import ./accounts
+import ./frames
 import ./jobs
 import ./projects
 import ./state { database }
@@ -26,6 +27,7 @@ fn add_routes(edit router: http.Router<Text>) {
   projects.add_routes(edit router)
   team.add_routes(edit router)
   jobs.add_routes(edit router)
+  frames.add_routes(edit router)
   router.health("/healthz", () => true)
 }
 

@@ -3,14 +3,15 @@ import server/access_test { Customer }
 import server/request_search
 import server/scenarios
 import ./estimate { Quality }
-import ./scenes { add_member, add_project, add_job, log_in, new_shot, sign_up, with_server }
+import ./scenes { add_member, add_project, add_job, finish, log_in, new_shot, sign_up, with_server }
 
 fn set_up_customer(name: Str) -> Customer {
   (lead, artist, spare) = (sign_up(name), sign_up("{name}-artist"), sign_up("{name}-spare"))
-  project = add_project(lead, 10, name)
+  project = add_project(lead, 30, name)
   _ = add_member(lead, project, "{name}-artist", "artist")
   spares_place = add_member(lead, project, "{name}-spare", "lead")
-  _ = add_job(artist, project, Quality.all.map(minimum => new_shot(2, 1, minimum)), name)
+  job = add_job(artist, project, Quality.all.map(minimum => new_shot(2, 1, minimum)), name)
+  for at, quality in Quality.all { _ = finish(artist, job, 1, 1, at + 1, quality) }
   session = log_in(name)
   Customer {
     people: [lead, artist],

@@ -75,3 +75,16 @@ pub fn team_with(allowance: Int) -> Team {
   _ = add_member(lead, project, "farm", "farm")
   Team { lead, artist, farm, project }
 }
+
+// Reports that a frame is finished.
+pub fn finish(
+  farm: TestClient,
+  job: Str,
+  frame: Int,
+  hours: Int,
+  shot: Int = 1,
+  quality: Quality = :final,
+) -> Reply {
+  body = json.object().put("seconds", hours * 3600).put("quality", quality.name).finish()
+  farm.put("{job}/shots/{shot}/frames/{frame}", body)
+}

@@ -16,10 +16,13 @@ pub data Plan {
   tests: Map<Int, FrameMs>,
 }
 
-// `draft_left` is the draft time of the frames that aren't finished.
+// `spent` is the real time of the `frames_done` finished frames, and `draft_left` is the draft time
+// of the others.
 pub type Shot {
   pub readonly plan: Plan,
   pub readonly quality: Quality,
+  pub readonly frames_done: Size,
+  pub readonly spent: Ms,
   pub readonly draft_left: DraftMs,
 }
   claim @quality.weight >= @plan.minimum.weight
@@ -33,7 +36,20 @@ pub fn Shot.start(take plan: Plan, quality: Quality) -> Shot? {
 
   if quality.weight < plan.minimum.weight { return none }
   draft_left = estimate.draft_left(plan.timeline(Map()))
-  Shot { plan, quality, draft_left }
+  Shot { plan, quality, frames_done: 0, spent: 0, draft_left }
+}
+
+// Works the shot's cost out again, from all of its finished frames.
+pub fn Shot.revise(edit self, finished: Map<Int, Render>) {
+  spec frames = (old @plan).timeline(finished)
+  claim identical(@plan, old @plan) and @quality == old @quality
+  claim @spent == frames.sum(frame => frame.real_ms())
+  claim @draft_left == estimate.draft_left(frames)
+
+  timeline = @plan.timeline(finished)
+  @frames_done = timeline.count(frame => frame is :finished(_))
+  @spent = timeline.sum(frame => frame.real_ms())
+  @draft_left = estimate.draft_left(timeline)
 }
 
 // Returns what's known of each frame, given the finished ones by their numbers.

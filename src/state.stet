@@ -4,6 +4,8 @@ import json { Json }
 import server/private_rows { Private }
 import server/saved_state { Tx }
 import server/store
+import ./amounts { Ms }
+import ./estimate { Render }
 import ./ledger { Ledger }
 import ./names { Name }
 import ./shot { Shot }
@@ -31,8 +33,10 @@ pub RoleIndexes is store.Indexes<(Text, Text), Role> {
   }
 }
 
-// `frames` counts those of all its shots.
-pub data Job { name: Name, artist: Text, frames: Size }
+// `frames`, `frames_done` and `spent` are the totals of its shots.
+pub data Job { name: Name, artist: Text, frames: Size, frames_done: Size = 0, spent: Ms = 0 }
+
+pub fn Job.is_done(self) -> Bool { @frames_done == @frames }
 
 // Every key begins with a project's id, and that's also the owner of each `Private` row.
 pub type State {
@@ -43,6 +47,8 @@ pub type State {
   pub jobs: store.Table<(Text, Text), Private<Job>> = store.Table(),
   // By project, job and the shot's number, which counts from 1.
   pub shots: store.Table<(Text, Text, Int), Private<Shot>> = store.Table(),
+  // The finished frames, by their shot's key and their number.
+  pub frames: store.Table<(Text, Text, Int, Int), Private<Render>> = store.Table(),
 }
 
 pub State is store.Tables
@@ -64,18 +70,23 @@ pub State is saved_state.Stored {
   // This runs after every change. If a rule is broken, nothing is saved.
   fn rules(before: State, after: State, edit tx: Tx) {
     // A new table won't compile until it's listed here.
-    State { projects, roles, jobs, shots } = after
+    State { projects, roles, jobs, shots, frames } = after
     user_id = copy tx.user_id
 
     is_filed = projects.all_changes(before.projects, (id, _, row) => row?.owner == id)
       and jobs.all_changes(before.jobs, ((id, _), _, row) => row?.owner == id)
       and shots.all_changes(before.shots, ((id, _, _), _, row) => row?.owner == id)
+      and frames.all_changes(before.frames, ((id, _, _, _), _, row) => row?.owner == id)
 
     tx.guard_rule("a row stays under its own project", is_filed)
 
     by_team = projects.all_changes(before.projects, (id, _, _) => is_on_team(before, user_id, id))
       and jobs.all_changes(before.jobs, ((id, _), _, _) => is_on_team(before, user_id, id))
       and shots.all_changes(before.shots, ((id, _, _), _, _) => is_on_team(before, user_id, id))
+      and frames.all_changes(
+        before.frames,
+        ((id, _, _, _), _, _) => is_on_team(before, user_id, id),
+      )
 
     tx.guard_rule("only its team changes a project", by_team)
 

@@ -1,0 +1,80 @@
+// The routes for a shot's frames.
+import error
+import json { Json }
+import server/http { Request, Response, SignedIn }
+import server/private_rows { Private }
+import server/verbs { Verbs }
+import ./access { Viewer }
+import ./amounts { FrameSeconds }
+import ./estimate { Quality, Render }
+import ./job_views
+import ./shot { total_estimate }
+import ./state { database, State }
+
+pub fn add_routes(edit router: http.Router<Text>) {
+  router.write("PUT /projects/:project/jobs/:job/shots/:shot/frames/:frame", report)
+}
+
+// The quality is sent too, since the shot's may have been lowered while the frame was rendering.
+data Report is Json { seconds: FrameSeconds, quality: Quality }
+
+// The reply has the job's status, which tells the farm whether to go on.
+fn report(
+  caller: SignedIn<Text>,
+  request: Request,
+  project: Str,
+  job: Str,
+  shot: Int,
+  frame: Int,
+  body: Report,
+) -> Response {
+  render = Render { ms: body.seconds.units, quality: body.quality }
+  database.write(request, caller, (state, tx) => {
+    viewer = access.writer_for(state, tx, project)
+    viewer.permit(:report_frame, about: access.job(state, viewer, job).artist)
+    if not (1 <= frame <= access.shot(state, viewer, job, shot).plan.frames) {
+      fail error.not_found()
+    }
+
+    match access.frame(state, viewer, job, shot, frame) {
+      none => finish_frame(edit state, viewer, job, shot, frame, render)
+      some(earlier) => if earlier != render {
+        fail error.conflict(
+          "That frame was already reported with another time or quality.",
+          code: "already_finished",
+        )
+      }
+    }
+
+    http.json_of(200, job_views.summary(state, viewer, job))
+  })
+}
+
+// Saves a frame's real time, and revises its shot, its job and the project's ledger in turn.
+fn finish_frame(
+  edit state: State,
+  viewer: Viewer,
+  job_id: Str,
+  shot_number: Int,
+  frame: Int,
+  render: Render,
+) {
+  id = viewer.project_id()
+  state.frames.insert((id, job_id, shot_number, frame), Private(id, render))
+
+  var revised = access.shot(state, viewer, job_id, shot_number)
+  revised.revise(access.finished_frames(state, viewer, job_id, shot_number))
+  state.shots.put((id, job_id, shot_number), Private(id, revised))
+
+  shots = access.shots(state, viewer, job_id)
+  var job = access.job(state, viewer, job_id)
+  job.frames_done += 1
+  job.spent = shots.sum(each => each.spent)
+  state.jobs.put((id, job_id), Private(id, job))
+
+  var project = access.project(state, viewer)
+  at = project.ledger.find(job_id) else panic("a job with unfinished frames is open")
+  project.ledger.record_frame(at, render.ms, total_estimate(shots))
+  if job.is_done() { project.ledger.close(at) }
+  state.projects.put(id, Private(id, project))
+}

@@ -1,0 +1,79 @@
+import tasks
+import server/scenarios
+import ./scenes {
+  Team, add_job, add_member, finish, hours, new_shot, sign_up, team_with, with_server,
+}
+
+test "a real time replaces the frame's estimate and its test, and revises the rest" with scenarios {
+  with_server(() => {
+    Team { artist, farm, project, .. } = team_with(100)
+    job = add_job(artist, project, [new_shot(4, 1), new_shot(2, 1)])
+
+    // The first shot's frames are now 1, 2, a real 3, and 3.
+    reply = finish(farm, job, frame: 3, hours: 3)
+    expect (hours(reply, "spent"), hours(reply, "estimate")) == ("3.00", "8.00")
+    expect (hours(reply, "total"), hours(reply, "reserved")) == ("11.00", "10.00")
+
+    // Now they're a real 5, 4, a real 3, and 3.
+    reply2 = finish(farm, job, frame: 1, hours: 5)
+    expect (hours(reply2, "spent"), hours(reply2, "estimate")) == ("8.00", "9.00")
+    expect artist.get(job).int_at("shots.0.frames_done") == 2
+    expect hours(artist.get(project), "free") == "80.75"
+  })
+}
+
+test "a finished job has cost its real times, and reserves nothing" with scenarios {
+  with_server(() => {
+    Team { artist, farm, project, .. } = team_with(10)
+    job = add_job(artist, project, [new_shot(2, 1)])
+    expect finish(farm, job, frame: 2, hours: 3).text_at("status") == "running"
+    last = finish(farm, job, frame: 1, hours: 4)
+    expect last.text_at("status") == "done" and hours(last, "total") == "7.00"
+    expect hours(artist.get(project), "free") == "3.00"
+    expect finish(farm, job, frame: 1, hours: 4).body == last.body
+  })
+}
+
+test "slow frames pause their job, and the other job keeps its hours" with scenarios {
+  with_server(() => {
+    Team { artist, farm, project, .. } = team_with(20)
+    slow = add_job(artist, project, [new_shot(8, 1)])
+    other = add_job(artist, project, [new_shot(4, 1)])
+    reply = finish(farm, slow, frame: 1, hours: 2)
+    expect reply.text_at("status") == "paused" and hours(reply, "needs") == "4.50"
+
+    // A frame that was already rendering is still charged.
+    late = finish(farm, slow, frame: 2, hours: 1)
+    expect late.text_at("status") == "paused" and hours(late, "spent") == "3.00"
+    expect artist.get(other).text_at("status") == "running"
+    expect hours(artist.get(other), "reserved") == "5.00"
+  })
+}
+
+test "a frame is charged once, however many report it at once" with scenarios {
+  with_server(() => {
+    Team { artist, farm, project, .. } = team_with(20)
+    job = add_job(artist, project, [new_shot(4, 1)])
+    times = [1, 1, 2]
+    replies =
+      simulate(only: [], () => tasks.map(times, time => finish(farm, job, 1, time).status()))
+    spent = hours(artist.get(project), "spent")
+    expect (replies == [200, 200, 409] and spent == "1.00")
+      or (replies == [409, 409, 200] and spent == "2.00")
+  })
+}
+
+test "a frame is reported by the farm, a lead or the job's artist, and has to exist"
+    with scenarios {
+  with_server(() => {
+    Team { lead, artist, farm, project } = team_with(20)
+    colleague = sign_up("cal")
+    _ = add_member(lead, project, "cal", "artist")
+    job = add_job(artist, project, [new_shot(4, 1)])
+    expect finish(colleague, job, 1, 1).status() == 403
+    for at, client in [lead, artist, farm] { expect finish(client, job, at + 1, 1).status() == 200 }
+    for frame in [0, 5] { expect finish(farm, job, frame, 1).status() == 404 }
+    expect finish(farm, job, 4, 1, shot: 2).status() == 404
+    expect farm.put("{job}/shots/1/frames/4", `{"seconds":0,"quality":"final"}`).status() == 400
+  })
+}
