@@ -20,7 +20,11 @@ import ./team
 
 // A project's rows can only be read for a member of its team. That takes this claim and those in
 // src/access.stet. It trusts sign-in, and doesn't hide keys, counts or roles.
-claim never uses private_rows.read_as except [access.viewer_for, access.writer_for]
+claim never uses private_rows.read_as except [
+  access.viewer_for,
+  access.writer_for,
+  state.State.rules,
+]
 
 fn add_routes(edit router: http.Router<Text>) {
   accounts.add_routes(edit router)

@@ -64,6 +64,57 @@ fn is_on_team(before: State, user_id: Str, project: Str) -> Bool {
   acting_role(before, user_id, project) is not none
 }
 
+// Only the rules may call this, since it reads any project's rows. main.stet has that claim.
+fn peek<T>(stored: Private<T>) -> read T {
+  stored.read(private_rows.read_as(stored.owner)) else panic("its owner can read a row")
+}
+
+// The rules that keep a frame from being counted twice, or not at all.
+fn guard_charges(before: State, after: State, edit tx: Tx) {
+  State { projects, jobs, shots, frames, .. } = after
+  tx.guard_rule("a real time never changes", frames.all_old_rows(before.frames, _ => false))
+
+  frames_add_up = frames.totals_match(
+    before.frames,
+    key: row => row.owner,
+    amount: row => peek(row).ms,
+    totals: projects,
+    totals_before: before.projects,
+    total: row => peek(row).ledger.spent,
+  )
+
+  jobs_add_up = jobs.totals_match(
+    before.jobs,
+    key: row => row.owner,
+    amount: row => peek(row).spent,
+    totals: projects,
+    totals_before: before.projects,
+    total: row => peek(row).ledger.spent,
+  )
+
+  tx.guard_rule("a finished frame is charged once", frames_add_up and jobs_add_up)
+
+  shots_revised = frames.all_changes(before.frames, ((project, job, number, _), _, _) => {
+    key = (project, job, number)
+    shots.get(key) is some(row) and peek(row).frames_done == frames.count_under(key)
+  })
+
+  jobs_revised = shots.all_changes(
+    before.shots,
+    ((project, job, _), _, _) => after.is_estimate_current(project, job),
+  )
+  tx.guard_rule("a finished frame isn't estimated any more", shots_revised and jobs_revised)
+}
+
+// Whether an open job's estimate in the ledger is the total of its shots'.
+fn State.is_estimate_current(self, project: Str, job: Str) -> Bool {
+  row = @projects.get(project) else return false
+  hold = peek(row).ledger.holds.first_where(each => each.job == job) else return true
+  var total = 0
+  for each in @shots.all().under((project, job)) { total += peek(each.value()).estimate() }
+  hold.estimate == total
+}
+
 pub State is saved_state.Stored {
   keeps_members = true
 
@@ -95,6 +146,8 @@ pub State is saved_state.Stored {
     })
 
     tx.guard_rule("only a lead changes the team, though anyone may leave it", by_lead)
+
+    guard_charges(before, after, edit tx)
 
     // A request may break the rest, so they have messages, which are sent with a 409.
     has_lead = roles.all_changes(

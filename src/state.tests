@@ -1,21 +1,28 @@
 // These tests break each rule in `State.rules` on purpose. The routes never do, so nothing else
 // would notice if a rule were weakened or removed.
+import ./estimate { ImageSize, Quality }
+import ./shot { Plan }
 
 fn put_project(edit state: State, id: Str, name: Name = "Tower") {
   state.projects.put(id, Private(id, Project { name, creator: "lea", ledger: Ledger(0) }))
 }
 
 // Returns the rule that `user_id` breaks by making this edit, or its message if it has one. At the
-// start, project "p" has Lea as its lead and Art as an artist.
-fn broken_by(user_id: Str, make_edit: fn(edit State)) -> Text? {
+// start, project "p" has Lea as its lead and Art as an artist, and has been through `prepare`.
+fn broken_after(prepare: fn(edit State), user_id: Str, make_edit: fn(edit State)) -> Text? {
   var before = State {}
   put_project(edit before, "p")
   before.roles.put(("p", "lea"), :lead)
   before.roles.put(("p", "art"), :artist)
+  prepare(edit before)
   var after = copy before, tx = saved_state.fake_tx(user_id, Moment.epoch())
   make_edit(edit after)
   saved_state.run_rules(before, after, edit tx)
   tx.broken_rule.map(rule => "{rule.text()}")
+}
+
+fn broken_by(user_id: Str, make_edit: fn(edit State)) -> Text? {
+  broken_after(_ => {}, user_id, make_edit)
 }
 
 test "a row stays under its own project" {
@@ -66,4 +73,66 @@ test "a member creates at most 1,000 projects" {
   expect broken_by("lea", state => for i in 1..1_000 { put_project(edit state, "{i}") }) is none
   expect broken_by("lea", state => for i in 1..1_001 { put_project(edit state, "{i}") })
     == "You can create 1,000 projects."
+}
+
+fn two_frame_shot(minimum: Quality = :draft) -> Shot {
+  size = ImageSize { width: 1, height: 1 }
+  plan = Plan { name: "Atrium", frames: 2, size, minimum, tests: Map.of_pairs([(1, 1)]) }
+  Shot.start(plan, :final) else panic("no minimum is above final")
+}
+
+fn edit_ledger(edit state: State, change: fn(edit Ledger)) {
+  var project = copy peek(state.projects.get("p") else panic("there's a project"))
+  change(edit project.ledger)
+  state.projects.put("p", Private("p", project))
+}
+
+fn open_job(edit state: State) {
+  state.jobs.put(("p", "j"), Private("p", Job { name: "Lobby", artist: "art", frames: 2 }))
+  state.shots.put(("p", "j", 1), Private("p", two_frame_shot()))
+  edit_ledger(edit state, ledger => ledger.submit("j", 16))
+}
+
+type Slip = frame_not_saved | shot_not_revised | job_not_charged | charged_twice | old_estimate_kept
+
+// Finishes the open job's first frame, as a route with this bug would.
+fn finish_frame(edit state: State, slip: Slip? = none) {
+  render = Render { ms: 8, quality: :final }
+  if slip != :frame_not_saved { state.frames.put(("p", "j", 1, 1), Private("p", render)) }
+
+  var revised = two_frame_shot()
+  if slip != :shot_not_revised { revised.revise(Map.of_pairs([(1, render)])) }
+  state.shots.put(("p", "j", 1), Private("p", revised))
+
+  job = Job { name: "Lobby", artist: "art", frames: 2, frames_done: 1, spent: 8 }
+  if slip != :job_not_charged { state.jobs.put(("p", "j"), Private("p", job)) }
+
+  charge = if slip == :charged_twice { 16 } else { 8 }
+  left = if slip == :old_estimate_kept { 16 } else { revised.estimate() }
+  edit_ledger(edit state, ledger => ledger.record_frame(0, charge, left))
+}
+
+test "a finished frame is charged once, and isn't estimated any more" {
+  expect broken_after(open_job, "art", state => finish_frame(edit state)) is none
+
+  slip = each(Slip.all)
+  rule = match slip {
+    :frame_not_saved | :job_not_charged | :charged_twice => "a finished frame is charged once"
+    :shot_not_revised | :old_estimate_kept => "a finished frame isn't estimated any more"
+  }
+
+  expect broken_after(open_job, "art", state => finish_frame(edit state, slip)) == rule
+}
+
+test "a real time never changes" {
+  broken = broken_after(
+    state => {
+      open_job(edit state)
+      finish_frame(edit state)
+    },
+    "lea",
+    state => state.frames.put(("p", "j", 1, 1), Private("p", Render { ms: 8, quality: :draft })),
+  )
+
+  expect broken == "a real time never changes"
 }
