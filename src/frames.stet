@@ -5,14 +5,15 @@ import server/http { Request, Response, SignedIn }
 import server/private_rows { Private }
 import server/verbs { Verbs }
 import ./access { Viewer }
-import ./amounts { FrameSeconds }
-import ./estimate { Quality, Render }
+import ./amounts { FrameSeconds, Seconds }
+import ./estimate { Frame, Quality, Render }
 import ./job_views
 import ./shot { total_estimate }
 import ./state { database, State }
 
 pub fn add_routes(edit router: http.Router<Text>) {
   router.write("PUT /projects/:project/jobs/:job/shots/:shot/frames/:frame", report)
+  router.read("GET /projects/:project/jobs/:job/shots/:shot/frames", list)
 }
 
 // The quality is sent too, since the shot's may have been lowered while the frame was rendering.
@@ -77,4 +78,35 @@ fn finish_frame(
   project.ledger.record_frame(at, render.ms, total_estimate(shots))
   if job.is_done() { project.ledger.close(at) }
   state.projects.put(id, Private(id, project))
+}
+
+// Where a frame's time comes from. The last two are estimates.
+type Source = real | test_frame | neighbors
+
+data FrameView { frame: Int, source: Source, seconds: Seconds, quality: Quality }
+data FrameList is Json { frames: List<FrameView> }
+
+fn list(caller: SignedIn<Text>, request: Request, project: Str, job: Str, shot: Int) -> FrameList {
+  database.read(request, state => {
+    viewer = access.viewer_for(state, caller, project)
+    found = access.shot(state, viewer, job, shot)
+    timeline = found.plan.timeline(access.finished_frames(state, viewer, job, shot))
+    times = estimate.draft_times(timeline)
+    FrameList {
+      frames: List.filled_by(
+        timeline.size,
+        at => view(at + 1, timeline[at], times[at], found.quality),
+      ),
+    }
+  })
+}
+
+fn view(number: Int, frame: Frame, draft_ms: Int, planned: Quality) -> FrameView {
+  (source, ms, quality) = match frame {
+    :finished(render) => (Source.real, Int(render.ms), render.quality)
+    :tested(_) => (Source.test_frame, draft_ms * planned.weight, planned)
+    :untimed => (Source.neighbors, draft_ms * planned.weight, planned)
+  }
+
+  FrameView { frame: number, source, seconds: Seconds.units(ms), quality }
 }

@@ -77,3 +77,20 @@ test "a frame is reported by the farm, a lead or the job's artist, and has to ex
     expect farm.put("{job}/shots/1/frames/4", `{"seconds":0,"quality":"final"}`).status() == 400
   })
 }
+
+test "each frame is listed with either its real time or its estimate" with scenarios {
+  with_server(() => {
+    Team { artist, farm, project, .. } = team_with(100)
+    job = add_job(artist, project, [new_shot(3, 1)])
+    _ = finish(farm, job, frame: 3, hours: 1, quality: :standard)
+    listed = artist.get("{job}/shots/1/frames")
+    expect listed.int_at("frames.size") == 3
+    expect listed.json_at("frames.0")
+      == `{"frame":1,"source":"test_frame","seconds":3600.000,"quality":"final"}`
+    expect listed.json_at("frames.1")
+      == `{"frame":2,"source":"neighbors","seconds":5400.000,"quality":"final"}`
+    expect listed.json_at("frames.2")
+      == `{"frame":3,"source":"real","seconds":3600.000,"quality":"standard"}`
+    expect hours(artist.get(job), "total") == "3.50"
+  })
+}
