@@ -74,9 +74,14 @@ fn finish_frame(
   state.jobs.put((id, job_id), Private(id, job))
 
   var project = access.project(state, viewer)
-  at = project.ledger.find(job_id) else panic("a job with unfinished frames is open")
-  project.ledger.record_frame(at, render.ms, total_estimate(shots))
-  if job.is_done() { project.ledger.close(at) }
+  if job.is_canceled {
+    project.ledger.record_late_frame(render.ms)
+  } else {
+    at = project.ledger.find(job_id) else panic("a job is open until it's done or canceled")
+    project.ledger.record_frame(at, render.ms, total_estimate(shots))
+    if job.is_done() { project.ledger.close(at) }
+  }
+
   state.projects.put(id, Private(id, project))
 }
 

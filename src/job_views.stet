@@ -5,9 +5,9 @@ import ./access { Viewer }
 import ./amounts { Amount }
 import ./estimate { Quality }
 import ./ledger { Hold }
-import ./state { State }
+import ./state { Job, State }
 
-pub type Status = running | paused | done
+pub type Status = running | paused | done | canceled
 
 // `estimate` is for the unfinished frames alone, and `total` adds what the finished ones took.
 // `needs` is what a lead would have to add to let a paused job run.
@@ -30,7 +30,7 @@ pub fn summary(state: State, viewer: Viewer, id: Str) -> Summary {
   ledger = access.project(state, viewer).ledger
   at = ledger.find(id)
   hold = at.map(position => ledger.holds[position])
-  status = status_of(hold)
+  status = status_of(job, hold)
   left = hold?.estimate else 0
   Summary {
     id,
@@ -51,10 +51,10 @@ pub fn summary(state: State, viewer: Viewer, id: Str) -> Summary {
   }
 }
 
-fn status_of(hold: Hold?) -> Status {
+fn status_of(job: Job, hold: Hold?) -> Status {
   match hold {
     some(open) => if open.is_running { :running } else { :paused }
-    none => :done
+    none => if job.is_canceled { :canceled } else { :done }
   }
 }
 
@@ -74,6 +74,7 @@ pub data ShotView {
 pub data Details is Json { summary: format.Flat<Summary>, shots: List<ShotView> }
 
 pub fn details(state: State, viewer: Viewer, id: Str) -> Details {
+  is_canceled = access.job(state, viewer, id).is_canceled
   var shots = List<ShotView>()
   for at, shot in access.shots(state, viewer, id) {
     shots.push(ShotView {
@@ -86,7 +87,7 @@ pub fn details(state: State, viewer: Viewer, id: Str) -> Details {
       frames: shot.plan.frames,
       frames_done: shot.frames_done,
       spent: Amount(shot.spent),
-      estimate: Amount(shot.estimate()),
+      estimate: Amount(if is_canceled { 0 } else { shot.estimate() }),
     })
   }
 

@@ -89,9 +89,7 @@ pub fn Ledger.record_frame(edit self, at: Size, frame: Ms, estimate: Ms) {
   claim if not @holds[at].is_running { @holds[at].reserved <= was[at].reserved }
 
   // However large the estimate, other jobs only lose hours that the frame has really used up.
-  claim if room >= 0 {
-    every i in 0..was.size { i == at or @holds[i] == was[i] }
-  }
+  claim if room >= 0 { is_same_apart_from(was, @holds, at) }
 
   claim @holds.sum(hold => hold.reserved) - @holds[at].reserved >= others + min(room, 0)
 
@@ -155,6 +153,44 @@ fn shrink_to(edit holds: List<Hold>, limit: Ms) {
     holds[at].reserved -= taken
     excess -= taken
   }
+}
+
+// Adds `extra` to the allowance and lets a paused job run. If its cautious amount still wouldn't
+// fit, this changes nothing and returns false.
+pub fn Ledger.resume(edit self, at: Size, extra: Ms) -> Bool {
+  require at < @holds.size and not @holds[at].is_running
+  spec was = old @holds
+  claim result == (cautious(was[at].estimate) <= (old self).room_for(at) + extra)
+  claim @spent == old @spent and @allowance == old @allowance + if result { extra } else { 0 }
+  claim is_same_apart_from(was, @holds, at)
+  claim @holds[at]
+    == if result {
+      Hold { ..was[at], is_running: true, reserved: cautious(was[at].estimate) }
+    } else {
+      was[at]
+    }
+
+  if extra < @shortfall(at) { return false }
+  @allowance += extra
+  @holds[at].is_running = true
+  @holds[at].reserved = cautious(@holds[at].estimate)
+  true
+}
+
+spec fn is_same_apart_from(was: [Hold], now: [Hold], at: Int) -> Bool {
+  now.size == was.size and every i in 0..was.size { i == at or now[i] == was[i] }
+}
+
+// Charges for a frame that finished after its job was canceled.
+pub fn Ledger.record_late_frame(edit self, frame: Ms) {
+  claim @allowance == old @allowance and @spent == old @spent + frame
+  claim is_shrunk(old @holds, @holds)
+  claim if frame <= (old self).free() { @holds == old @holds }
+  claim @holds.sum(hold => hold.reserved)
+    >= (old @holds).sum(hold => hold.reserved) + min((old self).free() - frame, 0)
+
+  @spent += frame
+  shrink_to(edit @holds, max(@allowance - @spent, 0))
 }
 
 // Ends a job, and frees its reservation.

@@ -12,6 +12,7 @@ import server/private_rows
 import server/saved_state
 import ./access
 import ./accounts
+import ./decisions
 import ./frames
 import ./jobs
 import ./projects
@@ -32,6 +33,7 @@ fn add_routes(edit router: http.Router<Text>) {
   team.add_routes(edit router)
   jobs.add_routes(edit router)
   frames.add_routes(edit router)
+  decisions.add_routes(edit router)
   router.health("/healthz", () => true)
 }
 

@@ -7,15 +7,22 @@ import ./scenes { add_member, add_project, add_job, finish, log_in, new_shot, si
 
 fn set_up_customer(name: Str) -> Customer {
   (lead, artist, spare) = (sign_up(name), sign_up("{name}-artist"), sign_up("{name}-spare"))
-  project = add_project(lead, 30, name)
+  project = add_project(lead, 40, name)
   _ = add_member(lead, project, "{name}-artist", "artist")
   spares_place = add_member(lead, project, "{name}-spare", "lead")
   job = add_job(artist, project, Quality.all.map(minimum => new_shot(2, 1, minimum)), name)
   for at, quality in Quality.all { _ = finish(artist, job, 1, 1, at + 1, quality) }
+  paused = add_job(artist, project, [new_shot(4, 2)], name)
+  _ = lead.post("{paused}/resume", `{"extra_hours":10}`)
+  _ = artist.post("{paused}/cancel", "")
+  _ = add_job(artist, project, [new_shot(8, 4)], name)
   session = log_in(name)
   Customer {
     people: [lead, artist],
-    refused: [(artist, "POST /projects/:project/team")],
+    refused: [
+      (artist, "POST /projects/:project/team"),
+      (artist, "POST /projects/:project/jobs/:job/resume"),
+    ],
     leavers: [
       (spare, lead.new_request("DELETE", spares_place, "")),
       (session, session.new_request("POST", "/logout", "")),

@@ -34,7 +34,14 @@ pub RoleIndexes is store.Indexes<(Text, Text), Role> {
 }
 
 // `frames`, `frames_done` and `spent` are the totals of its shots.
-pub data Job { name: Name, artist: Text, frames: Size, frames_done: Size = 0, spent: Ms = 0 }
+pub data Job {
+  name: Name,
+  artist: Text,
+  frames: Size,
+  frames_done: Size = 0,
+  spent: Ms = 0,
+  is_canceled: Bool = false,
+}
 
 pub fn Job.is_done(self) -> Bool { @frames_done == @frames }
 
@@ -68,6 +75,8 @@ fn is_on_team(before: State, user_id: Str, project: Str) -> Bool {
 fn peek<T>(stored: Private<T>) -> read T {
   stored.read(private_rows.read_as(stored.owner)) else panic("its owner can read a row")
 }
+
+fn allowance_of(project: Private<Project>?) -> Ms? { peek(try project).ledger.allowance }
 
 // The rules that keep a frame from being counted twice, or not at all.
 fn guard_charges(before: State, after: State, edit tx: Tx) {
@@ -147,6 +156,11 @@ pub State is saved_state.Stored {
 
     tx.guard_rule("only a lead changes the team, though anyone may leave it", by_lead)
 
+    hours_by_lead = projects.all_changes(before.projects, (id, was, now) => {
+      acting_role(before, user_id, id) == :lead or allowance_of(was) == allowance_of(now)
+    })
+
+    tx.guard_rule("only a lead changes the allowance", hours_by_lead)
     guard_charges(before, after, edit tx)
 
     // A request may break the rest, so they have messages, which are sent with a 409.

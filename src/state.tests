@@ -136,3 +136,12 @@ test "a real time never changes" {
 
   expect broken == "a real time never changes"
 }
+
+fn resume_job(edit state: State) {
+  edit_ledger(edit state, ledger => { _ = ledger.resume(0, 20) })
+}
+
+test "only a lead changes the allowance" {
+  expect broken_after(open_job, "lea", resume_job) is none
+  expect broken_after(open_job, "art", resume_job) == "only a lead changes the allowance"
+}
