@@ -193,6 +193,18 @@ pub fn Ledger.record_late_frame(edit self, frame: Ms) {
   shrink_to(edit @holds, max(@allowance - @spent, 0))
 }
 
+// Returns false, and changes nothing, if a cut would take hours that are spent or reserved.
+pub fn Ledger.set_allowance(edit self, allowance: Ms) -> Bool {
+  claim result
+    == (allowance >= old @allowance or allowance >= @spent + @holds.sum(hold => hold.reserved))
+  claim @allowance == if result { allowance } else { old @allowance }
+  claim @spent == old @spent and @holds == old @holds
+
+  if @allowance - allowance > max(@free(), 0) { return false }
+  @allowance = allowance
+  true
+}
+
 // Ends a job, and frees its reservation.
 pub fn Ledger.close(edit self, at: Size) {
   require at < @holds.size

@@ -22,6 +22,7 @@ fn set_up_customer(name: Str) -> Customer {
     refused: [
       (artist, "POST /projects/:project/team"),
       (artist, "POST /projects/:project/jobs/:job/resume"),
+      (artist, "PUT /projects/:project/allowance"),
     ],
     leavers: [
       (spare, lead.new_request("DELETE", spares_place, "")),

@@ -1,4 +1,5 @@
 // The routes for projects.
+import error
 import json { Json }
 import server/http { Created, Reply, Request, Response, SignedIn }
 import server/private_rows { Private }
@@ -14,6 +15,7 @@ pub fn add_routes(edit router: http.Router<Text>) {
   router.write("POST /projects", create)
   router.read("GET /projects", list)
   router.read("GET /projects/:project", show)
+  router.write("PUT /projects/:project/allowance", set_allowance)
 }
 
 data ProjectView is Json {
@@ -72,5 +74,26 @@ fn list(caller: SignedIn<Text>, request: Request, wanted: Wanted) -> ProjectList
 fn show(caller: SignedIn<Text>, request: Request, project: Str) -> ProjectView {
   database.read(request, state => {
     view(project, access.project(state, access.viewer_for(state, caller, project)))
+  })
+}
+
+data NewAllowance is Json { hours: Allowance }
+
+fn set_allowance(
+  caller: SignedIn<Text>,
+  request: Request,
+  project: Str,
+  new: NewAllowance,
+) -> Response {
+  database.write(request, caller, (state, tx) => {
+    viewer = access.writer_for(state, tx, project)
+    viewer.permit(:give_hours)
+    var row = access.project(state, viewer)
+    if not row.ledger.set_allowance(amounts.ms_of_hours(new.hours)) {
+      fail error.conflict("More than that is already spent or reserved.", code: "hours_in_use")
+    }
+
+    state.projects.put(project, Private(project, row))
+    http.json_of(200, view(project, row))
   })
 }

@@ -1,5 +1,5 @@
 import server/scenarios { anonymous }
-import ./scenes { sign_up, with_server }
+import ./scenes { Team, add_job, finish, hours, new_shot, sign_up, team_with, with_server }
 
 test "a project starts with the hours that it's given" with scenarios {
   with_server(() => {
@@ -10,5 +10,20 @@ test "a project starts with the hours that it's given" with scenarios {
     expect project.json_at("free") == project.json_at("allowance")
     expect lea.post("/projects", `{"name":"Tower","hours":-1}`).status() == 400
     expect anonymous().post("/projects", `{"name":"Tower","hours":1}`).status() == 401
+  })
+}
+
+test "a lead can change the allowance, but can't cut hours that are in use" with scenarios {
+  with_server(() => {
+    Team { lead, artist, farm, project } = team_with(100)
+    job = add_job(artist, project, [new_shot(4, 1)])
+    expect artist.put("{project}/allowance", `{"hours":200}`).status() == 403
+    expect lead.put("{project}/allowance", `{"hours":4.99}`).text_at("error") == "hours_in_use"
+    expect hours(lead.put("{project}/allowance", `{"hours":5}`), "free") == "0.00"
+
+    // It can always be raised, and that doesn't restart a paused job.
+    _ = finish(farm, job, frame: 1, hours: 8)
+    expect hours(lead.put("{project}/allowance", `{"hours":6}`), "overdrawn") == "2.00"
+    expect lead.put("{project}/allowance", `{"hours":100}`).int_at("paused_jobs.size") == 1
   })
 }
