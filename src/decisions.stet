@@ -6,13 +6,15 @@ import server/private_rows { Private }
 import server/verbs { Verbs }
 import ./access
 import ./amounts { Allowance }
-import ./job_views
+import ./job_views { Choice }
 import ./ledger { Ledger }
+import ./shot
 import ./state { database }
 
 pub fn add_routes(edit router: http.Router<Text>) {
   router.write("POST /projects/:project/jobs/:job/resume", resume)
   router.write("POST /projects/:project/jobs/:job/cancel", cancel)
+  router.write("POST /projects/:project/jobs/:job/mix", apply_mix)
 }
 
 fn find_open(ledger: Ledger, job: Str) -> Size {
@@ -60,5 +62,46 @@ fn cancel(caller: SignedIn<Text>, request: Request, project: Str, job: Str) -> R
     state.projects.put(project, Private(project, row))
     state.jobs.put((project, job), Private(project, canceled))
     http.json_of(200, job_views.summary(state, viewer, job))
+  })
+}
+
+data NewMix is Json { shots: List<Choice> }
+
+// Lowers some shots' quality, as was suggested or as the artist prefers.
+fn apply_mix(
+  caller: SignedIn<Text>,
+  request: Request,
+  project: Str,
+  job: Str,
+  mix: NewMix,
+) -> Response {
+  database.write(request, caller, (state, tx) => {
+    viewer = access.writer_for(state, tx, project)
+    viewer.permit(:change_job, about: access.job(state, viewer, job).artist)
+    var row = access.project(state, viewer), shots = access.shots(state, viewer, job)
+    at = find_open(row.ledger, job)
+    for position, choice in mix.shots {
+      if not (1 <= choice.shot <= shots.size) {
+        fail error.with_field(error.bad_request("isn't in the job"), "shots[{position}].shot")
+      }
+
+      edit chosen = shots[choice.shot - 1]
+      if not chosen.lower_to(choice.quality) {
+        problem = error.bad_request("must be from the shot's minimum up to its present quality")
+        fail error.with_field(problem, "shots[{position}].quality")
+      }
+
+      state.shots.put((project, job, choice.shot), Private(project, chosen))
+    }
+
+    // Otherwise an empty mix would restart a paused job without a lead.
+    cheaper = shot.total_estimate(shots)
+    if cheaper == row.ledger.holds[at].estimate {
+      fail error.conflict("That mix saves nothing.", code: "no_saving")
+    }
+
+    row.ledger.lower_estimate(at, cheaper)
+    state.projects.put(project, Private(project, row))
+    http.json_of(200, job_views.details(state, viewer, job))
   })
 }

@@ -72,3 +72,75 @@ test "a canceled job frees its hours, and still pays for frames that were under 
     expect hours(team.lead.get(team.project), "overdrawn") == "1.00"
   })
 }
+
+fn mix_of(shot_number: Int, quality: Str) -> Text {
+  "\{\"shots\":[{json.object().put("shot", shot_number).put("quality", quality).finish()}]}"
+}
+
+test "a job that doesn't fit is offered a cheaper mix, and runs once its artist takes it"
+    with scenarios {
+  with_server(() => {
+    Team { artist, project, .. } = team_with(10)
+    job = add_job(artist, project, [new_shot(4, 1, minimum: :final), new_shot(8, 1)])
+    offer = artist.get(job)
+    expect offer.json_at("cheaper_mix.shots") == `[{"shot":2,"quality":"standard"}]`
+    expect hours(offer, "cheaper_mix.saving") == "4.00"
+      and hours(offer, "cheaper_mix.needs") == "0.00"
+
+    taken = artist.post("{job}/mix", "\{\"shots\":{offer.json_at("cheaper_mix.shots")}}")
+    expect taken.text_at("status") == "running" and not taken.contains("cheaper_mix")
+    expect taken.json_at("estimate") == offer.json_at("cheaper_mix.estimate")
+    expect taken.text_at("shots.1.quality") == "standard" and hours(taken, "reserved") == "10.00"
+  })
+}
+
+test "if no mix fits, the cheapest is offered with the hours that it still needs" with scenarios {
+  with_server(() => {
+    Team { lead, artist, project, .. } = team_with(4)
+    job = add_job(artist, project, [new_shot(8, 1, minimum: :standard)])
+    expect hours(artist.get(job), "cheaper_mix.needs") == "1.00"
+    taken = artist.post("{job}/mix", mix_of(1, "standard"))
+    expect taken.text_at("status") == "paused" and not taken.contains("cheaper_mix")
+    expect lead.post("{job}/resume", `{"extra_hours":1}`).text_at("status") == "running"
+  })
+}
+
+test "a mix can't go below a minimum, raise a shot or restart a job for nothing" with scenarios {
+  with_server(() => {
+    Team { lead, artist, farm, project } = team_with(0)
+    job = add_job(artist, project, [new_shot(8, 1, minimum: :preview), new_shot(1, 1)])
+    expect farm.post("{job}/mix", mix_of(1, "standard")).status() == 403
+    expect artist.post("{job}/mix", mix_of(1, "standard")).status() == 200
+    before = artist.get(job).body
+    for client in [artist, lead] {
+      for quality in ["draft", "final"] {
+        expect client.post("{job}/mix", mix_of(1, quality)).text_at("field") == "shots[0].quality"
+      }
+    }
+
+    for number in [0, 3] {
+      expect artist.post("{job}/mix", mix_of(number, "draft")).text_at("field") == "shots[0].shot"
+    }
+
+    half_good = `{"shots":[{"shot":2,"quality":"draft"},{"shot":1,"quality":"draft"}]}`
+    expect artist.post("{job}/mix", half_good).status() == 400
+    expect artist.get(job).body == before
+
+    _ = lead.put("{project}/allowance", `{"hours":100}`)
+    for body in [mix_of(1, "standard"), `{"shots":[]}`] {
+      expect artist.post("{job}/mix", body).text_at("error") == "no_saving"
+    }
+
+    expect artist.get(job).text_at("status") == "paused"
+  })
+}
+
+test "a frame that was rendering at the old quality is scaled to the new one" with scenarios {
+  with_server(() => {
+    Team { artist, farm, project, .. } = team_with(100)
+    job = add_job(artist, project, [new_shot(5, 4)])
+    expect hours(artist.post("{job}/mix", mix_of(1, "preview")), "reserved") == "6.25"
+    reply = finish(farm, job, frame: 1, hours: 8, quality: :final)
+    expect hours(reply, "spent") == "8.00" and hours(reply, "estimate") == "8.00"
+  })
+}

@@ -4,7 +4,9 @@ import json { Json }
 import ./access { Viewer }
 import ./amounts { Amount }
 import ./estimate { Quality }
-import ./ledger { Hold }
+import ./ledger { Hold, Ledger, cautious }
+import ./mix
+import ./shot { Shot }
 import ./state { Job, State }
 
 pub type Status = running | paused | done | canceled
@@ -71,13 +73,18 @@ pub data ShotView {
   estimate: Amount,
 }
 
-pub data Details is Json { summary: format.Flat<Summary>, shots: List<ShotView> }
+pub data Details is Json {
+  summary: format.Flat<Summary>,
+  shots: List<ShotView>,
+  cheaper_mix: CheaperMix?,
+}
 
 pub fn details(state: State, viewer: Viewer, id: Str) -> Details {
   is_canceled = access.job(state, viewer, id).is_canceled
-  var shots = List<ShotView>()
-  for at, shot in access.shots(state, viewer, id) {
-    shots.push(ShotView {
+  shots = access.shots(state, viewer, id)
+  var views = List<ShotView>()
+  for at, shot in shots {
+    views.push(ShotView {
       shot: at + 1,
       name: shot.plan.name,
       width: shot.plan.size.width,
@@ -91,5 +98,36 @@ pub fn details(state: State, viewer: Viewer, id: Str) -> Details {
     })
   }
 
-  Details { summary: format.Flat(summary(state, viewer, id)), shots }
+  Details {
+    summary: format.Flat(summary(state, viewer, id)),
+    shots: views,
+    cheaper_mix: cheaper_mix(access.project(state, viewer).ledger, id, shots),
+  }
+}
+
+// One shot's quality in a mix. A suggestion's list of these can be sent back as it is.
+pub data Choice { shot: Int, quality: Quality }
+
+// `shots` has only those that change. `needs` is what a lead would still have to add.
+pub data CheaperMix { shots: List<Choice>, estimate: Amount, saving: Amount, needs: Amount }
+
+// Returns none unless the job is paused, is short of hours, and has something to save.
+fn cheaper_mix(ledger: Ledger, job: Str, shots: [Shot]) -> CheaperMix? {
+  at = try ledger.find(job)
+  if ledger.holds[at].is_running { return none }
+  room = ledger.room_for(at)
+  qualities = mix.suggest(shots, room)
+  var changes = List<Choice>()
+  for position, quality in qualities {
+    if quality != shots[position].quality { changes.push(Choice { shot: position + 1, quality }) }
+  }
+
+  if changes.is_empty() { return none }
+  cost = mix.cost(shots, qualities)
+  CheaperMix {
+    shots: changes,
+    estimate: Amount(cost),
+    saving: Amount(ledger.holds[at].estimate - cost),
+    needs: Amount(max(cautious(cost) - room, 0)),
+  }
 }

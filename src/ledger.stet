@@ -172,13 +172,35 @@ pub fn Ledger.resume(edit self, at: Size, extra: Ms) -> Bool {
 
   if extra < @shortfall(at) { return false }
   @allowance += extra
-  @holds[at].is_running = true
-  @holds[at].reserved = cautious(@holds[at].estimate)
+  @holds[at].start()
   true
+}
+
+fn Hold.start(edit self) {
+  @is_running = true
+  @reserved = cautious(@estimate)
 }
 
 spec fn is_same_apart_from(was: [Hold], now: [Hold], at: Int) -> Bool {
   now.size == was.size and every i in 0..was.size { i == at or now[i] == was[i] }
+}
+
+// Takes the estimate of a cheaper mix. A paused job runs again if its cautious amount now fits.
+pub fn Ledger.lower_estimate(edit self, at: Size, estimate: Ms) {
+  require at < @holds.size and estimate < @holds[at].estimate
+  spec was = old @holds
+  spec fits = cautious(estimate) <= (old self).room_for(at)
+  claim @allowance == old @allowance and @spent == old @spent
+  claim is_same_apart_from(was, @holds, at)
+  claim @holds[at]
+    == if fits {
+      Hold { ..was[at], estimate, is_running: true, reserved: cautious(estimate) }
+    } else {
+      Hold { ..was[at], estimate }
+    }
+
+  @holds[at].estimate = estimate
+  if @shortfall(at) == 0 { @holds[at].start() }
 }
 
 // Charges for a frame that finished after its job was canceled.

@@ -10,12 +10,18 @@ fn set_up_customer(name: Str) -> Customer {
   project = add_project(lead, 40, name)
   _ = add_member(lead, project, "{name}-artist", "artist")
   spares_place = add_member(lead, project, "{name}-spare", "lead")
-  job = add_job(artist, project, Quality.all.map(minimum => new_shot(2, 1, minimum)), name)
+  shots = Quality.all.map(minimum => new_shot(2, 1, minimum))
+  job = add_job(artist, project, shots, name)
   for at, quality in Quality.all { _ = finish(artist, job, 1, 1, at + 1, quality) }
-  paused = add_job(artist, project, [new_shot(4, 2)], name)
-  _ = lead.post("{paused}/resume", `{"extra_hours":10}`)
-  _ = artist.post("{paused}/cancel", "")
-  _ = add_job(artist, project, [new_shot(8, 4)], name)
+  cheaper = `{"shots":[{"shot":1,"quality":"standard"},{"shot":2,"quality":"final"}]}`
+  expect artist.post("{job}/mix", cheaper).status() == 200
+  expect artist.post("{add_job(artist, project, shots, name)}/cancel", "").status() == 200
+
+  // Each job in a project with no hours starts out paused, and needs ten.
+  unfunded = add_project(lead, 0, name)
+  paused = add_job(lead, unfunded, shots, name)
+  expect lead.post("{paused}/resume", `{"extra_hours":10}`).status() == 200
+
   session = log_in(name)
   Customer {
     people: [lead, artist],

@@ -52,6 +52,18 @@ pub fn Shot.revise(edit self, finished: Map<Int, Render>) {
   @draft_left = estimate.draft_left(timeline)
 }
 
+// Returns false, and changes nothing, unless `quality` is from the minimum up to what it has now.
+// A finished shot keeps its quality.
+pub fn Shot.lower_to(edit self, quality: Quality) -> Bool {
+  claim result == (@plan.minimum.weight <= quality.weight <= (old @quality).weight)
+  claim @quality == if result and @draft_left > 0 { quality } else { old @quality }
+  claim identical(self, Shot { ..old self, quality: @quality })
+
+  if not (@plan.minimum.weight <= quality.weight <= @quality.weight) { return false }
+  if @draft_left > 0 { @quality = quality }
+  true
+}
+
 // Returns what's known of each frame, given the finished ones by their numbers.
 pub fn Plan.timeline(self, finished: Map<Int, Render>) -> List<Frame> {
   claim result.size == @frames

@@ -161,6 +161,14 @@ pub State is saved_state.Stored {
     })
 
     tx.guard_rule("only a lead changes the allowance", hours_by_lead)
+
+    // A shot's own claim keeps it at or above the minimum in its plan.
+    plan_is_fixed = shots.all_changes(before.shots, (_, was, now) => match (was, now) {
+      (some(earlier), some(later)) => peek(earlier).plan == peek(later).plan
+      else => true
+    })
+
+    tx.guard_rule("a shot's plan and minimum never change", plan_is_fixed)
     guard_charges(before, after, edit tx)
 
     // A request may break the rest, so they have messages, which are sent with a 409.

@@ -145,3 +145,9 @@ test "only a lead changes the allowance" {
   expect broken_after(open_job, "lea", resume_job) is none
   expect broken_after(open_job, "art", resume_job) == "only a lead changes the allowance"
 }
+
+test "a shot's plan and minimum never change" {
+  other = Private("p", two_frame_shot(minimum: :preview))
+  expect broken_after(open_job, "lea", state => state.shots.put(("p", "j", 1), other))
+    == "a shot's plan and minimum never change"
+}
