@@ -94,3 +94,24 @@ test "each frame is listed with either its real time or its estimate" with scena
     expect hours(artist.get(job), "total") == "3.50"
   })
 }
+
+// This runs many times, each with another fault: a crash, a power loss, a full disk or a lost
+// reply.
+test "whatever fails, an acknowledged frame is kept and a retry isn't charged twice"
+    with scenarios {
+  set_time_limit(120s)
+  with_server(() => {
+    Team { artist, farm, project, .. } = team_with(100)
+    job = add_job(artist, project, [new_shot(4, 1)])
+    replies = simulate(() => tasks.map_index(3, at => finish(farm, job, at + 1, 2)))
+
+    saved = artist.get("{job}/shots/1/frames")
+    for at, reply in replies {
+      if reply.end is :status(200) { expect saved.text_at("frames.{at}.source") == "real" }
+    }
+
+    for frame in 1..=3 { expect finish(farm, job, frame, 2).status() == 200 }
+    expect hours(artist.get(job), "total") == "8.00"
+      and hours(artist.get(project), "spent") == "6.00"
+  })
+}

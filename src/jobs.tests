@@ -88,3 +88,14 @@ test "a project has at most 200 open jobs" with scenarios {
     expect post_job(artist, project, [new_shot(1, 1)]).text_at("error") == "too_many_jobs"
   })
 }
+
+test "whatever fails, a submission that's retried under its key reserves once" with scenarios {
+  set_time_limit(120s)
+  with_server(() => {
+    Team { artist, project, .. } = team_with(100)
+    client = artist.with_header("idempotency-key", "tour")
+    _ = simulate(() => post_job(client, project, [new_shot(4, 1)]))
+    expect post_job(client, project, [new_shot(4, 1)]).status() == 201
+    expect hours(artist.get(project), "reserved") == "5.00"
+  })
+}

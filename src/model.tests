@@ -1,0 +1,235 @@
+// Compares the server with a plain model, which keeps no totals and calls none of the server's
+// code. Each job has two shots of four frames, and all times are in milliseconds.
+import json
+import server/scenarios { Reply, kill, start }
+import ./estimate { Quality }
+import ./scenes { Team, add_job, finish, new_shot, team_with, with_server }
+
+const hour = 3_600_000
+
+fn weight(quality: Quality) -> Int { 1 << Int(quality) }
+
+fn with_margin(estimate: Int) -> Int { (estimate * 5).ceil_div(4) }
+
+// The first frame was tested at final quality.
+data ModelShot {
+  tested: Int,
+  minimum: Quality,
+  quality: Quality = :final,
+  real: Map<Int, (Int, Quality)> = Map(),
+}
+
+fn ModelShot.known(self, frame: Int) -> Int? {
+  if @real.get(frame) is some((ms, quality)) { return ms / weight(quality) }
+  if frame == 1 { @tested / 8 } else { none }
+}
+
+fn ModelShot.estimate(self) -> Int {
+  var total = 0, low = 1, first = 0
+  for frame in 1..=4 {
+    if @known(frame) is some(ms) {
+      low = frame
+      first = ms
+    }
+
+    if @real.has(frame) { continue }
+    total += first
+    for high in frame + 1..=4 {
+      last = @known(high) else continue
+      total += ((last - first) * (frame - low)).ceil_div(high - low)
+      break
+    }
+  }
+
+  total * weight(@quality)
+}
+
+type Status = running | paused | done | canceled
+
+data ModelJob { path: Text, shots: List<ModelShot>, status: Status = :paused, reserved: Int = 0 }
+
+fn ModelJob.is_open(self) -> Bool { @status is :running | :paused }
+
+fn ModelJob.spent(self) -> Int { @shots.sum(shot => shot.real.values().sum(real => real.0)) }
+
+fn ModelJob.estimate(self) -> Int {
+  if @is_open() { @shots.sum(shot => shot.estimate()) } else { 0 }
+}
+
+data Model { allowance: Int, jobs: List<ModelJob> = [] }
+
+fn Model.free(self) -> Int { @allowance - @jobs.sum(job => job.spent() + job.reserved) }
+
+fn Model.start_if_it_fits(edit self, at: Int) -> Bool {
+  wanted = with_margin(@jobs[at].estimate())
+  if wanted > @free() + @jobs[at].reserved { return false }
+  @jobs[at].status = :running
+  @jobs[at].reserved = wanted
+  true
+}
+
+fn Model.revise(edit self, at: Int, frame_ms: Int) {
+  room = @free() + @jobs[at].reserved
+  edit job = @jobs[at]
+  if job.status is :running and job.estimate() > room { job.status = :paused }
+  if job.is_open() and job.estimate() == 0 { job.status = :done }
+  limit = if job.status is :running { room } else { max(job.reserved - frame_ms, 0) }
+  job.reserved = min(with_margin(job.estimate()), limit)
+
+  // Hours that the frame really used come out of what's spare, and then out of running jobs.
+  for spares_running in [true, false] {
+    for other in reverse 0..@jobs.size {
+      kept = if spares_running and @jobs[other].status is :running {
+        @jobs[other].estimate()
+      } else {
+        0
+      }
+
+      taken = min(max(-@free(), 0), @jobs[other].reserved - kept)
+      @jobs[other].reserved -= taken
+      if taken > 0 and not spares_running { @jobs[other].status = :paused }
+    }
+  }
+}
+
+// A JobIndex counts back from the newest job.
+type JobIndex = Int where 0 <= it <= 2
+type ShotIndex = Int where 0 <= it <= 1
+type FrameNumber = Int where 1 <= it <= 4
+type FrameHours = Int where 1 <= it <= 12
+type TestHours = Int where 1 <= it <= 3
+type GivenHours = Int where 0 <= it <= 90
+
+type Decision =
+  | report(ShotIndex, FrameNumber, FrameHours, Quality)
+  | report_all(FrameHours)
+  | resume(GivenHours)
+  | take_mix
+  | cancel
+
+type Action = submit(TestHours, Quality) | on_job(JobIndex, Decision) | allow(GivenHours) | crash
+type Actions = List<Action> where it.size <= 30
+
+fn Model.submit(edit self, team: Team, hours_each: Int, minimum: Quality) {
+  path = add_job(team.artist, team.project, [new_shot(4, hours_each, minimum), new_shot(4, 1)])
+  shots = [
+    ModelShot { tested: hours_each * hour, minimum },
+    ModelShot { tested: hour, minimum: :draft },
+  ]
+  @jobs.push(ModelJob { path, shots })
+  _ = @start_if_it_fits(@jobs.size - 1)
+}
+
+fn Model.report(
+  edit self,
+  team: Team,
+  at: Int,
+  shot: Int,
+  frame: Int,
+  hours: Int,
+  quality: Quality,
+) {
+  status = finish(team.farm, @jobs[at].path, frame, hours, shot + 1, quality).status()
+  real = (hours * hour, quality)
+  if @jobs[at].shots[shot].real.get(frame) is some(earlier) {
+    expect status == if earlier == real { 200 } else { 409 }
+    return
+  }
+
+  expect status == 200
+  @jobs[at].shots[shot].real[frame] = real
+  @revise(at, real.0)
+}
+
+fn Model.take_mix(edit self, team: Team, at: Int) {
+  offer = team.artist.get(@jobs[at].path)
+  is_short = with_margin(@jobs[at].estimate()) > @free() + @jobs[at].reserved
+  can_save = @jobs[at].shots.any(shot => shot.quality != shot.minimum and shot.real.size < 4)
+  expect offer.contains("cheaper_mix") == (@jobs[at].status is :paused and is_short and can_save)
+  if not offer.contains("cheaper_mix") { return }
+
+  for i in 0..offer.int_at("cheaper_mix.shots.size") {
+    edit shot = @jobs[at].shots[offer.int_at("cheaper_mix.shots.{i}.shot") - 1]
+    quality = Quality.from_name(offer.text_at("cheaper_mix.shots.{i}.quality"))
+      else panic("no such quality")
+    expect weight(shot.minimum) <= weight(quality) < weight(shot.quality)
+    shot.quality = quality
+  }
+
+  body = "\{\"shots\":{offer.json_at("cheaper_mix.shots")}}"
+  expect team.artist.post("{@jobs[at].path}/mix", body).status() == 200
+  expect ms_at(offer, "cheaper_mix.estimate") == @jobs[at].estimate()
+  expect @start_if_it_fits(at) == (ms_at(offer, "cheaper_mix.needs") == 0)
+}
+
+fn Model.decide(edit self, team: Team, at: Int, decision: Decision) {
+  path = copy @jobs[at].path
+  match decision {
+    :report(shot, frame, hours, quality) => @report(team, at, shot, frame, hours, quality)
+    :report_all(hours) => for i in 0..8 {
+      @report(team, at, i / 4, i % 4 + 1, hours, :final)
+      @expect_same(team)
+    }
+    :resume(extra) => {
+      @allowance += extra * hour
+      works = @jobs[at].status is :paused and @start_if_it_fits(at)
+      if not works { @allowance -= extra * hour }
+      reply = team.lead.post("{path}/resume", json.object().put("extra_hours", extra).finish())
+      expect reply.status() == if works { 200 } else { 409 }
+    }
+    :take_mix => @take_mix(team, at)
+    :cancel => {
+      expect team.artist.post("{path}/cancel", "").status()
+        == if @jobs[at].is_open() { 200 } else { 409 }
+      if @jobs[at].is_open() { @jobs[at].status = :canceled }
+      @jobs[at].reserved = 0
+    }
+  }
+}
+
+fn Model.allow(edit self, team: Team, hours: Int) {
+  works = hours * hour >= min(@allowance, @allowance - @free())
+  reply = team.lead.put("{team.project}/allowance", json.object().put("hours", hours).finish())
+  expect reply.status() == if works { 200 } else { 409 }
+  if works { @allowance = hours * hour }
+}
+
+fn ms_at(reply: Reply, field: Str) -> Int {
+  reply.json_at("{field}.seconds").replace(".", "").to_int() else panic("that isn't an amount")
+}
+
+fn Model.expect_same(self, team: Team) {
+  project = team.lead.get(team.project)
+  expect ms_at(project, "allowance") == @allowance
+  expect ms_at(project, "free") - ms_at(project, "overdrawn") == @free()
+  listed = team.lead.get("{team.project}/jobs")
+  for at, job in @jobs {
+    row = "jobs.{@jobs.size - 1 - at}"
+    expect listed.text_at("{row}.status") == job.status.name
+    expect ms_at(listed, "{row}.spent") == job.spent()
+    expect ms_at(listed, "{row}.estimate") == job.estimate()
+    expect ms_at(listed, "{row}.reserved") == job.reserved
+  }
+}
+
+test "the server agrees with a plain model" (actions: Actions) with scenarios {
+  set_time_limit(120s)
+  with_server(() => {
+    team = team_with(35)
+    var model = Model { allowance: 35 * hour }
+    for hours_each in [1, 1, 2] { model.submit(team, hours_each, :preview) }
+    for action in actions {
+      match action {
+        :submit(hours_each, minimum) => model.submit(team, hours_each, minimum)
+        :on_job(back, decision) => model.decide(team, model.jobs.size - 1 - back, decision)
+        :allow(hours) => model.allow(team, hours)
+        :crash => {
+          kill()
+          start([])
+        }
+      }
+
+      model.expect_same(team)
+    }
+  })
+}
