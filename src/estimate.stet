@@ -54,6 +54,10 @@ pub fn Frame.real_ms(self) -> Int {
 }
 
 fn Frame.draft_ms(self) -> FrameMs? {
+  claim (result is none) == (self is :untimed)
+  claim if self is :tested(ms) { result == ms }
+  claim if self is :finished(render) { result == render.draft_ms() }
+
   match self {
     :untimed => none
     :tested(ms) => ms

@@ -46,6 +46,8 @@ pub fn Ledger.find(self, job: Str) -> Size? { @holds.find_where(hold => hold.job
 // All that a job could have without touching another job's reservation.
 pub fn Ledger.room_for(self, at: Size) -> Int {
   require at < @holds.size
+  spec others = @holds.sum(hold => hold.reserved) - @holds[at].reserved
+  claim result == @allowance - @spent - others
 
   @free() + @holds[at].reserved
 }

@@ -38,7 +38,9 @@ fn lowest(each: Shot) -> Quality {
 // It starts from the cheapest mix, and gives quality back for as long as there's room.
 pub fn suggest(shots: [Shot], room: Int) -> List<Quality> {
   claim is_allowed(shots, result)
-  claim 5 * exact_cost(shots, result) <= 4 * room or result == shots.map(lowest)
+  claim 5 * exact_cost(shots, result) <= 4 * room or every at in 0..shots.size {
+    shots[at].draft_left == 0 or result[at] == shots[at].plan.minimum
+  }
 
   var mix = shots.map(lowest)
   for (at, quality) in upgrades(shots) {

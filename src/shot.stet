@@ -43,7 +43,8 @@ pub fn Shot.start(take plan: Plan, quality: Quality) -> Shot? {
 pub fn Shot.revise(edit self, finished: Map<Int, Render>) {
   spec frames = (old @plan).timeline(finished)
   claim identical(@plan, old @plan) and @quality == old @quality
-  claim @spent == frames.sum(frame => frame.real_ms())
+  claim @frames_done == frames.count(frame => frame is :finished(_))
+  claim @spent == frames.sum(frame => if frame is :finished(render) { Int(render.ms) } else { 0 })
   claim @draft_left == estimate.draft_left(frames)
 
   timeline = @plan.timeline(finished)
