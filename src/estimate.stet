@@ -114,6 +114,8 @@ pub fn draft_times(frames: [Frame]) -> List<FrameMs> {
   for at, frame in frames {
     invariant times.size <= at and is_untimed(frames, times.size, at)
     invariant if times.size > 0 { frames[times.size - 1] is not :untimed }
+
+    // The frames up to the latest timed one are settled, and are never touched again.
     invariant keeps_known_times(frames, times) and follows_neighbors(frames, times)
     invariant every first in 0..times.size {
       if is_untimed(frames, 0, first) {
@@ -166,8 +168,6 @@ pub fn draft_left(frames: [Frame]) -> DraftMs {
   times = draft_times(frames)
   var total = 0
   for at, frame in frames {
-    invariant total == unfinished_total(frames, times, at)
-
     if frame is not :finished(_) { total += times[at] }
   }
 

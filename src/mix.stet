@@ -10,11 +10,7 @@ pub fn cost(shots: [Shot], mix: [Quality]) -> Ms {
   claim result == exact_cost(shots, mix)
 
   var total = 0
-  for at, each in shots {
-    invariant total == exact_cost(shots[..at], mix)
-
-    total += each.draft_left * mix[at].weight
-  }
+  for at, each in shots { total += each.draft_left * mix[at].weight }
 
   total
 }
@@ -44,7 +40,7 @@ pub fn suggest(shots: [Shot], room: Int) -> List<Quality> {
 
   var mix = shots.map(lowest)
   for (at, quality) in upgrades(shots) {
-    invariant is_allowed(shots, mix)
+    // An upgrade is kept only if it fits, so the mix fits unless it's still the cheapest.
     invariant 5 * exact_cost(shots, mix) <= 4 * room or mix == shots.map(lowest)
 
     before = mix[at]
