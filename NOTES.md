@@ -21,3 +21,26 @@
    to finish as estimated.
 5. Only a lead gives a project more hours, and a paused job never restarts by itself.
 6. Nobody outside a project sees or changes it.
+
+## Other rules that a user would notice
+- Each shot needs a test frame of its own. One shot's times never change another shot's estimate.
+- A test frame guides its neighbors until that same frame is finished, however slow others have been.
+- A job whose estimate fits but whose margin doesn't still starts out paused. Only a running job gives
+  up its margin, and it wins that back at a later frame if hours have come free.
+- A paused job keeps what's left of its reservation, up to its cautious amount, until it's resumed,
+  finished or canceled.
+- Frames that finish after a job is paused or canceled are charged, and so are frames at a quality
+  other than their shot's. A project can be overdrawn that way, and shows by how much.
+- When real frames use up other jobs' hours, margins and paused jobs' reservations go first, newest
+  job first. Running jobs are then paused in the same order.
+- A paused job whose last frame comes in is done. A canceled job stays canceled.
+- A suggested mix spares shots that are under way if it can, since a change partway through shows on
+  screen. The other shots come down together, with the dearest first.
+- A shot's quality can't be raised again, a finished shot keeps its quality, and a mix that saves
+  nothing is refused.
+- A grant that's too small to resume the job is refused, and adds nothing to the allowance.
+- The allowance can't be cut below what's spent and reserved. Raising it restarts no job.
+- Hours that a lead adds for a job join the project's allowance, and stay there if the job doesn't
+  use them.
+- A lead can add any account to the team without asking. Someone who leaves loses access at once, and
+  their jobs stay. The last lead can't leave.

@@ -2,3 +2,100 @@
 
 An HTTP service that estimates what an architectural animation will cost to render, from a few timed
 test frames, and keeps each project within its allowance of render hours.
+
+An artist submits a shot list, and the service reserves its estimate and a quarter more. As the render
+farm reports real times, the estimate and the reservation are revised. A job that would need another
+job's hours is paused. Its artist is then offered a cheaper mix of qualities, and a lead can give it
+more hours or cancel it. The service doesn't control the farm: each report's reply has the job's
+`status`, and the farm should start new frames only while that's `running`.
+
+## Running it
+
+    stet build
+    tmp/main
+
+It listens on 127.0.0.1:8080 and keeps its data in data/. Set `HOST`, `PORT` and `DATA` to change
+those. Anyone who can reach it can make an account, so keep it on the firm's network.
+
+In another shell, sign up and create a project of 10 hours:
+
+```sh
+field() { python3 -c 'import json, sys; print(json.load(sys.stdin)[sys.argv[1]])' "$1"; }
+api() { path=$1; shift; curl -s "127.0.0.1:8080$path" -H "Authorization: Bearer $token" "$@"; }
+
+token=$(curl -s 127.0.0.1:8080/join --json '{"name": "lea", "password": "a long password"}' | field token)
+project=/projects/$(api /projects --json '{"name": "Tower", "hours": 10}' | field id)
+
+# A quarter-size preview took 15 seconds, so 120 final frames take 8 hours, and 10 are reserved.
+job=$project/jobs/$(api $project/jobs --json '{"name": "Tour", "shots": [{
+  "name": "Atrium", "frames": 120, "width": 1920, "height": 1080,
+  "quality": "final", "minimum_quality": "standard",
+  "test_frames": [{"frame": 1, "seconds": 15, "width": 960, "height": 540, "quality": "preview"}]
+}]}' | field id)
+
+# The first frame takes twice as long as that, and the job is paused.
+api $job/shots/1/frames/1 -X PUT --json '{"seconds": 480, "quality": "final"}' | field status
+
+# Standard quality would save 7.94 hours, but the job would still need 0.05 more.
+api $job | field cheaper_mix
+api $job/mix --json '{"shots": [{"shot": 1, "quality": "standard"}]}' | field status
+api $job/resume --json '{"extra_hours": 0.05}' | field status
+```
+
+## Routes
+`P` stands for `/projects/:project`, and `J` for `P/jobs/:job`. Whoever creates a project is its first
+`lead`. The other roles are `artist`, and `farm` for the account that the render farm logs in with.
+
+| Route | Body | Who |
+|-|-|-|
+| `POST /join`, `POST /login` | `name`, `password` | Anyone |
+| `POST /logout`, `GET /projects` | | Anyone who's logged in |
+| `POST /projects` | `name`, `hours` | Anyone who's logged in |
+| `GET P`, `P/team`, `P/jobs`, `J` and `J/shots/:shot/frames` | | The team |
+| `PUT P/allowance` | `hours` | A lead |
+| `POST P/team` | An account's `name`, and its `role` | A lead |
+| `DELETE P/team/:member` | | A lead, or that member |
+| `POST P/jobs` | `name` and `shots`, as above | A lead or an artist |
+| `PUT J/shots/:shot/frames/:frame` | `seconds`, `quality` | The farm, a lead, or the job's artist |
+| `POST J/mix` | `shots`, as in `cheaper_mix` | A lead, or the job's artist |
+| `POST J/resume` | `extra_hours`, which may be 0 | A lead |
+| `POST J/cancel` | | A lead, or the job's artist |
+| `GET /healthz` | | Anyone |
+
+- Shots and frames are numbered from 1. Hours may have two decimal places, and seconds three.
+- An amount in a reply has exact `seconds`, and `hours` rounded up. A job's `spent` is for its finished
+  frames, `estimate` is for the others, and `total` is both. A paused job has `needs`, which is what a
+  lead would have to add, and `GET J` has its `cheaper_mix` if it's short of hours and can save any.
+- A frame's time is taken to grow with its pixels, and to double with each quality: `draft`, `preview`,
+  `standard` and `final`.
+- It's safe to repeat a frame's report. To repeat another write safely, send an `idempotency-key` header.
+- The lists of projects and jobs take `limit`, and `from`, which is the last page's `next`.
+- A job has up to 200 shots. Each has up to 20,000 frames of up to 32,768 pixels a side and 30 days,
+  and 1 to 50 test frames. A project has up to 1,000 members and 10,000 jobs, of which 200 may be
+  running or paused. An account can create 1,000 projects.
+
+## What's proved, and what isn't
+**Proved, for every input:**
+- When a shot is revised, each finished frame counts at its real time and adds nothing to the estimate,
+  even if it was a test frame. Each other frame is estimated once, and never as free.
+- A test frame is scaled in proportion to pixels and quality. An untimed frame lies on the line between
+  its nearest timed neighbors, or takes the nearest one's time if they're all on one side.
+- No shot is ever below its minimum quality, and no suggested mix goes below a minimum or raises a shot.
+  The mix fits in the hours that it's given, unless every unfinished shot is at its minimum.
+- Reservations never add up to more than what's left of the allowance, and a running job's reservation
+  always covers its estimate.
+- After a job's frame, it keeps running exactly if its new estimate fits without any other job's
+  reservation. Other jobs lose only hours that the frame really used, and no paused job restarts.
+- A project's name, hours, jobs, shots and frames can be read only for a member of its team. That
+  trusts the library's sign-in and store.
+
+**Checked on every change, which is refused if it fails:** a real time is never rewritten; a project has
+spent the sum of its finished frames; a new frame revises its shot, and a revised shot its job's
+estimate; a shot's minimum never changes; only the team changes a project; and only a lead changes the
+allowance or someone else's role.
+
+**Only tested:** that the routes hand the right rows and numbers to the proved functions, and show their
+answers correctly; the rest of who may do what; that a mix lowers no shot further than it has to; and
+whose hours go first when a frame overruns. The tests compare the server with a plain model, race
+requests against each other, crash it and fail its disk, and run the largest job through the built
+program.
