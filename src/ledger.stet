@@ -56,6 +56,12 @@ pub fn Ledger.room_for(self, at: Size) -> Int {
 pub fn Ledger.shortfall(self, at: Size) -> Ms {
   require at < @holds.size
 
+  // With this much more the job's estimate and a quarter would fit, and with any less they
+  // wouldn't.
+  spec room = @allowance - @spent - (@holds.sum(hold => hold.reserved) - @holds[at].reserved)
+  claim 5 * @holds[at].estimate <= 4 * (room + result)
+  claim result == 0 or 5 * @holds[at].estimate > 4 * (room + result - 1)
+
   max(cautious(@holds[at].estimate) - @room_for(at), 0)
 }
 

@@ -34,6 +34,18 @@ pub Shot is Equal
 pub fn Shot.start(take plan: Plan, quality: Quality) -> Shot? {
   claim (result is none) == (quality.weight < plan.minimum.weight)
 
+  // The first estimate is for every frame, from the test frames alone, and nothing is charged.
+  claim if result is some(shot) {
+    identical(shot.plan, plan)
+      and shot.quality == quality
+      and shot.frames_done == 0
+      and shot.spent == 0
+      and shot.draft_left == estimate.draft_left(plan.timeline(Map()))
+  }
+
+  // No job starts on the strength of frames that were taken to be free.
+  claim if result is some(shot) { shot.draft_left >= plan.frames }
+
   if quality.weight < plan.minimum.weight { return none }
   draft_left = estimate.draft_left(plan.timeline(Map()))
   Shot { plan, quality, frames_done: 0, spent: 0, draft_left }
@@ -87,6 +99,24 @@ fn Plan.frame(self, number: Int, finished: Map<Int, Render>) -> Frame {
 }
 
 // The estimate for the frames that aren't finished.
-pub fn Shot.estimate(self) -> Ms { @draft_left * @quality.weight }
+pub fn Shot.estimate(self) -> Ms {
+  claim result == @exact_estimate()
 
-pub fn total_estimate(shots: [Shot]) -> Ms { shots.sum(shot => shot.estimate()) }
+  @draft_left * @quality.weight
+}
+
+// Each quality takes twice as long as the one below it.
+pub spec fn Shot.exact_estimate(self) -> Int {
+  match @quality {
+    :draft => @draft_left
+    :preview => 2 * @draft_left
+    :standard => 4 * @draft_left
+    :final => 8 * @draft_left
+  }
+}
+
+pub fn total_estimate(shots: [Shot]) -> Ms {
+  claim result == shots.sum(shot => shot.exact_estimate())
+
+  shots.sum(shot => shot.estimate())
+}

@@ -35,12 +35,38 @@ pub data ShotList is Json { name: Name, shots: NewShots }
 
 // Fails with a 400 that names the first field that's wrong.
 pub fn ShotList.to_shots(self) -> List<Shot> {
+  claim if succeeds {
+    result.size == @shots.size and every at in 0..result.size { @shots[at].is_start_of(result[at]) }
+  }
+
   var shots = List<Shot>()
   for at, new in @shots { shots.push(new.to_shot("shots[{at}]")) }
   shots
 }
 
+// The shot has the settings that were asked for, and is estimated from just these test frames.
+spec fn NewShot.is_start_of(self, shot: Shot) -> Bool {
+  plan = shot.plan
+  (plan.frames == @frames and plan.size == ImageSize { width: @width, height: @height })
+    and (plan.minimum == @minimum_quality and shot.quality == @quality)
+    and (shot.frames_done == 0 and shot.spent == 0)
+    and plan.tests.size == @test_frames.size
+    and every sample in @test_frames {
+      sample.frame <= @frames
+        and plan.tests.get(sample.frame) is some(ms)
+        and @is_scaled(sample, ms)
+    }
+}
+
+// Whether `draft_ms` is in proportion to the test's time, by pixels and quality, rounded up.
+spec fn NewShot.is_scaled(self, sample: TestFrame, draft_ms: Int) -> Bool {
+  work = sample.width * sample.height * sample.quality.weight
+  (draft_ms - 1) * work < sample.seconds.units * @width * @height <= draft_ms * work
+}
+
 fn NewShot.to_shot(self, path: Str) -> Shot {
+  claim if succeeds { @is_start_of(result) }
+
   size = ImageSize { width: @width, height: @height }
   var tests = Map<Int, FrameMs>()
   for at, sample in @test_frames {
