@@ -94,12 +94,16 @@ pub fn Ledger.record_frame(edit self, at: Size, frame: Ms, estimate: Ms) {
   // It's paused exactly when its estimate would eat into what the others have reserved.
   claim @holds[at].is_running == (was[at].is_running and estimate <= room)
   claim if @holds[at].is_running { @holds[at].reserved == min(cautious(estimate), room) }
-  claim if not @holds[at].is_running { @holds[at].reserved <= was[at].reserved }
+
+  // A paused job keeps all that the frame has left of its reservation, up to its cautious amount.
+  claim if not @holds[at].is_running {
+    @holds[at].reserved == min(cautious(estimate), max(was[at].reserved - frame, 0))
+  }
 
   // However large the estimate, other jobs only lose hours that the frame has really used up.
   claim if room >= 0 { is_same_apart_from(was, @holds, at) }
-
-  claim @holds.sum(hold => hold.reserved) - @holds[at].reserved >= others + min(room, 0)
+  claim @holds.sum(hold => hold.reserved) - @holds[at].reserved == max(others + min(room, 0), 0)
+  claim is_shrunk(was.with_item_at(at, @holds[at]), @holds)
 
   available = @room_for(at) - frame
   wanted = cautious(estimate)
@@ -123,12 +127,36 @@ fn Hold.essential(self) -> Ms {
   if @is_running { @estimate } else { 0 }
 }
 
+// Given how much is taken in all, this leaves no choice of whose hours go, or of who is paused.
 spec fn is_shrunk(was: [Hold], now: [Hold]) -> Bool {
-  is_same_jobs_and_none_started(was, now) and every i in 0..was.size {
-    now[i].estimate == was[i].estimate
-      and now[i].essential() <= now[i].reserved <= was[i].reserved
-      and (now[i].reserved < was[i].reserved or now[i] == was[i])
+  is_only_reduced(was, now) and every i in 0..was.size {
+    // A job loses hours only when no newer one has any to spare.
+    (now[i].reserved == was[i].reserved or has_no_spare(was, now, i + 1))
+      // It's paused only when no job has any to spare, and no newer one has any at all.
+      and (now[i].is_running == was[i].is_running
+        or (has_no_spare(was, now, 0) and has_none(now, i + 1)))
   }
+}
+
+// No job gains anything, and a running job is paused exactly if it can't finish on what it keeps.
+spec fn is_only_reduced(was: [Hold], now: [Hold]) -> Bool {
+  now.size == was.size and every i in 0..was.size {
+    now[i].job == was[i].job
+      and now[i].estimate == was[i].estimate
+      and now[i].reserved <= was[i].reserved
+      and now[i].is_running == (was[i].is_running and now[i].reserved >= was[i].estimate)
+  }
+}
+
+// No job from `start` on keeps a margin, or hours that it was holding while it was paused.
+spec fn has_no_spare(was: [Hold], now: [Hold], start: Int) -> Bool {
+  was.size == now.size and every i in max(start, 0)..was.size {
+    now[i].reserved <= if was[i].is_running { was[i].estimate } else { 0 }
+  }
+}
+
+spec fn has_none(holds: [Hold], start: Int) -> Bool {
+  every i in max(start, 0)..holds.size { holds[i].reserved == 0 }
 }
 
 // Takes back reservations until they add up to `limit`, when frames have used the hours behind
@@ -145,6 +173,8 @@ fn shrink_to(edit holds: List<Hold>, limit: Ms) {
   for at in reverse 0..holds.size {
     invariant is_shrunk(was, holds) and excess >= 0
     invariant holds.sum(hold => hold.reserved) == limit + excess
+    invariant every i in 0..holds.size { holds[i].is_running == was[i].is_running }
+    invariant excess == 0 or has_no_spare(was, holds, at)
 
     taken = min(excess, holds[at].reserved - holds[at].essential())
     holds[at].reserved -= taken
@@ -154,7 +184,7 @@ fn shrink_to(edit holds: List<Hold>, limit: Ms) {
   for at in reverse 0..holds.size {
     invariant is_shrunk(was, holds) and excess >= 0
     invariant holds.sum(hold => hold.reserved) == limit + excess
-    invariant excess == 0 or every i in at..holds.size { holds[i].reserved == 0 }
+    invariant excess == 0 or (has_no_spare(was, holds, 0) and has_none(holds, at))
 
     taken = min(excess, holds[at].reserved)
     if taken > 0 { holds[at].is_running = false }
@@ -217,7 +247,7 @@ pub fn Ledger.record_late_frame(edit self, frame: Ms) {
   claim is_shrunk(old @holds, @holds)
   claim if frame <= (old self).free() { @holds == old @holds }
   claim @holds.sum(hold => hold.reserved)
-    >= (old @holds).sum(hold => hold.reserved) + min((old self).free() - frame, 0)
+    == max((old @holds).sum(hold => hold.reserved) + min((old self).free() - frame, 0), 0)
 
   @spent += frame
   shrink_to(edit @holds, max(@allowance - @spent, 0))
