@@ -113,6 +113,14 @@ pub data CheaperMix { shots: List<Choice>, estimate: Amount, saving: Amount, nee
 
 // Returns none unless the job is paused, is short of hours, and has something to save.
 fn cheaper_mix(ledger: Ledger, job: Str, shots: [Shot]) -> CheaperMix? {
+  // What's sent names only the job's own shots, and lowers each, but never below its minimum.
+  claim if result is some(offer) {
+    every choice in offer.shots {
+      shots.get(choice.shot - 1) is some(shot)
+        and shot.plan.minimum.weight <= choice.quality.weight < shot.quality.weight
+    }
+  }
+
   at = try ledger.find(job)
   if ledger.holds[at].is_running { return none }
   room = ledger.room_for(at)

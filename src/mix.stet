@@ -38,19 +38,52 @@ pub fn suggest(shots: [Shot], room: Int) -> List<Quality> {
     shots[at].draft_left == 0 or result[at] == shots[at].plan.minimum
   }
 
+  // No shot is lowered further than it has to be, and a finished one isn't lowered at all.
+  claim every at in 0..shots.size {
+    every quality: Quality { is_settled(shots, result, room, at, quality) }
+  }
+
+  claim every at in 0..shots.size { shots[at].draft_left > 0 or result[at] == shots[at].quality }
+
   var mix = shots.map(lowest)
-  for (at, quality) in upgrades(shots) {
+  steps = upgrades(shots)
+  for done, (at, quality) in steps {
+    invariant is_allowed(shots, mix)
+
+    // The other shots only get dearer, so an upgrade that didn't fit never will.
+    invariant every i in 0..done { is_settled(shots, mix, room, steps[i].0, steps[i].1) }
+
     // An upgrade is kept only if it fits, so the mix fits unless it's still the cheapest.
     invariant 5 * exact_cost(shots, mix) <= 4 * room or mix == shots.map(lowest)
 
     before = mix[at]
     if before.weight < quality.weight <= shots[at].quality.weight {
+      proof cost_of_change(shots, mix, at, quality)
       mix[at] = quality
       if cautious(cost(shots, mix)) > room { mix[at] = before }
     }
   }
 
   mix
+}
+
+// Whether the shot at `at` can't be raised to `quality`: the mix gives it that much already, it
+// never had that much, or the job's cautious amount would then be more than `room`.
+spec fn is_settled(shots: [Shot], mix: [Quality], room: Int, at: Int, quality: Quality) -> Bool {
+  each = shots.get(at) else return false
+  planned = mix.get(at) else return false
+  extra = each.draft_left * (quality.weight - planned.weight)
+  not (planned.weight < quality.weight <= each.quality.weight)
+    or 5 * (exact_cost(shots, mix) + extra) > 4 * room
+}
+
+proof fn cost_of_change(shots: [Shot], mix: [Quality], at: Int, quality: Quality) {
+  require 0 <= at < mix.size and shots.size <= mix.size
+
+  spec extra = (shots.get(at)?.draft_left else 0) * (quality.weight - mix[at].weight)
+  claim exact_cost(shots, mix.with_item_at(at, quality)) == exact_cost(shots, mix) + extra
+
+  if shots.size > 0 { cost_of_change(shots[..shots.size - 1], mix, at, quality) }
 }
 
 // No shot is below its minimum, or above what it has now.
@@ -64,8 +97,16 @@ spec fn is_allowed(shots: [Shot], mix: [Quality]) -> Bool {
 // way come first, since a change partway through one shows on screen. The others rise together, a
 // level at a time, and the cheapest go first so that as few as possible lose out.
 fn upgrades(shots: [Shot]) -> List<(Size, Quality)> {
+  claim every at in 0..shots.size {
+    every quality: Quality { result.has((at, quality)) }
+  }
+
   var steps = List<(Size, Quality)>()
   for at, _ in shots {
+    invariant every i in 0..at {
+      every quality: Quality { steps.has((i, quality)) }
+    }
+
     for quality in Quality.all { steps.push((at, quality)) }
   }
 
