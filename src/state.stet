@@ -81,7 +81,9 @@ fn allowance_of(project: Private<Project>?) -> Ms? { peek(try project).ledger.al
 // The rules that keep a frame from being counted twice, or not at all.
 fn guard_charges(before: State, after: State, edit tx: Tx) {
   State { projects, jobs, shots, frames, .. } = after
-  tx.guard_rule("a real time never changes", frames.all_old_rows(before.frames, _ => false))
+  times_are_fixed = frames.all_old_rows(before.frames, _ => false)
+  kept_times = tx.keeps_rule("a real time never changes", times_are_fixed)
+  proved require kept_times
 
   frames_add_up = frames.totals_match(
     before.frames,
@@ -138,7 +140,8 @@ pub State is saved_state.Stored {
       and shots.all_changes(before.shots, ((id, _, _), _, row) => row?.owner == id)
       and frames.all_changes(before.frames, ((id, _, _, _), _, row) => row?.owner == id)
 
-    tx.guard_rule("a row stays under its own project", is_filed)
+    kept_filed = tx.keeps_rule("a row stays under its own project", is_filed)
+    proved require kept_filed
 
     by_team = projects.all_changes(before.projects, (id, _, _) => is_on_team(before, user_id, id))
       and jobs.all_changes(before.jobs, ((id, _), _, _) => is_on_team(before, user_id, id))
@@ -148,19 +151,23 @@ pub State is saved_state.Stored {
         ((id, _, _, _), _, _) => is_on_team(before, user_id, id),
       )
 
-    tx.guard_rule("only its team changes a project", by_team)
+    kept_by_team = tx.keeps_rule("only its team changes a project", by_team)
+    proved require kept_by_team
 
     by_lead = roles.all_changes(before.roles, ((project, member), _, role) => {
       acting_role(before, user_id, project) == :lead or (member == user_id and role is none)
     })
 
-    tx.guard_rule("only a lead changes the team, though anyone may leave it", by_lead)
+    kept_by_lead =
+      tx.keeps_rule("only a lead changes the team, though anyone may leave it", by_lead)
+    proved require kept_by_lead
 
     hours_by_lead = projects.all_changes(before.projects, (id, was, now) => {
       acting_role(before, user_id, id) == :lead or allowance_of(was) == allowance_of(now)
     })
 
-    tx.guard_rule("only a lead changes the allowance", hours_by_lead)
+    kept_hours_by_lead = tx.keeps_rule("only a lead changes the allowance", hours_by_lead)
+    proved require kept_hours_by_lead
 
     // A shot's own claim keeps it at or above the minimum in its plan.
     plan_is_fixed = shots.all_changes(before.shots, (_, was, now) => match (was, now) {
