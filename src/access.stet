@@ -6,7 +6,7 @@ import server/private_rows { Private, Reader }
 import server/saved_state { Tx }
 import ./estimate { Render }
 import ./shot { Shot }
-import ./state { Job, Project, Role, State }
+import ./state { Job, Project, Role, State, unsealed }
 
 // A member of one project's team. The fields are private, so that handlers can't test a role or
 // read a row themselves.
@@ -72,10 +72,26 @@ pub fn job(state: State, viewer: Viewer, id: Str) -> Job {
 
 // Returns a job's shots in the order of their numbers.
 pub fn shots(state: State, viewer: Viewer, job_id: Str) -> List<Shot> {
-  state.shots.all()
-    .under((viewer.project_id(), job_id))
-    .values()
-    .map(stored => open(viewer, stored))
+  claim state.has_shots(viewer.project_id(), job_id, result)
+
+  var found = List<Shot>()
+  project_id = viewer.project_id()
+  for row in state.shots.all().under((project_id, job_id)) {
+    // The rows that are left are the job's other shots.
+    invariant every key: (Text, Text, Int) {
+      is_left = key.0 == project_id and key.1 == job_id and not (1 <= key.2 <= found.size)
+      identical(_rest.rows_left().get(key), if is_left { state.shots.row(key) } else { none })
+    }
+
+    invariant every at in 0..found.size {
+      identical(unsealed(state.shots.row((project_id, job_id, at + 1))), some(found[at]))
+    }
+
+    if row.key().2 != found.size + 1 { panic("a job's shots are numbered from 1, with no gaps") }
+    found.push(open(viewer, row.value()))
+  }
+
+  found
 }
 
 pub fn shot(state: State, viewer: Viewer, job_id: Str, number: Int) -> Shot {
@@ -94,8 +110,24 @@ pub fn finished_frames(
   job_id: Str,
   shot_number: Int,
 ) -> Map<Int, Render> {
+  claim state.has_frames(viewer.project_id(), job_id, shot_number, result)
+
   var finished = Map<Int, Render>()
-  for row in state.frames.all().under((viewer.project_id(), job_id, shot_number)) {
+  project_id = viewer.project_id()
+  for row in state.frames.all().under((project_id, job_id, shot_number)) {
+    // The rows that are left are the shot's other frames.
+    invariant every key: (Text, Text, Int, Int) {
+      is_left =
+        (key.0, key.1, key.2) == (project_id, job_id, shot_number) and not finished.has(key.3)
+      identical(_rest.rows_left().get(key), if is_left { state.frames.row(key) } else { none })
+    }
+
+    invariant every number: Int {
+      not finished.has(number)
+        or unsealed(state.frames.row((project_id, job_id, shot_number, number)))
+          == finished.get(number)
+    }
+
     finished[row.key().3] = open(viewer, row.value())
   }
 

@@ -4,12 +4,12 @@ import json { Json }
 import server/http { Request, Response, SignedIn }
 import server/private_rows { Private }
 import server/verbs { Verbs }
-import ./access
+import ./access { Viewer }
 import ./amounts { Allowance }
 import ./job_views { Choice }
 import ./ledger { Ledger }
-import ./shot
-import ./state { database }
+import ./shot { Shot }
+import ./state { database, State }
 
 pub fn add_routes(edit router: http.Router<Text>) {
   router.write("POST /projects/:project/jobs/:job/resume", resume)
@@ -78,21 +78,9 @@ fn apply_mix(
   database.write(request, caller, (state, tx) => {
     viewer = access.writer_for(state, tx, project)
     viewer.permit(:change_job, about: access.job(state, viewer, job).artist)
-    var row = access.project(state, viewer), shots = access.shots(state, viewer, job)
+    var row = access.project(state, viewer)
     at = find_open(row.ledger, job)
-    for position, choice in mix.shots {
-      if not (1 <= choice.shot <= shots.size) {
-        fail error.with_field(error.bad_request("isn't in the job"), "shots[{position}].shot")
-      }
-
-      edit chosen = shots[choice.shot - 1]
-      if not chosen.lower_to(choice.quality) {
-        problem = error.bad_request("must be from the shot's minimum up to its present quality")
-        fail error.with_field(problem, "shots[{position}].quality")
-      }
-
-      state.shots.put((project, job, choice.shot), Private(project, chosen))
-    }
+    shots = lower_shots(edit state, viewer, job, mix.shots)
 
     // Otherwise an empty mix would restart a paused job without a lead.
     cheaper = shot.total_estimate(shots)
@@ -104,4 +92,31 @@ fn apply_mix(
     state.projects.put(project, Private(project, row))
     http.json_of(200, job_views.details(state, viewer, job))
   })
+}
+
+// Saves each choice, and returns all of the job's shots as they now are.
+fn lower_shots(edit state: State, viewer: Viewer, job: Str, choices: [Choice]) -> List<Shot> {
+  spec was = old state
+  claim if succeeds { state.has_shots(viewer.project_id(), job, result) }
+  claim state.has_only_lowered(was, viewer.project_id(), job)
+
+  project = viewer.project_id()
+  var shots = access.shots(state, viewer, job)
+  for position, choice in choices {
+    invariant state.has_shots(project, job, shots) and state.has_only_lowered(was, project, job)
+
+    if not (1 <= choice.shot <= shots.size) {
+      fail error.with_field(error.bad_request("isn't in the job"), "shots[{position}].shot")
+    }
+
+    edit chosen = shots[choice.shot - 1]
+    if not chosen.lower_to(choice.quality) {
+      problem = error.bad_request("must be from the shot's minimum up to its present quality")
+      fail error.with_field(problem, "shots[{position}].quality")
+    }
+
+    state.shots.put((project, job, choice.shot), Private(project, chosen))
+  }
+
+  shots
 }

@@ -9,7 +9,7 @@ import ./amounts { FrameSeconds, Seconds }
 import ./estimate { Frame, Quality, Render }
 import ./job_views
 import ./shot { total_estimate }
-import ./state { database, State }
+import ./state { database, State, unsealed }
 
 pub fn add_routes(edit router: http.Router<Text>) {
   router.write("PUT /projects/:project/jobs/:job/shots/:shot/frames/:frame", report)
@@ -60,6 +60,15 @@ fn finish_frame(
   frame: Int,
   render: Render,
 ) {
+  spec key = (viewer.project_id(), job_id, shot_number)
+  claim if succeeds {
+    state.shots.differs_only_at((old state).shots, key)
+      and unsealed((old state).shots.row(key)) is some(earlier)
+      and unsealed(state.shots.row(key)) is some(later)
+      and later.plan == earlier.plan
+      and later.quality == earlier.quality
+  }
+
   id = viewer.project_id()
   state.frames.insert((id, job_id, shot_number, frame), Private(id, render))
 

@@ -77,6 +77,14 @@ pub fn Shot.lower_to(edit self, quality: Quality) -> Bool {
   true
 }
 
+// Whether this is `earlier` at the same quality or a lower one.
+pub spec fn Shot.is_lowered(self, earlier: Shot) -> Bool {
+  identical(@plan, earlier.plan)
+    and (@frames_done, @spent, @draft_left)
+      == (earlier.frames_done, earlier.spent, earlier.draft_left)
+    and @quality.weight <= earlier.quality.weight
+}
+
 // Returns what's known of each frame, given the finished ones by their numbers.
 pub fn Plan.timeline(self, finished: Map<Int, Render>) -> List<Frame> {
   claim result.size == @frames

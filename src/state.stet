@@ -1,5 +1,7 @@
 // The stored data, and the rules that it follows. Rows are kept in memory, and each change is
 // synced to a log on disk before its response is sent.
+part validity
+
 import json { Json }
 import server/private_rows { Private }
 import server/saved_state { Tx }
@@ -175,7 +177,16 @@ pub State is saved_state.Stored {
       else => true
     })
 
-    tx.guard_rule("a shot's plan and minimum never change", plan_is_fixed)
+    kept_plan = tx.keeps_rule("a shot's plan and minimum never change", plan_is_fixed)
+    proved require kept_plan
+
+    is_never_raised = shots.all_changes(before.shots, (_, was, now) => match (was, now) {
+      (some(earlier), some(later)) => peek(later).quality.weight <= peek(earlier).quality.weight
+      else => true
+    })
+
+    kept_quality = tx.keeps_rule("a shot's quality is never raised", is_never_raised)
+    proved require kept_quality
     guard_charges(before, after, edit tx)
 
     // A request may break the rest, so they have messages, which are sent with a 409.

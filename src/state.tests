@@ -150,4 +150,31 @@ test "a shot's plan and minimum never change" {
   other = Private("p", two_frame_shot(minimum: :preview))
   expect broken_after(open_job, "lea", state => state.shots.put(("p", "j", 1), other))
     == "a shot's plan and minimum never change"
+
+  // Nor can it be removed, and then put back with another minimum.
+  expect broken_after(open_job, "lea", state => state.shots.remove(("p", "j", 1)))
+    == "a row stays under its own project"
+}
+
+// Gives the open job's shot this quality, and the job the estimate that goes with it.
+fn apply_mix(edit state: State, quality: Quality) {
+  var lowered = two_frame_shot()
+  expect lowered.lower_to(quality)
+  state.shots.put(("p", "j", 1), Private("p", lowered))
+  edit_ledger(edit state, ledger => ledger.lower_estimate(0, lowered.estimate()))
+}
+
+test "a shot's quality is never raised" {
+  expect broken_after(open_job, "art", state => apply_mix(edit state, :draft)) is none
+
+  broken = broken_after(
+    state => {
+      open_job(edit state)
+      apply_mix(edit state, :draft)
+    },
+    "lea",
+    state => state.shots.put(("p", "j", 1), Private("p", two_frame_shot())),
+  )
+
+  expect broken == "a shot's quality is never raised"
 }
