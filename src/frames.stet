@@ -60,12 +60,13 @@ fn finish_frame(
   frame: Int,
   render: Render,
 ) {
+  claim if succeeds and (old state).is_valid() { state.is_valid() }
   spec key = (viewer.project_id(), job_id, shot_number)
   claim if succeeds {
     state.shots.differs_only_at((old state).shots, key)
       and unsealed((old state).shots.row(key)) is some(earlier)
       and unsealed(state.shots.row(key)) is some(later)
-      and later.plan == earlier.plan
+      and identical(later.plan, earlier.plan)
       and later.quality == earlier.quality
   }
 

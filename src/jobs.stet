@@ -3,13 +3,15 @@ import error
 import json { Json }
 import server/http { Created, Reply, Request, Response, SignedIn }
 import server/private_rows { Private }
+import server/store
 import server/verbs { Verbs }
-import ./access
+import ./access { Viewer }
 import ./job_views { Details, Summary }
+import ./names { Name }
 import ./paging { Wanted }
-import ./shot
-import ./shot_list { ShotList }
-import ./state { database, Job }
+import ./shot { Shot }
+import ./shot_list { ShotList, Unstarted }
+import ./state { database, Job, State, unsealed }
 
 // Every change to a project rewrites its ledger, which has a line for each open job.
 const max_open_jobs = 200
@@ -25,26 +27,60 @@ pub fn add_routes(edit router: http.Router<Text>) {
 
 fn submit(caller: SignedIn<Text>, request: Request, project: Str, new: ShotList) -> Response {
   // A long shot list takes a while to estimate, so that's done before other writers have to wait.
-  shots = request.compute(() => new.to_shots())
+  unstarted = request.compute(() => new.to_shots())
   database.write(request, caller, (state, tx) => {
     viewer = access.writer_for(state, tx, project)
     viewer.permit(:submit_job)
-    var row = access.project(state, viewer)
-    if row.ledger.holds.size >= max_open_jobs {
-      fail error.conflict("A project can have 200 open jobs.", code: "too_many_jobs")
-    }
-
     id = tx.new_id()
-    job = Job { name: new.name, artist: tx.user_id, frames: shots.sum(each => each.plan.frames) }
-    state.jobs.insert((project, id), Private(project, job))
-    for at, each in shots {
-      state.shots.insert((project, id, at + 1), Private(project, each))
-    }
-
-    row.ledger.submit(id, shot.total_estimate(shots))
-    state.projects.put(project, Private(project, row))
+    save_job(edit state, viewer, id, new.name, tx.user_id, unstarted)
     Created(job_views.details(state, viewer, id)).respond()
   })
+}
+
+// Saves a job and its shots, and gives it a line in the project's ledger.
+fn save_job(edit state: State, viewer: Viewer, id: Str, name: Name, artist: Str, new: Unstarted) {
+  claim if succeeds and (old state).is_valid() { state.is_valid() }
+
+  project = viewer.project_id()
+  var row = access.project(state, viewer)
+  if row.ledger.holds.size >= max_open_jobs {
+    fail error.conflict("A project can have 200 open jobs.", code: "too_many_jobs")
+  }
+
+  job = Job { name, artist, frames: new.shots.sum(each => each.plan.frames) }
+  prove job.frames >= 1
+  state.jobs.insert((project, id), Private(project, job))
+  insert_shots(edit state.shots, project, id, new.shots)
+  row.ledger.submit(id, shot.total_estimate(new.shots))
+  state.projects.put(project, Private(project, row))
+  prove if (old state).is_valid() { (old state).has_right_lines(project, id) }
+  prove if (old state).is_valid() { state.ledger_at(project)?.lines_for(id) == 1 }
+  prove if (old state).is_valid() { state.has_right_lines(project, id) }
+}
+
+type ShotTable = store.Table<(Text, Text, Int), Private<Shot>>
+
+fn insert_shots(edit rows: ShotTable, project: Str, job: Str, shots: [Shot]) {
+  claim has_added(old rows, rows, project, job, shots)
+
+  for at, each in shots {
+    invariant has_added(old rows, rows, project, job, shots[..at])
+
+    rows.insert((project, job, at + 1), Private(project, each))
+  }
+}
+
+// Whether `now` is `was` with these shots added, and numbered from 1.
+spec fn has_added(was: ShotTable, now: ShotTable, project: Str, job: Str, shots: [Shot]) -> Bool {
+  now.has_same_origin(was) and every key: (Text, Text, Int) {
+    if key.0 == project and key.1 == job and 1 <= key.2 <= shots.size {
+      was.row(key) is none
+        and now.row(key)?.owner == project
+        and identical(unsealed(now.row(key)), some(shots[key.2 - 1]))
+    } else {
+      identical(now.row(key), was.row(key))
+    }
+  }
 }
 
 data JobList is Json { jobs: List<Summary>, next: Text? }

@@ -41,7 +41,26 @@ pub fn Ledger.free(self) -> Int {
 }
 
 // Returns an open job's position in `holds`.
-pub fn Ledger.find(self, job: Str) -> Size? { @holds.find_where(hold => hold.job == job) }
+pub fn Ledger.find(self, job: Str) -> Size? {
+  claim (result is none) == (@lines_for(job) == 0)
+  claim if result is some(at) { at < @holds.size and @holds[at].job == job }
+
+  @holds.find_where(hold => hold.job == job)
+}
+
+// How many of `holds` are for this job.
+pub spec fn Ledger.lines_for(self, job: Str) -> Int {
+  opaque
+
+  claim result >= 0
+
+  @holds.count(hold => hold.job == job)
+}
+
+// Whether every job has as many lines as it had in `was`.
+pub spec fn Ledger.keeps_lines(self, was: Ledger) -> Bool {
+  every job: Text { @lines_for(job) == was.lines_for(job) }
+}
 
 // All that a job could have without touching another job's reservation.
 pub fn Ledger.room_for(self, at: Size) -> Int {
@@ -73,6 +92,9 @@ pub fn Ledger.submit(edit self, job: Str, estimate: Ms) {
     == old @holds + [
       Hold { job, is_running: fits, estimate, reserved: if fits { cautious(estimate) } else { 0 } },
     ]
+  claim every other: Text {
+    @lines_for(other) == (old self).lines_for(other) + if other == job { 1 } else { 0 }
+  }
 
   wanted = cautious(estimate)
   is_running = wanted <= @free()
@@ -90,6 +112,7 @@ pub fn Ledger.record_frame(edit self, at: Size, frame: Ms, estimate: Ms) {
   spec room = old @allowance - old @spent - frame - others
   claim @allowance == old @allowance and @spent == old @spent + frame
   claim is_same_jobs_and_none_started(was, @holds) and @holds[at].estimate == estimate
+  claim @keeps_lines(old self)
 
   // It's paused exactly when its estimate would eat into what the others have reserved.
   claim @holds[at].is_running == (was[at].is_running and estimate <= room)
@@ -200,7 +223,7 @@ pub fn Ledger.resume(edit self, at: Size, extra: Ms) -> Bool {
   spec was = old @holds
   claim result == (cautious(was[at].estimate) <= (old self).room_for(at) + extra)
   claim @spent == old @spent and @allowance == old @allowance + if result { extra } else { 0 }
-  claim is_same_apart_from(was, @holds, at)
+  claim is_same_apart_from(was, @holds, at) and @keeps_lines(old self)
   claim @holds[at]
     == if result {
       Hold { ..was[at], is_running: true, reserved: cautious(was[at].estimate) }
@@ -229,7 +252,7 @@ pub fn Ledger.lower_estimate(edit self, at: Size, estimate: Ms) {
   spec was = old @holds
   spec fits = cautious(estimate) <= (old self).room_for(at)
   claim @allowance == old @allowance and @spent == old @spent
-  claim is_same_apart_from(was, @holds, at)
+  claim is_same_apart_from(was, @holds, at) and @keeps_lines(old self)
   claim @holds[at]
     == if fits {
       Hold { ..was[at], estimate, is_running: true, reserved: cautious(estimate) }
@@ -244,7 +267,7 @@ pub fn Ledger.lower_estimate(edit self, at: Size, estimate: Ms) {
 // Charges for a frame that finished after its job was canceled.
 pub fn Ledger.record_late_frame(edit self, frame: Ms) {
   claim @allowance == old @allowance and @spent == old @spent + frame
-  claim is_shrunk(old @holds, @holds)
+  claim is_shrunk(old @holds, @holds) and @keeps_lines(old self)
   claim if frame <= (old self).free() { @holds == old @holds }
   claim @holds.sum(hold => hold.reserved)
     == max((old @holds).sum(hold => hold.reserved) + min((old self).free() - frame, 0), 0)
@@ -258,7 +281,7 @@ pub fn Ledger.set_allowance(edit self, allowance: Ms) -> Bool {
   claim result
     == (allowance >= old @allowance or allowance >= @spent + @holds.sum(hold => hold.reserved))
   claim @allowance == if result { allowance } else { old @allowance }
-  claim @spent == old @spent and @holds == old @holds
+  claim @spent == old @spent and @holds == old @holds and @keeps_lines(old self)
 
   if @allowance - allowance > max(@free(), 0) { return false }
   @allowance = allowance
@@ -270,6 +293,9 @@ pub fn Ledger.close(edit self, at: Size) {
   require at < @holds.size
   claim @allowance == old @allowance and @spent == old @spent
   claim @holds == (old @holds)[..at] + (old @holds)[at + 1..]
+  claim every job: Text {
+    @lines_for(job) == (old self).lines_for(job) - if job == (old @holds)[at].job { 1 } else { 0 }
+  }
 
   _ = @holds.remove(at)
 }

@@ -33,15 +33,20 @@ pub type NewShots = List<NewShot> where 1 <= it.size <= max_shots
 
 pub data ShotList is Json { name: Name, shots: NewShots }
 
+// The shots of a job that's about to be submitted.
+pub type Unstarted { pub readonly shots: List<Shot> }
+  claim @shots.size >= 1
+
 // Fails with a 400 that names the first field that's wrong.
-pub fn ShotList.to_shots(self) -> List<Shot> {
+pub fn ShotList.to_shots(self) -> Unstarted {
   claim if succeeds {
-    result.size == @shots.size and every at in 0..result.size { @shots[at].is_start_of(result[at]) }
+    result.shots.size == @shots.size
+      and every at in 0..@shots.size { @shots[at].is_start_of(result.shots[at]) }
   }
 
   var shots = List<Shot>()
   for at, new in @shots { shots.push(new.to_shot("shots[{at}]")) }
-  shots
+  Unstarted { shots }
 }
 
 // The shot has the settings that were asked for, and is estimated from just these test frames.

@@ -8,7 +8,7 @@ import server/saved_state { Tx }
 import server/store
 import ./amounts { Ms }
 import ./estimate { Render }
-import ./ledger { Ledger }
+import ./ledger { Hold, Ledger }
 import ./names { Name }
 import ./shot { Shot }
 
@@ -46,6 +46,13 @@ pub data Job {
 }
 
 pub fn Job.is_done(self) -> Bool { @frames_done == @frames }
+
+// An open job is running or paused.
+pub fn Job.is_open(self) -> Bool {
+  claim result == (@frames_done != @frames and not @is_canceled)
+
+  not @is_done() and not @is_canceled
+}
 
 // Every key begins with a project's id, and that's also the owner of each `Private` row.
 pub type State {
@@ -128,6 +135,42 @@ fn State.is_estimate_current(self, project: Str, job: Str) -> Bool {
   hold.estimate == total
 }
 
+// Whether `rule` holds of each job whose line in a ledger has been added, edited, moved or removed.
+// It's given the project, the job, and the project's lines as they were and as they now are.
+inline fn all_line_changes(
+  before: State,
+  after: State,
+  rule: fn(Str, Str, [Hold], [Hold]) -> Bool,
+) -> Bool {
+  after.projects.all_changes(before.projects, (project, earlier, later) => {
+    (was, now) = (lines_of(earlier), lines_of(later))
+    (every at, line in was { now.get(at) == line or rule(project, line.job, was, now) })
+      and every at, line in now { was.get(at) == line or rule(project, line.job, was, now) }
+  })
+}
+
+fn lines_of(project: Private<Project>?) -> List<Hold> { peek(project else return []).ledger.holds }
+
+// Whether a job has one line among its project's `lines` if it's open, and otherwise has none.
+fn State.is_listed_if_open(self, project: Str, job: Str, lines: [Hold]) -> Bool {
+  is_open = @jobs.get((project, job)) is some(row) and peek(row).is_open()
+  lines.count(line => line.job == job) == if is_open { 1 } else { 0 }
+}
+
+// A change can break this by editing either a job or a ledger.
+fn lists_open_jobs(before: State, after: State) -> Bool {
+  claim if after.is_valid() { result }
+
+  after.jobs.all_changes(before.jobs, ((project, job), _, _) => {
+    after.is_listed_if_open(project, job, lines_of(after.projects.get(project)))
+  })
+    and all_line_changes(
+      before,
+      after,
+      (project, job, _, now) => after.is_listed_if_open(project, job, now),
+    )
+}
+
 pub State is saved_state.Stored {
   keeps_members = true
 
@@ -188,6 +231,13 @@ pub State is saved_state.Stored {
     kept_quality = tx.keeps_rule("a shot's quality is never raised", is_never_raised)
     proved require kept_quality
     guard_charges(before, after, edit tx)
+    is_listed = lists_open_jobs(before, after)
+    tx.guard_rule("a job has a line in its ledger exactly while it's open", is_listed)
+
+    if not tx.skips_proof {
+      proved require if before.is_valid() { after.is_valid() }
+      proved require if before.is_valid() { is_listed }
+    }
 
     // A request may break the rest, so they have messages, which are sent with a 409.
     has_lead = roles.all_changes(

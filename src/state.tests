@@ -37,8 +37,10 @@ test "only its team changes a project" {
     == "only its team changes a project"
 }
 
+// The job is canceled, so it needs no line in the ledger.
 fn put_job(edit state: State, id: Str, owner: Str = "p") {
-  state.jobs.put(("p", id), Private(owner, Job { name: "Lobby", artist: "art", frames: 1 }))
+  job = Job { name: "Lobby", artist: "art", frames: 1, is_canceled: true }
+  state.jobs.put(("p", id), Private(owner, job))
 }
 
 test "a job is kept under its project, by its team" {
@@ -177,4 +179,42 @@ test "a shot's quality is never raised" {
   )
 
   expect broken == "a shot's quality is never raised"
+}
+
+fn edit_job(edit state: State, change: fn(edit Job)) {
+  var job = copy peek(state.jobs.get(("p", "j")) else panic("there's a job"))
+  change(edit job)
+  state.jobs.put(("p", "j"), Private("p", job))
+}
+
+fn cancel_job(edit state: State) {
+  edit_job(edit state, job => job.is_canceled = true)
+  edit_ledger(edit state, ledger => ledger.close(0))
+}
+
+type LineSlip =
+  | line_dropped
+  | line_doubled
+  | line_for_no_job
+  | job_without_line
+  | canceled_with_line
+  | done_with_line
+
+test "a job has a line in its ledger exactly while it's open" {
+  expect broken_by("art", open_job) is none
+  expect broken_after(open_job, "art", cancel_job) is none
+
+  slip = each(LineSlip.all)
+  broken = broken_after(open_job, "lea", state => match slip {
+    :line_dropped => edit_ledger(edit state, ledger => ledger.close(0))
+    :line_doubled => edit_ledger(edit state, ledger => ledger.submit("j", 16))
+    :line_for_no_job => edit_ledger(edit state, ledger => ledger.submit("k", 0))
+    :job_without_line => {
+      state.jobs.put(("p", "k"), Private("p", Job { name: "Roof", artist: "art", frames: 1 }))
+    }
+    :canceled_with_line => edit_job(edit state, job => job.is_canceled = true)
+    :done_with_line => edit_job(edit state, job => job.frames_done = 2)
+  })
+
+  expect broken == "a job has a line in its ledger exactly while it's open"
 }

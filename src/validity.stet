@@ -1,6 +1,23 @@
 // What's true of the saved data between changes. Nothing here runs: it's for the proofs.
 part of state
 
+// A new server starts out valid, and `State.rules` proves that every change keeps it so.
+pub spec fn State.is_valid(self) -> Bool {
+  every project: Text {
+    every job: Text { @has_right_lines(project, job) }
+  }
+}
+
+pub proof fn new_state_is_valid() { claim State {}.is_valid() }
+
+// A job has one line in its project's ledger while it's neither done nor canceled, and no line
+// stands for anything else.
+pub spec fn State.has_right_lines(self, project: Str, job: Str) -> Bool {
+  is_open =
+    @job_at(project, job) is some(row) and row.frames_done != row.frames and not row.is_canceled
+  (@ledger_at(project)?.lines_for(job) else 0) == if is_open { 1 } else { 0 }
+}
+
 // What a stored row holds, whoever owns it.
 pub spec fn unsealed<T: Copy>(stored: Private<T>?) -> T? {
   row = try stored
