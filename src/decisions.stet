@@ -54,15 +54,27 @@ fn resume(
 fn cancel(caller: SignedIn<Text>, request: Request, project: Str, job: Str) -> Response {
   database.write(request, caller, (state, tx) => {
     viewer = access.writer_for(state, tx, project)
-    var canceled = access.job(state, viewer, job)
-    viewer.permit(:change_job, about: canceled.artist)
-    var row = access.project(state, viewer)
-    row.ledger.close(find_open(row.ledger, job))
-    canceled.is_canceled = true
-    state.projects.put(project, Private(project, row))
-    state.jobs.put((project, job), Private(project, canceled))
+    viewer.permit(:change_job, about: access.job(state, viewer, job).artist)
+    end_job(edit state, viewer, job)
     http.json_of(200, job_views.summary(state, viewer, job))
   })
+}
+
+// Marks an open job as canceled, and frees its reservation.
+fn end_job(edit state: State, viewer: Viewer, job: Str) {
+  claim if succeeds and (old state).is_valid() { state.is_valid() }
+
+  project = viewer.project_id()
+  var row = access.project(state, viewer), canceled = access.job(state, viewer, job)
+  row.ledger.close(find_open(row.ledger, job))
+  canceled.is_canceled = true
+  state.projects.put(project, Private(project, row))
+  state.jobs.put((project, job), Private(project, canceled))
+  prove if (old state).is_valid() { state.is_valid() } by {
+    prove (old state).is_job_valid(project, job)
+    prove state.is_job_valid(project, job)
+    state.stays_valid_with(old state, project, job)
+  }
 }
 
 data NewMix is Json { shots: List<Choice> }
@@ -78,20 +90,35 @@ fn apply_mix(
   database.write(request, caller, (state, tx) => {
     viewer = access.writer_for(state, tx, project)
     viewer.permit(:change_job, about: access.job(state, viewer, job).artist)
-    var row = access.project(state, viewer)
-    at = find_open(row.ledger, job)
-    shots = lower_shots(edit state, viewer, job, mix.shots)
-
-    // Otherwise an empty mix would restart a paused job without a lead.
-    cheaper = shot.total_estimate(shots)
-    if cheaper == row.ledger.holds[at].estimate {
-      fail error.conflict("That mix saves nothing.", code: "no_saving")
-    }
-
-    row.ledger.lower_estimate(at, cheaper)
-    state.projects.put(project, Private(project, row))
+    make_cheaper(edit state, viewer, job, mix.shots)
     http.json_of(200, job_views.details(state, viewer, job))
   })
+}
+
+// Lowers an open job's shots, and its estimate with them.
+fn make_cheaper(edit state: State, viewer: Viewer, job: Str, choices: [Choice]) {
+  claim if succeeds and (old state).is_valid() { state.is_valid() }
+
+  project = viewer.project_id()
+  var row = access.project(state, viewer)
+  at = find_open(row.ledger, job)
+  shots = lower_shots(edit state, viewer, job, choices)
+
+  // Otherwise an empty mix would restart a paused job without a lead.
+  cheaper = shot.total_estimate(shots)
+  if cheaper == row.ledger.holds[at].estimate {
+    fail error.conflict("That mix saves nothing.", code: "no_saving")
+  }
+
+  row.ledger.lower_estimate(at, cheaper)
+  state.projects.put(project, Private(project, row))
+  prove if (old state).is_valid() { state.is_valid() } by {
+    prove (old state).is_job_valid(project, job)
+    prove state.has_shots(project, job, shots)
+    prove state.adds_up(project, job, shots)
+    state.is_job_valid_by(project, job, shots)
+    state.stays_valid_with(old state, project, job)
+  }
 }
 
 // Saves each choice, and returns all of the job's shots as they now are.

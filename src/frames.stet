@@ -5,11 +5,12 @@ import server/http { Request, Response, SignedIn }
 import server/private_rows { Private }
 import server/verbs { Verbs }
 import ./access { Viewer }
-import ./amounts { FrameSeconds, Seconds }
+import ./amounts { FrameSeconds, Ms, Seconds }
 import ./estimate { Frame, Quality, Render }
 import ./job_views
+import ./ledger { Ledger }
 import ./shot { total_estimate }
-import ./state { database, State, unsealed }
+import ./state { database, Job, State, unsealed }
 
 pub fn add_routes(edit router: http.Router<Text>) {
   router.write("PUT /projects/:project/jobs/:job/shots/:shot/frames/:frame", report)
@@ -84,15 +85,35 @@ fn finish_frame(
   state.jobs.put((id, job_id), Private(id, job))
 
   var project = access.project(state, viewer)
-  if job.is_canceled {
-    project.ledger.record_late_frame(render.ms)
-  } else {
-    at = project.ledger.find(job_id) else panic("a job is open until it's done or canceled")
-    project.ledger.record_frame(at, render.ms, total_estimate(shots))
-    if job.is_done() { project.ledger.close(at) }
+  charge(edit project.ledger, job_id, job, render.ms, total_estimate(shots))
+  state.projects.put(id, Private(id, project))
+  prove if (old state).is_valid() { state.is_valid() } by {
+    prove (old state).is_job_valid(id, job_id)
+    prove state.has_shots(id, job_id, shots)
+    prove state.adds_up(id, job_id, shots)
+    state.is_job_valid_by(id, job_id, shots)
+    state.stays_valid_with(old state, id, job_id)
+  }
+}
+
+// Charges for a frame of `job`, which already counts it as finished.
+fn charge(edit ledger: Ledger, job_id: Str, job: Job, frame: Ms, estimate: Ms) {
+  spec was = old ledger
+  spec ends = job.is_done() and not job.is_canceled
+  claim ledger.allowance == was.allowance and ledger.spent == was.spent + frame
+  claim job.is_canceled or was.lines_for(job_id) > 0
+  claim ledger.lines_for(job_id) == was.lines_for(job_id) - if ends { 1 } else { 0 }
+  claim if job.is_open() and was.lines_for(job_id) == 1 { ledger.estimate_for(job_id) == estimate }
+  claim every other: Text {
+    other == job_id
+      or (ledger.lines_for(other) == was.lines_for(other)
+        and ledger.estimate_for(other) == was.estimate_for(other))
   }
 
-  state.projects.put(id, Private(id, project))
+  if job.is_canceled { return ledger.record_late_frame(frame) }
+  at = ledger.find(job_id) else panic("a job is open until it's done or canceled")
+  ledger.record_frame(at, frame, estimate)
+  if job.is_done() { ledger.close(at) }
 }
 
 // Where a frame's time comes from. The last two are estimates.

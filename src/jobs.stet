@@ -53,9 +53,14 @@ fn save_job(edit state: State, viewer: Viewer, id: Str, name: Name, artist: Str,
   insert_shots(edit state.shots, project, id, new.shots)
   row.ledger.submit(id, shot.total_estimate(new.shots))
   state.projects.put(project, Private(project, row))
-  prove if (old state).is_valid() { (old state).has_right_lines(project, id) }
-  prove if (old state).is_valid() { state.ledger_at(project)?.lines_for(id) == 1 }
-  prove if (old state).is_valid() { state.has_right_lines(project, id) }
+  prove if (old state).is_valid() { state.is_valid() } by {
+    prove (old state).is_job_valid(project, id)
+    prove (old state).has_shots(project, id, []) and (old state).adds_up(project, id, [])
+    prove state.has_shots(project, id, new.shots)
+    prove state.adds_up(project, id, new.shots)
+    state.is_job_valid_by(project, id, new.shots)
+    state.stays_valid_with(old state, project, id)
+  }
 }
 
 type ShotTable = store.Table<(Text, Text, Int), Private<Shot>>

@@ -57,6 +57,23 @@ pub spec fn Ledger.lines_for(self, job: Str) -> Int {
   @holds.count(hold => hold.job == job)
 }
 
+// The estimate on this job's line, or 0 if it has none.
+pub spec fn Ledger.estimate_for(self, job: Str) -> Int {
+  opaque
+  @holds.sum(hold => if hold.job == job { hold.estimate } else { 0 })
+}
+
+pub spec fn Ledger.keeps_estimates(self, was: Ledger) -> Bool {
+  every job: Text { @estimate_for(job) == was.estimate_for(job) }
+}
+
+// Whether this job now has this estimate, and every other job has the one that it had.
+pub spec fn Ledger.has_new_estimate(self, was: Ledger, job: Str, estimate: Int) -> Bool {
+  (@lines_for(job) != 1 or @estimate_for(job) == estimate) and every other: Text {
+    other == job or @estimate_for(other) == was.estimate_for(other)
+  }
+}
+
 // Whether every job has as many lines as it had in `was`.
 pub spec fn Ledger.keeps_lines(self, was: Ledger) -> Bool {
   every job: Text { @lines_for(job) == was.lines_for(job) }
@@ -96,6 +113,8 @@ pub fn Ledger.submit(edit self, job: Str, estimate: Ms) {
     @lines_for(other) == (old self).lines_for(other) + if other == job { 1 } else { 0 }
   }
 
+  claim @has_new_estimate(old self, job, estimate)
+
   wanted = cautious(estimate)
   is_running = wanted <= @free()
   @holds.push(Hold { job, is_running, estimate, reserved: if is_running { wanted } else { 0 } })
@@ -112,7 +131,7 @@ pub fn Ledger.record_frame(edit self, at: Size, frame: Ms, estimate: Ms) {
   spec room = old @allowance - old @spent - frame - others
   claim @allowance == old @allowance and @spent == old @spent + frame
   claim is_same_jobs_and_none_started(was, @holds) and @holds[at].estimate == estimate
-  claim @keeps_lines(old self)
+  claim @keeps_lines(old self) and @has_new_estimate(old self, was[at].job, estimate)
 
   // It's paused exactly when its estimate would eat into what the others have reserved.
   claim @holds[at].is_running == (was[at].is_running and estimate <= room)
@@ -223,7 +242,9 @@ pub fn Ledger.resume(edit self, at: Size, extra: Ms) -> Bool {
   spec was = old @holds
   claim result == (cautious(was[at].estimate) <= (old self).room_for(at) + extra)
   claim @spent == old @spent and @allowance == old @allowance + if result { extra } else { 0 }
-  claim is_same_apart_from(was, @holds, at) and @keeps_lines(old self)
+  claim is_same_apart_from(was, @holds, at)
+    and @keeps_lines(old self)
+    and @keeps_estimates(old self)
   claim @holds[at]
     == if result {
       Hold { ..was[at], is_running: true, reserved: cautious(was[at].estimate) }
@@ -253,6 +274,7 @@ pub fn Ledger.lower_estimate(edit self, at: Size, estimate: Ms) {
   spec fits = cautious(estimate) <= (old self).room_for(at)
   claim @allowance == old @allowance and @spent == old @spent
   claim is_same_apart_from(was, @holds, at) and @keeps_lines(old self)
+  claim @has_new_estimate(old self, was[at].job, estimate)
   claim @holds[at]
     == if fits {
       Hold { ..was[at], estimate, is_running: true, reserved: cautious(estimate) }
@@ -267,7 +289,7 @@ pub fn Ledger.lower_estimate(edit self, at: Size, estimate: Ms) {
 // Charges for a frame that finished after its job was canceled.
 pub fn Ledger.record_late_frame(edit self, frame: Ms) {
   claim @allowance == old @allowance and @spent == old @spent + frame
-  claim is_shrunk(old @holds, @holds) and @keeps_lines(old self)
+  claim is_shrunk(old @holds, @holds) and @keeps_lines(old self) and @keeps_estimates(old self)
   claim if frame <= (old self).free() { @holds == old @holds }
   claim @holds.sum(hold => hold.reserved)
     == max((old @holds).sum(hold => hold.reserved) + min((old self).free() - frame, 0), 0)
@@ -281,7 +303,8 @@ pub fn Ledger.set_allowance(edit self, allowance: Ms) -> Bool {
   claim result
     == (allowance >= old @allowance or allowance >= @spent + @holds.sum(hold => hold.reserved))
   claim @allowance == if result { allowance } else { old @allowance }
-  claim @spent == old @spent and @holds == old @holds and @keeps_lines(old self)
+  claim @spent == old @spent and @holds == old @holds
+  claim @keeps_lines(old self) and @keeps_estimates(old self)
 
   if @allowance - allowance > max(@free(), 0) { return false }
   @allowance = allowance
@@ -293,6 +316,10 @@ pub fn Ledger.close(edit self, at: Size) {
   require at < @holds.size
   claim @allowance == old @allowance and @spent == old @spent
   claim @holds == (old @holds)[..at] + (old @holds)[at + 1..]
+  claim every job: Text {
+    job == (old @holds)[at].job or @estimate_for(job) == (old self).estimate_for(job)
+  }
+
   claim every job: Text {
     @lines_for(job) == (old self).lines_for(job) - if job == (old @holds)[at].job { 1 } else { 0 }
   }

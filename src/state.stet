@@ -119,20 +119,30 @@ fn guard_charges(before: State, after: State, edit tx: Tx) {
     shots.get(key) is some(row) and peek(row).frames_done == frames.count_under(key)
   })
 
+  // A job's estimate goes stale if either its shots or its line change alone.
   jobs_revised = shots.all_changes(
     before.shots,
     ((project, job, _), _, _) => after.is_estimate_current(project, job),
   )
-  tx.guard_rule("a finished frame isn't estimated any more", shots_revised and jobs_revised)
+
+  lines_revised = all_line_changes(before, after, (project, job, was, now) => {
+    line_of(was, job)?.estimate == line_of(now, job)?.estimate
+      or after.is_estimate_current(project, job)
+  })
+
+  tx.guard_rule(
+    "a finished frame isn't estimated any more",
+    shots_revised and jobs_revised and lines_revised,
+  )
 }
 
-// Whether an open job's estimate in the ledger is the total of its shots'.
+// Whether an open job has a line in the ledger, whose estimate is the total of its shots'.
 fn State.is_estimate_current(self, project: Str, job: Str) -> Bool {
-  row = @projects.get(project) else return false
-  hold = peek(row).ledger.holds.first_where(each => each.job == job) else return true
+  row = @jobs.get((project, job)) else return false
+  if not peek(row).is_open() { return true }
   var total = 0
   for each in @shots.all().under((project, job)) { total += peek(each.value()).estimate() }
-  hold.estimate == total
+  line_of(lines_of(@projects.get(project)), job)?.estimate == total
 }
 
 // Whether `rule` holds of each job whose line in a ledger has been added, edited, moved or removed.
@@ -150,6 +160,8 @@ inline fn all_line_changes(
 }
 
 fn lines_of(project: Private<Project>?) -> List<Hold> { peek(project else return []).ledger.holds }
+
+fn line_of(lines: [Hold], job: Str) -> read Hold? { lines.first_where(line => line.job == job) }
 
 // Whether a job has one line among its project's `lines` if it's open, and otherwise has none.
 fn State.is_listed_if_open(self, project: Str, job: Str, lines: [Hold]) -> Bool {
@@ -230,13 +242,13 @@ pub State is saved_state.Stored {
 
     kept_quality = tx.keeps_rule("a shot's quality is never raised", is_never_raised)
     proved require kept_quality
-    guard_charges(before, after, edit tx)
     is_listed = lists_open_jobs(before, after)
     tx.guard_rule("a job has a line in its ledger exactly while it's open", is_listed)
+    guard_charges(before, after, edit tx)
 
     if not tx.skips_proof {
-      proved require if before.is_valid() { after.is_valid() }
-      proved require if before.is_valid() { is_listed }
+      proof after.stays_valid(before)
+      proved require if before.is_valid() { after.is_valid() and is_listed }
     }
 
     // A request may break the rest, so they have messages, which are sent with a 409.

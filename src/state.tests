@@ -126,6 +126,19 @@ test "a finished frame is charged once, and isn't estimated any more" {
   expect broken_after(open_job, "art", state => finish_frame(edit state, slip)) == rule
 }
 
+test "a job's estimate changes only with its shots" {
+  broken = broken_after(open_job, "lea", state => {
+    edit_ledger(edit state, ledger => ledger.lower_estimate(0, 15))
+  })
+
+  expect broken == "a finished frame isn't estimated any more"
+}
+
+test "a shot belongs to a job" {
+  expect broken_by("lea", state => state.shots.put(("p", "k", 1), Private("p", two_frame_shot())))
+    == "a finished frame isn't estimated any more"
+}
+
 test "a real time never changes" {
   broken = broken_after(
     state => {
