@@ -110,7 +110,7 @@ pub fn finished_frames(
   job_id: Str,
   shot_number: Int,
 ) -> Map<Int, Render> {
-  claim state.has_frames(viewer.project_id(), job_id, shot_number, result)
+  claim state.has_frames((viewer.project_id(), job_id, shot_number), result)
 
   var finished = Map<Int, Render>()
   project_id = viewer.project_id()

@@ -73,7 +73,8 @@ fn end_job(edit state: State, viewer: Viewer, job: Str) {
   prove if (old state).is_valid() { state.is_valid() } by {
     prove (old state).is_job_valid(project, job)
     prove state.is_job_valid(project, job)
-    state.stays_valid_with(old state, project, job)
+    state.jobs_stay_valid_with(old state, project, job)
+    state.shots_stay_valid(old state)
   }
 }
 
@@ -103,6 +104,7 @@ fn make_cheaper(edit state: State, viewer: Viewer, job: Str, choices: [Choice]) 
   var row = access.project(state, viewer)
   at = find_open(row.ledger, job)
   shots = lower_shots(edit state, viewer, job, choices)
+  proof if (old state).is_valid() { state.lowering_keeps_totals(old state, project, job, shots) }
 
   // Otherwise an empty mix would restart a paused job without a lead.
   cheaper = shot.total_estimate(shots)
@@ -117,7 +119,8 @@ fn make_cheaper(edit state: State, viewer: Viewer, job: Str, choices: [Choice]) 
     prove state.has_shots(project, job, shots)
     prove state.adds_up(project, job, shots)
     state.is_job_valid_by(project, job, shots)
-    state.stays_valid_with(old state, project, job)
+    state.jobs_stay_valid_with(old state, project, job)
+    state.shots_stay_valid(old state)
   }
 }
 

@@ -10,7 +10,7 @@ import ./estimate { Frame, Quality, Render }
 import ./job_views
 import ./ledger { Ledger }
 import ./shot { total_estimate }
-import ./state { database, Job, State, unsealed }
+import ./state { database, Job, ShotKey, State }
 
 pub fn add_routes(edit router: http.Router<Text>) {
   router.write("PUT /projects/:project/jobs/:job/shots/:shot/frames/:frame", report)
@@ -34,10 +34,6 @@ fn report(
   database.write(request, caller, (state, tx) => {
     viewer = access.writer_for(state, tx, project)
     viewer.permit(:report_frame, about: access.job(state, viewer, job).artist)
-    if not (1 <= frame <= access.shot(state, viewer, job, shot).plan.frames) {
-      fail error.not_found()
-    }
-
     match access.frame(state, viewer, job, shot, frame) {
       none => finish_frame(edit state, viewer, job, shot, frame, render)
       some(earlier) => if earlier != render {
@@ -61,22 +57,13 @@ fn finish_frame(
   frame: Int,
   render: Render,
 ) {
-  claim if succeeds and (old state).is_valid() { state.is_valid() }
   spec key = (viewer.project_id(), job_id, shot_number)
-  claim if succeeds {
-    state.shots.differs_only_at((old state).shots, key)
-      and unsealed((old state).shots.row(key)) is some(earlier)
-      and unsealed(state.shots.row(key)) is some(later)
-      and identical(later.plan, earlier.plan)
-      and later.quality == earlier.quality
-  }
+  claim if succeeds and (old state).is_valid() { state.is_valid() }
+  claim if succeeds { has_revised(old state, state, key) }
 
   id = viewer.project_id()
-  state.frames.insert((id, job_id, shot_number, frame), Private(id, render))
-
-  var revised = access.shot(state, viewer, job_id, shot_number)
-  revised.revise(access.finished_frames(state, viewer, job_id, shot_number))
-  state.shots.put((id, job_id, shot_number), Private(id, revised))
+  save_frame(edit state, viewer, job_id, shot_number, frame, render)
+  spec saved = state
 
   shots = access.shots(state, viewer, job_id)
   var job = access.job(state, viewer, job_id)
@@ -89,11 +76,79 @@ fn finish_frame(
   state.projects.put(id, Private(id, project))
   prove if (old state).is_valid() { state.is_valid() } by {
     prove (old state).is_job_valid(id, job_id)
+    if (old state).shot_at(key) is some(earlier) {
+      prove 1 <= shot_number <= shots.size
+        and identical(saved.shot_at(key), some(shots[shot_number - 1]))
+      (old state).job_adds_up(id, job_id, shots.with_item_at(shot_number - 1, earlier))
+    }
+
+    prove state.job_at(id, job_id) is some(row) and row.has_totals_of(shots)
     prove state.has_shots(id, job_id, shots)
     prove state.adds_up(id, job_id, shots)
     state.is_job_valid_by(id, job_id, shots)
-    state.stays_valid_with(old state, id, job_id)
+    state.jobs_stay_valid_with(old state, id, job_id)
+    state.shots_stay_valid(saved)
   }
+}
+
+// Saves a frame's real time, and works its shot's cost out again.
+fn save_frame(
+  edit state: State,
+  viewer: Viewer,
+  job_id: Str,
+  shot_number: Int,
+  frame: Int,
+  render: Render,
+) {
+  spec was = old state
+  spec key = (viewer.project_id(), job_id, shot_number)
+  claim if succeeds { has_revised(was, state, key) }
+  claim if succeeds and was.has_valid_shots() { state.has_valid_shots() }
+
+  // The frame is counted once, and at its real time.
+  claim if succeeds and was.has_valid_shots() {
+    was.shot_at(key) is some(earlier)
+      and state.shot_at(key) is some(later)
+      and later.frames_done == earlier.frames_done + 1
+      and later.spent == earlier.spent + render.ms
+  }
+
+  id = viewer.project_id()
+  var revised = access.shot(state, viewer, job_id, shot_number)
+  if not (1 <= frame <= revised.plan.frames) { fail error.not_found() }
+  state.frames.insert((id, job_id, shot_number, frame), Private(id, render))
+  finished = access.finished_frames(state, viewer, job_id, shot_number)
+  spec earlier = revised
+  revised.revise(finished)
+  spec later = revised
+  state.shots.put((id, job_id, shot_number), Private(id, revised))
+  proof if was.has_valid_shots() {
+    prove was.is_shot_valid(key)
+    prove state.has_frames(key, finished)
+    prove every before: Map<Int, Render> {
+      if was.has_frames(key, before)
+          and earlier.is_current(before)
+          and earlier.plan.covers(before) {
+        later.frames_done == earlier.frames_done + 1
+          and later.spent == earlier.spent + render.ms
+          and later.plan.covers(finished)
+      }
+    } by {
+      later.counts_one_more(earlier, finished, frame, render, before)
+    }
+
+    prove state.is_shot_valid(key)
+    state.shots_stay_valid(was)
+  }
+}
+
+// Whether this shot is the only one that has changed, and it has kept its plan and its quality.
+spec fn has_revised(was: State, now: State, key: ShotKey) -> Bool {
+  now.shots.differs_only_at(was.shots, key)
+    and was.shot_at(key) is some(earlier)
+    and now.shot_at(key) is some(later)
+    and identical(later.plan, earlier.plan)
+    and later.quality == earlier.quality
 }
 
 // Charges for a frame of `job`, which already counts it as finished.
@@ -104,11 +159,7 @@ fn charge(edit ledger: Ledger, job_id: Str, job: Job, frame: Ms, estimate: Ms) {
   claim job.is_canceled or was.lines_for(job_id) > 0
   claim ledger.lines_for(job_id) == was.lines_for(job_id) - if ends { 1 } else { 0 }
   claim if job.is_open() and was.lines_for(job_id) == 1 { ledger.estimate_for(job_id) == estimate }
-  claim every other: Text {
-    other == job_id
-      or (ledger.lines_for(other) == was.lines_for(other)
-        and ledger.estimate_for(other) == was.estimate_for(other))
-  }
+  claim ledger.keeps_other_jobs(was, job_id)
 
   if job.is_canceled { return ledger.record_late_frame(frame) }
   at = ledger.find(job_id) else panic("a job is open until it's done or canceled")

@@ -11,7 +11,7 @@ import ./names { Name }
 import ./paging { Wanted }
 import ./shot { Shot }
 import ./shot_list { ShotList, Unstarted }
-import ./state { database, Job, State, unsealed }
+import ./state { database, Job, ShotKey, State, unsealed }
 
 // Every change to a project rewrites its ledger, which has a line for each open job.
 const max_open_jobs = 200
@@ -49,6 +49,9 @@ fn save_job(edit state: State, viewer: Viewer, id: Str, name: Name, artist: Str,
 
   job = Job { name, artist, frames: new.shots.sum(each => each.plan.frames) }
   prove job.frames >= 1
+  prove new.shots.sum(each => Int(each.frames_done)) == 0
+  prove new.shots.sum(each => Int(each.spent)) == 0
+  prove job.has_totals_of(new.shots)
   state.jobs.insert((project, id), Private(project, job))
   insert_shots(edit state.shots, project, id, new.shots)
   row.ledger.submit(id, shot.total_estimate(new.shots))
@@ -57,9 +60,21 @@ fn save_job(edit state: State, viewer: Viewer, id: Str, name: Name, artist: Str,
     prove (old state).is_job_valid(project, id)
     prove (old state).has_shots(project, id, []) and (old state).adds_up(project, id, [])
     prove state.has_shots(project, id, new.shots)
+    prove state.lines_for(project, id) == 1
     prove state.adds_up(project, id, new.shots)
     state.is_job_valid_by(project, id, new.shots)
-    state.stays_valid_with(old state, project, id)
+    state.jobs_stay_valid_with(old state, project, id)
+    prove every key: ShotKey {
+      if key.0 == project and key.1 == id and 1 <= key.2 <= new.shots.size {
+        state.is_shot_valid(key)
+      }
+    } by {
+      prove (old state).is_shot_valid(key) and (old state).shot_at(key) is none
+      prove state.has_frames(key, Map())
+      prove identical(state.shot_at(key), some(new.shots[key.2 - 1]))
+    }
+
+    state.shots_stay_valid(old state)
   }
 }
 

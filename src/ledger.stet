@@ -74,6 +74,14 @@ pub spec fn Ledger.has_new_estimate(self, was: Ledger, job: Str, estimate: Int) 
   }
 }
 
+pub spec fn Ledger.keeps_other_jobs(self, was: Ledger, job: Str) -> Bool {
+  every other: Text {
+    other == job
+      or (@lines_for(other) == was.lines_for(other)
+        and @estimate_for(other) == was.estimate_for(other))
+  }
+}
+
 // Whether every job has as many lines as it had in `was`.
 pub spec fn Ledger.keeps_lines(self, was: Ledger) -> Bool {
   every job: Text { @lines_for(job) == was.lines_for(job) }

@@ -43,6 +43,8 @@ pub fn Shot.start(take plan: Plan, quality: Quality) -> Shot? {
       and shot.draft_left == estimate.draft_left(plan.timeline(Map()))
   }
 
+  claim if result is some(shot) { shot.is_current(Map()) }
+
   // No job starts on the strength of frames that were taken to be free.
   claim if result is some(shot) { shot.draft_left >= plan.frames }
 
@@ -58,11 +60,73 @@ pub fn Shot.revise(edit self, finished: Map<Int, Render>) {
   claim @frames_done == frames.count(frame => frame is :finished(_))
   claim @spent == frames.sum(frame => if frame is :finished(render) { Int(render.ms) } else { 0 })
   claim @draft_left == estimate.draft_left(frames)
+  claim @is_current(finished)
 
   timeline = @plan.timeline(finished)
   @frames_done = timeline.count(frame => frame is :finished(_))
   @spent = timeline.sum(frame => frame.real_ms())
   @draft_left = estimate.draft_left(timeline)
+}
+
+// Whether the shot counts each of these finished frames at its real time, and estimates the others.
+pub spec fn Shot.is_current(self, finished: Map<Int, Render>) -> Bool {
+  @plan.has_totals(finished, @frames_done, @spent, @draft_left)
+}
+
+spec fn Plan.has_totals(
+  self,
+  finished: Map<Int, Render>,
+  done: Int,
+  spent: Int,
+  left: Int,
+) -> Bool {
+  opaque
+  any frames: List<Frame> {
+    @is_timeline(finished, frames) and adds_up_to(frames, done, spent, left)
+  }
+}
+
+spec fn adds_up_to(frames: [Frame], done: Int, spent: Int, left: Int) -> Bool {
+  done == frames.count(frame => frame is :finished(_))
+    and spent == frames.sum(frame => if frame is :finished(render) { Int(render.ms) } else { 0 })
+    and frames.size <= max_frames
+    and frames.any(frame => frame is not :untimed)
+    and left == estimate.draft_left(frames)
+}
+
+// A real time replaces whatever else was known of its frame, even a test.
+spec fn Plan.is_timeline(self, finished: Map<Int, Render>, frames: [Frame]) -> Bool {
+  frames.size == @frames and every at in 0..@frames {
+    match frames[at] {
+      :finished(render) => finished.get(at + 1) == render
+      :tested(ms) => not finished.has(at + 1) and @tests.get(at + 1) == ms
+      :untimed => not finished.has(at + 1) and not @tests.has(at + 1)
+    }
+  }
+}
+
+// One more finished frame adds one to a shot's count, and its real time to what the shot has spent.
+pub proof fn Shot.counts_one_more(
+  self,
+  earlier: Shot,
+  finished: Map<Int, Render>,
+  frame: Int,
+  render: Render,
+  before: Map<Int, Render>,
+) {
+  require identical(@plan, earlier.plan), 1 <= frame <= @plan.frames
+  require @is_current(finished), earlier.is_current(before)
+  require finished.get(frame) == render, not before.has(frame)
+  require every other: Int { other == frame or finished.get(other) == before.get(other) }
+  claim @frames_done == earlier.frames_done + 1 and @spent == earlier.spent + render.ms
+
+  prove every was: List<Frame> {
+    every now: List<Frame> {
+      if @plan.is_timeline(before, was) and @plan.is_timeline(finished, now) {
+        was[frame - 1] is not :finished(_) and now == was.with_item_at(frame - 1, :finished(render))
+      }
+    }
+  }
 }
 
 // Returns false, and changes nothing, unless `quality` is from the minimum up to what it has now.
@@ -85,18 +149,13 @@ pub spec fn Shot.is_lowered(self, earlier: Shot) -> Bool {
     and @quality.weight <= earlier.quality.weight
 }
 
+pub spec fn Plan.covers(self, finished: Map<Int, Render>) -> Bool {
+  every number: Int { not finished.has(number) or 1 <= number <= @frames }
+}
+
 // Returns what's known of each frame, given the finished ones by their numbers.
 pub fn Plan.timeline(self, finished: Map<Int, Render>) -> List<Frame> {
-  claim result.size == @frames
-
-  // A real time replaces whatever else was known of its frame, even a test.
-  claim every at in 0..@frames {
-    match result[at] {
-      :finished(render) => finished.get(at + 1) == render
-      :tested(ms) => not finished.has(at + 1) and @tests.get(at + 1) == ms
-      :untimed => not finished.has(at + 1) and not @tests.has(at + 1)
-    }
-  }
+  claim @is_timeline(finished, result)
 
   List.filled_by(@frames, at => @frame(at + 1, finished))
 }

@@ -36,6 +36,9 @@ pub data ShotList is Json { name: Name, shots: NewShots }
 // The shots of a job that's about to be submitted.
 pub type Unstarted { pub readonly shots: List<Shot> }
   claim @shots.size >= 1
+  claim every shot in @shots {
+    shot.frames_done == 0 and shot.spent == 0 and shot.is_current(Map())
+  }
 
 // Fails with a 400 that names the first field that's wrong.
 pub fn ShotList.to_shots(self) -> Unstarted {
@@ -70,7 +73,7 @@ spec fn NewShot.is_scaled(self, sample: TestFrame, draft_ms: Int) -> Bool {
 }
 
 fn NewShot.to_shot(self, path: Str) -> Shot {
-  claim if succeeds { @is_start_of(result) }
+  claim if succeeds { @is_start_of(result) and result.is_current(Map()) }
 
   size = ImageSize { width: @width, height: @height }
   var tests = Map<Int, FrameMs>()

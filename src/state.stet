@@ -1,6 +1,6 @@
 // The stored data, and the rules that it follows. Rows are kept in memory, and each change is
 // synced to a log on disk before its response is sent.
-part validity
+part validity, validity_lemmas
 
 import json { Json }
 import server/private_rows { Private }
@@ -171,7 +171,7 @@ fn State.is_listed_if_open(self, project: Str, job: Str, lines: [Hold]) -> Bool 
 
 // A change can break this by editing either a job or a ledger.
 fn lists_open_jobs(before: State, after: State) -> Bool {
-  claim if after.is_valid() { result }
+  claim if after.has_valid_jobs() { result }
 
   after.jobs.all_changes(before.jobs, ((project, job), _, _) => {
     after.is_listed_if_open(project, job, lines_of(after.projects.get(project)))
@@ -247,7 +247,8 @@ pub State is saved_state.Stored {
     guard_charges(before, after, edit tx)
 
     if not tx.skips_proof {
-      proof after.stays_valid(before)
+      proof after.shots_stay_valid(before)
+      proof after.jobs_stay_valid(before)
       proved require if before.is_valid() { after.is_valid() and is_listed }
     }
 

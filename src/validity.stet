@@ -2,20 +2,27 @@
 part of state
 
 // A new server starts out valid, and `State.rules` proves that every change keeps it so.
-pub spec fn State.is_valid(self) -> Bool {
+pub spec fn State.is_valid(self) -> Bool { @has_valid_shots() and @has_valid_jobs() }
+
+pub spec fn State.has_valid_shots(self) -> Bool {
   opaque
-  every project: Text {
-    every job: Text { @is_job_valid(project, job) }
+  every key: ShotKey { @is_shot_valid(key) }
+}
+
+// A shot counts each of its saved frames at its real time, and estimates only the others. No frame
+// is saved for a shot that doesn't exist, or past the end of one that does.
+pub spec fn State.is_shot_valid(self, key: ShotKey) -> Bool {
+  opaque
+  shot = @shot_at(key) else return @has_frames(key, Map())
+  any finished: Map<Int, Render> {
+    @has_frames(key, finished) and shot.is_current(finished) and shot.plan.covers(finished)
   }
 }
 
-pub proof fn new_state_is_valid() {
-  claim State {}.is_valid()
-
-  prove every project: Text {
-    every job: Text { State {}.is_job_valid(project, job) }
-  } by {
-    State {}.is_job_valid_by(project, job, [])
+pub spec fn State.has_valid_jobs(self) -> Bool {
+  opaque
+  every project: Text {
+    every job: Text { @is_job_valid(project, job) }
   }
 }
 
@@ -26,88 +33,30 @@ pub spec fn State.is_job_valid(self, project: Str, job: Str) -> Bool {
   }
 }
 
-// Whether a job's row and its line in the ledger say what its shots do.
+// A job's totals are those of its shots. While it's neither done nor canceled, it has one line in
+// its project's ledger, with their estimate. No line or shot stands for anything else.
 pub spec fn State.adds_up(self, project: Str, job: Str, shots: [Shot]) -> Bool {
-  lines = @ledger_at(project)?.lines_for(job) else 0
+  lines = @lines_for(project, job)
   row = @job_at(project, job) else return shots.is_empty() and lines == 0
   is_open = row.frames_done != row.frames and not row.is_canceled
-  lines == (if is_open { 1 } else { 0 })
-    and (not is_open
-      or @ledger_at(project)?.estimate_for(job) == shots.sum(shot => shot.exact_estimate()))
-}
-
-// Whether the two states have the same rows for this job, and the same estimate for it.
-spec fn State.agrees_on(self, was: State, project: Str, job: Str) -> Bool {
-  (@ledger_at(project)?.lines_for(job) else 0) == (was.ledger_at(project)?.lines_for(job) else 0)
-    and (@ledger_at(project)?.estimate_for(job) else 0)
-      == (was.ledger_at(project)?.estimate_for(job) else 0)
-    and identical(@jobs.row((project, job)), was.jobs.row((project, job)))
-    and every number: Int {
-      identical(@shots.row((project, job, number)), was.shots.row((project, job, number)))
+  row.has_totals_of(shots)
+    and if is_open {
+      lines == 1 and @estimate_for(project, job) == shots.sum(shot => shot.exact_estimate())
+    } else {
+      lines == 0
     }
 }
 
-pub proof fn State.is_job_valid_by(self, project: Str, job: Str, shots: List<Shot>) {
-  claim if @has_shots(project, job, shots) and @adds_up(project, job, shots) {
-    @is_job_valid(project, job)
-  }
+pub spec fn Job.has_totals_of(self, shots: [Shot]) -> Bool {
+  @frames == shots.sum(shot => Int(shot.plan.frames))
+    and @frames_done == shots.sum(shot => Int(shot.frames_done))
+    and @spent == shots.sum(shot => Int(shot.spent))
 }
 
-// A job has only one list of shots, so in a valid state it's the one that adds up.
-pub proof fn State.job_adds_up(self, project: Str, job: Str, shots: List<Shot>) {
-  require @has_shots(project, job, shots)
-  claim if @is_valid() { @adds_up(project, job, shots) }
+// ## Reading rows
 
-  prove if @is_valid() { @is_job_valid(project, job) }
-  prove every other: List<Shot> {
-    if @has_shots(project, job, other) { identical(other, shots) }
-  } by {
-    prove unsealed(@shots.row((project, job, other.size + 1))) is none
-    prove unsealed(@shots.row((project, job, shots.size + 1))) is none
-    prove other.size == shots.size
-    prove every at in 0..shots.size {
-      identical(unsealed(@shots.row((project, job, at + 1))), some(shots[at]))
-        and identical(other[at], shots[at])
-    }
-  }
-}
-
-proof fn State.job_stays_valid(self, was: State, project: Str, job: Str) {
-  claim if was.is_job_valid(project, job) and @agrees_on(was, project, job) {
-    @is_job_valid(project, job)
-  }
-}
-
-// A change keeps the state valid if it leaves each job either untouched or valid.
-pub proof fn State.stays_valid(self, was: State) {
-  spec is_safe = every project: Text {
-    every job: Text { @agrees_on(was, project, job) or @is_job_valid(project, job) }
-  }
-
-  claim if was.is_valid() and is_safe { @is_valid() }
-
-  if was.is_valid() and is_safe {
-    prove every project: Text {
-      every job: Text { @is_job_valid(project, job) }
-    } by {
-      @job_stays_valid(was, project, job)
-    }
-  }
-}
-
-// So a change to one job only has to keep that job valid.
-pub proof fn State.stays_valid_with(self, was: State, project: Str, job: Str) {
-  require was.is_valid(), @is_job_valid(project, job)
-  require every other_project: Text {
-    every other: Text {
-      (other_project == project and other == job) or @agrees_on(was, other_project, other)
-    }
-  }
-
-  claim @is_valid()
-
-  @stays_valid(was)
-}
+// A project, a job and a shot's number.
+pub type ShotKey = (Text, Text, Int)
 
 // What a stored row holds, whoever owns it.
 pub spec fn unsealed<T: Copy>(stored: Private<T>?) -> T? {
@@ -119,30 +68,34 @@ pub spec fn State.ledger_at(self, project: Str) -> Ledger? {
   unsealed(@projects.row(project))?.ledger
 }
 
+pub spec fn State.lines_for(self, project: Str, job: Str) -> Int {
+  @ledger_at(project)?.lines_for(job) else 0
+}
+
+spec fn State.estimate_for(self, project: Str, job: Str) -> Int {
+  @ledger_at(project)?.estimate_for(job) else 0
+}
+
 pub spec fn State.job_at(self, project: Str, job: Str) -> Job? {
   unsealed(@jobs.row((project, job)))
 }
+
+pub spec fn State.shot_at(self, key: ShotKey) -> Shot? { unsealed(@shots.row(key)) }
 
 // Whether `shots` is all of a job's shots, in the order of their numbers.
 pub spec fn State.has_shots(self, project: Str, job: Str, shots: [Shot]) -> Bool {
   every number: Int {
     identical(
-      unsealed(@shots.row((project, job, number))),
+      @shot_at((project, job, number)),
       if 1 <= number <= shots.size { some(shots[number - 1]) } else { none },
     )
   }
 }
 
 // Whether `finished` is all of a shot's finished frames, by their numbers.
-pub spec fn State.has_frames(
-  self,
-  project: Str,
-  job: Str,
-  shot: Int,
-  finished: Map<Int, Render>,
-) -> Bool {
+pub spec fn State.has_frames(self, key: ShotKey, finished: Map<Int, Render>) -> Bool {
   every number: Int {
-    unsealed(@frames.row((project, job, shot, number))) == finished.get(number)
+    unsealed(@frames.row((key.0, key.1, key.2, number))) == finished.get(number)
   }
 }
 
@@ -150,13 +103,13 @@ pub spec fn State.has_frames(
 pub spec fn State.has_only_lowered(self, was: State, project: Str, job: Str) -> Bool {
   identical(self, State { ..was, shots: @shots })
     and @shots.has_same_origin(was.shots)
-    and every key: (Text, Text, Int) {
+    and every key: ShotKey {
       identical(@shots.row(key), was.shots.row(key))
         or (key.0 == project
           and key.1 == job
           and @shots.row(key)?.owner == project
-          and unsealed(@shots.row(key)) is some(later)
-          and unsealed(was.shots.row(key)) is some(earlier)
+          and @shot_at(key) is some(later)
+          and was.shot_at(key) is some(earlier)
           and later.is_lowered(earlier))
     }
 }

@@ -1,0 +1,150 @@
+// The lemmas by which a change shows that it keeps the state valid. One that edits no shot, frame,
+// job or estimate needs none of them, since `State.rules` cites the first two itself.
+part of state
+
+// Shots stay valid if each is either valid afresh, or has changed at most in its quality.
+pub proof fn State.shots_stay_valid(self, was: State) {
+  spec is_safe = every key: ShotKey { @has_same_frames(was, key) or @is_shot_valid(key) }
+  claim if was.has_valid_shots() and is_safe { @has_valid_shots() }
+
+  if was.has_valid_shots() and is_safe {
+    prove every key: ShotKey { @is_shot_valid(key) } by { @shot_stays_valid(was, key) }
+  }
+}
+
+// Jobs stay valid if each is either valid afresh or untouched.
+pub proof fn State.jobs_stay_valid(self, was: State) {
+  spec is_safe = every project: Text {
+    every job: Text {
+      @has_same_job(was, project, job) or @is_job_valid(project, job)
+    }
+  }
+
+  claim if was.has_valid_jobs() and is_safe { @has_valid_jobs() }
+
+  if was.has_valid_jobs() and is_safe {
+    prove every project: Text {
+      every job: Text { @is_job_valid(project, job) }
+    } by {
+      @job_stays_valid(was, project, job)
+    }
+  }
+}
+
+// So a change to one job only has to keep that job valid.
+pub proof fn State.jobs_stay_valid_with(self, was: State, project: Str, job: Str) {
+  require was.has_valid_jobs(), @is_job_valid(project, job)
+  require @projects.differs_only_at(was.projects, project)
+  require was.ledger_at(project) is some(earlier)
+    and @ledger_at(project) is some(later)
+    and later.keeps_other_jobs(earlier, job)
+  require identical(@jobs, was.jobs) or @jobs.differs_only_at(was.jobs, (project, job))
+  require every key: ShotKey {
+    (key.0 == project and key.1 == job) or identical(@shots.row(key), was.shots.row(key))
+  }
+
+  claim @has_valid_jobs()
+
+  prove every other_project: Text {
+    every other: Text {
+      if other_project != project or other != job { @has_same_job(was, other_project, other) }
+    }
+  } by {
+    cases other_project == project
+  }
+
+  @jobs_stay_valid(was)
+}
+
+pub proof fn new_state_is_valid() {
+  claim State {}.is_valid()
+
+  prove every key: ShotKey { State {}.is_shot_valid(key) }
+  prove every project: Text {
+    every job: Text { State {}.is_job_valid(project, job) }
+  } by {
+    State {}.is_job_valid_by(project, job, [])
+  }
+}
+
+pub proof fn State.is_job_valid_by(self, project: Str, job: Str, shots: List<Shot>) {
+  claim if @has_shots(project, job, shots) and @adds_up(project, job, shots) {
+    @is_job_valid(project, job)
+  }
+}
+
+// A job has only one list of shots, so in a valid state it's the one that adds up.
+pub proof fn State.job_adds_up(self, project: Str, job: Str, shots: [Shot]) {
+  require @has_valid_jobs(), @has_shots(project, job, shots)
+  claim @adds_up(project, job, shots)
+
+  prove @is_job_valid(project, job)
+  prove every other: List<Shot> {
+    if @has_shots(project, job, other) { identical(other, shots) }
+  } by {
+    prove @shot_at((project, job, other.size + 1)) is none
+    prove other.size <= shots.size by {
+      if other.size > shots.size { prove @shot_at((project, job, other.size)) is not none }
+    }
+
+    prove other.size == shots.size
+    prove every at in 0..shots.size {
+      identical(@shot_at((project, job, at + 1)), some(shots[at]))
+        and identical(other[at], shots[at])
+    }
+  }
+}
+
+// Lowering shots changes none of their job's totals.
+pub proof fn State.lowering_keeps_totals(self, was: State, project: Str, job: Str, shots: [Shot]) {
+  require was.has_valid_jobs(),
+    @has_only_lowered(was, project, job),
+    @has_shots(project, job, shots)
+  claim if was.job_at(project, job) is some(row) { row.has_totals_of(shots) }
+
+  prove was.is_job_valid(project, job)
+  prove every earlier: List<Shot> {
+    if was.has_shots(project, job, earlier) {
+      every row: Job { row.has_totals_of(earlier) == row.has_totals_of(shots) }
+    }
+  } by {
+    prove was.shot_at((project, job, earlier.size + 1)) is none
+    prove earlier.size == shots.size
+    prove every at in 0..shots.size {
+      identical(@shot_at((project, job, at + 1)), some(shots[at]))
+        and shots[at].is_lowered(earlier[at])
+    }
+  }
+}
+
+spec fn State.has_same_frames(self, was: State, key: ShotKey) -> Bool {
+  (identical(@shots.row(key), was.shots.row(key))
+      or (@shot_at(key) is some(later)
+        and was.shot_at(key) is some(earlier)
+        and later.is_lowered(earlier)))
+    and every number: Int {
+      identical(
+        @frames.row((key.0, key.1, key.2, number)),
+        was.frames.row((key.0, key.1, key.2, number)),
+      )
+    }
+}
+
+proof fn State.shot_stays_valid(self, was: State, key: ShotKey) {
+  claim if was.is_shot_valid(key) and @has_same_frames(was, key) { @is_shot_valid(key) }
+}
+
+spec fn State.has_same_job(self, was: State, project: Str, job: Str) -> Bool {
+  @lines_for(project, job) == was.lines_for(project, job)
+    and @estimate_for(project, job) == was.estimate_for(project, job)
+    and identical(@jobs.row((project, job)), was.jobs.row((project, job)))
+    and every number: Int {
+      identical(@shots.row((project, job, number)), was.shots.row((project, job, number)))
+    }
+}
+
+proof fn State.job_stays_valid(self, was: State, project: Str, job: Str) {
+  claim if was.is_job_valid(project, job) and @has_same_job(was, project, job) {
+    @is_job_valid(project, job)
+  }
+}
