@@ -10,7 +10,7 @@ import ./estimate { Frame, Quality, Render }
 import ./job_views
 import ./ledger { Ledger }
 import ./shot { total_estimate }
-import ./state { database, Job, ShotKey, State }
+import ./state { database, Job, ShotKey, State, unsealed }
 
 pub fn add_routes(edit router: http.Router<Text>) {
   router.write("PUT /projects/:project/jobs/:job/shots/:shot/frames/:frame", report)
@@ -60,6 +60,24 @@ fn finish_frame(
   spec key = (viewer.project_id(), job_id, shot_number)
   claim if succeeds and (old state).is_valid() { state.is_valid() }
   claim if succeeds { has_revised(old state, state, key) }
+  claim if succeeds { has_added(old state, state, key, frame, render) }
+
+  // The project and the job are each charged the frame's real time.
+  claim if succeeds {
+    state.projects.differs_only_at((old state).projects, key.0)
+      and (old state).ledger_at(key.0) is some(earlier)
+      and state.ledger_at(key.0) is some(later)
+      and later.spent == earlier.spent + render.ms
+      and later.allowance == earlier.allowance
+  }
+
+  claim if succeeds and (old state).is_valid() {
+    state.jobs.differs_only_at((old state).jobs, (key.0, key.1))
+      and (old state).jobs.row((key.0, key.1))?.owner == key.0
+      and state.jobs.row((key.0, key.1))?.owner == key.0
+      and (old state).job_at(key.0, key.1) is some(earlier)
+      and state.job_at(key.0, key.1)?.spent == earlier.spent + render.ms
+  }
 
   id = viewer.project_id()
   save_frame(edit state, viewer, job_id, shot_number, frame, render)
@@ -102,7 +120,10 @@ fn save_frame(
 ) {
   spec was = old state
   spec key = (viewer.project_id(), job_id, shot_number)
-  claim if succeeds { has_revised(was, state, key) }
+  claim if succeeds {
+    has_revised(was, state, key) and has_added(was, state, key, frame, render)
+  }
+
   claim if succeeds and was.has_valid_shots() { state.has_valid_shots() }
 
   // The frame is counted once, and at its real time.
@@ -140,6 +161,15 @@ fn save_frame(
     prove state.is_shot_valid(key)
     state.shots_stay_valid(was)
   }
+}
+
+// Whether this frame is new, and is the only one that has changed.
+spec fn has_added(was: State, now: State, shot: ShotKey, frame: Int, render: Render) -> Bool {
+  key = (shot.0, shot.1, shot.2, frame)
+  now.frames.differs_only_at(was.frames, key)
+    and was.frames.row(key) is none
+    and now.frames.row(key)?.owner == shot.0
+    and unsealed(now.frames.row(key)) == render
 }
 
 // Whether this shot is the only one that has changed, and it has kept its plan and its quality.

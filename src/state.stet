@@ -87,6 +87,16 @@ fn peek<T>(stored: Private<T>) -> read T {
 
 fn allowance_of(project: Private<Project>?) -> Ms? { peek(try project).ledger.allowance }
 
+// The amounts that the rules add up. A proof can't follow those through `peek`, so each reads its
+// row itself, as its owner. That always works.
+fn frame_ms(row: Private<Render>) -> Int { row.read(private_rows.read_as(row.owner))?.ms else 0 }
+
+fn job_spent(row: Private<Job>) -> Int { row.read(private_rows.read_as(row.owner))?.spent else 0 }
+
+fn project_spent(row: Private<Project>) -> Int {
+  row.read(private_rows.read_as(row.owner))?.ledger.spent else 0
+}
+
 // The rules that keep a frame from being counted twice, or not at all.
 fn guard_charges(before: State, after: State, edit tx: Tx) {
   State { projects, jobs, shots, frames, .. } = after
@@ -97,22 +107,26 @@ fn guard_charges(before: State, after: State, edit tx: Tx) {
   frames_add_up = frames.totals_match(
     before.frames,
     key: row => row.owner,
-    amount: row => peek(row).ms,
+    amount: frame_ms,
     totals: projects,
     totals_before: before.projects,
-    total: row => peek(row).ledger.spent,
+    total: project_spent,
   )
 
   jobs_add_up = jobs.totals_match(
     before.jobs,
     key: row => row.owner,
-    amount: row => peek(row).spent,
+    amount: job_spent,
     totals: projects,
     totals_before: before.projects,
-    total: row => peek(row).ledger.spent,
+    total: project_spent,
   )
 
   tx.guard_rule("a finished frame is charged once", frames_add_up and jobs_add_up)
+  if not tx.skips_proof {
+    proved require frames_add_up
+    proved require if before.is_valid() { jobs_add_up }
+  }
 
   shots_revised = frames.all_changes(before.frames, ((project, job, number, _), _, _) => {
     key = (project, job, number)
