@@ -48,6 +48,49 @@ pub fn Ledger.find(self, job: Str) -> Size? {
   @holds.find_where(hold => hold.job == job)
 }
 
+// Returns an open job's line.
+pub fn Ledger.line(self, job: Str) -> Hold? { @holds[try @find(job)] }
+
+// Returns at least each job whose line differs from its line in `was`. That's usually just one,
+// since it leaves out the lines that both ledgers begin with or end with.
+pub fn Ledger.jobs_changed_since(self, was: Ledger) -> List<Text> {
+  claim every job: Text {
+    result.has(job) or (@line(job) == was.line(job) and @lines_for(job) == was.lines_for(job))
+  }
+
+  (earlier, later) = (was.holds[..], @holds[..])
+  shorter = min(earlier.size, later.size)
+  var head = 0, tail = 0
+  while head < shorter and earlier[head] == later[head] {
+    invariant earlier[..head] == later[..head]
+
+    head += 1
+  }
+
+  while head + tail < shorter and earlier[earlier.size - 1 - tail] == later[later.size - 1 - tail] {
+    invariant head + tail <= shorter
+    invariant earlier[earlier.size - tail..] == later[later.size - tail..]
+
+    tail += 1
+  }
+
+  (removed, added) = (earlier[head..earlier.size - tail], later[head..later.size - tail])
+  var jobs = removed.map(hold => hold.job)
+  for hold in added { jobs.push_unique(hold.job) }
+  prove earlier == earlier[..head] + removed + earlier[earlier.size - tail..]
+  prove later == earlier[..head] + added + earlier[earlier.size - tail..]
+  prove every job: Text {
+    if not jobs.has(job) {
+      @line(job) == was.line(job) and @lines_for(job) == was.lines_for(job)
+    }
+  } by {
+    prove removed.all(hold => hold.job != job) and added.all(hold => hold.job != job)
+    prove removed.count(hold => hold.job == job) == 0 and added.count(hold => hold.job == job) == 0
+  }
+
+  jobs
+}
+
 // How many of `holds` are for this job.
 pub spec fn Ledger.lines_for(self, job: Str) -> Int {
   opaque

@@ -60,3 +60,15 @@ test "closing a job frees its hours" {
   ledger.close(0)
   expect ledger.summary() == "b runs 50" and ledger.free() == 50
 }
+
+test "only the jobs whose lines changed are listed, even if others have moved up" {
+  var was = two_jobs(150)
+  was.submit("c", 40)
+  var now = copy was
+  expect now.jobs_changed_since(was) == []
+  now.record_frame(1, frame: 1, estimate: 30)
+  expect now.jobs_changed_since(was) == ["b"]
+  now = copy was
+  now.close(0)
+  expect now.jobs_changed_since(was) == ["a"] and was.jobs_changed_since(now) == ["a"]
+}

@@ -1,6 +1,6 @@
 // The stored data, and the rules that it follows. Rows are kept in memory, and each change is
 // synced to a log on disk before its response is sent.
-part validity, validity_lemmas
+part line_rules, validity, validity_lemmas
 
 import json { Json }
 import server/private_rows { Private }
@@ -8,7 +8,7 @@ import server/saved_state { Tx }
 import server/store
 import ./amounts { Ms }
 import ./estimate { Render }
-import ./ledger { Hold, Ledger }
+import ./ledger { Ledger }
 import ./names { Name }
 import ./shot { Shot }
 
@@ -133,68 +133,8 @@ fn guard_charges(before: State, after: State, edit tx: Tx) {
     shots.get(key) is some(row) and peek(row).frames_done == frames.count_under(key)
   })
 
-  // A job's estimate goes stale if either its shots or its line change alone.
-  jobs_revised = shots.all_changes(
-    before.shots,
-    ((project, job, _), _, _) => after.is_estimate_current(project, job),
-  )
-
-  lines_revised = all_line_changes(before, after, (project, job, was, now) => {
-    line_of(was, job)?.estimate == line_of(now, job)?.estimate
-      or after.is_estimate_current(project, job)
-  })
-
-  tx.guard_rule(
-    "a finished frame isn't estimated any more",
-    shots_revised and jobs_revised and lines_revised,
-  )
-}
-
-// Whether an open job has a line in the ledger, whose estimate is the total of its shots'.
-fn State.is_estimate_current(self, project: Str, job: Str) -> Bool {
-  row = @jobs.get((project, job)) else return false
-  if not peek(row).is_open() { return true }
-  var total = 0
-  for each in @shots.all().under((project, job)) { total += peek(each.value()).estimate() }
-  line_of(lines_of(@projects.get(project)), job)?.estimate == total
-}
-
-// Whether `rule` holds of each job whose line in a ledger has been added, edited, moved or removed.
-// It's given the project, the job, and the project's lines as they were and as they now are.
-inline fn all_line_changes(
-  before: State,
-  after: State,
-  rule: fn(Str, Str, [Hold], [Hold]) -> Bool,
-) -> Bool {
-  after.projects.all_changes(before.projects, (project, earlier, later) => {
-    (was, now) = (lines_of(earlier), lines_of(later))
-    (every at, line in was { now.get(at) == line or rule(project, line.job, was, now) })
-      and every at, line in now { was.get(at) == line or rule(project, line.job, was, now) }
-  })
-}
-
-fn lines_of(project: Private<Project>?) -> List<Hold> { peek(project else return []).ledger.holds }
-
-fn line_of(lines: [Hold], job: Str) -> read Hold? { lines.first_where(line => line.job == job) }
-
-// Whether a job has one line among its project's `lines` if it's open, and otherwise has none.
-fn State.is_listed_if_open(self, project: Str, job: Str, lines: [Hold]) -> Bool {
-  is_open = @jobs.get((project, job)) is some(row) and peek(row).is_open()
-  lines.count(line => line.job == job) == if is_open { 1 } else { 0 }
-}
-
-// A change can break this by editing either a job or a ledger.
-fn lists_open_jobs(before: State, after: State) -> Bool {
-  claim if after.has_valid_jobs() { result }
-
-  after.jobs.all_changes(before.jobs, ((project, job), _, _) => {
-    after.is_listed_if_open(project, job, lines_of(after.projects.get(project)))
-  })
-    and all_line_changes(
-      before,
-      after,
-      (project, job, _, now) => after.is_listed_if_open(project, job, now),
-    )
+  is_revised = shots_revised and keeps_estimates_current(before, after)
+  tx.guard_rule("a finished frame isn't estimated any more", is_revised)
 }
 
 pub State is saved_state.Stored {
@@ -256,6 +196,7 @@ pub State is saved_state.Stored {
 
     kept_quality = tx.keeps_rule("a shot's quality is never raised", is_never_raised)
     proved require kept_quality
+
     is_listed = lists_open_jobs(before, after)
     tx.guard_rule("a job has a line in its ledger exactly while it's open", is_listed)
     guard_charges(before, after, edit tx)

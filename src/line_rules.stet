@@ -1,0 +1,57 @@
+// The rules about the line that each open job has in its project's ledger.
+part of state
+
+// Whether `rule` holds of each job whose line has been added, edited or removed. It's given the
+// project, the job, and the project's ledger as it was and as it now is.
+inline fn all_line_changes(
+  before: State,
+  after: State,
+  rule: fn(Str, Str, Ledger, Ledger) -> Bool,
+) -> Bool {
+  after.projects.all_changes(before.projects, (project, earlier, later) => {
+    (was, now) = (ledger_of(earlier), ledger_of(later))
+    now.jobs_changed_since(was).all(job => rule(project, job, was, now))
+  })
+}
+
+// A project that doesn't exist has no hours and no lines.
+fn ledger_of(project: Private<Project>?) -> Ledger { peek(project else return Ledger(0)).ledger }
+
+// A change can break this by editing either a job or a ledger.
+fn lists_open_jobs(before: State, after: State) -> Bool {
+  claim if after.has_valid_jobs() { result }
+
+  jobs_listed = after.jobs.all_changes(before.jobs, ((project, job), _, _) => {
+    after.is_listed_if_open(project, job, ledger_of(after.projects.get(project)))
+  })
+
+  jobs_listed and all_line_changes(before, after, (project, job, _, now) => {
+    after.is_listed_if_open(project, job, now)
+  })
+}
+
+// Whether a job has one line in its project's `ledger` if it's open, and otherwise has none.
+fn State.is_listed_if_open(self, project: Str, job: Str, ledger: Ledger) -> Bool {
+  is_open = @jobs.get((project, job)) is some(row) and peek(row).is_open()
+  ledger.holds.count(line => line.job == job) == if is_open { 1 } else { 0 }
+}
+
+// A job's estimate goes stale if either its shots or its line change alone.
+fn keeps_estimates_current(before: State, after: State) -> Bool {
+  jobs_revised = after.shots.all_changes(before.shots, ((project, job, _), _, _) => {
+    after.is_estimate_current(project, job)
+  })
+
+  jobs_revised and all_line_changes(before, after, (project, job, was, now) => {
+    was.line(job)?.estimate == now.line(job)?.estimate or after.is_estimate_current(project, job)
+  })
+}
+
+// Whether an open job has a line in the ledger, whose estimate is the total of its shots'.
+fn State.is_estimate_current(self, project: Str, job: Str) -> Bool {
+  row = @jobs.get((project, job)) else return false
+  if not peek(row).is_open() { return true }
+  var total = 0
+  for each in @shots.all().under((project, job)) { total += peek(each.value()).estimate() }
+  ledger_of(@projects.get(project)).line(job)?.estimate == total
+}
