@@ -5,11 +5,11 @@ import server/http { Request, Response, SignedIn }
 import server/private_rows { Private }
 import server/verbs { Verbs }
 import ./access { Viewer }
-import ./amounts { Allowance }
+import ./amounts { Allowance, Ms }
 import ./job_views { Choice }
 import ./ledger { Ledger }
 import ./shot { Shot }
-import ./state { database, State }
+import ./state { database, Job, State }
 
 pub fn add_routes(edit router: http.Router<Text>) {
   router.write("POST /projects/:project/jobs/:job/resume", resume)
@@ -35,19 +35,40 @@ fn resume(
     viewer = access.writer_for(state, tx, project)
     _ = access.job(state, viewer, job)
     viewer.permit(:give_hours)
-    var row = access.project(state, viewer)
-    at = find_open(row.ledger, job)
-    if row.ledger.holds[at].is_running {
-      fail error.conflict("That job isn't paused.", code: "not_paused")
-    }
-
-    if not row.ledger.resume(at, amounts.ms_of_hours(grant.extra_hours)) {
-      fail error.conflict("The job needs more hours than that.", code: "not_enough_hours")
-    }
-
-    state.projects.put(project, Private(project, row))
+    resume_job(edit state, viewer, job, amounts.ms_of_hours(grant.extra_hours))
     http.json_of(200, job_views.summary(state, viewer, job))
   })
+}
+
+fn resume_job(edit state: State, viewer: Viewer, job: Str, extra: Ms) {
+  claim if succeeds and (old state).is_valid() { state.is_valid() }
+  spec was = old state
+  spec id = viewer.project_id()
+  claim if succeeds { state.edits_ledger(was, id) }
+  claim if succeeds and was.ledger_at(id) is some(earlier) and state.ledger_at(id) is some(later) {
+    later.edits_only(earlier, job)
+      and later.spent == earlier.spent
+      and later.allowance == earlier.allowance + extra
+  }
+
+  project = viewer.project_id()
+  var row = access.project(state, viewer)
+  at = find_open(row.ledger, job)
+  if row.ledger.holds[at].is_running {
+    fail error.conflict("That job isn't paused.", code: "not_paused")
+  }
+
+  if not row.ledger.resume(at, extra) {
+    fail error.conflict("The job needs more hours than that.", code: "not_enough_hours")
+  }
+
+  state.projects.put(project, Private(project, row))
+  prove if was.is_valid() { state.is_valid() } by {
+    prove was.is_job_valid(project, job)
+    state.job_stays_valid(was, project, job)
+    state.jobs_stay_valid_with(was, project, job)
+    state.shots_stay_valid(was)
+  }
 }
 
 // This is also how a lead says no to a paused job.
@@ -63,6 +84,20 @@ fn cancel(caller: SignedIn<Text>, request: Request, project: Str, job: Str) -> R
 // Marks an open job as canceled, and frees its reservation.
 fn end_job(edit state: State, viewer: Viewer, job: Str) {
   claim if succeeds and (old state).is_valid() { state.is_valid() }
+  spec was = old state
+  spec id = viewer.project_id()
+  claim if succeeds { state.moves_hours_in(was, id) }
+  claim if succeeds and was.ledger_at(id) is some(earlier) and state.ledger_at(id) is some(later) {
+    later.restarts_none(earlier)
+  }
+
+  claim if succeeds {
+    state.jobs.differs_only_at(was.jobs, (id, job))
+      and was.jobs.row((id, job))?.owner == id
+      and state.jobs.row((id, job))?.owner == id
+      and was.job_at(id, job) is some(open)
+      and state.job_at(id, job) == Job { ..open, is_canceled: true }
+  }
 
   project = viewer.project_id()
   var row = access.project(state, viewer), canceled = access.job(state, viewer, job)
@@ -99,6 +134,12 @@ fn apply_mix(
 // Lowers an open job's shots, and its estimate with them.
 fn make_cheaper(edit state: State, viewer: Viewer, job: Str, choices: [Choice]) {
   claim if succeeds and (old state).is_valid() { state.is_valid() }
+  spec was = old state
+  spec id = viewer.project_id()
+  claim if succeeds { state.moves_hours_in(was, id) }
+  claim if succeeds and was.ledger_at(id) is some(earlier) and state.ledger_at(id) is some(later) {
+    later.edits_only(earlier, job) and later.is_cheaper(earlier, job)
+  }
 
   project = viewer.project_id()
   var row = access.project(state, viewer)

@@ -69,6 +69,7 @@ fn finish_frame(
       and state.ledger_at(key.0) is some(later)
       and later.spent == earlier.spent + render.ms
       and later.allowance == earlier.allowance
+      and later.restarts_none(earlier)
   }
 
   claim if succeeds and (old state).is_valid() {
@@ -190,6 +191,7 @@ fn charge(edit ledger: Ledger, job_id: Str, job: Job, frame: Ms, estimate: Ms) {
   claim ledger.lines_for(job_id) == was.lines_for(job_id) - if ends { 1 } else { 0 }
   claim if job.is_open() and was.lines_for(job_id) == 1 { ledger.estimate_for(job_id) == estimate }
   claim ledger.keeps_other_jobs(was, job_id)
+  claim ledger.restarts_none(was)
 
   if job.is_canceled { return ledger.record_late_frame(frame) }
   at = ledger.find(job_id) else panic("a job is open until it's done or canceled")

@@ -40,6 +40,14 @@ fn submit(caller: SignedIn<Text>, request: Request, project: Str, new: ShotList)
 // Saves a job and its shots, and gives it a line in the project's ledger.
 fn save_job(edit state: State, viewer: Viewer, id: Str, name: Name, artist: Str, new: Unstarted) {
   claim if succeeds and (old state).is_valid() { state.is_valid() }
+  spec was = old state
+  spec owner = viewer.project_id()
+  claim if succeeds { state.moves_hours_in(was, owner) }
+  claim if succeeds
+      and was.ledger_at(owner) is some(earlier)
+      and state.ledger_at(owner) is some(later) {
+    later.restarts_none(earlier)
+  }
 
   project = viewer.project_id()
   var row = access.project(state, viewer)

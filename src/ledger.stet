@@ -18,6 +18,8 @@ pub type Ledger {
   claim every hold in @holds {
     if hold.is_running { hold.reserved >= hold.estimate }
   }
+  // Nothing else restarts a paused job, and main.stet says which routes may call these two.
+  claim every method except [resume, lower_estimate] { @restarts_none(old self) }
 
 pub Ledger is store.Row
 pub Ledger is Equal
@@ -125,6 +127,40 @@ pub spec fn Ledger.keeps_other_jobs(self, was: Ledger, job: Str) -> Bool {
   }
 }
 
+// Whether every job but this one has just the line that it had in `was`.
+pub spec fn Ledger.keeps_other_lines(self, was: Ledger, job: Str) -> Bool {
+  opaque
+  every other: Text { other == job or @line(other) == was.line(other) }
+}
+
+// Whether a job that was paused is now running. It's only asked of a job with a single line.
+pub spec fn Ledger.restarts(self, was: Ledger, job: Str) -> Bool {
+  was.lines_for(job) <= 1 and was.line(job)?.is_running == false and @line(job)?.is_running == true
+}
+
+pub spec fn Ledger.restarts_none(self, was: Ledger) -> Bool {
+  opaque
+  every job: Text { not @restarts(was, job) }
+}
+
+pub spec fn Ledger.is_cheaper(self, was: Ledger, job: Str) -> Bool {
+  was.line(job) is some(earlier) and @line(job) is some(later) and later.estimate < earlier.estimate
+}
+
+// Whether nothing has changed but the allowance and this job's line.
+pub spec fn Ledger.edits_only(self, was: Ledger, job: Str) -> Bool {
+  opaque
+
+  claim if result {
+    every other: Text { other == job or not @restarts(was, other) }
+  }
+
+  @spent == was.spent
+    and @holds.size == was.holds.size
+    and (every at in 0..@holds.size { @holds[at].job == job or @holds[at] == was.holds[at] })
+    and @keeps_other_lines(was, job)
+}
+
 // Whether every job has as many lines as it had in `was`.
 pub spec fn Ledger.keeps_lines(self, was: Ledger) -> Bool {
   every job: Text { @lines_for(job) == was.lines_for(job) }
@@ -165,6 +201,7 @@ pub fn Ledger.submit(edit self, job: Str, estimate: Ms) {
   }
 
   claim @has_new_estimate(old self, job, estimate)
+  claim @keeps_other_lines(old self, job)
 
   wanted = cautious(estimate)
   is_running = wanted <= @free()
@@ -296,6 +333,7 @@ pub fn Ledger.resume(edit self, at: Size, extra: Ms) -> Bool {
   claim is_same_apart_from(was, @holds, at)
     and @keeps_lines(old self)
     and @keeps_estimates(old self)
+  claim @edits_only(old self, was[at].job)
   claim @holds[at]
     == if result {
       Hold { ..was[at], is_running: true, reserved: cautious(was[at].estimate) }
@@ -326,6 +364,8 @@ pub fn Ledger.lower_estimate(edit self, at: Size, estimate: Ms) {
   claim @allowance == old @allowance and @spent == old @spent
   claim is_same_apart_from(was, @holds, at) and @keeps_lines(old self)
   claim @has_new_estimate(old self, was[at].job, estimate)
+  claim @edits_only(old self, was[at].job)
+  claim if (old self).find(was[at].job) == at { @is_cheaper(old self, was[at].job) }
   claim @holds[at]
     == if fits {
       Hold { ..was[at], estimate, is_running: true, reserved: cautious(estimate) }
@@ -367,6 +407,7 @@ pub fn Ledger.close(edit self, at: Size) {
   require at < @holds.size
   claim @allowance == old @allowance and @spent == old @spent
   claim @holds == (old @holds)[..at] + (old @holds)[at + 1..]
+  claim @keeps_other_lines(old self, (old @holds)[at].job)
   claim every job: Text {
     job == (old @holds)[at].job or @estimate_for(job) == (old self).estimate_for(job)
   }

@@ -55,3 +55,52 @@ fn State.is_estimate_current(self, project: Str, job: Str) -> Bool {
   for each in @shots.all().under((project, job)) { total += peek(each.value()).estimate() }
   ledger_of(@projects.get(project)).line(job)?.estimate == total
 }
+
+// A lead may restart a paused job, and so may its own artist by making it cheaper.
+fn restarts_are_allowed(before: State, after: State, user_id: Str) -> Bool {
+  claim if before.has_valid_jobs() and after.restarts_fairly(before, user_id) { result }
+
+  all_line_changes(before, after, (project, job, was, now) => {
+    proof before.has_one_line_at_most(project, job)
+    earlier = was.line(job) else return true
+    later = now.line(job) else return true
+    if earlier.is_running or not later.is_running { return true }
+    role = before.roles.get((project, user_id))
+    is_own = before.jobs.get((project, job)) is some(row) and peek(row).artist == user_id
+    role == :lead or (role == :artist and is_own and later.estimate < earlier.estimate)
+  })
+}
+
+// A restart is a change of its own. So it can't be a side effect of a frame, or of another job's
+// giving up hours, even if it was a lead who reported the one or canceled the other.
+fn restarts_stand_alone(before: State, after: State) -> Bool {
+  claim every user_id: Text {
+    if before.has_valid_jobs() and after.restarts_fairly(before, user_id) { result }
+  }
+
+  all_line_changes(before, after, (project, job, was, now) => {
+    proof before.has_one_line_at_most(project, job)
+    if was.line(job)?.is_running != false or now.line(job)?.is_running != true { return true }
+    now.spent == was.spent
+      and now.holds.size == was.holds.size
+      and every at, line in now.holds { line.job == job or line == was.holds[at] }
+  })
+}
+
+// Those two rules, as they're proved of every job in every project.
+spec fn State.restarts_fairly(self, was: State, user_id: Str) -> Bool {
+  every project: Text {
+    if was.ledger_at(project) is some(earlier) and @ledger_at(project) is some(later) {
+      identical(later, earlier) or later.restarts_none(earlier) or every job: Text {
+        not later.restarts(earlier, job)
+          or (later.edits_only(earlier, job)
+            and was.lets_restart(user_id, project, job, later.is_cheaper(earlier, job)))
+      }
+    }
+  }
+}
+
+spec fn State.lets_restart(self, user_id: Str, project: Str, job: Str, is_cheaper: Bool) -> Bool {
+  role = @roles.row((project, user_id))
+  role == :lead or (role == :artist and @job_at(project, job)?.artist == user_id and is_cheaper)
+}

@@ -15,6 +15,7 @@ import ./accounts
 import ./decisions
 import ./frames
 import ./jobs
+import ./ledger
 import ./projects
 import ./state { database }
 import ./team
@@ -26,6 +27,11 @@ claim never uses private_rows.read_as except [
   access.writer_for,
   state.State.rules,
 ]
+
+// Only a request to resume a job or to apply a mix can restart one. The rules in src/state.stet
+// can't see the request, and couldn't tell a grant from a new allowance that restarted a job.
+claim never uses ledger.Ledger.resume except [decisions.resume]
+claim never uses ledger.Ledger.lower_estimate except [decisions.apply_mix]
 
 fn add_routes(edit router: http.Router<Text>) {
   accounts.add_routes(edit router)

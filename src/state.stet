@@ -201,10 +201,27 @@ pub State is saved_state.Stored {
     tx.guard_rule("a job has a line in its ledger exactly while it's open", is_listed)
     guard_charges(before, after, edit tx)
 
+    stays_canceled = jobs.all_changes(before.jobs, (_, was, now) => match (was, now) {
+      (some(earlier), some(later)) => peek(later).is_canceled or not peek(earlier).is_canceled
+      else => true
+    })
+
+    kept_canceled = tx.keeps_rule("a canceled job stays canceled", stays_canceled)
+    proved require kept_canceled
+
+    may_restart = restarts_are_allowed(before, after, user_id)
+    tx.guard_rule("only a lead restarts a job, or its artist by making it cheaper", may_restart)
+
+    is_deliberate = restarts_stand_alone(before, after)
+    tx.guard_rule("a paused job never restarts by itself", is_deliberate)
+
     if not tx.skips_proof {
       proof after.shots_stay_valid(before)
       proof after.jobs_stay_valid(before)
-      proved require if before.is_valid() { after.is_valid() and is_listed }
+      proved require after.restarts_fairly(before, user_id)
+      proved require if before.is_valid() {
+        after.is_valid() and is_listed and may_restart and is_deliberate
+      }
     }
 
     // A request may break the rest, so they have messages, which are sent with a 409.

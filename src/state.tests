@@ -231,3 +231,75 @@ test "a job has a line in its ledger exactly while it's open" {
 
   expect broken == "a job has a line in its ledger exactly while it's open"
 }
+
+test "a canceled job stays canceled" {
+  broken = broken_after(
+    state => {
+      open_job(edit state)
+      cancel_job(edit state)
+    },
+    "lea",
+    state => {
+      edit_job(edit state, job => job.is_canceled = false)
+      edit_ledger(edit state, ledger => ledger.submit("j", 16))
+    },
+  )
+
+  expect broken == "a canceled job stays canceled"
+}
+
+// Art's job is paused, though the project now has the hours for it. Cal is another artist.
+fn job_that_could_run(edit state: State) {
+  state.roles.put(("p", "cal"), :artist)
+  state.roles.put(("p", "farm"), :farm)
+  open_job(edit state)
+  edit_ledger(edit state, ledger => { expect ledger.set_allowance(100) })
+}
+
+fn resume_for_nothing(edit state: State) {
+  edit_ledger(edit state, ledger => { expect ledger.resume(0, 0) })
+}
+
+test "only a lead restarts a job, or its artist by making it cheaper" {
+  rule = "only a lead restarts a job, or its artist by making it cheaper"
+  for user in ["lea", "art", "cal", "farm"] {
+    resumed = broken_after(job_that_could_run, user, resume_for_nothing)
+    expect if user == "lea" { resumed is none } else { resumed == rule }
+
+    lowered = broken_after(job_that_could_run, user, state => apply_mix(edit state, :draft))
+    expect if user == "lea" or user == "art" { lowered is none } else { lowered == rule }
+  }
+}
+
+// Adds a job like the open one, on the ledger's next line.
+fn second_job(edit state: State) {
+  state.jobs.put(("p", "k"), Private("p", Job { name: "Roof", artist: "art", frames: 2 }))
+  state.shots.put(("p", "k", 1), Private("p", two_frame_shot()))
+  edit_ledger(edit state, ledger => ledger.submit("k", 16))
+}
+
+test "a paused job isn't restarted by its own frame, whoever reports it" {
+  broken = broken_after(job_that_could_run, each("lea", "art"), state => {
+    finish_frame(edit state)
+    resume_for_nothing(edit state)
+  })
+
+  expect broken == "a paused job never restarts by itself"
+}
+
+test "a paused job isn't restarted by the end of another" {
+  broken = broken_after(
+    state => {
+      open_job(edit state)
+      second_job(edit state)
+      edit_ledger(edit state, ledger => { expect ledger.resume(0, 20) })
+    },
+    "lea",
+    state => {
+      cancel_job(edit state)
+      resume_for_nothing(edit state)
+    },
+  )
+
+  expect broken == "a paused job never restarts by itself"
+}

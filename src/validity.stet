@@ -99,6 +99,22 @@ pub spec fn State.has_frames(self, key: ShotKey, finished: Map<Int, Render>) -> 
   }
 }
 
+// Whether this project's row was edited, and no other project's was.
+pub spec fn State.edits_ledger(self, was: State, project: Str) -> Bool {
+  @projects.differs_only_at(was.projects, project)
+    and @projects.row(project)?.owner == project
+    and was.projects.row(project) is not none
+}
+
+// The same, with no hours spent or given.
+pub spec fn State.moves_hours_in(self, was: State, project: Str) -> Bool {
+  @edits_ledger(was, project)
+    and was.ledger_at(project) is some(earlier)
+    and @ledger_at(project) is some(later)
+    and later.spent == earlier.spent
+    and later.allowance == earlier.allowance
+}
+
 // Whether all that has changed since `was` is that some of one job's shots have a lower quality.
 pub spec fn State.has_only_lowered(self, was: State, project: Str, job: Str) -> Bool {
   identical(self, State { ..was, shots: @shots })

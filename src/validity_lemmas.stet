@@ -95,6 +95,12 @@ pub proof fn State.job_adds_up(self, project: Str, job: Str, shots: [Shot]) {
   }
 }
 
+proof fn State.has_one_line_at_most(self, project: Str, job: Str) {
+  claim if @has_valid_jobs() { @lines_for(project, job) <= 1 }
+
+  prove if @has_valid_jobs() { @is_job_valid(project, job) }
+}
+
 // Lowering shots changes none of their job's totals.
 pub proof fn State.lowering_keeps_totals(self, was: State, project: Str, job: Str, shots: [Shot]) {
   require was.has_valid_jobs(),
@@ -143,7 +149,7 @@ spec fn State.has_same_job(self, was: State, project: Str, job: Str) -> Bool {
     }
 }
 
-proof fn State.job_stays_valid(self, was: State, project: Str, job: Str) {
+pub proof fn State.job_stays_valid(self, was: State, project: Str, job: Str) {
   claim if was.is_job_valid(project, job) and @has_same_job(was, project, job) {
     @is_job_valid(project, job)
   }
