@@ -41,7 +41,10 @@ fn resume(
 }
 
 fn resume_job(edit state: State, viewer: Viewer, job: Str, extra: Ms) {
-  claim if succeeds and (old state).is_valid() { state.is_valid() }
+  claim if succeeds and (old state).is_valid() {
+    state.is_valid() and state.spares_others(old state)
+  }
+
   spec was = old state
   spec id = viewer.project_id()
   claim if succeeds { state.edits_ledger(was, id) }
@@ -63,9 +66,10 @@ fn resume_job(edit state: State, viewer: Viewer, job: Str, extra: Ms) {
   }
 
   state.projects.put(project, Private(project, row))
-  prove if was.is_valid() { state.is_valid() } by {
+  proof if was.is_valid() {
     prove was.is_job_valid(project, job)
     state.job_stays_valid(was, project, job)
+    state.spares_others_with(was, project, job)
     state.jobs_stay_valid_with(was, project, job)
     state.shots_stay_valid(was)
   }
@@ -83,7 +87,10 @@ fn cancel(caller: SignedIn<Text>, request: Request, project: Str, job: Str) -> R
 
 // Marks an open job as canceled, and frees its reservation.
 fn end_job(edit state: State, viewer: Viewer, job: Str) {
-  claim if succeeds and (old state).is_valid() { state.is_valid() }
+  claim if succeeds and (old state).is_valid() {
+    state.is_valid() and state.spares_others(old state)
+  }
+
   spec was = old state
   spec id = viewer.project_id()
   claim if succeeds { state.moves_hours_in(was, id) }
@@ -105,9 +112,10 @@ fn end_job(edit state: State, viewer: Viewer, job: Str) {
   canceled.is_canceled = true
   state.projects.put(project, Private(project, row))
   state.jobs.put((project, job), Private(project, canceled))
-  prove if (old state).is_valid() { state.is_valid() } by {
+  proof if (old state).is_valid() {
     prove (old state).is_job_valid(project, job)
     prove state.is_job_valid(project, job)
+    state.spares_others_with(old state, project, job)
     state.jobs_stay_valid_with(old state, project, job)
     state.shots_stay_valid(old state)
   }
@@ -133,7 +141,10 @@ fn apply_mix(
 
 // Lowers an open job's shots, and its estimate with them.
 fn make_cheaper(edit state: State, viewer: Viewer, job: Str, choices: [Choice]) {
-  claim if succeeds and (old state).is_valid() { state.is_valid() }
+  claim if succeeds and (old state).is_valid() {
+    state.is_valid() and state.spares_others(old state)
+  }
+
   spec was = old state
   spec id = viewer.project_id()
   claim if succeeds { state.moves_hours_in(was, id) }
@@ -155,11 +166,12 @@ fn make_cheaper(edit state: State, viewer: Viewer, job: Str, choices: [Choice]) 
 
   row.ledger.lower_estimate(at, cheaper)
   state.projects.put(project, Private(project, row))
-  prove if (old state).is_valid() { state.is_valid() } by {
+  proof if (old state).is_valid() {
     prove (old state).is_job_valid(project, job)
     prove state.has_shots(project, job, shots)
     prove state.adds_up(project, job, shots)
     state.is_job_valid_by(project, job, shots)
+    state.spares_others_with(old state, project, job)
     state.jobs_stay_valid_with(old state, project, job)
     state.shots_stay_valid(old state)
   }

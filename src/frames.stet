@@ -6,7 +6,7 @@ import server/private_rows { Private }
 import server/verbs { Verbs }
 import ./access { Viewer }
 import ./amounts { FrameSeconds, Ms, Seconds }
-import ./estimate { Frame, Quality, Render }
+import ./estimate { Frame, FrameMs, Quality, Render }
 import ./job_views
 import ./ledger { Ledger }
 import ./shot { total_estimate }
@@ -58,7 +58,10 @@ fn finish_frame(
   render: Render,
 ) {
   spec key = (viewer.project_id(), job_id, shot_number)
-  claim if succeeds and (old state).is_valid() { state.is_valid() }
+  claim if succeeds and (old state).is_valid() {
+    state.is_valid() and state.spares_others(old state)
+  }
+
   claim if succeeds { has_revised(old state, state, key) }
   claim if succeeds { has_added(old state, state, key, frame, render) }
 
@@ -93,7 +96,7 @@ fn finish_frame(
   var project = access.project(state, viewer)
   charge(edit project.ledger, job_id, job, render.ms, total_estimate(shots))
   state.projects.put(id, Private(id, project))
-  prove if (old state).is_valid() { state.is_valid() } by {
+  proof if (old state).is_valid() {
     prove (old state).is_job_valid(id, job_id)
     if (old state).shot_at(key) is some(earlier) {
       prove 1 <= shot_number <= shots.size
@@ -105,6 +108,7 @@ fn finish_frame(
     prove state.has_shots(id, job_id, shots)
     prove state.adds_up(id, job_id, shots)
     state.is_job_valid_by(id, job_id, shots)
+    state.spares_others_with(old state, id, job_id)
     state.jobs_stay_valid_with(old state, id, job_id)
     state.shots_stay_valid(saved)
   }
@@ -183,7 +187,7 @@ spec fn has_revised(was: State, now: State, key: ShotKey) -> Bool {
 }
 
 // Charges for a frame of `job`, which already counts it as finished.
-fn charge(edit ledger: Ledger, job_id: Str, job: Job, frame: Ms, estimate: Ms) {
+fn charge(edit ledger: Ledger, job_id: Str, job: Job, frame: FrameMs, estimate: Ms) {
   spec was = old ledger
   spec ends = job.is_done() and not job.is_canceled
   claim ledger.allowance == was.allowance and ledger.spent == was.spent + frame
@@ -192,6 +196,10 @@ fn charge(edit ledger: Ledger, job_id: Str, job: Job, frame: Ms, estimate: Ms) {
   claim if job.is_open() and was.lines_for(job_id) == 1 { ledger.estimate_for(job_id) == estimate }
   claim ledger.keeps_other_jobs(was, job_id)
   claim ledger.restarts_none(was)
+  claim if was.lines_for(job_id) == (if job.is_canceled { 0 } else { 1 }) {
+    ledger.keeps_other_lines(was, job_id)
+      or (ledger.is_overrun(was) and ledger.holds_nothing_for(job_id))
+  }
 
   if job.is_canceled { return ledger.record_late_frame(frame) }
   at = ledger.find(job_id) else panic("a job is open until it's done or canceled")

@@ -39,7 +39,10 @@ fn submit(caller: SignedIn<Text>, request: Request, project: Str, new: ShotList)
 
 // Saves a job and its shots, and gives it a line in the project's ledger.
 fn save_job(edit state: State, viewer: Viewer, id: Str, name: Name, artist: Str, new: Unstarted) {
-  claim if succeeds and (old state).is_valid() { state.is_valid() }
+  claim if succeeds and (old state).is_valid() {
+    state.is_valid() and state.spares_others(old state)
+  }
+
   spec was = old state
   spec owner = viewer.project_id()
   claim if succeeds { state.moves_hours_in(was, owner) }
@@ -64,13 +67,14 @@ fn save_job(edit state: State, viewer: Viewer, id: Str, name: Name, artist: Str,
   insert_shots(edit state.shots, project, id, new.shots)
   row.ledger.submit(id, shot.total_estimate(new.shots))
   state.projects.put(project, Private(project, row))
-  prove if (old state).is_valid() { state.is_valid() } by {
+  proof if (old state).is_valid() {
     prove (old state).is_job_valid(project, id)
     prove (old state).has_shots(project, id, []) and (old state).adds_up(project, id, [])
     prove state.has_shots(project, id, new.shots)
     prove state.lines_for(project, id) == 1
     prove state.adds_up(project, id, new.shots)
     state.is_job_valid_by(project, id, new.shots)
+    state.spares_others_with(old state, project, id)
     state.jobs_stay_valid_with(old state, project, id)
     prove every key: ShotKey {
       if key.0 == project and key.1 == id and 1 <= key.2 <= new.shots.size {

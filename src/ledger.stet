@@ -147,10 +147,18 @@ pub spec fn Ledger.is_cheaper(self, was: Ledger, job: Str) -> Bool {
   was.line(job) is some(earlier) and @line(job) is some(later) and later.estimate < earlier.estimate
 }
 
+// Whether frames have been charged since `was`, and have left no hours free.
+pub spec fn Ledger.is_overrun(self, was: Ledger) -> Bool {
+  @spent > was.spent and @allowance - @spent <= @holds.sum(hold => hold.reserved)
+}
+
+pub spec fn Ledger.holds_nothing_for(self, job: Str) -> Bool { (@line(job)?.reserved else 0) == 0 }
+
 // Whether nothing has changed but the allowance and this job's line.
 pub spec fn Ledger.edits_only(self, was: Ledger, job: Str) -> Bool {
   opaque
 
+  claim if result { @keeps_other_lines(was, job) }
   claim if result {
     every other: Text { other == job or not @restarts(was, other) }
   }
@@ -234,6 +242,8 @@ pub fn Ledger.record_frame(edit self, at: Size, frame: Ms, estimate: Ms) {
   claim if room >= 0 { is_same_apart_from(was, @holds, at) }
   claim @holds.sum(hold => hold.reserved) - @holds[at].reserved == max(others + min(room, 0), 0)
   claim is_shrunk(was.with_item_at(at, @holds[at]), @holds)
+  claim if room >= 0 { @keeps_other_lines(old self, was[at].job) }
+  claim if room < 0 and frame > 0 { @is_overrun(old self) and @holds[at].reserved == 0 }
 
   available = @room_for(at) - frame
   wanted = cautious(estimate)
@@ -334,6 +344,7 @@ pub fn Ledger.resume(edit self, at: Size, extra: Ms) -> Bool {
     and @keeps_lines(old self)
     and @keeps_estimates(old self)
   claim @edits_only(old self, was[at].job)
+  claim if result and (old self).lines_for(was[at].job) == 1 { @restarts(old self, was[at].job) }
   claim @holds[at]
     == if result {
       Hold { ..was[at], is_running: true, reserved: cautious(was[at].estimate) }
@@ -382,6 +393,7 @@ pub fn Ledger.record_late_frame(edit self, frame: Ms) {
   claim @allowance == old @allowance and @spent == old @spent + frame
   claim is_shrunk(old @holds, @holds) and @keeps_lines(old self) and @keeps_estimates(old self)
   claim if frame <= (old self).free() { @holds == old @holds }
+  claim if frame > max((old self).free(), 0) { @is_overrun(old self) }
   claim @holds.sum(hold => hold.reserved)
     == max((old @holds).sum(hold => hold.reserved) + min((old self).free() - frame, 0), 0)
 

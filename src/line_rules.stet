@@ -104,3 +104,44 @@ spec fn State.lets_restart(self, user_id: Str, project: Str, job: Str, is_cheape
   role = @roles.row((project, user_id))
   role == :lead or (role == :artist and @job_at(project, job)?.artist == user_id and is_cheaper)
 }
+
+// A job loses hours to another only when that one's frame has really used them, along with all of
+// its own reservation and all that was free.
+fn spares_other_jobs(before: State, after: State) -> Bool {
+  claim if after.spares_others(before) { result }
+
+  all_line_changes(before, after, (project, job, was, now) => {
+    earlier = was.line(job) else return true
+    later = now.line(job) else return true
+    has_lost = later.reserved < earlier.reserved or (earlier.is_running and not later.is_running)
+    is_own_doing = after.jobs.get((project, job)) != before.jobs.get((project, job))
+      or later.estimate < earlier.estimate
+      or (later.is_running and not earlier.is_running)
+    if is_own_doing or not has_lost { return true }
+
+    own_hours_went_first = after.jobs.all_changes(before.jobs, ((id, charged), _, _) => {
+      id != project or (now.line(charged)?.reserved else 0) == 0
+    })
+
+    now.spent > was.spent and now.free() <= 0 and own_hours_went_first
+  })
+}
+
+// That rule, as it's proved of every job in every project.
+pub spec fn State.spares_others(self, was: State) -> Bool {
+  opaque
+  every project: Text {
+    if was.ledger_at(project) is some(earlier) and @ledger_at(project) is some(later) {
+      is_overrun = later.is_overrun(earlier) and every job: Text {
+        @jobs.row((project, job)) == was.jobs.row((project, job)) or later.holds_nothing_for(job)
+      }
+
+      is_overrun or every job: Text {
+        later.line(job) == earlier.line(job)
+          or @jobs.row((project, job)) != was.jobs.row((project, job))
+          or later.is_cheaper(earlier, job)
+          or later.restarts(earlier, job)
+      }
+    }
+  }
+}

@@ -215,12 +215,16 @@ pub State is saved_state.Stored {
     is_deliberate = restarts_stand_alone(before, after)
     tx.guard_rule("a paused job never restarts by itself", is_deliberate)
 
+    is_spared = spares_other_jobs(before, after)
+    tx.guard_rule("an estimate never takes another job's hours", is_spared)
+
     if not tx.skips_proof {
       proof after.shots_stay_valid(before)
       proof after.jobs_stay_valid(before)
       proved require after.restarts_fairly(before, user_id)
+      proved require if before.is_valid() { after.spares_others(before) }
       proved require if before.is_valid() {
-        after.is_valid() and is_listed and may_restart and is_deliberate
+        after.is_valid() and is_listed and may_restart and is_deliberate and is_spared
       }
     }
 

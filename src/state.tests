@@ -1,6 +1,6 @@
 // These tests break each rule in `State.rules` on purpose. The routes never do, so nothing else
 // would notice if a rule were weakened or removed.
-import ./estimate { ImageSize, Quality }
+import ./estimate { FrameMs, ImageSize, Quality }
 import ./shot { Plan }
 
 fn put_project(edit state: State, id: Str, name: Name = "Tower") {
@@ -302,4 +302,58 @@ test "a paused job isn't restarted by the end of another" {
   )
 
   expect broken == "a paused job never restarts by itself"
+}
+
+// Both jobs run, and between them have reserved all 40 of the project's milliseconds.
+fn two_running_jobs(edit state: State) {
+  edit_ledger(edit state, ledger => { expect ledger.set_allowance(40) })
+  open_job(edit state)
+  second_job(edit state)
+}
+
+// Finishes the first job's first frame in `ms`, and leaves the ledger to `charge`, which is given
+// the job's new estimate.
+fn finish_slow_frame(edit state: State, ms: FrameMs, charge: fn(edit Ledger, Ms)) {
+  render = Render { ms, quality: :final }
+  var revised = two_frame_shot()
+  revised.revise(Map.of_pairs([(1, render)]))
+  state.frames.put(("p", "j", 1, 1), Private("p", render))
+  state.shots.put(("p", "j", 1), Private("p", revised))
+  edit_job(edit state, job => (job.frames_done, job.spent) = (1, ms))
+  edit_ledger(edit state, ledger => charge(edit ledger, revised.estimate()))
+}
+
+test "a frame may pause its own job, and may use another's hours once its own are gone" {
+  ms: FrameMs = each(16, 32, 800)
+  broken = broken_after(two_running_jobs, "art", state => {
+    finish_slow_frame(edit state, ms, (ledger, left) => ledger.record_frame(0, ms, left))
+  })
+
+  expect broken is none
+}
+
+test "an estimate never takes another job's hours" {
+  // The slow job's line is booked first, so the other job comes back paused, with nothing.
+  broken = broken_after(two_running_jobs, "lea", state => {
+    finish_slow_frame(edit state, 16, (ledger, left) => {
+      ledger.close(1)
+      ledger.record_frame(0, 16, left)
+      ledger.submit("k", 16)
+    })
+  })
+
+  expect broken == "an estimate never takes another job's hours"
+}
+
+test "a frame uses its own job's hours before another's" {
+  // It's charged as if its job had been canceled, so the newer job's margin goes first.
+  broken = broken_after(two_running_jobs, "lea", state => {
+    finish_slow_frame(edit state, 2, (ledger, left) => {
+      ledger.record_late_frame(2)
+      ledger.lower_estimate(0, left)
+      _ = ledger.set_allowance(ledger.spent + ledger.reserved())
+    })
+  })
+
+  expect broken == "an estimate never takes another job's hours"
 }

@@ -56,6 +56,21 @@ pub proof fn State.jobs_stay_valid_with(self, was: State, project: Str, job: Str
   @jobs_stay_valid(was)
 }
 
+// A change to one job spares the others if it leaves their lines alone, or is an overrun.
+pub proof fn State.spares_others_with(self, was: State, project: Str, job: Str) {
+  require @edits_ledger(was, project)
+  require identical(@jobs, was.jobs) or @jobs.differs_only_at(was.jobs, (project, job))
+  require was.ledger_at(project) is some(earlier) and @ledger_at(project) is some(later) and {
+    is_about_job = @jobs.row((project, job)) != was.jobs.row((project, job))
+      or later.is_cheaper(earlier, job)
+      or later.restarts(earlier, job)
+    (is_about_job and later.keeps_other_lines(earlier, job))
+      or (later.is_overrun(earlier) and later.holds_nothing_for(job))
+  }
+
+  claim @spares_others(was)
+}
+
 pub proof fn new_state_is_valid() {
   claim State {}.is_valid()
 
