@@ -14,13 +14,20 @@ pub type FrameSeconds = Seconds where 0.001 <= it <= 2_592_000
 
 const ms_per_hundredth_of_hour = 36_000
 
-pub fn ms_of_hours(hours: Allowance) -> Ms { hours.units * ms_per_hundredth_of_hour }
+pub fn ms_of_hours(hours: Allowance) -> Ms {
+  claim 100 * result == hours.units * 3_600_000
+
+  hours.units * ms_per_hundredth_of_hour
+}
 
 // An amount in a reply. `seconds` is exact. `hours` is rounded up, so that a lead who grants the
 // hours that a job is said to need has granted enough.
 pub data Amount is Json { hours: Hours, seconds: Seconds }
 
 pub fn Amount.new(ms: Ms) -> Amount {
+  claim result.seconds.units == ms
+  claim (result.hours.units - 1) * 3_600_000 < 100 * ms <= result.hours.units * 3_600_000
+
   Amount { hours: Hours.units(ms.ceil_div(ms_per_hundredth_of_hour)), seconds: Seconds.units(ms) }
 }
 

@@ -83,6 +83,12 @@ fn finish_frame(
       and state.job_at(key.0, key.1)?.spent == earlier.spent + render.ms
   }
 
+  claim if succeeds and (old state).is_valid() and state.job_at(key.0, key.1)?.is_open() == true {
+    (old state).ledger_at(key.0) is some(earlier)
+      and state.ledger_at(key.0) is some(later)
+      and is_paused_if_short(earlier, later, job_id)
+  }
+
   id = viewer.project_id()
   save_frame(edit state, viewer, job_id, shot_number, frame, render)
   spec saved = state
@@ -196,6 +202,7 @@ fn charge(edit ledger: Ledger, job_id: Str, job: Job, frame: FrameMs, estimate: 
   claim if job.is_open() and was.lines_for(job_id) == 1 { ledger.estimate_for(job_id) == estimate }
   claim ledger.keeps_other_jobs(was, job_id)
   claim ledger.restarts_none(was)
+  claim if job.is_open() { is_paused_if_short(was, ledger, job_id) }
   claim if was.lines_for(job_id) == (if job.is_canceled { 0 } else { 1 }) {
     ledger.keeps_other_lines(was, job_id)
       or (ledger.is_overrun(was) and ledger.holds_nothing_for(job_id))
@@ -205,6 +212,15 @@ fn charge(edit ledger: Ledger, job_id: Str, job: Job, frame: FrameMs, estimate: 
   at = ledger.find(job_id) else panic("a job is open until it's done or canceled")
   ledger.record_frame(at, frame, estimate)
   if job.is_done() { ledger.close(at) }
+}
+
+// Whether a job still runs exactly if it did before, and its new estimate fits in what the frame
+// has left without the hours that other jobs had reserved.
+spec fn is_paused_if_short(was: Ledger, now: Ledger, job: Str) -> Bool {
+  earlier = was.line(job) else return false
+  later = now.line(job) else return false
+  others = was.holds.sum(hold => hold.reserved) - earlier.reserved
+  later.is_running == (earlier.is_running and later.estimate <= now.allowance - now.spent - others)
 }
 
 // Where a frame's time comes from. The last two are estimates.

@@ -28,6 +28,30 @@ pub data Summary is Json {
 }
 
 pub fn summary(state: State, viewer: Viewer, id: Str) -> Summary {
+  spec project = viewer.project_id()
+  claim if succeeds and state.is_valid() {
+    every shots: List<Shot> {
+      if state.has_shots(project, id, shots) { result.sums_up(shots) }
+    }
+  }
+
+  claim if succeeds {
+    (result.status is :running) == (state.ledger_at(project)?.line(id)?.is_running == true)
+  }
+
+  // The farm is never told to go on with a job that can't finish on its own reservation.
+  claim if succeeds and result.status is :running {
+    result.reserved.seconds.units >= result.estimate.seconds.units
+  }
+
+  proof if state.is_valid() {
+    prove every shots: List<Shot> {
+      if state.has_shots(project, id, shots) { state.adds_up(project, id, shots) }
+    } by {
+      state.job_adds_up(project, id, shots)
+    }
+  }
+
   job = access.job(state, viewer, id)
   ledger = access.project(state, viewer).ledger
   at = ledger.find(id)
@@ -51,6 +75,18 @@ pub fn summary(state: State, viewer: Viewer, id: Str) -> Summary {
       none
     },
   }
+}
+
+// Whether it shows the real times of these shots' finished frames, and the estimate for the others.
+spec fn Summary.sums_up(self, shots: [Shot]) -> Bool {
+  is_open = @status is :running | :paused
+  @frames == shots.sum(shot => Int(shot.plan.frames))
+    and @frames_done == shots.sum(shot => Int(shot.frames_done))
+    and @spent.seconds.units == shots.sum(shot => Int(shot.spent))
+    and @estimate.seconds.units
+      == (if is_open { shots.sum(shot => shot.exact_estimate()) } else { 0 })
+    and @total.seconds.units == @spent.seconds.units + @estimate.seconds.units
+    and (@status is :canceled or is_open == (@frames_done != @frames))
 }
 
 fn status_of(job: Job, hold: Hold?) -> Status {

@@ -46,6 +46,7 @@ pub fn Ledger.free(self) -> Int {
 pub fn Ledger.find(self, job: Str) -> Size? {
   claim (result is none) == (@lines_for(job) == 0)
   claim if result is some(at) { at < @holds.size and @holds[at].job == job }
+  claim if result is some(at) and @lines_for(job) == 1 { @holds[at].estimate == @estimate_for(job) }
 
   @holds.find_where(hold => hold.job == job)
 }
