@@ -22,6 +22,22 @@ fn team_member(state: State, id: Str, project: Str) -> Viewer {
   Viewer { reader: private_rows.read_as(project), id, role }
 }
 
+// Someone outside a team gets the very same refusal whatever is saved, even if that's nothing. That
+// each route asks this before it looks at the project is only tested.
+pub fn refusal_hides_project(state: State, other: State, id: Str, project: Str) -> ProofOnly<Bool>
+    fails nothing {
+  claim result
+
+  if state.roles.has((project, id)) or other.roles.has((project, id)) { return proof_only(true) }
+  (first, second) = (refusal(state, id, project), refusal(other, id, project))
+  proof_only(first is not none and identical(first, second))
+}
+
+fn refusal(state: State, id: Str, project: Str) -> error.Error? {
+  _ = team_member(state, id, project) catch failure { return failure }
+  none
+}
+
 pub fn viewer_for(state: State, caller: http.SignedIn<Text>, project: Str) -> Viewer {
   claim if succeeds {
     state.roles.row((result.reader.owner, caller.id)) == result.role

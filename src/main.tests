@@ -1,9 +1,12 @@
 // Tests of the whole server. They find each route by themselves, including any that's added.
 import server/access_test { Customer }
 import server/request_search
-import server/scenarios
+import server/scenarios { Reply, TestClient, anonymous }
+import server/two_worlds
 import ./estimate { Quality }
-import ./scenes { add_member, add_project, add_job, finish, log_in, new_shot, sign_up, with_server }
+import ./scenes {
+  add_member, add_project, add_job, finish, log_in, new_shot, post_job, sign_up, with_server,
+}
 
 fn set_up_customer(name: Str) -> Customer {
   (lead, artist, spare) = (sign_up(name), sign_up("{name}-artist"), sign_up("{name}-spare"))
@@ -44,6 +47,68 @@ test "each route keeps projects apart" with scenarios {
   access_test.run(with_server, set_up_customer, [
     :shared_input("POST /projects/:project/team", "name"),
   ])
+}
+
+test "an outsider can't tell that a project exists" with scenarios {
+  set_time_limit(120s)
+  two_worlds.run(with_server, worlds => {
+    (lea, bo) = (sign_up("lea"), sign_up("bo"))
+    created = worlds.secretly(
+      owner: lea,
+      outsiders: [bo, anonymous()],
+      () => lea.post("/projects", `{"name":"Tower","hours":3}`),
+    )
+
+    // It can't make up these two requests by itself.
+    project = "/projects/{created.text_at("id")}"
+    _ = bo.delete("{project}/team/someone")
+    _ = bo.post("{project}/jobs/some-job/mix", `{"shots":[]}`)
+  })
+}
+
+// What `client` is sent by each route under a project. The team would be refused in several ways.
+fn replies_about(client: TestClient, project: Str, job: Str, member: Str) -> List<(Int, Text)> {
+  (job_path, frames) = ("{project}/jobs/{job}", "{project}/jobs/{job}/shots/1/frames")
+  var replies = List<Reply>()
+  for path in [copy project, "{project}/team", "{project}/jobs", job_path, frames] {
+    replies.push(client.get(path))
+  }
+
+  for frame in [1, 2, 5] { replies.push(finish(client, job_path, frame, hours: 3)) }
+  for hours in [0, 100] {
+    replies.push(client.put("{project}/allowance", "\{\"hours\":{hours}}"))
+    replies.push(client.post("{job_path}/resume", "\{\"extra_hours\":{hours}}"))
+  }
+
+  for quality in ["draft", "standard", "final"] {
+    replies.push(
+      client.post("{job_path}/mix", "\{\"shots\":[\{\"shot\":1,\"quality\":\"{quality}\"}]}")
+    )
+  }
+
+  replies.push(client.post("{job_path}/cancel", ""))
+  replies.push(post_job(client, project, [new_shot(1, 1)]))
+  replies.push(client.post("{project}/team", `{"name":"lea","role":"farm"}`))
+  replies.push(client.delete("{project}/team/{member}"))
+  replies.map(reply => (reply.status(), copy reply.body))
+}
+
+// `two_worlds` tries each of a scene's words in each part of a path, and runs out of memory once
+// the scene has a job. So this compares a real project with one that was never made.
+test "someone who has left is refused just as if the project had never existed" with scenarios {
+  with_server(() => {
+    (lea, art) = (sign_up("lea"), sign_up("art"))
+    project = add_project(lea, 6)
+    place = add_member(lea, project, "art", "artist")
+    job = post_job(art, project, [new_shot(4, 1, minimum: :preview)]).text_at("id")
+    expect finish(art, "{project}/jobs/{job}", frame: 1, hours: 2).text_at("status") == "paused"
+    expect lea.delete(place).status() == 204
+
+    member = lea.get("{project}/team").text_at("team.0.id")
+    unknown = replies_about(art, "/projects/{"0".repeat(32)}", job, member)
+    expect unknown.all(reply => reply.0 == 404)
+    expect replies_about(art, project, job, member) == unknown
+  })
 }
 
 // This sends thousands of generated requests, and fails if one breaks a rule in state.stet, causes
