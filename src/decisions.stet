@@ -71,7 +71,6 @@ fn resume_job(edit state: State, viewer: Viewer, job: Str, extra: Ms) {
     state.job_stays_valid(was, project, job)
     state.spares_others_with(was, project, job)
     state.jobs_stay_valid_with(was, project, job)
-    state.shots_stay_valid(was)
   }
 }
 

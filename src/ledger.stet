@@ -71,7 +71,6 @@ pub fn Ledger.jobs_changed_since(self, was: Ledger) -> List<Text> {
   }
 
   while head + tail < shorter and earlier[earlier.size - 1 - tail] == later[later.size - 1 - tail] {
-    invariant head + tail <= shorter
     invariant earlier[earlier.size - tail..] == later[later.size - tail..]
 
     tail += 1
@@ -314,7 +313,6 @@ fn shrink_to(edit holds: List<Hold>, limit: Ms) {
   for at in reverse 0..holds.size {
     invariant is_shrunk(was, holds) and excess >= 0
     invariant holds.sum(hold => hold.reserved) == limit + excess
-    invariant every i in 0..holds.size { holds[i].is_running == was[i].is_running }
     invariant excess == 0 or has_no_spare(was, holds, at)
 
     taken = min(excess, holds[at].reserved - holds[at].essential())

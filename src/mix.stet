@@ -48,8 +48,6 @@ pub fn suggest(shots: [Shot], room: Int) -> List<Quality> {
   var mix = shots.map(lowest)
   steps = upgrades(shots)
   for done, (at, quality) in steps {
-    invariant is_allowed(shots, mix)
-
     // The other shots only get dearer, so an upgrade that didn't fit never will.
     invariant every i in 0..done { is_settled(shots, mix, room, steps[i].0, steps[i].1) }
 

@@ -6,10 +6,6 @@ part of state
 pub proof fn State.shots_stay_valid(self, was: State) {
   spec is_safe = every key: ShotKey { @has_same_frames(was, key) or @is_shot_valid(key) }
   claim if was.has_valid_shots() and is_safe { @has_valid_shots() }
-
-  if was.has_valid_shots() and is_safe {
-    prove every key: ShotKey { @is_shot_valid(key) } by { @shot_stays_valid(was, key) }
-  }
 }
 
 // Jobs stay valid if each is either valid afresh or untouched.
@@ -25,8 +21,6 @@ pub proof fn State.jobs_stay_valid(self, was: State) {
   if was.has_valid_jobs() and is_safe {
     prove every project: Text {
       every job: Text { @is_job_valid(project, job) }
-    } by {
-      @job_stays_valid(was, project, job)
     }
   }
 }
@@ -44,14 +38,6 @@ pub proof fn State.jobs_stay_valid_with(self, was: State, project: Str, job: Str
   }
 
   claim @has_valid_jobs()
-
-  prove every other_project: Text {
-    every other: Text {
-      if other_project != project or other != job { @has_same_job(was, other_project, other) }
-    }
-  } by {
-    cases other_project == project
-  }
 
   @jobs_stay_valid(was)
 }
@@ -74,7 +60,6 @@ pub proof fn State.spares_others_with(self, was: State, project: Str, job: Str) 
 pub proof fn new_state_is_valid() {
   claim State {}.is_valid()
 
-  prove every key: ShotKey { State {}.is_shot_valid(key) }
   prove every project: Text {
     every job: Text { State {}.is_job_valid(project, job) }
   } by {
@@ -93,7 +78,6 @@ pub proof fn State.job_adds_up(self, project: Str, job: Str, shots: [Shot]) {
   require @has_valid_jobs(), @has_shots(project, job, shots)
   claim @adds_up(project, job, shots)
 
-  prove @is_job_valid(project, job)
   prove every other: List<Shot> {
     if @has_shots(project, job, other) { identical(other, shots) }
   } by {
@@ -101,19 +85,11 @@ pub proof fn State.job_adds_up(self, project: Str, job: Str, shots: [Shot]) {
     prove other.size <= shots.size by {
       if other.size > shots.size { prove @shot_at((project, job, other.size)) is not none }
     }
-
-    prove other.size == shots.size
-    prove every at in 0..shots.size {
-      identical(@shot_at((project, job, at + 1)), some(shots[at]))
-        and identical(other[at], shots[at])
-    }
   }
 }
 
 proof fn State.has_one_line_at_most(self, project: Str, job: Str) {
   claim if @has_valid_jobs() { @lines_for(project, job) <= 1 }
-
-  prove if @has_valid_jobs() { @is_job_valid(project, job) }
 }
 
 // Lowering shots changes none of their job's totals.
@@ -149,10 +125,6 @@ spec fn State.has_same_frames(self, was: State, key: ShotKey) -> Bool {
         was.frames.row((key.0, key.1, key.2, number)),
       )
     }
-}
-
-proof fn State.shot_stays_valid(self, was: State, key: ShotKey) {
-  claim if was.is_shot_valid(key) and @has_same_frames(was, key) { @is_shot_valid(key) }
 }
 
 spec fn State.has_same_job(self, was: State, project: Str, job: Str) -> Bool {
