@@ -1,5 +1,7 @@
 // A project's hours: what it's allowed, what it has spent, and what its open jobs have reserved.
 // Only this module can change them.
+part ledger_terms
+
 import server/store
 import ./amounts { Ms }
 
@@ -91,87 +93,6 @@ pub fn Ledger.jobs_changed_since(self, was: Ledger) -> List<Text> {
   }
 
   jobs
-}
-
-// How many of `holds` are for this job.
-pub spec fn Ledger.lines_for(self, job: Str) -> Int {
-  opaque
-
-  claim result >= 0
-
-  @holds.count(hold => hold.job == job)
-}
-
-// The estimate on this job's line, or 0 if it has none.
-pub spec fn Ledger.estimate_for(self, job: Str) -> Int {
-  opaque
-  @holds.sum(hold => if hold.job == job { hold.estimate } else { 0 })
-}
-
-pub spec fn Ledger.keeps_estimates(self, was: Ledger) -> Bool {
-  every job: Text { @estimate_for(job) == was.estimate_for(job) }
-}
-
-// Whether this job now has this estimate, and every other job has the one that it had.
-pub spec fn Ledger.has_new_estimate(self, was: Ledger, job: Str, estimate: Int) -> Bool {
-  (@lines_for(job) != 1 or @estimate_for(job) == estimate) and every other: Text {
-    other == job or @estimate_for(other) == was.estimate_for(other)
-  }
-}
-
-pub spec fn Ledger.keeps_other_jobs(self, was: Ledger, job: Str) -> Bool {
-  every other: Text {
-    other == job
-      or (@lines_for(other) == was.lines_for(other)
-        and @estimate_for(other) == was.estimate_for(other))
-  }
-}
-
-// Whether every job but this one has just the line that it had in `was`.
-pub spec fn Ledger.keeps_other_lines(self, was: Ledger, job: Str) -> Bool {
-  opaque
-  every other: Text { other == job or @line(other) == was.line(other) }
-}
-
-// Whether a job that was paused is now running. It's only asked of a job with a single line.
-pub spec fn Ledger.restarts(self, was: Ledger, job: Str) -> Bool {
-  was.lines_for(job) <= 1 and was.line(job)?.is_running == false and @line(job)?.is_running == true
-}
-
-pub spec fn Ledger.restarts_none(self, was: Ledger) -> Bool {
-  opaque
-  every job: Text { not @restarts(was, job) }
-}
-
-pub spec fn Ledger.is_cheaper(self, was: Ledger, job: Str) -> Bool {
-  was.line(job) is some(earlier) and @line(job) is some(later) and later.estimate < earlier.estimate
-}
-
-// Whether frames have been charged since `was`, and have left no hours free.
-pub spec fn Ledger.is_overrun(self, was: Ledger) -> Bool {
-  @spent > was.spent and @allowance - @spent <= @holds.sum(hold => hold.reserved)
-}
-
-pub spec fn Ledger.holds_nothing_for(self, job: Str) -> Bool { (@line(job)?.reserved else 0) == 0 }
-
-// Whether nothing has changed but the allowance and this job's line.
-pub spec fn Ledger.edits_only(self, was: Ledger, job: Str) -> Bool {
-  opaque
-
-  claim if result { @keeps_other_lines(was, job) }
-  claim if result {
-    every other: Text { other == job or not @restarts(was, other) }
-  }
-
-  @spent == was.spent
-    and @holds.size == was.holds.size
-    and (every at in 0..@holds.size { @holds[at].job == job or @holds[at] == was.holds[at] })
-    and @keeps_other_lines(was, job)
-}
-
-// Whether every job has as many lines as it had in `was`.
-pub spec fn Ledger.keeps_lines(self, was: Ledger) -> Bool {
-  every job: Text { @lines_for(job) == was.lines_for(job) }
 }
 
 // All that a job could have without touching another job's reservation.
