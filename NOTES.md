@@ -19,8 +19,11 @@
    allowance. An estimate never takes hours from another job.
 4. The project never promises hours that it doesn't have, and every running job has enough reserved
    to finish as estimated.
-5. Only a lead gives a project more hours, and a paused job never restarts by itself.
+5. Only a lead gives a project more hours, and a paused job never restarts by itself. A lead may
+   restart it, and so may its own artist by making it cheaper.
 6. Nobody outside a project sees or changes it.
+7. A job has a line in its project's ledger exactly while it's neither done nor canceled, and the
+   estimate there is the total of its shots'.
 
 ## Other rules that a user would notice
 - Each shot needs a test frame of its own. One shot's times never change another shot's estimate.

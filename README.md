@@ -75,27 +75,58 @@ api $job/resume --json '{"extra_hours": 0.05}' | field status
   running or paused. An account can create 1,000 projects.
 
 ## What's proved, and what isn't
-**Proved, for every input:**
-- When a shot is revised, each finished frame counts at its real time and adds nothing to the estimate,
-  even if it was a test frame. Each other frame is estimated once, and never as free.
-- A test frame is scaled in proportion to pixels and quality. An untimed frame lies on the line between
-  its nearest timed neighbors, or takes the nearest one's time if they're all on one side.
-- No shot is ever below its minimum quality, and no suggested mix goes below a minimum or raises a shot.
-  The mix fits in the hours that it's given, unless every unfinished shot is at its minimum.
+**Proved of the saved data, for every route, including any that's added later:**
+- A shot counts each finished frame at its real time, and estimates only its other frames. A job's
+  totals are the sums of its shots'. A project is charged exactly its frames' real times, and a real
+  time is never rewritten.
+- A job has one line in its project's ledger exactly while it's neither done nor canceled, and the
+  estimate there is the total of its shots'. A canceled job stays canceled.
 - Reservations never add up to more than what's left of the allowance, and a running job's reservation
   always covers its estimate.
-- After a job's frame, it keeps running exactly if its new estimate fits without any other job's
-  reservation. Other jobs lose only hours that the frame really used, and no paused job restarts.
-- A project's name, hours, jobs, shots and frames can be read only for a member of its team. That
-  trusts the library's sign-in and store.
+- A job loses hours or is paused on another's account only when that one's frame has really used up its
+  own reservation and all the hours that were free.
+- Only a lead restarts a paused job, or its own artist by making it cheaper. It takes a request to
+  resume the job or to apply a mix, so a frame, a cancellation or a new allowance never does it.
+- No shot is ever below its minimum quality. Its minimum never changes, and its quality never rises.
+- Only the team changes a project, and only a lead changes the allowance or anyone's role, though
+  anyone may leave.
 
-**Checked on every change, which is refused if it fails:** a real time is never rewritten; a project has
-spent the sum of its finished frames; a new frame revises its shot, and a revised shot its job's
-estimate; a shot's minimum never changes; only the team changes a project; and only a lead changes the
-allowance or someone else's role.
+**Proved of the calculations, for every input:**
+- A submitted shot has the frames, size and qualities that were sent, and its test frames are scaled in
+  proportion to pixels and quality. Its first estimate covers every frame, and takes none to be free.
+- An untimed frame lies on the line between its nearest timed neighbors, or takes the nearest one's time
+  if they're all on one side. An estimate doubles with each quality.
+- A job starts exactly if its estimate and a quarter more are free. What a paused job needs is the least
+  that would let it run.
+- When a frame of a running job is saved, and it has more to render, it keeps running exactly if its new
+  estimate fits without any other job's reservation. A paused job keeps what the frame has left of its
+  own reservation, up to its cautious amount.
+- When a frame overruns, other jobs lose just the hours that are missing. Margins and paused jobs'
+  hours go first, newest job first. A running job is paused only if it can't finish on what it keeps.
+- No suggested mix goes below a minimum, raises a shot or changes a finished one. It fits in the hours
+  that it's given, unless every unfinished shot is at its minimum, and no shot that it lowers could be
+  any higher and still fit.
+- A job's summary has the `spent`, `estimate` and `total` of its saved shots, and says `running` exactly
+  when its ledger does.
+- A project's name, hours, jobs, shots and frames can be read only for a member of its team. The check
+  of membership refuses an outsider in the same way whatever is saved, even if there's no such project.
 
-**Only tested:** that the routes hand the right rows and numbers to the proved functions, and show their
-answers correctly; the rest of who may do what; that a mix lowers no shot further than it has to; and
-whose hours go first when a frame overruns. The tests compare the server with a plain model, race
-requests against each other, crash it and fail its disk, and run the largest job through the built
-program.
+**Where the proofs stop.** They trust the library's sign-in and store. They're about changes that are
+saved and calls that return, so they don't show that a request is accepted, or that it can't panic. The
+facts that tie frames, shots, jobs and ledgers together (`State.is_valid` in src/validity.stet) are
+proved of an empty store and kept by every change, and nothing checks them of the data at startup.
+
+**Checked on every change, which is refused if it fails:** a project has a lead, and the limits on
+members, projects and jobs. Most of the proved rules about saved data are checked again there too. That
+a job's shots are numbered with no gaps is checked whenever they're listed.
+
+**Only tested:**
+- That valid requests are accepted, that the frame times, hours and mixes in a request are the ones
+  that get saved, and that replies are right apart from what's said above.
+- Who may submit a job, report a frame, apply a mix or cancel, and the limit on open jobs.
+- That every route checks membership first, so that an outsider learns nothing from its reply. How long
+  a reply takes isn't tested.
+- Which shots a suggested mix spares first, and that it's given the hours that the job could have.
+
+The tests compare the server with a plain model, race requests against each other, crash it and fail
+its disk, break each checked rule on purpose, and run the largest job through the built program.
