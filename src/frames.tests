@@ -50,6 +50,20 @@ test "slow frames pause their job, and the other job keeps its hours" with scena
   })
 }
 
+test "a report that's retried under its key says that the job has since been paused"
+    with scenarios {
+  with_server(() => {
+    Team { artist, farm, project, .. } = team_with(10)
+    job = add_job(artist, project, [new_shot(8, 1)])
+    retrying = farm.with_header("idempotency-key", "first frame")
+    expect finish(retrying, job, frame: 1, hours: 1).text_at("status") == "running"
+    expect finish(farm, job, frame: 2, hours: 3).text_at("status") == "paused"
+
+    repeat = finish(retrying, job, frame: 1, hours: 1)
+    expect repeat.text_at("status") == "paused" and hours(repeat, "spent") == "4.00"
+  })
+}
+
 test "a frame is charged once, however many report it at once" with scenarios {
   with_server(() => {
     Team { artist, farm, project, .. } = team_with(20)
