@@ -129,16 +129,31 @@ fn Model.report(
   hours: Int,
   quality: Quality,
 ) {
-  status = finish(team.farm, @jobs[at].path, frame, hours, shot + 1, quality).status()
+  // Like many clients, this farm sends a key with every write, and the same key when it retries.
+  key = "job-{at}-shot-{shot}-frame-{frame}-{hours}-{quality.name}"
+  farm = team.farm.with_header("idempotency-key", key)
+  reply = finish(farm, @jobs[at].path, frame, hours, shot + 1, quality)
   real = (hours * hour, quality)
   if @jobs[at].shots[shot].real.get(frame) is some(earlier) {
-    expect status == if earlier == real { 200 } else { 409 }
-    return
+    if earlier != real {
+      expect reply.status() == 409
+      return
+    }
+  } else {
+    @jobs[at].shots[shot].real[frame] = real
+    @revise(at, real.0)
   }
 
-  expect status == 200
-  @jobs[at].shots[shot].real[frame] = real
-  @revise(at, real.0)
+  // The farm goes by this reply, so even a repeat's has to show the job as it is now.
+  expect reply.status() == 200 and reply.text_at("status") == @jobs[at].status.name
+  expect ms_at(reply, "spent") == @jobs[at].spent()
+  expect ms_at(reply, "estimate") == @jobs[at].estimate()
+}
+
+fn Model.repeat_reports(edit self, team: Team, at: Int) {
+  for shot, earlier in copy @jobs[at].shots {
+    for frame, (ms, quality) in earlier.real { @report(team, at, shot, frame, ms / hour, quality) }
+  }
 }
 
 fn Model.take_mix(edit self, team: Team, at: Int) {
@@ -231,5 +246,9 @@ test "the server agrees with a plain model" (actions: Actions) with scenarios {
 
       model.expect_same(team)
     }
+
+    // Few drawn reports are repeats, so each one is sent again after all that has happened since.
+    for at in 0..model.jobs.size { model.repeat_reports(team, at) }
+    model.expect_same(team)
   })
 }
