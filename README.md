@@ -68,7 +68,9 @@ api $job/resume --json '{"extra_hours": 0.05}' | field status
   lead would have to add, and `GET J` has its `cheaper_mix` if it's short of hours and can save any.
 - A frame's time is taken to grow with its pixels, and to double with each quality: `draft`, `preview`,
   `standard` and `final`.
-- It's safe to repeat a frame's report. To repeat another write safely, send an `idempotency-key` header.
+- It's safe to repeat a frame's report, and the reply always shows the job as it is now. To repeat
+  another write safely, send an `idempotency-key` header. For a day, a repeat then gets the first
+  reply, whose `status` may be out of date.
 - The lists of projects and jobs take `limit`, and `from`, which is the last page's `next`.
 - A job has up to 200 shots. Each has up to 20,000 frames of up to 32,768 pixels a side and 30 days,
   and 1 to 50 test frames. A project has up to 1,000 members and 10,000 jobs, of which 200 may be

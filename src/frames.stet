@@ -3,6 +3,7 @@ import error
 import json { Json }
 import server/http { Request, Response, SignedIn }
 import server/private_rows { Private }
+import server/rules
 import server/verbs { Verbs }
 import ./access { Viewer }
 import ./amounts { FrameSeconds, Ms, Seconds }
@@ -31,7 +32,9 @@ fn report(
   body: Report,
 ) -> Response {
   render = Render { ms: body.seconds.units, quality: body.quality }
-  database.write(request, caller, (state, tx) => {
+
+  // A repeat is recognized by its frame. A key would get it the first reply, with an old status.
+  database.write(request, rules.caller(caller).ignore_idempotency_key(), (state, tx) => {
     viewer = access.writer_for(state, tx, project)
     viewer.permit(:report_frame, about: access.job(state, viewer, job).artist)
     match access.frame(state, viewer, job, shot, frame) {
