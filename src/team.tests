@@ -1,4 +1,5 @@
-import server/scenarios
+import json
+import server/scenarios { anonymous, as_user }
 import ./scenes { add_member, add_project, sign_up, with_server }
 
 test "a project is seen by its team, for as long as they're on it" with scenarios {
@@ -32,5 +33,17 @@ test "only a lead changes the team, and the last lead has to stay" with scenario
 
     _ = add_member(lea, project, "art", "lead")
     expect art.delete(leas_place).status() == 204
+  })
+}
+
+test "whoever can sign up can be added to a team by that name" with scenarios {
+  name = each("Ann Lee", "Zoë", "ann@firm.example", "Farm@Studio", "x".repeat(64))
+  with_server(() => {
+    lea = sign_up("lea")
+    project = add_project(lea, 10)
+    login = json.object().put("name", name).put("password", "a long password").finish()
+    joined = anonymous().post("/join", login)
+    expect add_member(lea, project, name, "artist") == "{project}/team/{joined.text_at("id")}"
+    expect as_user("ann").with_login(joined).get(project).status() == 200
   })
 }
