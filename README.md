@@ -15,7 +15,8 @@ more hours or cancel it. The service doesn't control the farm: each report's rep
     tmp/main
 
 It listens on 127.0.0.1:8080 and keeps its data in data/. Set `HOST`, `PORT` and `DATA` to change
-those. Anyone who can reach it can make an account, so keep it on the firm's network.
+those. Anyone who can reach it can make an account, so keep it on the firm's network. Anyone can also
+take any free name, even an email address, so a lead should ask someone for theirs before adding them.
 
 In another shell, sign up and create a project of 10 hours:
 

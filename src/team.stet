@@ -33,7 +33,9 @@ data NewRole is Json { name: Name, role: Role }
 fn set_role(caller: SignedIn<Text>, request: Request, project: Str, new: NewRole) -> Response {
   database.write(request, caller, (state, tx) => {
     access.writer_for(state, tx, project).permit(:manage_team)
-    member = error.check_field("name", tx.members.by_name(new.name), "has no account")
+
+    // No name is verified here, and no mail is sent, so an email address is a name like any other.
+    member = error.check_field("name", tx.members.any_by_name(new.name), "has no account")
     state.roles.put((project, member.id), new.role)
     http.json_of(200, MemberView { id: member.id, name: member.name, role: new.role })
   })
