@@ -1,6 +1,6 @@
 import json
 import server/scenarios { anonymous, as_user }
-import ./scenes { add_member, add_project, sign_up, with_server }
+import ./scenes { add_member, add_project, new_shot, post_job, sign_up, with_server }
 
 test "a project is seen by its team, for as long as they're on it" with scenarios {
   with_server(() => {
@@ -45,5 +45,22 @@ test "whoever can sign up can be added to a team by that name" with scenarios {
     joined = anonymous().post("/join", login)
     expect add_member(lea, project, name, "artist") == "{project}/team/{joined.text_at("id")}"
     expect as_user("ann").with_login(joined).get(project).status() == 200
+  })
+}
+
+// The store sends a first reply again without running the route, so no proof covers this.
+test "someone who has left isn't sent a project's replies again" with scenarios {
+  with_server(() => {
+    (lea, art) = (sign_up("lea"), sign_up("art"))
+    project = add_project(lea, 10)
+    place = add_member(lea, project, "art", "artist")
+    retrying = art.with_header("idempotency-key", "tour")
+    first = post_job(retrying, project, [new_shot(4, 1)])
+    expect first.status() == 201
+      and post_job(retrying, project, [new_shot(4, 1)]).body == first.body
+
+    expect lea.delete(place).status() == 204
+    expect post_job(retrying, project, [new_shot(4, 1)]).text_at("error") == "already_done"
+    expect lea.get("{project}/jobs").int_at("jobs.size") == 1
   })
 }
