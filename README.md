@@ -90,27 +90,28 @@ api $job/resume --json '{"extra_hours": 0.05}' | field status
   own reservation and all the hours that were free.
 - Only a lead restarts a paused job, or its own artist by making it cheaper. It takes a request to
   resume the job or to apply a mix, so a frame, a cancellation or a new allowance never does it.
-- No shot is ever below its minimum quality. Its minimum never changes, and its quality never rises.
+- A shot is never set below its minimum quality. Its minimum never changes, and its quality never rises.
+  The farm can still report a frame at any quality, and that frame counts as finished.
 - Only the team changes a project, and only a lead changes the allowance or anyone's role, though
   anyone may leave.
 
 **Proved of the calculations, for every input:**
-- A submitted shot has the frames, size and qualities that were sent, and its test frames are scaled in
-  proportion to pixels and quality. Its first estimate covers every frame, and takes none to be free.
+- A shot is estimated with the frames, size and qualities that were sent, and its test frames are scaled
+  in proportion to pixels and quality. Its first estimate covers every frame, and takes none to be free.
 - An untimed frame lies on the line between its nearest timed neighbors, or takes the nearest one's time
   if they're all on one side. An estimate doubles with each quality.
 - A job starts exactly if its estimate and a quarter more are free. What a paused job needs is the least
-  that would let it run.
+  that would free that much.
 - When a frame of a running job is saved, and it has more to render, it keeps running exactly if its new
   estimate fits without any other job's reservation. A paused job keeps what the frame has left of its
   own reservation, up to its cautious amount.
 - When a frame overruns, other jobs lose just the hours that are missing. Margins and paused jobs'
   hours go first, newest job first. A running job is paused only if it can't finish on what it keeps.
-- No suggested mix goes below a minimum, raises a shot or changes a finished one. It fits in the hours
-  that it's given, unless every unfinished shot is at its minimum, and no shot that it lowers could be
-  any higher and still fit.
+- No suggested mix goes below a minimum or raises a shot.
+- The mix that's worked out leaves finished shots alone. It fits in the hours that it's given, unless
+  every unfinished shot is at its minimum, and no shot that it lowers could be any higher and still fit.
 - A job's summary has the `spent`, `estimate` and `total` of its saved shots, and says `running` exactly
-  when its ledger does.
+  when its ledger does. A canceled job's estimate is 0.
 - A project's name, hours, jobs, shots and frames can be read only for a member of its team. The check
   of membership refuses an outsider in the same way whatever is saved, even if there's no such project.
 
@@ -124,11 +125,15 @@ members, projects and jobs. Most of the proved rules about saved data are checke
 a job's shots are numbered with no gaps is checked whenever they're listed.
 
 **Only tested:**
-- That valid requests are accepted, that the frame times, hours and mixes in a request are the ones
-  that get saved, and that replies are right apart from what's said above.
+- That valid requests are accepted, and that the shots, frame times, hours and mixes in a request are
+  the ones that get saved.
+- That replies show what was worked out, apart from those figures in a job's summary. That includes
+  `needs`, and that `cheaper_mix` is offered when it should be and lists the whole mix.
+- That only the team can list its members, and that someone who has left isn't sent an earlier reply
+  again when they repeat an `idempotency-key`.
 - Who may submit a job, report a frame, apply a mix or cancel, and the limit on open jobs.
-- That every route checks membership first, so that an outsider learns nothing from its reply. How long
-  a reply takes isn't tested.
+- That every route checks membership before it looks at the project, so that an outsider learns nothing
+  from its reply. How long a reply takes isn't tested.
 - Which shots a suggested mix spares first, and that it's given the hours that the job could have.
 
 The tests compare the server with a plain model, race requests against each other, crash it and fail
