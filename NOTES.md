@@ -9,7 +9,27 @@
   the frame is charged, and the other reservations shrink to what's left. A job that can't finish on
   what it keeps is paused too. The alternative is to let it run past the allowance.
 - **May an artist restart a paused job without a lead?** Here only by making it cheaper, and only
-  within the hours that nobody else has reserved. Adding hours takes a lead.
+  within the hours that nobody else has reserved. Adding hours takes a lead. Any saving will do,
+  however small, and so will canceling the job and submitting it again.
+- **Should an artist report frames, and may a lead correct one?** Here an artist reports their own
+  job's, even after canceling it, and no report can be undone. One of 30 days overdraws the project and
+  pauses every job. One of a millisecond shuts out the farm's true time, which is never charged. The
+  alternative is to take reports only from the farm and leads, or to let a lead replace one.
+- **Does a frame below its shot's minimum count as finished?** Here it does, so a job can be done with
+  draft frames in a shot that has to be final. The alternative is to charge it and still expect the frame.
+- **Should slow frames discredit the test frames?** Here they don't. With 50 tests across 1,000 frames
+  that each really take ten times as long, the total after 10 frames is 19 hours, and not 167. The job is
+  still paused in time to spare other jobs, but `needs` is far too low. The alternative is to scale the
+  remaining tests by how wrong the others were.
+- **Should a report's reply tell the farm a shot's quality?** Here only `GET J` does. A farm that misses
+  a new mix goes on at the old quality, and the estimate is too low until the job is paused again.
+- **Does each of the farm's machines log in by itself?** Here an account has 20 sessions, of 30 days each.
+  A 21st login ends the idlest, whose reports then get 401. A larger farm has to share a token or have
+  several accounts. The alternative is a higher limit, or a key for the farm that doesn't expire.
+- **May anyone on the network make an account?** Here they may, and nothing is ever deleted. So one
+  account can fill the server's memory, and every project's reports then get 507. It can also make
+  someone the only lead of a project that they never asked for, and can't leave without naming another.
+  The alternative is accounts by invitation, and a way to delete a project.
 
 ## Rules that must always hold
 1. A finished frame's real time replaces its estimate. The two are never counted together, and no
@@ -47,3 +67,8 @@
   use them.
 - A lead can add any account to the team without asking. Someone who leaves loses access at once, and
   their jobs stay. The last lead can't leave.
+- Once someone leaves any team, repeating an earlier write under its key gets 409 `already_done`, even in
+  their other projects. The write isn't done again.
+- A shot is refused if a test frame would take over 30 days at the shot's size even as a draft. At a
+  higher quality it may be estimated at more than that, but no longer time can be reported.
+- The name of a project, a job or a shot has 1 to 200 bytes, and an account's up to 64.
