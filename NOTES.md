@@ -1,39 +1,12 @@
 # Notes
 
 ## Open questions about the spec
-- **Does a test frame count as finished?** Here it doesn't. It's only a measurement: it isn't charged,
-  and the frame is still to be rendered.
-- **What if a frame is rendered twice?** The spec gives a frame one real time. Here the first report
-  stands, and one with another time or quality is refused. A second render needs a job of its own.
-- **What if a frame's real time alone eats into other jobs' reservations?** Those hours are gone, so
-  the frame is charged, and the other reservations shrink to what's left. A job that can't finish on
-  what it keeps is paused too. The alternative is to let it run past the allowance.
-- **May an artist restart a paused job without a lead?** Here only by making it cheaper, and only
-  within the hours that nobody else has reserved. Adding hours takes a lead. Any saving will do,
-  however small, and so will canceling the job and submitting it again.
-- **Should an artist report frames, and may a lead correct one?** Here an artist reports their own
-  job's, even after canceling it, and no report can be undone. One of 30 days overdraws the project and
-  pauses every job. One of a millisecond shuts out the farm's true time, which is never charged. The
-  alternative is to take reports only from the farm and leads, or to let a lead replace one.
-- **Does a frame below its shot's minimum count as finished?** Here it does, so a job can be done with
-  draft frames in a shot that has to be final. The alternative is to charge it and still expect the frame.
-- **Should slow frames discredit the test frames?** Here they don't. With 50 tests across 1,000 frames
-  that each really take ten times as long, the total after 10 frames is 19 hours, and not 167. The job is
-  still paused in time to spare other jobs, but `needs` is far too low. The alternative is to scale the
-  remaining tests by how wrong the others were.
-- **Should a report's reply tell the farm a shot's quality?** Here only `GET J` does. A farm that misses
-  a new mix goes on at the old quality, and the estimate is too low until the job is paused again.
-- **Does each of the farm's machines log in by itself?** Here an account has 20 sessions, of 30 days each.
-  A 21st login ends the idlest, whose reports then get 401. A larger farm has to share a token or have
-  several accounts. The alternative is a higher limit, or a key for the farm that doesn't expire.
-- **May anyone on the network make an account?** Here they may, and nothing is ever deleted. So one
-  account can fill the server's memory, and every project's reports then get 507. It can also make
-  someone the only lead of a project that they never asked for, and can't leave without naming another.
-  The alternative is accounts by invitation, and a way to delete a project.
+- **Should a correction ignore its `idempotency-key`, as a report does?** Here it doesn't, so that a late
+  retry can't undo a newer correction. The retry gets the first reply, which may be out of date.
 
 ## Rules that must always hold
-1. A finished frame's real time replaces its estimate. The two are never counted together, and no
-   frame is charged twice.
+1. A finished frame's real time replaces its estimate. The two are never counted together. A project is
+   charged exactly its finished frames' present times, each once.
 2. No suggested saving, and no mix that's applied, takes a shot below its minimum quality.
 3. A job is paused when its revised estimate would eat into another job's reservation, or go past the
    allowance. An estimate never takes hours from another job.
@@ -44,18 +17,30 @@
 6. Nobody outside a project sees or changes it.
 7. A job has a line in its project's ledger exactly while it's neither done nor canceled, and the
    estimate there is the total of its shots'.
+8. Only the farm or a lead finishes a frame, and only a lead's correction changes a finished one.
+9. A correction never restarts a paused job, and never changes the allowance.
 
 ## Other rules that a user would notice
 - Each shot needs a test frame of its own. One shot's times never change another shot's estimate.
-- A test frame guides its neighbors until that same frame is finished, however slow others have been.
+- A test frame is neither finished nor charged. It guides its neighbors until that same frame is
+  finished, however slow others have been.
+- A second report of a frame is refused if its time or quality isn't the one that's saved. After a
+  correction, that's the corrected one.
+- A frame below its shot's minimum quality counts as finished.
 - A job whose estimate fits but whose margin doesn't still starts out paused. Only a running job gives
   up its margin, and it wins that back at a later frame if hours have come free.
 - A paused job keeps what's left of its reservation, up to its cautious amount, until it's resumed,
   finished or canceled.
 - Frames that finish after a job is paused or canceled are charged, and so are frames at a quality
   other than their shot's. A project can be overdrawn that way, and shows by how much.
-- When real frames use up other jobs' hours, margins and paused jobs' reservations go first, newest
-  job first. Running jobs are then paused in the same order.
+- A real overrun is charged, whether it's reported or comes from a correction, and may shrink or pause
+  other jobs. Margins and paused jobs' reservations go first, newest job first. Running jobs are then
+  paused in the same order.
+- A correction revises a running job as a report does. A job that is or becomes paused keeps its
+  reservation less any rise in the frame's time, never below zero or above its cautious amount. A fall
+  goes back to the project. A done or canceled job can be corrected, and stays done or canceled.
+- An artist's cheaper mix restarts their job only within the hours that nobody else has reserved. Any
+  saving will do, however small.
 - A paused job whose last frame comes in is done. A canceled job stays canceled.
 - A suggested mix spares shots that are under way if it can, since a change partway through shows on
   screen. The other shots come down together, with the dearest first.
@@ -65,6 +50,7 @@
 - The allowance can't be cut below what's spent and reserved. Raising it restarts no job.
 - Hours that a lead adds for a job join the project's allowance, and stay there if the job doesn't
   use them.
+- Anyone on the network may make an account, and no account, project, job or frame is ever deleted.
 - A lead can add any account to the team without asking. Someone who leaves loses access at once, and
   their jobs stay. The last lead can't leave.
 - Once someone leaves any team, repeating an earlier write under its key gets 409 `already_done`, even in
