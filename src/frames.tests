@@ -1,7 +1,7 @@
 import tasks
 import server/scenarios
 import ./scenes {
-  Team, add_job, add_member, finish, hours, new_shot, sign_up, team_with, with_server,
+  Team, add_job, add_member, finish, hours, new_shot, sign_up, standing, team_with, with_server,
 }
 
 test "a real time replaces the frame's estimate and its test, and revises the rest" with scenarios {
@@ -89,6 +89,26 @@ test "a frame is reported by the farm, a lead or the job's artist, and has to ex
     for frame in [0, 5] { expect finish(farm, job, frame, 1).status() == 404 }
     expect finish(farm, job, 4, 1, shot: 2).status() == 404
     expect farm.put("{job}/shots/1/frames/4", `{"seconds":0,"quality":"final"}`).status() == 400
+  })
+}
+
+test "an artist can't shut out the farm's true time" with scenarios {
+  with_server(() => {
+    team = team_with(20)
+    (job, _) = team.add_two_jobs()
+    before = team.snapshot(job)
+    instant = `{"seconds":0.001,"quality":"final"}`
+    expect team.artist.put("{job}/shots/1/frames/1", instant).status() == 403
+    expect team.snapshot(job) == before
+
+    reply = finish(team.farm, job, frame: 1, hours: 1)
+    expect reply.status() == 200
+    expect standing(reply) == "running: spent 1.00, estimate 7.00, reserved 8.75"
+
+    // Nor may they repeat the farm's report, or send one for a job that they've canceled.
+    expect finish(team.artist, job, frame: 1, hours: 1).status() == 403
+    expect team.artist.post("{job}/cancel", "").status() == 200
+    expect finish(team.artist, job, frame: 2, hours: 1).status() == 403
   })
 }
 

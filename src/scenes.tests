@@ -88,3 +88,22 @@ pub fn finish(
   body = json.object().put("seconds", hours * 3600).put("quality", quality.name).finish()
   farm.put("{job}/shots/{shot}/frames/{frame}", body)
 }
+
+// Returns the paths of two jobs of eight one-hour frames. In a project of 20 hours, both run, with
+// 10 reserved each.
+pub fn Team.add_two_jobs(self) -> (Text, Text) {
+  first = add_job(@artist, @project, [new_shot(8, 1, minimum: :standard)])
+  (first, add_job(@artist, @project, [new_shot(8, 1, minimum: :standard)]))
+}
+
+// What a lead sees of the project, its jobs and this job's first shot, to show that nothing
+// changes.
+pub fn Team.snapshot(self, job: Str) -> List<Text> {
+  [copy @project, "{@project}/jobs", "{job}/shots/1/frames"].map(path => @lead.get(path).body)
+}
+
+// A job's status and hours, such as "running: spent 1.00, estimate 7.00, reserved 8.75".
+pub fn standing(job: Reply) -> Text {
+  figures = ["spent", "estimate", "reserved"].map(field => "{field} {hours(job, field)}")
+  "{job.text_at("status")}: {figures.join(", ")}"
+}
