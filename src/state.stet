@@ -180,6 +180,13 @@ pub State is saved_state.Stored {
     kept_hours_by_lead = tx.keeps_rule("only a lead changes the allowance", hours_by_lead)
     proved require kept_hours_by_lead
 
+    by_farm_or_lead = frames.all_changes(before.frames, ((id, _, _, _), _, _) => {
+      acting_role(before, user_id, id) is some(:farm | :lead)
+    })
+
+    kept_reporter = tx.keeps_rule("only the farm or a lead finishes a frame", by_farm_or_lead)
+    proved require kept_reporter
+
     // A shot's own claim keeps it at or above the minimum in its plan.
     plan_is_fixed = shots.all_changes(before.shots, (_, was, now) => match (was, now) {
       (some(earlier), some(later)) => peek(earlier).plan == peek(later).plan

@@ -8,12 +8,14 @@ fn put_project(edit state: State, id: Str, name: Name = "Tower") {
 }
 
 // Returns the rule that `user_id` breaks by making this edit, or its message if it has one. At the
-// start, project "p" has Lea as its lead and Art as an artist, and has been through `prepare`.
+// start, project "p" has Lea as its lead, Art as an artist and a farm, and has been through
+// `prepare`.
 fn broken_after(prepare: fn(edit State), user_id: Str, make_edit: fn(edit State)) -> Text? {
   var before = State {}
   put_project(edit before, "p")
   before.roles.put(("p", "lea"), :lead)
   before.roles.put(("p", "art"), :artist)
+  before.roles.put(("p", "farm"), :farm)
   prepare(edit before)
   var after = copy before, tx = saved_state.fake_tx(user_id, Moment.epoch())
   make_edit(edit after)
@@ -65,9 +67,9 @@ test "only a lead changes the team, though anyone may leave it" {
 }
 
 test "a team has at most 1,000 members" {
-  expect broken_by("lea", state => for i in 2..1_000 { state.roles.put(("p", "{i}"), :farm) })
+  expect broken_by("lea", state => for i in 3..1_000 { state.roles.put(("p", "{i}"), :farm) })
     is none
-  expect broken_by("lea", state => for i in 2..1_001 { state.roles.put(("p", "{i}"), :farm) })
+  expect broken_by("lea", state => for i in 3..1_001 { state.roles.put(("p", "{i}"), :farm) })
     == "A team can have 1,000 members."
 }
 
@@ -115,7 +117,7 @@ fn finish_frame(edit state: State, slip: Slip? = none) {
 }
 
 test "a finished frame is charged once, and isn't estimated any more" {
-  expect broken_after(open_job, "art", state => finish_frame(edit state)) is none
+  expect broken_after(open_job, "farm", state => finish_frame(edit state)) is none
 
   slip = each(Slip.all)
   rule = match slip {
@@ -123,7 +125,13 @@ test "a finished frame is charged once, and isn't estimated any more" {
     :shot_not_revised | :old_estimate_kept => "a finished frame isn't estimated any more"
   }
 
-  expect broken_after(open_job, "art", state => finish_frame(edit state, slip)) == rule
+  expect broken_after(open_job, "farm", state => finish_frame(edit state, slip)) == rule
+}
+
+test "only the farm or a lead finishes a frame" {
+  expect broken_after(open_job, each("farm", "lea"), state => finish_frame(edit state)) is none
+  expect broken_after(open_job, "art", state => finish_frame(edit state))
+    == "only the farm or a lead finishes a frame"
 }
 
 test "a job's estimate changes only with its shots" {
@@ -251,7 +259,6 @@ test "a canceled job stays canceled" {
 // Art's job is paused, though the project now has the hours for it. Cal is another artist.
 fn job_that_could_run(edit state: State) {
   state.roles.put(("p", "cal"), :artist)
-  state.roles.put(("p", "farm"), :farm)
   open_job(edit state)
   edit_ledger(edit state, ledger => { expect ledger.set_allowance(100) })
 }
@@ -279,12 +286,18 @@ fn second_job(edit state: State) {
 }
 
 test "a paused job isn't restarted by its own frame, whoever reports it" {
-  broken = broken_after(job_that_could_run, each("lea", "art"), state => {
+  (user, rule) = each(
+    ("lea", "a paused job never restarts by itself"),
+    ("farm", "only a lead restarts a job, or its artist by making it cheaper"),
+    ("art", "only the farm or a lead finishes a frame"),
+  )
+
+  broken = broken_after(job_that_could_run, user, state => {
     finish_frame(edit state)
     resume_for_nothing(edit state)
   })
 
-  expect broken == "a paused job never restarts by itself"
+  expect broken == rule
 }
 
 test "a paused job isn't restarted by the end of another" {
@@ -325,7 +338,7 @@ fn finish_slow_frame(edit state: State, ms: FrameMs, charge: fn(edit Ledger, Ms)
 
 test "a frame may pause its own job, and may use another's hours once its own are gone" {
   ms: FrameMs = each(16, 32, 800)
-  broken = broken_after(two_running_jobs, "art", state => {
+  broken = broken_after(two_running_jobs, "farm", state => {
     finish_slow_frame(edit state, ms, (ledger, left) => ledger.record_frame(0, ms, left))
   })
 
