@@ -57,7 +57,7 @@ api $job/resume --json '{"extra_hours": 0.05}' | field status
 | `POST P/team` | An account's `name`, and its `role` | A lead |
 | `DELETE P/team/:member` | | A lead, or that member |
 | `POST P/jobs` | `name` and `shots`, as above | A lead or an artist |
-| `PUT J/shots/:shot/frames/:frame` | `seconds`, `quality` | The farm, a lead, or the job's artist |
+| `PUT J/shots/:shot/frames/:frame` | `seconds`, `quality` | The farm or a lead |
 | `POST J/mix` | `shots`, as in `cheaper_mix` | A lead, or the job's artist |
 | `POST J/resume` | `extra_hours`, which may be 0 | A lead |
 | `POST J/cancel` | | A lead, or the job's artist |
@@ -93,7 +93,7 @@ api $job/resume --json '{"extra_hours": 0.05}' | field status
 - A shot is never set below its minimum quality. Its minimum never changes, and its quality never rises.
   The farm can still report a frame at any quality, and that frame counts as finished.
 - Only the team changes a project, and only a lead changes the allowance or anyone's role, though
-  anyone may leave.
+  anyone may leave. Only the farm or a lead finishes a frame.
 
 **Proved of the calculations, for every input:**
 - A shot is estimated with the frames, size and qualities that were sent, and its test frames are scaled
@@ -131,7 +131,7 @@ a job's shots are numbered with no gaps is checked whenever they're listed.
   `needs`, and that `cheaper_mix` is offered when it should be and lists the whole mix.
 - That only the team can list its members, and that someone who has left isn't sent an earlier reply
   again when they repeat an `idempotency-key`.
-- Who may submit a job, report a frame, apply a mix or cancel, and the limit on open jobs.
+- Who may submit a job, repeat a frame's report, apply a mix or cancel, and the limit on open jobs.
 - That every route checks membership before it looks at the project, so that an outsider learns nothing
   from its reply. How long a reply takes isn't tested.
 - Which shots a suggested mix spares first, and that it's given the hours that the job could have.

@@ -62,12 +62,12 @@ pub type Action = manage_team | leave_team | give_hours | submit_job | change_jo
 
 // `is_own` says whether the viewer is the member, or the job's artist, that the action is about.
 table may(role: Role, action: Action, is_own: Bool) -> Bool {
-  :lead   | _                            | _    => true
-  _       | :leave_team                  | true => true
-  :farm   | :report_frame                | _    => true
-  :artist | :change_job or :report_frame | true => true
-  :artist | :submit_job                  | _    => true
-  _       | _                            | _    => false
+  :lead   | _             | _    => true
+  _       | :leave_team   | true => true
+  :farm   | :report_frame | _    => true
+  :artist | :change_job   | true => true
+  :artist | :submit_job   | _    => true
+  _       | _             | _    => false
 }
 
 pub fn Viewer.permit(self, action: Action, about: Str? = none) {

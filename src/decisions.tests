@@ -151,12 +151,12 @@ type Deed = submit | report | mix | resume | cancel | allow
 // The job was submitted by `artist`, who in the case of `demoted` has since been given the farm's
 // role. `colleague` is another artist.
 table status_for(person: Person, deed: Deed) -> Int {
-  :stranger                      | _                          => 404
-  :lead or :artist or :colleague | :submit                    => 201
-  :lead                          | _                          => 200
-  :artist                        | :report or :mix or :cancel => 200
-  :farm or :demoted              | :report                    => 200
-  _                              | _                          => 403
+  :stranger                      | _               => 404
+  :lead or :artist or :colleague | :submit         => 201
+  :lead                          | _               => 200
+  :artist                        | :mix or :cancel => 200
+  :farm or :demoted              | :report         => 200
+  _                              | _               => 403
 }
 
 test "each role may do just what the README says, and a refusal changes nothing" with scenarios {

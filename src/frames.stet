@@ -36,7 +36,8 @@ fn report(
   // A repeat is recognized by its frame. A key would get it the first reply, with an old status.
   database.write(request, rules.caller(caller).ignore_idempotency_key(), (state, tx) => {
     viewer = access.writer_for(state, tx, project)
-    viewer.permit(:report_frame, about: access.job(state, viewer, job).artist)
+    _ = access.job(state, viewer, job)
+    viewer.permit(:report_frame)
     match access.frame(state, viewer, job, shot, frame) {
       none => finish_frame(edit state, viewer, job, shot, frame, render)
       some(earlier) => if earlier != render {

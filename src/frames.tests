@@ -77,15 +77,14 @@ test "a frame is charged once, however many report it at once" with scenarios {
   })
 }
 
-test "a frame is reported by the farm, a lead or the job's artist, and has to exist"
-    with scenarios {
+test "a frame is reported by the farm or a lead, and has to exist" with scenarios {
   with_server(() => {
     Team { lead, artist, farm, project } = team_with(20)
     colleague = sign_up("cal")
     _ = add_member(lead, project, "cal", "artist")
     job = add_job(artist, project, [new_shot(4, 1)])
-    expect finish(colleague, job, 1, 1).status() == 403
-    for at, client in [lead, artist, farm] { expect finish(client, job, at + 1, 1).status() == 200 }
+    for client in [artist, colleague] { expect finish(client, job, 1, 1).status() == 403 }
+    for at, client in [lead, farm] { expect finish(client, job, at + 1, 1).status() == 200 }
     for frame in [0, 5] { expect finish(farm, job, frame, 1).status() == 404 }
     expect finish(farm, job, 4, 1, shot: 2).status() == 404
     expect farm.put("{job}/shots/1/frames/4", `{"seconds":0,"quality":"final"}`).status() == 400

@@ -15,7 +15,7 @@ fn set_up_customer(name: Str) -> Customer {
   spares_place = add_member(lead, project, "{name}-spare", "lead")
   shots = Quality.all.map(minimum => new_shot(2, 1, minimum))
   job = add_job(artist, project, shots, name)
-  for at, quality in Quality.all { _ = finish(artist, job, 1, 1, at + 1, quality) }
+  for at, quality in Quality.all { _ = finish(lead, job, 1, 1, at + 1, quality) }
   cheaper = `{"shots":[{"shot":1,"quality":"standard"},{"shot":2,"quality":"final"}]}`
   expect artist.post("{job}/mix", cheaper).status() == 200
   expect artist.post("{add_job(artist, project, shots, name)}/cancel", "").status() == 200
@@ -32,6 +32,7 @@ fn set_up_customer(name: Str) -> Customer {
       (artist, "POST /projects/:project/team"),
       (artist, "POST /projects/:project/jobs/:job/resume"),
       (artist, "PUT /projects/:project/allowance"),
+      (artist, "PUT /projects/:project/jobs/:job/shots/:shot/frames/:frame"),
     ],
     leavers: [
       (spare, lead.new_request("DELETE", spares_place, "")),
@@ -101,7 +102,7 @@ test "someone who has left is refused just as if the project had never existed" 
     project = add_project(lea, 6)
     place = add_member(lea, project, "art", "artist")
     job = post_job(art, project, [new_shot(4, 1, minimum: :preview)]).text_at("id")
-    expect finish(art, "{project}/jobs/{job}", frame: 1, hours: 2).text_at("status") == "paused"
+    expect finish(lea, "{project}/jobs/{job}", frame: 1, hours: 2).text_at("status") == "paused"
     expect lea.delete(place).status() == 204
 
     member = lea.get("{project}/team").text_at("team.0.id")
