@@ -64,6 +64,20 @@ test "a report that's retried under its key says that the job has since been pau
   })
 }
 
+test "a report's reply tells the farm of a new mix, even if it's a repeat" with scenarios {
+  with_server(() => {
+    Team { artist, farm, project, .. } = team_with(20)
+    job = add_job(artist, project, List.filled(2, new_shot(8, 1, minimum: :standard)))
+    expect standing(artist.get(job)) == "running: spent 0.00, estimate 16.00, reserved 20.00"
+    expect finish(farm, job, frame: 1, hours: 1).json_at("qualities") == `["final","final"]`
+
+    expect artist.post("{job}/mix", `{"shots":[{"shot":2,"quality":"standard"}]}`).status() == 200
+    for frame in [1, 2] {
+      expect finish(farm, job, frame, hours: 1).json_at("qualities") == `["final","standard"]`
+    }
+  })
+}
+
 test "a frame is charged once, however many report it at once" with scenarios {
   with_server(() => {
     Team { artist, farm, project, .. } = team_with(20)
