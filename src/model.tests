@@ -105,6 +105,7 @@ type Decision =
   | report_all(FrameHours)
   | resume(GivenHours)
   | take_mix
+  | lower(ShotIndex, Quality)
   | cancel
 
 type Action = submit(TestHours, Quality) | on_job(JobIndex, Decision) | allow(GivenHours) | crash
@@ -148,6 +149,7 @@ fn Model.report(
   expect reply.status() == 200 and reply.text_at("status") == @jobs[at].status.name
   expect ms_at(reply, "spent") == @jobs[at].spent()
   expect ms_at(reply, "estimate") == @jobs[at].estimate()
+  expect reply.json_at("qualities") == json.encode(@jobs[at].shots.map(each => each.quality))
 }
 
 fn Model.repeat_reports(edit self, team: Team, at: Int) {
@@ -177,6 +179,19 @@ fn Model.take_mix(edit self, team: Team, at: Int) {
   expect @start_if_it_fits(at) == (ms_at(offer, "cheaper_mix.needs") == 0)
 }
 
+// A mix of the artist's own, which unlike a suggested one may be for a running job.
+fn Model.lower(edit self, team: Team, at: Int, shot: Int, quality: Quality) {
+  earlier = @jobs[at].shots[shot]
+  saves =
+    @jobs[at].is_open() and earlier.real.size < 4 and weight(quality) < weight(earlier.quality)
+  if not saves or weight(quality) < weight(earlier.minimum) { return }
+
+  choice = json.object().put("shot", shot + 1).put("quality", quality.name).finish()
+  expect team.artist.post("{@jobs[at].path}/mix", "\{\"shots\":[{choice}]}").status() == 200
+  @jobs[at].shots[shot].quality = quality
+  _ = @start_if_it_fits(at)
+}
+
 fn Model.decide(edit self, team: Team, at: Int, decision: Decision) {
   path = copy @jobs[at].path
   match decision {
@@ -193,6 +208,7 @@ fn Model.decide(edit self, team: Team, at: Int, decision: Decision) {
       expect reply.status() == if works { 200 } else { 409 }
     }
     :take_mix => @take_mix(team, at)
+    :lower(shot, quality) => @lower(team, at, shot, quality)
     :cancel => {
       expect team.artist.post("{path}/cancel", "").status()
         == if @jobs[at].is_open() { 200 } else { 409 }
