@@ -7,7 +7,8 @@ An artist submits a shot list, and the service reserves its estimate and a quart
 farm reports real times, the estimate and the reservation are revised. A job that would need another
 job's hours is paused. Its artist is then offered a cheaper mix of qualities, and a lead can give it
 more hours or cancel it. The service doesn't control the farm: each report's reply has the job's
-`status`, and the farm should start new frames only while that's `running`.
+`status`, and the farm should start new frames only while that's `running`. It also has `qualities`,
+the present quality of each shot in order, which is what those frames should be rendered at.
 
 ## Running it
 

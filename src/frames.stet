@@ -21,7 +21,6 @@ pub fn add_routes(edit router: http.Router<Text>) {
 // The quality is sent too, since the shot's may have been lowered while the frame was rendering.
 data Report is Json { seconds: FrameSeconds, quality: Quality }
 
-// The reply has the job's status, which tells the farm whether to go on.
 fn report(
   caller: SignedIn<Text>,
   request: Request,
@@ -48,7 +47,7 @@ fn report(
       }
     }
 
-    http.json_of(200, job_views.summary(state, viewer, job))
+    http.json_of(200, job_views.progress(state, viewer, job))
   })
 }
 

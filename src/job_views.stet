@@ -96,6 +96,22 @@ fn status_of(job: Job, hold: Hold?) -> Status {
   }
 }
 
+// What the farm goes by: whether to go on, and at what quality. `qualities` is in shot order.
+pub data Progress is Json { summary: format.Flat<Summary>, qualities: List<Quality> }
+
+pub fn progress(state: State, viewer: Viewer, id: Str) -> Progress {
+  claim if succeeds {
+    every number: Int {
+      result.qualities.get(number - 1) == state.shot_at((viewer.project_id(), id, number))?.quality
+    }
+  }
+
+  Progress {
+    summary: format.Flat(summary(state, viewer, id)),
+    qualities: access.shots(state, viewer, id).map(shot => shot.quality),
+  }
+}
+
 pub data ShotView {
   shot: Int,
   name: Text,
