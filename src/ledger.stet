@@ -137,16 +137,18 @@ pub fn Ledger.submit(edit self, job: Str, estimate: Ms) {
   @holds.push(Hold { job, is_running, estimate, reserved: if is_running { wanted } else { 0 } })
 }
 
-// Charges a job for a finished frame, and takes its new estimate for the frames that are left.
+// Charges a job for a frame, and takes its new estimate for the frames that are left. `charge` is a
+// new frame's time, or what a correction adds to a frame's, which is negative if the time fell.
 //
 // A running job may grow into the free hours, and gives up its margin before it's paused. A paused
-// job keeps what's left of its reservation, which pays for frames that were already under way.
-pub fn Ledger.record_frame(edit self, at: Size, frame: Ms, estimate: Ms) {
-  require at < @holds.size
+// job keeps what's left of its reservation, which pays for frames that were already under way. A
+// fall goes back to the project, and not into that reservation.
+pub fn Ledger.record_frame(edit self, at: Size, charge: Int, estimate: Ms) {
+  require at < @holds.size, charge >= -@spent
   spec was = old @holds
   spec others = was.sum(hold => hold.reserved) - was[at].reserved
-  spec room = old @allowance - old @spent - frame - others
-  claim @allowance == old @allowance and @spent == old @spent + frame
+  spec room = old @allowance - old @spent - charge - others
+  claim @allowance == old @allowance and @spent == old @spent + charge
   claim is_same_jobs_and_none_started(was, @holds) and @holds[at].estimate == estimate
   claim @keeps_lines(old self) and @has_new_estimate(old self, was[at].job, estimate)
 
@@ -156,24 +158,24 @@ pub fn Ledger.record_frame(edit self, at: Size, frame: Ms, estimate: Ms) {
 
   // A paused job keeps all that the frame has left of its reservation, up to its cautious amount.
   claim if not @holds[at].is_running {
-    @holds[at].reserved == min(cautious(estimate), max(was[at].reserved - frame, 0))
+    @holds[at].reserved == min(cautious(estimate), max(was[at].reserved - max(charge, 0), 0))
   }
 
   // However large the estimate, other jobs only lose hours that the frame has really used up.
   claim if room >= 0 { is_same_apart_from(was, @holds, at) }
   claim @holds.sum(hold => hold.reserved) - @holds[at].reserved == max(others + min(room, 0), 0)
   claim is_shrunk(was.with_item_at(at, @holds[at]), @holds)
-  claim if room >= 0 { @keeps_other_lines(old self, was[at].job) }
-  claim if room < 0 and frame > 0 { @is_overrun(old self) and @holds[at].reserved == 0 }
+  claim if room >= 0 or charge <= 0 { @keeps_other_lines(old self, was[at].job) }
+  claim if room < 0 and charge > 0 { @is_overrun(old self) and @holds[at].reserved == 0 }
 
-  available = @room_for(at) - frame
+  available = @room_for(at) - charge
   wanted = cautious(estimate)
   edit hold = @holds[at]
   hold.estimate = estimate
   hold.is_running = hold.is_running and estimate <= available
   hold.reserved =
-    min(wanted, if hold.is_running { available } else { max(hold.reserved - frame, 0) })
-  @spent += frame
+    min(wanted, if hold.is_running { available } else { max(hold.reserved - max(charge, 0), 0) })
+  @spent += charge
   shrink_to(edit @holds, max(@allowance - @spent, 0))
 }
 
@@ -308,16 +310,17 @@ pub fn Ledger.lower_estimate(edit self, at: Size, estimate: Ms) {
   if @shortfall(at) == 0 { @holds[at].start() }
 }
 
-// Charges for a frame that finished after its job was canceled.
-pub fn Ledger.record_late_frame(edit self, frame: Ms) {
-  claim @allowance == old @allowance and @spent == old @spent + frame
+// Charges for a frame that's finished or corrected after its job has ended.
+pub fn Ledger.record_late_frame(edit self, charge: Int) {
+  require charge >= -@spent
+  claim @allowance == old @allowance and @spent == old @spent + charge
   claim is_shrunk(old @holds, @holds) and @keeps_lines(old self) and @keeps_estimates(old self)
-  claim if frame <= (old self).free() { @holds == old @holds }
-  claim if frame > max((old self).free(), 0) { @is_overrun(old self) }
+  claim if charge <= max((old self).free(), 0) { @holds == old @holds }
+  claim if charge > max((old self).free(), 0) { @is_overrun(old self) }
   claim @holds.sum(hold => hold.reserved)
-    == max((old @holds).sum(hold => hold.reserved) + min((old self).free() - frame, 0), 0)
+    == max((old @holds).sum(hold => hold.reserved) + min((old self).free() - charge, 0), 0)
 
-  @spent += frame
+  @spent += charge
   shrink_to(edit @holds, max(@allowance - @spent, 0))
 }
 
