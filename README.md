@@ -81,8 +81,8 @@ api $job/resume --json '{"extra_hours": 0.05}' | field status
 ## What's proved, and what isn't
 **Proved of the saved data, for every route, including any that's added later:**
 - A shot counts each finished frame at its real time, and estimates only its other frames. A job's
-  totals are the sums of its shots'. A project is charged exactly its frames' real times, and a real
-  time is never rewritten.
+  totals are the sums of its shots'. A project is charged exactly its finished frames' present times.
+  Only a lead changes a finished frame, and it stays finished.
 - A job has one line in its project's ledger exactly while it's neither done nor canceled, and the
   estimate there is the total of its shots'. A canceled job stays canceled.
 - Reservations never add up to more than what's left of the allowance, and a running job's reservation

@@ -119,6 +119,9 @@ fn spares_other_jobs(before: State, after: State) -> Bool {
       or (later.is_running and not earlier.is_running)
     if is_own_doing or not has_lost { return true }
 
+    // Correcting just a frame's quality leaves its job's row alone, but may pause that job.
+    if has_changed_frame(before, after, project, job) { return true }
+
     own_hours_went_first = after.jobs.all_changes(before.jobs, ((id, charged), _, _) => {
       id != project or (now.line(charged)?.reserved else 0) == 0
     })
@@ -127,7 +130,13 @@ fn spares_other_jobs(before: State, after: State) -> Bool {
   })
 }
 
-// That rule, as it's proved of every job in every project.
+fn has_changed_frame(before: State, after: State, project: Str, job: Str) -> Bool {
+  claim if after.changes_frame_of(before, project, job) { result }
+
+  not after.frames.all_changes(before.frames, (key, _, _) => key.0 != project or key.1 != job)
+}
+
+// `spares_other_jobs`, as it's proved of every job in every project.
 pub spec fn State.spares_others(self, was: State) -> Bool {
   opaque
   every project: Text {
@@ -141,7 +150,15 @@ pub spec fn State.spares_others(self, was: State) -> Bool {
           or @jobs.row((project, job)) != was.jobs.row((project, job))
           or later.is_cheaper(earlier, job)
           or later.restarts(earlier, job)
+          or @changes_frame_of(was, project, job)
       }
     }
+  }
+}
+
+pub spec fn State.changes_frame_of(self, was: State, project: Str, job: Str) -> Bool {
+  opaque
+  @frames.has_same_origin(was.frames) and any key: (Text, Text, Int, Int) {
+    key.0 == project and key.1 == job and @frames.row(key) != was.frames.row(key)
   }
 }

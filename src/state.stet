@@ -100,10 +100,6 @@ fn project_spent(row: Private<Project>) -> Int {
 // The rules that keep a frame from being counted twice, or not at all.
 fn guard_charges(before: State, after: State, edit tx: Tx) {
   State { projects, jobs, shots, frames, .. } = after
-  times_are_fixed = frames.all_old_rows(before.frames, _ => false)
-  kept_times = tx.keeps_rule("a real time never changes", times_are_fixed)
-  proved require kept_times
-
   frames_add_up = frames.totals_match(
     before.frames,
     key: row => row.owner,
@@ -186,6 +182,13 @@ pub State is saved_state.Stored {
 
     kept_reporter = tx.keeps_rule("only the farm or a lead finishes a frame", by_farm_or_lead)
     proved require kept_reporter
+
+    corrected_by_lead = frames.all_changes(before.frames, ((id, _, _, _), was, _) => {
+      was is none or acting_role(before, user_id, id) == :lead
+    })
+
+    kept_times = tx.keeps_rule("only a lead changes a finished frame", corrected_by_lead)
+    proved require kept_times
 
     // A shot's own claim keeps it at or above the minimum in its plan.
     plan_is_fixed = shots.all_changes(before.shots, (_, was, now) => match (was, now) {

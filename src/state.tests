@@ -147,19 +147,6 @@ test "a shot belongs to a job" {
     == "a finished frame isn't estimated any more"
 }
 
-test "a real time never changes" {
-  broken = broken_after(
-    state => {
-      open_job(edit state)
-      finish_frame(edit state)
-    },
-    "lea",
-    state => state.frames.put(("p", "j", 1, 1), Private("p", Render { ms: 8, quality: :draft })),
-  )
-
-  expect broken == "a real time never changes"
-}
-
 fn resume_job(edit state: State) {
   edit_ledger(edit state, ledger => { _ = ledger.resume(0, 20) })
 }
@@ -343,6 +330,55 @@ test "a frame may pause its own job, and may use another's hours once its own ar
   })
 
   expect broken is none
+}
+
+fn one_frame_done(edit state: State) {
+  two_running_jobs(edit state)
+  finish_frame(edit state)
+}
+
+// Says that the finished frame was only a draft, which raises the estimate and pauses its job.
+fn correct_quality(edit state: State) {
+  render = Render { ms: 8, quality: :draft }
+  var revised = two_frame_shot()
+  revised.revise(Map.of_pairs([(1, render)]))
+  state.frames.put(("p", "j", 1, 1), Private("p", render))
+  state.shots.put(("p", "j", 1), Private("p", revised))
+  edit_ledger(edit state, ledger => {
+    ledger.record_frame(0, 0, revised.estimate())
+    expect not ledger.holds[0].is_running
+  })
+}
+
+test "only a lead changes a finished frame, and nobody removes one" {
+  expect broken_after(one_frame_done, "lea", correct_quality) is none
+  expect broken_after(one_frame_done, "farm", correct_quality)
+    == "only a lead changes a finished frame"
+  expect broken_after(one_frame_done, "lea", state => state.frames.remove(("p", "j", 1, 1)))
+    == "a row stays under its own project"
+}
+
+test "a corrected frame is charged just the difference" {
+  for charge in [0, 2, 10] {
+    broken = broken_after(one_frame_done, "lea", state => {
+      finish_slow_frame(edit state, 10, (ledger, left) => ledger.record_frame(0, charge, left))
+    })
+
+    expect if charge == 2 { broken is none } else { broken == "a finished frame is charged once" }
+  }
+}
+
+test "a corrected quality never pauses another job" {
+  broken = broken_after(one_frame_done, "lea", state => {
+    correct_quality(edit state)
+    edit_ledger(edit state, ledger => {
+      ledger.close(1)
+      expect ledger.set_allowance(20)
+      ledger.submit("k", 16)
+    })
+  })
+
+  expect broken == "an estimate never takes another job's hours"
 }
 
 test "an estimate never takes another job's hours" {

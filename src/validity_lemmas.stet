@@ -50,6 +50,7 @@ pub proof fn State.spares_others_with(self, was: State, project: Str, job: Str) 
     is_about_job = @jobs.row((project, job)) != was.jobs.row((project, job))
       or later.is_cheaper(earlier, job)
       or later.restarts(earlier, job)
+      or @changes_frame_of(was, project, job)
     (is_about_job and later.keeps_other_lines(earlier, job))
       or (later.is_overrun(earlier) and later.holds_nothing_for(job))
   }
