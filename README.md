@@ -59,6 +59,7 @@ api $job/resume --json '{"extra_hours": 0.05}' | field status
 | `DELETE P/team/:member` | | A lead, or that member |
 | `POST P/jobs` | `name` and `shots`, as above | A lead or an artist |
 | `PUT J/shots/:shot/frames/:frame` | `seconds`, `quality` | The farm or a lead |
+| `POST J/shots/:shot/frames/:frame/correction` | `seconds`, `quality` | A lead |
 | `POST J/mix` | `shots`, as in `cheaper_mix` | A lead, or the job's artist |
 | `POST J/resume` | `extra_hours`, which may be 0 | A lead |
 | `POST J/cancel` | | A lead, or the job's artist |
@@ -70,6 +71,10 @@ api $job/resume --json '{"extra_hours": 0.05}' | field status
   lead would have to add, and `GET J` has its `cheaper_mix` if it's short of hours and can save any.
 - A frame's time is taken to grow with its pixels, and to double with each quality: `draft`, `preview`,
   `standard` and `final`.
+- A report of a finished frame with another time or quality gets 409 `already_finished`. A lead can put
+  a wrong one right by a correction, which has a report's limits and reply, even once the job is done or
+  canceled. The project is charged or given back the difference, and the job is revised as after a
+  report, so one that's paused stays paused. Correcting an unreported frame gets 409 `not_finished`.
 - It's safe to repeat a frame's report, and the reply always shows the job as it is now. To repeat
   another write safely, send an `idempotency-key` header. For a day, a repeat then gets the first
   reply, whose `status` may be out of date.

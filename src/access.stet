@@ -58,7 +58,14 @@ pub fn writer_for(state: State, tx: Tx, project: Str) -> Viewer {
 pub fn Viewer.project_id(self) -> Str { @reader.owner }
 
 // The whole team may read everything in its project, so these are only the changes.
-pub type Action = manage_team | leave_team | give_hours | submit_job | change_job | report_frame
+pub type Action =
+  | manage_team
+  | leave_team
+  | give_hours
+  | submit_job
+  | change_job
+  | report_frame
+  | correct_frame
 
 // `is_own` says whether the viewer is the member, or the job's artist, that the action is about.
 table may(role: Role, action: Action, is_own: Bool) -> Bool {
@@ -114,8 +121,17 @@ pub fn shot(state: State, viewer: Viewer, job_id: Str, number: Int) -> Shot {
   open(viewer, error.found(state.shots.get((viewer.project_id(), job_id, number))))
 }
 
-// Returns none if the frame isn't finished.
+// Returns none if the frame isn't finished, and fails if its shot has no such frame.
 pub fn frame(state: State, viewer: Viewer, job_id: Str, shot_number: Int, number: Int) -> Render? {
+  spec key = (viewer.project_id(), job_id, shot_number)
+  claim if succeeds {
+    state.shot_at(key) is some(saved) and 1 <= number <= saved.plan.frames
+  }
+
+  if not (1 <= number <= shot(state, viewer, job_id, shot_number).plan.frames) {
+    fail error.not_found()
+  }
+
   open(viewer, try state.frames.get((viewer.project_id(), job_id, shot_number, number)))
 }
 

@@ -1,7 +1,8 @@
 import tasks
 import server/scenarios
 import ./scenes {
-  Team, add_job, add_member, finish, hours, new_shot, post_job, sign_up, team_with, with_server,
+  Team, add_job, add_member, correct, finish, hours, new_shot, post_job, sign_up, team_with,
+  with_server,
 }
 
 // In a project of 10 hours, this job has spent 2, holds 8, and needs 9.5 more.
@@ -146,7 +147,7 @@ test "a frame that was rendering at the old quality is scaled to the new one" wi
 }
 
 type Person = lead | artist | colleague | farm | demoted | stranger
-type Deed = submit | report | mix | resume | cancel | allow
+type Deed = submit | report | correct | mix | resume | cancel | allow
 
 // The job was submitted by `artist`, who in the case of `demoted` has since been given the farm's
 // role. `colleague` is another artist.
@@ -180,6 +181,7 @@ test "each role may do just what the README says, and a refusal changes nothing"
       reply = match deed {
         :submit => post_job(client, project, [new_shot(1, 1)])
         :report => finish(client, job, frame: 1, hours: 1)
+        :correct => correct(client, job, frame: 1, hours: 2)
         :mix => client.post("{job}/mix", mix_of(1, "preview"))
         :resume => client.post("{job}/resume", `{"extra_hours":9}`)
         :cancel => client.post("{job}/cancel", "")

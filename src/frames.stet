@@ -7,7 +7,7 @@ import server/rules
 import server/verbs { Verbs }
 import ./access { Viewer }
 import ./amounts { FrameSeconds, Ms, Seconds }
-import ./estimate { Frame, FrameMs, Quality, Render }
+import ./estimate { Frame, Quality, Render }
 import ./job_views
 import ./ledger { Ledger }
 import ./shot { total_estimate }
@@ -15,6 +15,7 @@ import ./state { database, Job, ShotKey, State, unsealed }
 
 pub fn add_routes(edit router: http.Router<Text>) {
   router.write("PUT /projects/:project/jobs/:job/shots/:shot/frames/:frame", report)
+  router.write("POST /projects/:project/jobs/:job/shots/:shot/frames/:frame/correction", correct)
   router.read("GET /projects/:project/jobs/:job/shots/:shot/frames", list)
 }
 
@@ -38,7 +39,7 @@ fn report(
     _ = access.job(state, viewer, job)
     viewer.permit(:report_frame)
     match access.frame(state, viewer, job, shot, frame) {
-      none => finish_frame(edit state, viewer, job, shot, frame, render)
+      none => set_frame(edit state, viewer, job, shot, frame, render)
       some(earlier) => if earlier != render {
         fail error.conflict(
           "That frame was already reported with another time or quality.",
@@ -51,8 +52,33 @@ fn report(
   })
 }
 
-// Saves a frame's real time, and revises its shot, its job and the project's ledger in turn.
-fn finish_frame(
+// A lead replaces a finished frame's time and quality.
+fn correct(
+  caller: SignedIn<Text>,
+  request: Request,
+  project: Str,
+  job: Str,
+  shot: Int,
+  frame: Int,
+  body: Report,
+) -> Response {
+  render = Render { ms: body.seconds.units, quality: body.quality }
+
+  // Unlike a report, this heeds a key, since nothing else tells a late retry from a new correction.
+  database.write(request, caller, (state, tx) => {
+    viewer = access.writer_for(state, tx, project)
+    _ = access.job(state, viewer, job)
+    viewer.permit(:correct_frame)
+    earlier = access.frame(state, viewer, job, shot, frame)
+      else fail error.conflict("That frame hasn't been reported.", code: "not_finished")
+    if earlier != render { set_frame(edit state, viewer, job, shot, frame, render) }
+    http.json_of(200, job_views.progress(state, viewer, job))
+  })
+}
+
+// Saves a frame's real time in place of any that it had, and revises its shot, its job and the
+// project's ledger in turn.
+fn set_frame(
   edit state: State,
   viewer: Viewer,
   job_id: Str,
@@ -61,29 +87,39 @@ fn finish_frame(
   render: Render,
 ) {
   spec key = (viewer.project_id(), job_id, shot_number)
+  proved require state.frame_at(key, frame) != render
   claim if succeeds and (old state).is_valid() {
     state.is_valid() and state.spares_others(old state)
   }
 
   claim if succeeds { has_revised(old state, state, key) }
-  claim if succeeds { has_added(old state, state, key, frame, render) }
+  claim if succeeds { has_saved(old state, state, key, frame, render) }
 
-  // The project and the job are each charged the frame's real time.
+  // The project and the job are each charged the frame's real time, less any that it had before.
+  spec rise = render.ms - ((old state).frame_at(key, frame)?.ms else 0)
   claim if succeeds {
     state.projects.differs_only_at((old state).projects, key.0)
       and (old state).ledger_at(key.0) is some(earlier)
       and state.ledger_at(key.0) is some(later)
-      and later.spent == earlier.spent + render.ms
+      and later.spent == earlier.spent + rise
       and later.allowance == earlier.allowance
       and later.restarts_none(earlier)
   }
 
   claim if succeeds and (old state).is_valid() {
-    state.jobs.differs_only_at((old state).jobs, (key.0, key.1))
-      and (old state).jobs.row((key.0, key.1))?.owner == key.0
+    (old state).jobs.row((key.0, key.1))?.owner == key.0
       and state.jobs.row((key.0, key.1))?.owner == key.0
       and (old state).job_at(key.0, key.1) is some(earlier)
-      and state.job_at(key.0, key.1)?.spent == earlier.spent + render.ms
+      and state.job_at(key.0, key.1)?.spent == earlier.spent + rise
+  }
+
+  // A canceled job stays canceled, and a correction neither finishes a job nor reopens one.
+  claim if succeeds {
+    state.jobs.differs_only_at((old state).jobs, (key.0, key.1))
+      and (old state).job_at(key.0, key.1) is some(earlier)
+      and state.job_at(key.0, key.1) is some(later)
+      and later.is_canceled == earlier.is_canceled
+      and ((old state).frame_at(key, frame) is none or later.is_done() == earlier.is_done())
   }
 
   claim if succeeds and (old state).is_valid() and state.job_at(key.0, key.1)?.is_open() == true {
@@ -93,17 +129,18 @@ fn finish_frame(
   }
 
   id = viewer.project_id()
-  save_frame(edit state, viewer, job_id, shot_number, frame, render)
+  replaced = save_frame(edit state, viewer, job_id, shot_number, frame, render)
   spec saved = state
 
   shots = access.shots(state, viewer, job_id)
   var job = access.job(state, viewer, job_id)
-  job.frames_done += 1
+  if replaced is none { job.frames_done += 1 }
   job.spent = shots.sum(each => each.spent)
   state.jobs.put((id, job_id), Private(id, job))
 
   var project = access.project(state, viewer)
-  charge(edit project.ledger, job_id, job, render.ms, total_estimate(shots))
+  added = render.ms - (replaced?.ms else 0)
+  charge(edit project.ledger, job_id, job, added, total_estimate(shots), is_new: replaced is none)
   state.projects.put(id, Private(id, project))
   proof if (old state).is_valid() {
     prove (old state).is_job_valid(id, job_id)
@@ -117,13 +154,18 @@ fn finish_frame(
     prove state.has_shots(id, job_id, shots)
     prove state.adds_up(id, job_id, shots)
     state.is_job_valid_by(id, job_id, shots)
+    prove state.changes_frame_of(old state, id, job_id) by {
+      prove state.frames.row((id, job_id, shot_number, frame))
+        != (old state).frames.row((id, job_id, shot_number, frame))
+    }
+
     state.spares_others_with(old state, id, job_id)
     state.jobs_stay_valid_with(old state, id, job_id)
     state.shots_stay_valid(saved)
   }
 }
 
-// Saves a frame's real time, and works its shot's cost out again.
+// Saves a frame's real time, works its shot's cost out again, and returns what it replaced.
 fn save_frame(
   edit state: State,
   viewer: Viewer,
@@ -131,11 +173,12 @@ fn save_frame(
   shot_number: Int,
   frame: Int,
   render: Render,
-) {
+) -> Render? {
   spec was = old state
   spec key = (viewer.project_id(), job_id, shot_number)
+  claim if succeeds { result == was.frame_at(key, frame) }
   claim if succeeds {
-    has_revised(was, state, key) and has_added(was, state, key, frame, render)
+    has_revised(was, state, key) and has_saved(was, state, key, frame, render)
   }
 
   claim if succeeds and was.has_valid_shots() { state.has_valid_shots() }
@@ -144,14 +187,13 @@ fn save_frame(
   claim if succeeds and was.has_valid_shots() {
     was.shot_at(key) is some(earlier)
       and state.shot_at(key) is some(later)
-      and later.frames_done == earlier.frames_done + 1
-      and later.spent == earlier.spent + render.ms
+      and later.counts_instead(earlier, render, result)
   }
 
   id = viewer.project_id()
   var revised = access.shot(state, viewer, job_id, shot_number)
-  if not (1 <= frame <= revised.plan.frames) { fail error.not_found() }
-  state.frames.insert((id, job_id, shot_number, frame), Private(id, render))
+  replaced = access.frame(state, viewer, job_id, shot_number, frame)
+  state.frames.put((id, job_id, shot_number, frame), Private(id, render))
   finished = access.finished_frames(state, viewer, job_id, shot_number)
   spec earlier = revised
   revised.revise(finished)
@@ -164,24 +206,28 @@ fn save_frame(
       if was.has_frames(key, before)
           and earlier.is_current(before)
           and earlier.plan.covers(before) {
-        later.frames_done == earlier.frames_done + 1
-          and later.spent == earlier.spent + render.ms
-          and later.plan.covers(finished)
+        later.counts_instead(earlier, render, replaced) and later.plan.covers(finished)
       }
     } by {
-      later.counts_one_more(earlier, finished, frame, render, before)
+      prove 1 <= frame <= later.plan.frames
+      prove finished.get(frame) == render
+      prove before.get(frame) == replaced
+      prove every other: Int { other == frame or finished.get(other) == before.get(other) }
+      later.counts_once(earlier, finished, frame, render, before)
     }
 
     prove state.is_shot_valid(key)
     state.shots_stay_valid(was)
   }
+
+  replaced
 }
 
-// Whether this frame is new, and is the only one that has changed.
-spec fn has_added(was: State, now: State, shot: ShotKey, frame: Int, render: Render) -> Bool {
+// Whether this frame now has this render, and is the only one that has changed.
+spec fn has_saved(was: State, now: State, shot: ShotKey, frame: Int, render: Render) -> Bool {
   key = (shot.0, shot.1, shot.2, frame)
   now.frames.differs_only_at(was.frames, key)
-    and was.frames.row(key) is none
+    and (was.frames.row(key) is none or was.frames.row(key)?.owner == shot.0)
     and now.frames.row(key)?.owner == shot.0
     and unsealed(now.frames.row(key)) == render
 }
@@ -195,25 +241,27 @@ spec fn has_revised(was: State, now: State, key: ShotKey) -> Bool {
     and later.quality == earlier.quality
 }
 
-// Charges for a frame of `job`, which already counts it as finished.
-fn charge(edit ledger: Ledger, job_id: Str, job: Job, frame: FrameMs, estimate: Ms) {
+// Charges for a frame of `job`, which already counts it as finished. `added` is a new frame's time,
+// or what a correction adds to one.
+fn charge(edit ledger: Ledger, job_id: Str, job: Job, added: Int, estimate: Ms, is_new: Bool) {
   spec was = old ledger
-  spec ends = job.is_done() and not job.is_canceled
-  claim ledger.allowance == was.allowance and ledger.spent == was.spent + frame
-  claim job.is_canceled or was.lines_for(job_id) > 0
+  spec ends = is_new and job.is_done() and not job.is_canceled
+  spec was_open = job.is_open() or ends
+  claim ledger.allowance == was.allowance and ledger.spent == was.spent + added
+  claim if was_open { was.lines_for(job_id) > 0 }
   claim ledger.lines_for(job_id) == was.lines_for(job_id) - if ends { 1 } else { 0 }
   claim if job.is_open() and was.lines_for(job_id) == 1 { ledger.estimate_for(job_id) == estimate }
   claim ledger.keeps_other_jobs(was, job_id)
   claim ledger.restarts_none(was)
   claim if job.is_open() { is_paused_if_short(was, ledger, job_id) }
-  claim if was.lines_for(job_id) == (if job.is_canceled { 0 } else { 1 }) {
+  claim if was.lines_for(job_id) == (if was_open { 1 } else { 0 }) {
     ledger.keeps_other_lines(was, job_id)
       or (ledger.is_overrun(was) and ledger.holds_nothing_for(job_id))
   }
 
-  if job.is_canceled { return ledger.record_late_frame(frame) }
+  if job.is_canceled or (job.is_done() and not is_new) { return ledger.record_late_frame(added) }
   at = ledger.find(job_id) else panic("a job is open until it's done or canceled")
-  ledger.record_frame(at, frame, estimate)
+  ledger.record_frame(at, added, estimate)
   if job.is_done() { ledger.close(at) }
 }
 

@@ -5,7 +5,8 @@ import server/scenarios { Reply, TestClient, anonymous }
 import server/two_worlds
 import ./estimate { Quality }
 import ./scenes {
-  add_member, add_project, add_job, finish, log_in, new_shot, post_job, sign_up, with_server,
+  add_member, add_project, add_job, correct, finish, log_in, new_shot, post_job, sign_up,
+  with_server,
 }
 
 fn set_up_customer(name: Str) -> Customer {
@@ -16,6 +17,7 @@ fn set_up_customer(name: Str) -> Customer {
   shots = Quality.all.map(minimum => new_shot(2, 1, minimum))
   job = add_job(artist, project, shots, name)
   for at, quality in Quality.all { _ = finish(lead, job, 1, 1, at + 1, quality) }
+  for quality in Quality.all { expect correct(lead, job, 1, 2, 1, quality).status() == 200 }
   cheaper = `{"shots":[{"shot":1,"quality":"standard"},{"shot":2,"quality":"final"}]}`
   expect artist.post("{job}/mix", cheaper).status() == 200
   expect artist.post("{add_job(artist, project, shots, name)}/cancel", "").status() == 200
@@ -33,6 +35,7 @@ fn set_up_customer(name: Str) -> Customer {
       (artist, "POST /projects/:project/jobs/:job/resume"),
       (artist, "PUT /projects/:project/allowance"),
       (artist, "PUT /projects/:project/jobs/:job/shots/:shot/frames/:frame"),
+      (artist, "POST /projects/:project/jobs/:job/shots/:shot/frames/:frame/correction"),
     ],
     leavers: [
       (spare, lead.new_request("DELETE", spares_place, "")),
@@ -75,7 +78,11 @@ fn replies_about(client: TestClient, project: Str, job: Str, member: Str) -> Lis
     replies.push(client.get(path))
   }
 
-  for frame in [1, 2, 5] { replies.push(finish(client, job_path, frame, hours: 3)) }
+  for frame in [1, 2, 5] {
+    replies.push(finish(client, job_path, frame, hours: 3))
+    replies.push(correct(client, job_path, frame, hours: 3))
+  }
+
   for hours in [0, 100] {
     replies.push(client.put("{project}/allowance", "\{\"hours\":{hours}}"))
     replies.push(client.post("{job_path}/resume", "\{\"extra_hours\":{hours}}"))

@@ -85,8 +85,22 @@ pub fn finish(
   shot: Int = 1,
   quality: Quality = :final,
 ) -> Reply {
-  body = json.object().put("seconds", hours * 3600).put("quality", quality.name).finish()
-  farm.put("{job}/shots/{shot}/frames/{frame}", body)
+  farm.put("{job}/shots/{shot}/frames/{frame}", report_of(hours, quality))
+}
+
+pub fn correct(
+  lead: TestClient,
+  job: Str,
+  frame: Int,
+  hours: Int,
+  shot: Int = 1,
+  quality: Quality = :final,
+) -> Reply {
+  lead.post("{job}/shots/{shot}/frames/{frame}/correction", report_of(hours, quality))
+}
+
+fn report_of(hours: Int, quality: Quality) -> Text {
+  json.object().put("seconds", hours * 3600).put("quality", quality.name).finish()
 }
 
 // Returns the paths of two jobs of eight one-hour frames. In a project of 20 hours, both run, with
@@ -104,6 +118,14 @@ pub fn Team.snapshot(self, job: Str) -> List<Text> {
 
 // A job's status and hours, such as "running: spent 1.00, estimate 7.00, reserved 8.75".
 pub fn standing(job: Reply) -> Text {
-  figures = ["spent", "estimate", "reserved"].map(field => "{field} {hours(job, field)}")
-  "{job.text_at("status")}: {figures.join(", ")}"
+  "{job.text_at("status")}: {figures(job, ["spent", "estimate", "reserved"])}"
+}
+
+// The project's hours, such as "spent 1.00, reserved 0.00, free 19.00, overdrawn 0.00".
+pub fn Team.balance(self) -> Text {
+  figures(@lead.get(@project), ["spent", "reserved", "free", "overdrawn"])
+}
+
+fn figures(reply: Reply, fields: [Text]) -> Text {
+  fields.map(field => "{field} {hours(reply, field)}").join(", ")
 }

@@ -105,8 +105,14 @@ spec fn Plan.is_timeline(self, finished: Map<Int, Render>, frames: [Frame]) -> B
   }
 }
 
-// One more finished frame adds one to a shot's count, and its real time to what the shot has spent.
-pub proof fn Shot.counts_one_more(
+// Whether the shot counts `render` in place of `replaced`, or as one more frame if that's none.
+pub spec fn Shot.counts_instead(self, earlier: Shot, render: Render, replaced: Render?) -> Bool {
+  @frames_done == earlier.frames_done + (if replaced is none { 1 } else { 0 })
+    and @spent == earlier.spent + render.ms - (replaced?.ms else 0)
+}
+
+// That's so of a shot that's revised after just one frame is finished or corrected.
+pub proof fn Shot.counts_once(
   self,
   earlier: Shot,
   finished: Map<Int, Render>,
@@ -116,14 +122,14 @@ pub proof fn Shot.counts_one_more(
 ) {
   require identical(@plan, earlier.plan), 1 <= frame <= @plan.frames
   require @is_current(finished), earlier.is_current(before)
-  require finished.get(frame) == render, not before.has(frame)
+  require finished.get(frame) == render
   require every other: Int { other == frame or finished.get(other) == before.get(other) }
-  claim @frames_done == earlier.frames_done + 1 and @spent == earlier.spent + render.ms
+  claim @counts_instead(earlier, render, before.get(frame))
 
   prove every was: List<Frame> {
     every now: List<Frame> {
       if @plan.is_timeline(before, was) and @plan.is_timeline(finished, now) {
-        was[frame - 1] is not :finished(_) and now == was.with_item_at(frame - 1, :finished(render))
+        now == was.with_item_at(frame - 1, :finished(render))
       }
     }
   }

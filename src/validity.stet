@@ -82,6 +82,10 @@ pub spec fn State.job_at(self, project: Str, job: Str) -> Job? {
 
 pub spec fn State.shot_at(self, key: ShotKey) -> Shot? { unsealed(@shots.row(key)) }
 
+pub spec fn State.frame_at(self, shot: ShotKey, number: Int) -> Render? {
+  unsealed(@frames.row((shot.0, shot.1, shot.2, number)))
+}
+
 // Whether `shots` is all of a job's shots, in the order of their numbers.
 pub spec fn State.has_shots(self, project: Str, job: Str, shots: [Shot]) -> Bool {
   every number: Int {

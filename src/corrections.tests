@@ -1,0 +1,160 @@
+// A lead puts a wrong report right. In each test, the project has 20 hours, and two
+// jobs that run with 10 each.
+import server/scenarios
+import ./scenes { Team, correct, finish, hours, sign_up, standing, team_with, with_server }
+
+fn with_two_jobs(scene: fn(Team, Str, Str)) {
+  with_server(() => {
+    team = team_with(20)
+    (job, other) = team.add_two_jobs()
+    scene(team, job, other)
+  })
+}
+
+test "a correction undoes an overdraft, and restarts no job" with scenarios {
+  with_two_jobs((team, job, other) => {
+    _ = finish(team.farm, job, frame: 1, hours: 720)
+    for path in [job, other] { expect team.lead.get(path).text_at("status") == "paused" }
+    expect team.balance() == "spent 720.00, reserved 0.00, free 0.00, overdrawn 700.00"
+
+    expect correct(team.lead, job, frame: 1, hours: 1).status() == 200
+    expect team.balance() == "spent 1.00, reserved 0.00, free 19.00, overdrawn 0.00"
+    for path in [job, other] {
+      paused = team.lead.get(path)
+      expect paused.text_at("status") == "paused" and hours(paused, "needs") == "0.00"
+    }
+
+    expect hours(team.lead.post("{job}/resume", `{"extra_hours":0}`), "reserved") == "8.75"
+    expect hours(team.lead.post("{other}/resume", `{"extra_hours":0}`), "reserved") == "10.00"
+  })
+}
+
+test "a corrected time guides the neighbors, and later reports are compared with it"
+    with scenarios {
+  with_two_jobs((team, job, _) => {
+    instant = `{"seconds":0.001,"quality":"final"}`
+    expect team.farm.put("{job}/shots/1/frames/1", instant).status() == 200
+    reply = correct(team.lead, job, frame: 1, hours: 1)
+    expect standing(reply) == "running: spent 1.00, estimate 7.00, reserved 8.75"
+    expect reply.int_at("frames_done") == 1
+    expect team.lead.get("{job}/shots/1/frames").json_at("frames.0")
+      == `{"frame":1,"source":"real","seconds":3600.000,"quality":"final"}`
+
+    before = team.snapshot(job)
+    repeat = correct(team.lead, job, frame: 1, hours: 1)
+    expect repeat.status() == 200 and repeat.body == reply.body
+
+    // Even from a lead, a report is no correction.
+    for client in [team.farm, team.lead] {
+      refusal = client.put("{job}/shots/1/frames/1", instant)
+      expect refusal.status() == 409 and refusal.text_at("error") == "already_finished"
+      expect finish(client, job, frame: 1, hours: 1).status() == 200
+    }
+
+    expect team.snapshot(job) == before
+  })
+}
+
+test "a rise pauses its own job, and takes another's hours only when its own are gone"
+    with scenarios {
+  with_two_jobs((team, job, other) => {
+    _ = finish(team.farm, job, frame: 1, hours: 1)
+    reply = correct(team.lead, job, frame: 1, hours: 2)
+    expect standing(reply) == "paused: spent 2.00, estimate 14.00, reserved 7.75"
+    expect hours(reply, "needs") == "9.50"
+    expect standing(team.lead.get(other)) == "running: spent 0.00, estimate 8.00, reserved 10.00"
+
+    expect standing(correct(team.lead, job, frame: 1, hours: 11))
+      == "paused: spent 11.00, estimate 77.00, reserved 0.00"
+    expect standing(team.lead.get(other)) == "running: spent 0.00, estimate 8.00, reserved 9.00"
+  })
+}
+
+test "a fall goes back to the project, and not to its paused job" with scenarios {
+  with_two_jobs((team, job, _) => {
+    expect standing(finish(team.farm, job, frame: 1, hours: 4))
+      == "paused: spent 4.00, estimate 28.00, reserved 6.00"
+    expect standing(correct(team.lead, job, frame: 1, hours: 1))
+      == "paused: spent 1.00, estimate 7.00, reserved 6.00"
+    expect team.balance() == "spent 1.00, reserved 16.00, free 3.00, overdrawn 0.00"
+
+    // Nor does the job keep more than its cautious amount.
+    quick = `{"seconds":1440,"quality":"final"}`
+    expect standing(team.lead.post("{job}/shots/1/frames/1/correction", quick))
+      == "paused: spent 0.40, estimate 2.80, reserved 3.50"
+  })
+}
+
+test "correcting just a frame's quality revises the estimate, and not the shot's quality"
+    with scenarios {
+  with_two_jobs((team, job, _) => {
+    _ = finish(team.farm, job, frame: 1, hours: 1)
+    reply = correct(team.lead, job, frame: 1, hours: 1, quality: :standard)
+    expect standing(reply) == "paused: spent 1.00, estimate 14.00, reserved 8.75"
+    expect hours(reply, "needs") == "8.50" and reply.json_at("qualities") == `["final"]`
+  })
+}
+
+test "a correction to what's saved doesn't even win back a margin" with scenarios {
+  with_two_jobs((team, job, other) => {
+    _ = finish(team.farm, job, frame: 1, hours: 1)
+    _ = finish(team.farm, other, frame: 1, hours: 12)
+    expect team.lead.put("{team.project}/allowance", `{"hours":30}`).status() == 200
+    expect standing(correct(team.lead, job, frame: 1, hours: 1))
+      == "running: spent 1.00, estimate 7.00, reserved 7.00"
+  })
+}
+
+test "a done or canceled job can be corrected, and stays as it is" with scenarios {
+  with_two_jobs((team, job, other) => {
+    for frame in 1..=8 { _ = finish(team.farm, job, frame, hours: 1) }
+    half = `{"seconds":1800,"quality":"final"}`
+    expect standing(team.lead.post("{job}/shots/1/frames/8/correction", half))
+      == "done: spent 7.50, estimate 0.00, reserved 0.00"
+
+    _ = finish(team.farm, other, frame: 1, hours: 1)
+    expect team.artist.post("{other}/cancel", "").status() == 200
+    expect standing(team.lead.post("{other}/shots/1/frames/1/correction", half))
+      == "canceled: spent 0.50, estimate 0.00, reserved 0.00"
+    expect team.balance() == "spent 8.00, reserved 0.00, free 12.00, overdrawn 0.00"
+  })
+}
+
+test "a rise in a done job takes the free hours, then a margin, and then pauses a job"
+    with scenarios {
+  with_two_jobs((team, job, other) => {
+    for frame in 1..=8 { _ = finish(team.farm, job, frame, hours: 1) }
+    for (time, status, kept) in [(3, "running", 10), (5, "running", 8), (6, "paused", 7)] {
+      expect correct(team.lead, job, frame: 1, hours: time).text_at("status") == "done"
+      expect standing(team.lead.get(other))
+        == "{status}: spent 0.00, estimate 8.00, reserved {kept}.00"
+    }
+  })
+}
+
+test "a correction needs a lead, a finished frame and a time within the limits" with scenarios {
+  with_two_jobs((team, job, _) => {
+    _ = finish(team.farm, job, frame: 1, hours: 1)
+    before = team.snapshot(job)
+    for client in [team.farm, team.artist] {
+      for time in [1, 2] {
+        expect correct(client, job, frame: 1, hours: time).status() == 403
+      }
+    }
+
+    expect correct(sign_up("bo"), job, frame: 1, hours: 2).status() == 404
+
+    early = correct(team.lead, job, frame: 2, hours: 2)
+    expect early.status() == 409 and early.text_at("error") == "not_finished"
+    for frame in [0, 9] {
+      expect correct(team.lead, job, frame, hours: 2).status() == 404
+    }
+
+    expect correct(team.lead, job, frame: 1, hours: 2, shot: 2).status() == 404
+    for body in [`{"seconds":2592001,"quality":"final"}`, `{"seconds":0,"quality":"final"}`] {
+      expect team.lead.post("{job}/shots/1/frames/1/correction", body).status() == 400
+    }
+
+    expect team.snapshot(job) == before
+  })
+}
