@@ -3,7 +3,7 @@
 import json
 import server/scenarios { Reply, kill, start }
 import ./estimate { Quality }
-import ./scenes { Team, add_job, finish, new_shot, team_with, with_server }
+import ./scenes { Team, add_job, correct, finish, new_shot, team_with, with_server }
 
 const hour = 3_600_000
 
@@ -68,12 +68,13 @@ fn Model.start_if_it_fits(edit self, at: Int) -> Bool {
   true
 }
 
-fn Model.revise(edit self, at: Int, frame_ms: Int) {
+// `rise` is the time of a new frame, or how much longer a corrected one is, if it is.
+fn Model.revise(edit self, at: Int, rise: Int) {
   room = @free() + @jobs[at].reserved
   edit job = @jobs[at]
   if job.status is :running and job.estimate() > room { job.status = :paused }
   if job.is_open() and job.estimate() == 0 { job.status = :done }
-  limit = if job.status is :running { room } else { max(job.reserved - frame_ms, 0) }
+  limit = if job.status is :running { room } else { max(job.reserved - rise, 0) }
   job.reserved = min(with_margin(job.estimate()), limit)
 
   // Hours that the frame really used come out of what's spare, and then out of running jobs.
@@ -92,10 +93,11 @@ fn Model.revise(edit self, at: Int, frame_ms: Int) {
   }
 }
 
-// A JobIndex counts back from the newest job.
+// A JobIndex counts back from the newest job, and a FrameIndex counts round its finished frames.
 type JobIndex = Int where 0 <= it <= 2
 type ShotIndex = Int where 0 <= it <= 1
 type FrameNumber = Int where 1 <= it <= 4
+type FrameIndex = Int where 0 <= it <= 7
 type FrameHours = Int where 1 <= it <= 12
 type TestHours = Int where 1 <= it <= 3
 type GivenHours = Int where 0 <= it <= 90
@@ -103,6 +105,7 @@ type GivenHours = Int where 0 <= it <= 90
 type Decision =
   | report(ShotIndex, FrameNumber, FrameHours, Quality)
   | report_all(FrameHours)
+  | correct(FrameIndex, FrameHours, Quality)
   | resume(GivenHours)
   | take_mix
   | lower(ShotIndex, Quality)
@@ -145,7 +148,36 @@ fn Model.report(
     @revise(at, real.0)
   }
 
-  // The farm goes by this reply, so even a repeat's has to show the job as it is now.
+  @expect_progress(reply, at)
+}
+
+fn Model.correct(edit self, team: Team, at: Int, index: Int, hours: Int, quality: Quality) {
+  var finished = List<(Int, Int, (Int, Quality))>()
+  for shot, each in @jobs[at].shots {
+    for frame, real in each.real { finished.push((shot, frame, real)) }
+  }
+
+  // If there's nothing to correct yet, the farm supplies something.
+  if finished.is_empty() {
+    (shot, frame) = (index / 4, index % 4 + 1)
+    expect correct(team.lead, @jobs[at].path, frame, hours, shot + 1, quality).status() == 409
+    @report(team, at, shot, frame, 3, :final)
+    return @correct(team, at, index, hours, quality)
+  }
+
+  (shot, frame, earlier) = finished[index % finished.size]
+  reply = correct(team.lead, @jobs[at].path, frame, hours, shot + 1, quality)
+  real = (hours * hour, quality)
+  if real != earlier {
+    @jobs[at].shots[shot].real[frame] = real
+    @revise(at, max(real.0 - earlier.0, 0))
+  }
+
+  @expect_progress(reply, at)
+}
+
+// The farm goes by this reply, so even a repeat's has to show the job as it is now.
+fn Model.expect_progress(self, reply: Reply, at: Int) {
   expect reply.status() == 200 and reply.text_at("status") == @jobs[at].status.name
   expect ms_at(reply, "spent") == @jobs[at].spent()
   expect ms_at(reply, "estimate") == @jobs[at].estimate()
@@ -200,6 +232,7 @@ fn Model.decide(edit self, team: Team, at: Int, decision: Decision) {
       @report(team, at, i / 4, i % 4 + 1, hours, :final)
       @expect_same(team)
     }
+    :correct(index, hours, quality) => @correct(team, at, index, hours, quality)
     :resume(extra) => {
       @allowance += extra * hour
       works = @jobs[at].status is :paused and @start_if_it_fits(at)
@@ -266,5 +299,13 @@ test "the server agrees with a plain model" (actions: Actions) with scenarios {
     // Few drawn reports are repeats, so each one is sent again after all that has happened since.
     for at in 0..model.jobs.size { model.repeat_reports(team, at) }
     model.expect_same(team)
+
+    // And few drawn corrections take back a rise, so each job gets a rise and then a fall.
+    for at in 0..model.jobs.size {
+      for hours in [8, 1] {
+        model.correct(team, at, 0, hours, :final)
+        model.expect_same(team)
+      }
+    }
   })
 }
