@@ -1,5 +1,6 @@
 // A lead puts a wrong report right. In each test, the project has 20 hours, and two
 // jobs that run with 10 each.
+import tasks
 import server/scenarios
 import ./scenes { Team, correct, finish, hours, sign_up, standing, team_with, with_server }
 
@@ -156,5 +157,50 @@ test "a correction needs a lead, a finished frame and a time within the limits" 
     }
 
     expect team.snapshot(job) == before
+  })
+}
+
+test "a correction that's retried under its key doesn't undo a newer one" with scenarios {
+  with_two_jobs((team, job, _) => {
+    _ = finish(team.farm, job, frame: 1, hours: 1)
+    retrying = team.lead.with_header("idempotency-key", "first correction")
+    first = correct(retrying, job, frame: 1, hours: 2)
+    expect hours(correct(team.lead, job, frame: 1, hours: 3), "spent") == "3.00"
+    expect correct(retrying, job, frame: 1, hours: 2).body == first.body
+    expect hours(team.lead.get(job), "spent") == "3.00"
+  })
+}
+
+test "corrections and reports that race leave each frame charged once, at its saved time"
+    with scenarios {
+  with_two_jobs((team, job, _) => {
+    _ = finish(team.farm, job, frame: 1, hours: 1)
+    statuses = simulate(only: [], () => tasks.map_index(4, at => match at {
+      0 => correct(team.lead, job, frame: 1, hours: 2).status()
+      1 => correct(team.lead, job, frame: 1, hours: 3).status()
+      2 => finish(team.farm, job, frame: 2, hours: 1).status()
+      else => correct(team.lead, job, frame: 2, hours: 5).status()
+    }))
+
+    expect statuses == [200, 200, 200, 200] or statuses == [200, 200, 200, 409]
+    second = if statuses[3] == 200 { 5 } else { 1 }
+    saved = team.lead.get("{job}/shots/1/frames").json_at("frames.0.seconds")
+    spent = hours(team.lead.get(team.project), "spent")
+    expect [2, 3].any(first => saved == "{first * 3600}.000" and spent == "{first + second}.00")
+  })
+}
+
+test "whatever fails, an acknowledged correction is kept and a retry isn't charged twice"
+    with scenarios {
+  set_time_limit(120s)
+  with_two_jobs((team, job, _) => {
+    _ = finish(team.farm, job, frame: 1, hours: 1)
+    before = team.snapshot(job)
+    reply = simulate(() => correct(team.lead, job, frame: 1, hours: 11))
+    left = team.snapshot(job)
+
+    expect correct(team.lead, job, frame: 1, hours: 11).status() == 200
+    expect team.balance() == "spent 11.00, reserved 9.00, free 0.00, overdrawn 0.00"
+    expect left == team.snapshot(job) or (left == before and reply.end is not :status(200))
   })
 }

@@ -10,6 +10,7 @@ data Login is Json { name: Text, password: Text }
 data Joined is Json { token: Text }
 data Made is Json { id: Text }
 data Job is Json { status: Text, frames_done: Int, total: json.RawJson }
+data Progress is Json { qualities: List<Text> }
 data Offer is Json { cheaper_mix: Mix }
 data Mix is Json { shots: List<json.RawJson> }
 data FrameList is Json { frames: List<json.RawJson> }
@@ -62,13 +63,20 @@ fn main() {
     _ = api.request("/projects/{project}/jobs/{job}/shots/1/frames/{frame}", call)
   }
 
-  // The frames are really on the disk. Each took just what was estimated, so the total hasn't
-  // moved.
+  correction = `{"seconds":3600,"quality":"final"}`
+  for frame in 1..=100 {
+    path: Url = "/projects/{project}/jobs/{job}/shots/1/frames/{frame}/correction"
+    qualities = api.post_json<Progress>(path, correction).qualities
+    if qualities != List.filled(200, "draft") { panic("a shot's quality is wrong") }
+  }
+
+  // The frames are really on the disk. Each took just what was estimated, so the total has only
+  // moved by the 719 hours that each correction gave back.
   _ = exec.stop(server, :kill, 0s)
   server = start()
   saved = api.get_json<Job>("/projects/{project}/jobs/{job}")
   if saved.status != "paused" or saved.frames_done != 500 { panic("a frame is lost") }
-  if saved.total.text() != `{"hours":2880000000.00,"seconds":10368000000000.000}` {
+  if saved.total.text() != `{"hours":2879928100.00,"seconds":10367741160000.000}` {
     panic("the total is wrong")
   }
 
