@@ -95,7 +95,8 @@ api $job/resume --json '{"extra_hours": 0.05}' | field status
 - A job loses hours or is paused on another's account only when that one's frame has really used up its
   own reservation and all the hours that were free.
 - Only a lead restarts a paused job, or its own artist by making it cheaper. It takes a request to
-  resume the job or to apply a mix, so a frame, a cancellation or a new allowance never does it.
+  resume the job or to apply a mix, so a report, a correction, a cancellation or a new allowance never
+  does it.
 - A shot is never set below its minimum quality. Its minimum never changes, and its quality never rises.
   The farm can still report a frame at any quality, and that frame counts as finished.
 - Only the team changes a project, and only a lead changes the allowance or anyone's role, though
@@ -108,16 +109,22 @@ api $job/resume --json '{"extra_hours": 0.05}' | field status
   if they're all on one side. An estimate doubles with each quality.
 - A job starts exactly if its estimate and a quarter more are free. What a paused job needs is the least
   that would free that much.
-- When a frame of a running job is saved, and it has more to render, it keeps running exactly if its new
-  estimate fits without any other job's reservation. A paused job keeps what the frame has left of its
-  own reservation, up to its cautious amount.
+- When a frame of a running job is reported or corrected, and it has more to render, it keeps running
+  exactly if its new estimate fits without any other job's reservation. A paused job keeps its
+  reservation less the new frame's time, or less any rise in a corrected one's, never below zero or
+  above its cautious amount.
+- Saving a correction changes only that frame, and moves the shot's, the job's and the project's `spent`
+  by the difference. It restarts no job, leaves the allowance alone, and leaves a done job done.
+- A report never saves over a finished frame, even if it's a lead's. Only a correction can do that with
+  the code that saves frames. A new route that wrote the table itself would only be held to leads.
 - When a frame overruns, other jobs lose just the hours that are missing. Margins and paused jobs'
   hours go first, newest job first. A running job is paused only if it can't finish on what it keeps.
 - No suggested mix goes below a minimum or raises a shot.
 - The mix that's worked out leaves finished shots alone. It fits in the hours that it's given, unless
   every unfinished shot is at its minimum, and no shot that it lowers could be any higher and still fit.
 - A job's summary has the `spent`, `estimate` and `total` of its saved shots, and says `running` exactly
-  when its ledger does. A canceled job's estimate is 0.
+  when its ledger does. A canceled job's estimate is 0. `qualities` has the saved quality of each of the
+  job's shots, in order.
 - A project's name, hours, jobs, shots and frames can be read only for a member of its team. The check
   of membership refuses an outsider in the same way whatever is saved, even if there's no such project.
 
@@ -134,10 +141,14 @@ a job's shots are numbered with no gaps is checked whenever they're listed.
 - That valid requests are accepted, and that the shots, frame times, hours and mixes in a request are
   the ones that get saved.
 - That replies show what was worked out, apart from those figures in a job's summary. That includes
-  `needs`, and that `cheaper_mix` is offered when it should be and lists the whole mix.
+  `needs`, that `cheaper_mix` is offered when it should be and lists the whole mix, and that every
+  report's reply has the present `qualities`.
+- That a correction to what's already saved changes nothing, and that one of an unreported frame is
+  refused.
 - That only the team can list its members, and that someone who has left isn't sent an earlier reply
   again when they repeat an `idempotency-key`.
-- Who may submit a job, repeat a frame's report, apply a mix or cancel, and the limit on open jobs.
+- Who may submit a job, repeat a report or a correction, apply a mix or cancel, and the limit on open
+  jobs.
 - That every route checks membership before it looks at the project, so that an outsider learns nothing
   from its reply. How long a reply takes isn't tested.
 - Which shots a suggested mix spares first, and that it's given the hours that the job could have.

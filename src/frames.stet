@@ -39,7 +39,7 @@ fn report(
     _ = access.job(state, viewer, job)
     viewer.permit(:report_frame)
     match access.frame(state, viewer, job, shot, frame) {
-      none => set_frame(edit state, viewer, job, shot, frame, render)
+      none => finish_frame(edit state, viewer, job, shot, frame, render)
       some(earlier) => if earlier != render {
         fail error.conflict(
           "That frame was already reported with another time or quality.",
@@ -50,6 +50,20 @@ fn report(
 
     http.json_of(200, job_views.progress(state, viewer, job))
   })
+}
+
+// Every route but a correction has to save frames through this, as main.stet claims.
+fn finish_frame(
+  edit state: State,
+  viewer: Viewer,
+  job: Str,
+  shot: Int,
+  frame: Int,
+  render: Render,
+) {
+  proved require state.frame_at((viewer.project_id(), job, shot), frame) is none
+
+  set_frame(edit state, viewer, job, shot, frame, render)
 }
 
 // A lead replaces a finished frame's time and quality.

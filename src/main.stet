@@ -33,6 +33,10 @@ claim never uses private_rows.read_as except [
 claim never uses ledger.Ledger.resume except [decisions.resume]
 claim never uses ledger.Ledger.lower_estimate except [decisions.apply_mix]
 
+// Nor could those rules tell a lead's report from their correction. Only a correction saves a frame
+// that's already finished.
+claim never uses frames.save_frame except [frames.finish_frame, frames.correct]
+
 fn add_routes(edit router: http.Router<Text>) {
   accounts.add_routes(edit router)
   projects.add_routes(edit router)
