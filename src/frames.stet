@@ -9,7 +9,7 @@ import ./access { Viewer }
 import ./amounts { FrameSeconds, Ms, Seconds }
 import ./estimate { Frame, Quality, Render }
 import ./job_views
-import ./ledger { Ledger }
+import ./ledger { Ledger, cautious }
 import ./shot { total_estimate }
 import ./state { database, Job, ShotKey, State, unsealed }
 
@@ -140,6 +140,7 @@ fn set_frame(
     (old state).ledger_at(key.0) is some(earlier)
       and state.ledger_at(key.0) is some(later)
       and is_paused_if_short(earlier, later, job_id)
+      and keeps_the_rest_if_paused(earlier, later, job_id)
   }
 
   id = viewer.project_id()
@@ -268,6 +269,7 @@ fn charge(edit ledger: Ledger, job_id: Str, job: Job, added: Int, estimate: Ms, 
   claim ledger.keeps_other_jobs(was, job_id)
   claim ledger.restarts_none(was)
   claim if job.is_open() { is_paused_if_short(was, ledger, job_id) }
+  claim if job.is_open() { keeps_the_rest_if_paused(was, ledger, job_id) }
   claim if was.lines_for(job_id) == (if was_open { 1 } else { 0 }) {
     ledger.keeps_other_lines(was, job_id)
       or (ledger.is_overrun(was) and ledger.holds_nothing_for(job_id))
@@ -286,6 +288,15 @@ spec fn is_paused_if_short(was: Ledger, now: Ledger, job: Str) -> Bool {
   later = now.line(job) else return false
   others = was.holds.sum(hold => hold.reserved) - earlier.reserved
   later.is_running == (earlier.is_running and later.estimate <= now.allowance - now.spent - others)
+}
+
+// Whether a job that's now paused has its old reservation less any rise in what's spent, from zero
+// up to its cautious amount.
+spec fn keeps_the_rest_if_paused(was: Ledger, now: Ledger, job: Str) -> Bool {
+  earlier = was.line(job) else return false
+  later = now.line(job) else return false
+  left = earlier.reserved - max(now.spent - was.spent, 0)
+  later.is_running or later.reserved == min(max(left, 0), cautious(later.estimate))
 }
 
 // Where a frame's time comes from. The last two are estimates.
