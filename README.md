@@ -65,6 +65,8 @@ api $job/resume --json '{"extra_hours": 0.05}' | field status
 | `POST J/cancel` | | A lead, or the job's artist |
 | `GET /healthz` | | Anyone |
 
+- An account has up to 20 sessions, and each lasts 30 days from its login. One more login ends an
+  earlier session. So a farm should share one token among its machines, and log in again on a 401.
 - Shots and frames are numbered from 1. Hours may have two decimal places, and seconds three.
 - An amount in a reply has exact `seconds`, and `hours` rounded up. A job's `spent` is for its finished
   frames, `estimate` is for the others, and `total` is both. A paused job has `needs`, which is what a
