@@ -1,8 +1,7 @@
 # Notes
 
 ## Open questions about the spec
-- **Should a correction ignore its `idempotency-key`, as a report does?** Here it doesn't, so that a late
-  retry can't undo a newer correction. The retry gets the first reply, which may be out of date.
+None.
 
 ## Rules that must always hold
 1. A finished frame's real time replaces its estimate. The two are never counted together. A project is
@@ -19,11 +18,24 @@
    estimate there is the total of its shots'.
 8. Only the farm or a lead finishes a frame, and only a lead's correction changes a finished one.
 9. A correction never restarts a paused job, and never changes the allowance.
+10. However wild any one finished frame is, every pace that an unfinished frame takes lies within the
+    range spanned by 100 and the job's other finished frames' paces.
+11. An estimate depends only on the job's present method, shots and finished frames, never on the order
+    of reports, corrections or switches.
+12. Only a lead switches a job's method. Switching never charges anything, restarts a job, or changes
+    another job.
 
 ## Other rules that a user would notice
-- Each shot needs a test frame of its own. One shot's times never change another shot's estimate.
-- A test frame is neither finished nor charged. It guides its neighbors until that same frame is
-  finished, however slow others have been.
+- Each shot needs a test frame of its own. A test frame is neither finished nor charged.
+- In a `neighbors` job, one shot's times never change another shot's estimate, and a test frame guides
+  its neighbors until that same frame is finished, however slow others have been.
+- In a `pace` job, a report or a correction revises every shot that it affects at once, even if the job
+  has ended. A frame's time is rounded up to a whole millisecond as a draft before its pace is taken.
+- After a switch of method, a running job keeps running exactly if its new estimate fits without other
+  jobs' reservations, and reserves as after a report. A job that is or becomes paused keeps its
+  reservation, up to its new cautious amount.
+- A correction or a switch heeds its `idempotency-key`, unlike a report, so a late retry can't undo a
+  newer one.
 - A second report of a frame is refused if its time or quality isn't the one that's saved. After a
   correction, that's the corrected one.
 - A frame below its shot's minimum quality counts as finished.
