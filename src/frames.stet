@@ -10,7 +10,9 @@ import ./amounts { FrameSeconds, Ms, Seconds }
 import ./estimate { Frame, Quality, Render }
 import ./job_views
 import ./ledger { Ledger, cautious }
-import ./shot { total_estimate }
+import ./methods
+import ./paces { Pace, as_tested }
+import ./shot { Shot, total_estimate }
 import ./state { database, Job, ShotKey, State, unsealed }
 
 pub fn add_routes(edit router: http.Router<Text>) {
@@ -90,8 +92,8 @@ fn correct(
   })
 }
 
-// Saves a frame's real time in place of any that it had, and revises its shot, its job and the
-// project's ledger in turn.
+// Saves a frame's real time in place of any that it had, and revises its shot, any shots that
+// borrow its job's pace, the job and the project's ledger in turn.
 fn set_frame(
   edit state: State,
   viewer: Viewer,
@@ -147,7 +149,7 @@ fn set_frame(
   replaced = save_frame(edit state, viewer, job_id, shot_number, frame, render)
   spec saved = state
 
-  shots = access.shots(state, viewer, job_id)
+  shots = methods.lend_pace(edit state, viewer, job_id)
   var job = access.job(state, viewer, job_id)
   if replaced is none { job.frames_done += 1 }
   job.spent = shots.sum(each => each.spent)
@@ -302,7 +304,7 @@ spec fn keeps_the_rest_if_paused(was: Ledger, now: Ledger, job: Str) -> Bool {
 // Where a frame's time comes from. The last two are estimates.
 type Source = real | test_frame | neighbors
 
-data FrameView { frame: Int, source: Source, seconds: Seconds, quality: Quality }
+data FrameView { frame: Int, source: Source, seconds: Seconds, quality: Quality, pace: Pace? }
 data FrameList is Json { frames: List<FrameView> }
 
 fn list(caller: SignedIn<Text>, request: Request, project: Str, job: Str, shot: Int) -> FrameList {
@@ -310,22 +312,33 @@ fn list(caller: SignedIn<Text>, request: Request, project: Str, job: Str, shot: 
     viewer = access.viewer_for(state, caller, project)
     found = access.shot(state, viewer, job, shot)
     timeline = found.plan.timeline(access.finished_frames(state, viewer, job, shot))
-    times = estimate.draft_times(timeline)
-    FrameList {
-      frames: List.filled_by(
-        timeline.size,
-        at => view(at + 1, timeline[at], times[at], found.quality),
-      ),
-    }
+    FrameList { frames: views(found, timeline) }
   })
 }
 
-fn view(number: Int, frame: Frame, draft_ms: Int, planned: Quality) -> FrameView {
+fn views(shot: Shot, timeline: [Frame]) -> List<FrameView> {
+  match shot.method() {
+    :neighbors => {
+      times = estimate.draft_times(timeline)
+      List.filled_by(timeline.size, at => view(at + 1, timeline[at], times[at], shot.quality, none))
+    }
+    :pace => {
+      baselines = shot.plan.baselines()
+      taken = paces.of_frames(timeline, baselines, shot.borrowed_pace() else as_tested)
+      List.filled_by(timeline.size, at => {
+        draft_ms = paces.draft_ms(taken[at], baselines[at])
+        view(at + 1, timeline[at], draft_ms, shot.quality, taken[at])
+      })
+    }
+  }
+}
+
+fn view(number: Int, frame: Frame, draft_ms: Int, planned: Quality, pace: Pace?) -> FrameView {
   (source, ms, quality) = match frame {
     :finished(render) => (Source.real, Int(render.ms), render.quality)
     :tested(_) => (Source.test_frame, draft_ms * planned.weight, planned)
     :untimed => (Source.neighbors, draft_ms * planned.weight, planned)
   }
 
-  FrameView { frame: number, source, seconds: Seconds.units(ms), quality }
+  FrameView { frame: number, source, seconds: Seconds.units(ms), quality, pace }
 }

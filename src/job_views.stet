@@ -6,7 +6,8 @@ import ./amounts { Amount }
 import ./estimate { Quality }
 import ./ledger { Hold, Ledger, cautious }
 import ./mix
-import ./shot { Shot }
+import ./paces { Pace }
+import ./shot { Method, Shot, job_pace }
 import ./state { Job, State }
 
 pub type Status = running | paused | done | canceled
@@ -18,6 +19,7 @@ pub data Summary is Json {
   name: Text,
   artist: Text,
   status: Status,
+  method: Method,
   frames: Int,
   frames_done: Int,
   spent: Amount,
@@ -63,6 +65,7 @@ pub fn summary(state: State, viewer: Viewer, id: Str) -> Summary {
     name: job.name,
     artist: job.artist,
     status,
+    method: job.method,
     frames: job.frames,
     frames_done: job.frames_done,
     spent: Amount(job.spent),
@@ -123,10 +126,12 @@ pub data ShotView {
   frames_done: Int,
   spent: Amount,
   estimate: Amount,
+  pace: Pace?,
 }
 
 pub data Details is Json {
   summary: format.Flat<Summary>,
+  pace: Pace?,
   shots: List<ShotView>,
   cheaper_mix: CheaperMix?,
 }
@@ -147,11 +152,13 @@ pub fn details(state: State, viewer: Viewer, id: Str) -> Details {
       frames_done: shot.frames_done,
       spent: Amount(shot.spent),
       estimate: Amount(if is_canceled { 0 } else { shot.estimate() }),
+      pace: shot.pace(),
     })
   }
 
   Details {
     summary: format.Flat(summary(state, viewer, id)),
+    pace: job_pace(shots),
     shots: views,
     cheaper_mix: cheaper_mix(access.project(state, viewer).ledger, id, shots),
   }

@@ -58,7 +58,7 @@ fn save_job(edit state: State, viewer: Viewer, id: Str, name: Name, artist: Str,
     fail error.conflict("A project can have 200 open jobs.", code: "too_many_jobs")
   }
 
-  job = Job { name, artist, frames: new.shots.sum(each => each.plan.frames) }
+  job = Job { name, artist, frames: new.shots.sum(each => each.plan.frames), method: new.method }
   prove job.frames >= 1
   prove new.shots.sum(each => Int(each.frames_done)) == 0
   prove new.shots.sum(each => Int(each.spent)) == 0

@@ -10,7 +10,7 @@ fn two_frames(
 ) -> Shot {
   size = ImageSize { width: 1, height: 1 }
   plan = Plan { name: "Atrium", frames: 2, size, minimum, tests: Map.of_pairs([(1, draft_ms)]) }
-  var made = Shot.start(plan, quality) else panic("that's below its minimum")
+  var made = Shot.start(plan, quality, :neighbors) else panic("that's below its minimum")
   var finished = Map<Int, Render>()
   for number in 1..=done { finished[number] = Render { ms: draft_ms, quality: :draft } }
   made.revise(finished)

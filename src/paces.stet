@@ -6,6 +6,8 @@ import ./estimate { DraftMs, Frame, FrameMs, Render, max_frame_ms, max_frames }
 
 pub type Pace = Int where 1 <= it <= 100 * max_frame_ms
 
+pub const as_tested = 100
+
 // With fewer finished frames than this, one odd frame could be the median.
 const min_samples = 3
 

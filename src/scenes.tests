@@ -4,6 +4,7 @@ import server/scenarios { Reply, TestClient, anonymous, as_user }
 import ./amounts { FrameSeconds }
 import ./estimate { Quality }
 import ./main
+import ./shot { Method }
 import ./shot_list { NewShot, ShotList, TestFrame }
 
 pub fn with_server(scene: fn()) { scenarios.run(main.main, scene) }
@@ -54,13 +55,20 @@ pub fn post_job(
   project: Str,
   shots: List<NewShot>,
   name: Str = "Tour",
+  method: Method = :neighbors,
 ) -> Reply {
-  artist.post("{project}/jobs", json.encode(ShotList { name, shots }))
+  artist.post("{project}/jobs", json.encode(ShotList { name, shots, method }))
 }
 
 // Returns the new job's path.
-pub fn add_job(artist: TestClient, project: Str, shots: List<NewShot>, name: Str = "Tour") -> Text {
-  "{project}/jobs/{post_job(artist, project, shots, name).text_at("id")}"
+pub fn add_job(
+  artist: TestClient,
+  project: Str,
+  shots: List<NewShot>,
+  name: Str = "Tour",
+  method: Method = :neighbors,
+) -> Text {
+  "{project}/jobs/{post_job(artist, project, shots, name, method).text_at("id")}"
 }
 
 // An amount in a reply, such as "12.50".

@@ -1,8 +1,10 @@
 // One shot of a job: its settings, its test frames, and the estimate for what's left of it.
+import json { Json }
 import server/store
 import ./amounts { Ms }
 import ./estimate { DraftMs, Frame, FrameMs, ImageSize, Quality, Render, max_frames }
 import ./names { Name }
+import ./paces { Pace, as_tested }
 
 // A shot's frames are numbered from 1.
 pub type FrameNumber = Int where 1 <= it <= max_frames
@@ -16,6 +18,13 @@ pub data Plan {
   tests: Map<Int, FrameMs>,
 }
 
+// How a job is estimated. src/estimate.stet has the first way, and src/paces.stet the second.
+pub type Method = neighbors | pace
+pub Method is Json
+
+// What a shot's estimate goes by. In a `pace` job, a shot borrows a pace until it has its own.
+pub type Basis = neighbors | own_pace(Pace) | borrowed_pace(Pace)
+
 // `spent` is the real time of the `frames_done` finished frames, and `draft_left` is the draft time
 // of the others.
 pub type Shot {
@@ -24,6 +33,7 @@ pub type Shot {
   pub readonly frames_done: Size,
   pub readonly spent: Ms,
   pub readonly draft_left: DraftMs,
+  pub readonly basis: Basis = :neighbors,
 }
   claim @quality.weight >= @plan.minimum.weight
 
@@ -31,7 +41,7 @@ pub Shot is store.Row
 pub Shot is Equal
 
 // Returns none if `quality` is below the plan's minimum. One of the frames has to have a test.
-pub fn Shot.start(take plan: Plan, quality: Quality) -> Shot? {
+pub fn Shot.start(take plan: Plan, quality: Quality, method: Method) -> Shot? {
   claim (result is none) == (quality.weight < plan.minimum.weight)
 
   // The first estimate is for every frame, from the test frames alone, and nothing is charged.
@@ -49,8 +59,21 @@ pub fn Shot.start(take plan: Plan, quality: Quality) -> Shot? {
   claim if result is some(shot) { shot.draft_left >= plan.frames }
 
   if quality.weight < plan.minimum.weight { return none }
-  draft_left = estimate.draft_left(plan.timeline(Map()))
-  Shot { plan, quality, frames_done: 0, spent: 0, draft_left }
+  (basis, draft_left) = plan.estimate(plan.timeline(Map()), method, as_tested)
+  Shot { plan, quality, frames_done: 0, spent: 0, draft_left, basis }
+}
+
+pub fn Shot.method(self) -> Method {
+  if @basis is :neighbors { :neighbors } else { :pace }
+}
+
+// Returns none unless the shot has a pace of its own.
+pub fn Shot.pace(self) -> Pace? {
+  if @basis is :own_pace(pace) { pace } else { none }
+}
+
+pub fn Shot.borrowed_pace(self) -> Pace? {
+  if @basis is :borrowed_pace(pace) { pace } else { none }
 }
 
 // Works the shot's cost out again, from all of its finished frames.
@@ -62,11 +85,27 @@ pub fn Shot.revise(edit self, finished: Map<Int, Render>) {
   claim @draft_left == estimate.draft_left(frames)
   claim @is_current(finished)
 
+  @revise_by(finished, @method(), @borrowed_pace() else as_tested)
+}
+
+// The same, by this method. The shot borrows `lent` if it needs a pace and has none.
+pub fn Shot.revise_by(edit self, finished: Map<Int, Render>, method: Method, lent: Pace) {
   timeline = @plan.timeline(finished)
   @frames_done = timeline.count(frame => frame is :finished(_))
   @spent = timeline.sum(frame => frame.real_ms())
-  @draft_left = estimate.draft_left(timeline)
+  (@basis, @draft_left) = @plan.estimate(timeline, method, lent)
 }
+
+fn Plan.estimate(self, frames: [Frame], method: Method, lent: Pace) -> (Basis, DraftMs) {
+  if method is :neighbors { return (:neighbors, estimate.draft_left(frames)) }
+  baselines = @baselines()
+  left = paces.draft_left(frames, baselines, lent)
+  own = paces.of_shot(frames, baselines) else return (:borrowed_pace(lent), left)
+  (:own_pace(own), left)
+}
+
+// Each frame's draft time as it was estimated at submission.
+pub fn Plan.baselines(self) -> List<FrameMs> { estimate.draft_times(@timeline(Map())) }
 
 // Whether the shot counts each of these finished frames at its real time, and estimates the others.
 pub spec fn Shot.is_current(self, finished: Map<Int, Render>) -> Bool {
@@ -193,3 +232,12 @@ pub fn total_estimate(shots: [Shot]) -> Ms {
 
   shots.sum(shot => shot.estimate())
 }
+
+// The median of the shots' own paces, if any has one.
+pub fn job_pace(shots: [Shot]) -> Pace? {
+  own = shots.filter_map(shot => shot.pace())
+  if own.is_empty() { none } else { paces.median(own) }
+}
+
+// The pace for the shots that have none. A quick shot is no reason to free the others' hours.
+pub fn pace_to_lend(shots: [Shot]) -> Pace { max(job_pace(shots) else as_tested, as_tested) }

@@ -4,7 +4,7 @@ import json { Json }
 import ./amounts { FrameSeconds }
 import ./estimate { FrameMs, ImageSize, Pixels, Quality, Render }
 import ./names { Name }
-import ./shot { FrameNumber, Plan, Shot }
+import ./shot { FrameNumber, Method, Plan, Shot }
 
 pub const max_shots = 200
 
@@ -31,10 +31,10 @@ pub data NewShot {
 
 pub type NewShots = List<NewShot> where 1 <= it.size <= max_shots
 
-pub data ShotList is Json { name: Name, shots: NewShots }
+pub data ShotList is Json { name: Name, shots: NewShots, method: Method = :neighbors }
 
 // The shots of a job that's about to be submitted.
-pub type Unstarted { pub readonly shots: List<Shot> }
+pub type Unstarted { pub readonly shots: List<Shot>, pub readonly method: Method }
   claim @shots.size >= 1
   claim every shot in @shots {
     shot.frames_done == 0 and shot.spent == 0 and shot.is_current(Map())
@@ -48,8 +48,8 @@ pub fn ShotList.to_shots(self) -> Unstarted {
   }
 
   var shots = List<Shot>()
-  for at, new in @shots { shots.push(new.to_shot("shots[{at}]")) }
-  Unstarted { shots }
+  for at, new in @shots { shots.push(new.to_shot("shots[{at}]", @method)) }
+  Unstarted { shots, method: @method }
 }
 
 // The shot has the settings that were asked for, and is estimated from just these test frames.
@@ -72,7 +72,7 @@ spec fn NewShot.is_scaled(self, sample: TestFrame, draft_ms: Int) -> Bool {
   (draft_ms - 1) * work < sample.seconds.units * @width * @height <= draft_ms * work
 }
 
-fn NewShot.to_shot(self, path: Str) -> Shot {
+fn NewShot.to_shot(self, path: Str, method: Method) -> Shot {
   claim if succeeds { @is_start_of(result) and result.is_current(Map()) }
 
   size = ImageSize { width: @width, height: @height }
@@ -94,5 +94,9 @@ fn NewShot.to_shot(self, path: Str) -> Shot {
   }
 
   plan = Plan { name: @name, frames: @frames, size, minimum: @minimum_quality, tests }
-  error.check_field("{path}.quality", Shot.start(plan, @quality), "is below the shot's minimum")
+  error.check_field(
+    "{path}.quality",
+    Shot.start(plan, @quality, method),
+    "is below the shot's minimum",
+  )
 }

@@ -10,7 +10,7 @@ import ./amounts { Ms }
 import ./estimate { Render }
 import ./ledger { Ledger }
 import ./names { Name }
-import ./shot { Shot }
+import ./shot { Method, Shot }
 
 pub data Project { name: Name, creator: Text, ledger: Ledger }
 pub data ProjectIndexes { creator: store.Index<Text> }
@@ -43,6 +43,7 @@ pub data Job {
   frames_done: Size = 0,
   spent: Ms = 0,
   is_canceled: Bool = false,
+  method: Method = :neighbors,
 }
 
 pub fn Job.is_done(self) -> Bool { @frames_done == @frames }

@@ -82,7 +82,7 @@ test "a member creates at most 1,000 projects" {
 fn two_frame_shot(minimum: Quality = :draft) -> Shot {
   size = ImageSize { width: 1, height: 1 }
   plan = Plan { name: "Atrium", frames: 2, size, minimum, tests: Map.of_pairs([(1, 1)]) }
-  Shot.start(plan, :final) else panic("no minimum is above final")
+  Shot.start(plan, :final, :neighbors) else panic("no minimum is above final")
 }
 
 fn edit_ledger(edit state: State, change: fn(edit Ledger)) {

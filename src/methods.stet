@@ -1,0 +1,21 @@
+// Keeps all of a job's shots in step with its method of estimating.
+import server/private_rows { Private }
+import ./access { Viewer }
+import ./shot { Shot, pace_to_lend }
+import ./state { State }
+
+// Revises the shots that borrow a pace, if the job's has changed. Returns all of its shots as they
+// now are.
+pub fn lend_pace(edit state: State, viewer: Viewer, job: Str) -> List<Shot> {
+  project = viewer.project_id()
+  var shots = access.shots(state, viewer, job)
+  lent = pace_to_lend(shots)
+  for at in 0..shots.size {
+    if shots[at].borrowed_pace() is some(borrowed) and borrowed != lent {
+      shots[at].revise_by(access.finished_frames(state, viewer, job, at + 1), :pace, lent)
+      state.shots.put((project, job, at + 1), Private(project, shots[at]))
+    }
+  }
+
+  shots
+}

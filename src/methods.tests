@@ -1,0 +1,195 @@
+// Jobs that are estimated by pace. Most shots have 20 final frames, and were tested at an hour
+// each.
+import json
+import server/scenarios { Reply, kill, start }
+import ./amounts { FrameSeconds }
+import ./estimate { Quality }
+import ./scenes { Team, add_job, correct, hours, new_shot, standing, team_with, with_server }
+import ./shot_list { NewShot, TestFrame }
+
+fn usual_shot(frames: Int = 20) -> NewShot { new_shot(frames, 1, minimum: :standard) }
+
+fn tested_shot(frames: Int, quality: Quality, times: [(Int, FrameSeconds)]) -> NewShot {
+  test_frames = times.map(((frame, seconds)) => TestFrame {
+    frame,
+    seconds,
+    width: 1920,
+    height: 1080,
+    quality,
+  })
+
+  NewShot { ..usual_shot(frames), test_frames }
+}
+
+fn Team.add_pace_job(self, shots: List<NewShot>) -> Text {
+  add_job(@artist, @project, shots, method: :pace)
+}
+
+// Reports each of these frames, and returns the job as it then is.
+fn Team.report(
+  self,
+  job: Str,
+  frames: [Int],
+  seconds: FrameSeconds,
+  shot: Int = 1,
+  quality: Quality = :final,
+) -> Reply {
+  body = "\{\"seconds\":{seconds},\"quality\":\"{quality.name}\"}"
+  for frame in frames {
+    expect @farm.put("{job}/shots/{shot}/frames/{frame}", body).status() == 200
+  }
+
+  @lead.get(job)
+}
+
+data Paced { pace: Int? }
+data JobPaces is json.Json { pace: Int?, shots: List<Paced> }
+data FramePaces is json.Json { frames: List<Paced> }
+
+// The job's pace and then each shot's, such as "200: 200 -".
+fn paces_of(job: Reply) -> Text {
+  shown = json.decode<JobPaces>(job.body)
+  "{pace_text(shown.pace)}: {shown.shots.map(each => pace_text(each.pace)).join(" ")}"
+}
+
+fn pace_text(pace: Int?) -> Text {
+  if pace is some(percent) { "{percent}" } else { "-" }
+}
+
+fn Team.frame_paces(self, job: Str, shot: Int = 1) -> Text {
+  shown = json.decode<FramePaces>(@lead.get("{job}/shots/{shot}/frames").body)
+  shown.frames.map(each => pace_text(each.pace)).join(" ")
+}
+
+fn shot_estimates(job: Reply) -> Text {
+  List.filled_by(job.int_at("shots.size"), at => hours(job, "shots.{at}.estimate")).join(" ")
+}
+
+test "one slow frame and one crashed frame are ignored" with scenarios {
+  with_server(() => {
+    team = team_with(60)
+    job = team.add_pace_job([usual_shot()])
+    _ = team.report(job, [1, 2, 3], 3_600)
+    expect standing(team.report(job, [4], 18_000))
+      == "running: spent 8.00, estimate 16.00, reserved 20.00"
+    expect standing(team.report(job, [5], 36))
+      == "running: spent 8.01, estimate 15.00, reserved 18.75"
+    expect team.frame_paces(job) == "100 100 100 500 1{" 100".repeat(15)}"
+  })
+}
+
+// Returns a job of two shots, which its first three frames have paused.
+fn Team.add_slow_job(self) -> Text {
+  job = @add_pace_job([usual_shot(), usual_shot()])
+  expect hours(@lead.get(job), "reserved") == "50.00"
+  early = @report(job, [1, 2], 7_200)
+  expect standing(early) == "running: spent 4.00, estimate 38.00, reserved 47.50"
+  expect paces_of(early) == "-: - -"
+
+  paused = @report(job, [3], 7_200)
+  expect standing(paused) == "paused: spent 6.00, estimate 74.00, reserved 45.50"
+  expect shot_estimates(paused) == "34.00 40.00" and hours(paused, "needs") == "38.50"
+  expect paces_of(paused) == "200: 200 -"
+  job
+}
+
+test "a trend in one shot is believed of the next, and a cheaper mix keeps the pace"
+    with scenarios {
+  with_server(() => {
+    team = team_with(60)
+    job = team.add_slow_job()
+    expect team.frame_paces(job, shot: 2) == "200{" 200".repeat(19)}"
+    mix = team.artist.get(job).json_at("cheaper_mix.shots")
+    expect mix == `[{"shot":1,"quality":"standard"},{"shot":2,"quality":"standard"}]`
+
+    applied = team.artist.post("{job}/mix", "\{\"shots\":{mix}}")
+    expect standing(applied) == "running: spent 6.00, estimate 37.00, reserved 46.25"
+    expect paces_of(applied) == "200: 200 -"
+  })
+}
+
+test "a correction revises every shot that borrows the pace, and restarts nothing" with scenarios {
+  with_server(() => {
+    team = team_with(60)
+    job = team.add_slow_job()
+    expect standing(correct(team.lead, job, frame: 3, hours: 1))
+      == "paused: spent 5.00, estimate 74.00, reserved 45.50"
+    expect standing(correct(team.lead, job, frame: 2, hours: 1))
+      == "paused: spent 4.00, estimate 37.00, reserved 45.50"
+
+    shown = team.lead.get(job)
+    expect paces_of(shown) == "100: 100 -" and shot_estimates(shown) == "17.00 20.00"
+    expect hours(shown, "needs") == "0.00"
+  })
+}
+
+test "a quick shot frees no other's hours, and the paces outlast a restart" with scenarios {
+  with_server(() => {
+    team = team_with(100)
+    job = team.add_pace_job([usual_shot(), usual_shot(), usual_shot()])
+    quick = team.report(job, [1, 2, 3], 1_800)
+    expect paces_of(quick) == "50: 50 - -" and shot_estimates(quick) == "8.50 20.00 20.00"
+
+    slow = team.report(job, [1, 2, 3], 2_700, shot: 2, quality: :standard)
+    expect paces_of(slow) == "150: 50 150 -" and shot_estimates(slow) == "8.50 25.50 30.00"
+    expect hours(slow, "reserved") == "80.00"
+
+    kill()
+    start([])
+    expect team.lead.get(job).body == slow.body
+  })
+}
+
+test "a finished shot still lends its pace, even to one with two finished frames" with scenarios {
+  with_server(() => {
+    team = team_with(60)
+    job = team.add_pace_job([usual_shot(3), usual_shot(4)])
+    _ = team.report(job, [1, 2, 3], 7_200)
+    shown = team.report(job, [1, 2], 1_800, shot: 2)
+    expect paces_of(shown) == "200: 200 -" and shot_estimates(shown) == "0.00 4.00"
+    expect team.frame_paces(job, shot: 2) == "50 50 200 200"
+  })
+}
+
+test "a frame goes by the nine nearest, and not by its whole shot" with scenarios {
+  with_server(() => {
+    team = team_with(60)
+    job = team.add_pace_job([usual_shot()])
+    _ = team.report(job, [1, 2, 3, 4, 5, 6, 7, 8, 9], 3_600)
+    expect hours(team.report(job, [10, 11, 12, 13], 7_200), "estimate") == "7.00"
+    later = team.report(job, [14], 7_200)
+    expect hours(later, "estimate") == "12.00" and paces_of(later) == "100: 100"
+
+    tied = team.add_pace_job([usual_shot(11)])
+    _ = team.report(tied, [11, 7, 9, 8, 10], 7_200)
+    shown = team.report(tied, [5, 1, 4, 2, 3], 3_600)
+    expect hours(shown, "estimate") == "1.00" and paces_of(shown) == "200: 200"
+  })
+}
+
+test "baselines never change, and an unfinished test frame takes a pace too" with scenarios {
+  with_server(() => {
+    team = team_with(60)
+    job = team.add_pace_job([tested_shot(5, :final, [(1, 800), (5, 4_000)])])
+    _ = team.report(job, [1], 1_000)
+    _ = team.report(job, [2], 2_000.001)
+    _ = team.report(job, [3], 4_800)
+    expect team.frame_paces(job) == "125 126 200 126 126"
+
+    listed = team.lead.get("{job}/shots/1/frames")
+    expect listed.json_at("frames.3")
+      == `{"frame":4,"source":"neighbors","seconds":4032.000,"quality":"final","pace":126}`
+    expect listed.json_at("frames.4")
+      == `{"frame":5,"source":"test_frame","seconds":5040.000,"quality":"final","pace":126}`
+  })
+}
+
+test "a frame is estimated at no more than 30 days as a draft" with scenarios {
+  with_server(() => {
+    team = team_with(60)
+    job = team.add_pace_job([tested_shot(4, :draft, [(1, 0.001), (3, 0.001), (4, 3_600)])])
+    shown = team.report(job, [1, 2, 3], 3_600)
+    expect shown.text_at("status") == "paused" and shown.int_at("pace") == 45_000_000
+    expect hours(shown, "estimate") == "5760.00"
+  })
+}
