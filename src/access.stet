@@ -66,6 +66,7 @@ pub type Action =
   | change_job
   | report_frame
   | correct_frame
+  | switch_method
 
 // `is_own` says whether the viewer is the member, or the job's artist, that the action is about.
 table may(role: Role, action: Action, is_own: Bool) -> Bool {

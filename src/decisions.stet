@@ -8,13 +8,15 @@ import ./access { Viewer }
 import ./amounts { Allowance, Ms }
 import ./job_views { Choice }
 import ./ledger { Ledger }
-import ./shot { Shot }
+import ./methods
+import ./shot { Method, Shot }
 import ./state { database, Job, State }
 
 pub fn add_routes(edit router: http.Router<Text>) {
   router.write("POST /projects/:project/jobs/:job/resume", resume)
   router.write("POST /projects/:project/jobs/:job/cancel", cancel)
   router.write("POST /projects/:project/jobs/:job/mix", apply_mix)
+  router.write("POST /projects/:project/jobs/:job/method", switch_method)
 }
 
 fn find_open(ledger: Ledger, job: Str) -> Size {
@@ -201,4 +203,38 @@ fn lower_shots(edit state: State, viewer: Viewer, job: Str, choices: [Choice]) -
   }
 
   shots
+}
+
+data NewMethod is Json { method: Method }
+
+// A lead has a job estimated the other way.
+fn switch_method(
+  caller: SignedIn<Text>,
+  request: Request,
+  project: Str,
+  job: Str,
+  new: NewMethod,
+) -> Response {
+  database.write(request, caller, (state, tx) => {
+    viewer = access.writer_for(state, tx, project)
+    present = access.job(state, viewer, job).method
+    viewer.permit(:switch_method)
+    _ = find_open(access.project(state, viewer).ledger, job)
+    if new.method != present { set_method(edit state, viewer, job, new.method) }
+    http.json_of(200, job_views.details(state, viewer, job))
+  })
+}
+
+// Gives an open job another method, and the estimate and reservation that follow from it.
+fn set_method(edit state: State, viewer: Viewer, job: Str, method: Method) {
+  project = viewer.project_id()
+  var row = access.project(state, viewer), switched = access.job(state, viewer, job)
+  at = find_open(row.ledger, job)
+  shots = methods.revise_shots(edit state, viewer, job, method)
+  switched.method = method
+
+  // To the ledger, this is a report that charges nothing.
+  row.ledger.record_frame(at, 0, shot.total_estimate(shots))
+  state.projects.put(project, Private(project, row))
+  state.jobs.put((project, job), Private(project, switched))
 }

@@ -5,9 +5,10 @@ import server/scenarios { Reply, TestClient, anonymous }
 import server/two_worlds
 import ./estimate { Quality }
 import ./scenes {
-  add_member, add_project, add_job, correct, finish, log_in, new_shot, post_job, sign_up,
+  add_member, add_project, add_job, correct, finish, log_in, new_shot, post_job, sign_up, switch_to,
   with_server,
 }
+import ./shot { Method }
 
 fn set_up_customer(name: Str) -> Customer {
   (lead, artist, spare) = (sign_up(name), sign_up("{name}-artist"), sign_up("{name}-spare"))
@@ -18,9 +19,10 @@ fn set_up_customer(name: Str) -> Customer {
   job = add_job(artist, project, shots, name)
   for at, quality in Quality.all { _ = finish(lead, job, 1, 1, at + 1, quality) }
   for quality in Quality.all { expect correct(lead, job, 1, 2, 1, quality).status() == 200 }
+  for method in Method.all { expect switch_to(lead, job, method).status() == 200 }
   cheaper = `{"shots":[{"shot":1,"quality":"standard"},{"shot":2,"quality":"final"}]}`
   expect artist.post("{job}/mix", cheaper).status() == 200
-  expect artist.post("{add_job(artist, project, shots, name)}/cancel", "").status() == 200
+  expect artist.post("{add_job(artist, project, shots, name, :pace)}/cancel", "").status() == 200
 
   // Each job in a project with no hours starts out paused, and needs ten.
   unfunded = add_project(lead, 0, name)
@@ -33,6 +35,7 @@ fn set_up_customer(name: Str) -> Customer {
     refused: [
       (artist, "POST /projects/:project/team"),
       (artist, "POST /projects/:project/jobs/:job/resume"),
+      (artist, "POST /projects/:project/jobs/:job/method"),
       (artist, "PUT /projects/:project/allowance"),
       (artist, "PUT /projects/:project/jobs/:job/shots/:shot/frames/:frame"),
       (artist, "POST /projects/:project/jobs/:job/shots/:shot/frames/:frame/correction"),
@@ -94,6 +97,7 @@ fn replies_about(client: TestClient, project: Str, job: Str, member: Str) -> Lis
     )
   }
 
+  for method in Method.all { replies.push(switch_to(client, job_path, method)) }
   replies.push(client.post("{job_path}/cancel", ""))
   replies.push(post_job(client, project, [new_shot(1, 1)]))
   replies.push(client.post("{project}/team", `{"name":"lea","role":"farm"}`))

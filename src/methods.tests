@@ -1,10 +1,15 @@
 // Jobs that are estimated by pace. Most shots have 20 final frames, and were tested at an hour
 // each.
 import json
+import tasks
 import server/scenarios { Reply, kill, start }
 import ./amounts { FrameSeconds }
 import ./estimate { Quality }
-import ./scenes { Team, add_job, correct, hours, new_shot, standing, team_with, with_server }
+import ./scenes {
+  Team, add_job, correct, finish, hours, new_shot, sign_up, standing, switch_to, team_with,
+  with_server,
+}
+import ./shot { Method }
 import ./shot_list { NewShot, TestFrame }
 
 fn usual_shot(frames: Int = 20) -> NewShot { new_shot(frames, 1, minimum: :standard) }
@@ -191,5 +196,130 @@ test "a frame is estimated at no more than 30 days as a draft" with scenarios {
     shown = team.report(job, [1, 2, 3], 3_600)
     expect shown.text_at("status") == "paused" and shown.int_at("pace") == 45_000_000
     expect hours(shown, "estimate") == "5760.00"
+  })
+}
+
+// Submits one usual shot, with these further members in the body.
+fn Team.submit_with(self, members: Str) -> Reply {
+  settings = `"width":1920,"height":1080,"quality":"final"`
+  tests = "\"test_frames\":[\{\"frame\":1,\"seconds\":3600,{settings}}]"
+  fields = `"name":"Atrium","frames":20,"minimum_quality":"standard"`
+  shots = "\"shots\":[\{{fields},{settings},{tests}}]"
+  @artist.post("{@project}/jobs", "\{\"name\":\"Tour\",{shots}{members}}")
+}
+
+test "a switch estimates a job afresh, and neither restarts it nor touches another" with scenarios {
+  with_server(() => {
+    team = team_with(60)
+    submitted = team.submit_with("")
+    expect submitted.text_at("method") == "neighbors"
+    job = "{team.project}/jobs/{submitted.text_at("id")}"
+    _ = team.report(job, [1, 2, 3], 3_600)
+    paused = team.report(job, [4], 18_000)
+    expect standing(paused) == "paused: spent 8.00, estimate 80.00, reserved 16.25"
+    expect not paused.contains("pace") and team.snapshot(job).all(body => not body.contains("pace"))
+
+    switched = switch_to(team.lead, job, :pace)
+    expect standing(switched) == "paused: spent 8.00, estimate 16.00, reserved 16.25"
+    expect hours(switched, "needs") == "0.00" and switched.text_at("method") == "pace"
+    expect switched.body == team.lead.get(job).body
+    expect hours(team.lead.post("{job}/resume", `{"extra_hours":0}`), "reserved") == "20.00"
+
+    other = team.add_pace_job([usual_shot()])
+    back = switch_to(team.lead, job, :neighbors)
+    expect standing(back) == "paused: spent 8.00, estimate 80.00, reserved 20.00"
+    expect hours(back, "needs") == "73.00" and not back.contains("pace")
+    expect standing(team.lead.get(other)) == "running: spent 0.00, estimate 20.00, reserved 25.00"
+  })
+}
+
+test "a switch may cost a job its margin, and repeating it wins nothing back" with scenarios {
+  with_server(() => {
+    team = team_with(80)
+    job = add_job(team.artist, team.project, [usual_shot(), usual_shot()])
+    _ = team.report(job, [1, 2, 3], 7_200, shot: 2)
+    switched = switch_to(team.lead, job, :pace)
+    expect standing(switched) == "running: spent 6.00, estimate 74.00, reserved 74.00"
+    expect shot_estimates(switched) == "40.00 34.00"
+
+    expect team.lead.put("{team.project}/allowance", `{"hours":200}`).status() == 200
+    expect switch_to(team.lead, job, :pace).body == switched.body
+  })
+}
+
+test "a switch needs a lead, a known method and an open job" with scenarios {
+  with_server(() => {
+    team = team_with(60)
+    job = team.add_pace_job([usual_shot()])
+    (before, outsider) = (team.snapshot(job), sign_up("bo"))
+    for method in Method.all {
+      for client in [team.artist, team.farm] {
+        expect switch_to(client, job, method).status() == 403
+      }
+
+      expect switch_to(outsider, job, method).status() == 404
+    }
+
+    for body in [`{"method":"fast"}`, `{"method":null}`, `{}`] {
+      expect team.lead.post("{job}/method", body).status() == 400
+    }
+
+    expect team.submit_with(`,"method":"fast"`).status() == 400
+    expect switch_to(team.lead, job, :pace).status() == 200
+    expect team.snapshot(job) == before
+
+    done = team.add_pace_job([usual_shot(1)])
+    expect team.report(done, [1], 3_600).text_at("status") == "done"
+    expect team.artist.post("{job}/cancel", "").text_at("method") == "pace"
+    for ended in [job, done] {
+      for method in Method.all {
+        refusal = switch_to(team.lead, ended, method)
+        expect refusal.status() == 409 and refusal.text_at("error") == "job_ended"
+      }
+    }
+  })
+}
+
+test "a switch that's retried under its key doesn't undo a newer one" with scenarios {
+  with_server(() => {
+    team = team_with(60)
+    job = team.add_pace_job([usual_shot()])
+    retrying = team.lead.with_header("idempotency-key", "first switch")
+    first = switch_to(retrying, job, :neighbors)
+    _ = switch_to(team.lead, job, :pace)
+    expect switch_to(retrying, job, :neighbors).body == first.body
+    expect team.lead.get(job).text_at("method") == "pace"
+  })
+}
+
+test "reports, a correction and a switch that race always leave the same estimate" with scenarios {
+  with_server(() => {
+    team = team_with(1_000)
+    job = add_job(team.artist, team.project, [usual_shot(), usual_shot()])
+    _ = team.report(job, [1], 3_600)
+    statuses = simulate(only: [], () => tasks.map_index(4, at => match at {
+      0 => finish(team.farm, job, frame: 2, hours: 1).status()
+      1 => finish(team.farm, job, frame: 3, hours: 5).status()
+      2 => correct(team.lead, job, frame: 1, hours: 2).status()
+      else => switch_to(team.lead, job, :pace).status()
+    }))
+
+    expect statuses == [200, 200, 200, 200]
+    expect standing(team.lead.get(job)) == "running: spent 8.00, estimate 74.00, reserved 92.50"
+  })
+}
+
+test "whatever fails, a switch revises all of a job's shots or none" with scenarios {
+  set_time_limit(120s)
+  with_server(() => {
+    team = team_with(60)
+    job = team.add_slow_job()
+    before = team.lead.get(job).body
+    reply = simulate(() => switch_to(team.lead, job, :neighbors))
+    left = team.lead.get(job).body
+
+    retry = switch_to(team.lead, job, :neighbors)
+    expect shot_estimates(retry) == "34.00 20.00"
+    expect left == retry.body or (left == before and reply.end is not :status(200))
   })
 }

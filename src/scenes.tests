@@ -107,6 +107,10 @@ pub fn correct(
   lead.post("{job}/shots/{shot}/frames/{frame}/correction", report_of(hours, quality))
 }
 
+pub fn switch_to(lead: TestClient, job: Str, method: Method) -> Reply {
+  lead.post("{job}/method", json.object().put("method", method.name).finish())
+}
+
 fn report_of(hours: Int, quality: Quality) -> Text {
   json.object().put("seconds", hours * 3600).put("quality", quality.name).finish()
 }
