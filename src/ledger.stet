@@ -95,6 +95,19 @@ pub fn Ledger.jobs_changed_since(self, was: Ledger) -> List<Text> {
   jobs
 }
 
+// Whether nothing has changed since `was` but this job's line, and that hasn't been restarted.
+pub fn Ledger.only_revises(self, was: Ledger, job: Str) -> Bool {
+  @allowance == was.allowance
+    and @spent == was.spent
+    and @holds.size == was.holds.size
+    and every at, line in @holds {
+      line == was.holds[at]
+        or (line.job == job
+          and was.holds[at].job == job
+          and (was.holds[at].is_running or not line.is_running))
+    }
+}
+
 // All that a job could have without touching another job's reservation.
 pub fn Ledger.room_for(self, at: Size) -> Int {
   require at < @holds.size

@@ -105,6 +105,16 @@ spec fn State.lets_restart(self, user_id: Str, project: Str, job: Str, is_cheape
   role == :lead or (role == :artist and @job_at(project, job)?.artist == user_id and is_cheaper)
 }
 
+// A change that switches a job's method leaves all of the ledger alone but that job's line, and
+// doesn't restart it.
+fn switches_stand_alone(before: State, after: State) -> Bool {
+  after.jobs.all_changes(before.jobs, ((project, job), earlier, later) => {
+    if not is_switched(earlier, later) { return true }
+    (was, now) = (ledger_of(before.projects.get(project)), ledger_of(after.projects.get(project)))
+    now.only_revises(was, job)
+  })
+}
+
 // A job loses hours to another only when that one's frame has really used them, along with all of
 // its own reservation and all that was free.
 fn spares_other_jobs(before: State, after: State) -> Bool {

@@ -88,6 +88,10 @@ fn peek<T>(stored: Private<T>) -> read T {
 
 fn allowance_of(project: Private<Project>?) -> Ms? { peek(try project).ledger.allowance }
 
+fn is_switched(was: Private<Job>?, now: Private<Job>?) -> Bool {
+  was is some(earlier) and now is some(later) and peek(earlier).method != peek(later).method
+}
+
 // The amounts that the rules add up. A proof can't follow those through `peek`, so each reads its
 // row itself, as its owner. That always works.
 fn frame_ms(row: Private<Render>) -> Int { row.read(private_rows.read_as(row.owner))?.ms else 0 }
@@ -220,6 +224,13 @@ pub State is saved_state.Stored {
     kept_canceled = tx.keeps_rule("a canceled job stays canceled", stays_canceled)
     proved require kept_canceled
 
+    switched_by_lead = jobs.all_changes(before.jobs, ((id, _), was, now) => {
+      not is_switched(was, now) or acting_role(before, user_id, id) == :lead
+    })
+
+    kept_method = tx.keeps_rule("only a lead switches a job's method", switched_by_lead)
+    proved require kept_method
+
     may_restart = restarts_are_allowed(before, after, user_id)
     tx.guard_rule("only a lead restarts a job, or its artist by making it cheaper", may_restart)
 
@@ -228,6 +239,12 @@ pub State is saved_state.Stored {
 
     is_spared = spares_other_jobs(before, after)
     tx.guard_rule("an estimate never takes another job's hours", is_spared)
+
+    is_harmless = switches_stand_alone(before, after)
+    tx.guard_rule(
+      "a switch charges nothing, restarts nothing and changes no other job",
+      is_harmless,
+    )
 
     if not tx.skips_proof {
       proof after.shots_stay_valid(before)

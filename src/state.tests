@@ -406,3 +406,45 @@ test "a frame uses its own job's hours before another's" {
 
   expect broken == "an estimate never takes another job's hours"
 }
+
+// Switches the open job to `pace`, which leaves its estimate as it was.
+fn switch_method(edit state: State) {
+  var revised = two_frame_shot()
+  revised.revise_by(Map(), :pace, 100)
+  state.shots.put(("p", "j", 1), Private("p", revised))
+  edit_job(edit state, job => job.method = :pace)
+}
+
+test "only a lead switches a job's method" {
+  expect broken_after(open_job, "lea", switch_method) is none
+  expect broken_after(open_job, each("art", "farm"), switch_method)
+    == "only a lead switches a job's method"
+}
+
+type SwitchSlip = restarts | charges | adds_hours | ends_another_job
+
+test "a switch charges nothing, restarts nothing and changes no other job" {
+  slip = each(SwitchSlip.all)
+  broken = broken_after(
+    state => {
+      job_that_could_run(edit state)
+      second_job(edit state)
+    },
+    "lea",
+    state => {
+      match slip {
+        :restarts => resume_for_nothing(edit state)
+        :charges => finish_frame(edit state)
+        :adds_hours => edit_ledger(edit state, ledger => { expect ledger.set_allowance(101) })
+        :ends_another_job => {
+          put_job(edit state, "k")
+          edit_ledger(edit state, ledger => ledger.close(1))
+        }
+      }
+
+      edit_job(edit state, job => job.method = :pace)
+    },
+  )
+
+  expect broken == "a switch charges nothing, restarts nothing and changes no other job"
+}
