@@ -7,24 +7,12 @@ import ./amounts { FrameSeconds }
 import ./estimate { Quality }
 import ./scenes {
   Team, add_job, correct, finish, hours, new_shot, sign_up, standing, switch_to, team_with,
-  with_server,
+  tested_shot, with_server,
 }
 import ./shot { Method }
-import ./shot_list { NewShot, TestFrame }
+import ./shot_list { NewShot }
 
 fn usual_shot(frames: Int = 20) -> NewShot { new_shot(frames, 1, minimum: :standard) }
-
-fn tested_shot(frames: Int, quality: Quality, times: [(Int, FrameSeconds)]) -> NewShot {
-  test_frames = times.map(((frame, seconds)) => TestFrame {
-    frame,
-    seconds,
-    width: 1920,
-    height: 1080,
-    quality,
-  })
-
-  NewShot { ..usual_shot(frames), test_frames }
-}
 
 fn Team.add_pace_job(self, shots: List<NewShot>) -> Text {
   add_job(@artist, @project, shots, method: :pace)

@@ -3,7 +3,10 @@
 import json
 import server/scenarios { Reply, kill, start }
 import ./estimate { Quality }
-import ./scenes { Team, add_job, correct, finish, new_shot, team_with, with_server }
+import ./scenes {
+  Team, add_job, correct, finish, ms_at, new_shot, switch_to, team_with, with_server,
+}
+import ./shot { Method }
 
 const hour = 3_600_000
 
@@ -44,16 +47,38 @@ fn ModelShot.estimate(self) -> Int {
   total * weight(@quality)
 }
 
+fn middle(values: [Int]) -> Int? { values.sorted().get(values.size / 2) }
+
+// Every frame's baseline is the test, and in so short a shot every finished frame is near enough.
+fn ModelShot.pace(self) -> Int? {
+  if @real.size < 3 { return none }
+  middle(@real.map((_, (ms, quality)) => (100 * ms / weight(quality)).ceil_div(@tested / 8)))
+}
+
+fn ModelShot.estimate_by_pace(self, job_pace: Int?) -> Int {
+  pace = @pace() else max(job_pace else 100, 100)
+  (4 - @real.size) * (pace * @tested / 8).ceil_div(100) * weight(@quality)
+}
+
 type Status = running | paused | done | canceled
 
-data ModelJob { path: Text, shots: List<ModelShot>, status: Status = :paused, reserved: Int = 0 }
+data ModelJob {
+  path: Text,
+  method: Method,
+  shots: List<ModelShot>,
+  status: Status = :paused,
+  reserved: Int = 0,
+}
 
 fn ModelJob.is_open(self) -> Bool { @status is :running | :paused }
 
 fn ModelJob.spent(self) -> Int { @shots.sum(shot => shot.real.values().sum(real => real.0)) }
 
 fn ModelJob.estimate(self) -> Int {
-  if @is_open() { @shots.sum(shot => shot.estimate()) } else { 0 }
+  if not @is_open() { return 0 }
+  if @method is :neighbors { return @shots.sum(each => each.estimate()) }
+  pace = middle(@shots.filter_map(each => each.pace()))
+  @shots.sum(each => each.estimate_by_pace(pace))
 }
 
 data Model { allowance: Int, jobs: List<ModelJob> = [] }
@@ -109,18 +134,29 @@ type Decision =
   | resume(GivenHours)
   | take_mix
   | lower(ShotIndex, Quality)
+  | switch(Method)
   | cancel
 
-type Action = submit(TestHours, Quality) | on_job(JobIndex, Decision) | allow(GivenHours) | crash
+type Action =
+  | submit(TestHours, Quality, Method)
+  | on_job(JobIndex, Decision)
+  | allow(GivenHours)
+  | crash
+
 type Actions = List<Action> where it.size <= 30
 
-fn Model.submit(edit self, team: Team, hours_each: Int, minimum: Quality) {
-  path = add_job(team.artist, team.project, [new_shot(4, hours_each, minimum), new_shot(4, 1)])
+fn Model.submit(edit self, team: Team, hours_each: Int, minimum: Quality, method: Method) {
+  path = add_job(
+    team.artist,
+    team.project,
+    [new_shot(4, hours_each, minimum), new_shot(4, 1)],
+    method: method,
+  )
   shots = [
     ModelShot { tested: hours_each * hour, minimum },
     ModelShot { tested: hour, minimum: :draft },
   ]
-  @jobs.push(ModelJob { path, shots })
+  @jobs.push(ModelJob { path, method, shots })
   _ = @start_if_it_fits(@jobs.size - 1)
 }
 
@@ -224,6 +260,14 @@ fn Model.lower(edit self, team: Team, at: Int, shot: Int, quality: Quality) {
   _ = @start_if_it_fits(at)
 }
 
+fn Model.switch(edit self, team: Team, at: Int, method: Method) {
+  expect switch_to(team.lead, @jobs[at].path, method).status()
+    == if @jobs[at].is_open() { 200 } else { 409 }
+  if not @jobs[at].is_open() or method == @jobs[at].method { return }
+  @jobs[at].method = method
+  @revise(at, 0)
+}
+
 fn Model.decide(edit self, team: Team, at: Int, decision: Decision) {
   path = copy @jobs[at].path
   match decision {
@@ -242,6 +286,7 @@ fn Model.decide(edit self, team: Team, at: Int, decision: Decision) {
     }
     :take_mix => @take_mix(team, at)
     :lower(shot, quality) => @lower(team, at, shot, quality)
+    :switch(method) => @switch(team, at, method)
     :cancel => {
       expect team.artist.post("{path}/cancel", "").status()
         == if @jobs[at].is_open() { 200 } else { 409 }
@@ -258,10 +303,6 @@ fn Model.allow(edit self, team: Team, hours: Int) {
   if works { @allowance = hours * hour }
 }
 
-fn ms_at(reply: Reply, field: Str) -> Int {
-  reply.json_at("{field}.seconds").replace(".", "").to_int() else panic("that isn't an amount")
-}
-
 fn Model.expect_same(self, team: Team) {
   project = team.lead.get(team.project)
   expect ms_at(project, "allowance") == @allowance
@@ -270,21 +311,23 @@ fn Model.expect_same(self, team: Team) {
   for at, job in @jobs {
     row = "jobs.{@jobs.size - 1 - at}"
     expect listed.text_at("{row}.status") == job.status.name
+    expect listed.text_at("{row}.method") == job.method.name
     expect ms_at(listed, "{row}.spent") == job.spent()
     expect ms_at(listed, "{row}.estimate") == job.estimate()
     expect ms_at(listed, "{row}.reserved") == job.reserved
   }
 }
 
-test "the server agrees with a plain model" (actions: Actions) with scenarios {
+test "the server agrees with a plain model" (methods: [Method; 3], actions: Actions)
+    with scenarios {
   set_time_limit(120s)
   with_server(() => {
     team = team_with(35)
     var model = Model { allowance: 35 * hour }
-    for hours_each in [1, 1, 2] { model.submit(team, hours_each, :preview) }
+    for at, hours_each in [1, 1, 2] { model.submit(team, hours_each, :preview, methods[at]) }
     for action in actions {
       match action {
-        :submit(hours_each, minimum) => model.submit(team, hours_each, minimum)
+        :submit(hours_each, minimum, method) => model.submit(team, hours_each, minimum, method)
         :on_job(back, decision) => model.decide(team, model.jobs.size - 1 - back, decision)
         :allow(hours) => model.allow(team, hours)
         :crash => {

@@ -50,6 +50,19 @@ pub fn new_shot(frames: Int, hours_each: Int, minimum: Quality = :draft) -> NewS
   }
 }
 
+// A final-quality shot, with these frames tested at its size and at `quality`.
+pub fn tested_shot(frames: Int, quality: Quality, times: [(Int, FrameSeconds)]) -> NewShot {
+  test_frames = times.map(((frame, seconds)) => TestFrame {
+    frame,
+    seconds,
+    width: 1920,
+    height: 1080,
+    quality,
+  })
+
+  NewShot { ..new_shot(frames, 1, minimum: :standard), test_frames }
+}
+
 pub fn post_job(
   artist: TestClient,
   project: Str,
@@ -73,6 +86,10 @@ pub fn add_job(
 
 // An amount in a reply, such as "12.50".
 pub fn hours(reply: Reply, field: Str) -> Text { reply.json_at("{field}.hours") }
+
+pub fn ms_at(reply: Reply, field: Str) -> Int {
+  reply.json_at("{field}.seconds").replace(".", "").to_int() else panic("that isn't an amount")
+}
 
 pub data Team { lead: TestClient, artist: TestClient, farm: TestClient, project: Text }
 

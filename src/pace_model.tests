@@ -1,0 +1,111 @@
+// Compares one job's estimates with a plain model that works them all out afresh, and so can't
+// depend on the order of events. Unlike model.tests, it has several shots, and times that need
+// rounding or run into the limit of 30 days. All times are drafts', in milliseconds.
+import server/scenarios
+import ./amounts { Seconds }
+import ./estimate { FrameMs }
+import ./scenes { Team, add_job, ms_at, switch_to, team_with, tested_shot, with_server }
+
+const frames_each = 6
+
+// Its first and last frames were tested.
+data ModelShot { first: FrameMs, last: FrameMs, real: Map<Int, Int> = Map() }
+
+fn middle(values: [Int]) -> Int? { values.sorted().get(values.size / 2) }
+
+fn ModelShot.baseline(self, frame: Int) -> Int {
+  @first + ((@last - @first) * (frame - 1)).ceil_div(frames_each - 1)
+}
+
+fn ModelShot.finished_pace(self, frame: Int) -> Int? {
+  (100 * (try @real.get(frame))).ceil_div(@baseline(frame))
+}
+
+fn ModelShot.paces(self) -> List<Int> { @real.filter_map((frame, _) => @finished_pace(frame)) }
+
+fn ModelShot.pace(self) -> Int? {
+  if @real.size < 3 { none } else { middle(@paces()) }
+}
+
+fn expect_same(team: Team, job: Str, shots: [ModelShot]) {
+  shown = team.lead.get(job)
+  job_pace = middle(shots.filter_map(shot => shot.pace()))
+  if job_pace is some(pace) { expect shown.int_at("pace") == pace }
+
+  finished = shots.flat_map(shot => shot.paces())
+  var total = 0
+  for at, shot in shots {
+    listed = team.lead.get("{job}/shots/{at + 1}/frames")
+    taken = shot.pace() else max(job_pace else 100, 100)
+    var left = 0
+    for frame in 1..=frames_each {
+      pace = listed.int_at("frames.{frame - 1}.pace")
+      expect pace == (shot.finished_pace(frame) else taken)
+      if shot.real.has(frame) { continue }
+
+      // Whichever finished frame is left out, 100 and the others still span this pace.
+      expect pace >= 100 or finished.count(other => other <= pace) >= 2
+      expect pace <= 100 or finished.count(other => other >= pace) >= 2
+
+      ms = 8 * Int(min((i128(taken) * shot.baseline(frame) + 99) / 100, 2_592_000_000))
+      expect ms_at(listed, "frames.{frame - 1}") == ms
+      left += ms
+    }
+
+    expect ms_at(shown, "shots.{at}.estimate") == left
+    total += left
+  }
+
+  expect ms_at(shown, "estimate") == total
+}
+
+type ShotIndex = Int where 0 <= it <= 3
+
+// The last frame is never finished, so the job stays open.
+type FrameNumber = Int where 1 <= it < frames_each
+
+// A `render` finishes or corrects up to three frames, so that shots soon have a pace.
+type Step = render(ShotIndex, [(FrameNumber, FrameMs); 3]) | switch
+type Steps = List<Step> where 6 <= it.size <= 14
+
+test "estimates by pace agree with a plain model, whatever came before" (
+  tests: [(FrameMs, FrameMs); 4],
+  steps: Steps,
+) with scenarios {
+  set_time_limit(120s)
+  with_server(() => {
+    team = team_with(1_000)
+    var shots = tests.map(((first, last)) => ModelShot { first, last }), is_by_pace = true
+    submitted = shots.map(shot => {
+      tested_shot(frames_each, :draft, [
+        (1, Seconds.units(shot.first)),
+        (frames_each, Seconds.units(shot.last)),
+      ])
+    })
+
+    job = add_job(team.artist, team.project, submitted, method: :pace)
+    for step in steps {
+      match step {
+        :render(at, times) => for (frame, ms) in times {
+          path = "{job}/shots/{at + 1}/frames/{frame}"
+          body = "\{\"seconds\":{Seconds.units(ms)},\"quality\":\"draft\"}"
+          reply = if shots[at].real.has(frame) {
+            team.lead.post("{path}/correction", body)
+          } else {
+            team.farm.put(path, body)
+          }
+
+          expect reply.status() == 200
+          shots[at].real[frame] = ms
+        }
+        :switch => {
+          is_by_pace = not is_by_pace
+          expect switch_to(team.lead, job, if is_by_pace { :pace } else { :neighbors }).status()
+            == 200
+        }
+      }
+
+      if is_by_pace { expect_same(team, job, shots) }
+    }
+  })
+}
