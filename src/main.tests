@@ -66,10 +66,12 @@ test "an outsider can't tell that a project exists" with scenarios {
       () => lea.post("/projects", `{"name":"Tower","hours":3}`),
     )
 
-    // It can't make up these two requests by itself.
+    // It can't make up these requests by itself.
     project = "/projects/{created.text_at("id")}"
     _ = bo.delete("{project}/team/someone")
     _ = bo.post("{project}/jobs/some-job/mix", `{"shots":[]}`)
+    _ = bo.post("{project}/jobs/some-job/resume", `{"extra_hours":0}`)
+    _ = switch_to(bo, "{project}/jobs/some-job", :pace)
   })
 }
 
