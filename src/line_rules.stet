@@ -38,10 +38,14 @@ fn State.is_listed_if_open(self, project: Str, job: Str, ledger: Ledger) -> Bool
 
 // A job's estimate goes stale if either its shots or its line change alone.
 fn keeps_estimates_current(before: State, after: State) -> Bool {
-  jobs_revised = after.shots.all_changes(before.shots, ((project, job, _), _, _) => {
-    after.is_estimate_current(project, job)
+  // One change may revise all of a job's shots, which are then added up just once.
+  var jobs = List<(Text, Text)>()
+  _ = after.shots.all_changes(before.shots, ((project, job, _), _, _) => {
+    jobs.push_unique((project, job))
+    true
   })
 
+  jobs_revised = jobs.all(((project, job)) => after.is_estimate_current(project, job))
   jobs_revised and all_line_changes(before, after, (project, job, was, now) => {
     was.line(job)?.estimate == now.line(job)?.estimate or after.is_estimate_current(project, job)
   })

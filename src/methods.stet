@@ -26,7 +26,10 @@ pub fn lend_pace(edit state: State, viewer: Viewer, job: Str) -> List<Shot> {
   lent = pace_to_lend(shots)
   for at in 0..shots.size {
     if shots[at].borrowed_pace() is some(borrowed) and borrowed != lent {
-      shots[at].revise_by(access.finished_frames(state, viewer, job, at + 1), :pace, lent)
+      if not shots[at].borrow(lent) {
+        shots[at].revise_by(access.finished_frames(state, viewer, job, at + 1), :pace, lent)
+      }
+
       state.shots.put((project, job, at + 1), Private(project, shots[at]))
     }
   }

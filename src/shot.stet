@@ -5,6 +5,7 @@ import ./amounts { Ms }
 import ./estimate { DraftMs, Frame, FrameMs, ImageSize, Quality, Render, max_frames }
 import ./names { Name }
 import ./paces { Pace, as_tested }
+import ./tally { Tally }
 
 // A shot's frames are numbered from 1.
 pub type FrameNumber = Int where 1 <= it <= max_frames
@@ -23,7 +24,7 @@ pub type Method = neighbors | pace
 pub Method is Json
 
 // What a shot's estimate goes by. In a `pace` job, a shot borrows a pace until it has its own.
-pub type Basis = neighbors | own_pace(Pace) | borrowed_pace(Pace)
+pub type Basis = neighbors | own_pace(Pace) | borrowed_pace(Pace, Tally)
 
 // `spent` is the real time of the `frames_done` finished frames, and `draft_left` is the draft time
 // of the others.
@@ -73,7 +74,7 @@ pub fn Shot.pace(self) -> Pace? {
 }
 
 pub fn Shot.borrowed_pace(self) -> Pace? {
-  if @basis is :borrowed_pace(pace) { pace } else { none }
+  if @basis is :borrowed_pace(pace, _) { pace } else { none }
 }
 
 // Works the shot's cost out again, from all of its finished frames.
@@ -96,11 +97,21 @@ pub fn Shot.revise_by(edit self, finished: Map<Int, Render>, method: Method, len
   (@basis, @draft_left) = @plan.estimate(timeline, method, lent)
 }
 
+// Borrows another pace, without visiting the frames. Returns false, and changes nothing, if that
+// takes `revise_by`.
+pub fn Shot.borrow(edit self, lent: Pace) -> Bool {
+  :borrowed_pace(_, unfinished) = @basis else return false
+  @draft_left = unfinished.draft_left(lent) else return false
+  @basis = :borrowed_pace(lent, unfinished)
+  true
+}
+
 fn Plan.estimate(self, frames: [Frame], method: Method, lent: Pace) -> (Basis, DraftMs) {
   if method is :neighbors { return (:neighbors, estimate.draft_left(frames)) }
   baselines = @baselines()
   left = paces.draft_left(frames, baselines, lent)
-  own = paces.of_shot(frames, baselines) else return (:borrowed_pace(lent), left)
+  own = paces.of_shot(frames, baselines)
+    else return (:borrowed_pace(lent, Tally(frames, baselines)), left)
   (:own_pace(own), left)
 }
 
