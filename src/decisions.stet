@@ -16,7 +16,11 @@ pub fn add_routes(edit router: http.Router<Text>) {
   router.write("POST /projects/:project/jobs/:job/resume", resume)
   router.write("POST /projects/:project/jobs/:job/cancel", cancel)
   router.write("POST /projects/:project/jobs/:job/mix", apply_mix)
-  router.write("POST /projects/:project/jobs/:job/method", switch_method)
+
+  // A switch reads every finished frame, which in the largest job takes half the usual limit.
+  router.with(http.Options { cpu: 5s }, group => {
+    group.write("POST /projects/:project/jobs/:job/method", switch_method)
+  })
 }
 
 fn find_open(ledger: Ledger, job: Str) -> Size {

@@ -17,13 +17,13 @@ data FrameList is Json { frames: List<json.RawJson> }
 
 const longest_frame = 2_592_000
 
-// As many shots, frames, pixels, test frames and seconds as a job may have.
-fn largest_job() -> Text {
+// As many shots, frames, pixels and test frames as a job may have.
+fn largest_job(test_seconds: Int) -> Text {
   tests = List.filled_by(
     50,
     at => json.object()
       .put("frame", 1 + 400 * at)
-      .put("seconds", longest_frame)
+      .put("seconds", test_seconds)
       .put("width", 32_768)
       .put("height", 32_768)
       .put("quality", "draft")
@@ -32,6 +32,38 @@ fn largest_job() -> Text {
   fields = `"frames":20000,"width":32768,"height":32768,"quality":"final","minimum_quality":"draft"`
   shot = "\{\"name\":\"{"x".repeat(200)}\",{fields},\"test_frames\":[{tests.join(",")}]}"
   "\{\"name\":\"Tour\",\"shots\":[{List.filled(200, shot).join(",")}]}"
+}
+
+fn submit(api: web.Client, project: Str, job: Str) -> Text {
+  submission = web.Request { method: "POST", body: :bytes("application/json", job.bytes) }
+  json.decode<Made>(api.request("/projects/{project}/jobs", submission).body).id
+}
+
+// Frames take two and three times their tests by turns. So each report moves the job's pace, and
+// revises all 200 shots.
+fn run_by_pace(api: web.Client) {
+  project = api.post_json<Made>("/projects", `{"name":"Hall","hours":100000000}`).id
+  job = submit(api, project, largest_job(60))
+  _ = api.post_json<Job>("/projects/{project}/jobs/{job}/method", `{"method":"pace"}`)
+
+  began = Clock.monotonic()
+  for frame in 1..=5_000 {
+    report = json.object().put("seconds", 180 - 60 * (frame % 2)).put("quality", "draft").finish()
+    call = web.Request { method: "PUT", body: :bytes("application/json", report.bytes) }
+    _ = api.request("/projects/{project}/jobs/{job}/shots/1/frames/{frame}", call)
+    if Clock.monotonic() - began > 2m { panic("5,000 reports should take seconds, not minutes") }
+  }
+
+  // The frames took 750,000 seconds. By neighbors, only the 200 before the next test are slowed.
+  // By pace, every frame that's left takes three times its test.
+  for (method, total) in [
+    ("neighbors", `{"hours":532901.67,"seconds":1918446000.792}`),
+    ("pace", `{"hours":1598208.34,"seconds":5753550000.000}`),
+  ] {
+    body = json.object().put("method", method).finish()
+    switched = api.post_json<Job>("/projects/{project}/jobs/{job}/method", body)
+    if switched.total.text() != total { panic("the total is wrong after a switch") }
+  }
 }
 
 // Starts the server, and waits until it says that it's ready.
@@ -50,8 +82,7 @@ fn main() {
   token = api.post_json<Joined>("/join", json.encode(login)).token
   api.auth = web.bearer_from_secret(copy token, url)
   project = api.post_json<Made>("/projects", `{"name":"Tower","hours":100000000}`).id
-  submission = web.Request { method: "POST", body: :bytes("application/json", largest_job().bytes) }
-  job = json.decode<Made>(api.request("/projects/{project}/jobs", submission).body).id
+  job = submit(api, project, largest_job(longest_frame))
 
   mix = api.get_json<Offer>("/projects/{project}/jobs/{job}").cheaper_mix
   if mix.shots.size != 200 { panic("every shot should be lowered") }
@@ -82,6 +113,8 @@ fn main() {
 
   listed = api.get_json<FrameList>("/projects/{project}/jobs/{job}/shots/1/frames")
   if listed.frames.size != 20_000 { panic("a frame isn't listed") }
+
+  run_by_pace(api)
 
   // On Windows, :term is a kill.
   stopped = exec.stop(server, :term, 10s)
