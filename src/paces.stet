@@ -2,6 +2,8 @@
 //
 // A frame's baseline is its draft time as estimated from the test frames alone, and a pace is a
 // percent of that. Each function here takes a baseline for every frame.
+part pace_terms
+
 import ./estimate { DraftMs, Frame, FrameMs, Render, max_frame_ms, max_frames }
 
 pub type Pace = Int where 1 <= it <= 100 * max_frame_ms
@@ -29,15 +31,24 @@ pub fn draft_ms(pace: Pace, baseline: FrameMs) -> FrameMs {
   min(hundredths.ceil_div(100), max_frame_ms)
 }
 
-spec fn exact_draft_ms(pace: Int, baseline: Int) -> Int {
+pub spec fn exact_draft_ms(pace: Int, baseline: Int) -> Int {
   min((pace * baseline + 99) / 100, 30 * 24 * 3_600_000)
 }
 
 // The middle value, or the higher of the two middle ones.
 pub fn median(paces: [Pace]) -> Pace {
   require not paces.is_empty()
+  claim is_median(result, paces) and paces.has(result)
 
-  paces.sorted()[paces.size / 2]
+  (ordered, middle) = (paces.sorted(), paces.size / 2)
+  spec found = ordered[middle]
+  prove ordered == ordered[..middle] + ordered[middle..]
+  prove ordered[middle..].count(pace => pace < found) == 0
+  prove ordered.count(pace => pace < found) <= middle
+  prove ordered == ordered[..middle + 1] + ordered[middle + 1..]
+  prove ordered[..middle + 1].count(pace => pace <= found) == middle + 1
+  prove ordered.count(pace => pace <= found) > middle
+  ordered[middle]
 }
 
 // A finished frame's position in its shot, and its pace.
@@ -45,9 +56,14 @@ data Sample { at: Size, pace: Pace }
 
 fn samples_of(frames: [Frame], baselines: [FrameMs]) -> List<Sample> {
   require baselines.size == frames.size
+  claim lists_finished(result, frames, baselines, frames.size)
+  claim result.size == finished_count(frames)
 
   var samples = List<Sample>()
   for at, frame in frames {
+    invariant lists_finished(samples, frames, baselines, at)
+    invariant samples.size == finished_count(frames[..at])
+
     if frame is :finished(render) {
       samples.push(Sample { at, pace: of_render(render, baselines[at]) })
     }
@@ -58,6 +74,8 @@ fn samples_of(frames: [Frame], baselines: [FrameMs]) -> List<Sample> {
 
 // Returns the samples' median pace, or none if they're too few to go by.
 fn trend(samples: [Sample]) -> Pace? {
+  claim is_trend(result, samples)
+
   if samples.size < min_samples { return none }
   median(samples.map(sample => sample.pace))
 }
@@ -65,15 +83,28 @@ fn trend(samples: [Sample]) -> Pace? {
 // Returns none if too few of the shot's frames are finished.
 pub fn of_shot(frames: [Frame], baselines: [FrameMs]) -> Pace? {
   require baselines.size == frames.size
+  claim (result is none) == (finished_count(frames) < 3)
+  claim is_trend(result, samples_of(frames, baselines))
+  claim if result is some(pace) { ignores_any_one(pace, frames, baselines) }
 
-  trend(samples_of(frames, baselines))
+  samples = samples_of(frames, baselines)
+  found = trend(samples)
+  proof if found is some(pace) { trend_ignores_any_one(pace, samples, frames, baselines) }
+  found
 }
 
 // Returns where the samples nearest to the frame at `at` begin, searching forward from `from`. Of
 // two that are equally near, the earlier one stays.
 fn first_nearest(samples: [Sample], at: Size, from: Size) -> Size {
+  proved require has_left_behind(samples, from, at)
+  claim has_left_behind(samples, result, at)
+  claim result + window >= samples.size
+    or at - samples[result].at <= samples[result + window].at - at
+
   var first = from
   while first + window < samples.size and samples[first + window].at - at < at - samples[first].at {
+    invariant has_left_behind(samples, first, at)
+
     first += 1
   }
 
@@ -84,10 +115,38 @@ fn first_nearest(samples: [Sample], at: Size, from: Size) -> Size {
 // `fallback` if the shot has no pace.
 pub fn of_frames(frames: [Frame], baselines: [FrameMs], fallback: Pace) -> List<Pace> {
   require baselines.size == frames.size
+  claim result.size == frames.size
+  claim every at in 0..frames.size {
+    if frames[at] is :finished(_) {
+      finished_pace(frames, baselines, at) == result[at]
+    } else {
+      goes_by_nearest(result[at], samples_of(frames, baselines), at, fallback)
+    }
+  }
+
+  claim every at in 0..frames.size {
+    if frames[at] is not :finished(_) {
+      if finished_count(frames) < 3 {
+        result[at] == fallback
+      } else {
+        ignores_any_one(result[at], frames, baselines)
+      }
+    }
+  }
 
   samples = samples_of(frames, baselines)
   var paces = List<Pace>(), first = 0, nearby = trend(samples.first_items(window))
   for at, frame in frames {
+    invariant paces.size == at and has_left_behind(samples, first, at)
+    invariant is_trend(nearby, nine_from(samples, first))
+    invariant every i in 0..at {
+      if frames[i] is :finished(_) {
+        finished_pace(frames, baselines, i) == paces[i]
+      } else {
+        goes_by_nearest(paces[i], samples, i, fallback)
+      }
+    }
+
     if frame is :finished(render) {
       paces.push(of_render(render, baselines[at]))
       continue
@@ -100,7 +159,20 @@ pub fn of_frames(frames: [Frame], baselines: [FrameMs], fallback: Pace) -> List<
       nearby = trend(samples[first..first + window])
     }
 
+    proof found_nearest(samples, first, at, nearby, fallback)
     paces.push(nearby else fallback)
+  }
+
+  prove every at in 0..frames.size {
+    if frames[at] is not :finished(_) {
+      if samples.size < 3 {
+        paces[at] == fallback
+      } else {
+        ignores_any_one(paces[at], frames, baselines)
+      }
+    }
+  } by {
+    nearest_ignore_any_one(paces[at], samples, at, fallback, frames, baselines)
   }
 
   paces
@@ -109,10 +181,20 @@ pub fn of_frames(frames: [Frame], baselines: [FrameMs], fallback: Pace) -> List<
 // Returns the draft time of the frames that are still to be rendered.
 pub fn draft_left(frames: [Frame], baselines: [FrameMs], fallback: Pace) -> DraftMs {
   require baselines.size == frames.size <= max_frames
+  claim result == unfinished_total(frames, baselines, of_frames(frames, baselines, fallback))
+  claim if finished_count(frames) < 3 {
+    result == total_at(fallback, frames, baselines, frames.size)
+  }
+
+  // A finished shot holds no hours back, and no unfinished frame is taken to be free.
+  claim (result == 0) == frames.all(frame => frame is :finished(_))
+  claim result >= frames.count(frame => frame is not :finished(_))
 
   paces = of_frames(frames, baselines, fallback)
   var total = 0
   for at, frame in frames {
+    invariant if finished_count(frames) < 3 { total == total_at(fallback, frames, baselines, at) }
+
     if frame is not :finished(_) { total += draft_ms(paces[at], baselines[at]) }
   }
 
