@@ -7,7 +7,7 @@ import server/verbs { Verbs }
 import ./access { Viewer }
 import ./amounts { Allowance, Ms }
 import ./job_views { Choice }
-import ./ledger { Ledger }
+import ./ledger { Ledger, is_paused_if_short, keeps_the_rest_if_paused }
 import ./methods
 import ./shot { Method, Shot }
 import ./state { database, Job, State }
@@ -231,14 +231,48 @@ fn switch_method(
 
 // Gives an open job another method, and the estimate and reservation that follow from it.
 fn set_method(edit state: State, viewer: Viewer, job: Str, method: Method) {
+  spec was = old state
+  spec id = viewer.project_id()
+  proved require state.job_at(id, job)?.method != method
+  claim if succeeds and was.is_valid() { state.is_valid() and state.spares_others(was) }
+  claim if succeeds {
+    state.moves_hours_in(was, id) and state.revises_shots_of(was, id, job)
+  }
+
+  claim if succeeds and was.ledger_at(id) is some(earlier) and state.ledger_at(id) is some(later) {
+    later.only_revises(earlier, job)
+      and later.restarts_none(earlier)
+      and is_paused_if_short(earlier, later, job)
+      and keeps_the_rest_if_paused(earlier, later, job)
+  }
+
+  claim if succeeds {
+    state.jobs.differs_only_at(was.jobs, (id, job))
+      and was.jobs.row((id, job))?.owner == id
+      and state.jobs.row((id, job))?.owner == id
+      and was.job_at(id, job) is some(earlier)
+      and state.job_at(id, job) == Job { ..earlier, method }
+  }
+
   project = viewer.project_id()
   var row = access.project(state, viewer), switched = access.job(state, viewer, job)
   at = find_open(row.ledger, job)
   shots = methods.revise_shots(edit state, viewer, job, method)
+  spec revised = state
   switched.method = method
 
   // To the ledger, this is a report that charges nothing.
   row.ledger.record_frame(at, 0, shot.total_estimate(shots))
   state.projects.put(project, Private(project, row))
   state.jobs.put((project, job), Private(project, switched))
+  proof if was.is_valid() {
+    prove was.is_job_valid(project, job)
+    revised.reestimating_keeps_totals(was, project, job, shots)
+    prove state.has_shots(project, job, shots)
+    prove state.adds_up(project, job, shots)
+    state.is_job_valid_by(project, job, shots)
+    state.spares_others_with(was, project, job)
+    state.jobs_stay_valid_with(was, project, job)
+    state.shots_stay_valid(revised)
+  }
 }

@@ -174,7 +174,7 @@ pub fn draft_left(frames: [Frame]) -> DraftMs {
   total
 }
 
-spec fn unfinished_total(frames: [Frame], times: [FrameMs], count: Int) -> Int {
+pub spec fn unfinished_total(frames: [Frame], times: [FrameMs], count: Int) -> Int {
   range_list(0, count)
     .sum(at => if frames.get(at) is some(:finished(_)) { 0 } else { times.get(at) else 0 })
 }

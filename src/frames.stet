@@ -9,10 +9,10 @@ import ./access { Viewer }
 import ./amounts { FrameSeconds, Ms, Seconds }
 import ./estimate { Frame, Quality, Render }
 import ./job_views
-import ./ledger { Ledger, cautious }
+import ./ledger { Ledger, is_paused_if_short, keeps_the_rest_if_paused }
 import ./methods
 import ./paces { Pace, as_tested }
-import ./shot { Shot, total_estimate }
+import ./shot { Shot, total_estimate, totals_count_once }
 import ./state { database, Job, ShotKey, State, unsealed }
 
 pub fn add_routes(edit router: http.Router<Text>) {
@@ -108,7 +108,13 @@ fn set_frame(
     state.is_valid() and state.spares_others(old state)
   }
 
-  claim if succeeds { has_revised(old state, state, key) }
+  claim if succeeds { state.revises_shots_of(old state, key.0, key.1) }
+  claim if succeeds
+      and (old state).is_valid()
+      and (old state).job_at(key.0, key.1)?.method == :neighbors {
+    has_revised(old state, state, key)
+  }
+
   claim if succeeds { has_saved(old state, state, key, frame, render) }
 
   // The project and the job are each charged the frame's real time, less any that it had before.
@@ -135,6 +141,7 @@ fn set_frame(
       and (old state).job_at(key.0, key.1) is some(earlier)
       and state.job_at(key.0, key.1) is some(later)
       and later.is_canceled == earlier.is_canceled
+      and later.method == earlier.method
       and ((old state).frame_at(key, frame) is none or later.is_done() == earlier.is_done())
   }
 
@@ -150,6 +157,7 @@ fn set_frame(
   spec saved = state
 
   shots = methods.lend_pace(edit state, viewer, job_id)
+  spec lent = state
   var job = access.job(state, viewer, job_id)
   if replaced is none { job.frames_done += 1 }
   job.spent = shots.sum(each => each.spent)
@@ -161,10 +169,33 @@ fn set_frame(
   state.projects.put(id, Private(id, project))
   proof if (old state).is_valid() {
     prove (old state).is_job_valid(id, job_id)
-    if (old state).shot_at(key) is some(earlier) {
-      prove 1 <= shot_number <= shots.size
-        and identical(saved.shot_at(key), some(shots[shot_number - 1]))
-      (old state).job_adds_up(id, job_id, shots.with_item_at(shot_number - 1, earlier))
+    if (old state).job_at(id, job_id) is some(row) {
+      prove (old state).goes_by(id, job_id, row.method) by {
+        (old state).shots_go_by_method(id, job_id)
+      }
+
+      prove saved.goes_by(id, job_id, row.method)
+      prove every earlier: List<Shot> {
+        if (old state).has_shots(id, job_id, earlier) and row.has_totals_of(earlier) {
+          job.has_totals_of(shots) and job.spent == row.spent + added
+        }
+      } by {
+        prove (old state).shot_at((id, job_id, earlier.size + 1)) is none
+        prove lent.shot_at((id, job_id, shots.size + 1)) is none
+        prove earlier.size == shots.size
+        prove 1 <= shot_number <= shots.size
+        prove every at in 0..shots.size {
+          identical(lent.shot_at((id, job_id, at + 1)), some(shots[at]))
+            and shots[at].plan.frames == earlier[at].plan.frames
+            and if at + 1 == shot_number {
+              shots[at].counts_instead(earlier[at], render, replaced)
+            } else {
+              shots[at].is_reestimated(earlier[at])
+            }
+        }
+
+        totals_count_once(earlier, shots, shot_number - 1, render, replaced)
+      }
     }
 
     prove state.job_at(id, job_id) is some(row) and row.has_totals_of(shots)
@@ -233,6 +264,8 @@ fn save_frame(
       later.counts_once(earlier, finished, frame, render, before)
     }
 
+    prove identical(state.shot_at(key), some(later))
+    prove later.plan.covers(finished)
     prove state.is_shot_valid(key)
     state.shots_stay_valid(was)
   }
@@ -249,13 +282,15 @@ spec fn has_saved(was: State, now: State, shot: ShotKey, frame: Int, render: Ren
     and unsealed(now.frames.row(key)) == render
 }
 
-// Whether this shot is the only one that has changed, and it has kept its plan and its quality.
+// Whether this shot is the only one that has changed, and it has kept its plan, quality and method.
 spec fn has_revised(was: State, now: State, key: ShotKey) -> Bool {
   now.shots.differs_only_at(was.shots, key)
+    and now.shots.row(key)?.owner == key.0
     and was.shot_at(key) is some(earlier)
     and now.shot_at(key) is some(later)
     and identical(later.plan, earlier.plan)
     and later.quality == earlier.quality
+    and later.method() == earlier.method()
 }
 
 // Charges for a frame of `job`, which already counts it as finished. `added` is a new frame's time,
@@ -281,24 +316,6 @@ fn charge(edit ledger: Ledger, job_id: Str, job: Job, added: Int, estimate: Ms, 
   at = ledger.find(job_id) else panic("a job is open until it's done or canceled")
   ledger.record_frame(at, added, estimate)
   if job.is_done() { ledger.close(at) }
-}
-
-// Whether a job still runs exactly if it did before, and its new estimate fits in what the frame
-// has left without the hours that other jobs had reserved.
-spec fn is_paused_if_short(was: Ledger, now: Ledger, job: Str) -> Bool {
-  earlier = was.line(job) else return false
-  later = now.line(job) else return false
-  others = was.holds.sum(hold => hold.reserved) - earlier.reserved
-  later.is_running == (earlier.is_running and later.estimate <= now.allowance - now.spent - others)
-}
-
-// Whether a job that's now paused has its old reservation less any rise in what's spent, from zero
-// up to its cautious amount.
-spec fn keeps_the_rest_if_paused(was: Ledger, now: Ledger, job: Str) -> Bool {
-  earlier = was.line(job) else return false
-  later = now.line(job) else return false
-  left = earlier.reserved - max(now.spent - was.spent, 0)
-  later.is_running or later.reserved == min(max(left, 0), cautious(later.estimate))
 }
 
 // Where a frame's time comes from. The last two are estimates.

@@ -60,6 +60,7 @@ fn save_job(edit state: State, viewer: Viewer, id: Str, name: Name, artist: Str,
 
   job = Job { name, artist, frames: new.shots.sum(each => each.plan.frames), method: new.method }
   prove job.frames >= 1
+  prove shot.are_in_step(new.shots, job.method)
   prove new.shots.sum(each => Int(each.frames_done)) == 0
   prove new.shots.sum(each => Int(each.spent)) == 0
   prove job.has_totals_of(new.shots)
@@ -72,6 +73,8 @@ fn save_job(edit state: State, viewer: Viewer, id: Str, name: Name, artist: Str,
     prove (old state).has_shots(project, id, []) and (old state).adds_up(project, id, [])
     prove state.has_shots(project, id, new.shots)
     prove state.lines_for(project, id) == 1
+    prove state.job_at(project, id) is some(saved) and shot.are_in_step(new.shots, saved.method)
+    prove state.ledger_at(project)?.estimate_for(id) == new.shots.sum(each => each.exact_estimate())
     prove state.adds_up(project, id, new.shots)
     state.is_job_valid_by(project, id, new.shots)
     state.spares_others_with(old state, project, id)

@@ -179,6 +179,7 @@ pub fn Ledger.record_frame(edit self, at: Size, charge: Int, estimate: Ms) {
   claim @holds.sum(hold => hold.reserved) - @holds[at].reserved == max(others + min(room, 0), 0)
   claim is_shrunk(was.with_item_at(at, @holds[at]), @holds)
   claim if room >= 0 or charge <= 0 { @keeps_other_lines(old self, was[at].job) }
+  claim if charge == 0 { @only_revises(old self, was[at].job) }
   claim if room < 0 and charge > 0 { @is_overrun(old self) and @holds[at].reserved == 0 }
 
   available = @room_for(at) - charge

@@ -82,3 +82,21 @@ pub spec fn Ledger.edits_only(self, was: Ledger, job: Str) -> Bool {
 pub spec fn Ledger.keeps_lines(self, was: Ledger) -> Bool {
   every job: Text { @lines_for(job) == was.lines_for(job) }
 }
+
+// Whether a job still runs exactly if it did before, and its new estimate fits in what's left
+// of the allowance without the hours that other jobs had reserved.
+pub spec fn is_paused_if_short(was: Ledger, now: Ledger, job: Str) -> Bool {
+  earlier = was.line(job) else return false
+  later = now.line(job) else return false
+  others = was.holds.sum(hold => hold.reserved) - earlier.reserved
+  later.is_running == (earlier.is_running and later.estimate <= now.allowance - now.spent - others)
+}
+
+// Whether a job that's now paused has its old reservation less any rise in what's spent, from zero
+// up to its cautious amount.
+pub spec fn keeps_the_rest_if_paused(was: Ledger, now: Ledger, job: Str) -> Bool {
+  earlier = was.line(job) else return false
+  later = now.line(job) else return false
+  left = earlier.reserved - max(now.spent - was.spent, 0)
+  later.is_running or later.reserved == min(max(left, 0), cautious(later.estimate))
+}

@@ -1,18 +1,28 @@
 // Keeps all of a job's shots in step with its method of estimating.
 import server/private_rows { Private }
 import ./access { Viewer }
-import ./paces { as_tested }
-import ./shot { Method, Shot, pace_to_lend }
+import ./estimate { Render }
+import ./paces { Pace, as_tested }
+import ./shot { Method, Shot, are_in_step, pace_to_lend, same_own_paces }
 import ./state { State }
 
 // Estimates each of a job's shots afresh by `method`, and returns them.
 pub fn revise_shots(edit state: State, viewer: Viewer, job: Str, method: Method) -> List<Shot> {
-  project = viewer.project_id()
+  spec was = old state
+  spec project = viewer.project_id()
+  claim state.has_shots(project, job, result) and state.has_only_reestimated(was, project, job)
+  claim if was.has_valid_shots() { state.has_valid_shots() and are_in_step(result, method) }
+
   var shots = access.shots(state, viewer, job)
   for at in 0..shots.size {
-    shots[at].revise_by(access.finished_frames(state, viewer, job, at + 1), method, as_tested)
-    state.shots.put((project, job, at + 1), Private(project, shots[at]))
+    invariant state.has_shots(project, job, shots) and state.has_only_reestimated(was, project, job)
+    invariant if was.has_valid_shots() { state.has_valid_shots() }
+    invariant every i in 0..at { shots[i].method() == method }
+
+    reestimate(edit state, viewer, job, at + 1, edit shots[at], method, as_tested)
   }
+
+  prove state.goes_by(project, job, method)
 
   // Only now is the job's pace known.
   lend_pace(edit state, viewer, job)
@@ -21,18 +31,79 @@ pub fn revise_shots(edit state: State, viewer: Viewer, job: Str, method: Method)
 // Revises the shots that borrow a pace, if the job's has changed. Returns all of its shots as they
 // now are.
 pub fn lend_pace(edit state: State, viewer: Viewer, job: Str) -> List<Shot> {
-  project = viewer.project_id()
-  var shots = access.shots(state, viewer, job)
-  lent = pace_to_lend(shots)
-  for at in 0..shots.size {
-    if shots[at].borrowed_pace() is some(borrowed) and borrowed != lent {
-      if not shots[at].borrow(lent) {
-        shots[at].revise_by(access.finished_frames(state, viewer, job, at + 1), :pace, lent)
-      }
+  spec was = old state
+  spec project = viewer.project_id()
+  claim state.has_shots(project, job, result) and state.has_only_reestimated(was, project, job)
+  claim if was.has_valid_shots() { state.has_valid_shots() }
+  claim every method: Method {
+    if was.has_valid_shots() and was.goes_by(project, job, method) { are_in_step(result, method) }
+  }
 
-      state.shots.put((project, job, at + 1), Private(project, shots[at]))
+  claim if was.goes_by(project, job, :neighbors) { identical(state, was) }
+
+  var shots = access.shots(state, viewer, job)
+  spec earlier = shots
+  lent = pace_to_lend(shots)
+  prove every i in 0..earlier.size {
+    identical(was.shot_at((project, job, i + 1)), some(earlier[i]))
+  }
+
+  for at in 0..shots.size {
+    invariant shots.size == earlier.size
+    invariant state.has_shots(project, job, shots) and state.has_only_reestimated(was, project, job)
+    invariant every i in 0..shots.size { shots[i].method() == earlier[i].method() }
+    invariant every i in 0..at { (shots[i].borrowed_pace() else lent) == lent }
+    invariant if was.goes_by(project, job, :neighbors) { identical(state, was) }
+    invariant if was.has_valid_shots() {
+      state.has_valid_shots() and every i in 0..shots.size { shots[i].pace() == earlier[i].pace() }
+    }
+
+    if shots[at].borrowed_pace() is some(borrowed) and borrowed != lent {
+      reestimate(edit state, viewer, job, at + 1, edit shots[at], :pace, lent)
     }
   }
 
+  proof if was.has_valid_shots() { same_own_paces(earlier, shots) }
   shots
+}
+
+// Estimates `revised`, which is a copy of the saved shot with this number, and saves it.
+fn reestimate(
+  edit state: State,
+  viewer: Viewer,
+  job: Str,
+  number: Int,
+  edit revised: Shot,
+  method: Method,
+  lent: Pace,
+) {
+  spec was = old state
+  spec key = (viewer.project_id(), job, number)
+  proved require identical(state.shot_at(key), some(revised))
+  claim identical(state, State { ..was, shots: state.shots })
+  claim state.shots.differs_only_at(was.shots, key)
+  claim state.shots.row(key)?.owner == key.0 and identical(state.shot_at(key), some(revised))
+  claim revised.is_reestimated(old revised) and revised.basis.follows(method, lent)
+  claim if was.has_valid_shots() {
+    state.has_valid_shots() and ((old revised).borrowed_pace() is none or revised.pace() is none)
+  }
+
+  project = viewer.project_id()
+  has_borrowed = method is :pace and revised.borrow(lent)
+  if not has_borrowed {
+    finished = access.finished_frames(state, viewer, job, number)
+    revised.reestimate(finished, method, lent)
+    prove every counted: Map<Int, Render> {
+      if was.has_frames(key, counted) {
+        every at: Int { counted.get(at) == finished.get(at) }
+      }
+    }
+  }
+
+  state.shots.put((project, job, number), Private(project, revised))
+  proof if was.has_valid_shots() {
+    prove was.is_shot_valid(key)
+    prove state.is_shot_valid(key)
+    state.shots_stay_valid(was)
+  }
 }

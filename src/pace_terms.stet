@@ -104,6 +104,11 @@ pub spec fn total_at(pace: Int, frames: [Frame], baselines: [FrameMs], count: In
 
 // ## Lemmas
 
+pub proof fn total_as_tested(frames: [Frame], baselines: [FrameMs]) {
+  claim total_at(100, frames, baselines, frames.size)
+    == estimate.unfinished_total(frames, baselines, frames.size)
+}
+
 // Whether the sample before `first` is further from `at` than the one that took its place.
 spec fn has_left_behind(samples: [Sample], first: Int, at: Int) -> Bool {
   first == 0

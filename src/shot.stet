@@ -4,7 +4,7 @@ import server/store
 import ./amounts { Ms }
 import ./estimate { DraftMs, Frame, FrameMs, ImageSize, Quality, Render, max_frames }
 import ./names { Name }
-import ./paces { Pace, as_tested }
+import ./paces { Pace, as_tested, is_median }
 import ./tally { Tally }
 
 // A shot's frames are numbered from 1.
@@ -54,13 +54,31 @@ pub fn Shot.start(take plan: Plan, quality: Quality, method: Method) -> Shot? {
       and shot.draft_left == estimate.draft_left(plan.timeline(Map()))
   }
 
-  claim if result is some(shot) { shot.is_current(Map()) }
+  claim if result is some(shot) { shot.is_current(Map()) and shot.is_as_tested(method) }
 
   // No job starts on the strength of frames that were taken to be free.
   claim if result is some(shot) { shot.draft_left >= plan.frames }
 
   if quality.weight < plan.minimum.weight { return none }
-  (basis, draft_left) = plan.estimate(plan.timeline(Map()), method, as_tested)
+  tested = plan.timeline(Map())
+  (basis, draft_left) = plan.estimate(tested, method, as_tested)
+  prove paces.finished_count(tested) == 0
+  prove every other: List<Frame> {
+    if plan.is_timeline(Map(), other) { other == tested }
+  }
+
+  prove can_estimate(tested)
+  prove every baselines: List<FrameMs> {
+    if plan.has_baselines(baselines) {
+      paces.total_at(100, tested, baselines, tested.size) == estimate.draft_left(tested)
+    }
+  } by {
+    prove baselines == estimate.draft_times(tested)
+    paces.total_as_tested(tested, baselines)
+  }
+
+  prove draft_left == estimate.draft_left(tested)
+  prove adds_up_to(tested, 0, 0)
   Shot { plan, quality, frames_done: 0, spent: 0, draft_left, basis }
 }
 
@@ -83,23 +101,46 @@ pub fn Shot.revise(edit self, finished: Map<Int, Render>) {
   claim identical(@plan, old @plan) and @quality == old @quality
   claim @frames_done == frames.count(frame => frame is :finished(_))
   claim @spent == frames.sum(frame => if frame is :finished(render) { Int(render.ms) } else { 0 })
-  claim @draft_left == estimate.draft_left(frames)
-  claim @is_current(finished)
+  claim if @method() is :neighbors { @draft_left == estimate.draft_left(frames) }
+  claim @is_current(finished) and @method() == (old self).method()
 
-  @revise_by(finished, @method(), @borrowed_pace() else as_tested)
-}
-
-// The same, by this method. The shot borrows `lent` if it needs a pace and has none.
-pub fn Shot.revise_by(edit self, finished: Map<Int, Render>, method: Method, lent: Pace) {
   timeline = @plan.timeline(finished)
   @frames_done = timeline.count(frame => frame is :finished(_))
   @spent = timeline.sum(frame => frame.real_ms())
+  (@basis, @draft_left) = @plan.estimate(timeline, @method(), @borrowed_pace() else as_tested)
+}
+
+// Estimates the shot by `method`, from the finished frames that it already counts. It borrows
+// `lent` if it needs a pace and has none.
+pub fn Shot.reestimate(edit self, finished: Map<Int, Render>, method: Method, lent: Pace) {
+  claim @is_reestimated(old self) and @basis.follows(method, lent)
+  claim every counted: Map<Int, Render> {
+    if (old self).is_current(counted) and (every at: Int { counted.get(at) == finished.get(at) }) {
+      @is_current(counted) and ((old self).borrowed_pace() is none or @pace() is none)
+    }
+  }
+
+  timeline = @plan.timeline(finished)
   (@basis, @draft_left) = @plan.estimate(timeline, method, lent)
+  prove every counted: Map<Int, Render> {
+    if (old self).is_current(counted) and (every at: Int { counted.get(at) == finished.get(at) }) {
+      @is_current(counted) and ((old self).borrowed_pace() is none or @pace() is none)
+    }
+  } by {
+    prove @plan.is_timeline(counted, timeline)
+    (old self).is_current_on(counted, timeline)
+  }
 }
 
 // Borrows another pace, without visiting the frames. Returns false, and changes nothing, if that
-// takes `revise_by`.
+// takes `reestimate`.
 pub fn Shot.borrow(edit self, lent: Pace) -> Bool {
+  claim @is_reestimated(old self)
+  claim if result { @borrowed_pace() == lent } else { identical(self, old self) }
+  claim every finished: Map<Int, Render> {
+    if (old self).is_current(finished) { @is_current(finished) }
+  }
+
   :borrowed_pace(_, unfinished) = @basis else return false
   @draft_left = unfinished.draft_left(lent) else return false
   @basis = :borrowed_pace(lent, unfinished)
@@ -107,20 +148,27 @@ pub fn Shot.borrow(edit self, lent: Pace) -> Bool {
 }
 
 fn Plan.estimate(self, frames: [Frame], method: Method, lent: Pace) -> (Basis, DraftMs) {
+  claim @is_estimate(frames, result.0, result.1) and result.0.follows(method, lent)
+
   if method is :neighbors { return (:neighbors, estimate.draft_left(frames)) }
   baselines = @baselines()
-  left = paces.draft_left(frames, baselines, lent)
-  own = paces.of_shot(frames, baselines)
-    else return (:borrowed_pace(lent, Tally(frames, baselines)), left)
-  (:own_pace(own), left)
+  match paces.of_shot(frames, baselines) {
+    some(own) => (:own_pace(own), paces.draft_left(frames, baselines, as_tested))
+    none =>
+      (:borrowed_pace(lent, Tally(frames, baselines)), paces.draft_left(frames, baselines, lent))
+  }
 }
 
 // Each frame's draft time as it was estimated at submission.
-pub fn Plan.baselines(self) -> List<FrameMs> { estimate.draft_times(@timeline(Map())) }
+pub fn Plan.baselines(self) -> List<FrameMs> {
+  claim @has_baselines(result)
+
+  estimate.draft_times(@timeline(Map()))
+}
 
 // Whether the shot counts each of these finished frames at its real time, and estimates the others.
 pub spec fn Shot.is_current(self, finished: Map<Int, Render>) -> Bool {
-  @plan.has_totals(finished, @frames_done, @spent, @draft_left)
+  @plan.has_totals(finished, @frames_done, @spent, @basis, @draft_left)
 }
 
 spec fn Plan.has_totals(
@@ -128,20 +176,83 @@ spec fn Plan.has_totals(
   finished: Map<Int, Render>,
   done: Int,
   spent: Int,
+  basis: Basis,
   left: Int,
 ) -> Bool {
   opaque
   any frames: List<Frame> {
-    @is_timeline(finished, frames) and adds_up_to(frames, done, spent, left)
+    @is_timeline(finished, frames)
+      and adds_up_to(frames, done, spent)
+      and @is_estimate(frames, basis, left)
   }
 }
 
-spec fn adds_up_to(frames: [Frame], done: Int, spent: Int, left: Int) -> Bool {
+spec fn adds_up_to(frames: [Frame], done: Int, spent: Int) -> Bool {
   done == frames.count(frame => frame is :finished(_))
     and spent == frames.sum(frame => if frame is :finished(render) { Int(render.ms) } else { 0 })
-    and frames.size <= max_frames
-    and frames.any(frame => frame is not :untimed)
-    and left == estimate.draft_left(frames)
+}
+
+spec fn can_estimate(frames: [Frame]) -> Bool {
+  frames.size <= max_frames and frames.any(frame => frame is not :untimed)
+}
+
+spec fn Plan.is_estimate(self, frames: [Frame], basis: Basis, left: Int) -> Bool {
+  if basis is :neighbors {
+    return can_estimate(frames) and left == estimate.draft_left(frames)
+  }
+
+  any baselines: List<FrameMs> {
+    @has_baselines(baselines) and is_by_pace(frames, baselines, basis, left)
+  }
+}
+
+// Baselines come from the test frames alone, whatever has been finished.
+spec fn Plan.has_baselines(self, baselines: [FrameMs]) -> Bool {
+  opaque
+  any tested: List<Frame> {
+    @is_timeline(Map(), tested)
+      and can_estimate(tested)
+      and baselines == estimate.draft_times(tested)
+  }
+}
+
+spec fn is_by_pace(frames: [Frame], baselines: [FrameMs], basis: Basis, left: Int) -> Bool {
+  baselines.size == frames.size and frames.size <= max_frames and match basis {
+    :neighbors => false
+    :own_pace(pace) => paces.of_shot(frames, baselines) == pace
+      and left == paces.draft_left(frames, baselines, as_tested)
+    :borrowed_pace(pace, unfinished) => paces.finished_count(frames) < 3
+      and left == paces.total_at(pace, frames, baselines, frames.size)
+      and unfinished.sums_up(frames, baselines, frames.size)
+  }
+}
+
+// The finished frames make just one timeline, so that's the one that a current shot goes by.
+proof fn Shot.is_current_on(self, finished: Map<Int, Render>, frames: List<Frame>) {
+  require @is_current(finished), @plan.is_timeline(finished, frames)
+  claim adds_up_to(frames, @frames_done, @spent) and @plan.is_estimate(frames, @basis, @draft_left)
+
+  prove every other: List<Frame> {
+    if @plan.is_timeline(finished, other) { other == frames }
+  }
+}
+
+pub spec fn Basis.follows(self, method: Method, lent: Pace) -> Bool {
+  match self {
+    :neighbors => method is :neighbors
+    :own_pace(_) => method is :pace
+    :borrowed_pace(pace, _) => method is :pace and pace == lent
+  }
+}
+
+pub spec fn Shot.is_as_tested(self, method: Method) -> Bool {
+  @pace() is none and @basis.follows(method, 100)
+}
+
+// Whether this is `earlier` with nothing changed but its estimate, and what that goes by.
+pub spec fn Shot.is_reestimated(self, earlier: Shot) -> Bool {
+  identical(@plan, earlier.plan)
+    and (@quality, @frames_done, @spent) == (earlier.quality, earlier.frames_done, earlier.spent)
 }
 
 // A real time replaces whatever else was known of its frame, even a test.
@@ -202,6 +313,7 @@ pub spec fn Shot.is_lowered(self, earlier: Shot) -> Bool {
   identical(@plan, earlier.plan)
     and (@frames_done, @spent, @draft_left)
       == (earlier.frames_done, earlier.spent, earlier.draft_left)
+    and identical(@basis, earlier.basis)
     and @quality.weight <= earlier.quality.weight
 }
 
@@ -246,9 +358,68 @@ pub fn total_estimate(shots: [Shot]) -> Ms {
 
 // The median of the shots' own paces, if any has one.
 pub fn job_pace(shots: [Shot]) -> Pace? {
+  claim (result is none) == own_paces(shots).is_empty()
+  claim if result is some(pace) {
+    is_median(pace, own_paces(shots)) and own_paces(shots).has(pace)
+  }
+
   own = shots.filter_map(shot => shot.pace())
   if own.is_empty() { none } else { paces.median(own) }
 }
 
 // The pace for the shots that have none. A quick shot is no reason to free the others' hours.
-pub fn pace_to_lend(shots: [Shot]) -> Pace { max(job_pace(shots) else as_tested, as_tested) }
+pub fn pace_to_lend(shots: [Shot]) -> Pace {
+  claim is_lent_by(result, own_paces(shots))
+
+  max(job_pace(shots) else as_tested, as_tested)
+}
+
+pub spec fn own_paces(shots: [Shot]) -> [Pace] {
+  opaque
+  shots.filter_map(shot => shot.pace())
+}
+
+pub spec fn is_lent_by(lent: Int, own: [Pace]) -> Bool {
+  opaque
+  if own.is_empty() { return lent == 100 }
+  any pace in own { is_median(pace, own) and lent == max(pace, 100) }
+}
+
+// Whether all of a job's shots go by its method, and those that borrow a pace have its present one.
+pub spec fn are_in_step(shots: [Shot], method: Method) -> Bool {
+  opaque
+  every shot in shots {
+    shot.method() == method
+      and if shot.borrowed_pace() is some(lent) { is_lent_by(lent, own_paces(shots)) } else { true }
+  }
+}
+
+pub proof fn same_own_paces(was: [Shot], now: [Shot]) {
+  require was.size == now.size, every at in 0..was.size { now[at].pace() == was[at].pace() }
+  claim own_paces(now) == own_paces(was)
+
+  if was.size > 0 { same_own_paces(was[..was.size - 1], now[..now.size - 1]) }
+}
+
+// A job's totals move just as those of its shot at `changed` do, however the others are estimated.
+pub proof fn totals_count_once(
+  was: [Shot],
+  now: [Shot],
+  changed: Int,
+  render: Render,
+  replaced: Render?,
+) {
+  require was.size == now.size, 0 <= changed < was.size
+  require now[changed].counts_instead(was[changed], render, replaced)
+  require now[changed].plan.frames == was[changed].plan.frames
+  require every at in 0..was.size { at == changed or now[at].is_reestimated(was[at]) }
+  claim now.sum(shot => Int(shot.plan.frames)) == was.sum(shot => Int(shot.plan.frames))
+  claim now.sum(shot => Int(shot.frames_done))
+    == was.sum(shot => Int(shot.frames_done)) + if replaced is none { 1 } else { 0 }
+  claim now.sum(shot => Int(shot.spent))
+    == was.sum(shot => Int(shot.spent)) + render.ms - (replaced?.ms else 0)
+
+  spec between = was.with_item_at(changed, now[changed])
+  prove now.sum(shot => Int(shot.frames_done)) == between.sum(shot => Int(shot.frames_done))
+  prove now.sum(shot => Int(shot.spent)) == between.sum(shot => Int(shot.spent))
+}

@@ -4,7 +4,7 @@ import json { Json }
 import ./amounts { FrameSeconds }
 import ./estimate { FrameMs, ImageSize, Pixels, Quality, Render }
 import ./names { Name }
-import ./shot { FrameNumber, Method, Plan, Shot }
+import ./shot { FrameNumber, Method, Plan, Shot, are_in_step, own_paces }
 
 pub const max_shots = 200
 
@@ -36,6 +36,7 @@ pub data ShotList is Json { name: Name, shots: NewShots, method: Method = :neigh
 // The shots of a job that's about to be submitted.
 pub type Unstarted { pub readonly shots: List<Shot>, pub readonly method: Method }
   claim @shots.size >= 1
+  claim are_in_step(@shots, @method)
   claim every shot in @shots {
     shot.frames_done == 0 and shot.spent == 0 and shot.is_current(Map())
   }
@@ -49,6 +50,8 @@ pub fn ShotList.to_shots(self) -> Unstarted {
 
   var shots = List<Shot>()
   for at, new in @shots { shots.push(new.to_shot("shots[{at}]", @method)) }
+  prove every each in shots { each.is_as_tested(@method) }
+  prove own_paces(shots).is_empty()
   Unstarted { shots, method: @method }
 }
 
@@ -73,7 +76,9 @@ spec fn NewShot.is_scaled(self, sample: TestFrame, draft_ms: Int) -> Bool {
 }
 
 fn NewShot.to_shot(self, path: Str, method: Method) -> Shot {
-  claim if succeeds { @is_start_of(result) and result.is_current(Map()) }
+  claim if succeeds {
+    @is_start_of(result) and result.is_current(Map()) and result.is_as_tested(method)
+  }
 
   size = ImageSize { width: @width, height: @height }
   var tests = Map<Int, FrameMs>()

@@ -10,7 +10,7 @@ import ./amounts { Ms }
 import ./estimate { Render }
 import ./ledger { Ledger }
 import ./names { Name }
-import ./shot { Method, Shot }
+import ./shot { Method, Shot, are_in_step, same_own_paces }
 
 pub data Project { name: Name, creator: Text, ledger: Ledger }
 pub data ProjectIndexes { creator: store.Index<Text> }
@@ -252,7 +252,12 @@ pub State is saved_state.Stored {
       proved require after.restarts_fairly(before, user_id)
       proved require if before.is_valid() { after.spares_others(before) }
       proved require if before.is_valid() {
-        after.is_valid() and is_listed and may_restart and is_deliberate and is_spared
+        after.is_valid()
+          and is_listed
+          and may_restart
+          and is_deliberate
+          and is_spared
+          and is_harmless
       }
     }
 

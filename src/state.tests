@@ -410,7 +410,7 @@ test "a frame uses its own job's hours before another's" {
 // Switches the open job to `pace`, which leaves its estimate as it was.
 fn switch_method(edit state: State) {
   var revised = two_frame_shot()
-  revised.revise_by(Map(), :pace, 100)
+  revised.reestimate(Map(), :pace, 100)
   state.shots.put(("p", "j", 1), Private("p", revised))
   edit_job(edit state, job => job.method = :pace)
 }

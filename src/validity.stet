@@ -33,13 +33,15 @@ pub spec fn State.is_job_valid(self, project: Str, job: Str) -> Bool {
   }
 }
 
-// A job's totals are those of its shots. While it's neither done nor canceled, it has one line in
-// its project's ledger, with their estimate. No line or shot stands for anything else.
+// A job's totals are those of its shots, which go by its method and its pace. While it's neither
+// done nor canceled, it has one line in its project's ledger, with their estimate. No line or shot
+// stands for anything else.
 pub spec fn State.adds_up(self, project: Str, job: Str, shots: [Shot]) -> Bool {
   lines = @lines_for(project, job)
   row = @job_at(project, job) else return shots.is_empty() and lines == 0
   is_open = row.frames_done != row.frames and not row.is_canceled
   row.has_totals_of(shots)
+    and are_in_step(shots, row.method)
     and if is_open {
       lines == 1 and @estimate_for(project, job) == shots.sum(shot => shot.exact_estimate())
     } else {
@@ -103,6 +105,13 @@ pub spec fn State.has_frames(self, key: ShotKey, finished: Map<Int, Render>) -> 
   }
 }
 
+// Whether each of a job's shots is estimated by `method`.
+pub spec fn State.goes_by(self, project: Str, job: Str, method: Method) -> Bool {
+  every number: Int {
+    if @shot_at((project, job, number)) is some(saved) { saved.method() == method }
+  }
+}
+
 // Whether this project's row was edited, and no other project's was.
 pub spec fn State.edits_ledger(self, was: State, project: Str) -> Bool {
   @projects.differs_only_at(was.projects, project)
@@ -132,4 +141,33 @@ pub spec fn State.has_only_lowered(self, was: State, project: Str, job: Str) -> 
           and was.shot_at(key) is some(earlier)
           and later.is_lowered(earlier))
     }
+}
+
+// The same, where some of its shots have another estimate.
+pub spec fn State.has_only_reestimated(self, was: State, project: Str, job: Str) -> Bool {
+  identical(self, State { ..was, shots: @shots })
+    and @shots.has_same_origin(was.shots)
+    and every key: ShotKey {
+      identical(@shots.row(key), was.shots.row(key))
+        or (key.0 == project
+          and key.1 == job
+          and @shots.row(key)?.owner == project
+          and @shot_at(key) is some(later)
+          and was.shot_at(key) is some(earlier)
+          and later.is_reestimated(earlier))
+    }
+}
+
+// Whether only this job's shots have changed, and they've kept their plans and their qualities.
+pub spec fn State.revises_shots_of(self, was: State, project: Str, job: Str) -> Bool {
+  @shots.has_same_origin(was.shots) and every key: ShotKey {
+    identical(@shots.row(key), was.shots.row(key))
+      or (key.0 == project
+        and key.1 == job
+        and @shots.row(key)?.owner == project
+        and @shot_at(key) is some(later)
+        and was.shot_at(key) is some(earlier)
+        and identical(later.plan, earlier.plan)
+        and later.quality == earlier.quality)
+  }
 }

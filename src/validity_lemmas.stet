@@ -89,14 +89,54 @@ pub proof fn State.job_adds_up(self, project: Str, job: Str, shots: [Shot]) {
   }
 }
 
+pub proof fn State.shots_go_by_method(self, project: Str, job: Str) {
+  require @is_job_valid(project, job)
+  claim if @job_at(project, job) is some(row) { @goes_by(project, job, row.method) }
+}
+
 proof fn State.has_one_line_at_most(self, project: Str, job: Str) {
   claim if @has_valid_jobs() { @lines_for(project, job) <= 1 }
 }
 
-// Lowering shots changes none of their job's totals.
+// Lowering shots changes none of their job's totals, and no pace.
 pub proof fn State.lowering_keeps_totals(self, was: State, project: Str, job: Str, shots: [Shot]) {
   require was.has_valid_jobs(),
     @has_only_lowered(was, project, job),
+    @has_shots(project, job, shots)
+  claim if was.job_at(project, job) is some(row) {
+    row.has_totals_of(shots) and are_in_step(shots, row.method)
+  }
+
+  prove was.is_job_valid(project, job)
+  prove every earlier: List<Shot> {
+    if was.has_shots(project, job, earlier) {
+      (every row: Job { row.has_totals_of(earlier) == row.has_totals_of(shots) })
+        and every method: Method {
+          if are_in_step(earlier, method) { are_in_step(shots, method) }
+        }
+    }
+  } by {
+    prove was.shot_at((project, job, earlier.size + 1)) is none
+    prove earlier.size == shots.size
+    prove every at in 0..shots.size {
+      identical(@shot_at((project, job, at + 1)), some(shots[at]))
+        and shots[at].is_lowered(earlier[at])
+    }
+
+    same_own_paces(earlier, shots)
+  }
+}
+
+// Nor does estimating them afresh change those totals.
+pub proof fn State.reestimating_keeps_totals(
+  self,
+  was: State,
+  project: Str,
+  job: Str,
+  shots: [Shot],
+) {
+  require was.has_valid_jobs(),
+    @has_only_reestimated(was, project, job),
     @has_shots(project, job, shots)
   claim if was.job_at(project, job) is some(row) { row.has_totals_of(shots) }
 
@@ -110,7 +150,7 @@ pub proof fn State.lowering_keeps_totals(self, was: State, project: Str, job: St
     prove earlier.size == shots.size
     prove every at in 0..shots.size {
       identical(@shot_at((project, job, at + 1)), some(shots[at]))
-        and shots[at].is_lowered(earlier[at])
+        and shots[at].is_reestimated(earlier[at])
     }
   }
 }
