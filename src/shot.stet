@@ -1,4 +1,6 @@
 // One shot of a job: its settings, its test frames, and the estimate for what's left of it.
+part shot_lemmas
+
 import json { Json }
 import server/store
 import ./amounts { Ms }
@@ -392,34 +394,4 @@ pub spec fn are_in_step(shots: [Shot], method: Method) -> Bool {
     shot.method() == method
       and if shot.borrowed_pace() is some(lent) { is_lent_by(lent, own_paces(shots)) } else { true }
   }
-}
-
-pub proof fn same_own_paces(was: [Shot], now: [Shot]) {
-  require was.size == now.size, every at in 0..was.size { now[at].pace() == was[at].pace() }
-  claim own_paces(now) == own_paces(was)
-
-  if was.size > 0 { same_own_paces(was[..was.size - 1], now[..now.size - 1]) }
-}
-
-// A job's totals move just as those of its shot at `changed` do, however the others are estimated.
-pub proof fn totals_count_once(
-  was: [Shot],
-  now: [Shot],
-  changed: Int,
-  render: Render,
-  replaced: Render?,
-) {
-  require was.size == now.size, 0 <= changed < was.size
-  require now[changed].counts_instead(was[changed], render, replaced)
-  require now[changed].plan.frames == was[changed].plan.frames
-  require every at in 0..was.size { at == changed or now[at].is_reestimated(was[at]) }
-  claim now.sum(shot => Int(shot.plan.frames)) == was.sum(shot => Int(shot.plan.frames))
-  claim now.sum(shot => Int(shot.frames_done))
-    == was.sum(shot => Int(shot.frames_done)) + if replaced is none { 1 } else { 0 }
-  claim now.sum(shot => Int(shot.spent))
-    == was.sum(shot => Int(shot.spent)) + render.ms - (replaced?.ms else 0)
-
-  spec between = was.with_item_at(changed, now[changed])
-  prove now.sum(shot => Int(shot.frames_done)) == between.sum(shot => Int(shot.frames_done))
-  prove now.sum(shot => Int(shot.spent)) == between.sum(shot => Int(shot.spent))
 }

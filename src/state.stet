@@ -1,6 +1,6 @@
 // The stored data, and the rules that it follows. Rows are kept in memory, and each change is
 // synced to a log on disk before its response is sent.
-part line_rules, validity, validity_lemmas
+part line_rules, order_proof, validity, validity_lemmas
 
 import json { Json }
 import server/private_rows { Private }

@@ -1,0 +1,86 @@
+// The lemmas that compare two shots, or two lists of them. Nothing here runs.
+part of shot
+
+pub proof fn same_own_paces(was: [Shot], now: [Shot]) {
+  require was.size == now.size, every at in 0..was.size { now[at].pace() == was[at].pace() }
+  claim own_paces(now) == own_paces(was)
+
+  if was.size > 0 { same_own_paces(was[..was.size - 1], now[..now.size - 1]) }
+}
+
+// A job's totals move just as those of its shot at `changed` do, however the others are estimated.
+pub proof fn totals_count_once(
+  was: [Shot],
+  now: [Shot],
+  changed: Int,
+  render: Render,
+  replaced: Render?,
+) {
+  require was.size == now.size, 0 <= changed < was.size
+  require now[changed].counts_instead(was[changed], render, replaced)
+  require now[changed].plan.frames == was[changed].plan.frames
+  require every at in 0..was.size { at == changed or now[at].is_reestimated(was[at]) }
+  claim now.sum(shot => Int(shot.plan.frames)) == was.sum(shot => Int(shot.plan.frames))
+  claim now.sum(shot => Int(shot.frames_done))
+    == was.sum(shot => Int(shot.frames_done)) + if replaced is none { 1 } else { 0 }
+  claim now.sum(shot => Int(shot.spent))
+    == was.sum(shot => Int(shot.spent)) + render.ms - (replaced?.ms else 0)
+
+  spec between = was.with_item_at(changed, now[changed])
+  prove now.sum(shot => Int(shot.frames_done)) == between.sum(shot => Int(shot.frames_done))
+  prove now.sum(shot => Int(shot.spent)) == between.sum(shot => Int(shot.spent))
+}
+
+// Whether two shots have the same estimate, unless they've borrowed different paces.
+pub spec fn Shot.agrees_with(self, other: Shot) -> Bool {
+  @method() == other.method()
+    and @pace() == other.pace()
+    and (@borrowed_pace() != other.borrowed_pace() or @draft_left == other.draft_left)
+}
+
+pub proof fn Shot.agrees_if_current(
+  self,
+  other: Shot,
+  ours: Map<Int, Render>,
+  theirs: Map<Int, Render>,
+) {
+  require identical(@plan, other.plan), @method() == other.method()
+  require @is_current(ours), other.is_current(theirs)
+  require every number: Int { ours.get(number) == theirs.get(number) }
+  claim @agrees_with(other)
+
+  prove every frames: List<Frame> {
+    if @plan.is_timeline(ours, frames) { @agrees_with(other) }
+  } by {
+    @is_current_on(ours, frames)
+    other.is_current_on(theirs, frames)
+    @plan.baselines_are_unique()
+  }
+}
+
+proof fn Plan.baselines_are_unique(self) {
+  claim every first: List<FrameMs> {
+    every second: List<FrameMs> {
+      if @has_baselines(first) and @has_baselines(second) { first == second }
+    }
+  }
+
+  prove every first: List<Frame> {
+    every second: List<Frame> {
+      if @is_timeline(Map(), first) and @is_timeline(Map(), second) { first == second }
+    }
+  }
+}
+
+pub proof fn one_pace_is_lent(first: Int, second: Int, own: [Pace]) {
+  require is_lent_by(first, own), is_lent_by(second, own)
+  claim first == second
+
+  prove every low in own {
+    every high in own {
+      if low < high {
+        own.count(pace => pace <= low) <= own.count(pace => pace < high)
+      }
+    }
+  }
+}
