@@ -174,11 +174,9 @@ fn make_cheaper(edit state: State, viewer: Viewer, job: Str, choices: [Choice]) 
   proof if (old state).is_valid() {
     prove (old state).is_job_valid(project, job)
     prove state.has_shots(project, job, shots)
-    prove state.adds_up(project, job, shots)
     state.is_job_valid_by(project, job, shots)
     state.spares_others_with(old state, project, job)
     state.jobs_stay_valid_with(old state, project, job)
-    state.shots_stay_valid(old state)
   }
 }
 

@@ -170,10 +170,7 @@ fn set_frame(
   proof if (old state).is_valid() {
     prove (old state).is_job_valid(id, job_id)
     if (old state).job_at(id, job_id) is some(row) {
-      prove (old state).goes_by(id, job_id, row.method) by {
-        (old state).shots_go_by_method(id, job_id)
-      }
-
+      prove (old state).goes_by(id, job_id, row.method)
       prove saved.goes_by(id, job_id, row.method)
       prove every earlier: List<Shot> {
         if (old state).has_shots(id, job_id, earlier) and row.has_totals_of(earlier) {
@@ -183,17 +180,8 @@ fn set_frame(
         prove (old state).shot_at((id, job_id, earlier.size + 1)) is none
         prove lent.shot_at((id, job_id, shots.size + 1)) is none
         prove earlier.size == shots.size
-        prove 1 <= shot_number <= shots.size
-        prove every at in 0..shots.size {
-          identical(lent.shot_at((id, job_id, at + 1)), some(shots[at]))
-            and shots[at].plan.frames == earlier[at].plan.frames
-            and if at + 1 == shot_number {
-              shots[at].counts_instead(earlier[at], render, replaced)
-            } else {
-              shots[at].is_reestimated(earlier[at])
-            }
-        }
 
+        // Other shots may have borrowed a new pace, but only this one counts another frame or time.
         totals_count_once(earlier, shots, shot_number - 1, render, replaced)
       }
     }
@@ -201,11 +189,7 @@ fn set_frame(
     prove state.job_at(id, job_id) is some(row) and row.has_totals_of(shots)
     prove state.has_shots(id, job_id, shots)
     prove state.adds_up(id, job_id, shots)
-    state.is_job_valid_by(id, job_id, shots)
-    prove state.changes_frame_of(old state, id, job_id) by {
-      prove state.frames.row((id, job_id, shot_number, frame))
-        != (old state).frames.row((id, job_id, shot_number, frame))
-    }
+    prove state.changes_frame_of(old state, id, job_id)
 
     state.spares_others_with(old state, id, job_id)
     state.jobs_stay_valid_with(old state, id, job_id)

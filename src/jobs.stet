@@ -61,8 +61,6 @@ fn save_job(edit state: State, viewer: Viewer, id: Str, name: Name, artist: Str,
   job = Job { name, artist, frames: new.shots.sum(each => each.plan.frames), method: new.method }
   prove job.frames >= 1
   prove shot.are_in_step(new.shots, job.method)
-  prove new.shots.sum(each => Int(each.frames_done)) == 0
-  prove new.shots.sum(each => Int(each.spent)) == 0
   prove job.has_totals_of(new.shots)
   state.jobs.insert((project, id), Private(project, job))
   insert_shots(edit state.shots, project, id, new.shots)

@@ -22,8 +22,6 @@ pub fn revise_shots(edit state: State, viewer: Viewer, job: Str, method: Method)
     reestimate(edit state, viewer, job, at + 1, edit shots[at], method, as_tested)
   }
 
-  prove state.goes_by(project, job, method)
-
   // Only now is the job's pace known.
   lend_pace(edit state, viewer, job)
 }
@@ -44,16 +42,11 @@ pub fn lend_pace(edit state: State, viewer: Viewer, job: Str) -> List<Shot> {
   var shots = access.shots(state, viewer, job)
   spec earlier = shots
   lent = pace_to_lend(shots)
-  prove every i in 0..earlier.size {
-    identical(was.shot_at((project, job, i + 1)), some(earlier[i]))
-  }
 
   for at in 0..shots.size {
-    invariant shots.size == earlier.size
     invariant state.has_shots(project, job, shots) and state.has_only_reestimated(was, project, job)
     invariant every i in 0..shots.size { shots[i].method() == earlier[i].method() }
     invariant every i in 0..at { (shots[i].borrowed_pace() else lent) == lent }
-    invariant if was.goes_by(project, job, :neighbors) { identical(state, was) }
     invariant if was.has_valid_shots() {
       state.has_valid_shots() and every i in 0..shots.size { shots[i].pace() == earlier[i].pace() }
     }
@@ -93,17 +86,8 @@ fn reestimate(
   if not has_borrowed {
     finished = access.finished_frames(state, viewer, job, number)
     revised.reestimate(finished, method, lent)
-    prove every counted: Map<Int, Render> {
-      if was.has_frames(key, counted) {
-        every at: Int { counted.get(at) == finished.get(at) }
-      }
-    }
   }
 
   state.shots.put((project, job, number), Private(project, revised))
-  proof if was.has_valid_shots() {
-    prove was.is_shot_valid(key)
-    prove state.is_shot_valid(key)
-    state.shots_stay_valid(was)
-  }
+  proof if was.has_valid_shots() { prove was.is_shot_valid(key) }
 }

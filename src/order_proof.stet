@@ -46,7 +46,6 @@ proof fn State.shots_agree(self, other: State, key: ShotKey, ours: Shot, theirs:
   require identical(ours.plan, theirs.plan), ours.method() == theirs.method()
   claim ours.agrees_with(theirs)
 
-  prove @is_shot_valid(key) and other.is_shot_valid(key)
   prove every first: Map<Int, Render> {
     every second: Map<Int, Render> {
       if @has_frames(key, first)

@@ -121,8 +121,6 @@ proof fn found_nearest(samples: [Sample], first: Int, at: Int, nearby: Pace?, fa
   require first + 9 >= samples.size or at - samples[first].at <= samples[first + 9].at - at
   require is_trend(nearby, nine_from(samples, first))
   claim goes_by_nearest(nearby else fallback, samples, at, fallback)
-
-  prove are_nearest(samples, first, at)
 }
 
 proof fn nearest_ignore_any_one(
@@ -153,9 +151,6 @@ proof fn trend_ignores_any_one(
   require are_finished(samples, frames, baselines), is_trend(pace, samples)
   claim ignores_any_one(pace, frames, baselines)
 
-  prove samples.count(sample => sample.pace <= pace) >= 2
-  prove samples.count(sample => sample.pace < pace) <= samples.size / 2
-  prove samples.count(sample => sample.pace >= pace) >= 2
   prove every wild in 0..frames.size { is_spanned_without(wild, pace, frames, baselines) } by {
     is_listed_once(samples, wild)
     counts_overlap(samples, sample => sample.at != wild, sample => sample.pace <= pace)
@@ -166,8 +161,4 @@ proof fn trend_ignores_any_one(
 proof fn is_listed_once(samples: [Sample], at: Int) {
   require is_in_order(samples)
   claim samples.count(sample => sample.at != at) >= samples.size - 1
-
-  if samples.find_where(sample => sample.at == at) is some(found) {
-    count_differs_at(samples, found, sample => sample.at != at, _ => true)
-  }
 }

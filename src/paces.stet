@@ -40,15 +40,7 @@ pub fn median(paces: [Pace]) -> Pace {
   require not paces.is_empty()
   claim is_median(result, paces) and paces.has(result)
 
-  (ordered, middle) = (paces.sorted(), paces.size / 2)
-  spec found = ordered[middle]
-  prove ordered == ordered[..middle] + ordered[middle..]
-  prove ordered[middle..].count(pace => pace < found) == 0
-  prove ordered.count(pace => pace < found) <= middle
-  prove ordered == ordered[..middle + 1] + ordered[middle + 1..]
-  prove ordered[..middle + 1].count(pace => pace <= found) == middle + 1
-  prove ordered.count(pace => pace <= found) > middle
-  ordered[middle]
+  paces.sorted()[paces.size / 2]
 }
 
 // A finished frame's position in its shot, and its pace.
@@ -61,9 +53,6 @@ fn samples_of(frames: [Frame], baselines: [FrameMs]) -> List<Sample> {
 
   var samples = List<Sample>()
   for at, frame in frames {
-    invariant lists_finished(samples, frames, baselines, at)
-    invariant samples.size == finished_count(frames[..at])
-
     if frame is :finished(render) {
       samples.push(Sample { at, pace: of_render(render, baselines[at]) })
     }
@@ -103,8 +92,6 @@ fn first_nearest(samples: [Sample], at: Size, from: Size) -> Size {
 
   var first = from
   while first + window < samples.size and samples[first + window].at - at < at - samples[first].at {
-    invariant has_left_behind(samples, first, at)
-
     first += 1
   }
 

@@ -129,7 +129,6 @@ pub fn Shot.reestimate(edit self, finished: Map<Int, Render>, method: Method, le
       @is_current(counted) and ((old self).borrowed_pace() is none or @pace() is none)
     }
   } by {
-    prove @plan.is_timeline(counted, timeline)
     (old self).is_current_on(counted, timeline)
   }
 }

@@ -25,10 +25,6 @@ pub proof fn totals_count_once(
     == was.sum(shot => Int(shot.frames_done)) + if replaced is none { 1 } else { 0 }
   claim now.sum(shot => Int(shot.spent))
     == was.sum(shot => Int(shot.spent)) + render.ms - (replaced?.ms else 0)
-
-  spec between = was.with_item_at(changed, now[changed])
-  prove now.sum(shot => Int(shot.frames_done)) == between.sum(shot => Int(shot.frames_done))
-  prove now.sum(shot => Int(shot.spent)) == between.sum(shot => Int(shot.spent))
 }
 
 // Whether two shots have the same estimate, unless they've borrowed different paces.
@@ -64,23 +60,9 @@ proof fn Plan.baselines_are_unique(self) {
       if @has_baselines(first) and @has_baselines(second) { first == second }
     }
   }
-
-  prove every first: List<Frame> {
-    every second: List<Frame> {
-      if @is_timeline(Map(), first) and @is_timeline(Map(), second) { first == second }
-    }
-  }
 }
 
 pub proof fn one_pace_is_lent(first: Int, second: Int, own: [Pace]) {
   require is_lent_by(first, own), is_lent_by(second, own)
   claim first == second
-
-  prove every low in own {
-    every high in own {
-      if low < high {
-        own.count(pace => pace <= low) <= own.count(pace => pace < high)
-      }
-    }
-  }
 }

@@ -51,7 +51,6 @@ pub fn ShotList.to_shots(self) -> Unstarted {
   var shots = List<Shot>()
   for at, new in @shots { shots.push(new.to_shot("shots[{at}]", @method)) }
   prove every each in shots { each.is_as_tested(@method) }
-  prove own_paces(shots).is_empty()
   Unstarted { shots, method: @method }
 }
 

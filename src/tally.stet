@@ -17,8 +17,6 @@ pub fn Tally.new(frames: [Frame], baselines: [FrameMs]) -> Tally {
 
   var tally = Tally { hundreds: 0, endings: List.filled(100, Size(0)), longest: 1 }
   for at, frame in frames {
-    invariant tally.sums_up(frames, baselines, at)
-
     if frame is not :finished(_) { tally.add(baselines[at]) }
   }
 
@@ -43,8 +41,8 @@ fn Tally.add(edit self, baseline: FrameMs) {
     }
   } by {
     one_more_ending(old @endings, @endings, baseline % 100, pace, 100)
-    prove pace * baseline <= pace * @longest
-    prove pace * baseline == 100 * (pace * (baseline / 100)) + pace * (baseline % 100)
+
+    // The hundreds divide exactly, so only the ending is rounded.
     prove exact_draft_ms(pace, baseline)
       == pace * (baseline / 100) + (pace * (baseline % 100) + 99) / 100
   }
@@ -57,11 +55,7 @@ pub fn Tally.draft_left(self, pace: Pace) -> DraftMs? {
 
   if pace > 100 * max_frame_ms / @longest { return none }
   var total = pace * @hundreds
-  for ending, count in @endings {
-    invariant total == pace * @hundreds + endings_total(@endings, pace, ending)
-
-    total += count * (pace * ending).ceil_div(100)
-  }
+  for ending, count in @endings { total += count * (pace * ending).ceil_div(100) }
 
   total
 }

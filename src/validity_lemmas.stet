@@ -89,11 +89,6 @@ pub proof fn State.job_adds_up(self, project: Str, job: Str, shots: [Shot]) {
   }
 }
 
-pub proof fn State.shots_go_by_method(self, project: Str, job: Str) {
-  require @is_job_valid(project, job)
-  claim if @job_at(project, job) is some(row) { @goes_by(project, job, row.method) }
-}
-
 proof fn State.has_one_line_at_most(self, project: Str, job: Str) {
   claim if @has_valid_jobs() { @lines_for(project, job) <= 1 }
 }
@@ -140,7 +135,6 @@ pub proof fn State.reestimating_keeps_totals(
     @has_shots(project, job, shots)
   claim if was.job_at(project, job) is some(row) { row.has_totals_of(shots) }
 
-  prove was.is_job_valid(project, job)
   prove every earlier: List<Shot> {
     if was.has_shots(project, job, earlier) {
       every row: Job { row.has_totals_of(earlier) == row.has_totals_of(shots) }
