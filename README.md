@@ -44,6 +44,30 @@ api $job/mix --json '{"shots": [{"shot": 1, "quality": "standard"}]}' | field st
 api $job/resume --json '{"extra_hours": 0.05}' | field status
 ```
 
+## Choosing a method
+A job is estimated by its `method`, which an artist may send with it and a lead may switch later.
+
+**`neighbors`,** the default, puts each untimed frame on the line between the nearest timed ones in its
+shot. Choose it when the shots have little in common, or when one slow frame really does mean that the
+next will be slow. It believes every frame at once, so one stalled or crashed frame can swing its whole
+shot, and it learns nothing about one shot from another.
+
+**`pace`** compares finished frames with what the tests predicted. Choose it when the farm has odd
+frames, or when the tests may all be off in the same way. It ignores one odd frame, and believes a trend
+after three, even of shots that haven't started. So **it can wrongly pause a job whose first shot alone
+is slow.** A lead can then switch the job to `neighbors`, and resume it.
+
+- A frame's *baseline* is its estimate from the test frames alone. A finished frame's *pace* is its time
+  as a whole percent of that, rounded up, with both taken as drafts. A *median* is the middle value, or
+  the higher of the two middle ones.
+- A shot with three or more finished frames has their median as its pace. Each of its other frames takes
+  the median of the nine nearest, and of two equally near the earlier counts first.
+- The job's pace is the median of its shots' paces. Frames in a shot that has none take the job's, or
+  100 if that's lower or the job has none.
+- An unfinished frame is estimated at that percent of its baseline, rounded up to a millisecond and at
+  most 30 days, and then scaled for its shot's quality.
+- `GET J` shows `pace` for the job and each shot that has one, and the list of frames for every frame.
+
 ## Routes
 `P` stands for `/projects/:project`, and `J` for `P/jobs/:job`. Whoever creates a project is its first
 `lead`. The other roles are `artist`, and `farm` for the account that the render farm logs in with.
@@ -57,11 +81,12 @@ api $job/resume --json '{"extra_hours": 0.05}' | field status
 | `PUT P/allowance` | `hours` | A lead |
 | `POST P/team` | An account's `name`, and its `role` | A lead |
 | `DELETE P/team/:member` | | A lead, or that member |
-| `POST P/jobs` | `name` and `shots`, as above | A lead or an artist |
+| `POST P/jobs` | `name` and `shots`, as above, and optionally `method` | A lead or an artist |
 | `PUT J/shots/:shot/frames/:frame` | `seconds`, `quality` | The farm or a lead |
 | `POST J/shots/:shot/frames/:frame/correction` | `seconds`, `quality` | A lead |
 | `POST J/mix` | `shots`, as in `cheaper_mix` | A lead, or the job's artist |
 | `POST J/resume` | `extra_hours`, which may be 0 | A lead |
+| `POST J/method` | `method` | A lead |
 | `POST J/cancel` | | A lead, or the job's artist |
 | `GET /healthz` | | Anyone |
 
@@ -77,6 +102,9 @@ api $job/resume --json '{"extra_hours": 0.05}' | field status
   a wrong one right by a correction, which has a report's limits and reply, even once the job is done or
   canceled. The project is charged or given back the difference, and the job is revised as after a
   report, so one that's paused stays paused. Correcting an unreported frame gets 409 `not_finished`.
+- A switch of method replies as `GET J` does, with the job estimated afresh. It may pause the job, and
+  never restarts it. A done or canceled job gets 409 `job_ended`. Otherwise, a switch to the method
+  that it has changes nothing.
 - It's safe to repeat a frame's report, and the reply always shows the job as it is now. To repeat
   another write safely, send an `idempotency-key` header. For a day, a repeat then gets the first
   reply, whose `status` may be out of date.
@@ -84,6 +112,9 @@ api $job/resume --json '{"extra_hours": 0.05}' | field status
 - A job has up to 200 shots. Each has up to 20,000 frames of up to 32,768 pixels a side and 30 days,
   and 1 to 50 test frames. A project has up to 1,000 members and 10,000 jobs, of which 200 may be
   running or paused. An account can create 1,000 projects.
+- In the largest job, a report takes about 1 ms, or 3 ms if it moves the job's pace. That rises to 75 ms
+  if the new pace also takes frames in every shot past the limit of 30 days. A switch takes up to half a
+  second, and other writes wait for it.
 
 ## What's proved, and what isn't
 **Proved of the saved data, for every route, including any that's added later:**
@@ -92,6 +123,11 @@ api $job/resume --json '{"extra_hours": 0.05}' | field status
   Only a lead changes a finished frame, and it stays finished.
 - A job has one line in its project's ledger exactly while it's neither done nor canceled, and the
   estimate there is the total of its shots'. A canceled job stays canceled.
+- Each shot is estimated by its job's method, and one that borrows the job's pace has the present one,
+  or 100. Given the same method, shots and finished frames, a job's shots have the same estimates,
+  whatever the order of the reports, corrections and switches that led there.
+- Only a lead switches a job's method. That change charges nothing, restarts no job, and leaves the
+  allowance and every other job's line in the project's ledger alone.
 - Reservations never add up to more than what's left of the allowance, and a running job's reservation
   always covers its estimate.
 - A job loses hours or is paused on another's account only when that one's frame has really used up its
@@ -107,8 +143,14 @@ api $job/resume --json '{"extra_hours": 0.05}' | field status
 **Proved of the calculations, for every input:**
 - A shot is estimated with the frames, size and qualities that were sent, and its test frames are scaled
   in proportion to pixels and quality. Its first estimate covers every frame, and takes none to be free.
-- An untimed frame lies on the line between its nearest timed neighbors, or takes the nearest one's time
-  if they're all on one side. An estimate doubles with each quality.
+- By `neighbors`, an untimed frame lies on the line between its nearest timed neighbors, or takes the
+  nearest one's time if they're all on one side, and a report changes no other shot. By either method,
+  an estimate doubles with each quality.
+- By `pace`, baselines, paces and estimates are as "Choosing a method" defines them. In a shot with three
+  or more finished frames, its own pace and each that its other frames take lie within the range of its
+  finished frames' paces, whichever one is left out. Any other shot takes 100, or such a shot's pace.
+- After a switch, a running job keeps running exactly if its new estimate fits without any other job's
+  reservation. One that is or becomes paused keeps its reservation, up to its cautious amount.
 - A job starts exactly if its estimate and a quarter more are free. What a paused job needs is the least
   that would free that much.
 - When a frame of a running job is reported or corrected, and it has more to render, it keeps running
@@ -140,11 +182,13 @@ members, projects and jobs. Most of the proved rules about saved data are checke
 a job's shots are numbered with no gaps is checked whenever they're listed.
 
 **Only tested:**
-- That valid requests are accepted, and that the shots, frame times, hours and mixes in a request are
-  the ones that get saved.
+- That valid requests are accepted, and that the shots, frame times, hours, mixes and methods in a
+  request are the ones that get saved.
 - That replies show what was worked out, apart from those figures in a job's summary. That includes
   `needs`, that `cheaper_mix` is offered when it should be and lists the whole mix, and that every
-  report's reply has the present `qualities`.
+  report's reply has the present `qualities`. It also includes `method`, each `pace`, and the times in
+  the list of frames.
+- That a switch to a job's present method changes nothing, and that one of an ended job is refused.
 - That a correction to what's already saved changes nothing, and that one of an unreported frame is
   refused.
 - That only the team can list its members, and that someone who has left isn't sent an earlier reply
@@ -155,5 +199,5 @@ a job's shots are numbered with no gaps is checked whenever they're listed.
   from its reply. How long a reply takes isn't tested.
 - Which shots a suggested mix spares first, and that it's given the hours that the job could have.
 
-The tests compare the server with a plain model, race requests against each other, crash it and fail
+The tests compare the server with plain models, race requests against each other, crash it and fail
 its disk, break each checked rule on purpose, and run the largest job through the built program.
