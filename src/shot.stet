@@ -85,15 +85,21 @@ pub fn Shot.start(take plan: Plan, quality: Quality, method: Method) -> Shot? {
 }
 
 pub fn Shot.method(self) -> Method {
+  claim (result is :pace) == (@basis is :own_pace(_) | :borrowed_pace(_, _))
+
   if @basis is :neighbors { :neighbors } else { :pace }
 }
 
 // Returns none unless the shot has a pace of its own.
 pub fn Shot.pace(self) -> Pace? {
+  claim if @basis is :own_pace(own) { result == own } else { result is none }
+
   if @basis is :own_pace(pace) { pace } else { none }
 }
 
 pub fn Shot.borrowed_pace(self) -> Pace? {
+  claim if @basis is :borrowed_pace(lent, _) { result == lent } else { result is none }
+
   if @basis is :borrowed_pace(pace, _) { pace } else { none }
 }
 
