@@ -1,7 +1,10 @@
 # Notes
 
 ## Open questions about the spec
-None.
+- Should a shot be cut short of a frame that's already finished? The ticket on lengths doesn't say what
+  becomes of such a frame. Dropping it would break rules 1 and 8, and let an artist take back hours that
+  were really spent. So that length gets 409 `already_finished`, and the shot can be cut only as far as
+  its last finished frame. Allowing it would take a rule for frames that are charged but in no shot.
 
 ## Rules that must always hold
 1. A finished frame's real time replaces its estimate. The two are never counted together. A project is
@@ -24,6 +27,8 @@ None.
     of reports, corrections or switches.
 12. Only a lead switches a job's method. Switching never charges anything, restarts a job, or changes
     another job.
+13. A shot always has at least one test frame, and all of them are within it.
+14. A change of length never changes any shot's quality, minimum or image size, or another shot's length.
 
 ## Other rules that a user would notice
 - Each shot needs a test frame of its own. A test frame is neither finished nor charged.
@@ -31,11 +36,13 @@ None.
   its neighbors until that same frame is finished, however slow others have been.
 - In a `pace` job, a report or a correction revises every shot that it affects at once, even if the job
   has ended. A frame's time is rounded up to a whole millisecond as a draft before its pace is taken.
-- After a switch of method, a running job keeps running exactly if its new estimate fits without other
-  jobs' reservations, and reserves as after a report. A job that is or becomes paused keeps its
-  reservation, up to its new cautious amount.
-- A correction or a switch heeds its `idempotency-key`, unlike a report, so a late retry can't undo a
-  newer one.
+- After a switch of method or a change of length, a running job keeps running exactly if its new
+  estimate fits without other jobs' reservations, and reserves as after a report. A job that is or
+  becomes paused keeps its reservation, up to its new cautious amount.
+- A correction, a switch or a change of length heeds its `idempotency-key`, unlike a report, so a late
+  retry can't undo a newer one.
+- A length that would drop both a finished frame and every test frame gets `no_test_frame`.
+- A frame that's cut while it's rendering isn't charged, since its report gets 404.
 - A second report of a frame is refused if its time or quality isn't the one that's saved. After a
   correction, that's the corrected one.
 - A frame below its shot's minimum quality counts as finished.
