@@ -39,12 +39,16 @@ pub type Shot {
   pub readonly basis: Basis = :neighbors,
 }
   claim @quality.weight >= @plan.minimum.weight
+  claim not @plan.tests.is_empty()
+  claim every frame, _ in @plan.tests { 1 <= frame <= @plan.frames }
 
 pub Shot is store.Row
 pub Shot is Equal
 
-// Returns none if `quality` is below the plan's minimum. One of the frames has to have a test.
+// Returns none if `quality` is below the plan's minimum.
 pub fn Shot.start(take plan: Plan, quality: Quality, method: Method) -> Shot? {
+  require not plan.tests.is_empty()
+  require every frame, _ in plan.tests { 1 <= frame <= plan.frames }
   claim (result is none) == (quality.weight < plan.minimum.weight)
 
   // The first estimate is for every frame, from the test frames alone, and nothing is charged.
