@@ -23,7 +23,7 @@ pub fn add_routes(edit router: http.Router<Text>) {
   })
 }
 
-fn find_open(ledger: Ledger, job: Str) -> Size {
+pub fn find_open(ledger: Ledger, job: Str) -> Size {
   ledger.find(job) else fail error.conflict("That job has ended.", code: "job_ended")
 }
 

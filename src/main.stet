@@ -16,6 +16,7 @@ import ./decisions
 import ./frames
 import ./jobs
 import ./ledger
+import ./lengths
 import ./projects
 import ./state { database }
 import ./team
@@ -44,6 +45,7 @@ fn add_routes(edit router: http.Router<Text>) {
   jobs.add_routes(edit router)
   frames.add_routes(edit router)
   decisions.add_routes(edit router)
+  lengths.add_routes(edit router)
   router.health("/healthz", () => true)
 }
 

@@ -5,8 +5,8 @@ import server/scenarios { Reply, TestClient, anonymous }
 import server/two_worlds
 import ./estimate { Quality }
 import ./scenes {
-  add_member, add_project, add_job, correct, finish, log_in, new_shot, post_job, sign_up, switch_to,
-  with_server,
+  add_member, add_project, add_job, correct, finish, log_in, new_shot, post_job, resize, sign_up,
+  switch_to, with_server,
 }
 import ./shot { Method }
 
@@ -20,6 +20,7 @@ fn set_up_customer(name: Str) -> Customer {
   for at, quality in Quality.all { _ = finish(lead, job, 1, 1, at + 1, quality) }
   for quality in Quality.all { expect correct(lead, job, 1, 2, 1, quality).status() == 200 }
   for method in Method.all { expect switch_to(lead, job, method).status() == 200 }
+  for frames in [3, 2] { expect resize(artist, job, frames).status() == 200 }
   cheaper = `{"shots":[{"shot":1,"quality":"standard"},{"shot":2,"quality":"final"}]}`
   expect artist.post("{job}/mix", cheaper).status() == 200
   expect artist.post("{add_job(artist, project, shots, name, :pace)}/cancel", "").status() == 200
@@ -72,6 +73,7 @@ test "an outsider can't tell that a project exists" with scenarios {
     _ = bo.post("{project}/jobs/some-job/mix", `{"shots":[]}`)
     _ = bo.post("{project}/jobs/some-job/resume", `{"extra_hours":0}`)
     _ = switch_to(bo, "{project}/jobs/some-job", :pace)
+    _ = resize(bo, "{project}/jobs/some-job", 1)
   })
 }
 
@@ -100,6 +102,7 @@ fn replies_about(client: TestClient, project: Str, job: Str, member: Str) -> Lis
   }
 
   for method in Method.all { replies.push(switch_to(client, job_path, method)) }
+  for length in [1, 4] { replies.push(resize(client, job_path, length)) }
   replies.push(client.post("{job_path}/cancel", ""))
   replies.push(post_job(client, project, [new_shot(1, 1)]))
   replies.push(client.post("{project}/team", `{"name":"lea","role":"farm"}`))

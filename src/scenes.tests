@@ -128,6 +128,10 @@ pub fn switch_to(lead: TestClient, job: Str, method: Method) -> Reply {
   lead.post("{job}/method", json.object().put("method", method.name).finish())
 }
 
+pub fn resize(artist: TestClient, job: Str, frames: Int, shot: Int = 1) -> Reply {
+  artist.post("{job}/shots/{shot}/length", json.object().put("frames", frames).finish())
+}
+
 fn report_of(hours: Int, quality: Quality) -> Text {
   json.object().put("seconds", hours * 3600).put("quality", quality.name).finish()
 }

@@ -122,6 +122,24 @@ pub fn Shot.revise(edit self, finished: Map<Int, Render>) {
   (@basis, @draft_left) = @plan.estimate(timeline, @method(), @borrowed_pace() else as_tested)
 }
 
+pub type BadCut = drops_every_test | drops_finished_frame
+
+// Moves the shot's end, drops the tests past it, and works its cost out again. A finished frame
+// can't be dropped, since its project has to stay charged for it.
+pub fn Shot.set_length(edit self, frames: FrameNumber, finished: Map<Int, Render>) {
+  tests = @plan.tests.filter((frame, _) => frame <= frames)
+  if tests.is_empty() { fail BadCut.drops_every_test }
+  if finished.any((frame, _) => frame > frames) { fail BadCut.drops_finished_frame }
+  @plan = Plan { ..@plan, frames, tests }
+  @revise(finished)
+}
+
+// Whether this is `earlier` with its end moved, and without just the tests that are now past it.
+pub fn Plan.is_resized(self, earlier: Plan) -> Bool {
+  kept = earlier.tests.filter((frame, _) => frame <= @frames)
+  self == Plan { ..earlier, frames: @frames, tests: kept }
+}
+
 // Estimates the shot by `method`, from the finished frames that it already counts. It borrows
 // `lent` if it needs a pace and has none.
 pub fn Shot.reestimate(edit self, finished: Map<Int, Render>, method: Method, lent: Pace) {

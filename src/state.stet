@@ -197,11 +197,12 @@ pub State is saved_state.Stored {
 
     // A shot's own claim keeps it at or above the minimum in its plan.
     plan_is_fixed = shots.all_changes(before.shots, (_, was, now) => match (was, now) {
-      (some(earlier), some(later)) => peek(earlier).plan == peek(later).plan
+      (some(earlier), some(later)) =>
+        peek(earlier).plan == peek(later).plan or peek(later).plan.is_resized(peek(earlier).plan)
       else => true
     })
 
-    kept_plan = tx.keeps_rule("a shot's plan and minimum never change", plan_is_fixed)
+    kept_plan = tx.keeps_rule("a shot's plan changes only in its length", plan_is_fixed)
     proved require kept_plan
 
     is_never_raised = shots.all_changes(before.shots, (_, was, now) => match (was, now) {

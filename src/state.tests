@@ -156,10 +156,10 @@ test "only a lead changes the allowance" {
   expect broken_after(open_job, "art", resume_job) == "only a lead changes the allowance"
 }
 
-test "a shot's plan and minimum never change" {
+test "a shot's plan changes only in its length" {
   other = Private("p", two_frame_shot(minimum: :preview))
   expect broken_after(open_job, "lea", state => state.shots.put(("p", "j", 1), other))
-    == "a shot's plan and minimum never change"
+    == "a shot's plan changes only in its length"
 
   // Nor can it be removed, and then put back with another minimum.
   expect broken_after(open_job, "lea", state => state.shots.remove(("p", "j", 1)))

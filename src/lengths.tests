@@ -1,0 +1,209 @@
+// Changes of a shot's length. Most shots start with 20 final frames, and were tested at an hour
+// each.
+import server/scenarios { Reply, kill, start }
+import ./scenes {
+  Team, add_job, add_member, finish, hours, new_shot, resize, sign_up, standing, team_with,
+  tested_shot, with_server,
+}
+import ./shot { Method }
+import ./shot_list { NewShot }
+
+fn usual_shot() -> NewShot { new_shot(20, 1, minimum: :standard) }
+
+fn Team.add_usual_job(self) -> Text { add_job(@artist, @project, [usual_shot()]) }
+
+// Such as "409 job_ended".
+fn refusal_in(reply: Reply) -> Text { "{reply.status()} {reply.text_at("error")}" }
+
+test "a cut frees hours, and outlasts a restart" with scenarios {
+  with_server(() => {
+    team = team_with(60)
+    job = team.add_usual_job()
+    cut = resize(team.artist, job, 12)
+    expect cut.status() == 200
+    expect standing(cut) == "running: spent 0.00, estimate 12.00, reserved 15.00"
+    expect cut.int_at("frames") == 12 and cut.int_at("shots.0.frames") == 12
+    expect team.balance() == "spent 0.00, reserved 15.00, free 45.00, overdrawn 0.00"
+    expect team.artist.get("{job}/shots/1/frames").int_at("frames.size") == 12
+
+    before = team.snapshot(job)
+    kill()
+    start([])
+    expect team.artist.get(job).body == cut.body and team.snapshot(job) == before
+  })
+}
+
+test "a longer shot keeps its finished frames, and takes reports up to its new end" with scenarios {
+  with_server(() => {
+    team = team_with(60)
+    job = team.add_usual_job()
+    for frame in 1..=2 { _ = finish(team.farm, job, frame, hours: 1) }
+    expect standing(resize(team.lead, job, 30))
+      == "running: spent 2.00, estimate 28.00, reserved 35.00"
+    expect standing(finish(team.farm, job, frame: 30, hours: 1))
+      == "running: spent 3.00, estimate 27.00, reserved 33.75"
+    expect finish(team.farm, job, frame: 31, hours: 1).status() == 404
+  })
+}
+
+test "a test frame that's dropped doesn't come back" with scenarios {
+  method = each(Method.all)
+  with_server(() => {
+    team = team_with(60)
+    rising = tested_shot(5, :final, [(1, 3_600), (5, 18_000)])
+    job = add_job(team.artist, team.project, [rising], method: method)
+    expect hours(team.artist.get(job), "estimate") == "15.00"
+    expect hours(resize(team.artist, job, 4), "estimate") == "4.00"
+    expect hours(resize(team.artist, job, 5), "estimate") == "5.00"
+    expect team.artist.get("{job}/shots/1/frames").text_at("frames.4.source") == "neighbors"
+  })
+}
+
+test "a cut has to leave a test frame" with scenarios {
+  with_server(() => {
+    team = team_with(60)
+    job = add_job(team.artist, team.project, [tested_shot(20, :final, [(10, 3_600)])])
+    before = team.snapshot(job)
+    expect refusal_in(resize(team.artist, job, 9)) == "409 no_test_frame"
+    expect team.snapshot(job) == before
+    expect hours(resize(team.artist, job, 10), "estimate") == "10.00"
+
+    // Finished frames on either side of the cut make no difference.
+    for frame in [1, 10] { _ = finish(team.farm, job, frame, hours: 1) }
+    expect refusal_in(resize(team.artist, job, 9)) == "409 no_test_frame"
+  })
+}
+
+test "nobody can cut a finished frame" with scenarios {
+  with_server(() => {
+    team = team_with(60)
+    job = team.add_usual_job()
+    _ = finish(team.farm, job, frame: 15, hours: 1)
+    before = team.snapshot(job)
+    for client in [team.artist, team.lead] {
+      for frames in [1, 14] {
+        expect refusal_in(resize(client, job, frames)) == "409 already_finished"
+      }
+    }
+
+    expect team.snapshot(job) == before
+    expect standing(resize(team.artist, job, 15))
+      == "running: spent 1.00, estimate 14.00, reserved 17.50"
+    expect finish(team.farm, job, frame: 16, hours: 1).status() == 404
+  })
+}
+
+test "a cut shot keeps its borrowed pace, and its job stays paused" with scenarios {
+  with_server(() => {
+    team = team_with(60)
+    job = add_job(team.artist, team.project, [usual_shot(), usual_shot()], method: :pace)
+    for frame in 1..=3 { _ = finish(team.farm, job, frame, hours: 2) }
+    expect standing(team.artist.get(job)) == "paused: spent 6.00, estimate 74.00, reserved 45.50"
+
+    cut = resize(team.artist, job, 1, shot: 2)
+    expect standing(cut) == "paused: spent 6.00, estimate 36.00, reserved 45.00"
+    expect hours(cut, "shots.0.estimate") == "34.00" and hours(cut, "shots.1.estimate") == "2.00"
+    expect cut.int_at("pace") == 200 and hours(cut, "needs") == "0.00"
+  })
+}
+
+test "dropping a test moves its shot's pace, and so a cut may pause the job" with scenarios {
+  with_server(() => {
+    team = team_with(45)
+    rising = tested_shot(5, :final, [(1, 3_600), (5, 18_000)])
+    job = add_job(team.artist, team.project, [rising, usual_shot()], method: :pace)
+    for frame in 1..=3 { _ = finish(team.farm, job, frame, hours: frame) }
+    expect team.artist.get(job).int_at("pace") == 100
+
+    cut = resize(team.artist, job, 4)
+    expect cut.int_at("pace") == 200 and hours(cut, "shots.1.estimate") == "40.00"
+    expect standing(cut) == "paused: spent 6.00, estimate 42.00, reserved 36.25"
+  })
+}
+
+test "a job is done once it's cut to its finished frames" with scenarios {
+  with_server(() => {
+    team = team_with(60)
+    job = team.add_usual_job()
+    for frame in 1..=5 { _ = finish(team.farm, job, frame, hours: 1) }
+    expect standing(resize(team.artist, job, 5)) == "done: spent 5.00, estimate 0.00, reserved 0.00"
+    expect team.balance() == "spent 5.00, reserved 0.00, free 55.00, overdrawn 0.00"
+
+    canceled = team.add_usual_job()
+    expect team.artist.post("{canceled}/cancel", "").status() == 200
+    for ended in [job, canceled] {
+      for frames in [5, 20] {
+        expect refusal_in(resize(team.artist, ended, frames)) == "409 job_ended"
+      }
+    }
+  })
+}
+
+test "a cut can finish a paused job in an overdrawn project" with scenarios {
+  with_server(() => {
+    team = team_with(60)
+    job = team.add_usual_job()
+    expect finish(team.farm, job, frame: 1, hours: 70).text_at("status") == "paused"
+    expect resize(team.artist, job, 1).text_at("status") == "done"
+    expect team.balance() == "spent 70.00, reserved 0.00, free 0.00, overdrawn 10.00"
+  })
+}
+
+test "a longer shot gives up its margin and then pauses, and spares other jobs" with scenarios {
+  with_server(() => {
+    team = team_with(60)
+    (job, other) = (team.add_usual_job(), team.add_usual_job())
+    expect standing(resize(team.artist, job, 35))
+      == "running: spent 0.00, estimate 35.00, reserved 35.00"
+
+    paused = resize(team.artist, job, 36)
+    expect standing(paused) == "paused: spent 0.00, estimate 36.00, reserved 35.00"
+    expect hours(paused, "needs") == "10.00"
+    expect standing(team.lead.get(other)) == "running: spent 0.00, estimate 20.00, reserved 25.00"
+  })
+}
+
+test "repeating a length wins no margin back" with scenarios {
+  with_server(() => {
+    team = team_with(60)
+    job = team.add_usual_job()
+    longer = resize(team.artist, job, 60)
+    expect team.lead.put("{team.project}/allowance", `{"hours":200}`).status() == 200
+    expect resize(team.artist, job, 60).body == longer.body
+  })
+}
+
+test "a change needs a lead or the job's artist, a valid length and a real shot" with scenarios {
+  with_server(() => {
+    team = team_with(60)
+    job = team.add_usual_job()
+    (colleague, outsider) = (sign_up("cal"), sign_up("bo"))
+    _ = add_member(team.lead, team.project, "cal", "artist")
+    before = team.snapshot(job)
+    for frames in [12, 20] {
+      for client in [colleague, team.farm] { expect resize(client, job, frames).status() == 403 }
+      expect resize(outsider, job, frames).status() == 404
+    }
+
+    for body in [`{"frames":0}`, `{"frames":20001}`, `{"frames":12.5}`, `{}`] {
+      expect team.artist.post("{job}/shots/1/length", body).status() == 400
+    }
+
+    for shot in [0, 2] { expect resize(team.artist, job, 12, shot).status() == 404 }
+    expect resize(team.artist, job, 20).status() == 200
+    expect team.snapshot(job) == before
+    expect resize(team.artist, job, 20_000).int_at("frames") == 20_000
+  })
+}
+
+test "a length that's retried under its key doesn't undo a newer one" with scenarios {
+  with_server(() => {
+    team = team_with(60)
+    job = team.add_usual_job()
+    retrying = team.artist.with_header("idempotency-key", "first cut")
+    first = resize(retrying, job, 12)
+    _ = resize(team.artist, job, 30)
+    expect resize(retrying, job, 12).body == first.body
+    expect team.artist.get(job).int_at("frames") == 30
+  })
+}
