@@ -7,7 +7,7 @@ import server/private_rows { Private }
 import server/saved_state { Tx }
 import server/store
 import ./amounts { Ms }
-import ./estimate { Render }
+import ./estimate { Quality, Render }
 import ./ledger { Ledger }
 import ./names { Name }
 import ./shot { Method, Shot, are_in_step, same_own_paces }
@@ -91,6 +91,14 @@ fn allowance_of(project: Private<Project>?) -> Ms? { peek(try project).ledger.al
 fn is_switched(was: Private<Job>?, now: Private<Job>?) -> Bool {
   was is some(earlier) and now is some(later) and peek(earlier).method != peek(later).method
 }
+
+fn has_new_length(was: Private<Shot>?, now: Private<Shot>?) -> Bool {
+  was is some(earlier)
+    and now is some(later)
+    and peek(earlier).plan.frames != peek(later).plan.frames
+}
+
+fn quality_of(shot: Private<Shot>?) -> Quality? { peek(try shot).quality }
 
 // The amounts that the rules add up. A proof can't follow those through `peek`, so each reads its
 // row itself, as its owner. That always works.
@@ -212,6 +220,28 @@ pub State is saved_state.Stored {
 
     kept_quality = tx.keeps_rule("a shot's quality is never raised", is_never_raised)
     proved require kept_quality
+
+    resized_by_owner = shots.all_changes(before.shots, ((id, job, _), was, now) => {
+      if not has_new_length(was, now) { return true }
+      role = acting_role(before, user_id, id)
+      is_own = before.jobs.get((id, job)) is some(row) and peek(row).artist == user_id
+      role == :lead or (role == :artist and is_own)
+    })
+
+    kept_length =
+      tx.keeps_rule("only a lead or the job's artist changes a length", resized_by_owner)
+    proved require kept_length
+
+    resized_alone = shots.all_changes(before.shots, (resized, was, now) => {
+      not has_new_length(was, now) or shots.all_changes(before.shots, (key, earlier, later) => {
+        quality_of(earlier) == quality_of(later)
+          and (key == resized or not has_new_length(earlier, later))
+      })
+    })
+
+    kept_others =
+      tx.keeps_rule("a new length changes no quality and no other length", resized_alone)
+    proved require kept_others
 
     is_listed = lists_open_jobs(before, after)
     tx.guard_rule("a job has a line in its ledger exactly while it's open", is_listed)

@@ -448,3 +448,65 @@ test "a switch charges nothing, restarts nothing and changes no other job" {
 
   expect broken == "a switch charges nothing, restarts nothing and changes no other job"
 }
+
+// Cuts one of the open job's shots to a single frame, at this quality.
+fn cut_shot(edit state: State, number: Int = 1, quality: Quality = :final) {
+  var cut = two_frame_shot()
+  cut.set_length(1, Map()) catch _ { panic("its first frame is tested") }
+  expect cut.lower_to(quality)
+  edit_job(edit state, job => job.frames -= 1)
+  put_cheaper_shot(edit state, number, cut)
+}
+
+// Saves `cheaper` in place of a `two_frame_shot`, and takes the saving off the job's estimate.
+fn put_cheaper_shot(edit state: State, number: Int, cheaper: Shot) {
+  state.shots.put(("p", "j", number), Private("p", cheaper))
+  saving = two_frame_shot().estimate() - cheaper.estimate()
+  edit_ledger(edit state, ledger => ledger.record_frame(0, 0, ledger.holds[0].estimate - saving))
+}
+
+test "only a lead or the job's artist changes a length" {
+  expect broken_after(job_that_could_run, each("lea", "art"), state => cut_shot(edit state)) is none
+  expect broken_after(job_that_could_run, each("cal", "farm"), state => cut_shot(edit state))
+    == "only a lead or the job's artist changes a length"
+}
+
+fn job_of_two_shots(edit state: State) {
+  state.jobs.put(("p", "j"), Private("p", Job { name: "Lobby", artist: "art", frames: 4 }))
+  for number in 1..=2 {
+    state.shots.put(("p", "j", number), Private("p", two_frame_shot()))
+  }
+
+  edit_ledger(edit state, ledger => ledger.submit("j", 32))
+}
+
+type LengthSlip = lowers_its_shot | lowers_another | cuts_another
+
+test "a new length changes no quality and no other length" {
+  expect broken_after(job_of_two_shots, "art", state => cut_shot(edit state)) is none
+
+  slip = each(LengthSlip.all)
+  var lowered = two_frame_shot()
+  expect lowered.lower_to(:draft)
+  broken = broken_after(job_of_two_shots, "art", state => {
+    cut_shot(edit state, quality: if slip is :lowers_its_shot { :draft } else { :final })
+    if slip is :lowers_another { put_cheaper_shot(edit state, 2, lowered) }
+    if slip is :cuts_another { cut_shot(edit state, 2) }
+  })
+
+  expect broken == "a new length changes no quality and no other length"
+}
+
+test "a new length comes with the same minimum, size and tests" {
+  longer = Plan { ..two_frame_shot().plan, frames: 3 }
+  plan = each(
+    Plan { ..longer, minimum: :preview },
+    Plan { ..longer, size: ImageSize { width: 2, height: 1 } },
+    Plan { ..longer, tests: Map.of_pairs([(1, 2)]) },
+    Plan { ..longer, tests: Map.of_pairs([(1, 1), (3, 1)]) },
+  )
+
+  other = Private("p", Shot.start(plan, :final, :neighbors) else panic("no minimum is above final"))
+  expect broken_after(open_job, "lea", state => state.shots.put(("p", "j", 1), other))
+    == "a shot's plan changes only in its length"
+}
