@@ -1,5 +1,6 @@
 // Changes of a shot's length. Most shots start with 20 final frames, and were tested at an hour
 // each.
+import tasks
 import server/scenarios { Reply, kill, start }
 import ./scenes {
   Team, add_job, add_member, finish, hours, new_shot, resize, sign_up, standing, team_with,
@@ -205,5 +206,54 @@ test "a length that's retried under its key doesn't undo a newer one" with scena
     _ = resize(team.artist, job, 30)
     expect resize(retrying, job, 12).body == first.body
     expect team.artist.get(job).int_at("frames") == 30
+  })
+}
+
+test "when a cut races a report of a frame that it drops, just one of them works" with scenarios {
+  with_server(() => {
+    team = team_with(60)
+    job = team.add_usual_job()
+    statuses = simulate(only: [], () => tasks.map_index(2, at => match at {
+      0 => finish(team.farm, job, frame: 20, hours: 1).status()
+      else => resize(team.artist, job, 12).status()
+    }))
+
+    if statuses[0] == 200 {
+      expect statuses == [200, 409]
+      expect standing(team.lead.get(job)) == "running: spent 1.00, estimate 19.00, reserved 23.75"
+    } else {
+      expect statuses == [404, 200]
+      expect standing(team.lead.get(job)) == "running: spent 0.00, estimate 12.00, reserved 15.00"
+    }
+  })
+}
+
+test "when two jobs race to grow into the same hours, just one keeps running" with scenarios {
+  with_server(() => {
+    team = team_with(60)
+    jobs = [team.add_usual_job(), team.add_usual_job()]
+    standings = simulate(
+      only: [],
+      () => tasks.map_index(2, at => standing(resize(team.artist, jobs[at], 35))),
+    )
+
+    expect standings.sorted() == [
+      "paused: spent 0.00, estimate 35.00, reserved 25.00",
+      "running: spent 0.00, estimate 35.00, reserved 35.00",
+    ]
+  })
+}
+
+test "whatever fails, a cut revises the shot, the job and the project, or none" with scenarios {
+  set_time_limit(120s)
+  with_server(() => {
+    team = team_with(60)
+    job = team.add_usual_job()
+    before = team.snapshot(job)
+    reply = simulate(() => resize(team.artist, job, 12))
+    left = team.snapshot(job)
+
+    expect hours(resize(team.artist, job, 12), "reserved") == "15.00"
+    expect left == team.snapshot(job) or (left == before and reply.end is not :status(200))
   })
 }

@@ -1,10 +1,10 @@
 // Compares the server with a plain model, which keeps no totals and calls none of the server's
-// code. Each job has two shots of four frames, and all times are in milliseconds.
+// code. Each job starts with two shots of four frames, and all times are in milliseconds.
 import json
 import server/scenarios { Reply, kill, start }
 import ./estimate { Quality }
 import ./scenes {
-  Team, add_job, correct, finish, ms_at, new_shot, switch_to, team_with, with_server,
+  Team, add_job, correct, finish, ms_at, new_shot, resize, switch_to, team_with, with_server,
 }
 import ./shot { Method }
 
@@ -18,6 +18,7 @@ fn with_margin(estimate: Int) -> Int { (estimate * 5).ceil_div(4) }
 data ModelShot {
   tested: Int,
   minimum: Quality,
+  frames: Int = 4,
   quality: Quality = :final,
   real: Map<Int, (Int, Quality)> = Map(),
 }
@@ -29,7 +30,7 @@ fn ModelShot.known(self, frame: Int) -> Int? {
 
 fn ModelShot.estimate(self) -> Int {
   var total = 0, low = 1, first = 0
-  for frame in 1..=4 {
+  for frame in 1..=@frames {
     if @known(frame) is some(ms) {
       low = frame
       first = ms
@@ -37,7 +38,7 @@ fn ModelShot.estimate(self) -> Int {
 
     if @real.has(frame) { continue }
     total += first
-    for high in frame + 1..=4 {
+    for high in frame + 1..=@frames {
       last = @known(high) else continue
       total += ((last - first) * (frame - low)).ceil_div(high - low)
       break
@@ -57,7 +58,7 @@ fn ModelShot.pace(self) -> Int? {
 
 fn ModelShot.estimate_by_pace(self, job_pace: Int?) -> Int {
   pace = @pace() else max(job_pace else 100, 100)
-  (4 - @real.size) * (pace * @tested / 8).ceil_div(100) * weight(@quality)
+  (@frames - @real.size) * (pace * @tested / 8).ceil_div(100) * weight(@quality)
 }
 
 type Status = running | paused | done | canceled
@@ -119,9 +120,10 @@ fn Model.revise(edit self, at: Int, rise: Int) {
 }
 
 // A JobIndex counts back from the newest job, and a FrameIndex counts round its finished frames.
+// A report's FrameNumber counts round its shot.
 type JobIndex = Int where 0 <= it <= 2
 type ShotIndex = Int where 0 <= it <= 1
-type FrameNumber = Int where 1 <= it <= 4
+type FrameNumber = Int where 1 <= it <= 8
 type FrameIndex = Int where 0 <= it <= 7
 type FrameHours = Int where 1 <= it <= 12
 type TestHours = Int where 1 <= it <= 3
@@ -135,6 +137,7 @@ type Decision =
   | take_mix
   | lower(ShotIndex, Quality)
   | switch(Method)
+  | resize(ShotIndex, FrameNumber)
   | cancel
 
 type Action =
@@ -195,7 +198,7 @@ fn Model.correct(edit self, team: Team, at: Int, index: Int, hours: Int, quality
 
   // If there's nothing to correct yet, the farm supplies something.
   if finished.is_empty() {
-    (shot, frame) = (index / 4, index % 4 + 1)
+    (shot, frame) = (index / 4, index % @jobs[at].shots[index / 4].frames + 1)
     expect correct(team.lead, @jobs[at].path, frame, hours, shot + 1, quality).status() == 409
     @report(team, at, shot, frame, 3, :final)
     return @correct(team, at, index, hours, quality)
@@ -229,7 +232,8 @@ fn Model.repeat_reports(edit self, team: Team, at: Int) {
 fn Model.take_mix(edit self, team: Team, at: Int) {
   offer = team.artist.get(@jobs[at].path)
   is_short = with_margin(@jobs[at].estimate()) > @free() + @jobs[at].reserved
-  can_save = @jobs[at].shots.any(shot => shot.quality != shot.minimum and shot.real.size < 4)
+  can_save =
+    @jobs[at].shots.any(shot => shot.quality != shot.minimum and shot.real.size < shot.frames)
   expect offer.contains("cheaper_mix") == (@jobs[at].status is :paused and is_short and can_save)
   if not offer.contains("cheaper_mix") { return }
 
@@ -250,8 +254,9 @@ fn Model.take_mix(edit self, team: Team, at: Int) {
 // A mix of the artist's own, which unlike a suggested one may be for a running job.
 fn Model.lower(edit self, team: Team, at: Int, shot: Int, quality: Quality) {
   earlier = @jobs[at].shots[shot]
-  saves =
-    @jobs[at].is_open() and earlier.real.size < 4 and weight(quality) < weight(earlier.quality)
+  saves = @jobs[at].is_open()
+    and earlier.real.size < earlier.frames
+    and weight(quality) < weight(earlier.quality)
   if not saves or weight(quality) < weight(earlier.minimum) { return }
 
   choice = json.object().put("shot", shot + 1).put("quality", quality.name).finish()
@@ -268,13 +273,26 @@ fn Model.switch(edit self, team: Team, at: Int, method: Method) {
   @revise(at, 0)
 }
 
+fn Model.resize(edit self, team: Team, at: Int, shot: Int, frames: Int) {
+  earlier = @jobs[at].shots[shot]
+  works = @jobs[at].is_open() and earlier.real.keys().all(frame => frame <= frames)
+  reply = resize(team.artist, @jobs[at].path, frames, shot + 1)
+  expect reply.status() == if works { 200 } else { 409 }
+  if not works or frames == earlier.frames { return }
+  @jobs[at].shots[shot].frames = frames
+  @revise(at, 0)
+}
+
 fn Model.decide(edit self, team: Team, at: Int, decision: Decision) {
   path = copy @jobs[at].path
   match decision {
-    :report(shot, frame, hours, quality) => @report(team, at, shot, frame, hours, quality)
-    :report_all(hours) => for i in 0..8 {
-      @report(team, at, i / 4, i % 4 + 1, hours, :final)
-      @expect_same(team)
+    :report(shot, frame, hours, quality) =>
+      @report(team, at, shot, (frame - 1) % @jobs[at].shots[shot].frames + 1, hours, quality)
+    :report_all(hours) => for shot, each in copy @jobs[at].shots {
+      for frame in 1..=each.frames {
+        @report(team, at, shot, frame, hours, :final)
+        @expect_same(team)
+      }
     }
     :correct(index, hours, quality) => @correct(team, at, index, hours, quality)
     :resume(extra) => {
@@ -287,6 +305,7 @@ fn Model.decide(edit self, team: Team, at: Int, decision: Decision) {
     :take_mix => @take_mix(team, at)
     :lower(shot, quality) => @lower(team, at, shot, quality)
     :switch(method) => @switch(team, at, method)
+    :resize(shot, frames) => @resize(team, at, shot, frames)
     :cancel => {
       expect team.artist.post("{path}/cancel", "").status()
         == if @jobs[at].is_open() { 200 } else { 409 }
@@ -347,6 +366,15 @@ test "the server agrees with a plain model" (methods: [Method; 3], actions: Acti
     for at in 0..model.jobs.size {
       for hours in [8, 1] {
         model.correct(team, at, 0, hours, :final)
+        model.expect_same(team)
+      }
+    }
+
+    // Nor do many drawn lengths finish a job, so each shot is cut as far as it will go.
+    for at, job in copy model.jobs {
+      for shot, each in job.shots {
+        model.report(team, at, shot, 1, 1, :final)
+        model.resize(team, at, shot, each.real.keys().max() else 1)
         model.expect_same(team)
       }
     }

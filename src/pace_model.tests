@@ -4,17 +4,23 @@
 import server/scenarios
 import ./amounts { Seconds }
 import ./estimate { FrameMs }
-import ./scenes { Team, add_job, ms_at, switch_to, team_with, tested_shot, with_server }
+import ./scenes { Team, add_job, ms_at, resize, switch_to, team_with, tested_shot, with_server }
 
 const frames_each = 6
 
-// Its first and last frames were tested.
-data ModelShot { first: FrameMs, last: FrameMs, real: Map<Int, Int> = Map() }
+// Its first and last frames were tested when it was submitted. `last` is none once that's been cut.
+data ModelShot {
+  first: FrameMs,
+  last: FrameMs?,
+  frames: Int = frames_each,
+  real: Map<Int, Int> = Map(),
+}
 
 fn middle(values: [Int]) -> Int? { values.sorted().get(values.size / 2) }
 
 fn ModelShot.baseline(self, frame: Int) -> Int {
-  @first + ((@last - @first) * (frame - 1)).ceil_div(frames_each - 1)
+  last = @last else return @first
+  @first + ((last - @first) * (min(frame, frames_each) - 1)).ceil_div(frames_each - 1)
 }
 
 fn ModelShot.finished_pace(self, frame: Int) -> Int? {
@@ -36,9 +42,10 @@ fn expect_same(team: Team, job: Str, shots: [ModelShot]) {
   var total = 0
   for at, shot in shots {
     listed = team.lead.get("{job}/shots/{at + 1}/frames")
+    expect listed.int_at("frames.size") == shot.frames
     taken = shot.pace() else max(job_pace else 100, 100)
     var left = 0
-    for frame in 1..=frames_each {
+    for frame in 1..=shot.frames {
       pace = listed.int_at("frames.{frame - 1}.pace")
       expect pace == (shot.finished_pace(frame) else taken)
       if shot.real.has(frame) { continue }
@@ -61,12 +68,13 @@ fn expect_same(team: Team, job: Str, shots: [ModelShot]) {
 
 type ShotIndex = Int where 0 <= it <= 3
 
-// The last frame is never finished, so the job stays open.
+// The last frame is never finished, so the job stays open unless all of its shots are cut.
 type FrameNumber = Int where 1 <= it < frames_each
+type Length = Int where 1 <= it <= 8
 
 // A `render` finishes or corrects up to three frames, so that shots soon have a pace.
-type Step = render(ShotIndex, [(FrameNumber, FrameMs); 3]) | switch
-type Steps = List<Step> where 6 <= it.size <= 14
+type Step = render(ShotIndex, [(FrameNumber, FrameMs); 3]) | switch | resize(ShotIndex, Length)
+type Steps = List<Step> where 6 <= it.size <= 20
 
 test "estimates by pace agree with a plain model, whatever came before" (
   tests: [(FrameMs, FrameMs); 4],
@@ -76,15 +84,16 @@ test "estimates by pace agree with a plain model, whatever came before" (
   with_server(() => {
     team = team_with(1_000)
     var shots = tests.map(((first, last)) => ModelShot { first, last }), is_by_pace = true
-    submitted = shots.map(shot => {
+    submitted = tests.map(((first, last)) => {
       tested_shot(frames_each, :draft, [
-        (1, Seconds.units(shot.first)),
-        (frames_each, Seconds.units(shot.last)),
+        (1, Seconds.units(first)),
+        (frames_each, Seconds.units(last)),
       ])
     })
 
     job = add_job(team.artist, team.project, submitted, method: :pace)
     for step in steps {
+      is_open = shots.any(shot => shot.real.size < shot.frames)
       match step {
         :render(at, times) => for (frame, ms) in times {
           path = "{job}/shots/{at + 1}/frames/{frame}"
@@ -95,13 +104,20 @@ test "estimates by pace agree with a plain model, whatever came before" (
             team.farm.put(path, body)
           }
 
-          expect reply.status() == 200
-          shots[at].real[frame] = ms
+          is_in_shot = frame <= shots[at].frames
+          expect reply.status() == if is_in_shot { 200 } else { 404 }
+          if is_in_shot { shots[at].real[frame] = ms }
         }
         :switch => {
-          is_by_pace = not is_by_pace
-          expect switch_to(team.lead, job, if is_by_pace { :pace } else { :neighbors }).status()
-            == 200
+          reply = switch_to(team.lead, job, if is_by_pace { :neighbors } else { :pace })
+          expect reply.status() == if is_open { 200 } else { 409 }
+          if is_open { is_by_pace = not is_by_pace }
+        }
+        :resize(at, frames) => {
+          works = is_open and shots[at].real.keys().all(frame => frame <= frames)
+          expect resize(team.artist, job, frames, at + 1).status() == if works { 200 } else { 409 }
+          if works { shots[at].frames = frames }
+          if works and frames < frames_each { shots[at].last = none }
         }
       }
 
