@@ -64,6 +64,22 @@ fn run_by_pace(api: web.Client) {
     switched = api.post_json<Job>("/projects/{project}/jobs/{job}/method", body)
     if switched.total.text() != total { panic("the total is wrong after a switch") }
   }
+
+  // Each unstarted shot is cut to one frame and grown again, and the first loses the 15,000 frames
+  // that it had left, at 1,440 seconds each.
+  for shot in 2..=200 {
+    for frames in [1, 20_000] { _ = resize(api, project, job, shot, frames) }
+  }
+
+  cut = resize(api, project, job, 1, 5_000)
+  if cut.total.text() != `{"hours":1592208.34,"seconds":5731950000.000}` {
+    panic("the total is wrong after a cut")
+  }
+}
+
+fn resize(api: web.Client, project: Str, job: Str, shot: Int, frames: Int) -> Job {
+  body = json.object().put("frames", frames).finish()
+  api.post_json<Job>("/projects/{project}/jobs/{job}/shots/{shot}/length", body)
 }
 
 // Starts the server, and waits until it says that it's ready.
