@@ -5,11 +5,14 @@ import server/http { Request, Response, SignedIn }
 import server/private_rows { Private }
 import server/verbs { Verbs }
 import ./access { Viewer }
+import ./amounts { Ms }
 import ./decisions { find_open }
+import ./estimate { Render }
 import ./job_views
+import ./ledger { Ledger, is_paused_if_short, keeps_the_rest_if_paused }
 import ./methods
-import ./shot { BadCut, FrameNumber, total_estimate }
-import ./state { database, State }
+import ./shot { BadCut, FrameNumber, Shot, total_estimate, totals_follow_length }
+import ./state { database, Job, ShotKey, State }
 
 pub fn add_routes(edit router: http.Router<Text>) {
   router.write("POST /projects/:project/jobs/:job/shots/:shot/length", change_length)
@@ -38,30 +41,135 @@ fn change_length(
 // Gives a shot of an open job another length, and revises any shots that borrow its job's pace, the
 // job and the project's ledger in turn.
 fn set_length(edit state: State, viewer: Viewer, job_id: Str, number: Int, frames: FrameNumber) {
+  spec was = old state
+  spec key = (viewer.project_id(), job_id, number)
+  proved require state.shot_at(key)?.plan.frames != frames
+  claim if succeeds and was.is_valid() { state.is_valid() and state.spares_others(was) }
+  claim if succeeds {
+    state.moves_hours_in(was, key.0) and has_resized(was, state, key, frames)
+  }
+
+  // Every other shot keeps all of its settings, including its length.
+  claim if succeeds {
+    state.shots.has_same_origin(was.shots) and every other: ShotKey {
+      other == key or state.keeps_or_reestimates(was, key.0, key.1, other)
+    }
+  }
+
+  claim if succeeds
+      and was.ledger_at(key.0) is some(earlier)
+      and state.ledger_at(key.0) is some(later) {
+    later.restarts_none(earlier) and later.keeps_other_lines(earlier, job_id)
+  }
+
+  claim if succeeds and state.job_at(key.0, key.1)?.is_open() == true {
+    was.ledger_at(key.0) is some(earlier)
+      and state.ledger_at(key.0) is some(later)
+      and is_paused_if_short(earlier, later, job_id)
+      and keeps_the_rest_if_paused(earlier, later, job_id)
+  }
+
+  claim if succeeds {
+    state.jobs.differs_only_at(was.jobs, (key.0, key.1))
+      and was.jobs.row((key.0, key.1))?.owner == key.0
+      and state.jobs.row((key.0, key.1))?.owner == key.0
+      and was.job_at(key.0, key.1) is some(earlier)
+      and state.job_at(key.0, key.1) is some(later)
+      and later == Job { ..earlier, frames: later.frames }
+  }
+
   id = viewer.project_id()
   save_length(edit state, viewer, job_id, number, frames)
+  spec saved = state
 
   // Dropping a test may move the baselines of finished frames, and so the job's pace.
   shots = methods.lend_pace(edit state, viewer, job_id)
+  spec lent = state
   var job = access.job(state, viewer, job_id)
   job.frames = shots.sum(each => each.plan.frames)
   state.jobs.put((id, job_id), Private(id, job))
 
-  // To the ledger, this is a report that charges nothing.
   var project = access.project(state, viewer)
-  at = find_open(project.ledger, job_id)
-  project.ledger.record_frame(at, 0, total_estimate(shots))
-  if job.is_done() { project.ledger.close(at) }
+  revise_line(edit project.ledger, job_id, total_estimate(shots), is_done: job.is_done())
   state.projects.put(id, Private(id, project))
+  proof if was.is_valid() {
+    prove was.is_job_valid(id, job_id)
+    if was.job_at(id, job_id) is some(row) {
+      prove was.goes_by(id, job_id, row.method)
+      prove saved.goes_by(id, job_id, row.method)
+      prove every earlier: List<Shot> {
+        if was.has_shots(id, job_id, earlier) and row.has_totals_of(earlier) {
+          job.has_totals_of(shots) and job.frames != row.frames
+        }
+      } by {
+        prove was.shot_at((id, job_id, earlier.size + 1)) is none
+        prove lent.shot_at((id, job_id, shots.size + 1)) is none
+        prove earlier.size == shots.size
+        totals_follow_length(earlier, shots, number - 1)
+      }
+    }
+
+    prove state.job_at(id, job_id) is some(row) and row.has_totals_of(shots)
+    prove state.has_shots(id, job_id, shots)
+    prove state.adds_up(id, job_id, shots)
+    state.is_job_valid_by(id, job_id, shots)
+    state.spares_others_with(was, id, job_id)
+    state.jobs_stay_valid_with(was, id, job_id)
+    state.shots_stay_valid(lent)
+  }
 }
 
 // Saves just the shot, with its new length and the estimate for that.
 fn save_length(edit state: State, viewer: Viewer, job_id: Str, number: Int, frames: FrameNumber) {
+  spec was = old state
+  spec key = (viewer.project_id(), job_id, number)
+  claim if succeeds {
+    state.shots.differs_only_at(was.shots, key)
+      and has_resized(was, state, key, frames)
+      and state.shot_at(key)?.method() == was.shot_at(key)?.method()
+  }
+
+  // The shot still counts every one of its finished frames.
+  claim if succeeds and was.has_valid_shots() {
+    state.has_valid_shots()
+      and state.shot_at(key)?.frames_done == was.shot_at(key)?.frames_done
+      and state.shot_at(key)?.spent == was.shot_at(key)?.spent
+  }
+
   id = viewer.project_id()
   var revised = access.shot(state, viewer, job_id, number)
   finished = access.finished_frames(state, viewer, job_id, number)
+  spec earlier = revised
   revised.set_length(frames, finished) catch cut { fail refusal(cut) }
+  spec later = revised
   state.shots.put((id, job_id, number), Private(id, revised))
+  proof if was.has_valid_shots() {
+    prove was.is_shot_valid(key)
+    prove state.has_frames(key, finished)
+    prove every before: Map<Int, Render> {
+      if was.has_frames(key, before)
+          and earlier.is_current(before)
+          and earlier.plan.covers(before) {
+        later.plan.covers(finished)
+          and later.frames_done == earlier.frames_done
+          and later.spent == earlier.spent
+      }
+    } by {
+      prove every frame: Int { finished.get(frame) == before.get(frame) }
+      later.counts_the_same(earlier, finished, before)
+    }
+
+    prove identical(state.shot_at(key), some(later))
+    prove state.is_shot_valid(key)
+    state.shots_stay_valid(was)
+  }
+}
+
+spec fn has_resized(was: State, now: State, key: ShotKey, frames: Int) -> Bool {
+  now.shots.row(key)?.owner == key.0
+    and was.shot_at(key) is some(earlier)
+    and now.shot_at(key) is some(later)
+    and later.is_resized(earlier, frames)
 }
 
 fn refusal(cut: BadCut) -> error.Error {
@@ -71,4 +179,27 @@ fn refusal(cut: BadCut) -> error.Error {
     :drops_finished_frame =>
       error.conflict("A frame past that length is already finished.", code: "already_finished")
   }
+}
+
+// To the ledger, a change of length is a report that charges nothing.
+fn revise_line(edit ledger: Ledger, job: Str, estimate: Ms, is_done: Bool) {
+  spec was = old ledger
+  claim ledger.allowance == was.allowance and ledger.spent == was.spent
+  claim succeeds == (was.lines_for(job) > 0)
+  claim if succeeds {
+    ledger.lines_for(job) == was.lines_for(job) - (if is_done { 1 } else { 0 })
+      and ledger.keeps_other_jobs(was, job)
+      and ledger.keeps_other_lines(was, job)
+      and ledger.restarts_none(was)
+  }
+
+  claim if succeeds and not is_done {
+    ledger.has_new_estimate(was, job, estimate)
+      and is_paused_if_short(was, ledger, job)
+      and keeps_the_rest_if_paused(was, ledger, job)
+  }
+
+  at = find_open(ledger, job)
+  ledger.record_frame(at, 0, estimate)
+  if is_done { ledger.close(at) }
 }

@@ -127,6 +127,19 @@ pub type BadCut = drops_every_test | drops_finished_frame
 // Moves the shot's end, drops the tests past it, and works its cost out again. A finished frame
 // can't be dropped, since its project has to stay charged for it.
 pub fn Shot.set_length(edit self, frames: FrameNumber, finished: Map<Int, Render>) {
+  spec was = old self
+  claim succeeds
+    == ((any frame, _ in was.plan.tests { frame <= frames })
+      and every frame, _ in finished { frame <= frames })
+  claim if succeeds { @is_resized(was, frames) and @is_current(finished) }
+
+  // Just the tests past the new end are dropped, and the others keep their times.
+  claim if succeeds {
+    every frame: Int {
+      @plan.tests.get(frame) == if frame <= frames { was.plan.tests.get(frame) } else { none }
+    }
+  }
+
   tests = @plan.tests.filter((frame, _) => frame <= frames)
   if tests.is_empty() { fail BadCut.drops_every_test }
   if finished.any((frame, _) => frame > frames) { fail BadCut.drops_finished_frame }
@@ -134,8 +147,15 @@ pub fn Shot.set_length(edit self, frames: FrameNumber, finished: Map<Int, Render
   @revise(finished)
 }
 
+// Whether this is `earlier` at this length, with the same quality and the rest of its plan.
+pub spec fn Shot.is_resized(self, earlier: Shot, frames: Int) -> Bool {
+  @plan.frames == frames and @plan.is_resized(earlier.plan) and @quality == earlier.quality
+}
+
 // Whether this is `earlier` with its end moved, and without just the tests that are now past it.
 pub fn Plan.is_resized(self, earlier: Plan) -> Bool {
+  claim if result { @minimum == earlier.minimum and @size == earlier.size }
+
   kept = earlier.tests.filter((frame, _) => frame <= @frames)
   self == Plan { ..earlier, frames: @frames, tests: kept }
 }

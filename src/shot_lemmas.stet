@@ -27,6 +27,61 @@ pub proof fn totals_count_once(
     == was.sum(shot => Int(shot.spent)) + render.ms - (replaced?.ms else 0)
 }
 
+// A shot counts the same finished frames at any length that includes them all.
+pub proof fn Shot.counts_the_same(
+  self,
+  earlier: Shot,
+  finished: Map<Int, Render>,
+  before: Map<Int, Render>,
+) {
+  require @is_current(finished), earlier.is_current(before)
+  require @plan.covers(finished), earlier.plan.covers(before)
+  require every number: Int { finished.get(number) == before.get(number) }
+  claim @frames_done == earlier.frames_done and @spent == earlier.spent
+
+  prove every was: List<Frame> {
+    every now: List<Frame> {
+      if earlier.plan.is_timeline(before, was) and @plan.is_timeline(finished, now) {
+        @frames_done == earlier.frames_done and @spent == earlier.spent
+      }
+    }
+  } by {
+    earlier.is_current_on(before, was)
+    @is_current_on(finished, now)
+    if was.size <= now.size {
+      same_renders_add_up(was, now, earlier.frames_done, earlier.spent)
+    } else {
+      same_renders_add_up(now, was, @frames_done, @spent)
+    }
+  }
+}
+
+proof fn same_renders_add_up(short: [Frame], long: [Frame], done: Int, spent: Int) {
+  require short.size <= long.size, adds_up_to(short, done, spent)
+  require every at in 0..short.size {
+    if short[at] is :finished(_) or long[at] is :finished(_) { short[at] == long[at] }
+  }
+
+  require every at in short.size..long.size { long[at] is not :finished(_) }
+  claim adds_up_to(long, done, spent)
+
+  prove long == long[..short.size] + long[short.size..]
+  prove adds_up_to(long[..short.size], done, spent)
+  prove adds_up_to(long[short.size..], 0, 0)
+}
+
+// A job's length moves just as that of its shot at `changed` does, and its other totals stay.
+pub proof fn totals_follow_length(was: [Shot], now: [Shot], changed: Int) {
+  require was.size == now.size, 0 <= changed < was.size
+  require now[changed].frames_done == was[changed].frames_done
+  require now[changed].spent == was[changed].spent
+  require every at in 0..was.size { at == changed or now[at].is_reestimated(was[at]) }
+  claim now.sum(shot => Int(shot.plan.frames))
+    == was.sum(shot => Int(shot.plan.frames)) + now[changed].plan.frames - was[changed].plan.frames
+  claim now.sum(shot => Int(shot.frames_done)) == was.sum(shot => Int(shot.frames_done))
+  claim now.sum(shot => Int(shot.spent)) == was.sum(shot => Int(shot.spent))
+}
+
 // Whether two shots have the same estimate, unless they've borrowed different paces.
 pub spec fn Shot.agrees_with(self, other: Shot) -> Bool {
   @method() == other.method()

@@ -147,15 +147,24 @@ pub spec fn State.has_only_lowered(self, was: State, project: Str, job: Str) -> 
 pub spec fn State.has_only_reestimated(self, was: State, project: Str, job: Str) -> Bool {
   identical(self, State { ..was, shots: @shots })
     and @shots.has_same_origin(was.shots)
-    and every key: ShotKey {
-      identical(@shots.row(key), was.shots.row(key))
-        or (key.0 == project
-          and key.1 == job
-          and @shots.row(key)?.owner == project
-          and @shot_at(key) is some(later)
-          and was.shot_at(key) is some(earlier)
-          and later.is_reestimated(earlier))
-    }
+    and every key: ShotKey { @keeps_or_reestimates(was, project, job, key) }
+}
+
+// Whether a shot is as it was, or is one of this job's and only has another estimate.
+pub spec fn State.keeps_or_reestimates(
+  self,
+  was: State,
+  project: Str,
+  job: Str,
+  key: ShotKey,
+) -> Bool {
+  identical(@shots.row(key), was.shots.row(key))
+    or (key.0 == project
+      and key.1 == job
+      and @shots.row(key)?.owner == project
+      and @shot_at(key) is some(later)
+      and was.shot_at(key) is some(earlier)
+      and later.is_reestimated(earlier))
 }
 
 // Whether only this job's shots have changed, and they've kept their plans and their qualities.
