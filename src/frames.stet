@@ -170,7 +170,6 @@ fn set_frame(
   proof if (old state).is_valid() {
     prove (old state).is_job_valid(id, job_id)
     if (old state).job_at(id, job_id) is some(row) {
-      prove (old state).goes_by(id, job_id, row.method)
       prove saved.goes_by(id, job_id, row.method)
       prove every earlier: List<Shot> {
         if (old state).has_shots(id, job_id, earlier) and row.has_totals_of(earlier) {
@@ -187,7 +186,6 @@ fn set_frame(
     }
 
     prove state.job_at(id, job_id) is some(row) and row.has_totals_of(shots)
-    prove state.has_shots(id, job_id, shots)
     prove state.adds_up(id, job_id, shots)
     prove state.changes_frame_of(old state, id, job_id)
 
@@ -233,7 +231,6 @@ fn save_frame(
   state.shots.put((id, job_id, shot_number), Private(id, revised))
   proof if was.has_valid_shots() {
     prove was.is_shot_valid(key)
-    prove state.has_frames(key, finished)
     prove every before: Map<Int, Render> {
       if was.has_frames(key, before)
           and earlier.is_current(before)
@@ -242,15 +239,12 @@ fn save_frame(
       }
     } by {
       prove 1 <= frame <= later.plan.frames
-      prove finished.get(frame) == render
       prove before.get(frame) == replaced
-      prove every other: Int { other == frame or finished.get(other) == before.get(other) }
       later.counts_once(earlier, finished, frame, render, before)
     }
 
     prove identical(state.shot_at(key), some(later))
     prove later.plan.covers(finished)
-    prove state.is_shot_valid(key)
     state.shots_stay_valid(was)
   }
 

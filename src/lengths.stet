@@ -145,7 +145,6 @@ fn save_length(edit state: State, viewer: Viewer, job_id: Str, number: Int, fram
   state.shots.put((id, job_id, number), Private(id, revised))
   proof if was.has_valid_shots() {
     prove was.is_shot_valid(key)
-    prove state.has_frames(key, finished)
     prove every before: Map<Int, Render> {
       if was.has_frames(key, before)
           and earlier.is_current(before)
@@ -155,7 +154,6 @@ fn save_length(edit state: State, viewer: Viewer, job_id: Str, number: Int, fram
           and later.spent == earlier.spent
       }
     } by {
-      prove every frame: Int { finished.get(frame) == before.get(frame) }
       later.counts_the_same(earlier, finished, before)
     }
 

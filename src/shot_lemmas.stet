@@ -65,8 +65,9 @@ proof fn same_renders_add_up(short: [Frame], long: [Frame], done: Int, spent: In
   require every at in short.size..long.size { long[at] is not :finished(_) }
   claim adds_up_to(long, done, spent)
 
-  prove long == long[..short.size] + long[short.size..]
   prove adds_up_to(long[..short.size], done, spent)
+
+  // The frames that only the longer shot has add nothing.
   prove adds_up_to(long[short.size..], 0, 0)
 }
 
