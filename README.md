@@ -84,6 +84,7 @@ is slow.** A lead can then switch the job to `neighbors`, and resume it.
 | `POST P/jobs` | `name` and `shots`, as above, and optionally `method` | A lead or an artist |
 | `PUT J/shots/:shot/frames/:frame` | `seconds`, `quality` | The farm or a lead |
 | `POST J/shots/:shot/frames/:frame/correction` | `seconds`, `quality` | A lead |
+| `POST J/shots/:shot/length` | `frames` | A lead, or the job's artist |
 | `POST J/mix` | `shots`, as in `cheaper_mix` | A lead, or the job's artist |
 | `POST J/resume` | `extra_hours`, which may be 0 | A lead |
 | `POST J/method` | `method` | A lead |
@@ -105,6 +106,14 @@ is slow.** A lead can then switch the job to `neighbors`, and resume it.
 - A switch of method replies as `GET J` does, with the job estimated afresh. It may pause the job, and
   never restarts it. A done or canceled job gets 409 `job_ended`. Otherwise, a switch to the method
   that it has changes nothing.
+- A change of length grows or shrinks a shot at its end, to 1 to 20,000 frames. Like a switch, it replies
+  with the job estimated afresh, may pause it and never restarts it. If every frame that's left is
+  finished, the job is done. A done or canceled job gets 409 `job_ended`. Otherwise, the length that the
+  shot has changes nothing.
+- **A cut drops the test frames past the new end, and they don't come back** if the shot grows again.
+  Baselines then come from the tests that remain, so a cut can even raise an estimate. One that would
+  leave no test gets 409 `no_test_frame`, and one that would drop a finished frame gets 409
+  `already_finished`.
 - It's safe to repeat a frame's report, and the reply always shows the job as it is now. To repeat
   another write safely, send an `idempotency-key` header. For a day, a repeat then gets the first
   reply, whose `status` may be out of date.
@@ -113,8 +122,8 @@ is slow.** A lead can then switch the job to `neighbors`, and resume it.
   and 1 to 50 test frames. A project has up to 1,000 members and 10,000 jobs, of which 200 may be
   running or paused. An account can create 1,000 projects.
 - In the largest job, a report takes about 1 ms, or 3 ms if it moves the job's pace. That rises to 75 ms
-  if the new pace also takes frames in every shot past the limit of 30 days. A switch takes up to half a
-  second, and other writes wait for it.
+  if the new pace also takes frames in every shot past the limit of 30 days. A change of length takes about
+  as long as a report. A switch takes up to half a second, and other writes wait for it.
 
 ## What's proved, and what isn't
 **Proved of the saved data, for every route, including any that's added later:**
@@ -125,7 +134,7 @@ is slow.** A lead can then switch the job to `neighbors`, and resume it.
   estimate there is the total of its shots'. A canceled job stays canceled.
 - Each shot is estimated by its job's method, and one that borrows the job's pace has the present one,
   or 100. Given the same method, shots and finished frames, a job's shots have the same estimates,
-  whatever the order of the reports, corrections and switches that led there.
+  whatever the order of the reports, corrections, switches and changes of length that led there.
 - Only a lead switches a job's method. That change charges nothing, restarts no job, and leaves the
   allowance and every other job's line in the project's ledger alone.
 - Reservations never add up to more than what's left of the allowance, and a running job's reservation
@@ -137,6 +146,10 @@ is slow.** A lead can then switch the job to `neighbors`, and resume it.
   does it.
 - A shot is never set below its minimum quality. Its minimum never changes, and its quality never rises.
   The farm can still report a frame at any quality, and that frame counts as finished.
+- A shot always has at least one test frame, and all of them are within it. Its image size never changes,
+  and its tests change only when a cut drops those past its new end. No cut drops a finished frame.
+- Only a lead or the job's artist changes a shot's length. That never changes any shot's quality, or
+  another shot's length.
 - Only the team changes a project, and only a lead changes the allowance or anyone's role, though
   anyone may leave. Only the farm or a lead finishes a frame.
 
@@ -149,8 +162,11 @@ is slow.** A lead can then switch the job to `neighbors`, and resume it.
 - By `pace`, baselines, paces and estimates are as "Choosing a method" defines them. In a shot with three
   or more finished frames, its own pace and each that its other frames take lie within the range of its
   finished frames' paces, whichever one is left out. Any other shot takes 100, or such a shot's pace.
-- After a switch, a running job keeps running exactly if its new estimate fits without any other job's
-  reservation. One that is or becomes paused keeps its reservation, up to its cautious amount.
+- After a switch, or a change of length that leaves it more to render, a running job keeps running
+  exactly if its new estimate fits without any other job's reservation. One that is or becomes paused
+  keeps its reservation, up to its cautious amount.
+- A shot takes a new length exactly if that keeps a test frame and all of its finished frames. Saving it
+  charges nothing, restarts no job, and leaves the allowance and every other job's line alone.
 - A job starts exactly if its estimate and a quarter more are free. What a paused job needs is the least
   that would free that much.
 - When a frame of a running job is reported or corrected, and it has more to render, it keeps running
@@ -182,13 +198,14 @@ members, projects and jobs. Most of the proved rules about saved data are checke
 a job's shots are numbered with no gaps is checked whenever they're listed.
 
 **Only tested:**
-- That valid requests are accepted, and that the shots, frame times, hours, mixes and methods in a
-  request are the ones that get saved.
+- That valid requests are accepted, and that the shots, frame times, hours, mixes, methods and lengths
+  in a request are the ones that get saved.
 - That replies show what was worked out, apart from those figures in a job's summary. That includes
   `needs`, that `cheaper_mix` is offered when it should be and lists the whole mix, and that every
   report's reply has the present `qualities`. It also includes `method`, each `pace`, and the times in
   the list of frames.
-- That a switch to a job's present method changes nothing, and that one of an ended job is refused.
+- That asking for a job's present method or a shot's present length changes nothing, that neither can be
+  changed once the job has ended, and which error a refused length gets.
 - That a correction to what's already saved changes nothing, and that one of an unreported frame is
   refused.
 - That only the team can list its members, and that someone who has left isn't sent an earlier reply
