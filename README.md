@@ -126,21 +126,27 @@ is slow.** A lead can then switch the job to `neighbors`, and resume it.
   as long as a report. A switch takes up to half a second, and other writes wait for it.
 
 ## What's proved, and what isn't
+Here a frame is *finished* once its report is accepted. **A frame that's cut before it's reported gets
+404, and its hours aren't charged.** A job is *open* until it's done or canceled, and its *cautious
+amount* is its estimate and a *margin* of a quarter more. A project's *ledger* lists each open job's
+status, estimate and reservation.
+
 **Proved of the saved data, for every route, including any that's added later:**
 - A shot counts each finished frame at its real time, and estimates only its other frames. A job's
   totals are the sums of its shots'. A project is charged exactly its finished frames' present times.
   Only a lead changes a finished frame, and it stays finished.
-- A job has one line in its project's ledger exactly while it's neither done nor canceled, and the
-  estimate there is the total of its shots'. A canceled job stays canceled.
-- Each shot is estimated by its job's method, and one that borrows the job's pace has the present one,
-  or 100. Given the same method, shots and finished frames, a job's shots have the same estimates,
-  whatever the order of the reports, corrections, switches and changes of length that led there.
+- A job has one line in its project's ledger exactly while it's open, and the estimate there is the
+  total of its shots'. A canceled job stays canceled.
+- Each shot is estimated by its job's method. By `pace`, a shot with no pace of its own takes the job's
+  present one, and at least 100.
+- A job's estimates depend only on its present method, shots, test frames and finished frames, and not
+  on the order of what led there. But a cut can drop a test, so undoing a cut may not undo its effect.
 - Only a lead switches a job's method. That change charges nothing, restarts no job, and leaves the
   allowance and every other job's line in the project's ledger alone.
 - Reservations never add up to more than what's left of the allowance, and a running job's reservation
-  always covers its estimate.
+  always covers its estimate. That doesn't limit spending, since real frames can overdraw a project.
 - A job loses hours or is paused on another's account only when that one's frame has really used up its
-  own reservation and all the hours that were free.
+  own reservation and all the hours that were free. A new route that edited both jobs could break this.
 - Only a lead restarts a paused job, or its own artist by making it cheaper. It takes a request to
   resume the job or to apply a mix, so a report, a correction, a cancellation or a new allowance never
   does it.
@@ -165,26 +171,25 @@ is slow.** A lead can then switch the job to `neighbors`, and resume it.
 - After a switch, or a change of length that leaves it more to render, a running job keeps running
   exactly if its new estimate fits without any other job's reservation. One that is or becomes paused
   keeps its reservation, up to its cautious amount.
-- A shot takes a new length exactly if that keeps a test frame and all of its finished frames. Saving it
-  charges nothing, restarts no job, and leaves the allowance and every other job's line alone.
-- A job starts exactly if its estimate and a quarter more are free. What a paused job needs is the least
-  that would free that much.
+- An open job's shot takes a new length exactly if that keeps a test frame and every finished frame.
+  Saving it charges nothing, restarts no job, and leaves the allowance and every other job's line alone.
+- A new job starts exactly if its cautious amount is free. What a paused job needs is the least that,
+  with the free hours and its own reservation, would cover its cautious amount.
 - When a frame of a running job is reported or corrected, and it has more to render, it keeps running
   exactly if its new estimate fits without any other job's reservation. A paused job keeps its
   reservation less the new frame's time, or less any rise in a corrected one's, never below zero or
   above its cautious amount.
-- Saving a correction changes only that frame, and moves the shot's, the job's and the project's `spent`
+- Saving a correction changes no other frame, and moves the shot's, the job's and the project's `spent`
   by the difference. It restarts no job, leaves the allowance alone, and leaves a done job done.
-- A report never saves over a finished frame, even if it's a lead's. Only a correction can do that with
-  the code that saves frames. A new route that wrote the table itself would only be held to leads.
+- A report never saves over a finished frame, even if a lead sends it. A new route for leads could.
 - When a frame overruns, other jobs lose just the hours that are missing. Margins and paused jobs'
   hours go first, newest job first. A running job is paused only if it can't finish on what it keeps.
 - No suggested mix goes below a minimum or raises a shot.
 - The mix that's worked out leaves finished shots alone. It fits in the hours that it's given, unless
   every unfinished shot is at its minimum, and no shot that it lowers could be any higher and still fit.
-- A job's summary has the `spent`, `estimate` and `total` of its saved shots, and says `running` exactly
-  when its ledger does. A canceled job's estimate is 0. `qualities` has the saved quality of each of the
-  job's shots, in order.
+- A job is shown as `running` exactly when it is. Its `spent` and `estimate` are those of its saved
+  shots, and `total` is their sum, but one that's shown as done or canceled has an `estimate` of 0.
+  `qualities` has the saved quality of each of the job's shots, in order.
 - A project's name, hours, jobs, shots and frames can be read only for a member of its team. The check
   of membership refuses an outsider in the same way whatever is saved, even if there's no such project.
 
@@ -200,10 +205,12 @@ a job's shots are numbered with no gaps is checked whenever they're listed.
 **Only tested:**
 - That valid requests are accepted, and that the shots, frame times, hours, mixes, methods and lengths
   in a request are the ones that get saved.
-- That replies show what was worked out, apart from those figures in a job's summary. That includes
-  `needs`, that `cheaper_mix` is offered when it should be and lists the whole mix, and that every
-  report's reply has the present `qualities`. It also includes `method`, each `pace`, and the times in
-  the list of frames.
+- That the rest of a reply shows what was worked out. That includes a project's hours, a job's
+  `reserved`, `needs` and `method`, whether one that isn't running is paused, done or canceled, each
+  `pace`, and the figures for each shot and frame.
+- That `cheaper_mix` is offered when it should be and lists the whole mix, and that every report's reply
+  has the present `status` and `qualities`.
+- That a write isn't done again when it's repeated under its `idempotency-key`.
 - That asking for a job's present method or a shot's present length changes nothing, that neither can be
   changed once the job has ended, and which error a refused length gets.
 - That a correction to what's already saved changes nothing, and that one of an unreported frame is
