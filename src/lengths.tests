@@ -3,7 +3,7 @@
 import tasks
 import server/scenarios { Reply, kill, start }
 import ./scenes {
-  Team, add_job, add_member, finish, hours, new_shot, resize, sign_up, standing, team_with,
+  Team, add_job, add_member, correct, finish, hours, new_shot, resize, sign_up, standing, team_with,
   tested_shot, with_server,
 }
 import ./shot { Method }
@@ -44,6 +44,75 @@ test "a longer shot keeps its finished frames, and takes reports up to its new e
     expect standing(finish(team.farm, job, frame: 30, hours: 1))
       == "running: spent 3.00, estimate 27.00, reserved 33.75"
     expect finish(team.farm, job, frame: 31, hours: 1).status() == 404
+  })
+}
+
+test "frames that are cut while they render are charged, and stay finished" with scenarios {
+  with_server(() => {
+    team = team_with(60)
+    job = team.add_usual_job()
+    frames = "{job}/shots/1/frames"
+    _ = resize(team.artist, job, 1)
+    for frame in 2..=20 {
+      expect finish(team.farm, job, frame, hours: 1).status() == 200
+    }
+
+    for restarts in [false, true] {
+      if restarts {
+        kill()
+        start([])
+      }
+
+      (shown, listed) = (team.artist.get(job), team.artist.get(frames))
+      expect standing(shown) == "running: spent 19.00, estimate 1.00, reserved 1.25"
+      expect shown.int_at("frames") == 1 and shown.int_at("frames_done") == 0
+      expect hours(shown, "shots.0.spent") == "19.00"
+      expect team.balance() == "spent 19.00, reserved 1.25, free 39.75, overdrawn 0.00"
+      expect listed.int_at("frames.size") == 1 and listed.int_at("cut.size") == 19
+      for at in 0..19 {
+        expect listed.int_at("cut.{at}.frame") == at + 2
+        expect listed.text_at("cut.{at}.source") == "real"
+      }
+
+      expect finish(team.farm, job, frame: 21, hours: 1).status() == 404
+    }
+
+    grown = resize(team.artist, job, 20)
+    expect standing(grown) == "running: spent 19.00, estimate 1.00, reserved 1.25"
+    expect grown.int_at("frames_done") == 19 and team.artist.get(frames).json_at("cut") == "[]"
+    expect standing(finish(team.farm, job, frame: 1, hours: 1))
+      == "done: spent 20.00, estimate 0.00, reserved 0.00"
+  })
+}
+
+test "a cut frame is repeated and corrected like any other" with scenarios {
+  with_server(() => {
+    team = team_with(60)
+    job = team.add_usual_job()
+    _ = resize(team.artist, job, 12)
+    for _ in 0..2 {
+      expect standing(finish(team.farm, job, frame: 13, hours: 1))
+        == "running: spent 1.00, estimate 12.00, reserved 15.00"
+    }
+
+    quicker = team.farm.put("{job}/shots/1/frames/13", `{"seconds":1800,"quality":"final"}`)
+    expect refusal_in(quicker) == "409 already_finished"
+    expect refusal_in(correct(team.lead, job, frame: 14, hours: 1)) == "409 not_finished"
+
+    slower = correct(team.lead, job, frame: 13, hours: 13)
+    expect standing(slower) == "paused: spent 13.00, estimate 78.00, reserved 3.00"
+    expect hours(slower, "needs") == "50.50"
+  })
+}
+
+test "a cut frame that overruns pauses its job, and then uses another's margin" with scenarios {
+  with_server(() => {
+    team = team_with(60)
+    (job, other) = (team.add_usual_job(), team.add_usual_job())
+    _ = resize(team.artist, job, 1)
+    expect standing(finish(team.farm, job, frame: 2, hours: 40))
+      == "paused: spent 40.00, estimate 1.00, reserved 0.00"
+    expect standing(team.lead.get(other)) == "running: spent 0.00, estimate 20.00, reserved 20.00"
   })
 }
 
