@@ -14,14 +14,17 @@ fn weight(quality: Quality) -> Int { 1 << Int(quality) }
 
 fn with_margin(estimate: Int) -> Int { (estimate * 5).ceil_div(4) }
 
-// The first frame was tested at final quality.
+// The first frame was tested at final quality. `longest` is the greatest length that it has had.
 data ModelShot {
   tested: Int,
   minimum: Quality,
   frames: Int = 4,
+  longest: Int = 4,
   quality: Quality = :final,
   real: Map<Int, (Int, Quality)> = Map(),
 }
+
+fn ModelShot.frames_left(self) -> Int { @frames - @real.count((frame, _) => frame <= @frames) }
 
 fn ModelShot.known(self, frame: Int) -> Int? {
   if @real.get(frame) is some((ms, quality)) { return ms / weight(quality) }
@@ -38,7 +41,7 @@ fn ModelShot.estimate(self) -> Int {
 
     if @real.has(frame) { continue }
     total += first
-    for high in frame + 1..=@frames {
+    for high in frame + 1..=@longest {
       last = @known(high) else continue
       total += ((last - first) * (frame - low)).ceil_div(high - low)
       break
@@ -58,7 +61,7 @@ fn ModelShot.pace(self) -> Int? {
 
 fn ModelShot.estimate_by_pace(self, job_pace: Int?) -> Int {
   pace = @pace() else max(job_pace else 100, 100)
-  (@frames - @real.size) * (pace * @tested / 8).ceil_div(100) * weight(@quality)
+  @frames_left() * (pace * @tested / 8).ceil_div(100) * weight(@quality)
 }
 
 type Status = running | paused | done | canceled
@@ -120,7 +123,7 @@ fn Model.revise(edit self, at: Int, rise: Int) {
 }
 
 // A JobIndex counts back from the newest job, and a FrameIndex counts round its finished frames.
-// A report's FrameNumber counts round its shot.
+// A report's FrameNumber counts round every frame that its shot has had.
 type JobIndex = Int where 0 <= it <= 2
 type ShotIndex = Int where 0 <= it <= 1
 type FrameNumber = Int where 1 <= it <= 8
@@ -232,8 +235,7 @@ fn Model.repeat_reports(edit self, team: Team, at: Int) {
 fn Model.take_mix(edit self, team: Team, at: Int) {
   offer = team.artist.get(@jobs[at].path)
   is_short = with_margin(@jobs[at].estimate()) > @free() + @jobs[at].reserved
-  can_save =
-    @jobs[at].shots.any(shot => shot.quality != shot.minimum and shot.real.size < shot.frames)
+  can_save = @jobs[at].shots.any(shot => shot.quality != shot.minimum and shot.frames_left() > 0)
   expect offer.contains("cheaper_mix") == (@jobs[at].status is :paused and is_short and can_save)
   if not offer.contains("cheaper_mix") { return }
 
@@ -254,9 +256,8 @@ fn Model.take_mix(edit self, team: Team, at: Int) {
 // A mix of the artist's own, which unlike a suggested one may be for a running job.
 fn Model.lower(edit self, team: Team, at: Int, shot: Int, quality: Quality) {
   earlier = @jobs[at].shots[shot]
-  saves = @jobs[at].is_open()
-    and earlier.real.size < earlier.frames
-    and weight(quality) < weight(earlier.quality)
+  saves =
+    @jobs[at].is_open() and earlier.frames_left() > 0 and weight(quality) < weight(earlier.quality)
   if not saves or weight(quality) < weight(earlier.minimum) { return }
 
   choice = json.object().put("shot", shot + 1).put("quality", quality.name).finish()
@@ -280,14 +281,26 @@ fn Model.resize(edit self, team: Team, at: Int, shot: Int, frames: Int) {
   expect reply.status() == if works { 200 } else { 409 }
   if not works or frames == earlier.frames { return }
   @jobs[at].shots[shot].frames = frames
+  @jobs[at].shots[shot].longest = max(earlier.longest, frames)
   @revise(at, 0)
+}
+
+// Reports every frame past a shot's end, and the first one that the shot has never had.
+fn Model.report_cut_frames(edit self, team: Team, at: Int, shot: Int) {
+  earlier = @jobs[at].shots[shot]
+  for frame in earlier.frames + 1..=earlier.longest {
+    @report(team, at, shot, frame, 2, :final)
+    @expect_same(team)
+  }
+
+  expect finish(team.farm, @jobs[at].path, earlier.longest + 1, 2, shot + 1).status() == 404
 }
 
 fn Model.decide(edit self, team: Team, at: Int, decision: Decision) {
   path = copy @jobs[at].path
   match decision {
     :report(shot, frame, hours, quality) =>
-      @report(team, at, shot, (frame - 1) % @jobs[at].shots[shot].frames + 1, hours, quality)
+      @report(team, at, shot, (frame - 1) % @jobs[at].shots[shot].longest + 1, hours, quality)
     :report_all(hours) => for shot, each in copy @jobs[at].shots {
       for frame in 1..=each.frames {
         @report(team, at, shot, frame, hours, :final)
@@ -331,6 +344,9 @@ fn Model.expect_same(self, team: Team) {
     row = "jobs.{@jobs.size - 1 - at}"
     expect listed.text_at("{row}.status") == job.status.name
     expect listed.text_at("{row}.method") == job.method.name
+    expect listed.int_at("{row}.frames") == job.shots.sum(each => each.frames)
+    expect listed.int_at("{row}.frames_done")
+      == job.shots.sum(each => each.frames - each.frames_left())
     expect ms_at(listed, "{row}.spent") == job.spent()
     expect ms_at(listed, "{row}.estimate") == job.estimate()
     expect ms_at(listed, "{row}.reserved") == job.reserved
@@ -377,6 +393,9 @@ test "the server agrees with a plain model" (methods: [Method; 3], actions: Acti
         model.resize(team, at, shot, each.real.keys().max() else 1)
         model.expect_same(team)
       }
+
+      // The farm may have been rendering any of the frames that were cut.
+      for shot in 0..job.shots.size { model.report_cut_frames(team, at, shot) }
     }
   })
 }

@@ -18,6 +18,12 @@ data ModelShot {
 
 fn middle(values: [Int]) -> Int? { values.sorted().get(values.size / 2) }
 
+fn ModelShot.finished_cut_frames(self) -> List<Int> {
+  @real.keys().filter(frame => frame > @frames).sorted()
+}
+
+fn ModelShot.is_finished(self) -> Bool { @real.size - @finished_cut_frames().size == @frames }
+
 fn ModelShot.baseline(self, frame: Int) -> Int {
   last = @last else return @first
   @first + ((last - @first) * (min(frame, frames_each) - 1)).ceil_div(frames_each - 1)
@@ -59,6 +65,15 @@ fn expect_same(team: Team, job: Str, shots: [ModelShot]) {
       left += ms
     }
 
+    cut = shot.finished_cut_frames()
+    expect listed.int_at("cut.size") == cut.size
+    for position, frame in cut {
+      expect listed.int_at("cut.{position}.frame") == frame
+      expect listed.int_at("cut.{position}.pace") == shot.finished_pace(frame)
+      expect ms_at(listed, "cut.{position}") == shot.real.get(frame)
+    }
+
+    expect ms_at(shown, "shots.{at}.spent") == shot.real.values().sum()
     expect ms_at(shown, "shots.{at}.estimate") == left
     total += left
   }
@@ -93,7 +108,7 @@ test "estimates by pace agree with a plain model, whatever came before" (
 
     job = add_job(team.artist, team.project, submitted, method: :pace)
     for step in steps {
-      is_open = shots.any(shot => shot.real.size < shot.frames)
+      is_open = shots.any(shot => not shot.is_finished())
       match step {
         :render(at, times) => for (frame, ms) in times {
           path = "{job}/shots/{at + 1}/frames/{frame}"
@@ -104,9 +119,8 @@ test "estimates by pace agree with a plain model, whatever came before" (
             team.farm.put(path, body)
           }
 
-          is_in_shot = frame <= shots[at].frames
-          expect reply.status() == if is_in_shot { 200 } else { 404 }
-          if is_in_shot { shots[at].real[frame] = ms }
+          expect reply.status() == 200
+          shots[at].real[frame] = ms
         }
         :switch => {
           reply = switch_to(team.lead, job, if is_by_pace { :neighbors } else { :pace })
