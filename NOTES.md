@@ -8,7 +8,7 @@
 
 ## Rules that must always hold
 1. A finished frame's real time replaces its estimate. The two are never counted together. A project is
-   charged exactly its finished frames' present times, each once.
+   charged exactly its finished frames' present times, each once, whether or not they've been cut.
 2. No suggested saving, and no mix that's applied, takes a shot below its minimum quality.
 3. A job is paused when its revised estimate would eat into another job's reservation, or go past the
    allowance. An estimate never takes hours from another job.
@@ -29,6 +29,7 @@
     another job.
 13. A shot always has at least one test frame, and all of them are within it.
 14. A change of length never changes any shot's quality, minimum or image size, or another shot's length.
+15. No change of length stops a frame from being reported or corrected.
 
 ## Other rules that a user would notice
 - Each shot needs a test frame of its own. A test frame is neither finished nor charged.
@@ -42,7 +43,8 @@
 - A correction, a switch or a change of length heeds its `idempotency-key`, unlike a report, so a late
   retry can't undo a newer one.
 - A length that would drop both a finished frame and every test frame gets `no_test_frame`.
-- A frame that's cut while it's rendering isn't charged, since its report gets 404.
+- A shot is under way only if a frame within its present length is finished, since a cut one doesn't
+  show on screen.
 - A second report of a frame is refused if its time or quality isn't the one that's saved. After a
   correction, that's the corrected one.
 - A frame below its shot's minimum quality counts as finished.

@@ -156,18 +156,19 @@ spec fn follows_neighbors(frames: [Frame], times: [FrameMs]) -> Bool {
   }
 }
 
-// Returns the draft time of the frames that are still to be rendered.
-pub fn draft_left(frames: [Frame]) -> DraftMs {
-  require frames.size <= max_frames, frames.any(frame => frame is not :untimed)
-  claim result == unfinished_total(frames, draft_times(frames), frames.size)
+// Returns the draft time of the unfinished frames among the first `length`. The later frames have
+// been cut, and only guide those.
+pub fn draft_left(frames: [Frame], length: Size) -> DraftMs {
+  require length <= frames.size <= max_frames, frames.any(frame => frame is not :untimed)
+  claim result == unfinished_total(frames, draft_times(frames), length)
 
   // A finished shot holds no hours back, and no unfinished frame is taken to be free.
-  claim (result == 0) == frames.all(frame => frame is :finished(_))
-  claim result >= frames.count(frame => frame is not :finished(_))
+  claim (result == 0) == frames[..length].all(frame => frame is :finished(_))
+  claim result >= frames[..length].count(frame => frame is not :finished(_))
 
   times = draft_times(frames)
   var total = 0
-  for at, frame in frames {
+  for at, frame in frames[..length] {
     if frame is not :finished(_) { total += times[at] }
   }
 

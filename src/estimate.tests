@@ -14,14 +14,14 @@ test "a test frame is scaled by its pixels and its quality" {
 test "untimed frames follow their neighbors" {
   frames: List<Frame> = [:untimed, :tested(10), :untimed, :untimed, :tested(40), :untimed]
   expect draft_times(frames) == [10, 10, 20, 30, 40, 40]
-  expect draft_left(frames) == 150
+  expect draft_left(frames, 6) == 150
 }
 
 test "a finished frame guides its neighbors, and isn't estimated any more" {
   frames: List<Frame> = [:tested(10), :untimed, finished(400, :final), :untimed]
   expect draft_times(frames) == [10, 30, 50, 50]
-  expect draft_left(frames) == 90
-  expect draft_left([finished(7, :draft)]) == 0
+  expect draft_left(frames, 4) == 90
+  expect draft_left([finished(7, :draft)], 1) == 0
 }
 
 // Looks outward from one frame, as a person would.
@@ -52,8 +52,9 @@ test "estimates agree with a plain search for neighbors" (
   var left = 0
   for at, ms in draft_times(frames) {
     expect ms == plain_estimate(timed, at)
+    expect draft_left(frames, at) == left
     if frames[at] is not :finished(_) { left += ms }
   }
 
-  expect draft_left(frames) == left
+  expect draft_left(frames, frames.size) == left
 }

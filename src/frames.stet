@@ -135,14 +135,16 @@ fn set_frame(
       and state.job_at(key.0, key.1)?.spent == earlier.spent + rise
   }
 
-  // A canceled job stays canceled, and a correction neither finishes a job nor reopens one.
+  // A canceled job stays canceled, and no correction or cut frame finishes a job or reopens one.
+  spec is_cut = (old state).shot_at(key) is some(present) and frame > present.plan.frames
   claim if succeeds {
     state.jobs.differs_only_at((old state).jobs, (key.0, key.1))
       and (old state).job_at(key.0, key.1) is some(earlier)
       and state.job_at(key.0, key.1) is some(later)
       and later.is_canceled == earlier.is_canceled
       and later.method == earlier.method
-      and ((old state).frame_at(key, frame) is none or later.is_done() == earlier.is_done())
+      and (((old state).frame_at(key, frame) is none and not is_cut)
+        or later.is_done() == earlier.is_done())
   }
 
   claim if succeeds and (old state).is_valid() and state.job_at(key.0, key.1)?.is_open() == true {
@@ -159,13 +161,14 @@ fn set_frame(
   shots = methods.lend_pace(edit state, viewer, job_id)
   spec lent = state
   var job = access.job(state, viewer, job_id)
-  if replaced is none { job.frames_done += 1 }
+  is_progress = replaced is none and frame <= shots[shot_number - 1].plan.frames
+  if is_progress { job.frames_done += 1 }
   job.spent = shots.sum(each => each.spent)
   state.jobs.put((id, job_id), Private(id, job))
 
   var project = access.project(state, viewer)
   added = render.ms - (replaced?.ms else 0)
-  charge(edit project.ledger, job_id, job, added, total_estimate(shots), is_new: replaced is none)
+  charge(edit project.ledger, job_id, job, added, total_estimate(shots), is_progress)
   state.projects.put(id, Private(id, project))
   proof if (old state).is_valid() {
     prove (old state).is_job_valid(id, job_id)
@@ -181,7 +184,7 @@ fn set_frame(
         prove earlier.size == shots.size
 
         // Other shots may have borrowed a new pace, but only this one counts another frame or time.
-        totals_count_once(earlier, shots, shot_number - 1, render, replaced)
+        totals_count_once(earlier, shots, shot_number - 1, frame, render, replaced)
       }
     }
 
@@ -217,7 +220,7 @@ fn save_frame(
   claim if succeeds and was.has_valid_shots() {
     was.shot_at(key) is some(earlier)
       and state.shot_at(key) is some(later)
-      and later.counts_instead(earlier, render, result)
+      and later.counts_instead(earlier, frame, render, result)
   }
 
   id = viewer.project_id()
@@ -235,7 +238,7 @@ fn save_frame(
       if was.has_frames(key, before)
           and earlier.is_current(before)
           and earlier.plan.covers(before) {
-        later.counts_instead(earlier, render, replaced) and later.plan.covers(finished)
+        later.counts_instead(earlier, frame, render, replaced) and later.plan.covers(finished)
       }
     } by {
       prove 1 <= frame <= later.plan.frames
@@ -271,11 +274,11 @@ spec fn has_revised(was: State, now: State, key: ShotKey) -> Bool {
     and later.method() == earlier.method()
 }
 
-// Charges for a frame of `job`, which already counts it as finished. `added` is a new frame's time,
-// or what a correction adds to one.
-fn charge(edit ledger: Ledger, job_id: Str, job: Job, added: Int, estimate: Ms, is_new: Bool) {
+// Charges for a frame that `job` already counts. `added` is a new frame's time, or what a
+// correction adds to one. `is_progress` says whether the job has one less frame to render.
+fn charge(edit ledger: Ledger, job_id: Str, job: Job, added: Int, estimate: Ms, is_progress: Bool) {
   spec was = old ledger
-  spec ends = is_new and job.is_done() and not job.is_canceled
+  spec ends = is_progress and job.is_done() and not job.is_canceled
   spec was_open = job.is_open() or ends
   claim ledger.allowance == was.allowance and ledger.spent == was.spent + added
   claim if was_open { was.lines_for(job_id) > 0 }
@@ -290,7 +293,10 @@ fn charge(edit ledger: Ledger, job_id: Str, job: Job, added: Int, estimate: Ms, 
       or (ledger.is_overrun(was) and ledger.holds_nothing_for(job_id))
   }
 
-  if job.is_canceled or (job.is_done() and not is_new) { return ledger.record_late_frame(added) }
+  if job.is_canceled or (job.is_done() and not is_progress) {
+    return ledger.record_late_frame(added)
+  }
+
   at = ledger.find(job_id) else panic("a job is open until it's done or canceled")
   ledger.record_frame(at, added, estimate)
   if job.is_done() { ledger.close(at) }
@@ -300,14 +306,18 @@ fn charge(edit ledger: Ledger, job_id: Str, job: Job, added: Int, estimate: Ms, 
 type Source = real | test_frame | neighbors
 
 data FrameView { frame: Int, source: Source, seconds: Seconds, quality: Quality, pace: Pace? }
-data FrameList is Json { frames: List<FrameView> }
+
+// `cut` has the finished frames that are past the shot's end.
+data FrameList is Json { frames: List<FrameView>, cut: List<FrameView> }
 
 fn list(caller: SignedIn<Text>, request: Request, project: Str, job: Str, shot: Int) -> FrameList {
   database.read(request, state => {
     viewer = access.viewer_for(state, caller, project)
     found = access.shot(state, viewer, job, shot)
     timeline = found.plan.timeline(access.finished_frames(state, viewer, job, shot))
-    FrameList { frames: views(found, timeline) }
+    var frames = views(found, timeline)
+    cut = frames.split_off(found.plan.frames).filter(frame => frame.source is :real)
+    FrameList { frames, cut }
   })
 }
 

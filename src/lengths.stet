@@ -75,7 +75,7 @@ fn set_length(edit state: State, viewer: Viewer, job_id: Str, number: Int, frame
       and state.jobs.row((key.0, key.1))?.owner == key.0
       and was.job_at(key.0, key.1) is some(earlier)
       and state.job_at(key.0, key.1) is some(later)
-      and later == Job { ..earlier, frames: later.frames }
+      and later == Job { ..earlier, frames: later.frames, frames_done: later.frames_done }
   }
 
   id = viewer.project_id()
@@ -87,6 +87,7 @@ fn set_length(edit state: State, viewer: Viewer, job_id: Str, number: Int, frame
   spec lent = state
   var job = access.job(state, viewer, job_id)
   job.frames = shots.sum(each => each.plan.frames)
+  job.frames_done = shots.sum(each => each.frames_done)
   state.jobs.put((id, job_id), Private(id, job))
 
   var project = access.project(state, viewer)
@@ -129,11 +130,9 @@ fn save_length(edit state: State, viewer: Viewer, job_id: Str, number: Int, fram
       and state.shot_at(key)?.method() == was.shot_at(key)?.method()
   }
 
-  // The shot still counts every one of its finished frames.
+  // The shot is still charged for every one of its finished frames.
   claim if succeeds and was.has_valid_shots() {
-    state.has_valid_shots()
-      and state.shot_at(key)?.frames_done == was.shot_at(key)?.frames_done
-      and state.shot_at(key)?.spent == was.shot_at(key)?.spent
+    state.has_valid_shots() and state.shot_at(key)?.spent == was.shot_at(key)?.spent
   }
 
   id = viewer.project_id()
@@ -149,12 +148,10 @@ fn save_length(edit state: State, viewer: Viewer, job_id: Str, number: Int, fram
       if was.has_frames(key, before)
           and earlier.is_current(before)
           and earlier.plan.covers(before) {
-        later.plan.covers(finished)
-          and later.frames_done == earlier.frames_done
-          and later.spent == earlier.spent
+        later.plan.covers(finished) and later.spent == earlier.spent
       }
     } by {
-      later.counts_the_same(earlier, finished, before)
+      later.spends_the_same(earlier, finished, before)
     }
 
     prove identical(state.shot_at(key), some(later))

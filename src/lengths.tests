@@ -159,7 +159,7 @@ test "nobody can cut a finished frame" with scenarios {
     expect team.snapshot(job) == before
     expect standing(resize(team.artist, job, 15))
       == "running: spent 1.00, estimate 14.00, reserved 17.50"
-    expect finish(team.farm, job, frame: 16, hours: 1).status() == 404
+    expect finish(team.farm, job, frame: 16, hours: 1).status() == 200
   })
 }
 
@@ -278,7 +278,7 @@ test "a length that's retried under its key doesn't undo a newer one" with scena
   })
 }
 
-test "when a cut races a report of a frame that it drops, just one of them works" with scenarios {
+test "when a cut races a report of a frame that it drops, the frame is charged" with scenarios {
   with_server(() => {
     team = team_with(60)
     job = team.add_usual_job()
@@ -287,12 +287,12 @@ test "when a cut races a report of a frame that it drops, just one of them works
       else => resize(team.artist, job, 12).status()
     }))
 
-    if statuses[0] == 200 {
+    if statuses[1] == 409 {
       expect statuses == [200, 409]
       expect standing(team.lead.get(job)) == "running: spent 1.00, estimate 19.00, reserved 23.75"
     } else {
-      expect statuses == [404, 200]
-      expect standing(team.lead.get(job)) == "running: spent 0.00, estimate 12.00, reserved 15.00"
+      expect statuses == [200, 200]
+      expect standing(team.lead.get(job)) == "running: spent 1.00, estimate 12.00, reserved 15.00"
     }
   })
 }

@@ -21,6 +21,7 @@ fn set_up_customer(name: Str) -> Customer {
   for quality in Quality.all { expect correct(lead, job, 1, 2, 1, quality).status() == 200 }
   for method in Method.all { expect switch_to(lead, job, method).status() == 200 }
   for frames in [3, 2] { expect resize(artist, job, frames).status() == 200 }
+  expect finish(lead, job, frame: 3, hours: 1).status() == 200
   cheaper = `{"shots":[{"shot":1,"quality":"standard"},{"shot":2,"quality":"final"}]}`
   expect artist.post("{job}/mix", cheaper).status() == 200
   expect artist.post("{add_job(artist, project, shots, name, :pace)}/cancel", "").status() == 200

@@ -93,8 +93,8 @@ spec fn time_left(pace: Int, frames: [Frame], baselines: [FrameMs], at: Int) -> 
   }
 }
 
-spec fn unfinished_total(frames: [Frame], baselines: [FrameMs], paces: [Pace]) -> Int {
-  range_list(0, frames.size).sum(at => time_left(paces.get(at) else 0, frames, baselines, at))
+spec fn unfinished_total(frames: [Frame], baselines: [FrameMs], paces: [Pace], count: Int) -> Int {
+  range_list(0, count).sum(at => time_left(paces.get(at) else 0, frames, baselines, at))
 }
 
 // The draft time of the unfinished frames among the first `count`, if they all go at one pace.
@@ -104,9 +104,9 @@ pub spec fn total_at(pace: Int, frames: [Frame], baselines: [FrameMs], count: In
 
 // ## Lemmas
 
-pub proof fn total_as_tested(frames: [Frame], baselines: [FrameMs]) {
-  claim total_at(100, frames, baselines, frames.size)
-    == estimate.unfinished_total(frames, baselines, frames.size)
+pub proof fn total_as_tested(frames: [Frame], baselines: [FrameMs], count: Int) {
+  claim total_at(100, frames, baselines, count)
+    == estimate.unfinished_total(frames, baselines, count)
 }
 
 // Whether the sample before `first` is further from `at` than the one that took its place.

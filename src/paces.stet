@@ -165,21 +165,21 @@ pub fn of_frames(frames: [Frame], baselines: [FrameMs], fallback: Pace) -> List<
   paces
 }
 
-// Returns the draft time of the frames that are still to be rendered.
-pub fn draft_left(frames: [Frame], baselines: [FrameMs], fallback: Pace) -> DraftMs {
-  require baselines.size == frames.size <= max_frames
-  claim result == unfinished_total(frames, baselines, of_frames(frames, baselines, fallback))
-  claim if finished_count(frames) < 3 {
-    result == total_at(fallback, frames, baselines, frames.size)
-  }
+// Returns the draft time of the unfinished frames among the first `length`. The later frames have
+// been cut, and only guide those.
+pub fn draft_left(frames: [Frame], baselines: [FrameMs], fallback: Pace, length: Size) -> DraftMs {
+  require baselines.size == frames.size, length <= frames.size <= max_frames
+  claim result
+    == unfinished_total(frames, baselines, of_frames(frames, baselines, fallback), length)
+  claim if finished_count(frames) < 3 { result == total_at(fallback, frames, baselines, length) }
 
   // A finished shot holds no hours back, and no unfinished frame is taken to be free.
-  claim (result == 0) == frames.all(frame => frame is :finished(_))
-  claim result >= frames.count(frame => frame is not :finished(_))
+  claim (result == 0) == frames[..length].all(frame => frame is :finished(_))
+  claim result >= frames[..length].count(frame => frame is not :finished(_))
 
   paces = of_frames(frames, baselines, fallback)
   var total = 0
-  for at, frame in frames {
+  for at, frame in frames[..length] {
     invariant if finished_count(frames) < 3 { total == total_at(fallback, frames, baselines, at) }
 
     if frame is not :finished(_) { total += draft_ms(paces[at], baselines[at]) }

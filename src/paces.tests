@@ -52,6 +52,7 @@ test "paces agree with a plain search for the nine nearest" (drawn: Drawn, fallb
 
   var left = 0
   for at, pace in of_frames(frames, baselines, fallback) {
+    expect draft_left(frames, baselines, fallback, at) == left
     nearest = finished.sorted_by(((other, _)) => ((other - at).abs(), other)).map(pair => pair.1)
     if frames[at] is :finished(_) {
       expect pace == nearest[0]
@@ -63,5 +64,5 @@ test "paces agree with a plain search for the nine nearest" (drawn: Drawn, fallb
     left += Int(min((i128(pace) * baselines[at] + 99) / 100, 2_592_000_000))
   }
 
-  expect draft_left(frames, baselines, fallback) == left
+  expect draft_left(frames, baselines, fallback, frames.size) == left
 }

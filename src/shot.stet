@@ -13,13 +13,19 @@ import ./tally { Tally }
 pub type FrameNumber = Int where 1 <= it <= max_frames
 
 // What the artist asked for. `tests` has the draft time of each test frame, at the shot's size.
+//
+// `frames` is its present length, and it once had `frames_cut` more. Those needn't be rendered, but
+// the farm may still report them, and their times guide the other frames' estimates.
 pub data Plan {
   name: Name,
   frames: FrameNumber,
   size: ImageSize,
   minimum: Quality,
   tests: Map<Int, FrameMs>,
-}
+  frames_cut: Size = 0,
+} where frames + frames_cut <= max_frames
+
+pub fn Plan.greatest_length(self) -> FrameNumber { @frames + @frames_cut }
 
 // How a job is estimated. src/estimate.stet has the first way, and src/paces.stet the second.
 pub type Method = neighbors | pace
@@ -28,8 +34,9 @@ pub Method is Json
 // What a shot's estimate goes by. In a `pace` job, a shot borrows a pace until it has its own.
 pub type Basis = neighbors | own_pace(Pace) | borrowed_pace(Pace, Tally)
 
-// `spent` is the real time of the `frames_done` finished frames, and `draft_left` is the draft time
-// of the others.
+// Of the frames within its present length, `frames_done` are finished, and `draft_left` is the
+// draft time of the others. `spent` is the real time of every finished frame, even one that's been
+// cut.
 pub type Shot {
   pub readonly plan: Plan,
   pub readonly quality: Quality,
@@ -57,7 +64,7 @@ pub fn Shot.start(take plan: Plan, quality: Quality, method: Method) -> Shot? {
       and shot.quality == quality
       and shot.frames_done == 0
       and shot.spent == 0
-      and shot.draft_left == estimate.draft_left(plan.timeline(Map()))
+      and shot.draft_left == estimate.draft_left(plan.timeline(Map()), plan.frames)
   }
 
   claim if result is some(shot) { shot.is_current(Map()) and shot.is_as_tested(method) }
@@ -76,15 +83,16 @@ pub fn Shot.start(take plan: Plan, quality: Quality, method: Method) -> Shot? {
   prove can_estimate(tested)
   prove every baselines: List<FrameMs> {
     if plan.has_baselines(baselines) {
-      paces.total_at(100, tested, baselines, tested.size) == estimate.draft_left(tested)
+      paces.total_at(100, tested, baselines, plan.frames)
+        == estimate.draft_left(tested, plan.frames)
     }
   } by {
     prove baselines == estimate.draft_times(tested)
-    paces.total_as_tested(tested, baselines)
+    paces.total_as_tested(tested, baselines, plan.frames)
   }
 
-  prove draft_left == estimate.draft_left(tested)
-  prove adds_up_to(tested, 0, 0)
+  prove draft_left == estimate.draft_left(tested, plan.frames)
+  prove plan.adds_up_to(tested, 0, 0)
   Shot { plan, quality, frames_done: 0, spent: 0, draft_left, basis }
 }
 
@@ -111,13 +119,13 @@ pub fn Shot.borrowed_pace(self) -> Pace? {
 pub fn Shot.revise(edit self, finished: Map<Int, Render>) {
   spec frames = (old @plan).timeline(finished)
   claim identical(@plan, old @plan) and @quality == old @quality
-  claim @frames_done == frames.count(frame => frame is :finished(_))
+  claim @frames_done == frames[..@plan.frames].count(frame => frame is :finished(_))
   claim @spent == frames.sum(frame => if frame is :finished(render) { Int(render.ms) } else { 0 })
-  claim if @method() is :neighbors { @draft_left == estimate.draft_left(frames) }
+  claim if @method() is :neighbors { @draft_left == estimate.draft_left(frames, @plan.frames) }
   claim @is_current(finished) and @method() == (old self).method()
 
   timeline = @plan.timeline(finished)
-  @frames_done = timeline.count(frame => frame is :finished(_))
+  @frames_done = timeline[..@plan.frames].count(frame => frame is :finished(_))
   @spent = timeline.sum(frame => frame.real_ms())
   (@basis, @draft_left) = @plan.estimate(timeline, @method(), @borrowed_pace() else as_tested)
 }
@@ -143,7 +151,7 @@ pub fn Shot.set_length(edit self, frames: FrameNumber, finished: Map<Int, Render
   tests = @plan.tests.filter((frame, _) => frame <= frames)
   if tests.is_empty() { fail BadCut.drops_every_test }
   if finished.any((frame, _) => frame > frames) { fail BadCut.drops_finished_frame }
-  @plan = Plan { ..@plan, frames, tests }
+  @plan = Plan { ..@plan, frames, tests, frames_cut: max(@plan.greatest_length() - frames, 0) }
   @revise(finished)
 }
 
@@ -157,7 +165,8 @@ pub fn Plan.is_resized(self, earlier: Plan) -> Bool {
   claim if result { @minimum == earlier.minimum and @size == earlier.size }
 
   kept = earlier.tests.filter((frame, _) => frame <= @frames)
-  self == Plan { ..earlier, frames: @frames, tests: kept }
+  self == Plan { ..earlier, frames: @frames, tests: kept, frames_cut: @frames_cut }
+    and @greatest_length() == max(earlier.greatest_length(), @frames)
 }
 
 // Estimates the shot by `method`, from the finished frames that it already counts. It borrows
@@ -199,12 +208,14 @@ pub fn Shot.borrow(edit self, lent: Pace) -> Bool {
 fn Plan.estimate(self, frames: [Frame], method: Method, lent: Pace) -> (Basis, DraftMs) {
   claim @is_estimate(frames, result.0, result.1) and result.0.follows(method, lent)
 
-  if method is :neighbors { return (:neighbors, estimate.draft_left(frames)) }
+  if method is :neighbors { return (:neighbors, estimate.draft_left(frames, @frames)) }
   baselines = @baselines()
   match paces.of_shot(frames, baselines) {
-    some(own) => (:own_pace(own), paces.draft_left(frames, baselines, as_tested))
-    none =>
-      (:borrowed_pace(lent, Tally(frames, baselines)), paces.draft_left(frames, baselines, lent))
+    some(own) => (:own_pace(own), paces.draft_left(frames, baselines, as_tested, @frames))
+    none => (
+      :borrowed_pace(lent, Tally(frames, baselines, @frames)),
+      paces.draft_left(frames, baselines, lent, @frames),
+    )
   }
 }
 
@@ -231,14 +242,19 @@ spec fn Plan.has_totals(
   opaque
   any frames: List<Frame> {
     @is_timeline(finished, frames)
-      and adds_up_to(frames, done, spent)
+      and @adds_up_to(frames, done, spent)
       and @is_estimate(frames, basis, left)
   }
 }
 
-spec fn adds_up_to(frames: [Frame], done: Int, spent: Int) -> Bool {
-  done == frames.count(frame => frame is :finished(_))
-    and spent == frames.sum(frame => if frame is :finished(render) { Int(render.ms) } else { 0 })
+spec fn Plan.adds_up_to(self, frames: [Frame], done: Int, spent: Int) -> Bool {
+  @frames <= frames.size
+    and done == frames[..@frames].count(frame => frame is :finished(_))
+    and spent == real_total(frames)
+}
+
+spec fn real_total(frames: [Frame]) -> Int {
+  frames.sum(frame => if frame is :finished(render) { Int(render.ms) } else { 0 })
 }
 
 spec fn can_estimate(frames: [Frame]) -> Bool {
@@ -246,12 +262,13 @@ spec fn can_estimate(frames: [Frame]) -> Bool {
 }
 
 spec fn Plan.is_estimate(self, frames: [Frame], basis: Basis, left: Int) -> Bool {
+  if frames.size < @frames { return false }
   if basis is :neighbors {
-    return can_estimate(frames) and left == estimate.draft_left(frames)
+    return can_estimate(frames) and left == estimate.draft_left(frames, @frames)
   }
 
   any baselines: List<FrameMs> {
-    @has_baselines(baselines) and is_by_pace(frames, baselines, basis, left)
+    @has_baselines(baselines) and @is_by_pace(frames, baselines, basis, left)
   }
 }
 
@@ -265,21 +282,28 @@ spec fn Plan.has_baselines(self, baselines: [FrameMs]) -> Bool {
   }
 }
 
-spec fn is_by_pace(frames: [Frame], baselines: [FrameMs], basis: Basis, left: Int) -> Bool {
-  baselines.size == frames.size and frames.size <= max_frames and match basis {
+spec fn Plan.is_by_pace(
+  self,
+  frames: [Frame],
+  baselines: [FrameMs],
+  basis: Basis,
+  left: Int,
+) -> Bool {
+  baselines.size == frames.size and @frames <= frames.size <= max_frames and match basis {
     :neighbors => false
     :own_pace(pace) => paces.of_shot(frames, baselines) == pace
-      and left == paces.draft_left(frames, baselines, as_tested)
+      and left == paces.draft_left(frames, baselines, as_tested, @frames)
     :borrowed_pace(pace, unfinished) => paces.finished_count(frames) < 3
-      and left == paces.total_at(pace, frames, baselines, frames.size)
-      and unfinished.sums_up(frames, baselines, frames.size)
+      and left == paces.total_at(pace, frames, baselines, @frames)
+      and unfinished.sums_up(frames, baselines, @frames)
   }
 }
 
 // The finished frames make just one timeline, so that's the one that a current shot goes by.
 proof fn Shot.is_current_on(self, finished: Map<Int, Render>, frames: List<Frame>) {
   require @is_current(finished), @plan.is_timeline(finished, frames)
-  claim adds_up_to(frames, @frames_done, @spent) and @plan.is_estimate(frames, @basis, @draft_left)
+  claim @plan.adds_up_to(frames, @frames_done, @spent)
+    and @plan.is_estimate(frames, @basis, @draft_left)
 
   prove every other: List<Frame> {
     if @plan.is_timeline(finished, other) { other == frames }
@@ -306,7 +330,7 @@ pub spec fn Shot.is_reestimated(self, earlier: Shot) -> Bool {
 
 // A real time replaces whatever else was known of its frame, even a test.
 spec fn Plan.is_timeline(self, finished: Map<Int, Render>, frames: [Frame]) -> Bool {
-  frames.size == @frames and every at in 0..@frames {
+  frames.size == @greatest_length() and every at in 0..frames.size {
     match frames[at] {
       :finished(render) => finished.get(at + 1) == render
       :tested(ms) => not finished.has(at + 1) and @tests.get(at + 1) == ms
@@ -315,9 +339,17 @@ spec fn Plan.is_timeline(self, finished: Map<Int, Render>, frames: [Frame]) -> B
   }
 }
 
-// Whether the shot counts `render` in place of `replaced`, or as one more frame if that's none.
-pub spec fn Shot.counts_instead(self, earlier: Shot, render: Render, replaced: Render?) -> Bool {
-  @frames_done == earlier.frames_done + (if replaced is none { 1 } else { 0 })
+// Whether the shot counts `render` in place of `replaced`. If that's none, one more frame is done,
+// unless it's a cut one.
+pub spec fn Shot.counts_instead(
+  self,
+  earlier: Shot,
+  frame: Int,
+  render: Render,
+  replaced: Render?,
+) -> Bool {
+  @frames_done
+      == earlier.frames_done + (if replaced is none and frame <= @plan.frames { 1 } else { 0 })
     and @spent == earlier.spent + render.ms - (replaced?.ms else 0)
 }
 
@@ -330,11 +362,11 @@ pub proof fn Shot.counts_once(
   render: Render,
   before: Map<Int, Render>,
 ) {
-  require identical(@plan, earlier.plan), 1 <= frame <= @plan.frames
+  require identical(@plan, earlier.plan), 1 <= frame <= @plan.greatest_length()
   require @is_current(finished), earlier.is_current(before)
   require finished.get(frame) == render
   require every other: Int { other == frame or finished.get(other) == before.get(other) }
-  claim @counts_instead(earlier, render, before.get(frame))
+  claim @counts_instead(earlier, frame, render, before.get(frame))
 
   prove every was: List<Frame> {
     every now: List<Frame> {
@@ -367,14 +399,17 @@ pub spec fn Shot.is_lowered(self, earlier: Shot) -> Bool {
 }
 
 pub spec fn Plan.covers(self, finished: Map<Int, Render>) -> Bool {
-  every number: Int { not finished.has(number) or 1 <= number <= @frames }
+  every number: Int {
+    not finished.has(number) or 1 <= number <= @greatest_length()
+  }
 }
 
-// Returns what's known of each frame, given the finished ones by their numbers.
+// Returns what's known of each frame that the shot has had, given the finished ones by their
+// numbers.
 pub fn Plan.timeline(self, finished: Map<Int, Render>) -> List<Frame> {
   claim @is_timeline(finished, result)
 
-  List.filled_by(@frames, at => @frame(at + 1, finished))
+  List.filled_by(@greatest_length(), at => @frame(at + 1, finished))
 }
 
 fn Plan.frame(self, number: Int, finished: Map<Int, Render>) -> Frame {

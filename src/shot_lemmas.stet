@@ -13,22 +13,24 @@ pub proof fn totals_count_once(
   was: [Shot],
   now: [Shot],
   changed: Int,
+  frame: Int,
   render: Render,
   replaced: Render?,
 ) {
   require was.size == now.size, 0 <= changed < was.size
-  require now[changed].counts_instead(was[changed], render, replaced)
+  require now[changed].counts_instead(was[changed], frame, render, replaced)
   require now[changed].plan.frames == was[changed].plan.frames
   require every at in 0..was.size { at == changed or now[at].is_reestimated(was[at]) }
   claim now.sum(shot => Int(shot.plan.frames)) == was.sum(shot => Int(shot.plan.frames))
   claim now.sum(shot => Int(shot.frames_done))
-    == was.sum(shot => Int(shot.frames_done)) + if replaced is none { 1 } else { 0 }
+    == was.sum(shot => Int(shot.frames_done))
+      + if replaced is none and frame <= was[changed].plan.frames { 1 } else { 0 }
   claim now.sum(shot => Int(shot.spent))
     == was.sum(shot => Int(shot.spent)) + render.ms - (replaced?.ms else 0)
 }
 
-// A shot counts the same finished frames at any length that includes them all.
-pub proof fn Shot.counts_the_same(
+// A shot has spent the same on its finished frames at any length.
+pub proof fn Shot.spends_the_same(
   self,
   earlier: Shot,
   finished: Map<Int, Render>,
@@ -36,50 +38,45 @@ pub proof fn Shot.counts_the_same(
 ) {
   require @is_current(finished), earlier.is_current(before)
   require @plan.covers(finished), earlier.plan.covers(before)
+  require earlier.plan.greatest_length() <= @plan.greatest_length()
   require every number: Int { finished.get(number) == before.get(number) }
-  claim @frames_done == earlier.frames_done and @spent == earlier.spent
+  claim @spent == earlier.spent
 
   prove every was: List<Frame> {
     every now: List<Frame> {
       if earlier.plan.is_timeline(before, was) and @plan.is_timeline(finished, now) {
-        @frames_done == earlier.frames_done and @spent == earlier.spent
+        @spent == earlier.spent
       }
     }
   } by {
     earlier.is_current_on(before, was)
     @is_current_on(finished, now)
-    if was.size <= now.size {
-      same_renders_add_up(was, now, earlier.frames_done, earlier.spent)
-    } else {
-      same_renders_add_up(now, was, @frames_done, @spent)
-    }
+    same_renders_add_up(was, now)
   }
 }
 
-proof fn same_renders_add_up(short: [Frame], long: [Frame], done: Int, spent: Int) {
-  require short.size <= long.size, adds_up_to(short, done, spent)
+proof fn same_renders_add_up(short: [Frame], long: [Frame]) {
+  require short.size <= long.size
   require every at in 0..short.size {
     if short[at] is :finished(_) or long[at] is :finished(_) { short[at] == long[at] }
   }
 
   require every at in short.size..long.size { long[at] is not :finished(_) }
-  claim adds_up_to(long, done, spent)
+  claim real_total(long) == real_total(short)
 
-  prove adds_up_to(long[..short.size], done, spent)
+  prove real_total(long[..short.size]) == real_total(short)
 
   // The frames that only the longer shot has add nothing.
-  prove adds_up_to(long[short.size..], 0, 0)
+  prove real_total(long[short.size..]) == 0
 }
 
-// A job's length moves just as that of its shot at `changed` does, and its other totals stay.
+// A job's length moves just as that of its shot at `changed` does, and it has spent the same.
 pub proof fn totals_follow_length(was: [Shot], now: [Shot], changed: Int) {
   require was.size == now.size, 0 <= changed < was.size
-  require now[changed].frames_done == was[changed].frames_done
   require now[changed].spent == was[changed].spent
   require every at in 0..was.size { at == changed or now[at].is_reestimated(was[at]) }
   claim now.sum(shot => Int(shot.plan.frames))
     == was.sum(shot => Int(shot.plan.frames)) + now[changed].plan.frames - was[changed].plan.frames
-  claim now.sum(shot => Int(shot.frames_done)) == was.sum(shot => Int(shot.frames_done))
   claim now.sum(shot => Int(shot.spent)) == was.sum(shot => Int(shot.spent))
 }
 

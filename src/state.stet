@@ -139,7 +139,9 @@ fn guard_charges(before: State, after: State, edit tx: Tx) {
 
   shots_revised = frames.all_changes(before.frames, ((project, job, number, _), _, _) => {
     key = (project, job, number)
-    shots.get(key) is some(row) and peek(row).frames_done == frames.count_under(key)
+    row = shots.get(key) else return false
+    last = (project, job, number, Int(peek(row).plan.frames))
+    peek(row).frames_done == frames.all().under(key).through(last).count()
   })
 
   is_revised = shots_revised and keeps_estimates_current(before, after)

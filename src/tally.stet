@@ -11,12 +11,12 @@ pub type Endings = List<Size> where it.size == 100
 // `hundreds` is the total of the baselines without their last two digits.
 pub data Tally { hundreds: Size, endings: Endings, longest: FrameMs }
 
-pub fn Tally.new(frames: [Frame], baselines: [FrameMs]) -> Tally {
-  require baselines.size == frames.size
-  claim result.sums_up(frames, baselines, frames.size)
+pub fn Tally.new(frames: [Frame], baselines: [FrameMs], length: Size) -> Tally {
+  require baselines.size == frames.size, length <= frames.size
+  claim result.sums_up(frames, baselines, length)
 
   var tally = Tally { hundreds: 0, endings: List.filled(100, Size(0)), longest: 1 }
-  for at, frame in frames {
+  for at, frame in frames[..length] {
     if frame is not :finished(_) { tally.add(baselines[at]) }
   }
 

@@ -10,7 +10,7 @@ pub spec fn State.has_valid_shots(self) -> Bool {
 }
 
 // A shot counts each of its saved frames at its real time, and estimates only the others. No frame
-// is saved for a shot that doesn't exist, or past the end of one that does.
+// is saved for a shot that doesn't exist, or past the greatest length of one that does.
 pub spec fn State.is_shot_valid(self, key: ShotKey) -> Bool {
   opaque
   shot = @shot_at(key) else return @has_frames(key, Map())
