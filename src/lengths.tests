@@ -116,31 +116,34 @@ test "a cut frame that overruns pauses its job, and then uses another's margin" 
   })
 }
 
-test "a test frame that's dropped doesn't come back" with scenarios {
+test "a test frame that's cut goes on guiding its shot" with scenarios {
   method = each(Method.all)
   with_server(() => {
     team = team_with(60)
-    rising = tested_shot(5, :final, [(1, 3_600), (5, 18_000)])
+    rising = tested_shot(20, :final, [(1, 3_600), (20, 36_000)])
     job = add_job(team.artist, team.project, [rising], method: method)
-    expect hours(team.artist.get(job), "estimate") == "15.00"
-    expect hours(resize(team.artist, job, 4), "estimate") == "4.00"
-    expect hours(resize(team.artist, job, 5), "estimate") == "5.00"
-    expect team.artist.get("{job}/shots/1/frames").text_at("frames.4.source") == "neighbors"
+    expect standing(team.artist.get(job)) == "paused: spent 0.00, estimate 110.01, reserved 0.00"
+    expect hours(resize(team.artist, job, 19), "estimate") == "100.01"
+    expect hours(resize(team.artist, job, 20), "estimate") == "110.01"
+    expect team.artist.get("{job}/shots/1/frames").text_at("frames.19.source") == "test_frame"
+
+    lowered = team.artist.post("{job}/mix", `{"shots":[{"shot":1,"quality":"standard"}]}`)
+    expect lowered.text_at("status") == "paused" and hours(lowered, "needs") == "8.76"
   })
 }
 
-test "a cut has to leave a test frame" with scenarios {
+test "a shot can be cut short of all its test frames" with scenarios {
+  method = each(Method.all)
   with_server(() => {
     team = team_with(60)
-    job = add_job(team.artist, team.project, [tested_shot(20, :final, [(10, 3_600)])])
-    before = team.snapshot(job)
-    expect refusal_in(resize(team.artist, job, 9)) == "409 no_test_frame"
-    expect team.snapshot(job) == before
-    expect hours(resize(team.artist, job, 10), "estimate") == "10.00"
+    tested_late = tested_shot(20, :final, [(10, 3_600)])
+    job = add_job(team.artist, team.project, [tested_late], method: method)
+    cut = resize(team.artist, job, 9)
+    expect cut.status() == 200 and hours(cut, "estimate") == "9.00"
 
-    // Finished frames on either side of the cut make no difference.
-    for frame in [1, 10] { _ = finish(team.farm, job, frame, hours: 1) }
-    expect refusal_in(resize(team.artist, job, 9)) == "409 no_test_frame"
+    kill()
+    start([])
+    expect team.artist.get(job).body == cut.body
   })
 }
 
@@ -177,7 +180,7 @@ test "a cut shot keeps its borrowed pace, and its job stays paused" with scenari
   })
 }
 
-test "dropping a test moves its shot's pace, and so a cut may pause the job" with scenarios {
+test "cutting a test frame moves no pace" with scenarios {
   with_server(() => {
     team = team_with(45)
     rising = tested_shot(5, :final, [(1, 3_600), (5, 18_000)])
@@ -186,8 +189,8 @@ test "dropping a test moves its shot's pace, and so a cut may pause the job" wit
     expect team.artist.get(job).int_at("pace") == 100
 
     cut = resize(team.artist, job, 4)
-    expect cut.int_at("pace") == 200 and hours(cut, "shots.1.estimate") == "40.00"
-    expect standing(cut) == "paused: spent 6.00, estimate 42.00, reserved 36.25"
+    expect cut.int_at("pace") == 100 and hours(cut, "shots.1.estimate") == "20.00"
+    expect standing(cut) == "running: spent 6.00, estimate 24.00, reserved 30.00"
   })
 }
 
