@@ -2,9 +2,11 @@
 // each.
 import tasks
 import server/scenarios { Reply, kill, start }
+import ./amounts { Seconds }
+import ./estimate { FrameMs }
 import ./scenes {
-  Team, add_job, add_member, correct, finish, hours, new_shot, resize, sign_up, standing, team_with,
-  tested_shot, with_server,
+  Team, add_job, add_member, correct, finish, hours, ms_at, new_shot, resize, sign_up, standing,
+  team_with, tested_shot, with_server,
 }
 import ./shot { Method }
 import ./shot_list { NewShot }
@@ -327,5 +329,72 @@ test "whatever fails, a cut revises the shot, the job and the project, or none" 
 
     expect hours(resize(team.artist, job, 12), "reserved") == "15.00"
     expect left == team.snapshot(job) or (left == before and reply.end is not :status(200))
+  })
+}
+
+const full_length = 24
+
+type Length = Int where 1 <= it <= full_length
+type FrameHours = Int where 1 <= it <= 9
+
+// The shot is given this length, and then these frames are reported.
+data Round { frames: Length, reports: [(Length, FrameHours); 3] }
+
+data ListedFrames is Json { frames: List<json.RawJson>, cut: List<json.RawJson> }
+data Paced is Json { pace: Int? }
+
+// Expects `job` to show what `twin` does of each frame that it has, and to count nothing else.
+fn Team.expect_part_of(self, job: Str, twin: Str) {
+  whole = @lead.get("{twin}/shots/1/frames")
+  listed = json.decode<ListedFrames>(@lead.get("{job}/shots/1/frames").body)
+  (ours, theirs) = (@lead.get(job), @lead.get(twin))
+  var within = List<Text>(), cut = List<Text>(), left = 0
+  for at in 0..full_length {
+    is_real = whole.text_at("frames.{at}.source") == "real"
+    if at < ours.int_at("shots.0.frames") {
+      within.push(whole.json_at("frames.{at}"))
+      if not is_real { left += ms_at(whole, "frames.{at}") }
+    } else if is_real {
+      cut.push(whole.json_at("frames.{at}"))
+    }
+  }
+
+  expect listed.frames.map(frame => copy frame.text()) == within
+  expect listed.cut.map(frame => copy frame.text()) == cut
+  expect ms_at(ours, "shots.0.estimate") == left
+  for field in ["spent", "shots.1"] { expect ours.json_at(field) == theirs.json_at(field) }
+  expect json.decode<Paced>(ours.body) == json.decode<Paced>(theirs.body)
+}
+
+test "at any length, a shot's frames are just as in a twin whose length never changes" (
+  method: Method,
+  tests: [FrameMs; 3],
+  rounds: [Round; 8],
+) with scenarios {
+  set_time_limit(120s)
+  with_server(() => {
+    team = team_with(1_000)
+    var greatest = 16
+    submitted = tested_shot(greatest, :draft, [
+      (4, Seconds.units(tests[0])),
+      (9, Seconds.units(tests[1])),
+      (16, Seconds.units(tests[2])),
+    ])
+
+    // The second shot keeps each job open, and borrows the first one's pace.
+    uncut = NewShot { ..submitted, frames: full_length }
+    job = add_job(team.artist, team.project, [submitted, usual_shot()], method: method)
+    twin = add_job(team.artist, team.project, [uncut, usual_shot()], method: method)
+    for round in rounds {
+      _ = resize(team.artist, job, round.frames)
+      greatest = max(greatest, round.frames)
+      team.expect_part_of(job, twin)
+      for (frame, hours) in round.reports {
+        expect finish(team.farm, job, frame, hours).status()
+          == if frame <= greatest { finish(team.farm, twin, frame, hours).status() } else { 404 }
+      }
+
+      team.expect_part_of(job, twin)
+    }
   })
 }

@@ -8,10 +8,10 @@ import ./scenes { Team, add_job, ms_at, resize, switch_to, team_with, tested_sho
 
 const frames_each = 6
 
-// Its first and last frames were tested when it was submitted. `last` is none once that's been cut.
+// Its first and last frames were tested.
 data ModelShot {
   first: FrameMs,
-  last: FrameMs?,
+  last: FrameMs,
   frames: Int = frames_each,
   real: Map<Int, Int> = Map(),
 }
@@ -25,8 +25,7 @@ fn ModelShot.finished_cut_frames(self) -> List<Int> {
 fn ModelShot.is_finished(self) -> Bool { @real.size - @finished_cut_frames().size == @frames }
 
 fn ModelShot.baseline(self, frame: Int) -> Int {
-  last = @last else return @first
-  @first + ((last - @first) * (min(frame, frames_each) - 1)).ceil_div(frames_each - 1)
+  @first + ((@last - @first) * (min(frame, frames_each) - 1)).ceil_div(frames_each - 1)
 }
 
 fn ModelShot.finished_pace(self, frame: Int) -> Int? {
@@ -131,7 +130,6 @@ test "estimates by pace agree with a plain model, whatever came before" (
           works = is_open and shots[at].real.keys().all(frame => frame <= frames)
           expect resize(team.artist, job, frames, at + 1).status() == if works { 200 } else { 409 }
           if works { shots[at].frames = frames }
-          if works and frames < frames_each { shots[at].last = none }
         }
       }
 
