@@ -24,12 +24,14 @@
 10. However wild any one finished frame is, every pace that an unfinished frame takes lies within the
     range spanned by 100 and the job's other finished frames' paces.
 11. An estimate depends only on the job's present method, shots and finished frames, never on the order
-    of reports, corrections or switches.
+    of reports, corrections, switches or changes of length.
 12. Only a lead switches a job's method. Switching never charges anything, restarts a job, or changes
     another job.
-13. A shot always has at least one test frame, and all of them are within it.
+13. A shot has at least one test frame, and its tests never change.
 14. A change of length never changes any shot's quality, minimum or image size, or another shot's length.
 15. No change of length stops a frame from being reported or corrected.
+16. A change of length never changes a finished frame, a pace, or the estimate of any frame that's in
+    the job both before and after.
 
 ## Other rules that a user would notice
 - Each shot needs a test frame of its own. A test frame is neither finished nor charged.
@@ -42,7 +44,6 @@
   becomes paused keeps its reservation, up to its new cautious amount.
 - A correction, a switch or a change of length heeds its `idempotency-key`, unlike a report, so a late
   retry can't undo a newer one.
-- A length that would drop both a finished frame and every test frame gets `no_test_frame`.
 - A shot is under way only if a frame within its present length is finished, since a cut one doesn't
   show on screen.
 - A second report of a frame is refused if its time or quality isn't the one that's saved. After a

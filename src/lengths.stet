@@ -10,7 +10,6 @@ import ./decisions { find_open }
 import ./estimate { Render }
 import ./job_views
 import ./ledger { Ledger, is_paused_if_short, keeps_the_rest_if_paused }
-import ./methods
 import ./shot { BadCut, FrameNumber, Shot, total_estimate, totals_follow_length }
 import ./state { database, Job, ShotKey, State }
 
@@ -38,8 +37,8 @@ fn change_length(
   })
 }
 
-// Gives a shot of an open job another length, and revises any shots that borrow its job's pace, the
-// job and the project's ledger in turn.
+// Gives a shot of an open job another length, and revises the job and the project's ledger in turn.
+// No pace depends on a length, so the other shots stay as they are.
 fn set_length(edit state: State, viewer: Viewer, job_id: Str, number: Int, frames: FrameNumber) {
   spec was = old state
   spec key = (viewer.project_id(), job_id, number)
@@ -49,13 +48,7 @@ fn set_length(edit state: State, viewer: Viewer, job_id: Str, number: Int, frame
     state.moves_hours_in(was, key.0) and has_resized(was, state, key, frames)
   }
 
-  // Every other shot keeps all of its settings, including its length.
-  claim if succeeds {
-    state.shots.has_same_origin(was.shots) and every other: ShotKey {
-      other == key or state.keeps_or_reestimates(was, key.0, key.1, other)
-    }
-  }
-
+  claim if succeeds { state.shots.differs_only_at(was.shots, key) }
   claim if succeeds
       and was.ledger_at(key.0) is some(earlier)
       and state.ledger_at(key.0) is some(later) {
@@ -82,9 +75,7 @@ fn set_length(edit state: State, viewer: Viewer, job_id: Str, number: Int, frame
   save_length(edit state, viewer, job_id, number, frames)
   spec saved = state
 
-  // Dropping a test may move the baselines of finished frames, and so the job's pace.
-  shots = methods.lend_pace(edit state, viewer, job_id)
-  spec lent = state
+  shots = access.shots(state, viewer, job_id)
   var job = access.job(state, viewer, job_id)
   job.frames = shots.sum(each => each.plan.frames)
   job.frames_done = shots.sum(each => each.frames_done)
@@ -104,7 +95,7 @@ fn set_length(edit state: State, viewer: Viewer, job_id: Str, number: Int, frame
         }
       } by {
         prove was.shot_at((id, job_id, earlier.size + 1)) is none
-        prove lent.shot_at((id, job_id, shots.size + 1)) is none
+        prove saved.shot_at((id, job_id, shots.size + 1)) is none
         prove earlier.size == shots.size
         totals_follow_length(earlier, shots, number - 1)
       }
@@ -116,7 +107,7 @@ fn set_length(edit state: State, viewer: Viewer, job_id: Str, number: Int, frame
     state.is_job_valid_by(id, job_id, shots)
     state.spares_others_with(was, id, job_id)
     state.jobs_stay_valid_with(was, id, job_id)
-    state.shots_stay_valid(lent)
+    state.shots_stay_valid(saved)
   }
 }
 
@@ -169,8 +160,6 @@ spec fn has_resized(was: State, now: State, key: ShotKey, frames: Int) -> Bool {
 
 fn refusal(cut: BadCut) -> error.Error {
   match cut {
-    :drops_every_test =>
-      error.conflict("That length would leave no test frame.", code: "no_test_frame")
     :drops_finished_frame =>
       error.conflict("A frame past that length is already finished.", code: "already_finished")
   }

@@ -47,7 +47,7 @@ pub type Shot {
 }
   claim @quality.weight >= @plan.minimum.weight
   claim not @plan.tests.is_empty()
-  claim every frame, _ in @plan.tests { 1 <= frame <= @plan.frames }
+  claim every frame, _ in @plan.tests { 1 <= frame <= @plan.frames + @plan.frames_cut }
 
 pub Shot is store.Row
 pub Shot is Equal
@@ -130,28 +130,18 @@ pub fn Shot.revise(edit self, finished: Map<Int, Render>) {
   (@basis, @draft_left) = @plan.estimate(timeline, @method(), @borrowed_pace() else as_tested)
 }
 
-pub type BadCut = drops_every_test | drops_finished_frame
+pub type BadCut = | drops_finished_frame
 
-// Moves the shot's end, drops the tests past it, and works its cost out again. A finished frame
-// can't be dropped, since its project has to stay charged for it.
+// Moves the shot's end, and works its cost out again. A finished frame can't be dropped, since its
+// project has to stay charged for it.
 pub fn Shot.set_length(edit self, frames: FrameNumber, finished: Map<Int, Render>) {
   spec was = old self
-  claim succeeds
-    == ((any frame, _ in was.plan.tests { frame <= frames })
-      and every frame, _ in finished { frame <= frames })
+  claim succeeds == every frame, _ in finished { frame <= frames }
   claim if succeeds { @is_resized(was, frames) and @is_current(finished) }
+  claim identical(@plan.tests, was.plan.tests)
 
-  // Just the tests past the new end are dropped, and the others keep their times.
-  claim if succeeds {
-    every frame: Int {
-      @plan.tests.get(frame) == if frame <= frames { was.plan.tests.get(frame) } else { none }
-    }
-  }
-
-  tests = @plan.tests.filter((frame, _) => frame <= frames)
-  if tests.is_empty() { fail BadCut.drops_every_test }
   if finished.any((frame, _) => frame > frames) { fail BadCut.drops_finished_frame }
-  @plan = Plan { ..@plan, frames, tests, frames_cut: max(@plan.greatest_length() - frames, 0) }
+  @plan = Plan { ..@plan, frames, frames_cut: max(@plan.greatest_length() - frames, 0) }
   @revise(finished)
 }
 
@@ -160,12 +150,11 @@ pub spec fn Shot.is_resized(self, earlier: Shot, frames: Int) -> Bool {
   @plan.frames == frames and @plan.is_resized(earlier.plan) and @quality == earlier.quality
 }
 
-// Whether this is `earlier` with its end moved, and without just the tests that are now past it.
+// Whether this is `earlier` with its end moved, and with every frame and test that it had.
 pub fn Plan.is_resized(self, earlier: Plan) -> Bool {
   claim if result { @minimum == earlier.minimum and @size == earlier.size }
 
-  kept = earlier.tests.filter((frame, _) => frame <= @frames)
-  self == Plan { ..earlier, frames: @frames, tests: kept, frames_cut: @frames_cut }
+  self == Plan { ..earlier, frames: @frames, frames_cut: @frames_cut }
     and @greatest_length() == max(earlier.greatest_length(), @frames)
 }
 

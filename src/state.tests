@@ -497,13 +497,15 @@ test "a new length changes no quality and no other length" {
   expect broken == "a new length changes no quality and no other length"
 }
 
-test "a new length comes with the same minimum, size and tests" {
+test "a new length comes with the same minimum, size and tests, and forgets no frame" {
   longer = Plan { ..two_frame_shot().plan, frames: 3 }
   plan = each(
     Plan { ..longer, minimum: :preview },
     Plan { ..longer, size: ImageSize { width: 2, height: 1 } },
     Plan { ..longer, tests: Map.of_pairs([(1, 2)]) },
     Plan { ..longer, tests: Map.of_pairs([(1, 1), (3, 1)]) },
+    Plan { ..longer, frames: 1 },
+    Plan { ..longer, frames: 1, frames_cut: 2 },
   )
 
   other = Private("p", Shot.start(plan, :final, :neighbors) else panic("no minimum is above final"))
