@@ -149,22 +149,36 @@ test "a shot can be cut short of all its test frames" with scenarios {
   })
 }
 
-test "nobody can cut a finished frame" with scenarios {
+test "a shot can be cut short of a finished frame, which stays charged" with scenarios {
   with_server(() => {
     team = team_with(60)
     job = team.add_usual_job()
-    _ = finish(team.farm, job, frame: 15, hours: 1)
-    before = team.snapshot(job)
-    for client in [team.artist, team.lead] {
-      for frames in [1, 14] {
-        expect refusal_in(resize(client, job, frames)) == "409 already_finished"
-      }
-    }
+    _ = finish(team.farm, job, frame: 20, hours: 1)
+    cut = resize(team.artist, job, 12)
+    expect cut.status() == 200
+    expect standing(cut) == "running: spent 1.00, estimate 12.00, reserved 15.00"
+    expect cut.int_at("frames") == 12 and cut.int_at("frames_done") == 0
+    expect team.balance() == "spent 1.00, reserved 15.00, free 44.00, overdrawn 0.00"
+    expect team.artist.get("{job}/shots/1/frames").json_at("cut")
+      == `[{"frame":20,"source":"real","seconds":3600.000,"quality":"final"}]`
+  })
+}
 
-    expect team.snapshot(job) == before
-    expect standing(resize(team.artist, job, 15))
-      == "running: spent 1.00, estimate 14.00, reserved 17.50"
-    expect finish(team.farm, job, frame: 16, hours: 1).status() == 200
+test "finished frames go on setting the pace once they're cut" with scenarios {
+  with_server(() => {
+    team = team_with(100)
+    job = add_job(team.artist, team.project, [usual_shot(), usual_shot()], method: :pace)
+    for frame in 18..=20 { _ = finish(team.farm, job, frame, hours: 2) }
+    whole = team.artist.get(job)
+    expect hours(whole, "shots.0.estimate") == "34.00" and hours(whole, "estimate") == "74.00"
+
+    cut = resize(team.artist, job, 12)
+    expect standing(cut) == "running: spent 6.00, estimate 64.00, reserved 80.00"
+    expect hours(cut, "shots.0.estimate") == "24.00" and hours(cut, "shots.1.estimate") == "40.00"
+    expect cut.int_at("pace") == 200 and cut.int_at("shots.0.pace") == 200
+    listed = team.artist.get("{job}/shots/1/frames")
+    expect listed.int_at("cut.size") == 3
+    for at in 0..3 { expect listed.int_at("cut.{at}.pace") == 200 }
   })
 }
 
