@@ -297,7 +297,7 @@ test "a length that's retried under its key doesn't undo a newer one" with scena
   })
 }
 
-test "when a cut races a report of a frame that it drops, the frame is charged" with scenarios {
+test "when a cut races a report of a frame that it drops, both work" with scenarios {
   with_server(() => {
     team = team_with(60)
     job = team.add_usual_job()
@@ -306,13 +306,8 @@ test "when a cut races a report of a frame that it drops, the frame is charged" 
       else => resize(team.artist, job, 12).status()
     }))
 
-    if statuses[1] == 409 {
-      expect statuses == [200, 409]
-      expect standing(team.lead.get(job)) == "running: spent 1.00, estimate 19.00, reserved 23.75"
-    } else {
-      expect statuses == [200, 200]
-      expect standing(team.lead.get(job)) == "running: spent 1.00, estimate 12.00, reserved 15.00"
-    }
+    expect statuses == [200, 200]
+    expect standing(team.lead.get(job)) == "running: spent 1.00, estimate 12.00, reserved 15.00"
   })
 }
 
@@ -400,7 +395,7 @@ test "at any length, a shot's frames are just as in a twin whose length never ch
     job = add_job(team.artist, team.project, [submitted, usual_shot()], method: method)
     twin = add_job(team.artist, team.project, [uncut, usual_shot()], method: method)
     for round in rounds {
-      _ = resize(team.artist, job, round.frames)
+      expect resize(team.artist, job, round.frames).int_at("shots.0.frames") == round.frames
       greatest = max(greatest, round.frames)
       team.expect_part_of(job, twin)
       for (frame, hours) in round.reports {

@@ -276,7 +276,7 @@ fn Model.switch(edit self, team: Team, at: Int, method: Method) {
 
 fn Model.resize(edit self, team: Team, at: Int, shot: Int, frames: Int) {
   earlier = @jobs[at].shots[shot]
-  works = @jobs[at].is_open() and earlier.real.keys().all(frame => frame <= frames)
+  works = @jobs[at].is_open()
   reply = resize(team.artist, @jobs[at].path, frames, shot + 1)
   expect reply.status() == if works { 200 } else { 409 }
   if not works or frames == earlier.frames { return }
@@ -388,14 +388,14 @@ test "the server agrees with a plain model" (methods: [Method; 3], actions: Acti
 
     // Nor do many drawn lengths finish a job, so each shot is cut as far as it will go.
     for at, job in copy model.jobs {
-      for shot, each in job.shots {
+      for shot in 0..job.shots.size {
         model.report(team, at, shot, 1, 1, :final)
-        model.resize(team, at, shot, each.real.keys().max() else 1)
+        model.resize(team, at, shot, 1)
         model.expect_same(team)
-      }
 
-      // The farm may have been rendering any of the frames that were cut.
-      for shot in 0..job.shots.size { model.report_cut_frames(team, at, shot) }
+        // The farm may have been rendering any of the frames that were cut.
+        model.report_cut_frames(team, at, shot)
+      }
     }
   })
 }
