@@ -1,10 +1,7 @@
 # Notes
 
 ## Open questions about the spec
-- Should a shot be cut short of a frame that's already finished? The ticket on lengths doesn't say what
-  becomes of such a frame. Dropping it would break rules 1 and 8, and let an artist take back hours that
-  were really spent. So that length gets 409 `already_finished`, and the shot can be cut only as far as
-  its last finished frame. Allowing it would take a rule for frames that are charged but in no shot.
+None.
 
 ## Rules that must always hold
 1. A finished frame's real time replaces its estimate. The two are never counted together. A project is

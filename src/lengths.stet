@@ -1,5 +1,4 @@
 // The route that makes a shot longer or shorter.
-import error
 import json { Json }
 import server/http { Request, Response, SignedIn }
 import server/private_rows { Private }
@@ -10,7 +9,7 @@ import ./decisions { find_open }
 import ./estimate { Render }
 import ./job_views
 import ./ledger { Ledger, is_paused_if_short, keeps_the_rest_if_paused }
-import ./shot { BadCut, FrameNumber, Shot, total_estimate, totals_follow_length }
+import ./shot { FrameNumber, Shot, total_estimate, totals_follow_length }
 import ./state { database, Job, ShotKey, State }
 
 pub fn add_routes(edit router: http.Router<Text>) {
@@ -130,7 +129,7 @@ fn save_length(edit state: State, viewer: Viewer, job_id: Str, number: Int, fram
   var revised = access.shot(state, viewer, job_id, number)
   finished = access.finished_frames(state, viewer, job_id, number)
   spec earlier = revised
-  revised.set_length(frames, finished) catch cut { fail refusal(cut) }
+  revised.set_length(frames, finished)
   spec later = revised
   state.shots.put((id, job_id, number), Private(id, revised))
   proof if was.has_valid_shots() {
@@ -156,13 +155,6 @@ spec fn has_resized(was: State, now: State, key: ShotKey, frames: Int) -> Bool {
     and was.shot_at(key) is some(earlier)
     and now.shot_at(key) is some(later)
     and later.is_resized(earlier, frames)
-}
-
-fn refusal(cut: BadCut) -> error.Error {
-  match cut {
-    :drops_finished_frame =>
-      error.conflict("A frame past that length is already finished.", code: "already_finished")
-  }
 }
 
 // To the ledger, a change of length is a report that charges nothing.

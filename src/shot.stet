@@ -130,17 +130,12 @@ pub fn Shot.revise(edit self, finished: Map<Int, Render>) {
   (@basis, @draft_left) = @plan.estimate(timeline, @method(), @borrowed_pace() else as_tested)
 }
 
-pub type BadCut = | drops_finished_frame
-
-// Moves the shot's end, and works its cost out again. A finished frame can't be dropped, since its
-// project has to stay charged for it.
+// Moves the shot's end, and works its cost out again.
 pub fn Shot.set_length(edit self, frames: FrameNumber, finished: Map<Int, Render>) {
-  spec was = old self
-  claim succeeds == every frame, _ in finished { frame <= frames }
-  claim if succeeds { @is_resized(was, frames) and @is_current(finished) }
-  claim identical(@plan.tests, was.plan.tests)
+  claim @is_resized(old self, frames) and @is_current(finished)
+  claim identical(@plan.tests, old @plan.tests)
+  claim @plan.frames + @plan.frames_cut == max(old @plan.frames + old @plan.frames_cut, frames)
 
-  if finished.any((frame, _) => frame > frames) { fail BadCut.drops_finished_frame }
   @plan = Plan { ..@plan, frames, frames_cut: max(@plan.greatest_length() - frames, 0) }
   @revise(finished)
 }

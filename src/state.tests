@@ -452,7 +452,7 @@ test "a switch charges nothing, restarts nothing and changes no other job" {
 // Cuts one of the open job's shots to a single frame, at this quality.
 fn cut_shot(edit state: State, number: Int = 1, quality: Quality = :final) {
   var cut = two_frame_shot()
-  cut.set_length(1, Map()) catch _ { panic("its first frame is tested") }
+  cut.set_length(1, Map())
   expect cut.lower_to(quality)
   edit_job(edit state, job => job.frames -= 1)
   put_cheaper_shot(edit state, number, cut)
