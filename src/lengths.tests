@@ -210,6 +210,42 @@ test "cutting a test frame moves no pace" with scenarios {
   })
 }
 
+test "a cut ends its job only if it says so" with scenarios {
+  with_server(() => {
+    team = team_with(60)
+    job = team.add_usual_job()
+    for frame in 1..=2 { _ = finish(team.farm, job, frame, hours: 1) }
+    before = team.snapshot(job)
+    for frames in [2, 1] {
+      expect refusal_in(resize(team.artist, job, frames)) == "409 would_end_job"
+      expect refusal_in(resize(team.artist, job, frames, ends_job: false)) == "409 would_end_job"
+    }
+
+    expect team.snapshot(job) == before
+    expect standing(team.artist.get(job)) == "running: spent 2.00, estimate 18.00, reserved 22.50"
+    expect standing(resize(team.artist, job, 25, ends_job: true))
+      == "running: spent 2.00, estimate 23.00, reserved 28.75"
+    expect standing(resize(team.artist, job, 2, ends_job: true))
+      == "done: spent 2.00, estimate 0.00, reserved 0.00"
+
+    late = finish(team.farm, job, frame: 25, hours: 1)
+    expect standing(late) == "done: spent 3.00, estimate 0.00, reserved 0.00"
+    expect late.int_at("frames") == 2 and late.int_at("frames_done") == 2
+    expect team.balance() == "spent 3.00, reserved 0.00, free 57.00, overdrawn 0.00"
+    expect finish(team.farm, job, frame: 26, hours: 1).status() == 404
+  })
+}
+
+test "a cut that finishes just one of a job's shots needn't say so" with scenarios {
+  with_server(() => {
+    team = team_with(60)
+    job = add_job(team.artist, team.project, [usual_shot(), usual_shot()])
+    for frame in 1..=2 { _ = finish(team.farm, job, frame, hours: 1) }
+    expect standing(resize(team.artist, job, 2))
+      == "running: spent 2.00, estimate 20.00, reserved 25.00"
+  })
+}
+
 test "a job is done once it's cut to its finished frames" with scenarios {
   with_server(() => {
     team = team_with(60)

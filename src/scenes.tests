@@ -1,5 +1,5 @@
 // What the scenes share. They run the real server on a simulated network, disk and clock.
-import json
+import json { Json }
 import server/scenarios { Reply, TestClient, anonymous, as_user }
 import ./amounts { FrameSeconds }
 import ./estimate { Quality }
@@ -128,8 +128,16 @@ pub fn switch_to(lead: TestClient, job: Str, method: Method) -> Reply {
   lead.post("{job}/method", json.object().put("method", method.name).finish())
 }
 
-pub fn resize(artist: TestClient, job: Str, frames: Int, shot: Int = 1) -> Reply {
-  artist.post("{job}/shots/{shot}/length", json.object().put("frames", frames).finish())
+data NewLength is Json { frames: Int, ends_job: Bool? }
+
+pub fn resize(
+  artist: TestClient,
+  job: Str,
+  frames: Int,
+  shot: Int = 1,
+  ends_job: Bool? = none,
+) -> Reply {
+  artist.post("{job}/shots/{shot}/length", json.encode(NewLength { frames, ends_job }))
 }
 
 fn report_of(hours: Int, quality: Quality) -> Text {
