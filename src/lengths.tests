@@ -347,6 +347,20 @@ test "when a cut races a report of a frame that it drops, both work" with scenar
   })
 }
 
+test "when two cuts race that together would end the job, just one works" with scenarios {
+  with_server(() => {
+    team = team_with(60)
+    job = add_job(team.artist, team.project, [usual_shot(), usual_shot()])
+    for shot in 1..=2 { _ = finish(team.farm, job, 1, 1, shot) }
+    statuses = simulate(
+      only: [],
+      () => tasks.map_index(2, at => resize(team.artist, job, 1, at + 1).status()),
+    )
+    expect statuses.sorted() == [200, 409]
+    expect standing(team.lead.get(job)) == "running: spent 2.00, estimate 19.00, reserved 23.75"
+  })
+}
+
 test "when two jobs race to grow into the same hours, just one keeps running" with scenarios {
   with_server(() => {
     team = team_with(60)

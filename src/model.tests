@@ -140,7 +140,7 @@ type Decision =
   | take_mix
   | lower(ShotIndex, Quality)
   | switch(Method)
-  | resize(ShotIndex, FrameNumber)
+  | resize(ShotIndex, FrameNumber, Bool?)
   | cancel
 
 type Action =
@@ -274,10 +274,13 @@ fn Model.switch(edit self, team: Team, at: Int, method: Method) {
   @revise(at, 0)
 }
 
-fn Model.resize(edit self, team: Team, at: Int, shot: Int, frames: Int) {
+fn Model.resize(edit self, team: Team, at: Int, shot: Int, frames: Int, ends_job: Bool?) {
   earlier = @jobs[at].shots[shot]
-  works = @jobs[at].is_open()
-  reply = resize(team.artist, @jobs[at].path, frames, shot + 1)
+  left = @jobs[at].shots.sum(each => each.frames_left())
+    - earlier.frames_left()
+    + ModelShot { ..earlier, frames }.frames_left()
+  works = @jobs[at].is_open() and (left > 0 or ends_job == true)
+  reply = resize(team.artist, @jobs[at].path, frames, shot + 1, ends_job)
   expect reply.status() == if works { 200 } else { 409 }
   if not works or frames == earlier.frames { return }
   @jobs[at].shots[shot].frames = frames
@@ -318,7 +321,7 @@ fn Model.decide(edit self, team: Team, at: Int, decision: Decision) {
     :take_mix => @take_mix(team, at)
     :lower(shot, quality) => @lower(team, at, shot, quality)
     :switch(method) => @switch(team, at, method)
-    :resize(shot, frames) => @resize(team, at, shot, frames)
+    :resize(shot, frames, ends_job) => @resize(team, at, shot, frames, ends_job)
     :cancel => {
       expect team.artist.post("{path}/cancel", "").status()
         == if @jobs[at].is_open() { 200 } else { 409 }
@@ -390,8 +393,10 @@ test "the server agrees with a plain model" (methods: [Method; 3], actions: Acti
     for at, job in copy model.jobs {
       for shot in 0..job.shots.size {
         model.report(team, at, shot, 1, 1, :final)
-        model.resize(team, at, shot, 1)
-        model.expect_same(team)
+        for ends_job in [none, some(true)] {
+          model.resize(team, at, shot, 1, ends_job)
+          model.expect_same(team)
+        }
 
         // The farm may have been rendering any of the frames that were cut.
         model.report_cut_frames(team, at, shot)
