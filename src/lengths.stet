@@ -1,4 +1,5 @@
 // The route that makes a shot longer or shorter.
+import error
 import json { Json }
 import server/http { Request, Response, SignedIn }
 import server/private_rows { Private }
@@ -16,7 +17,8 @@ pub fn add_routes(edit router: http.Router<Text>) {
   router.write("POST /projects/:project/jobs/:job/shots/:shot/length", change_length)
 }
 
-data NewLength is Json { frames: FrameNumber }
+// A job that's done can't be reopened, so a cut that leaves it nothing to render needs `ends_job`.
+data NewLength is Json { frames: FrameNumber, ends_job: Bool = false }
 
 fn change_length(
   caller: SignedIn<Text>,
@@ -31,14 +33,25 @@ fn change_length(
     viewer.permit(:change_job, about: access.job(state, viewer, job).artist)
     present = access.shot(state, viewer, job, shot).plan.frames
     _ = find_open(access.project(state, viewer).ledger, job)
-    if new.frames != present { set_length(edit state, viewer, job, shot, new.frames) }
+    if new.frames != present {
+      set_length(edit state, viewer, job, shot, new.frames, may_end: new.ends_job)
+    }
+
     http.json_of(200, job_views.details(state, viewer, job))
   })
 }
 
 // Gives a shot of an open job another length, and revises the job and the project's ledger in turn.
-// No pace depends on a length, so the other shots stay as they are.
-fn set_length(edit state: State, viewer: Viewer, job_id: Str, number: Int, frames: FrameNumber) {
+// No pace depends on a length, so the other shots stay as they are. If it fails, the store discards
+// its edits.
+fn set_length(
+  edit state: State,
+  viewer: Viewer,
+  job_id: Str,
+  number: Int,
+  frames: FrameNumber,
+  may_end: Bool,
+) {
   spec was = old state
   spec key = (viewer.project_id(), job_id, number)
   proved require state.shot_at(key)?.plan.frames != frames
@@ -48,6 +61,7 @@ fn set_length(edit state: State, viewer: Viewer, job_id: Str, number: Int, frame
   }
 
   claim if succeeds { state.shots.differs_only_at(was.shots, key) }
+  claim if succeeds and not may_end { state.job_at(key.0, key.1)?.is_done() == false }
   claim if succeeds
       and was.ledger_at(key.0) is some(earlier)
       and state.ledger_at(key.0) is some(later) {
@@ -78,6 +92,13 @@ fn set_length(edit state: State, viewer: Viewer, job_id: Str, number: Int, frame
   var job = access.job(state, viewer, job_id)
   job.frames = shots.sum(each => each.plan.frames)
   job.frames_done = shots.sum(each => each.frames_done)
+  if job.is_done() and not may_end {
+    fail error.conflict(
+      "That length would end the job. If it should, send ends_job.",
+      code: "would_end_job",
+    )
+  }
+
   state.jobs.put((id, job_id), Private(id, job))
 
   var project = access.project(state, viewer)

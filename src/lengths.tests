@@ -251,7 +251,8 @@ test "a job is done once it's cut to its finished frames" with scenarios {
     team = team_with(60)
     job = team.add_usual_job()
     for frame in 1..=5 { _ = finish(team.farm, job, frame, hours: 1) }
-    expect standing(resize(team.artist, job, 5)) == "done: spent 5.00, estimate 0.00, reserved 0.00"
+    expect standing(resize(team.artist, job, 5, ends_job: true))
+      == "done: spent 5.00, estimate 0.00, reserved 0.00"
     expect team.balance() == "spent 5.00, reserved 0.00, free 55.00, overdrawn 0.00"
 
     canceled = team.add_usual_job()
@@ -269,7 +270,7 @@ test "a cut can finish a paused job in an overdrawn project" with scenarios {
     team = team_with(60)
     job = team.add_usual_job()
     expect finish(team.farm, job, frame: 1, hours: 70).text_at("status") == "paused"
-    expect resize(team.artist, job, 1).text_at("status") == "done"
+    expect resize(team.artist, job, 1, ends_job: true).text_at("status") == "done"
     expect team.balance() == "spent 70.00, reserved 0.00, free 0.00, overdrawn 10.00"
   })
 }

@@ -127,9 +127,9 @@ test "estimates by pace agree with a plain model, whatever came before" (
           if is_open { is_by_pace = not is_by_pace }
         }
         :resize(at, frames) => {
-          works = is_open
-          expect resize(team.artist, job, frames, at + 1).status() == if works { 200 } else { 409 }
-          if works { shots[at].frames = frames }
+          reply = resize(team.artist, job, frames, at + 1, ends_job: true)
+          expect reply.status() == if is_open { 200 } else { 409 }
+          if is_open { shots[at].frames = frames }
         }
       }
 
