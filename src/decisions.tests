@@ -1,8 +1,8 @@
 import tasks
 import server/scenarios
 import ./scenes {
-  Team, add_job, add_member, correct, finish, hours, new_shot, post_job, sign_up, team_with,
-  with_server,
+  Team, add_job, add_member, correct, finish, hours, new_shot, post_job, refusal_in, sign_up,
+  standing, take_mix, team_with, with_server,
 }
 
 // In a project of 10 hours, this job has spent 2, holds 8, and needs 9.5 more.
@@ -133,6 +133,57 @@ test "a mix can't go below a minimum, raise a shot or restart a job for nothing"
     }
 
     expect artist.get(job).text_at("status") == "paused"
+  })
+}
+
+const to_standard = `[{"shot":1,"quality":"standard"}]`
+
+test "a suggestion is refused once a lead has granted the hours instead" with scenarios {
+  with_server(() => {
+    team = team_with(20)
+    job = add_job(team.artist, team.project, [new_shot(20, 1, minimum: :standard)])
+    offer = team.artist.get(job)
+    expect offer.json_at("cheaper_mix.shots") == to_standard
+    expect hours(offer, "cheaper_mix.needs") == "0.00"
+    expect standing(team.lead.post("{job}/resume", `{"extra_hours":5}`))
+      == "running: spent 0.00, estimate 20.00, reserved 25.00"
+
+    before = team.snapshot(job)
+    expect refusal_in(take_mix(team.artist, job, to_standard, "0")) == "409 stale_mix"
+    expect team.snapshot(job) == before
+    expect standing(team.artist.post("{job}/mix", mix_of(1, "standard")))
+      == "running: spent 0.00, estimate 10.00, reserved 12.50"
+
+    expect team.artist.post("{job}/cancel", "").status() == 200
+    expect refusal_in(take_mix(team.artist, job, to_standard, "0")) == "409 job_ended"
+    expect refusal_in(team.artist.post("{job}/mix", mix_of(1, "standard"))) == "409 job_ended"
+  })
+}
+
+test "a suggestion that's still the present one is applied" with scenarios {
+  with_server(() => {
+    team = team_with(20)
+    job = add_job(team.artist, team.project, [new_shot(20, 1, minimum: :standard)])
+    taken = take_mix(team.artist, job, to_standard, "0")
+    expect standing(taken) == "running: spent 0.00, estimate 10.00, reserved 12.50"
+    expect taken.text_at("shots.0.quality") == "standard"
+  })
+}
+
+test "a suggestion is refused once another job has taken its hours" with scenarios {
+  with_server(() => {
+    team = team_with(20)
+    job = add_job(team.artist, team.project, [new_shot(20, 1, minimum: :standard)])
+    expect hours(post_job(team.artist, team.project, [new_shot(8, 1)]), "reserved") == "10.00"
+
+    before = team.snapshot(job)
+    expect refusal_in(take_mix(team.artist, job, to_standard, "0")) == "409 stale_mix"
+    expect refusal_in(take_mix(team.artist, job, "[]", "2.5")) == "409 stale_mix"
+    expect team.snapshot(job) == before
+
+    taken = take_mix(team.artist, job, to_standard, "2.5")
+    expect standing(taken) == "paused: spent 0.00, estimate 10.00, reserved 0.00"
+    expect hours(taken, "needs") == "2.50"
   })
 }
 

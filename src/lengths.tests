@@ -1,12 +1,12 @@
 // Changes of a shot's length. Most shots start with 20 final frames, and were tested at an hour
 // each.
 import tasks
-import server/scenarios { Reply, kill, start }
+import server/scenarios { kill, start }
 import ./amounts { Seconds }
 import ./estimate { FrameMs }
 import ./scenes {
-  Team, add_job, add_member, correct, finish, hours, ms_at, new_shot, resize, sign_up, standing,
-  team_with, tested_shot, with_server,
+  Team, add_job, add_member, correct, finish, hours, ms_at, new_shot, refusal_in, resize, sign_up,
+  standing, team_with, tested_shot, with_server,
 }
 import ./shot { Method }
 import ./shot_list { NewShot }
@@ -14,9 +14,6 @@ import ./shot_list { NewShot }
 fn usual_shot() -> NewShot { new_shot(20, 1, minimum: :standard) }
 
 fn Team.add_usual_job(self) -> Text { add_job(@artist, @project, [usual_shot()]) }
-
-// Such as "409 job_ended".
-fn refusal_in(reply: Reply) -> Text { "{reply.status()} {reply.text_at("error")}" }
 
 test "a cut frees hours, and outlasts a restart" with scenarios {
   with_server(() => {

@@ -91,6 +91,9 @@ pub fn ms_at(reply: Reply, field: Str) -> Int {
   reply.json_at("{field}.seconds").replace(".", "").to_int() else panic("that isn't an amount")
 }
 
+// Such as "409 job_ended".
+pub fn refusal_in(reply: Reply) -> Text { "{reply.status()} {reply.text_at("error")}" }
+
 pub data Team { lead: TestClient, artist: TestClient, farm: TestClient, project: Text }
 
 pub fn team_with(allowance: Int) -> Team {
@@ -126,6 +129,11 @@ pub fn correct(
 
 pub fn switch_to(lead: TestClient, job: Str, method: Method) -> Reply {
   lead.post("{job}/method", json.object().put("method", method.name).finish())
+}
+
+// Sends a suggestion back. `shots` and `needs_hours` are JSON.
+pub fn take_mix(artist: TestClient, job: Str, shots: Str, needs_hours: Str) -> Reply {
+  artist.post("{job}/mix", "\{\"shots\":{shots},\"needs_hours\":{needs_hours}}")
 }
 
 data NewLength is Json { frames: Int, ends_job: Bool? }
