@@ -2,7 +2,7 @@ import tasks
 import server/scenarios
 import ./scenes {
   Team, add_job, add_member, correct, finish, hours, new_shot, post_job, refusal_in, sign_up,
-  standing, take_mix, team_with, with_server,
+  standing, take_mix, team_with, tested_shot, with_server,
 }
 
 // In a project of 10 hours, this job has spent 2, holds 8, and needs 9.5 more.
@@ -184,6 +184,57 @@ test "a suggestion is refused once another job has taken its hours" with scenari
     taken = take_mix(team.artist, job, to_standard, "2.5")
     expect standing(taken) == "paused: spent 0.00, estimate 10.00, reserved 0.00"
     expect hours(taken, "needs") == "2.50"
+  })
+}
+
+test "a mix with needs_hours has to be the whole suggestion, in its order" with scenarios {
+  with_server(() => {
+    team = team_with(20)
+    job = add_job(team.artist, team.project, List.filled(2, tested_shot(20, :final, [
+      (1, 3_600.008),
+    ])))
+    expect team.artist.get(job).json_at("cheaper_mix.needs") == `{"hours":5.01,"seconds":18000.200}`
+
+    (first, second) = (`{"shot":1,"quality":"standard"}`, `{"shot":2,"quality":"standard"}`)
+    (too_low, missing) = (`{"shot":2,"quality":"draft"}`, `{"shot":3,"quality":"standard"}`)
+    both = "{first},{second}"
+    before = team.snapshot(job)
+    for shots in [
+      "{first}",
+      "{second},{first}",
+      "{both},{second}",
+      "{first},{too_low}",
+      "{both},{missing}",
+    ] {
+      expect refusal_in(take_mix(team.artist, job, "[{shots}]", "5.01")) == "409 stale_mix"
+    }
+
+    for needs in ["5", "5.02", "-5.01", "1000000000"] {
+      expect refusal_in(take_mix(team.artist, job, "[{both}]", needs)) == "409 stale_mix"
+    }
+
+    for needs in ["null", "5.005"] {
+      expect take_mix(team.artist, job, "[{both}]", needs).status() == 400
+    }
+
+    expect take_mix(team.farm, job, "[{both}]", "0").status() == 403
+    expect team.snapshot(job) == before
+    expect hours(take_mix(team.artist, job, "[{both}]", "5.01"), "needs") == "5.01"
+  })
+}
+
+test "when a suggestion races a grant, just one of them works" with scenarios {
+  with_server(() => {
+    team = team_with(20)
+    job = add_job(team.artist, team.project, [new_shot(20, 1, minimum: :standard)])
+    statuses = simulate(only: [], () => tasks.map_index(2, at => match at {
+      0 => team.lead.post("{job}/resume", `{"extra_hours":5}`).status()
+      else => take_mix(team.artist, job, to_standard, "0").status()
+    }))
+
+    expect statuses.sorted() == [200, 409]
+    expect team.lead.get(job).text_at("shots.0.quality")
+      == if statuses[0] == 200 { "final" } else { "standard" }
   })
 }
 

@@ -4,7 +4,8 @@ import json
 import server/scenarios { Reply, kill, start }
 import ./estimate { Quality }
 import ./scenes {
-  Team, add_job, correct, finish, ms_at, new_shot, resize, switch_to, team_with, with_server,
+  Team, add_job, correct, finish, ms_at, new_shot, refusal_in, resize, switch_to, take_mix,
+  team_with, with_server,
 }
 import ./shot { Method }
 
@@ -66,12 +67,22 @@ fn ModelShot.estimate_by_pace(self, job_pace: Int?) -> Int {
 
 type Status = running | paused | done | canceled
 
+// A suggestion's `shots`, and the hours that it `needs`, as they were shown.
+data Offer { shots: Text, needs: Text }
+
+fn offer_in(job: Reply) -> Offer? {
+  if not job.contains("cheaper_mix") { return none }
+  Offer { shots: job.json_at("cheaper_mix.shots"), needs: job.json_at("cheaper_mix.needs.hours") }
+}
+
+// `offers` has each suggestion that the job has had.
 data ModelJob {
   path: Text,
   method: Method,
   shots: List<ModelShot>,
   status: Status = :paused,
   reserved: Int = 0,
+  offers: List<Offer> = [],
 }
 
 fn ModelJob.is_open(self) -> Bool { @status is :running | :paused }
@@ -137,7 +148,7 @@ type Decision =
   | report_all(FrameHours)
   | correct(FrameIndex, FrameHours, Quality)
   | resume(GivenHours)
-  | take_mix
+  | take_mix(is_guarded: Bool)
   | lower(ShotIndex, Quality)
   | switch(Method)
   | resize(ShotIndex, FrameNumber, Bool?)
@@ -232,12 +243,12 @@ fn Model.repeat_reports(edit self, team: Team, at: Int) {
   }
 }
 
-fn Model.take_mix(edit self, team: Team, at: Int) {
+fn Model.take_mix(edit self, team: Team, at: Int, is_guarded: Bool) {
   offer = team.artist.get(@jobs[at].path)
   is_short = with_margin(@jobs[at].estimate()) > @free() + @jobs[at].reserved
   can_save = @jobs[at].shots.any(shot => shot.quality != shot.minimum and shot.frames_left() > 0)
   expect offer.contains("cheaper_mix") == (@jobs[at].status is :paused and is_short and can_save)
-  if not offer.contains("cheaper_mix") { return }
+  Offer { shots, needs } = offer_in(offer) else return
 
   for i in 0..offer.int_at("cheaper_mix.shots.size") {
     edit shot = @jobs[at].shots[offer.int_at("cheaper_mix.shots.{i}.shot") - 1]
@@ -247,10 +258,32 @@ fn Model.take_mix(edit self, team: Team, at: Int) {
     shot.quality = quality
   }
 
-  body = "\{\"shots\":{offer.json_at("cheaper_mix.shots")}}"
-  expect team.artist.post("{@jobs[at].path}/mix", body).status() == 200
+  reply = if is_guarded {
+    take_mix(team.artist, @jobs[at].path, shots, needs)
+  } else {
+    team.artist.post("{@jobs[at].path}/mix", "\{\"shots\":{shots}}")
+  }
+
+  expect reply.status() == 200
+  if needs != "0.00" {
+    expect reply.json_at("needs") == offer.json_at("cheaper_mix.needs")
+  }
+
   expect ms_at(offer, "cheaper_mix.estimate") == @jobs[at].estimate()
   expect @start_if_it_fits(at) == (ms_at(offer, "cheaper_mix.needs") == 0)
+}
+
+// Sends each suggestion that a job has had but no longer has. None of them may change anything.
+fn Model.send_stale_mixes(edit self, team: Team) {
+  for edit job in @jobs {
+    present = offer_in(team.artist.get(job.path))
+    for offer in job.offers.filter(offer => present != offer) {
+      expect refusal_in(take_mix(team.artist, job.path, offer.shots, offer.needs))
+        == if job.is_open() { "409 stale_mix" } else { "409 job_ended" }
+    }
+
+    if present is some(offer) { job.offers.push_unique(offer) }
+  }
 }
 
 // A mix of the artist's own, which unlike a suggested one may be for a running job.
@@ -318,7 +351,7 @@ fn Model.decide(edit self, team: Team, at: Int, decision: Decision) {
       reply = team.lead.post("{path}/resume", json.object().put("extra_hours", extra).finish())
       expect reply.status() == if works { 200 } else { 409 }
     }
-    :take_mix => @take_mix(team, at)
+    :take_mix(is_guarded) => @take_mix(team, at, is_guarded)
     :lower(shot, quality) => @lower(team, at, shot, quality)
     :switch(method) => @switch(team, at, method)
     :resize(shot, frames, ends_job) => @resize(team, at, shot, frames, ends_job)
@@ -374,6 +407,7 @@ test "the server agrees with a plain model" (methods: [Method; 3], actions: Acti
         }
       }
 
+      model.send_stale_mixes(team)
       model.expect_same(team)
     }
 
@@ -385,8 +419,16 @@ test "the server agrees with a plain model" (methods: [Method; 3], actions: Acti
     for at in 0..model.jobs.size {
       for hours in [8, 1] {
         model.correct(team, at, 0, hours, :final)
+        model.send_stale_mixes(team)
         model.expect_same(team)
       }
+    }
+
+    // Few drawn jobs have a suggestion to take, so each is slowed down until it's likely to.
+    for at in 0..model.jobs.size {
+      model.correct(team, at, 0, 6, :final)
+      model.take_mix(team, at, is_guarded: true)
+      model.expect_same(team)
     }
 
     // Nor do many drawn lengths finish a job, so each shot is cut as far as it will go.
