@@ -29,6 +29,7 @@ None.
 15. No change of length stops a frame from being reported or corrected.
 16. A change of length never changes a finished frame, a pace, or the estimate of any frame that's in
     the job both before and after.
+17. A mix sent with `needs_hours` does just what the present suggestion says, or nothing.
 
 ## Other rules that a user would notice
 - Each shot needs a test frame of its own. A test frame is neither finished nor charged.
@@ -65,6 +66,7 @@ None.
   screen. The other shots come down together, with the dearest first.
 - A shot's quality can't be raised again, a finished shot keeps its quality, and a mix that saves
   nothing is refused.
+- A `needs_hours` that's null, or has over two decimal places, gets 400.
 - A grant that's too small to resume the job is refused, and adds nothing to the allowance.
 - The allowance can't be cut below what's spent and reserved. Raising it restarts no job.
 - Hours that a lead adds for a job join the project's allowance, and stay there if the job doesn't

@@ -5,7 +5,7 @@ import server/http { Request, Response, SignedIn }
 import server/private_rows { Private }
 import server/verbs { Verbs }
 import ./access { Viewer }
-import ./amounts { Allowance, Ms }
+import ./amounts { Allowance, Hours, Ms }
 import ./job_views { Choice }
 import ./ledger { Ledger, is_paused_if_short, keeps_the_rest_if_paused }
 import ./methods
@@ -126,7 +126,11 @@ fn end_job(edit state: State, viewer: Viewer, job: Str) {
   }
 }
 
-data NewMix is Json { shots: List<Choice> }
+// A mix that has `needs_hours` is a suggestion sent back, along with what that said it needs.
+data NewMix { shots: List<Choice>, needs_hours: Hours? }
+
+// A null is refused, since it would turn off the check that its sender meant to ask for.
+NewMix is Json { null_is_none = false }
 
 // Lowers some shots' quality, as was suggested or as the artist prefers.
 fn apply_mix(
@@ -139,9 +143,20 @@ fn apply_mix(
   database.write(request, caller, (state, tx) => {
     viewer = access.writer_for(state, tx, project)
     viewer.permit(:change_job, about: access.job(state, viewer, job).artist)
+    if mix.needs_hours is some(needs) { refuse_if_stale(state, viewer, job, mix.shots, needs) }
     make_cheaper(edit state, viewer, job, mix.shots)
     http.json_of(200, job_views.details(state, viewer, job))
   })
+}
+
+// Fails unless the job is open, and its present suggestion has just these choices and needs.
+fn refuse_if_stale(state: State, viewer: Viewer, job: Str, choices: [Choice], needs: Hours) {
+  ledger = access.project(state, viewer).ledger
+  _ = find_open(ledger, job)
+  offer = job_views.cheaper_mix(ledger, job, access.shots(state, viewer, job))
+  if not (offer is some(present) and present.shots == choices and present.needs.hours == needs) {
+    fail error.conflict("That isn't the job's present suggestion.", code: "stale_mix")
+  }
 }
 
 // Lowers an open job's shots, and its estimate with them.

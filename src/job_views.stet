@@ -171,7 +171,7 @@ pub data Choice { shot: Int, quality: Quality }
 pub data CheaperMix { shots: List<Choice>, estimate: Amount, saving: Amount, needs: Amount }
 
 // Returns none unless the job is paused, is short of hours, and has something to save.
-fn cheaper_mix(ledger: Ledger, job: Str, shots: [Shot]) -> CheaperMix? {
+pub fn cheaper_mix(ledger: Ledger, job: Str, shots: [Shot]) -> CheaperMix? {
   // What's sent names only the job's own shots, and lowers each, but never below its minimum.
   claim if result is some(offer) {
     every choice in offer.shots {
