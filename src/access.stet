@@ -125,9 +125,8 @@ pub fn shot(state: State, viewer: Viewer, job_id: Str, number: Int) -> Shot {
 // Returns none if the frame isn't finished, and fails if its shot has never had such a frame.
 pub fn frame(state: State, viewer: Viewer, job_id: Str, shot_number: Int, number: Int) -> Render? {
   spec key = (viewer.project_id(), job_id, shot_number)
-  claim if succeeds {
-    state.shot_at(key) is some(saved) and 1 <= number <= saved.plan.greatest_length()
-  }
+  claim succeeds
+    == (state.shot_at(key) is some(saved) and 1 <= number <= saved.plan.greatest_length())
 
   if not (1 <= number <= shot(state, viewer, job_id, shot_number).plan.greatest_length()) {
     fail error.not_found()

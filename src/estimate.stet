@@ -179,3 +179,71 @@ pub spec fn unfinished_total(frames: [Frame], times: [FrameMs], count: Int) -> I
   range_list(0, count)
     .sum(at => if frames.get(at) is some(:finished(_)) { 0 } else { times.get(at) else 0 })
 }
+
+// ## Lemmas
+
+// Whether `long` is `short` with any number of untimed frames added.
+pub spec fn is_grown(long: [Frame], short: [Frame]) -> Bool {
+  short.size <= long.size
+    and (every at in 0..short.size { long[at] == short[at] })
+    and is_untimed(long, short.size, long.size)
+}
+
+// Those frames are no frame's timed neighbors, so they change no other time.
+pub proof fn times_ignore_growth(short: [Frame], long: [Frame], was: [FrameMs], now: [FrameMs]) {
+  require is_grown(long, short), long.size <= max_frames
+  require short.any(frame => frame is not :untimed), long.any(frame => frame is not :untimed)
+  require was == draft_times(short), now == draft_times(long)
+  claim every at in 0..short.size { now[at] == was[at] }
+
+  prove every at in 0..short.size {
+    if short[at] is not :untimed { now[at] == was[at] }
+  }
+
+  prove every at in 0..short.size { now[at] == was[at] } by {
+    spec low = last_timed(short, at)
+    spec high = next_timed(short, at)
+    if low < 0 {
+      prove high < short.size and is_untimed(short, 0, high) and is_untimed(long, 0, high)
+    } else if high == short.size {
+      prove is_untimed(short, low + 1, short.size) and is_untimed(long, low + 1, long.size)
+    } else if low < at {
+      prove is_untimed(short, low + 1, high) and is_untimed(long, low + 1, high)
+      prove is_on_line(was[at], was[low], was[high], at - low, high - low)
+      prove is_on_line(now[at], now[low], now[high], at - low, high - low)
+      one_point_is_on_line(was[at], now[at], was[low], was[high], at - low, high - low)
+    }
+  }
+}
+
+proof fn one_point_is_on_line(ms: Int, other: Int, first: Int, last: Int, step: Int, steps: Int) {
+  require steps > 0
+  require is_on_line(ms, first, last, step, steps), is_on_line(other, first, last, step, steps)
+  claim ms == other
+}
+
+// The position of the last timed frame up to `at`, or -1.
+spec fn last_timed(frames: [Frame], at: Int) -> Int {
+  claim if -1 <= at < frames.size {
+    -1 <= result <= at and is_untimed(frames, result + 1, at + 1)
+  }
+
+  claim frames.get(result) is not some(:untimed)
+
+  if at >= 0 and frames.get(at) is some(:untimed) { last_timed(frames, at - 1) } else { at }
+}
+
+// The position of the first timed frame from `at` on, or the number of frames.
+spec fn next_timed(frames: [Frame], at: Int) -> Int {
+  claim if 0 <= at <= frames.size {
+    at <= result <= frames.size and is_untimed(frames, at, result)
+  }
+
+  claim frames.get(result) is not some(:untimed)
+
+  if at < frames.size and frames.get(at) is some(:untimed) {
+    next_timed(frames, at + 1)
+  } else {
+    at
+  }
+}

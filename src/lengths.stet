@@ -61,6 +61,7 @@ fn set_length(
   }
 
   claim if succeeds { state.shots.differs_only_at(was.shots, key) }
+  claim identical(state.frames, was.frames)
   claim if succeeds and not may_end { state.job_at(key.0, key.1)?.is_done() == false }
   claim if succeeds
       and was.ledger_at(key.0) is some(earlier)
@@ -107,17 +108,18 @@ fn set_length(
   proof if was.is_valid() {
     prove was.is_job_valid(id, job_id)
     if was.job_at(id, job_id) is some(row) {
-      prove was.goes_by(id, job_id, row.method)
-      prove saved.goes_by(id, job_id, row.method)
       prove every earlier: List<Shot> {
         if was.has_shots(id, job_id, earlier) and row.has_totals_of(earlier) {
-          job.has_totals_of(shots) and job.frames != row.frames
+          job.has_totals_of(shots)
+            and job.frames != row.frames
+            and (not shot.are_in_step(earlier, row.method) or shot.are_in_step(shots, row.method))
         }
       } by {
         prove was.shot_at((id, job_id, earlier.size + 1)) is none
         prove saved.shot_at((id, job_id, shots.size + 1)) is none
         prove earlier.size == shots.size
         totals_follow_length(earlier, shots, number - 1)
+        shot.stay_in_step(earlier, shots, row.method)
       }
     }
 
@@ -141,9 +143,13 @@ fn save_length(edit state: State, viewer: Viewer, job_id: Str, number: Int, fram
       and state.shot_at(key)?.method() == was.shot_at(key)?.method()
   }
 
-  // The shot is still charged for every one of its finished frames.
+  // The shot is still charged for every one of its finished frames, and no pace has moved.
   claim if succeeds and was.has_valid_shots() {
-    state.has_valid_shots() and state.shot_at(key)?.spent == was.shot_at(key)?.spent
+    state.has_valid_shots()
+      and was.shot_at(key) is some(earlier)
+      and state.shot_at(key) is some(later)
+      and later.spent == earlier.spent
+      and later.has_paces_of(earlier)
   }
 
   id = viewer.project_id()
@@ -159,10 +165,12 @@ fn save_length(edit state: State, viewer: Viewer, job_id: Str, number: Int, fram
       if was.has_frames(key, before)
           and earlier.is_current(before)
           and earlier.plan.covers(before) {
-        later.plan.covers(finished) and later.spent == earlier.spent
+        later.plan.covers(finished)
+          and later.spent == earlier.spent
+          and later.pace() == earlier.pace()
       }
     } by {
-      later.spends_the_same(earlier, finished, before)
+      later.keeps_spent_and_pace(earlier, finished, before)
     }
 
     prove identical(state.shot_at(key), some(later))

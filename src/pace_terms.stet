@@ -162,3 +162,79 @@ proof fn is_listed_once(samples: [Sample], at: Int) {
   require is_in_order(samples)
   claim samples.count(sample => sample.at != at) >= samples.size - 1
 }
+
+// Untimed frames at a shot's end add no sample, so they change no pace.
+pub proof fn ignore_growth(
+  short: [Frame],
+  long: [Frame],
+  was: [FrameMs],
+  now: [FrameMs],
+  fallback: Pace,
+) {
+  require estimate.is_grown(long, short), long.size <= max_frames
+  require was.size == short.size, now.size == long.size
+  require every at in 0..short.size { now[at] == was[at] }
+  claim of_shot(long, now) == of_shot(short, was)
+  claim every at in 0..short.size {
+    of_frames(long, now, fallback)[at] == of_frames(short, was, fallback)[at]
+  }
+
+  spec samples = samples_of(short, was)
+  prove every at: Int {
+    finished_pace(long, now, at) == finished_pace(short, was, at)
+  }
+
+  prove lists_finished(samples_of(long, now), short, was, short.size)
+  one_list_is_finished(samples, samples_of(long, now), short, was, short.size)
+  spec earlier = of_frames(short, was, fallback)
+  spec later = of_frames(long, now, fallback)
+  prove every at in 0..short.size { later[at] == earlier[at] } by {
+    if short[at] is not :finished(_) {
+      one_pace_is_nearest(earlier[at], later[at], samples, at, fallback)
+    }
+  }
+}
+
+proof fn one_list_is_finished(
+  ours: [Sample],
+  theirs: [Sample],
+  frames: [Frame],
+  baselines: [FrameMs],
+  count: Int,
+) {
+  require lists_finished(ours, frames, baselines, count),
+    lists_finished(theirs, frames, baselines, count)
+  claim ours == theirs
+
+  if count <= 0 {
+    prove ours.first() is none and theirs.first() is none
+  } else if frames.get(count - 1) is some(:finished(_)) {
+    prove ours.size > 0 and ours[ours.size - 1].at == count - 1
+    prove theirs.size > 0 and theirs[theirs.size - 1].at == count - 1
+    one_list_is_finished(
+      ours[..ours.size - 1],
+      theirs[..theirs.size - 1],
+      frames,
+      baselines,
+      count - 1,
+    )
+  } else {
+    one_list_is_finished(ours, theirs, frames, baselines, count - 1)
+  }
+}
+
+proof fn one_pace_is_nearest(pace: Pace, other: Pace, samples: [Sample], at: Int, fallback: Pace) {
+  require goes_by_nearest(pace, samples, at, fallback),
+    goes_by_nearest(other, samples, at, fallback)
+  claim pace == other
+
+  prove every first in 0..samples.size {
+    every later in first + 1..samples.size {
+      not (are_nearest(samples, first, at) and are_nearest(samples, later, at))
+    }
+  } by {
+    if are_nearest(samples, later, at) {
+      prove distance(samples[later + 8], at) < distance(samples[first], at)
+    }
+  }
+}

@@ -133,6 +133,7 @@ pub fn Shot.revise(edit self, finished: Map<Int, Render>) {
 // Moves the shot's end, and works its cost out again.
 pub fn Shot.set_length(edit self, frames: FrameNumber, finished: Map<Int, Render>) {
   claim @is_resized(old self, frames) and @is_current(finished)
+  claim @basis.follows((old self).method(), (old self).borrowed_pace() else as_tested)
   claim identical(@plan.tests, old @plan.tests)
   claim @plan.frames + @plan.frames_cut == max(old @plan.frames + old @plan.frames_cut, frames)
 

@@ -8,6 +8,19 @@ pub proof fn same_own_paces(was: [Shot], now: [Shot]) {
   if was.size > 0 { same_own_paces(was[..was.size - 1], now[..now.size - 1]) }
 }
 
+pub spec fn Shot.has_paces_of(self, other: Shot) -> Bool {
+  @method() == other.method()
+    and @pace() == other.pace()
+    and @borrowed_pace() == other.borrowed_pace()
+}
+
+pub proof fn stay_in_step(was: [Shot], now: [Shot], method: Method) {
+  require was.size == now.size, every at in 0..was.size { now[at].has_paces_of(was[at]) }
+  claim if are_in_step(was, method) { are_in_step(now, method) }
+
+  same_own_paces(was, now)
+}
+
 // A job's totals move just as those of its shot at `changed` do, however the others are estimated.
 pub proof fn totals_count_once(
   was: [Shot],
@@ -29,39 +42,76 @@ pub proof fn totals_count_once(
     == was.sum(shot => Int(shot.spent)) + render.ms - (replaced?.ms else 0)
 }
 
-// A shot has spent the same on its finished frames at any length.
-pub proof fn Shot.spends_the_same(
+// Every frame that a shot has had keeps its time by neighbors, its baseline and its pace at any
+// other length. Those are all that its estimate goes by.
+pub proof fn Shot.frames_ignore_length(
+  self,
+  earlier: Shot,
+  finished: Map<Int, Render>,
+  lent: Pace,
+) {
+  require @plan.is_resized(earlier.plan), earlier.plan.covers(finished)
+
+  spec short = earlier.plan.timeline(finished)
+  spec long = @plan.timeline(finished)
+  spec was = earlier.plan.baselines()
+  spec now = @plan.baselines()
+  claim estimate.is_grown(long, short) and paces.of_shot(long, now) == paces.of_shot(short, was)
+  claim every at in 0..short.size {
+    estimate.draft_times(long)[at] == estimate.draft_times(short)[at]
+      and now[at] == was[at]
+      and paces.of_frames(long, now, lent)[at] == paces.of_frames(short, was, lent)[at]
+  }
+
+  @times_ignore_length(earlier, finished, short, long)
+  @times_ignore_length(earlier, Map(), earlier.plan.timeline(Map()), @plan.timeline(Map()))
+  paces.ignore_growth(short, long, was, now, lent)
+}
+
+proof fn Shot.times_ignore_length(
+  self,
+  earlier: Shot,
+  finished: Map<Int, Render>,
+  short: [Frame],
+  long: [Frame],
+) {
+  require @plan.is_resized(earlier.plan), earlier.plan.covers(finished)
+  require earlier.plan.is_timeline(finished, short), @plan.is_timeline(finished, long)
+  claim estimate.is_grown(long, short) and can_estimate(short) and can_estimate(long)
+  claim every at in 0..short.size {
+    estimate.draft_times(long)[at] == estimate.draft_times(short)[at]
+  }
+
+  prove estimate.is_grown(long, short)
+  prove can_estimate(short) and can_estimate(long)
+
+  estimate.times_ignore_growth(short, long, estimate.draft_times(short), estimate.draft_times(long))
+}
+
+// So a shot has spent the same, and has the same pace, at any length.
+pub proof fn Shot.keeps_spent_and_pace(
   self,
   earlier: Shot,
   finished: Map<Int, Render>,
   before: Map<Int, Render>,
 ) {
   require @is_current(finished), earlier.is_current(before)
-  require @plan.covers(finished), earlier.plan.covers(before)
-  require earlier.plan.greatest_length() <= @plan.greatest_length()
+  require @plan.is_resized(earlier.plan), earlier.plan.covers(before), @method() == earlier.method()
   require every number: Int { finished.get(number) == before.get(number) }
-  claim @spent == earlier.spent
+  claim @spent == earlier.spent and @pace() == earlier.pace()
 
-  prove every was: List<Frame> {
-    every now: List<Frame> {
-      if earlier.plan.is_timeline(before, was) and @plan.is_timeline(finished, now) {
-        @spent == earlier.spent
-      }
-    }
-  } by {
-    earlier.is_current_on(before, was)
-    @is_current_on(finished, now)
-    same_renders_add_up(was, now)
-  }
+  spec short = earlier.plan.timeline(before)
+  spec long = @plan.timeline(before)
+  earlier.is_current_on(before, short)
+  @is_current_on(finished, long)
+  @frames_ignore_length(earlier, before, as_tested)
+  growth_costs_nothing(short, long)
+  earlier.plan.baselines_are_unique()
+  @plan.baselines_are_unique()
 }
 
-proof fn same_renders_add_up(short: [Frame], long: [Frame]) {
-  require short.size <= long.size
-  require every at in 0..short.size {
-    if short[at] is :finished(_) or long[at] is :finished(_) { short[at] == long[at] }
-  }
-
-  require every at in short.size..long.size { long[at] is not :finished(_) }
+proof fn growth_costs_nothing(short: [Frame], long: [Frame]) {
+  require estimate.is_grown(long, short)
   claim real_total(long) == real_total(short)
 
   prove real_total(long[..short.size]) == real_total(short)
