@@ -6,7 +6,7 @@ import server/two_worlds
 import ./estimate { Quality }
 import ./scenes {
   add_member, add_project, add_job, correct, finish, log_in, new_shot, post_job, resize, sign_up,
-  switch_to, with_server,
+  switch_to, take_mix, with_server,
 }
 import ./shot { Method }
 
@@ -29,6 +29,10 @@ fn set_up_customer(name: Str) -> Customer {
   // Each job in a project with no hours starts out paused, and needs ten.
   unfunded = add_project(lead, 0, name)
   paused = add_job(lead, unfunded, shots, name)
+  offer = lead.get(paused)
+  (suggested, needs) =
+    (offer.json_at("cheaper_mix.shots"), offer.json_at("cheaper_mix.needs.hours"))
+  expect take_mix(lead, paused, suggested, needs).status() == 200
   expect lead.post("{paused}/resume", `{"extra_hours":10}`).status() == 200
 
   session = log_in(name)
@@ -102,6 +106,7 @@ fn replies_about(client: TestClient, project: Str, job: Str, member: Str) -> Lis
     )
   }
 
+  replies.push(take_mix(client, job_path, "[]", "0"))
   for method in Method.all { replies.push(switch_to(client, job_path, method)) }
   for length in [1, 4] { replies.push(resize(client, job_path, length)) }
   replies.push(client.post("{job_path}/cancel", ""))

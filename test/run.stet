@@ -11,9 +11,11 @@ data Joined is Json { token: Text }
 data Made is Json { id: Text }
 data Job is Json { status: Text, frames_done: Int, total: json.RawJson }
 data Progress is Json { qualities: List<Text> }
-data Offer is Json { cheaper_mix: Mix }
-data Mix is Json { shots: List<json.RawJson> }
-data FrameList is Json { frames: List<json.RawJson> }
+data Offer is Json { cheaper_mix: Suggestion }
+data Suggestion { shots: List<json.RawJson>, needs: Amount }
+data Amount { hours: json.RawJson }
+data Mix is Json { shots: List<json.RawJson>, needs_hours: json.RawJson }
+data FrameList is Json { frames: List<json.RawJson>, cut: List<json.RawJson> }
 
 const longest_frame = 2_592_000
 
@@ -75,6 +77,18 @@ fn run_by_pace(api: web.Client) {
   if cut.total.text() != `{"hours":1592208.34,"seconds":5731950000.000}` {
     panic("the total is wrong after a cut")
   }
+
+  // Its finished frames stay charged when they're cut too, and its last frame then adds an hour.
+  _ = resize(api, project, job, 1, 1)
+  hour = `{"seconds":3600,"quality":"final"}`
+  late = web.Request { method: "PUT", body: :bytes("application/json", hour.bytes) }
+  reply = api.request("/projects/{project}/jobs/{job}/shots/1/frames/20000", late)
+  if json.decode<Job>(reply.body).total.text() != `{"hours":1592209.34,"seconds":5731953600.000}` {
+    panic("the total is wrong after a cut frame")
+  }
+
+  listed = api.get_json<FrameList>("/projects/{project}/jobs/{job}/shots/1/frames")
+  if listed.frames.size != 1 or listed.cut.size != 5_000 { panic("a cut frame isn't listed") }
 }
 
 fn resize(api: web.Client, project: Str, job: Str, shot: Int, frames: Int) -> Job {
@@ -100,7 +114,9 @@ fn main() {
   project = api.post_json<Made>("/projects", `{"name":"Tower","hours":100000000}`).id
   job = submit(api, project, largest_job(longest_frame))
 
-  mix = api.get_json<Offer>("/projects/{project}/jobs/{job}").cheaper_mix
+  // This needs far more hours than a lead could grant at once.
+  offer = api.get_json<Offer>("/projects/{project}/jobs/{job}").cheaper_mix
+  mix = Mix { shots: offer.shots, needs_hours: offer.needs.hours }
   if mix.shots.size != 200 { panic("every shot should be lowered") }
   _ = api.post_json<Job>("/projects/{project}/jobs/{job}/mix", json.encode(mix))
 
