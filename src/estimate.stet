@@ -203,14 +203,10 @@ pub proof fn times_ignore_growth(short: [Frame], long: [Frame], was: [FrameMs], 
   prove every at in 0..short.size { now[at] == was[at] } by {
     spec low = last_timed(short, at)
     spec high = next_timed(short, at)
-    if low < 0 {
-      prove high < short.size and is_untimed(short, 0, high) and is_untimed(long, 0, high)
-    } else if high == short.size {
-      prove is_untimed(short, low + 1, short.size) and is_untimed(long, low + 1, long.size)
-    } else if low < at {
+
+    // Any other frame just takes the time at `low` or at `high`.
+    if 0 <= low < at and high < short.size {
       prove is_untimed(short, low + 1, high) and is_untimed(long, low + 1, high)
-      prove is_on_line(was[at], was[low], was[high], at - low, high - low)
-      prove is_on_line(now[at], now[low], now[high], at - low, high - low)
       one_point_is_on_line(was[at], now[at], was[low], was[high], at - low, high - low)
     }
   }

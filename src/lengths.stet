@@ -123,13 +123,9 @@ fn set_length(
       }
     }
 
-    prove state.job_at(id, job_id) is some(row) and row.has_totals_of(shots)
-    prove state.has_shots(id, job_id, shots)
     prove state.adds_up(id, job_id, shots)
-    state.is_job_valid_by(id, job_id, shots)
     state.spares_others_with(was, id, job_id)
     state.jobs_stay_valid_with(was, id, job_id)
-    state.shots_stay_valid(saved)
   }
 }
 

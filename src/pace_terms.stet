@@ -180,11 +180,6 @@ pub proof fn ignore_growth(
   }
 
   spec samples = samples_of(short, was)
-  prove every at: Int {
-    finished_pace(long, now, at) == finished_pace(short, was, at)
-  }
-
-  prove lists_finished(samples_of(long, now), short, was, short.size)
   one_list_is_finished(samples, samples_of(long, now), short, was, short.size)
   spec earlier = of_frames(short, was, fallback)
   spec later = of_frames(long, now, fallback)
@@ -206,10 +201,7 @@ proof fn one_list_is_finished(
     lists_finished(theirs, frames, baselines, count)
   claim ours == theirs
 
-  if count <= 0 {
-    prove ours.first() is none and theirs.first() is none
-  } else if frames.get(count - 1) is some(:finished(_)) {
-    prove ours.size > 0 and ours[ours.size - 1].at == count - 1
+  if frames.get(count - 1) is some(:finished(_)) {
     prove theirs.size > 0 and theirs[theirs.size - 1].at == count - 1
     one_list_is_finished(
       ours[..ours.size - 1],
@@ -218,7 +210,7 @@ proof fn one_list_is_finished(
       baselines,
       count - 1,
     )
-  } else {
+  } else if count > 0 {
     one_list_is_finished(ours, theirs, frames, baselines, count - 1)
   }
 }

@@ -83,7 +83,6 @@ proof fn Shot.times_ignore_length(
   }
 
   prove estimate.is_grown(long, short)
-  prove can_estimate(short) and can_estimate(long)
 
   estimate.times_ignore_growth(short, long, estimate.draft_times(short), estimate.draft_times(long))
 }
@@ -113,8 +112,6 @@ pub proof fn Shot.keeps_spent_and_pace(
 proof fn growth_costs_nothing(short: [Frame], long: [Frame]) {
   require estimate.is_grown(long, short)
   claim real_total(long) == real_total(short)
-
-  prove real_total(long[..short.size]) == real_total(short)
 
   // The frames that only the longer shot has add nothing.
   prove real_total(long[short.size..]) == 0
