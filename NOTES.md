@@ -39,7 +39,8 @@ None.
   has ended. A frame's time is rounded up to a whole millisecond as a draft before its pace is taken.
 - After a switch of method or a change of length, a running job keeps running exactly if its new
   estimate fits without other jobs' reservations, and reserves as after a report. A job that is or
-  becomes paused keeps its reservation, up to its new cautious amount.
+  becomes paused keeps its reservation, up to its new cautious amount. So a shot that grows needs no
+  margin, unlike a new job.
 - A correction, a switch or a change of length heeds its `idempotency-key`, unlike a report, so a late
   retry can't undo a newer one.
 - A shot is under way only if a frame within its present length is finished, since a cut one doesn't
@@ -63,7 +64,8 @@ None.
   saving will do, however small.
 - A paused job whose last frame comes in is done. A canceled job stays canceled.
 - A suggested mix spares shots that are under way if it can, since a change partway through shows on
-  screen. The other shots come down together, with the dearest first.
+  screen. If it can't spare them all, they come down together, with the dearest first, as the other
+  shots do.
 - A shot's quality can't be raised again, a finished shot keeps its quality, and a mix that saves
   nothing is refused.
 - A `needs_hours` that's null, or has over two decimal places, gets 400.

@@ -40,9 +40,13 @@ api $job/shots/1/frames/1 -X PUT --json '{"seconds": 480, "quality": "final"}' |
 
 # Standard quality would save 7.94 hours, but the job would still need 0.05 more.
 api $job | field cheaper_mix
-api $job/mix --json '{"shots": [{"shot": 1, "quality": "standard"}]}' | field status
+api $job/mix --json '{"shots": [{"shot": 1, "quality": "standard"}], "needs_hours": 0.05}' | field status
 api $job/resume --json '{"extra_hours": 0.05}' | field status
 ```
+
+**Send a suggested mix with its `needs` as `needs_hours`,** as above, because a shot's quality can't be
+raised again. The mix is then refused if the suggestion has changed since you fetched it, as when a lead
+has granted the hours or another job has taken some.
 
 ## Choosing a method
 A job is estimated by its `method`, which an artist may send with it and a lead may switch later.
@@ -84,8 +88,8 @@ is slow.** A lead can then switch the job to `neighbors`, and resume it.
 | `POST P/jobs` | `name` and `shots`, as above, and optionally `method` | A lead or an artist |
 | `PUT J/shots/:shot/frames/:frame` | `seconds`, `quality` | The farm or a lead |
 | `POST J/shots/:shot/frames/:frame/correction` | `seconds`, `quality` | A lead |
-| `POST J/shots/:shot/length` | `frames` | A lead, or the job's artist |
-| `POST J/mix` | `shots`, as in `cheaper_mix` | A lead, or the job's artist |
+| `POST J/shots/:shot/length` | `frames`, and optionally `ends_job` | A lead, or the job's artist |
+| `POST J/mix` | `shots`, as in `cheaper_mix`, and optionally `needs_hours` | A lead, or the job's artist |
 | `POST J/resume` | `extra_hours`, which may be 0 | A lead |
 | `POST J/method` | `method` | A lead |
 | `POST J/cancel` | | A lead, or the job's artist |
@@ -106,14 +110,22 @@ is slow.** A lead can then switch the job to `neighbors`, and resume it.
 - A switch of method replies as `GET J` does, with the job estimated afresh. It may pause the job, and
   never restarts it. A done or canceled job gets 409 `job_ended`. Otherwise, a switch to the method
   that it has changes nothing.
+- A mix with `needs_hours` is applied only if the job's present `cheaper_mix` shows those hours as its
+  `needs`, and exactly those `shots`, in that order. Otherwise an open job gets 409 `stale_mix`, and
+  nothing changes. A mix without it needn't have been suggested.
 - A change of length grows or shrinks a shot at its end, to 1 to 20,000 frames. Like a switch, it replies
-  with the job estimated afresh, may pause it and never restarts it. If every frame that's left is
-  finished, the job is done. A done or canceled job gets 409 `job_ended`. Otherwise, the length that the
-  shot has changes nothing.
-- **A cut drops the test frames past the new end, and they don't come back** if the shot grows again.
-  Baselines then come from the tests that remain, so a cut can even raise an estimate. One that would
-  leave no test gets 409 `no_test_frame`, and one that would drop a finished frame gets 409
-  `already_finished`.
+  with the job estimated afresh, may pause it and never restarts it. A done or canceled job gets 409
+  `job_ended`. Otherwise, the length that the shot has changes nothing.
+- A cut that would leave the job nothing to render gets 409 `would_end_job`, and changes nothing. With
+  `"ends_job": true`, the job is done for good. That field has no effect on any other change of length.
+- A *cut frame* is past its shot's present end, but within the greatest length that the shot has had. It's
+  reported, corrected and charged like any other, even once the job has ended, and it's still finished if
+  the shot grows back over it. A frame past the greatest length gets 404.
+- `spent` includes finished cut frames, and the list of frames has them under `cut`. `frames`,
+  `frames_done` and `estimate` go only by the present length.
+- Tests and finished frames past the end go on guiding estimates, baselines and paces, just as if the shot
+  had its greatest length. For a shot that an earlier version saved, that starts as its present length,
+  and any tests that were dropped stay dropped. After a new cut, an earlier version won't open the data.
 - It's safe to repeat a frame's report, and the reply always shows the job as it is now. To repeat
   another write safely, send an `idempotency-key` header. For a day, a repeat then gets the first
   reply, whose `status` may be out of date.
@@ -126,21 +138,20 @@ is slow.** A lead can then switch the job to `neighbors`, and resume it.
   as long as a report. A switch takes up to half a second, and other writes wait for it.
 
 ## What's proved, and what isn't
-Here a frame is *finished* once its report is accepted. **A frame that's cut before it's reported gets
-404, and its hours aren't charged.** A job is *open* until it's done or canceled, and its *cautious
-amount* is its estimate and a *margin* of a quarter more. A project's *ledger* lists each open job's
-status, estimate and reservation.
+Here a frame is *finished* once its report is accepted. A job is *open* until it's done or canceled, and
+its *cautious amount* is its estimate and a *margin* of a quarter more. A project's *ledger* lists each
+open job's status, estimate and reservation.
 
 **Proved of the saved data, for every route, including any that's added later:**
-- A shot counts each finished frame at its real time, and estimates only its other frames. A job's
-  totals are the sums of its shots'. A project is charged exactly its finished frames' present times.
-  Only a lead changes a finished frame, and it stays finished.
+- A shot counts each finished frame at its real time, cut or not, and estimates only the unfinished
+  frames within its length. A job's totals are the sums of its shots'. A project is charged exactly its
+  finished frames' present times. Only a lead changes a finished frame, and it stays finished.
 - A job has one line in its project's ledger exactly while it's open, and the estimate there is the
   total of its shots'. A canceled job stays canceled.
 - Each shot is estimated by its job's method. By `pace`, a shot with no pace of its own takes the job's
   present one, and at least 100.
 - A job's estimates depend only on its present method, shots, test frames and finished frames, and not
-  on the order of what led there. But a cut can drop a test, so undoing a cut may not undo its effect.
+  on the order of what led there.
 - Only a lead switches a job's method. That change charges nothing, restarts no job, and leaves the
   allowance and every other job's line in the project's ledger alone.
 - Reservations never add up to more than what's left of the allowance, and a running job's reservation
@@ -152,8 +163,8 @@ status, estimate and reservation.
   does it.
 - A shot is never set below its minimum quality. Its minimum never changes, and its quality never rises.
   The farm can still report a frame at any quality, and that frame counts as finished.
-- A shot always has at least one test frame, and all of them are within it. Its image size never changes,
-  and its tests change only when a cut drops those past its new end. No cut drops a finished frame.
+- A shot always has at least one test frame. Its tests and its image size never change, and its greatest
+  length never falls.
 - Only a lead or the job's artist changes a shot's length. That never changes any shot's quality, or
   another shot's length.
 - Only the team changes a project, and only a lead changes the allowance or anyone's role, though
@@ -171,8 +182,11 @@ status, estimate and reservation.
 - After a switch, or a change of length that leaves it more to render, a running job keeps running
   exactly if its new estimate fits without any other job's reservation. One that is or becomes paused
   keeps its reservation, up to its cautious amount.
-- An open job's shot takes a new length exactly if that keeps a test frame and every finished frame.
-  Saving it charges nothing, restarts no job, and leaves the allowance and every other job's line alone.
+- Saving a new length charges nothing, restarts no job, and leaves every finished frame, every other shot,
+  the allowance and every other job's line alone. It ends the job only if it's told that it may.
+- A new length doesn't change its shot's pace, or the baseline, the pace or the time by `neighbors` of any
+  frame that the shot has had.
+- The look-up for a report or a correction finds a frame exactly if it's within its shot's greatest length.
 - A new job starts exactly if its cautious amount is free. What a paused job needs is the least that,
   with the free hours and its own reservation, would cover its cautious amount.
 - When a frame of a running job is reported or corrected, and it has more to render, it keeps running
@@ -204,10 +218,11 @@ a job's shots are numbered with no gaps is checked whenever they're listed.
 
 **Only tested:**
 - That valid requests are accepted, and that the shots, frame times, hours, mixes, methods and lengths
-  in a request are the ones that get saved.
+  in a request are the ones that get saved. That a cut is refused just when it needs `ends_job`.
+- That a mix with `needs_hours` does just what the present suggestion says, or nothing.
 - That the rest of a reply shows what was worked out. That includes a project's hours, a job's
   `reserved`, `needs` and `method`, whether one that isn't running is paused, done or canceled, each
-  `pace`, and the figures for each shot and frame.
+  `pace`, the figures for each shot and frame, and which frames are listed under `cut`.
 - That `cheaper_mix` is offered when it should be and lists the whole mix, and that every report's reply
   has the present `status` and `qualities`.
 - That a write isn't done again when it's repeated under its `idempotency-key`.
