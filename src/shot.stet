@@ -25,11 +25,7 @@ pub data Plan {
   frames_cut: Size = 0,
 } where frames + frames_cut <= max_frames
 
-pub fn Plan.greatest_length(self) -> FrameNumber {
-  claim result == @frames + @frames_cut
-
-  @frames + @frames_cut
-}
+pub fn Plan.greatest_length(self) -> FrameNumber { @frames + @frames_cut }
 
 // How a job is estimated. src/estimate.stet has the first way, and src/paces.stet the second.
 pub type Method = neighbors | pace
@@ -156,7 +152,7 @@ pub fn Plan.is_resized(self, earlier: Plan) -> Bool {
     @minimum == earlier.minimum and @size == earlier.size and @tests == earlier.tests
   }
 
-  claim if result { @greatest_length() >= earlier.greatest_length() }
+  claim if result { @frames + @frames_cut >= earlier.frames + earlier.frames_cut }
 
   self == Plan { ..earlier, frames: @frames, frames_cut: @frames_cut }
     and @greatest_length() == max(earlier.greatest_length(), @frames)
