@@ -8,7 +8,7 @@ import ./scenes {
 // In a project of 10 hours, this job has spent 2, holds 8, and needs 9.5 more.
 fn paused_job(team: Team) -> Text {
   job = add_job(team.artist, team.project, [new_shot(8, 1)])
-  expect hours(finish(team.farm, job, frame: 1, hours: 2), "needs") == "9.50"
+  expect hours(finish(team.farm, job, frame: 1, took: 2h), "needs") == "9.50"
   job
 }
 
@@ -67,7 +67,7 @@ test "a canceled job frees its hours, and still pays for frames that were under 
     expect team.lead.post("{job}/cancel", "").text_at("error") == "job_ended"
     expect team.lead.post("{job}/resume", `{"extra_hours":99}`).text_at("error") == "job_ended"
 
-    late = finish(team.farm, job, frame: 2, hours: 9)
+    late = finish(team.farm, job, frame: 2, took: 9h)
     expect late.text_at("status") == "canceled" and hours(late, "total") == "11.00"
     expect hours(team.lead.get(job), "shots.0.estimate") == "0.00"
     expect hours(team.lead.get(team.project), "overdrawn") == "1.00"
@@ -243,7 +243,7 @@ test "a frame that was rendering at the old quality is scaled to the new one" wi
     Team { artist, farm, project, .. } = team_with(100)
     job = add_job(artist, project, [new_shot(5, 4)])
     expect hours(artist.post("{job}/mix", mix_of(1, "preview")), "reserved") == "6.25"
-    reply = finish(farm, job, frame: 1, hours: 8, quality: :final)
+    reply = finish(farm, job, frame: 1, took: 8h, quality: :final)
     expect hours(reply, "spent") == "8.00" and hours(reply, "estimate") == "8.00"
   })
 }
@@ -282,8 +282,8 @@ test "each role may do just what the README says, and a refusal changes nothing"
       before = (lead.get(project).body, lead.get("{project}/jobs").body)
       reply = match deed {
         :submit => post_job(client, project, [new_shot(1, 1)])
-        :report => finish(client, job, frame: 1, hours: 1)
-        :correct => correct(client, job, frame: 1, hours: 2)
+        :report => finish(client, job, frame: 1, took: 1h)
+        :correct => correct(client, job, frame: 1, took: 2h)
         :mix => client.post("{job}/mix", mix_of(1, "preview"))
         :resume => client.post("{job}/resume", `{"extra_hours":9}`)
         :cancel => client.post("{job}/cancel", "")

@@ -37,12 +37,12 @@ test "a longer shot keeps its finished frames, and takes reports up to its new e
   with_server(() => {
     team = team_with(60)
     job = team.add_usual_job()
-    for frame in 1..=2 { _ = finish(team.farm, job, frame, hours: 1) }
+    for frame in 1..=2 { _ = finish(team.farm, job, frame, took: 1h) }
     expect standing(resize(team.lead, job, 30))
       == "running: spent 2.00, estimate 28.00, reserved 35.00"
-    expect standing(finish(team.farm, job, frame: 30, hours: 1))
+    expect standing(finish(team.farm, job, frame: 30, took: 1h))
       == "running: spent 3.00, estimate 27.00, reserved 33.75"
-    expect finish(team.farm, job, frame: 31, hours: 1).status() == 404
+    expect finish(team.farm, job, frame: 31, took: 1h).status() == 404
   })
 }
 
@@ -53,7 +53,7 @@ test "frames that are cut while they render are charged, and stay finished" with
     frames = "{job}/shots/1/frames"
     _ = resize(team.artist, job, 1)
     for frame in 2..=20 {
-      expect finish(team.farm, job, frame, hours: 1).status() == 200
+      expect finish(team.farm, job, frame, took: 1h).status() == 200
     }
 
     for restarts in [false, true] {
@@ -73,13 +73,13 @@ test "frames that are cut while they render are charged, and stay finished" with
         expect listed.text_at("cut.{at}.source") == "real"
       }
 
-      expect finish(team.farm, job, frame: 21, hours: 1).status() == 404
+      expect finish(team.farm, job, frame: 21, took: 1h).status() == 404
     }
 
     grown = resize(team.artist, job, 20)
     expect standing(grown) == "running: spent 19.00, estimate 1.00, reserved 1.25"
     expect grown.int_at("frames_done") == 19 and team.artist.get(frames).json_at("cut") == "[]"
-    expect standing(finish(team.farm, job, frame: 1, hours: 1))
+    expect standing(finish(team.farm, job, frame: 1, took: 1h))
       == "done: spent 20.00, estimate 0.00, reserved 0.00"
   })
 }
@@ -90,15 +90,15 @@ test "a cut frame is repeated and corrected like any other" with scenarios {
     job = team.add_usual_job()
     _ = resize(team.artist, job, 12)
     for _ in 0..2 {
-      expect standing(finish(team.farm, job, frame: 13, hours: 1))
+      expect standing(finish(team.farm, job, frame: 13, took: 1h))
         == "running: spent 1.00, estimate 12.00, reserved 15.00"
     }
 
-    quicker = team.farm.put("{job}/shots/1/frames/13", `{"seconds":1800,"quality":"final"}`)
+    quicker = finish(team.farm, job, frame: 13, took: 30m)
     expect refusal_in(quicker) == "409 already_finished"
-    expect refusal_in(correct(team.lead, job, frame: 14, hours: 1)) == "409 not_finished"
+    expect refusal_in(correct(team.lead, job, frame: 14, took: 1h)) == "409 not_finished"
 
-    slower = correct(team.lead, job, frame: 13, hours: 13)
+    slower = correct(team.lead, job, frame: 13, took: 13h)
     expect standing(slower) == "paused: spent 13.00, estimate 78.00, reserved 3.00"
     expect hours(slower, "needs") == "50.50"
   })
@@ -109,7 +109,7 @@ test "a cut frame that overruns pauses its job, and then uses another's margin" 
     team = team_with(60)
     (job, other) = (team.add_usual_job(), team.add_usual_job())
     _ = resize(team.artist, job, 1)
-    expect standing(finish(team.farm, job, frame: 2, hours: 40))
+    expect standing(finish(team.farm, job, frame: 2, took: 40h))
       == "paused: spent 40.00, estimate 1.00, reserved 0.00"
     expect standing(team.lead.get(other)) == "running: spent 0.00, estimate 20.00, reserved 20.00"
   })
@@ -150,7 +150,7 @@ test "a shot can be cut short of a finished frame, which stays charged" with sce
   with_server(() => {
     team = team_with(60)
     job = team.add_usual_job()
-    _ = finish(team.farm, job, frame: 20, hours: 1)
+    _ = finish(team.farm, job, frame: 20, took: 1h)
     cut = resize(team.artist, job, 12)
     expect cut.status() == 200
     expect standing(cut) == "running: spent 1.00, estimate 12.00, reserved 15.00"
@@ -165,7 +165,7 @@ test "finished frames go on setting the pace once they're cut" with scenarios {
   with_server(() => {
     team = team_with(100)
     job = add_job(team.artist, team.project, [usual_shot(), usual_shot()], method: :pace)
-    for frame in 18..=20 { _ = finish(team.farm, job, frame, hours: 2) }
+    for frame in 18..=20 { _ = finish(team.farm, job, frame, took: 2h) }
     whole = team.artist.get(job)
     expect hours(whole, "shots.0.estimate") == "34.00" and hours(whole, "estimate") == "74.00"
 
@@ -183,7 +183,7 @@ test "a cut shot keeps its borrowed pace, and its job stays paused" with scenari
   with_server(() => {
     team = team_with(60)
     job = add_job(team.artist, team.project, [usual_shot(), usual_shot()], method: :pace)
-    for frame in 1..=3 { _ = finish(team.farm, job, frame, hours: 2) }
+    for frame in 1..=3 { _ = finish(team.farm, job, frame, took: 2h) }
     expect standing(team.artist.get(job)) == "paused: spent 6.00, estimate 74.00, reserved 45.50"
 
     cut = resize(team.artist, job, 1, shot: 2)
@@ -198,7 +198,7 @@ test "cutting a test frame moves no pace" with scenarios {
     team = team_with(45)
     rising = tested_shot(5, :final, [(1, 3_600), (5, 18_000)])
     job = add_job(team.artist, team.project, [rising, usual_shot()], method: :pace)
-    for frame in 1..=3 { _ = finish(team.farm, job, frame, hours: frame) }
+    for frame in 1..=3 { _ = finish(team.farm, job, frame, took: frame * 1h) }
     expect team.artist.get(job).int_at("pace") == 100
 
     cut = resize(team.artist, job, 4)
@@ -211,7 +211,7 @@ test "a cut ends its job only if it says so" with scenarios {
   with_server(() => {
     team = team_with(60)
     job = team.add_usual_job()
-    for frame in 1..=2 { _ = finish(team.farm, job, frame, hours: 1) }
+    for frame in 1..=2 { _ = finish(team.farm, job, frame, took: 1h) }
     before = team.snapshot(job)
     for frames in [2, 1] {
       expect refusal_in(resize(team.artist, job, frames)) == "409 would_end_job"
@@ -225,11 +225,11 @@ test "a cut ends its job only if it says so" with scenarios {
     expect standing(resize(team.artist, job, 2, ends_job: true))
       == "done: spent 2.00, estimate 0.00, reserved 0.00"
 
-    late = finish(team.farm, job, frame: 25, hours: 1)
+    late = finish(team.farm, job, frame: 25, took: 1h)
     expect standing(late) == "done: spent 3.00, estimate 0.00, reserved 0.00"
     expect late.int_at("frames") == 2 and late.int_at("frames_done") == 2
     expect team.balance() == "spent 3.00, reserved 0.00, free 57.00, overdrawn 0.00"
-    expect finish(team.farm, job, frame: 26, hours: 1).status() == 404
+    expect finish(team.farm, job, frame: 26, took: 1h).status() == 404
   })
 }
 
@@ -237,7 +237,7 @@ test "a cut that finishes just one of a job's shots needn't say so" with scenari
   with_server(() => {
     team = team_with(60)
     job = add_job(team.artist, team.project, [usual_shot(), usual_shot()])
-    for frame in 1..=2 { _ = finish(team.farm, job, frame, hours: 1) }
+    for frame in 1..=2 { _ = finish(team.farm, job, frame, took: 1h) }
     expect standing(resize(team.artist, job, 2))
       == "running: spent 2.00, estimate 20.00, reserved 25.00"
   })
@@ -247,7 +247,7 @@ test "a job is done once it's cut to its finished frames" with scenarios {
   with_server(() => {
     team = team_with(60)
     job = team.add_usual_job()
-    for frame in 1..=5 { _ = finish(team.farm, job, frame, hours: 1) }
+    for frame in 1..=5 { _ = finish(team.farm, job, frame, took: 1h) }
     expect standing(resize(team.artist, job, 5, ends_job: true))
       == "done: spent 5.00, estimate 0.00, reserved 0.00"
     expect team.balance() == "spent 5.00, reserved 0.00, free 55.00, overdrawn 0.00"
@@ -266,7 +266,7 @@ test "a cut can finish a paused job in an overdrawn project" with scenarios {
   with_server(() => {
     team = team_with(60)
     job = team.add_usual_job()
-    expect finish(team.farm, job, frame: 1, hours: 70).text_at("status") == "paused"
+    expect finish(team.farm, job, frame: 1, took: 70h).text_at("status") == "paused"
     expect resize(team.artist, job, 1, ends_job: true).text_at("status") == "done"
     expect team.balance() == "spent 70.00, reserved 0.00, free 0.00, overdrawn 10.00"
   })
@@ -336,7 +336,7 @@ test "when a cut races a report of a frame that it drops, both work" with scenar
     team = team_with(60)
     job = team.add_usual_job()
     statuses = simulate(only: [], () => tasks.map_index(2, at => match at {
-      0 => finish(team.farm, job, frame: 20, hours: 1).status()
+      0 => finish(team.farm, job, frame: 20, took: 1h).status()
       else => resize(team.artist, job, 12).status()
     }))
 
@@ -349,7 +349,7 @@ test "when two cuts race that together would end the job, just one works" with s
   with_server(() => {
     team = team_with(60)
     job = add_job(team.artist, team.project, [usual_shot(), usual_shot()])
-    for shot in 1..=2 { _ = finish(team.farm, job, 1, 1, shot) }
+    for shot in 1..=2 { _ = finish(team.farm, job, 1, 1h, shot) }
     statuses = simulate(
       only: [],
       () => tasks.map_index(2, at => resize(team.artist, job, 1, at + 1).status()),
@@ -447,8 +447,12 @@ test "at any length, a shot's frames are just as in a twin whose length never ch
       greatest = max(greatest, round.frames)
       team.expect_part_of(job, twin)
       for (frame, hours) in round.reports {
-        expect finish(team.farm, job, frame, hours).status()
-          == if frame <= greatest { finish(team.farm, twin, frame, hours).status() } else { 404 }
+        expect finish(team.farm, job, frame, hours * 1h).status()
+          == if frame <= greatest {
+            finish(team.farm, twin, frame, hours * 1h).status()
+          } else {
+            404
+          }
       }
 
       team.expect_part_of(job, twin)

@@ -17,11 +17,11 @@ fn set_up_customer(name: Str) -> Customer {
   spares_place = add_member(lead, project, "{name}-spare", "lead")
   shots = Quality.all.map(minimum => new_shot(2, 1, minimum))
   job = add_job(artist, project, shots, name)
-  for at, quality in Quality.all { _ = finish(lead, job, 1, 1, at + 1, quality) }
-  for quality in Quality.all { expect correct(lead, job, 1, 2, 1, quality).status() == 200 }
+  for at, quality in Quality.all { _ = finish(lead, job, 1, 1h, at + 1, quality) }
+  for quality in Quality.all { expect correct(lead, job, 1, 2h, 1, quality).status() == 200 }
   for method in Method.all { expect switch_to(lead, job, method).status() == 200 }
   for frames in [3, 2] { expect resize(artist, job, frames).status() == 200 }
-  expect finish(lead, job, frame: 3, hours: 1).status() == 200
+  expect finish(lead, job, frame: 3, took: 1h).status() == 200
   cheaper = `{"shots":[{"shot":1,"quality":"standard"},{"shot":2,"quality":"final"}]}`
   expect artist.post("{job}/mix", cheaper).status() == 200
   expect artist.post("{add_job(artist, project, shots, name, :pace)}/cancel", "").status() == 200
@@ -91,8 +91,8 @@ fn replies_about(client: TestClient, project: Str, job: Str, member: Str) -> Lis
   }
 
   for frame in [1, 2, 5] {
-    replies.push(finish(client, job_path, frame, hours: 3))
-    replies.push(correct(client, job_path, frame, hours: 3))
+    replies.push(finish(client, job_path, frame, took: 3h))
+    replies.push(correct(client, job_path, frame, took: 3h))
   }
 
   for hours in [0, 100] {
@@ -124,7 +124,7 @@ test "someone who has left is refused just as if the project had never existed" 
     project = add_project(lea, 6)
     place = add_member(lea, project, "art", "artist")
     job = post_job(art, project, [new_shot(4, 1, minimum: :preview)]).text_at("id")
-    expect finish(lea, "{project}/jobs/{job}", frame: 1, hours: 2).text_at("status") == "paused"
+    expect finish(lea, "{project}/jobs/{job}", frame: 1, took: 2h).text_at("status") == "paused"
     expect lea.delete(place).status() == 204
 
     member = lea.get("{project}/team").text_at("team.0.id")

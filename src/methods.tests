@@ -3,7 +3,6 @@
 import json
 import tasks
 import server/scenarios { Reply, kill, start }
-import ./amounts { FrameSeconds }
 import ./estimate { Quality }
 import ./scenes {
   Team, add_job, correct, finish, hours, new_shot, sign_up, standing, switch_to, team_with,
@@ -23,13 +22,12 @@ fn Team.report(
   self,
   job: Str,
   frames: [Int],
-  seconds: FrameSeconds,
+  took: Duration,
   shot: Int = 1,
   quality: Quality = :final,
 ) -> Reply {
-  body = "\{\"seconds\":{seconds},\"quality\":\"{quality.name}\"}"
   for frame in frames {
-    expect @farm.put("{job}/shots/{shot}/frames/{frame}", body).status() == 200
+    expect finish(@farm, job, frame, took, shot, quality).status() == 200
   }
 
   @lead.get(job)
@@ -62,10 +60,10 @@ test "one slow frame and one crashed frame are ignored" with scenarios {
   with_server(() => {
     team = team_with(60)
     job = team.add_pace_job([usual_shot()])
-    _ = team.report(job, [1, 2, 3], 3_600)
-    expect standing(team.report(job, [4], 18_000))
+    _ = team.report(job, [1, 2, 3], 1h)
+    expect standing(team.report(job, [4], 5h))
       == "running: spent 8.00, estimate 16.00, reserved 20.00"
-    expect standing(team.report(job, [5], 36))
+    expect standing(team.report(job, [5], 36s))
       == "running: spent 8.01, estimate 15.00, reserved 18.75"
     expect team.frame_paces(job) == "100 100 100 500 1{" 100".repeat(15)}"
   })
@@ -75,11 +73,11 @@ test "one slow frame and one crashed frame are ignored" with scenarios {
 fn Team.add_slow_job(self) -> Text {
   job = @add_pace_job([usual_shot(), usual_shot()])
   expect hours(@lead.get(job), "reserved") == "50.00"
-  early = @report(job, [1, 2], 7_200)
+  early = @report(job, [1, 2], 2h)
   expect standing(early) == "running: spent 4.00, estimate 38.00, reserved 47.50"
   expect paces_of(early) == "-: - -"
 
-  paused = @report(job, [3], 7_200)
+  paused = @report(job, [3], 2h)
   expect standing(paused) == "paused: spent 6.00, estimate 74.00, reserved 45.50"
   expect shot_estimates(paused) == "34.00 40.00" and hours(paused, "needs") == "38.50"
   expect paces_of(paused) == "200: 200 -"
@@ -105,9 +103,9 @@ test "a correction revises every shot that borrows the pace, and restarts nothin
   with_server(() => {
     team = team_with(60)
     job = team.add_slow_job()
-    expect standing(correct(team.lead, job, frame: 3, hours: 1))
+    expect standing(correct(team.lead, job, frame: 3, took: 1h))
       == "paused: spent 5.00, estimate 74.00, reserved 45.50"
-    expect standing(correct(team.lead, job, frame: 2, hours: 1))
+    expect standing(correct(team.lead, job, frame: 2, took: 1h))
       == "paused: spent 4.00, estimate 37.00, reserved 45.50"
 
     shown = team.lead.get(job)
@@ -120,10 +118,10 @@ test "a quick shot frees no other's hours, and the paces outlast a restart" with
   with_server(() => {
     team = team_with(100)
     job = team.add_pace_job([usual_shot(), usual_shot(), usual_shot()])
-    quick = team.report(job, [1, 2, 3], 1_800)
+    quick = team.report(job, [1, 2, 3], 30m)
     expect paces_of(quick) == "50: 50 - -" and shot_estimates(quick) == "8.50 20.00 20.00"
 
-    slow = team.report(job, [1, 2, 3], 2_700, shot: 2, quality: :standard)
+    slow = team.report(job, [1, 2, 3], 45m, shot: 2, quality: :standard)
     expect paces_of(slow) == "150: 50 150 -" and shot_estimates(slow) == "8.50 25.50 30.00"
     expect hours(slow, "reserved") == "80.00"
 
@@ -137,8 +135,8 @@ test "a finished shot still lends its pace, even to one with two finished frames
   with_server(() => {
     team = team_with(60)
     job = team.add_pace_job([usual_shot(3), usual_shot(4)])
-    _ = team.report(job, [1, 2, 3], 7_200)
-    shown = team.report(job, [1, 2], 1_800, shot: 2)
+    _ = team.report(job, [1, 2, 3], 2h)
+    shown = team.report(job, [1, 2], 30m, shot: 2)
     expect paces_of(shown) == "200: 200 -" and shot_estimates(shown) == "0.00 4.00"
     expect team.frame_paces(job, shot: 2) == "50 50 200 200"
   })
@@ -148,14 +146,14 @@ test "a frame goes by the nine nearest, and not by its whole shot" with scenario
   with_server(() => {
     team = team_with(60)
     job = team.add_pace_job([usual_shot()])
-    _ = team.report(job, [1, 2, 3, 4, 5, 6, 7, 8, 9], 3_600)
-    expect hours(team.report(job, [10, 11, 12, 13], 7_200), "estimate") == "7.00"
-    later = team.report(job, [14], 7_200)
+    _ = team.report(job, [1, 2, 3, 4, 5, 6, 7, 8, 9], 1h)
+    expect hours(team.report(job, [10, 11, 12, 13], 2h), "estimate") == "7.00"
+    later = team.report(job, [14], 2h)
     expect hours(later, "estimate") == "12.00" and paces_of(later) == "100: 100"
 
     tied = team.add_pace_job([usual_shot(11)])
-    _ = team.report(tied, [11, 7, 9, 8, 10], 7_200)
-    shown = team.report(tied, [5, 1, 4, 2, 3], 3_600)
+    _ = team.report(tied, [11, 7, 9, 8, 10], 2h)
+    shown = team.report(tied, [5, 1, 4, 2, 3], 1h)
     expect hours(shown, "estimate") == "1.00" and paces_of(shown) == "200: 200"
   })
 }
@@ -164,9 +162,9 @@ test "baselines never change, and an unfinished test frame takes a pace too" wit
   with_server(() => {
     team = team_with(60)
     job = team.add_pace_job([tested_shot(5, :final, [(1, 800), (5, 4_000)])])
-    _ = team.report(job, [1], 1_000)
-    _ = team.report(job, [2], 2_000.001)
-    _ = team.report(job, [3], 4_800)
+    _ = team.report(job, [1], 1_000s)
+    _ = team.report(job, [2], 2_000.001s)
+    _ = team.report(job, [3], 4_800s)
     expect team.frame_paces(job) == "125 126 200 126 126"
 
     listed = team.lead.get("{job}/shots/1/frames")
@@ -181,7 +179,7 @@ test "a frame is estimated at no more than 30 days as a draft" with scenarios {
   with_server(() => {
     team = team_with(60)
     job = team.add_pace_job([tested_shot(4, :draft, [(1, 0.001), (3, 0.001), (4, 3_600)])])
-    shown = team.report(job, [1, 2, 3], 3_600)
+    shown = team.report(job, [1, 2, 3], 1h)
     expect shown.text_at("status") == "paused" and shown.int_at("pace") == 45_000_000
     expect hours(shown, "estimate") == "5760.00"
   })
@@ -202,8 +200,8 @@ test "a switch estimates a job afresh, and neither restarts it nor touches anoth
     submitted = team.submit_with("")
     expect submitted.text_at("method") == "neighbors"
     job = "{team.project}/jobs/{submitted.text_at("id")}"
-    _ = team.report(job, [1, 2, 3], 3_600)
-    paused = team.report(job, [4], 18_000)
+    _ = team.report(job, [1, 2, 3], 1h)
+    paused = team.report(job, [4], 5h)
     expect standing(paused) == "paused: spent 8.00, estimate 80.00, reserved 16.25"
     expect not paused.contains("pace") and team.snapshot(job).all(body => not body.contains("pace"))
 
@@ -225,7 +223,7 @@ test "a switch may cost a job its margin, and repeating it wins nothing back" wi
   with_server(() => {
     team = team_with(80)
     job = add_job(team.artist, team.project, [usual_shot(), usual_shot()])
-    _ = team.report(job, [1, 2, 3], 7_200, shot: 2)
+    _ = team.report(job, [1, 2, 3], 2h, shot: 2)
     switched = switch_to(team.lead, job, :pace)
     expect standing(switched) == "running: spent 6.00, estimate 74.00, reserved 74.00"
     expect shot_estimates(switched) == "40.00 34.00"
@@ -257,7 +255,7 @@ test "a switch needs a lead, a known method and an open job" with scenarios {
     expect team.snapshot(job) == before
 
     done = team.add_pace_job([usual_shot(1)])
-    expect team.report(done, [1], 3_600).text_at("status") == "done"
+    expect team.report(done, [1], 1h).text_at("status") == "done"
     expect team.artist.post("{job}/cancel", "").text_at("method") == "pace"
     for ended in [job, done] {
       for method in Method.all {
@@ -284,11 +282,11 @@ test "reports, a correction and a switch that race always leave the same estimat
   with_server(() => {
     team = team_with(1_000)
     job = add_job(team.artist, team.project, [usual_shot(), usual_shot()])
-    _ = team.report(job, [1], 3_600)
+    _ = team.report(job, [1], 1h)
     statuses = simulate(only: [], () => tasks.map_index(4, at => match at {
-      0 => finish(team.farm, job, frame: 2, hours: 1).status()
-      1 => finish(team.farm, job, frame: 3, hours: 5).status()
-      2 => correct(team.lead, job, frame: 1, hours: 2).status()
+      0 => finish(team.farm, job, frame: 2, took: 1h).status()
+      1 => finish(team.farm, job, frame: 3, took: 5h).status()
+      2 => correct(team.lead, job, frame: 1, took: 2h).status()
       else => switch_to(team.lead, job, :pace).status()
     }))
 

@@ -189,7 +189,7 @@ fn Model.report(
   // Like many clients, this farm sends a key with every write, and the same key when it retries.
   key = "job-{at}-shot-{shot}-frame-{frame}-{hours}-{quality.name}"
   farm = team.farm.with_header("idempotency-key", key)
-  reply = finish(farm, @jobs[at].path, frame, hours, shot + 1, quality)
+  reply = finish(farm, @jobs[at].path, frame, hours * 1h, shot + 1, quality)
   real = (hours * hour, quality)
   if @jobs[at].shots[shot].real.get(frame) is some(earlier) {
     if earlier != real {
@@ -213,13 +213,13 @@ fn Model.correct(edit self, team: Team, at: Int, index: Int, hours: Int, quality
   // If there's nothing to correct yet, the farm supplies something.
   if finished.is_empty() {
     (shot, frame) = (index / 4, index % @jobs[at].shots[index / 4].frames + 1)
-    expect correct(team.lead, @jobs[at].path, frame, hours, shot + 1, quality).status() == 409
+    expect correct(team.lead, @jobs[at].path, frame, hours * 1h, shot + 1, quality).status() == 409
     @report(team, at, shot, frame, 3, :final)
     return @correct(team, at, index, hours, quality)
   }
 
   (shot, frame, earlier) = finished[index % finished.size]
-  reply = correct(team.lead, @jobs[at].path, frame, hours, shot + 1, quality)
+  reply = correct(team.lead, @jobs[at].path, frame, hours * 1h, shot + 1, quality)
   real = (hours * hour, quality)
   if real != earlier {
     @jobs[at].shots[shot].real[frame] = real
@@ -329,7 +329,7 @@ fn Model.report_cut_frames(edit self, team: Team, at: Int, shot: Int) {
     @expect_same(team)
   }
 
-  expect finish(team.farm, @jobs[at].path, earlier.longest + 1, 2, shot + 1).status() == 404
+  expect finish(team.farm, @jobs[at].path, earlier.longest + 1, 2h, shot + 1).status() == 404
 }
 
 fn Model.decide(edit self, team: Team, at: Int, decision: Decision) {

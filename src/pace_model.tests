@@ -4,7 +4,9 @@
 import server/scenarios
 import ./amounts { Seconds }
 import ./estimate { FrameMs }
-import ./scenes { Team, add_job, ms_at, resize, switch_to, team_with, tested_shot, with_server }
+import ./scenes {
+  Team, add_job, correct, finish, ms_at, resize, switch_to, team_with, tested_shot, with_server,
+}
 
 const frames_each = 6
 
@@ -110,12 +112,10 @@ test "estimates by pace agree with a plain model, whatever came before" (
       is_open = shots.any(shot => not shot.is_finished())
       match step {
         :render(at, times) => for (frame, ms) in times {
-          path = "{job}/shots/{at + 1}/frames/{frame}"
-          body = "\{\"seconds\":{Seconds.units(ms)},\"quality\":\"draft\"}"
           reply = if shots[at].real.has(frame) {
-            team.lead.post("{path}/correction", body)
+            correct(team.lead, job, frame, ms * 1ms, at + 1, :draft)
           } else {
-            team.farm.put(path, body)
+            finish(team.farm, job, frame, ms * 1ms, at + 1, :draft)
           }
 
           expect reply.status() == 200

@@ -22,7 +22,7 @@ test "a lead can change the allowance, but can't cut hours that are in use" with
     expect hours(lead.put("{project}/allowance", `{"hours":5}`), "free") == "0.00"
 
     // It can always be raised, and that doesn't restart a paused job.
-    _ = finish(farm, job, frame: 1, hours: 8)
+    _ = finish(farm, job, frame: 1, took: 8h)
     expect hours(lead.put("{project}/allowance", `{"hours":6}`), "overdrawn") == "2.00"
     expect lead.put("{project}/allowance", `{"hours":100}`).int_at("paused_jobs.size") == 1
   })

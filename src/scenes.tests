@@ -1,7 +1,7 @@
 // What the scenes share. They run the real server on a simulated network, disk and clock.
 import json { Json }
 import server/scenarios { Reply, TestClient, anonymous, as_user }
-import ./amounts { FrameSeconds }
+import ./amounts { FrameSeconds, Seconds }
 import ./estimate { Quality }
 import ./main
 import ./shot { Method }
@@ -30,9 +30,8 @@ pub fn add_member(lead: TestClient, project: Str, name: Str, role: Str) -> Text 
   "{project}/team/{lead.post("{project}/team", body).text_at("id")}"
 }
 
-pub fn seconds_of(hours: Int) -> FrameSeconds {
-  FrameSeconds.of(amounts.Seconds.units(hours * 3_600_000))
-    else panic("that's too long for a frame")
+fn seconds_of(hours: Int) -> FrameSeconds {
+  FrameSeconds.of(Seconds.units(hours * 3_600_000)) else panic("that's too long for a frame")
 }
 
 // A final-quality shot, whose first frame was tested with the shot's own settings.
@@ -109,22 +108,22 @@ pub fn finish(
   farm: TestClient,
   job: Str,
   frame: Int,
-  hours: Int,
+  took: Duration,
   shot: Int = 1,
   quality: Quality = :final,
 ) -> Reply {
-  farm.put("{job}/shots/{shot}/frames/{frame}", report_of(hours, quality))
+  farm.put("{job}/shots/{shot}/frames/{frame}", report_of(took, quality))
 }
 
 pub fn correct(
   lead: TestClient,
   job: Str,
   frame: Int,
-  hours: Int,
+  took: Duration,
   shot: Int = 1,
   quality: Quality = :final,
 ) -> Reply {
-  lead.post("{job}/shots/{shot}/frames/{frame}/correction", report_of(hours, quality))
+  lead.post("{job}/shots/{shot}/frames/{frame}/correction", report_of(took, quality))
 }
 
 pub fn switch_to(lead: TestClient, job: Str, method: Method) -> Reply {
@@ -148,8 +147,8 @@ pub fn resize(
   artist.post("{job}/shots/{shot}/length", json.encode(NewLength { frames, ends_job }))
 }
 
-fn report_of(hours: Int, quality: Quality) -> Text {
-  json.object().put("seconds", hours * 3600).put("quality", quality.name).finish()
+fn report_of(took: Duration, quality: Quality) -> Text {
+  json.object().put("seconds", Seconds.units(took.ms())).put("quality", quality.name).finish()
 }
 
 // Returns the paths of two jobs of eight one-hour frames. In a project of 20 hours, both run, with
