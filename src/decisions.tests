@@ -1,8 +1,9 @@
 import tasks
 import server/scenarios
+import ./estimate { Quality }
 import ./scenes {
-  Team, add_job, add_member, correct, finish, hours, new_shot, post_job, refusal_in, sign_up,
-  standing, take_mix, team_with, tested_shot, with_server,
+  Team, add_job, add_member, correct, finish, hours, lower, mix_of, new_shot, post_job, refusal_in,
+  send_mix, sign_up, standing, team_with, tested_shot, with_server,
 }
 
 // In a project of 10 hours, this job has spent 2, holds 8, and needs 9.5 more.
@@ -74,10 +75,6 @@ test "a canceled job frees its hours, and still pays for frames that were under 
   })
 }
 
-fn mix_of(shot_number: Int, quality: Str) -> Text {
-  "\{\"shots\":[{json.object().put("shot", shot_number).put("quality", quality).finish()}]}"
-}
-
 test "a job that doesn't fit is offered a cheaper mix, and runs once its artist takes it"
     with scenarios {
   with_server(() => {
@@ -88,7 +85,7 @@ test "a job that doesn't fit is offered a cheaper mix, and runs once its artist 
     expect hours(offer, "cheaper_mix.saving") == "4.00"
       and hours(offer, "cheaper_mix.needs") == "0.00"
 
-    taken = artist.post("{job}/mix", "\{\"shots\":{offer.json_at("cheaper_mix.shots")}}")
+    taken = send_mix(artist, job, offer.json_at("cheaper_mix.shots"))
     expect taken.text_at("status") == "running" and not taken.contains("cheaper_mix")
     expect taken.json_at("estimate") == offer.json_at("cheaper_mix.estimate")
     expect taken.text_at("shots.1.quality") == "standard" and hours(taken, "reserved") == "10.00"
@@ -100,7 +97,7 @@ test "if no mix fits, the cheapest is offered with the hours that it still needs
     Team { lead, artist, project, .. } = team_with(4)
     job = add_job(artist, project, [new_shot(8, 1, minimum: :standard)])
     expect hours(artist.get(job), "cheaper_mix.needs") == "1.00"
-    taken = artist.post("{job}/mix", mix_of(1, "standard"))
+    taken = lower(artist, job, :standard)
     expect taken.text_at("status") == "paused" and not taken.contains("cheaper_mix")
     expect lead.post("{job}/resume", `{"extra_hours":1}`).text_at("status") == "running"
   })
@@ -110,26 +107,26 @@ test "a mix can't go below a minimum, raise a shot or restart a job for nothing"
   with_server(() => {
     Team { lead, artist, farm, project } = team_with(0)
     job = add_job(artist, project, [new_shot(8, 1, minimum: :preview), new_shot(1, 1)])
-    expect farm.post("{job}/mix", mix_of(1, "standard")).status() == 403
-    expect artist.post("{job}/mix", mix_of(1, "standard")).status() == 200
+    expect lower(farm, job, :standard).status() == 403
+    expect lower(artist, job, :standard).status() == 200
     before = artist.get(job).body
     for client in [artist, lead] {
-      for quality in ["draft", "final"] {
-        expect client.post("{job}/mix", mix_of(1, quality)).text_at("field") == "shots[0].quality"
+      for quality in [Quality.draft, :final] {
+        expect lower(client, job, quality).text_at("field") == "shots[0].quality"
       }
     }
 
     for number in [0, 3] {
-      expect artist.post("{job}/mix", mix_of(number, "draft")).text_at("field") == "shots[0].shot"
+      expect lower(artist, job, :draft, number).text_at("field") == "shots[0].shot"
     }
 
-    half_good = `{"shots":[{"shot":2,"quality":"draft"},{"shot":1,"quality":"draft"}]}`
-    expect artist.post("{job}/mix", half_good).status() == 400
+    half_good = mix_of([(2, :draft), (1, :draft)])
+    expect send_mix(artist, job, half_good).status() == 400
     expect artist.get(job).body == before
 
     _ = lead.put("{project}/allowance", `{"hours":100}`)
-    for body in [mix_of(1, "standard"), `{"shots":[]}`] {
-      expect artist.post("{job}/mix", body).text_at("error") == "no_saving"
+    for shots in [mix_of([(1, :standard)]), mix_of([])] {
+      expect send_mix(artist, job, shots).text_at("error") == "no_saving"
     }
 
     expect artist.get(job).text_at("status") == "paused"
@@ -149,14 +146,14 @@ test "a suggestion is refused once a lead has granted the hours instead" with sc
       == "running: spent 0.00, estimate 20.00, reserved 25.00"
 
     before = team.snapshot(job)
-    expect refusal_in(take_mix(team.artist, job, to_standard, "0")) == "409 stale_mix"
+    expect refusal_in(send_mix(team.artist, job, to_standard, "0")) == "409 stale_mix"
     expect team.snapshot(job) == before
-    expect standing(team.artist.post("{job}/mix", mix_of(1, "standard")))
+    expect standing(lower(team.artist, job, :standard))
       == "running: spent 0.00, estimate 10.00, reserved 12.50"
 
     expect team.artist.post("{job}/cancel", "").status() == 200
-    expect refusal_in(take_mix(team.artist, job, to_standard, "0")) == "409 job_ended"
-    expect refusal_in(team.artist.post("{job}/mix", mix_of(1, "standard"))) == "409 job_ended"
+    expect refusal_in(send_mix(team.artist, job, to_standard, "0")) == "409 job_ended"
+    expect refusal_in(lower(team.artist, job, :standard)) == "409 job_ended"
   })
 }
 
@@ -164,7 +161,7 @@ test "a suggestion that's still the present one is applied" with scenarios {
   with_server(() => {
     team = team_with(20)
     job = add_job(team.artist, team.project, [new_shot(20, 1, minimum: :standard)])
-    taken = take_mix(team.artist, job, to_standard, "0")
+    taken = send_mix(team.artist, job, to_standard, "0")
     expect standing(taken) == "running: spent 0.00, estimate 10.00, reserved 12.50"
     expect taken.text_at("shots.0.quality") == "standard"
   })
@@ -177,11 +174,11 @@ test "a suggestion is refused once another job has taken its hours" with scenari
     expect hours(post_job(team.artist, team.project, [new_shot(8, 1)]), "reserved") == "10.00"
 
     before = team.snapshot(job)
-    expect refusal_in(take_mix(team.artist, job, to_standard, "0")) == "409 stale_mix"
-    expect refusal_in(take_mix(team.artist, job, "[]", "2.5")) == "409 stale_mix"
+    expect refusal_in(send_mix(team.artist, job, to_standard, "0")) == "409 stale_mix"
+    expect refusal_in(send_mix(team.artist, job, "[]", "2.5")) == "409 stale_mix"
     expect team.snapshot(job) == before
 
-    taken = take_mix(team.artist, job, to_standard, "2.5")
+    taken = send_mix(team.artist, job, to_standard, "2.5")
     expect standing(taken) == "paused: spent 0.00, estimate 10.00, reserved 0.00"
     expect hours(taken, "needs") == "2.50"
   })
@@ -195,31 +192,29 @@ test "a mix with needs_hours has to be the whole suggestion, in its order" with 
     ])))
     expect team.artist.get(job).json_at("cheaper_mix.needs") == `{"hours":5.01,"seconds":18000.200}`
 
-    (first, second) = (`{"shot":1,"quality":"standard"}`, `{"shot":2,"quality":"standard"}`)
-    (too_low, missing) = (`{"shot":2,"quality":"draft"}`, `{"shot":3,"quality":"standard"}`)
-    both = "{first},{second}"
+    both = mix_of([(1, :standard), (2, :standard)])
     before = team.snapshot(job)
     for shots in [
-      "{first}",
-      "{second},{first}",
-      "{both},{second}",
-      "{first},{too_low}",
-      "{both},{missing}",
+      mix_of([(1, :standard)]),
+      mix_of([(2, :standard), (1, :standard)]),
+      mix_of([(1, :standard), (2, :standard), (2, :standard)]),
+      mix_of([(1, :standard), (2, :draft)]),
+      mix_of([(1, :standard), (2, :standard), (3, :standard)]),
     ] {
-      expect refusal_in(take_mix(team.artist, job, "[{shots}]", "5.01")) == "409 stale_mix"
+      expect refusal_in(send_mix(team.artist, job, shots, "5.01")) == "409 stale_mix"
     }
 
     for needs in ["5", "5.02", "-5.01", "1000000000"] {
-      expect refusal_in(take_mix(team.artist, job, "[{both}]", needs)) == "409 stale_mix"
+      expect refusal_in(send_mix(team.artist, job, both, needs)) == "409 stale_mix"
     }
 
     for needs in ["null", "5.005"] {
-      expect take_mix(team.artist, job, "[{both}]", needs).status() == 400
+      expect send_mix(team.artist, job, both, needs).status() == 400
     }
 
-    expect take_mix(team.farm, job, "[{both}]", "0").status() == 403
+    expect send_mix(team.farm, job, both, "0").status() == 403
     expect team.snapshot(job) == before
-    expect hours(take_mix(team.artist, job, "[{both}]", "5.01"), "needs") == "5.01"
+    expect hours(send_mix(team.artist, job, both, "5.01"), "needs") == "5.01"
   })
 }
 
@@ -229,7 +224,7 @@ test "when a suggestion races a grant, just one of them works" with scenarios {
     job = add_job(team.artist, team.project, [new_shot(20, 1, minimum: :standard)])
     statuses = simulate(only: [], () => tasks.map_index(2, at => match at {
       0 => team.lead.post("{job}/resume", `{"extra_hours":5}`).status()
-      else => take_mix(team.artist, job, to_standard, "0").status()
+      else => send_mix(team.artist, job, to_standard, "0").status()
     }))
 
     expect statuses.sorted() == [200, 409]
@@ -242,7 +237,7 @@ test "a frame that was rendering at the old quality is scaled to the new one" wi
   with_server(() => {
     Team { artist, farm, project, .. } = team_with(100)
     job = add_job(artist, project, [new_shot(5, 4)])
-    expect hours(artist.post("{job}/mix", mix_of(1, "preview")), "reserved") == "6.25"
+    expect hours(lower(artist, job, :preview), "reserved") == "6.25"
     reply = finish(farm, job, frame: 1, took: 8h, quality: :final)
     expect hours(reply, "spent") == "8.00" and hours(reply, "estimate") == "8.00"
   })
@@ -284,7 +279,7 @@ test "each role may do just what the README says, and a refusal changes nothing"
         :submit => post_job(client, project, [new_shot(1, 1)])
         :report => finish(client, job, frame: 1, took: 1h)
         :correct => correct(client, job, frame: 1, took: 2h)
-        :mix => client.post("{job}/mix", mix_of(1, "preview"))
+        :mix => lower(client, job, :preview)
         :resume => client.post("{job}/resume", `{"extra_hours":9}`)
         :cancel => client.post("{job}/cancel", "")
         :allow => client.put("{project}/allowance", `{"hours":50}`)

@@ -1,7 +1,8 @@
 import tasks
 import server/scenarios
 import ./scenes {
-  Team, add_job, add_member, finish, hours, new_shot, sign_up, standing, team_with, with_server,
+  Team, add_job, add_member, finish, hours, lower, new_shot, sign_up, standing, team_with,
+  with_server,
 }
 
 test "a real time replaces the frame's estimate and its test, and revises the rest" with scenarios {
@@ -71,7 +72,7 @@ test "a report's reply tells the farm of a new mix, even if it's a repeat" with 
     expect standing(artist.get(job)) == "running: spent 0.00, estimate 16.00, reserved 20.00"
     expect finish(farm, job, frame: 1, took: 1h).json_at("qualities") == `["final","final"]`
 
-    expect artist.post("{job}/mix", `{"shots":[{"shot":2,"quality":"standard"}]}`).status() == 200
+    expect lower(artist, job, :standard, shot: 2).status() == 200
     for frame in [1, 2] {
       expect finish(farm, job, frame, took: 1h).json_at("qualities") == `["final","standard"]`
     }

@@ -5,8 +5,8 @@ import server/scenarios { kill, start }
 import ./amounts { Seconds }
 import ./estimate { FrameMs }
 import ./scenes {
-  Team, add_job, add_member, correct, finish, hours, ms_at, new_shot, refusal_in, resize, sign_up,
-  standing, team_with, tested_shot, with_server,
+  Team, add_job, add_member, correct, finish, hours, lower, ms_at, new_shot, refusal_in, resize,
+  sign_up, standing, team_with, tested_shot, with_server,
 }
 import ./shot { Method }
 import ./shot_list { NewShot }
@@ -126,7 +126,7 @@ test "a test frame that's cut goes on guiding its shot" with scenarios {
     expect hours(resize(team.artist, job, 20), "estimate") == "110.01"
     expect team.artist.get("{job}/shots/1/frames").text_at("frames.19.source") == "test_frame"
 
-    lowered = team.artist.post("{job}/mix", `{"shots":[{"shot":1,"quality":"standard"}]}`)
+    lowered = lower(team.artist, job, :standard)
     expect lowered.text_at("status") == "paused" and hours(lowered, "needs") == "8.76"
   })
 }

@@ -5,8 +5,8 @@ import server/scenarios { Reply, TestClient, anonymous }
 import server/two_worlds
 import ./estimate { Quality }
 import ./scenes {
-  add_member, add_project, add_job, correct, finish, log_in, new_shot, post_job, resize, sign_up,
-  switch_to, take_mix, with_server,
+  add_job, add_member, add_project, correct, finish, log_in, lower, mix_of, new_shot, post_job,
+  resize, send_mix, sign_up, switch_to, with_server,
 }
 import ./shot { Method }
 
@@ -22,8 +22,7 @@ fn set_up_customer(name: Str) -> Customer {
   for method in Method.all { expect switch_to(lead, job, method).status() == 200 }
   for frames in [3, 2] { expect resize(artist, job, frames).status() == 200 }
   expect finish(lead, job, frame: 3, took: 1h).status() == 200
-  cheaper = `{"shots":[{"shot":1,"quality":"standard"},{"shot":2,"quality":"final"}]}`
-  expect artist.post("{job}/mix", cheaper).status() == 200
+  expect send_mix(artist, job, mix_of([(1, :standard), (2, :final)])).status() == 200
   expect artist.post("{add_job(artist, project, shots, name, :pace)}/cancel", "").status() == 200
 
   // Each job in a project with no hours starts out paused, and needs ten.
@@ -32,7 +31,7 @@ fn set_up_customer(name: Str) -> Customer {
   offer = lead.get(paused)
   (suggested, needs) =
     (offer.json_at("cheaper_mix.shots"), offer.json_at("cheaper_mix.needs.hours"))
-  expect take_mix(lead, paused, suggested, needs).status() == 200
+  expect send_mix(lead, paused, suggested, needs).status() == 200
   expect lead.post("{paused}/resume", `{"extra_hours":10}`).status() == 200
 
   session = log_in(name)
@@ -75,7 +74,7 @@ test "an outsider can't tell that a project exists" with scenarios {
     // It can't make up these requests by itself.
     project = "/projects/{created.text_at("id")}"
     _ = bo.delete("{project}/team/someone")
-    _ = bo.post("{project}/jobs/some-job/mix", `{"shots":[]}`)
+    _ = send_mix(bo, "{project}/jobs/some-job", "[]")
     _ = bo.post("{project}/jobs/some-job/resume", `{"extra_hours":0}`)
     _ = switch_to(bo, "{project}/jobs/some-job", :pace)
     _ = resize(bo, "{project}/jobs/some-job", 1)
@@ -100,13 +99,11 @@ fn replies_about(client: TestClient, project: Str, job: Str, member: Str) -> Lis
     replies.push(client.post("{job_path}/resume", "\{\"extra_hours\":{hours}}"))
   }
 
-  for quality in ["draft", "standard", "final"] {
-    replies.push(
-      client.post("{job_path}/mix", "\{\"shots\":[\{\"shot\":1,\"quality\":\"{quality}\"}]}")
-    )
+  for quality in [Quality.draft, :standard, :final] {
+    replies.push(lower(client, job_path, quality))
   }
 
-  replies.push(take_mix(client, job_path, "[]", "0"))
+  replies.push(send_mix(client, job_path, "[]", "0"))
   for method in Method.all { replies.push(switch_to(client, job_path, method)) }
   for length in [1, 4] { replies.push(resize(client, job_path, length)) }
   replies.push(client.post("{job_path}/cancel", ""))

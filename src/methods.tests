@@ -5,8 +5,8 @@ import tasks
 import server/scenarios { Reply, kill, start }
 import ./estimate { Quality }
 import ./scenes {
-  Team, add_job, correct, finish, hours, new_shot, sign_up, standing, switch_to, team_with,
-  tested_shot, with_server,
+  Team, add_job, correct, finish, hours, new_shot, send_mix, sign_up, standing, switch_to,
+  team_with, tested_shot, with_server,
 }
 import ./shot { Method }
 import ./shot_list { NewShot }
@@ -93,7 +93,7 @@ test "a trend in one shot is believed of the next, and a cheaper mix keeps the p
     mix = team.artist.get(job).json_at("cheaper_mix.shots")
     expect mix == `[{"shot":1,"quality":"standard"},{"shot":2,"quality":"standard"}]`
 
-    applied = team.artist.post("{job}/mix", "\{\"shots\":{mix}}")
+    applied = send_mix(team.artist, job, mix)
     expect standing(applied) == "running: spent 6.00, estimate 37.00, reserved 46.25"
     expect paces_of(applied) == "200: 200 -"
   })

@@ -4,7 +4,7 @@ import json
 import server/scenarios { Reply, kill, start }
 import ./estimate { Quality }
 import ./scenes {
-  Team, add_job, correct, finish, ms_at, new_shot, refusal_in, resize, switch_to, take_mix,
+  Team, add_job, correct, finish, lower, ms_at, new_shot, refusal_in, resize, send_mix, switch_to,
   team_with, with_server,
 }
 import ./shot { Method }
@@ -258,12 +258,7 @@ fn Model.take_mix(edit self, team: Team, at: Int, is_guarded: Bool) {
     shot.quality = quality
   }
 
-  reply = if is_guarded {
-    take_mix(team.artist, @jobs[at].path, shots, needs)
-  } else {
-    team.artist.post("{@jobs[at].path}/mix", "\{\"shots\":{shots}}")
-  }
-
+  reply = send_mix(team.artist, @jobs[at].path, shots, if is_guarded { needs } else { none })
   expect reply.status() == 200
   if needs != "0.00" {
     expect reply.json_at("needs") == offer.json_at("cheaper_mix.needs")
@@ -278,7 +273,7 @@ fn Model.send_stale_mixes(edit self, team: Team) {
   for edit job in @jobs {
     present = offer_in(team.artist.get(job.path))
     for offer in job.offers.filter(offer => present != offer) {
-      expect refusal_in(take_mix(team.artist, job.path, offer.shots, offer.needs))
+      expect refusal_in(send_mix(team.artist, job.path, offer.shots, offer.needs))
         == if job.is_open() { "409 stale_mix" } else { "409 job_ended" }
     }
 
@@ -293,8 +288,7 @@ fn Model.lower(edit self, team: Team, at: Int, shot: Int, quality: Quality) {
     @jobs[at].is_open() and earlier.frames_left() > 0 and weight(quality) < weight(earlier.quality)
   if not saves or weight(quality) < weight(earlier.minimum) { return }
 
-  choice = json.object().put("shot", shot + 1).put("quality", quality.name).finish()
-  expect team.artist.post("{@jobs[at].path}/mix", "\{\"shots\":[{choice}]}").status() == 200
+  expect lower(team.artist, @jobs[at].path, quality, shot + 1).status() == 200
   @jobs[at].shots[shot].quality = quality
   _ = @start_if_it_fits(at)
 }

@@ -130,9 +130,24 @@ pub fn switch_to(lead: TestClient, job: Str, method: Method) -> Reply {
   lead.post("{job}/method", json.object().put("method", method.name).finish())
 }
 
-// Sends a suggestion back. `shots` and `needs_hours` are JSON.
-pub fn take_mix(artist: TestClient, job: Str, shots: Str, needs_hours: Str) -> Reply {
-  artist.post("{job}/mix", "\{\"shots\":{shots},\"needs_hours\":{needs_hours}}")
+// A mix's `shots` as JSON, from each shot's number and its new quality.
+pub fn mix_of(choices: [(Int, Quality)]) -> Text {
+  listed = choices.map(((shot, quality)) => {
+    json.object().put("shot", shot).put("quality", quality.name).finish()
+  })
+
+  "[{listed.join(",")}]"
+}
+
+// `shots` and `needs_hours` are JSON, so that a suggestion can be sent back just as it was shown.
+pub fn send_mix(artist: TestClient, job: Str, shots: Str, needs_hours: Str? = none) -> Reply {
+  guard = if needs_hours is some(needs) { ",\"needs_hours\":{needs}" } else { "" }
+  artist.post("{job}/mix", "\{\"shots\":{shots}{guard}}")
+}
+
+// Sends a mix that lists just one shot.
+pub fn lower(artist: TestClient, job: Str, quality: Quality, shot: Int = 1) -> Reply {
+  send_mix(artist, job, mix_of([(shot, quality)]))
 }
 
 data NewLength is Json { frames: Int, ends_job: Bool? }
