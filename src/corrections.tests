@@ -2,7 +2,9 @@
 // jobs that run with 10 each.
 import tasks
 import server/scenarios
-import ./scenes { Team, correct, finish, hours, sign_up, standing, team_with, with_server }
+import ./scenes {
+  Team, correct, finish, hours, refusal_in, sign_up, standing, team_with, with_server,
+}
 
 fn with_two_jobs(scene: fn(Team, Str, Str)) {
   with_server(() => {
@@ -46,8 +48,7 @@ test "a corrected time guides the neighbors, and later reports are compared with
 
     // Even from a lead, a report is no correction.
     for client in [team.farm, team.lead] {
-      refusal = finish(client, job, frame: 1, took: 1ms)
-      expect refusal.status() == 409 and refusal.text_at("error") == "already_finished"
+      expect refusal_in(finish(client, job, frame: 1, took: 1ms)) == "409 already_finished"
       expect finish(client, job, frame: 1, took: 1h).status() == 200
     }
 
@@ -142,8 +143,7 @@ test "a correction needs a lead, a finished frame and a time within the limits" 
 
     expect correct(sign_up("bo"), job, frame: 1, took: 2h).status() == 404
 
-    early = correct(team.lead, job, frame: 2, took: 2h)
-    expect early.status() == 409 and early.text_at("error") == "not_finished"
+    expect refusal_in(correct(team.lead, job, frame: 2, took: 2h)) == "409 not_finished"
     for frame in [0, 9] {
       expect correct(team.lead, job, frame, took: 2h).status() == 404
     }

@@ -2,8 +2,9 @@ import tasks
 import server/scenarios
 import ./estimate { Quality }
 import ./scenes {
-  Team, add_job, add_member, correct, finish, hours, lower, mix_of, new_shot, post_job, refusal_in,
-  send_mix, sign_up, standing, team_with, tested_shot, with_server,
+  Team, add_job, add_member, bad_field_in, correct, finish, hours, lower, mix_of, new_shot,
+  post_job, refusal_in, send_mix, sign_up, standing, team_with, tested_shot, usual_shot,
+  with_server,
 }
 
 // In a project of 10 hours, this job has spent 2, holds 8, and needs 9.5 more.
@@ -21,8 +22,8 @@ test "a paused job goes on when a lead gives it enough hours" with scenarios {
       expect client.post("{job}/resume", `{"extra_hours":9.5}`).status() == 403
     }
 
-    expect team.lead.post("{job}/resume", `{"extra_hours":9.49}`).text_at("error")
-      == "not_enough_hours"
+    expect refusal_in(team.lead.post("{job}/resume", `{"extra_hours":9.49}`))
+      == "409 not_enough_hours"
     expect hours(team.lead.get(team.project), "allowance") == "10.00"
 
     resumed = team.lead.post("{job}/resume", `{"extra_hours":9.5}`)
@@ -65,8 +66,8 @@ test "a canceled job frees its hours, and still pays for frames that were under 
     for client in [colleague, team.farm] { expect client.post("{job}/cancel", "").status() == 403 }
     expect hours(team.lead.post("{job}/cancel", ""), "total") == "2.00"
     expect hours(team.lead.get(team.project), "free") == "8.00"
-    expect team.lead.post("{job}/cancel", "").text_at("error") == "job_ended"
-    expect team.lead.post("{job}/resume", `{"extra_hours":99}`).text_at("error") == "job_ended"
+    expect refusal_in(team.lead.post("{job}/cancel", "")) == "409 job_ended"
+    expect refusal_in(team.lead.post("{job}/resume", `{"extra_hours":99}`)) == "409 job_ended"
 
     late = finish(team.farm, job, frame: 2, took: 9h)
     expect late.text_at("status") == "canceled" and hours(late, "total") == "11.00"
@@ -95,7 +96,7 @@ test "a job that doesn't fit is offered a cheaper mix, and runs once its artist 
 test "if no mix fits, the cheapest is offered with the hours that it still needs" with scenarios {
   with_server(() => {
     Team { lead, artist, project, .. } = team_with(4)
-    job = add_job(artist, project, [new_shot(8, 1, minimum: :standard)])
+    job = add_job(artist, project, [usual_shot(8)])
     expect hours(artist.get(job), "cheaper_mix.needs") == "1.00"
     taken = lower(artist, job, :standard)
     expect taken.text_at("status") == "paused" and not taken.contains("cheaper_mix")
@@ -112,12 +113,12 @@ test "a mix can't go below a minimum, raise a shot or restart a job for nothing"
     before = artist.get(job).body
     for client in [artist, lead] {
       for quality in [Quality.draft, :final] {
-        expect lower(client, job, quality).text_at("field") == "shots[0].quality"
+        expect bad_field_in(lower(client, job, quality)) == "400 shots[0].quality"
       }
     }
 
     for number in [0, 3] {
-      expect lower(artist, job, :draft, number).text_at("field") == "shots[0].shot"
+      expect bad_field_in(lower(artist, job, :draft, number)) == "400 shots[0].shot"
     }
 
     half_good = mix_of([(2, :draft), (1, :draft)])
@@ -126,7 +127,7 @@ test "a mix can't go below a minimum, raise a shot or restart a job for nothing"
 
     _ = lead.put("{project}/allowance", `{"hours":100}`)
     for shots in [mix_of([(1, :standard)]), mix_of([])] {
-      expect send_mix(artist, job, shots).text_at("error") == "no_saving"
+      expect refusal_in(send_mix(artist, job, shots)) == "409 no_saving"
     }
 
     expect artist.get(job).text_at("status") == "paused"
@@ -138,7 +139,7 @@ const to_standard = `[{"shot":1,"quality":"standard"}]`
 test "a suggestion is refused once a lead has granted the hours instead" with scenarios {
   with_server(() => {
     team = team_with(20)
-    job = add_job(team.artist, team.project, [new_shot(20, 1, minimum: :standard)])
+    job = team.add_usual_job()
     offer = team.artist.get(job)
     expect offer.json_at("cheaper_mix.shots") == to_standard
     expect hours(offer, "cheaper_mix.needs") == "0.00"
@@ -160,7 +161,7 @@ test "a suggestion is refused once a lead has granted the hours instead" with sc
 test "a suggestion that's still the present one is applied" with scenarios {
   with_server(() => {
     team = team_with(20)
-    job = add_job(team.artist, team.project, [new_shot(20, 1, minimum: :standard)])
+    job = team.add_usual_job()
     taken = send_mix(team.artist, job, to_standard, "0")
     expect standing(taken) == "running: spent 0.00, estimate 10.00, reserved 12.50"
     expect taken.text_at("shots.0.quality") == "standard"
@@ -170,7 +171,7 @@ test "a suggestion that's still the present one is applied" with scenarios {
 test "a suggestion is refused once another job has taken its hours" with scenarios {
   with_server(() => {
     team = team_with(20)
-    job = add_job(team.artist, team.project, [new_shot(20, 1, minimum: :standard)])
+    job = team.add_usual_job()
     expect hours(post_job(team.artist, team.project, [new_shot(8, 1)]), "reserved") == "10.00"
 
     before = team.snapshot(job)
@@ -221,7 +222,7 @@ test "a mix with needs_hours has to be the whole suggestion, in its order" with 
 test "when a suggestion races a grant, just one of them works" with scenarios {
   with_server(() => {
     team = team_with(20)
-    job = add_job(team.artist, team.project, [new_shot(20, 1, minimum: :standard)])
+    job = team.add_usual_job()
     statuses = simulate(only: [], () => tasks.map_index(2, at => match at {
       0 => team.lead.post("{job}/resume", `{"extra_hours":5}`).status()
       else => send_mix(team.artist, job, to_standard, "0").status()

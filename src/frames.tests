@@ -2,7 +2,7 @@ import tasks
 import server/scenarios
 import ./scenes {
   Team, add_job, add_member, finish, hours, lower, new_shot, sign_up, standing, team_with,
-  with_server,
+  usual_shot, with_server,
 }
 
 test "a real time replaces the frame's estimate and its test, and revises the rest" with scenarios {
@@ -68,7 +68,7 @@ test "a report that's retried under its key says that the job has since been pau
 test "a report's reply tells the farm of a new mix, even if it's a repeat" with scenarios {
   with_server(() => {
     Team { artist, farm, project, .. } = team_with(20)
-    job = add_job(artist, project, List.filled(2, new_shot(8, 1, minimum: :standard)))
+    job = add_job(artist, project, List.filled(2, usual_shot(8)))
     expect standing(artist.get(job)) == "running: spent 0.00, estimate 16.00, reserved 20.00"
     expect finish(farm, job, frame: 1, took: 1h).json_at("qualities") == `["final","final"]`
 

@@ -1,6 +1,8 @@
 import tasks
 import server/scenarios
-import ./scenes { Team, add_job, hours, new_shot, team_with, post_job, with_server }
+import ./scenes {
+  Team, add_job, bad_field_in, hours, new_shot, post_job, refusal_in, team_with, with_server,
+}
 import ./shot_list { NewShot, TestFrame }
 
 test "a shot list is estimated from small, rough test frames" with scenarios {
@@ -61,8 +63,7 @@ test "a shot list that makes no sense is refused, and the field is named" with s
     ]
 
     for (bad, field) in cases {
-      reply = post_job(artist, project, [good, bad])
-      expect reply.status() == 400 and reply.text_at("field") == "shots[1].{field}"
+      expect bad_field_in(post_job(artist, project, [good, bad])) == "400 shots[1].{field}"
     }
 
     expect artist.post("{project}/jobs", `{"name":"Tour","shots":[]}`).status() == 400
@@ -85,7 +86,7 @@ test "a project has at most 200 open jobs" with scenarios {
   with_server(() => {
     Team { artist, project, .. } = team_with(10)
     for _ in 0..200 { _ = add_job(artist, project, [new_shot(1, 1)]) }
-    expect post_job(artist, project, [new_shot(1, 1)]).text_at("error") == "too_many_jobs"
+    expect refusal_in(post_job(artist, project, [new_shot(1, 1)])) == "409 too_many_jobs"
   })
 }
 

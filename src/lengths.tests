@@ -5,15 +5,11 @@ import server/scenarios { kill, start }
 import ./amounts { Seconds }
 import ./estimate { FrameMs }
 import ./scenes {
-  Team, add_job, add_member, correct, finish, hours, lower, ms_at, new_shot, refusal_in, resize,
-  sign_up, standing, team_with, tested_shot, with_server,
+  Paced, Team, add_job, add_member, correct, finish, hours, lower, ms_at, refusal_in, resize,
+  sign_up, standing, team_with, tested_shot, usual_shot, with_server,
 }
 import ./shot { Method }
 import ./shot_list { NewShot }
-
-fn usual_shot() -> NewShot { new_shot(20, 1, minimum: :standard) }
-
-fn Team.add_usual_job(self) -> Text { add_job(@artist, @project, [usual_shot()]) }
 
 test "a cut frees hours, and outlasts a restart" with scenarios {
   with_server(() => {
@@ -398,7 +394,6 @@ type FrameHours = Int where 1 <= it <= 9
 data Round { frames: Length, reports: [(Length, FrameHours); 3] }
 
 data ListedFrames is Json { frames: List<json.RawJson>, cut: List<json.RawJson> }
-data Paced is Json { pace: Int? }
 
 // Expects `job` to show what `twin` does of each frame that it has, and to count nothing else.
 fn Team.expect_part_of(self, job: Str, twin: Str) {

@@ -5,13 +5,11 @@ import tasks
 import server/scenarios { Reply, kill, start }
 import ./estimate { Quality }
 import ./scenes {
-  Team, add_job, correct, finish, hours, new_shot, send_mix, sign_up, standing, switch_to,
-  team_with, tested_shot, with_server,
+  Paced, Team, add_job, correct, finish, hours, refusal_in, send_mix, sign_up, standing, switch_to,
+  team_with, tested_shot, usual_shot, with_server,
 }
 import ./shot { Method }
 import ./shot_list { NewShot }
-
-fn usual_shot(frames: Int = 20) -> NewShot { new_shot(frames, 1, minimum: :standard) }
 
 fn Team.add_pace_job(self, shots: List<NewShot>) -> Text {
   add_job(@artist, @project, shots, method: :pace)
@@ -33,7 +31,6 @@ fn Team.report(
   @lead.get(job)
 }
 
-data Paced { pace: Int? }
 data JobPaces is json.Json { pace: Int?, shots: List<Paced> }
 data FramePaces is json.Json { frames: List<Paced> }
 
@@ -259,8 +256,7 @@ test "a switch needs a lead, a known method and an open job" with scenarios {
     expect team.artist.post("{job}/cancel", "").text_at("method") == "pace"
     for ended in [job, done] {
       for method in Method.all {
-        refusal = switch_to(team.lead, ended, method)
-        expect refusal.status() == 409 and refusal.text_at("error") == "job_ended"
+        expect refusal_in(switch_to(team.lead, ended, method)) == "409 job_ended"
       }
     }
   })

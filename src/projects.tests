@@ -1,5 +1,7 @@
 import server/scenarios { anonymous }
-import ./scenes { Team, add_job, finish, hours, new_shot, sign_up, team_with, with_server }
+import ./scenes {
+  Team, add_job, finish, hours, new_shot, refusal_in, sign_up, team_with, with_server,
+}
 
 test "a project starts with the hours that it's given" with scenarios {
   with_server(() => {
@@ -18,7 +20,7 @@ test "a lead can change the allowance, but can't cut hours that are in use" with
     Team { lead, artist, farm, project } = team_with(100)
     job = add_job(artist, project, [new_shot(4, 1)])
     expect artist.put("{project}/allowance", `{"hours":200}`).status() == 403
-    expect lead.put("{project}/allowance", `{"hours":4.99}`).text_at("error") == "hours_in_use"
+    expect refusal_in(lead.put("{project}/allowance", `{"hours":4.99}`)) == "409 hours_in_use"
     expect hours(lead.put("{project}/allowance", `{"hours":5}`), "free") == "0.00"
 
     // It can always be raised, and that doesn't restart a paused job.

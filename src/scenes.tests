@@ -49,6 +49,9 @@ pub fn new_shot(frames: Int, hours_each: Int, minimum: Quality = :draft) -> NewS
   }
 }
 
+// A shot that was tested at an hour a frame, and may be lowered one step, from final to standard.
+pub fn usual_shot(frames: Int = 20) -> NewShot { new_shot(frames, 1, minimum: :standard) }
+
 // A final-quality shot, with these frames tested at its size and at `quality`.
 pub fn tested_shot(frames: Int, quality: Quality, times: [(Int, FrameSeconds)]) -> NewShot {
   test_frames = times.map(((frame, seconds)) => TestFrame {
@@ -59,7 +62,7 @@ pub fn tested_shot(frames: Int, quality: Quality, times: [(Int, FrameSeconds)]) 
     quality,
   })
 
-  NewShot { ..new_shot(frames, 1, minimum: :standard), test_frames }
+  NewShot { ..usual_shot(frames), test_frames }
 }
 
 pub fn post_job(
@@ -92,6 +95,12 @@ pub fn ms_at(reply: Reply, field: Str) -> Int {
 
 // Such as "409 job_ended".
 pub fn refusal_in(reply: Reply) -> Text { "{reply.status()} {reply.text_at("error")}" }
+
+// Such as "400 shots[0].quality".
+pub fn bad_field_in(reply: Reply) -> Text { "{reply.status()} {reply.text_at("field")}" }
+
+// Reads the `pace` of a job, a shot or a frame, which may have none.
+pub data Paced is Json { pace: Int? }
 
 pub data Team { lead: TestClient, artist: TestClient, farm: TestClient, project: Text }
 
@@ -166,11 +175,13 @@ fn report_of(took: Duration, quality: Quality) -> Text {
   json.object().put("seconds", Seconds.units(took.ms())).put("quality", quality.name).finish()
 }
 
+pub fn Team.add_usual_job(self) -> Text { add_job(@artist, @project, [usual_shot()]) }
+
 // Returns the paths of two jobs of eight one-hour frames. In a project of 20 hours, both run, with
 // 10 reserved each.
 pub fn Team.add_two_jobs(self) -> (Text, Text) {
-  first = add_job(@artist, @project, [new_shot(8, 1, minimum: :standard)])
-  (first, add_job(@artist, @project, [new_shot(8, 1, minimum: :standard)]))
+  first = add_job(@artist, @project, [usual_shot(8)])
+  (first, add_job(@artist, @project, [usual_shot(8)]))
 }
 
 // What a lead sees of the project, its jobs and this job's first shot, to show that nothing

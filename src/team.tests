@@ -1,6 +1,6 @@
 import json
 import server/scenarios { anonymous, as_user }
-import ./scenes { add_member, add_project, new_shot, post_job, sign_up, with_server }
+import ./scenes { add_member, add_project, new_shot, post_job, refusal_in, sign_up, with_server }
 
 test "a project is seen by its team, for as long as they're on it" with scenarios {
   with_server(() => {
@@ -60,7 +60,7 @@ test "someone who has left isn't sent a project's replies again" with scenarios 
       and post_job(retrying, project, [new_shot(4, 1)]).body == first.body
 
     expect lea.delete(place).status() == 204
-    expect post_job(retrying, project, [new_shot(4, 1)]).text_at("error") == "already_done"
+    expect refusal_in(post_job(retrying, project, [new_shot(4, 1)])) == "409 already_done"
     expect lea.get("{project}/jobs").int_at("jobs.size") == 1
   })
 }
