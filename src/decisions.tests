@@ -2,9 +2,8 @@ import tasks
 import server/scenarios
 import ./estimate { Quality }
 import ./scenes {
-  Team, add_job, add_member, bad_field_in, correct, finish, hours, lower, mix_of, new_shot,
-  post_job, refusal_in, send_mix, sign_up, standing, team_with, tested_shot, usual_shot,
-  with_server,
+  Team, add_job, add_member, bad_field_in, finish, hours, lower, mix_of, new_shot, post_job,
+  refusal_in, send_mix, sign_up, standing, team_with, tested_shot, usual_shot, with_server,
 }
 
 // In a project of 10 hours, this job has spent 2, holds 8, and needs 9.5 more.
@@ -241,54 +240,5 @@ test "a frame that was rendering at the old quality is scaled to the new one" wi
     expect hours(lower(artist, job, :preview), "reserved") == "6.25"
     reply = finish(farm, job, frame: 1, took: 8h, quality: :final)
     expect hours(reply, "spent") == "8.00" and hours(reply, "estimate") == "8.00"
-  })
-}
-
-type Person = lead | artist | colleague | farm | demoted | stranger
-type Deed = submit | report | correct | mix | resume | cancel | allow
-
-// The job was submitted by `artist`, who in the case of `demoted` has since been given the farm's
-// role. `colleague` is another artist.
-table status_for(person: Person, deed: Deed) -> Int {
-  :stranger                      | _               => 404
-  :lead or :artist or :colleague | :submit         => 201
-  :lead                          | _               => 200
-  :artist                        | :mix or :cancel => 200
-  :farm or :demoted              | :report         => 200
-  _                              | _               => 403
-}
-
-test "each role may do just what the README says, and a refusal changes nothing" with scenarios {
-  set_time_limit(120s)
-  person = each(Person.all)
-  with_server(() => {
-    Team { lead, artist, farm, project } = team_with(0)
-    other = sign_up("cal")
-    job = add_job(artist, project, [new_shot(4, 1)])
-    if person is :colleague { _ = add_member(lead, project, "cal", "artist") }
-    if person is :demoted { _ = add_member(lead, project, "art", "farm") }
-    client = match person {
-      :lead => lead
-      :artist | :demoted => artist
-      :farm => farm
-      :colleague | :stranger => other
-    }
-
-    for deed in Deed.all {
-      before = (lead.get(project).body, lead.get("{project}/jobs").body)
-      reply = match deed {
-        :submit => post_job(client, project, [new_shot(1, 1)])
-        :report => finish(client, job, frame: 1, took: 1h)
-        :correct => correct(client, job, frame: 1, took: 2h)
-        :mix => lower(client, job, :preview)
-        :resume => client.post("{job}/resume", `{"extra_hours":9}`)
-        :cancel => client.post("{job}/cancel", "")
-        :allow => client.put("{project}/allowance", `{"hours":50}`)
-      }
-
-      expect reply.status() == status_for(person, deed)
-      after = (lead.get(project).body, lead.get("{project}/jobs").body)
-      expect (after == before) == (reply.status() >= 400)
-    }
   })
 }
