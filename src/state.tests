@@ -91,6 +91,12 @@ fn edit_ledger(edit state: State, change: fn(edit Ledger)) {
   state.projects.put("p", Private("p", project))
 }
 
+fn edit_job(edit state: State, change: fn(edit Job)) {
+  var job = copy peek(state.jobs.get(("p", "j")) else panic("there's a job"))
+  change(edit job)
+  state.jobs.put(("p", "j"), Private("p", job))
+}
+
 fn open_job(edit state: State) {
   state.jobs.put(("p", "j"), Private("p", Job { name: "Lobby", artist: "art", frames: 2 }))
   state.shots.put(("p", "j", 1), Private("p", two_frame_shot()))
@@ -99,20 +105,28 @@ fn open_job(edit state: State) {
 
 type Slip = frame_not_saved | shot_not_revised | job_not_charged | charged_twice | old_estimate_kept
 
-// Finishes the open job's first frame, as a route with this bug would.
-fn finish_frame(edit state: State, slip: Slip? = none) {
-  render = Render { ms: 8, quality: :final }
+// Saves the open job's first frame, and revises its shot and its job, as a route with this bug
+// would. It leaves the ledger to the caller, and returns the shot's new estimate for that.
+fn put_frame(edit state: State, ms: FrameMs, quality: Quality = :final, slip: Slip? = none) -> Ms {
+  render = Render { ms, quality }
   if slip != :frame_not_saved { state.frames.put(("p", "j", 1, 1), Private("p", render)) }
 
   var revised = two_frame_shot()
   if slip != :shot_not_revised { revised.revise(Map.of_pairs([(1, render)])) }
   state.shots.put(("p", "j", 1), Private("p", revised))
 
-  job = Job { name: "Lobby", artist: "art", frames: 2, frames_done: 1, spent: 8 }
-  if slip != :job_not_charged { state.jobs.put(("p", "j"), Private("p", job)) }
+  if slip != :job_not_charged {
+    edit_job(edit state, job => (job.frames_done, job.spent) = (1, ms))
+  }
 
+  revised.estimate()
+}
+
+// Finishes that frame in just the time that was estimated, and charges the project for it.
+fn finish_frame(edit state: State, slip: Slip? = none) {
+  estimate = put_frame(edit state, 8, slip: slip)
   charge = if slip == :charged_twice { 16 } else { 8 }
-  left = if slip == :old_estimate_kept { 16 } else { revised.estimate() }
+  left = if slip == :old_estimate_kept { 16 } else { estimate }
   edit_ledger(edit state, ledger => ledger.record_frame(0, charge, left))
 }
 
@@ -187,12 +201,6 @@ test "a shot's quality is never raised" {
   )
 
   expect broken == "a shot's quality is never raised"
-}
-
-fn edit_job(edit state: State, change: fn(edit Job)) {
-  var job = copy peek(state.jobs.get(("p", "j")) else panic("there's a job"))
-  change(edit job)
-  state.jobs.put(("p", "j"), Private("p", job))
 }
 
 fn cancel_job(edit state: State) {
@@ -311,22 +319,11 @@ fn two_running_jobs(edit state: State) {
   second_job(edit state)
 }
 
-// Finishes the first job's first frame in `ms`, and leaves the ledger to `charge`, which is given
-// the job's new estimate.
-fn finish_slow_frame(edit state: State, ms: FrameMs, charge: fn(edit Ledger, Ms)) {
-  render = Render { ms, quality: :final }
-  var revised = two_frame_shot()
-  revised.revise(Map.of_pairs([(1, render)]))
-  state.frames.put(("p", "j", 1, 1), Private("p", render))
-  state.shots.put(("p", "j", 1), Private("p", revised))
-  edit_job(edit state, job => (job.frames_done, job.spent) = (1, ms))
-  edit_ledger(edit state, ledger => charge(edit ledger, revised.estimate()))
-}
-
 test "a frame may pause its own job, and may use another's hours once its own are gone" {
   ms: FrameMs = each(16, 32, 800)
   broken = broken_after(two_running_jobs, "farm", state => {
-    finish_slow_frame(edit state, ms, (ledger, left) => ledger.record_frame(0, ms, left))
+    left = put_frame(edit state, ms)
+    edit_ledger(edit state, ledger => ledger.record_frame(0, ms, left))
   })
 
   expect broken is none
@@ -339,13 +336,9 @@ fn one_frame_done(edit state: State) {
 
 // Says that the finished frame was only a draft, which raises the estimate and pauses its job.
 fn correct_quality(edit state: State) {
-  render = Render { ms: 8, quality: :draft }
-  var revised = two_frame_shot()
-  revised.revise(Map.of_pairs([(1, render)]))
-  state.frames.put(("p", "j", 1, 1), Private("p", render))
-  state.shots.put(("p", "j", 1), Private("p", revised))
+  left = put_frame(edit state, 8, :draft)
   edit_ledger(edit state, ledger => {
-    ledger.record_frame(0, 0, revised.estimate())
+    ledger.record_frame(0, 0, left)
     expect not ledger.holds[0].is_running
   })
 }
@@ -361,7 +354,8 @@ test "only a lead changes a finished frame, and nobody removes one" {
 test "a corrected frame is charged just the difference" {
   for charge in [0, 2, 10] {
     broken = broken_after(one_frame_done, "lea", state => {
-      finish_slow_frame(edit state, 10, (ledger, left) => ledger.record_frame(0, charge, left))
+      left = put_frame(edit state, 10)
+      edit_ledger(edit state, ledger => ledger.record_frame(0, charge, left))
     })
 
     expect if charge == 2 { broken is none } else { broken == "a finished frame is charged once" }
@@ -384,7 +378,8 @@ test "a corrected quality never pauses another job" {
 test "an estimate never takes another job's hours" {
   // The slow job's line is booked first, so the other job comes back paused, with nothing.
   broken = broken_after(two_running_jobs, "lea", state => {
-    finish_slow_frame(edit state, 16, (ledger, left) => {
+    left = put_frame(edit state, 16)
+    edit_ledger(edit state, ledger => {
       ledger.close(1)
       ledger.record_frame(0, 16, left)
       ledger.submit("k", 16)
@@ -397,7 +392,8 @@ test "an estimate never takes another job's hours" {
 test "a frame uses its own job's hours before another's" {
   // It's charged as if its job had been canceled, so the newer job's margin goes first.
   broken = broken_after(two_running_jobs, "lea", state => {
-    finish_slow_frame(edit state, 2, (ledger, left) => {
+    left = put_frame(edit state, 2)
+    edit_ledger(edit state, ledger => {
       ledger.record_late_frame(2)
       ledger.lower_estimate(0, left)
       _ = ledger.set_allowance(ledger.spent + ledger.reserved())
