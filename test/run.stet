@@ -36,23 +36,38 @@ fn largest_job(test_seconds: Int) -> Text {
   "\{\"name\":\"Tour\",\"shots\":[{List.filled(200, shot).join(",")}]}"
 }
 
-fn submit(api: web.Client, project: Str, job: Str) -> Text {
-  submission = web.Request { method: "POST", body: :bytes("application/json", job.bytes) }
-  json.decode<Made>(api.request("/projects/{project}/jobs", submission).body).id
+// Creates a project with as many hours as it may have, and submits the largest job. Returns the
+// job's path.
+fn submit(api: web.Client, test_seconds: Int) -> Url {
+  project = api.post_json<Made>("/projects", `{"name":"Tower","hours":100000000}`).id
+  job = api.post_json<Made>("/projects/{project}/jobs", largest_job(test_seconds)).id
+  "/projects/{project}/jobs/{job}"
+}
+
+// Reports a frame of the first shot.
+fn report(api: web.Client, job: Url, frame: Int, seconds: Int, quality: Str) -> Job {
+  body = json.object().put("seconds", seconds).put("quality", quality).finish()
+  call = web.Request { method: "PUT", body: :bytes("application/json", body.bytes) }
+  json.decode<Job>(api.request("{job}/shots/1/frames/{frame}", call).body)
+}
+
+fn switch_to(api: web.Client, job: Url, method: Str) -> Job {
+  api.post_json<Job>("{job}/method", json.object().put("method", method).finish())
+}
+
+fn resize(api: web.Client, job: Url, shot: Int, frames: Int) -> Job {
+  api.post_json<Job>("{job}/shots/{shot}/length", json.object().put("frames", frames).finish())
 }
 
 // Frames take two and three times their tests by turns. So each report moves the job's pace, and
-// revises all 200 shots.
-fn run_by_pace(api: web.Client) {
-  project = api.post_json<Made>("/projects", `{"name":"Hall","hours":100000000}`).id
-  job = submit(api, project, largest_job(60))
-  _ = api.post_json<Job>("/projects/{project}/jobs/{job}/method", `{"method":"pace"}`)
+// revises all 200 shots. Returns the job's path.
+fn run_by_pace(api: web.Client) -> Url {
+  job = submit(api, test_seconds: 60)
+  _ = switch_to(api, job, "pace")
 
   began = Clock.monotonic()
   for frame in 1..=5_000 {
-    report = json.object().put("seconds", 180 - 60 * (frame % 2)).put("quality", "draft").finish()
-    call = web.Request { method: "PUT", body: :bytes("application/json", report.bytes) }
-    _ = api.request("/projects/{project}/jobs/{job}/shots/1/frames/{frame}", call)
+    _ = report(api, job, frame, 180 - 60 * (frame % 2), "draft")
     if Clock.monotonic() - began > 2m { panic("5,000 reports should take seconds, not minutes") }
   }
 
@@ -62,38 +77,35 @@ fn run_by_pace(api: web.Client) {
     ("neighbors", `{"hours":532901.67,"seconds":1918446000.792}`),
     ("pace", `{"hours":1598208.34,"seconds":5753550000.000}`),
   ] {
-    body = json.object().put("method", method).finish()
-    switched = api.post_json<Job>("/projects/{project}/jobs/{job}/method", body)
+    switched = switch_to(api, job, method)
     if switched.total.text() != total { panic("the total is wrong after a switch") }
   }
 
+  job
+}
+
+// Changes the length of each shot in the job that `run_by_pace` has left.
+fn run_lengths(api: web.Client, job: Url) {
   // Each unstarted shot is cut to one frame and grown again, and the first loses the 15,000 frames
   // that it had left, at 1,440 seconds each.
   for shot in 2..=200 {
-    for frames in [1, 20_000] { _ = resize(api, project, job, shot, frames) }
+    for frames in [1, 20_000] { _ = resize(api, job, shot, frames) }
   }
 
-  cut = resize(api, project, job, 1, 5_000)
+  cut = resize(api, job, 1, 5_000)
   if cut.total.text() != `{"hours":1592208.34,"seconds":5731950000.000}` {
     panic("the total is wrong after a cut")
   }
 
   // Its finished frames stay charged when they're cut too, and its last frame then adds an hour.
-  _ = resize(api, project, job, 1, 1)
-  hour = `{"seconds":3600,"quality":"final"}`
-  late = web.Request { method: "PUT", body: :bytes("application/json", hour.bytes) }
-  reply = api.request("/projects/{project}/jobs/{job}/shots/1/frames/20000", late)
-  if json.decode<Job>(reply.body).total.text() != `{"hours":1592209.34,"seconds":5731953600.000}` {
+  _ = resize(api, job, 1, 1)
+  late = report(api, job, 20_000, 3_600, "final")
+  if late.total.text() != `{"hours":1592209.34,"seconds":5731953600.000}` {
     panic("the total is wrong after a cut frame")
   }
 
-  listed = api.get_json<FrameList>("/projects/{project}/jobs/{job}/shots/1/frames")
+  listed = api.get_json<FrameList>("{job}/shots/1/frames")
   if listed.frames.size != 1 or listed.cut.size != 5_000 { panic("a cut frame isn't listed") }
-}
-
-fn resize(api: web.Client, project: Str, job: Str, shot: Int, frames: Int) -> Job {
-  body = json.object().put("frames", frames).finish()
-  api.post_json<Job>("/projects/{project}/jobs/{job}/shots/{shot}/length", body)
 }
 
 // Starts the server, and waits until it says that it's ready.
@@ -111,24 +123,19 @@ fn main() {
   login = Login { name: "ann", password: "a long password" }
   token = api.post_json<Joined>("/join", json.encode(login)).token
   api.auth = web.bearer_from_secret(copy token, url)
-  project = api.post_json<Made>("/projects", `{"name":"Tower","hours":100000000}`).id
-  job = submit(api, project, largest_job(longest_frame))
+  job = submit(api, test_seconds: longest_frame)
 
   // This needs far more hours than a lead could grant at once.
-  offer = api.get_json<Offer>("/projects/{project}/jobs/{job}").cheaper_mix
+  offer = api.get_json<Offer>(job).cheaper_mix
   mix = Mix { shots: offer.shots, needs_hours: offer.needs.hours }
   if mix.shots.size != 200 { panic("every shot should be lowered") }
-  _ = api.post_json<Job>("/projects/{project}/jobs/{job}/mix", json.encode(mix))
+  _ = api.post_json<Job>("{job}/mix", json.encode(mix))
 
-  report = json.object().put("seconds", longest_frame).put("quality", "draft").finish()
-  for frame in 1..=500 {
-    call = web.Request { method: "PUT", body: :bytes("application/json", report.bytes) }
-    _ = api.request("/projects/{project}/jobs/{job}/shots/1/frames/{frame}", call)
-  }
+  for frame in 1..=500 { _ = report(api, job, frame, longest_frame, "draft") }
 
   correction = `{"seconds":3600,"quality":"final"}`
   for frame in 1..=100 {
-    path: Url = "/projects/{project}/jobs/{job}/shots/1/frames/{frame}/correction"
+    path: Url = "{job}/shots/1/frames/{frame}/correction"
     qualities = api.post_json<Progress>(path, correction).qualities
     if qualities != List.filled(200, "draft") { panic("a shot's quality is wrong") }
   }
@@ -137,16 +144,17 @@ fn main() {
   // moved by the 719 hours that each correction gave back.
   _ = exec.stop(server, :kill, 0s)
   server = start()
-  saved = api.get_json<Job>("/projects/{project}/jobs/{job}")
+  saved = api.get_json<Job>(job)
   if saved.status != "paused" or saved.frames_done != 500 { panic("a frame is lost") }
   if saved.total.text() != `{"hours":2879928100.00,"seconds":10367741160000.000}` {
     panic("the total is wrong")
   }
 
-  listed = api.get_json<FrameList>("/projects/{project}/jobs/{job}/shots/1/frames")
+  listed = api.get_json<FrameList>("{job}/shots/1/frames")
   if listed.frames.size != 20_000 { panic("a frame isn't listed") }
 
-  run_by_pace(api)
+  paced = run_by_pace(api)
+  run_lengths(api, paced)
 
   // On Windows, :term is a kill.
   stopped = exec.stop(server, :term, 10s)
