@@ -3,7 +3,7 @@ import server/scenarios
 import ./estimate { Quality }
 import ./scenes {
   Team, add_job, add_member, bad_field_in, finish, hours, lower, mix_of, new_shot, post_job,
-  refusal_in, send_mix, sign_up, standing, team_with, tested_shot, usual_shot, with_server,
+  refusal_in, resize, send_mix, sign_up, standing, team_with, tested_shot, usual_shot, with_server,
 }
 
 // In a project of 10 hours, this job has spent 2, holds 8, and needs 9.5 more.
@@ -133,6 +133,38 @@ test "a mix can't go below a minimum, raise a shot or restart a job for nothing"
   })
 }
 
+test "a mix that lists a shot twice is taken in order" with scenarios {
+  with_server(() => {
+    team = team_with(60)
+    job = add_job(team.artist, team.project, [new_shot(20, 1, minimum: :draft)])
+    expect bad_field_in(send_mix(team.artist, job, mix_of([(1, :preview), (1, :standard)])))
+      == "400 shots[1].quality"
+    expect team.artist.get(job).text_at("shots.0.quality") == "final"
+
+    lowered = send_mix(team.artist, job, mix_of([(1, :standard), (1, :preview)]))
+    expect lowered.status() == 200 and lowered.text_at("shots.0.quality") == "preview"
+    expect standing(lowered) == "running: spent 0.00, estimate 5.00, reserved 6.25"
+  })
+}
+
+test "a mix leaves a shot that's cut to its finished frames at its quality" with scenarios {
+  with_server(() => {
+    team = team_with(60)
+    job = add_job(team.artist, team.project, [usual_shot(), usual_shot()])
+    for frame in 1..=2 { _ = finish(team.farm, job, frame, took: 1h) }
+    _ = resize(team.artist, job, 2)
+    lowered = send_mix(team.artist, job, mix_of([(1, :standard), (2, :standard)]))
+    expect lowered.status() == 200
+    expect standing(lowered) == "running: spent 2.00, estimate 10.00, reserved 12.50"
+    expect lowered.text_at("shots.0.quality") == "final"
+    expect lowered.text_at("shots.1.quality") == "standard"
+
+    grown = resize(team.artist, job, 20)
+    expect standing(grown) == "running: spent 2.00, estimate 28.00, reserved 35.00"
+    expect grown.text_at("shots.0.quality") == "final"
+  })
+}
+
 const to_standard = `[{"shot":1,"quality":"standard"}]`
 
 test "a suggestion is refused once a lead has granted the hours instead" with scenarios {
@@ -181,6 +213,44 @@ test "a suggestion is refused once another job has taken its hours" with scenari
     taken = send_mix(team.artist, job, to_standard, "2.5")
     expect standing(taken) == "paused: spent 0.00, estimate 10.00, reserved 0.00"
     expect hours(taken, "needs") == "2.50"
+  })
+}
+
+test "a suggestion is refused once a cut has made it lower another shot" with scenarios {
+  with_server(() => {
+    team = team_with(34)
+    job = add_job(team.artist, team.project, [usual_shot(), usual_shot(10)])
+    expect standing(finish(team.farm, job, frame: 20, took: 1h))
+      == "paused: spent 1.00, estimate 29.00, reserved 0.00"
+    earlier = team.artist.get(job)
+    expect earlier.json_at("cheaper_mix.shots") == mix_of([(2, :standard)])
+    expect hours(earlier, "cheaper_mix.estimate") == "24.00"
+
+    // The only finished frame is now a cut one, so the first shot is no longer under way.
+    cut = resize(team.artist, job, 19)
+    expect standing(cut) == "paused: spent 1.00, estimate 29.00, reserved 0.00"
+    expect cut.json_at("cheaper_mix.shots") == to_standard
+    expect hours(cut, "cheaper_mix.estimate") == "19.50"
+    for offer in [earlier, cut] { expect hours(offer, "cheaper_mix.needs") == "0.00" }
+
+    expect refusal_in(send_mix(team.artist, job, earlier.json_at("cheaper_mix.shots"), "0"))
+      == "409 stale_mix"
+  })
+}
+
+test "a suggestion that's been applied can be repeated only under its key" with scenarios {
+  with_server(() => {
+    team = team_with(20)
+    job = team.add_usual_job()
+    expect team.artist.get(job).text_at("status") == "paused"
+    retrying = team.artist.with_header("idempotency-key", "first mix")
+    first = send_mix(retrying, job, to_standard, "0")
+    expect standing(first) == "running: spent 0.00, estimate 10.00, reserved 12.50"
+
+    repeat = send_mix(retrying, job, to_standard, "0")
+    expect (first.status(), repeat.status()) == (200, 200) and repeat.body == first.body
+    expect refusal_in(send_mix(team.artist, job, to_standard, "0")) == "409 stale_mix"
+    expect refusal_in(send_mix(team.artist, job, to_standard)) == "409 no_saving"
   })
 }
 

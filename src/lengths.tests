@@ -229,6 +229,21 @@ test "a cut ends its job only if it says so" with scenarios {
   })
 }
 
+test "a cut that leaves a frame to render needn't say so, though that frame ends the job"
+    with scenarios {
+  with_server(() => {
+    team = team_with(60)
+    job = team.add_usual_job()
+    _ = finish(team.farm, job, frame: 1, took: 1h)
+    cut = resize(team.artist, job, 2)
+    expect cut.status() == 200
+    expect standing(cut) == "running: spent 1.00, estimate 1.00, reserved 1.25"
+    expect standing(finish(team.farm, job, frame: 2, took: 1h))
+      == "done: spent 2.00, estimate 0.00, reserved 0.00"
+    expect refusal_in(resize(team.artist, job, 25)) == "409 job_ended"
+  })
+}
+
 test "a cut that finishes just one of a job's shots needn't say so" with scenarios {
   with_server(() => {
     team = team_with(60)

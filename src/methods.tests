@@ -139,6 +139,17 @@ test "a finished shot still lends its pace, even to one with two finished frames
   })
 }
 
+test "shots of two frames never give their job a pace" with scenarios {
+  with_server(() => {
+    team = team_with(60)
+    job = team.add_pace_job(List.filled(3, usual_shot(2)))
+    _ = team.report(job, [1, 2], 2h)
+    shown = team.report(job, [1, 2], 2h, shot: 2)
+    expect standing(shown) == "running: spent 8.00, estimate 2.00, reserved 2.50"
+    expect paces_of(shown) == "-: - - -"
+  })
+}
+
 test "a frame goes by the nine nearest, and not by its whole shot" with scenarios {
   with_server(() => {
     team = team_with(60)
