@@ -55,7 +55,7 @@ fn resume_job(edit state: State, viewer: Viewer, job: Str, extra: Ms) {
   spec id = viewer.project_id()
   claim if succeeds { state.edits_ledger(was, id) }
   claim if succeeds and was.ledger_at(id) is some(earlier) and state.ledger_at(id) is some(later) {
-    later.edits_only(earlier, job)
+    later.changes_only_hold_and_allowance(earlier, job)
       and later.spent == earlier.spent
       and later.allowance == earlier.allowance + extra
   }
@@ -169,7 +169,7 @@ fn make_cheaper(edit state: State, viewer: Viewer, job: Str, choices: [Choice]) 
   spec id = viewer.project_id()
   claim if succeeds { state.moves_hours_in(was, id) }
   claim if succeeds and was.ledger_at(id) is some(earlier) and state.ledger_at(id) is some(later) {
-    later.edits_only(earlier, job) and later.is_cheaper(earlier, job)
+    later.changes_only_hold_and_allowance(earlier, job) and later.is_cheaper(earlier, job)
   }
 
   project = viewer.project_id()
@@ -253,7 +253,7 @@ fn set_method(edit state: State, viewer: Viewer, job: Str, method: Method) {
   }
 
   claim if succeeds and was.ledger_at(id) is some(earlier) and state.ledger_at(id) is some(later) {
-    later.only_revises(earlier, job)
+    later.changes_only_hold_without_restart(earlier, job)
       and later.restarts_none(earlier)
       and is_paused_if_short(earlier, later, job)
       and keeps_the_rest_if_paused(earlier, later, job)

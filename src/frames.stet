@@ -281,16 +281,16 @@ fn charge(edit ledger: Ledger, job_id: Str, job: Job, added: Int, estimate: Ms, 
   spec ends = is_progress and job.is_done() and not job.is_canceled
   spec was_open = job.is_open() or ends
   claim ledger.allowance == was.allowance and ledger.spent == was.spent + added
-  claim if was_open { was.lines_for(job_id) > 0 }
-  claim ledger.lines_for(job_id) == was.lines_for(job_id) - if ends { 1 } else { 0 }
-  claim if job.is_open() and was.lines_for(job_id) == 1 { ledger.estimate_for(job_id) == estimate }
-  claim ledger.keeps_other_jobs(was, job_id)
+  claim if was_open { was.hold_count(job_id) > 0 }
+  claim ledger.hold_count(job_id) == was.hold_count(job_id) - if ends { 1 } else { 0 }
+  claim if job.is_open() and was.hold_count(job_id) == 1 { ledger.estimate_for(job_id) == estimate }
+  claim ledger.keeps_other_counts_and_estimates(was, job_id)
   claim ledger.restarts_none(was)
   claim if job.is_open() { is_paused_if_short(was, ledger, job_id) }
   claim if job.is_open() { keeps_the_rest_if_paused(was, ledger, job_id) }
-  claim if was.lines_for(job_id) == (if was_open { 1 } else { 0 }) {
-    ledger.keeps_other_lines(was, job_id)
-      or (ledger.is_overrun(was) and ledger.holds_nothing_for(job_id))
+  claim if was.hold_count(job_id) == (if was_open { 1 } else { 0 }) {
+    ledger.keeps_other_holds_exactly(was, job_id)
+      or (ledger.is_overrun(was) and ledger.reserves_nothing_for(job_id))
   }
 
   if job.is_canceled or (job.is_done() and not is_progress) {

@@ -38,7 +38,7 @@ pub fn summary(state: State, viewer: Viewer, id: Str) -> Summary {
   }
 
   claim if succeeds {
-    (result.status is :running) == (state.ledger_at(project)?.line(id)?.is_running == true)
+    (result.status is :running) == (state.ledger_at(project)?.hold_of(id)?.is_running == true)
   }
 
   // The farm is never told to go on with a job that can't finish on its own reservation.

@@ -13,7 +13,7 @@ import ./shot { Shot }
 import ./shot_list { ShotList, Unstarted }
 import ./state { database, Job, ShotKey, State, unsealed }
 
-// Every change to a project rewrites its ledger, which has a line for each open job.
+// Every change to a project rewrites its ledger, which has a hold for each open job.
 const max_open_jobs = 200
 
 pub fn add_routes(edit router: http.Router<Text>) {
@@ -37,7 +37,7 @@ fn submit(caller: SignedIn<Text>, request: Request, project: Str, new: ShotList)
   })
 }
 
-// Saves a job and its shots, and gives it a line in the project's ledger.
+// Saves a job and its shots, and gives it a hold in the project's ledger.
 fn save_job(edit state: State, viewer: Viewer, id: Str, name: Name, artist: Str, new: Unstarted) {
   claim if succeeds and (old state).is_valid() {
     state.is_valid() and state.spares_others(old state)
@@ -70,7 +70,7 @@ fn save_job(edit state: State, viewer: Viewer, id: Str, name: Name, artist: Str,
     prove (old state).is_job_valid(project, id)
     prove (old state).has_shots(project, id, []) and (old state).adds_up(project, id, [])
     prove state.has_shots(project, id, new.shots)
-    prove state.lines_for(project, id) == 1
+    prove state.hold_count(project, id) == 1
     prove state.job_at(project, id) is some(saved) and shot.are_in_step(new.shots, saved.method)
     prove state.ledger_at(project)?.estimate_for(id) == new.shots.sum(each => each.exact_estimate())
     prove state.adds_up(project, id, new.shots)

@@ -5,7 +5,8 @@ part ledger_terms
 import server/store
 import ./amounts { Ms }
 
-// An open job, which is running or paused. `estimate` and `reserved` are for its unfinished frames.
+// An open job's entry in the ledger. The job is running or paused, and `estimate` and `reserved`
+// are for its unfinished frames.
 pub data Hold { job: Text, is_running: Bool, estimate: Ms, reserved: Ms }
 
 // `holds` is in the order that the jobs were submitted.
@@ -46,21 +47,24 @@ pub fn Ledger.free(self) -> Int {
 
 // Returns an open job's position in `holds`.
 pub fn Ledger.find(self, job: Str) -> Size? {
-  claim (result is none) == (@lines_for(job) == 0)
+  claim (result is none) == (@hold_count(job) == 0)
   claim if result is some(at) { at < @holds.size and @holds[at].job == job }
-  claim if result is some(at) and @lines_for(job) == 1 { @holds[at].estimate == @estimate_for(job) }
+  claim if result is some(at) and @hold_count(job) == 1 {
+    @holds[at].estimate == @estimate_for(job)
+  }
 
   @holds.find_where(hold => hold.job == job)
 }
 
-// Returns an open job's line.
-pub fn Ledger.line(self, job: Str) -> Hold? { @holds[try @find(job)] }
+// Returns an open job's hold.
+pub fn Ledger.hold_of(self, job: Str) -> Hold? { @holds[try @find(job)] }
 
-// Returns at least each job whose line differs from its line in `was`. That's usually just one,
-// since it leaves out the lines that both ledgers begin with or end with.
+// Returns at least each job whose hold differs from its hold in `was`. That's usually just one,
+// since it leaves out the holds that both ledgers begin with or end with.
 pub fn Ledger.jobs_changed_since(self, was: Ledger) -> List<Text> {
   claim every job: Text {
-    result.has(job) or (@line(job) == was.line(job) and @lines_for(job) == was.lines_for(job))
+    result.has(job)
+      or (@hold_of(job) == was.hold_of(job) and @hold_count(job) == was.hold_count(job))
   }
 
   (earlier, later) = (was.holds[..], @holds[..])
@@ -85,7 +89,7 @@ pub fn Ledger.jobs_changed_since(self, was: Ledger) -> List<Text> {
   prove later == earlier[..head] + added + earlier[earlier.size - tail..]
   prove every job: Text {
     if not jobs.has(job) {
-      @line(job) == was.line(job) and @lines_for(job) == was.lines_for(job)
+      @hold_of(job) == was.hold_of(job) and @hold_count(job) == was.hold_count(job)
     }
   } by {
     prove removed.all(hold => hold.job != job) and added.all(hold => hold.job != job)
@@ -95,16 +99,16 @@ pub fn Ledger.jobs_changed_since(self, was: Ledger) -> List<Text> {
   jobs
 }
 
-// Whether nothing has changed since `was` but this job's line, and that hasn't been restarted.
-pub fn Ledger.only_revises(self, was: Ledger, job: Str) -> Bool {
+// Whether nothing has changed since `was` but this job's hold, and that hasn't been restarted.
+pub fn Ledger.changes_only_hold_without_restart(self, was: Ledger, job: Str) -> Bool {
   @allowance == was.allowance
     and @spent == was.spent
     and @holds.size == was.holds.size
-    and every at, line in @holds {
-      line == was.holds[at]
-        or (line.job == job
+    and every at, hold in @holds {
+      hold == was.holds[at]
+        or (hold.job == job
           and was.holds[at].job == job
-          and (was.holds[at].is_running or not line.is_running))
+          and (was.holds[at].is_running or not hold.is_running))
     }
 }
 
@@ -139,11 +143,11 @@ pub fn Ledger.submit(edit self, job: Str, estimate: Ms) {
       Hold { job, is_running: fits, estimate, reserved: if fits { cautious(estimate) } else { 0 } },
     ]
   claim every other: Text {
-    @lines_for(other) == (old self).lines_for(other) + if other == job { 1 } else { 0 }
+    @hold_count(other) == (old self).hold_count(other) + if other == job { 1 } else { 0 }
   }
 
   claim @has_new_estimate(old self, job, estimate)
-  claim @keeps_other_lines(old self, job)
+  claim @keeps_other_holds_exactly(old self, job)
 
   wanted = cautious(estimate)
   is_running = wanted <= @free()
@@ -163,7 +167,7 @@ pub fn Ledger.record_frame(edit self, at: Size, charge: Int, estimate: Ms) {
   spec room = old @allowance - old @spent - charge - others
   claim @allowance == old @allowance and @spent == old @spent + charge
   claim is_same_jobs_and_none_started(was, @holds) and @holds[at].estimate == estimate
-  claim @keeps_lines(old self) and @has_new_estimate(old self, was[at].job, estimate)
+  claim @keeps_hold_counts(old self) and @has_new_estimate(old self, was[at].job, estimate)
 
   // It's paused exactly when its estimate would eat into what the others have reserved.
   claim @holds[at].is_running == (was[at].is_running and estimate <= room)
@@ -178,8 +182,8 @@ pub fn Ledger.record_frame(edit self, at: Size, charge: Int, estimate: Ms) {
   claim if room >= 0 { is_same_apart_from(was, @holds, at) }
   claim @holds.sum(hold => hold.reserved) - @holds[at].reserved == max(others + min(room, 0), 0)
   claim is_shrunk(was.with_item_at(at, @holds[at]), @holds)
-  claim if room >= 0 or charge <= 0 { @keeps_other_lines(old self, was[at].job) }
-  claim if charge == 0 { @only_revises(old self, was[at].job) }
+  claim if room >= 0 or charge <= 0 { @keeps_other_holds_exactly(old self, was[at].job) }
+  claim if charge == 0 { @changes_only_hold_without_restart(old self, was[at].job) }
   claim if room < 0 and charge > 0 { @is_overrun(old self) and @holds[at].reserved == 0 }
 
   available = @room_for(at) - charge
@@ -277,10 +281,10 @@ pub fn Ledger.resume(edit self, at: Size, extra: Ms) -> Bool {
   claim result == (cautious(was[at].estimate) <= (old self).room_for(at) + extra)
   claim @spent == old @spent and @allowance == old @allowance + if result { extra } else { 0 }
   claim is_same_apart_from(was, @holds, at)
-    and @keeps_lines(old self)
+    and @keeps_hold_counts(old self)
     and @keeps_estimates(old self)
-  claim @edits_only(old self, was[at].job)
-  claim if result and (old self).lines_for(was[at].job) == 1 { @restarts(old self, was[at].job) }
+  claim @changes_only_hold_and_allowance(old self, was[at].job)
+  claim if result and (old self).hold_count(was[at].job) == 1 { @restarts(old self, was[at].job) }
   claim @holds[at]
     == if result {
       Hold { ..was[at], is_running: true, reserved: cautious(was[at].estimate) }
@@ -309,9 +313,9 @@ pub fn Ledger.lower_estimate(edit self, at: Size, estimate: Ms) {
   spec was = old @holds
   spec fits = cautious(estimate) <= (old self).room_for(at)
   claim @allowance == old @allowance and @spent == old @spent
-  claim is_same_apart_from(was, @holds, at) and @keeps_lines(old self)
+  claim is_same_apart_from(was, @holds, at) and @keeps_hold_counts(old self)
   claim @has_new_estimate(old self, was[at].job, estimate)
-  claim @edits_only(old self, was[at].job)
+  claim @changes_only_hold_and_allowance(old self, was[at].job)
   claim if (old self).find(was[at].job) == at { @is_cheaper(old self, was[at].job) }
   claim @holds[at]
     == if fits {
@@ -328,7 +332,9 @@ pub fn Ledger.lower_estimate(edit self, at: Size, estimate: Ms) {
 pub fn Ledger.record_late_frame(edit self, charge: Int) {
   require charge >= -@spent
   claim @allowance == old @allowance and @spent == old @spent + charge
-  claim is_shrunk(old @holds, @holds) and @keeps_lines(old self) and @keeps_estimates(old self)
+  claim is_shrunk(old @holds, @holds)
+    and @keeps_hold_counts(old self)
+    and @keeps_estimates(old self)
   claim if charge <= max((old self).free(), 0) { @holds == old @holds }
   claim if charge > max((old self).free(), 0) { @is_overrun(old self) }
   claim @holds.sum(hold => hold.reserved)
@@ -344,7 +350,7 @@ pub fn Ledger.set_allowance(edit self, allowance: Ms) -> Bool {
     == (allowance >= old @allowance or allowance >= @spent + @holds.sum(hold => hold.reserved))
   claim @allowance == if result { allowance } else { old @allowance }
   claim @spent == old @spent and @holds == old @holds
-  claim @keeps_lines(old self) and @keeps_estimates(old self)
+  claim @keeps_hold_counts(old self) and @keeps_estimates(old self)
 
   if @allowance - allowance > max(@free(), 0) { return false }
   @allowance = allowance
@@ -356,13 +362,13 @@ pub fn Ledger.close(edit self, at: Size) {
   require at < @holds.size
   claim @allowance == old @allowance and @spent == old @spent
   claim @holds == (old @holds)[..at] + (old @holds)[at + 1..]
-  claim @keeps_other_lines(old self, (old @holds)[at].job)
+  claim @keeps_other_holds_exactly(old self, (old @holds)[at].job)
   claim every job: Text {
     job == (old @holds)[at].job or @estimate_for(job) == (old self).estimate_for(job)
   }
 
   claim every job: Text {
-    @lines_for(job) == (old self).lines_for(job) - if job == (old @holds)[at].job { 1 } else { 0 }
+    @hold_count(job) == (old self).hold_count(job) - if job == (old @holds)[at].job { 1 } else { 0 }
   }
 
   _ = @holds.remove(at)

@@ -80,7 +80,7 @@ test "closing a job frees its hours" {
   expect ledger.summary() == "b runs 50" and ledger.free() == 50
 }
 
-test "only the jobs whose lines changed are listed, even if others have moved up" {
+test "only the jobs whose holds changed are listed, even if others have moved up" {
   var was = two_jobs(150)
   was.submit("c", 40)
   var now = copy was

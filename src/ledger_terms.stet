@@ -2,8 +2,8 @@
 // these, since a job's position changes whenever an earlier one is closed.
 part of ledger
 
-// How many of `holds` are for this job.
-pub spec fn Ledger.lines_for(self, job: Str) -> Int {
+// How many holds this job has. In valid data, that's one if it's open, and otherwise none.
+pub spec fn Ledger.hold_count(self, job: Str) -> Int {
   opaque
 
   claim result >= 0
@@ -11,10 +11,17 @@ pub spec fn Ledger.lines_for(self, job: Str) -> Int {
   @holds.count(hold => hold.job == job)
 }
 
-// The estimate on this job's line, or 0 if it has none.
+// The estimate on this job's hold, or 0 if it has none.
 pub spec fn Ledger.estimate_for(self, job: Str) -> Int {
   opaque
   @holds.sum(hold => if hold.job == job { hold.estimate } else { 0 })
+}
+
+// ## What a change leaves alone
+
+// Whether every job has as many holds as it had in `was`.
+pub spec fn Ledger.keeps_hold_counts(self, was: Ledger) -> Bool {
+  every job: Text { @hold_count(job) == was.hold_count(job) }
 }
 
 pub spec fn Ledger.keeps_estimates(self, was: Ledger) -> Bool {
@@ -23,28 +30,50 @@ pub spec fn Ledger.keeps_estimates(self, was: Ledger) -> Bool {
 
 // Whether this job now has this estimate, and every other job has the one that it had.
 pub spec fn Ledger.has_new_estimate(self, was: Ledger, job: Str, estimate: Int) -> Bool {
-  (@lines_for(job) != 1 or @estimate_for(job) == estimate) and every other: Text {
+  (@hold_count(job) != 1 or @estimate_for(job) == estimate) and every other: Text {
     other == job or @estimate_for(other) == was.estimate_for(other)
   }
 }
 
-pub spec fn Ledger.keeps_other_jobs(self, was: Ledger, job: Str) -> Bool {
+// The next three say more and more of the jobs other than `job`. This one is true even of an
+// overrun, since it lets them lose hours or be paused.
+pub spec fn Ledger.keeps_other_counts_and_estimates(self, was: Ledger, job: Str) -> Bool {
   every other: Text {
     other == job
-      or (@lines_for(other) == was.lines_for(other)
+      or (@hold_count(other) == was.hold_count(other)
         and @estimate_for(other) == was.estimate_for(other))
   }
 }
 
-// Whether every job but this one has just the line that it had in `was`.
-pub spec fn Ledger.keeps_other_lines(self, was: Ledger, job: Str) -> Bool {
+// Whether every job but this one has just the status, estimate and reservation that it had.
+pub spec fn Ledger.keeps_other_holds_exactly(self, was: Ledger, job: Str) -> Bool {
   opaque
-  every other: Text { other == job or @line(other) == was.line(other) }
+  every other: Text { other == job or @hold_of(other) == was.hold_of(other) }
 }
 
-// Whether a job that was paused is now running. It's only asked of a job with a single line.
+// Whether, besides that, nothing has been spent, and no hold has been added or removed. This job
+// may have been restarted, which `changes_only_hold_without_restart` in ledger.stet rules out.
+pub spec fn Ledger.changes_only_hold_and_allowance(self, was: Ledger, job: Str) -> Bool {
+  opaque
+
+  claim if result { @keeps_other_holds_exactly(was, job) }
+  claim if result {
+    every other: Text { other == job or not @restarts(was, other) }
+  }
+
+  @spent == was.spent
+    and @holds.size == was.holds.size
+    and (every at in 0..@holds.size { @holds[at].job == job or @holds[at] == was.holds[at] })
+    and @keeps_other_holds_exactly(was, job)
+}
+
+// ## What a change does to a job
+
+// Whether a job that was paused is now running. It's only asked of a job with a single hold.
 pub spec fn Ledger.restarts(self, was: Ledger, job: Str) -> Bool {
-  was.lines_for(job) <= 1 and was.line(job)?.is_running == false and @line(job)?.is_running == true
+  was.hold_count(job) <= 1
+    and was.hold_of(job)?.is_running == false
+    and @hold_of(job)?.is_running == true
 }
 
 pub spec fn Ledger.restarts_none(self, was: Ledger) -> Bool {
@@ -53,7 +82,9 @@ pub spec fn Ledger.restarts_none(self, was: Ledger) -> Bool {
 }
 
 pub spec fn Ledger.is_cheaper(self, was: Ledger, job: Str) -> Bool {
-  was.line(job) is some(earlier) and @line(job) is some(later) and later.estimate < earlier.estimate
+  was.hold_of(job) is some(earlier)
+    and @hold_of(job) is some(later)
+    and later.estimate < earlier.estimate
 }
 
 // Whether frames have been charged since `was`, and have left no hours free.
@@ -61,33 +92,15 @@ pub spec fn Ledger.is_overrun(self, was: Ledger) -> Bool {
   @spent > was.spent and @allowance - @spent <= @holds.sum(hold => hold.reserved)
 }
 
-pub spec fn Ledger.holds_nothing_for(self, job: Str) -> Bool { (@line(job)?.reserved else 0) == 0 }
-
-// Whether nothing has changed but the allowance and this job's line.
-pub spec fn Ledger.edits_only(self, was: Ledger, job: Str) -> Bool {
-  opaque
-
-  claim if result { @keeps_other_lines(was, job) }
-  claim if result {
-    every other: Text { other == job or not @restarts(was, other) }
-  }
-
-  @spent == was.spent
-    and @holds.size == was.holds.size
-    and (every at in 0..@holds.size { @holds[at].job == job or @holds[at] == was.holds[at] })
-    and @keeps_other_lines(was, job)
-}
-
-// Whether every job has as many lines as it had in `was`.
-pub spec fn Ledger.keeps_lines(self, was: Ledger) -> Bool {
-  every job: Text { @lines_for(job) == was.lines_for(job) }
+pub spec fn Ledger.reserves_nothing_for(self, job: Str) -> Bool {
+  (@hold_of(job)?.reserved else 0) == 0
 }
 
 // Whether a job still runs exactly if it did before, and its new estimate fits in what's left
 // of the allowance without the hours that other jobs had reserved.
 pub spec fn is_paused_if_short(was: Ledger, now: Ledger, job: Str) -> Bool {
-  earlier = was.line(job) else return false
-  later = now.line(job) else return false
+  earlier = was.hold_of(job) else return false
+  later = now.hold_of(job) else return false
   others = was.holds.sum(hold => hold.reserved) - earlier.reserved
   later.is_running == (earlier.is_running and later.estimate <= now.allowance - now.spent - others)
 }
@@ -95,8 +108,8 @@ pub spec fn is_paused_if_short(was: Ledger, now: Ledger, job: Str) -> Bool {
 // Whether a job that's now paused has its old reservation less any rise in what's spent, from zero
 // up to its cautious amount.
 pub spec fn keeps_the_rest_if_paused(was: Ledger, now: Ledger, job: Str) -> Bool {
-  earlier = was.line(job) else return false
-  later = now.line(job) else return false
+  earlier = was.hold_of(job) else return false
+  later = now.hold_of(job) else return false
   left = earlier.reserved - max(now.spent - was.spent, 0)
   later.is_running or later.reserved == min(max(left, 0), cautious(later.estimate))
 }

@@ -66,7 +66,7 @@ fn set_length(
   claim if succeeds
       and was.ledger_at(key.0) is some(earlier)
       and state.ledger_at(key.0) is some(later) {
-    later.restarts_none(earlier) and later.keeps_other_lines(earlier, job_id)
+    later.restarts_none(earlier) and later.keeps_other_holds_exactly(earlier, job_id)
   }
 
   claim if succeeds and state.job_at(key.0, key.1)?.is_open() == true {
@@ -103,7 +103,7 @@ fn set_length(
   state.jobs.put((id, job_id), Private(id, job))
 
   var project = access.project(state, viewer)
-  revise_line(edit project.ledger, job_id, total_estimate(shots), is_done: job.is_done())
+  revise_hold(edit project.ledger, job_id, total_estimate(shots), is_done: job.is_done())
   state.projects.put(id, Private(id, project))
   proof if was.is_valid() {
     prove was.is_job_valid(id, job_id)
@@ -183,14 +183,14 @@ spec fn has_resized(was: State, now: State, key: ShotKey, frames: Int) -> Bool {
 }
 
 // To the ledger, a change of length is a report that charges nothing.
-fn revise_line(edit ledger: Ledger, job: Str, estimate: Ms, is_done: Bool) {
+fn revise_hold(edit ledger: Ledger, job: Str, estimate: Ms, is_done: Bool) {
   spec was = old ledger
   claim ledger.allowance == was.allowance and ledger.spent == was.spent
-  claim succeeds == (was.lines_for(job) > 0)
+  claim succeeds == (was.hold_count(job) > 0)
   claim if succeeds {
-    ledger.lines_for(job) == was.lines_for(job) - (if is_done { 1 } else { 0 })
-      and ledger.keeps_other_jobs(was, job)
-      and ledger.keeps_other_lines(was, job)
+    ledger.hold_count(job) == was.hold_count(job) - (if is_done { 1 } else { 0 })
+      and ledger.keeps_other_counts_and_estimates(was, job)
+      and ledger.keeps_other_holds_exactly(was, job)
       and ledger.restarts_none(was)
   }
 

@@ -1,6 +1,6 @@
 // The stored data, and the rules that it follows. Rows are kept in memory, and each change is
 // synced to a log on disk before its response is sent.
-part line_rules, order_proof, validity, validity_lemmas
+part ledger_rules, order_proof, validity, validity_lemmas
 
 import json { Json }
 import server/private_rows { Private }
@@ -246,7 +246,7 @@ pub State is saved_state.Stored {
     proved require kept_others
 
     is_listed = lists_open_jobs(before, after)
-    tx.guard_rule("a job has a line in its ledger exactly while it's open", is_listed)
+    tx.guard_rule("a job has a hold in its ledger exactly while it's open", is_listed)
     guard_charges(before, after, edit tx)
 
     stays_canceled = jobs.all_changes(before.jobs, (_, was, now) => match (was, now) {

@@ -39,7 +39,7 @@ test "only its team changes a project" {
     == "only its team changes a project"
 }
 
-// The job is canceled, so it needs no line in the ledger.
+// The job is canceled, so it needs no hold in the ledger.
 fn put_job(edit state: State, id: Str, owner: Str = "p") {
   job = Job { name: "Lobby", artist: "art", frames: 1, is_canceled: true }
   state.jobs.put(("p", id), Private(owner, job))
@@ -208,31 +208,31 @@ fn cancel_job(edit state: State) {
   edit_ledger(edit state, ledger => ledger.close(0))
 }
 
-type LineSlip =
-  | line_dropped
-  | line_doubled
-  | line_for_no_job
-  | job_without_line
-  | canceled_with_line
-  | done_with_line
+type HoldSlip =
+  | hold_dropped
+  | hold_doubled
+  | hold_for_no_job
+  | job_without_hold
+  | canceled_with_hold
+  | done_with_hold
 
-test "a job has a line in its ledger exactly while it's open" {
+test "a job has a hold in its ledger exactly while it's open" {
   expect broken_by("art", open_job) is none
   expect broken_after(open_job, "art", cancel_job) is none
 
-  slip = each(LineSlip.all)
+  slip = each(HoldSlip.all)
   broken = broken_after(open_job, "lea", state => match slip {
-    :line_dropped => edit_ledger(edit state, ledger => ledger.close(0))
-    :line_doubled => edit_ledger(edit state, ledger => ledger.submit("j", 16))
-    :line_for_no_job => edit_ledger(edit state, ledger => ledger.submit("k", 0))
-    :job_without_line => {
+    :hold_dropped => edit_ledger(edit state, ledger => ledger.close(0))
+    :hold_doubled => edit_ledger(edit state, ledger => ledger.submit("j", 16))
+    :hold_for_no_job => edit_ledger(edit state, ledger => ledger.submit("k", 0))
+    :job_without_hold => {
       state.jobs.put(("p", "k"), Private("p", Job { name: "Roof", artist: "art", frames: 1 }))
     }
-    :canceled_with_line => edit_job(edit state, job => job.is_canceled = true)
-    :done_with_line => edit_job(edit state, job => job.frames_done = 2)
+    :canceled_with_hold => edit_job(edit state, job => job.is_canceled = true)
+    :done_with_hold => edit_job(edit state, job => job.frames_done = 2)
   })
 
-  expect broken == "a job has a line in its ledger exactly while it's open"
+  expect broken == "a job has a hold in its ledger exactly while it's open"
 }
 
 test "a canceled job stays canceled" {
@@ -273,7 +273,7 @@ test "only a lead restarts a job, or its artist by making it cheaper" {
   }
 }
 
-// Adds a job like the open one, on the ledger's next line.
+// Adds a job like the open one, with the ledger's next hold.
 fn second_job(edit state: State) {
   state.jobs.put(("p", "k"), Private("p", Job { name: "Roof", artist: "art", frames: 2 }))
   state.shots.put(("p", "k", 1), Private("p", two_frame_shot()))
@@ -376,7 +376,7 @@ test "a corrected quality never pauses another job" {
 }
 
 test "an estimate never takes another job's hours" {
-  // The slow job's line is booked first, so the other job comes back paused, with nothing.
+  // The slow job's hold is booked first, so the other job comes back paused, with nothing.
   broken = broken_after(two_running_jobs, "lea", state => {
     left = put_frame(edit state, 16)
     edit_ledger(edit state, ledger => {

@@ -34,18 +34,18 @@ pub spec fn State.is_job_valid(self, project: Str, job: Str) -> Bool {
 }
 
 // A job's totals are those of its shots, which go by its method and its pace. While it's neither
-// done nor canceled, it has one line in its project's ledger, with their estimate. No line or shot
+// done nor canceled, it has one hold in its project's ledger, with their estimate. No hold or shot
 // stands for anything else.
 pub spec fn State.adds_up(self, project: Str, job: Str, shots: [Shot]) -> Bool {
-  lines = @lines_for(project, job)
-  row = @job_at(project, job) else return shots.is_empty() and lines == 0
+  holds = @hold_count(project, job)
+  row = @job_at(project, job) else return shots.is_empty() and holds == 0
   is_open = row.frames_done != row.frames and not row.is_canceled
   row.has_totals_of(shots)
     and are_in_step(shots, row.method)
     and if is_open {
-      lines == 1 and @estimate_for(project, job) == shots.sum(shot => shot.exact_estimate())
+      holds == 1 and @estimate_for(project, job) == shots.sum(shot => shot.exact_estimate())
     } else {
-      lines == 0
+      holds == 0
     }
 }
 
@@ -70,8 +70,8 @@ pub spec fn State.ledger_at(self, project: Str) -> Ledger? {
   unsealed(@projects.row(project))?.ledger
 }
 
-pub spec fn State.lines_for(self, project: Str, job: Str) -> Int {
-  @ledger_at(project)?.lines_for(job) else 0
+pub spec fn State.hold_count(self, project: Str, job: Str) -> Int {
+  @ledger_at(project)?.hold_count(job) else 0
 }
 
 spec fn State.estimate_for(self, project: Str, job: Str) -> Int {

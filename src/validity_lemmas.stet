@@ -31,7 +31,7 @@ pub proof fn State.jobs_stay_valid_with(self, was: State, project: Str, job: Str
   require @projects.differs_only_at(was.projects, project)
   require was.ledger_at(project) is some(earlier)
     and @ledger_at(project) is some(later)
-    and later.keeps_other_jobs(earlier, job)
+    and later.keeps_other_counts_and_estimates(earlier, job)
   require identical(@jobs, was.jobs) or @jobs.differs_only_at(was.jobs, (project, job))
   require every key: ShotKey {
     (key.0 == project and key.1 == job) or identical(@shots.row(key), was.shots.row(key))
@@ -42,7 +42,7 @@ pub proof fn State.jobs_stay_valid_with(self, was: State, project: Str, job: Str
   @jobs_stay_valid(was)
 }
 
-// A change to one job spares the others if it leaves their lines alone, or is an overrun.
+// A change to one job spares the others if it leaves their holds alone, or is an overrun.
 pub proof fn State.spares_others_with(self, was: State, project: Str, job: Str) {
   require @edits_ledger(was, project)
   require identical(@jobs, was.jobs) or @jobs.differs_only_at(was.jobs, (project, job))
@@ -51,8 +51,8 @@ pub proof fn State.spares_others_with(self, was: State, project: Str, job: Str) 
       or later.is_cheaper(earlier, job)
       or later.restarts(earlier, job)
       or @changes_frame_of(was, project, job)
-    (is_about_job and later.keeps_other_lines(earlier, job))
-      or (later.is_overrun(earlier) and later.holds_nothing_for(job))
+    (is_about_job and later.keeps_other_holds_exactly(earlier, job))
+      or (later.is_overrun(earlier) and later.reserves_nothing_for(job))
   }
 
   claim @spares_others(was)
@@ -89,8 +89,8 @@ pub proof fn State.job_adds_up(self, project: Str, job: Str, shots: [Shot]) {
   }
 }
 
-proof fn State.has_one_line_at_most(self, project: Str, job: Str) {
-  claim if @has_valid_jobs() { @lines_for(project, job) <= 1 }
+proof fn State.has_one_hold_at_most(self, project: Str, job: Str) {
+  claim if @has_valid_jobs() { @hold_count(project, job) <= 1 }
 }
 
 // Lowering shots changes none of their job's totals, and no pace.
@@ -163,7 +163,7 @@ spec fn State.has_same_frames(self, was: State, key: ShotKey) -> Bool {
 }
 
 spec fn State.has_same_job(self, was: State, project: Str, job: Str) -> Bool {
-  @lines_for(project, job) == was.lines_for(project, job)
+  @hold_count(project, job) == was.hold_count(project, job)
     and @estimate_for(project, job) == was.estimate_for(project, job)
     and identical(@jobs.row((project, job)), was.jobs.row((project, job)))
     and every number: Int {

@@ -1,9 +1,9 @@
-// The rules about the line that each open job has in its project's ledger.
+// The rules about the hold that each open job has in its project's ledger.
 part of state
 
-// Whether `rule` holds of each job whose line has been added, edited or removed. It's given the
+// Whether `rule` holds of each job whose hold has been added, edited or removed. It's given the
 // project, the job, and the project's ledger as it was and as it now is.
-inline fn all_line_changes(
+inline fn all_hold_changes(
   before: State,
   after: State,
   rule: fn(Str, Str, Ledger, Ledger) -> Bool,
@@ -14,7 +14,7 @@ inline fn all_line_changes(
   })
 }
 
-// A project that doesn't exist has no hours and no lines.
+// A project that doesn't exist has no hours and no holds.
 fn ledger_of(project: Private<Project>?) -> Ledger { peek(project else return Ledger(0)).ledger }
 
 // A change can break this by editing either a job or a ledger.
@@ -25,18 +25,18 @@ fn lists_open_jobs(before: State, after: State) -> Bool {
     after.is_listed_if_open(project, job, ledger_of(after.projects.get(project)))
   })
 
-  jobs_listed and all_line_changes(before, after, (project, job, _, now) => {
+  jobs_listed and all_hold_changes(before, after, (project, job, _, now) => {
     after.is_listed_if_open(project, job, now)
   })
 }
 
-// Whether a job has one line in its project's `ledger` if it's open, and otherwise has none.
+// Whether a job has one hold in its project's `ledger` if it's open, and otherwise has none.
 fn State.is_listed_if_open(self, project: Str, job: Str, ledger: Ledger) -> Bool {
   is_open = @jobs.get((project, job)) is some(row) and peek(row).is_open()
-  ledger.holds.count(line => line.job == job) == if is_open { 1 } else { 0 }
+  ledger.holds.count(hold => hold.job == job) == if is_open { 1 } else { 0 }
 }
 
-// A job's estimate goes stale if either its shots or its line change alone.
+// A job's estimate goes stale if either its shots or its hold change alone.
 fn keeps_estimates_current(before: State, after: State) -> Bool {
   // One change may revise all of a job's shots, which are then added up just once.
   var jobs = List<(Text, Text)>()
@@ -46,28 +46,29 @@ fn keeps_estimates_current(before: State, after: State) -> Bool {
   })
 
   jobs_revised = jobs.all(((project, job)) => after.is_estimate_current(project, job))
-  jobs_revised and all_line_changes(before, after, (project, job, was, now) => {
-    was.line(job)?.estimate == now.line(job)?.estimate or after.is_estimate_current(project, job)
+  jobs_revised and all_hold_changes(before, after, (project, job, was, now) => {
+    was.hold_of(job)?.estimate == now.hold_of(job)?.estimate
+      or after.is_estimate_current(project, job)
   })
 }
 
-// Whether an open job has a line in the ledger, whose estimate is the total of its shots'.
+// Whether an open job has a hold in the ledger, whose estimate is the total of its shots'.
 fn State.is_estimate_current(self, project: Str, job: Str) -> Bool {
   row = @jobs.get((project, job)) else return false
   if not peek(row).is_open() { return true }
   var total = 0
   for each in @shots.all().under((project, job)) { total += peek(each.value()).estimate() }
-  ledger_of(@projects.get(project)).line(job)?.estimate == total
+  ledger_of(@projects.get(project)).hold_of(job)?.estimate == total
 }
 
 // A lead may restart a paused job, and so may its own artist by making it cheaper.
 fn restarts_are_allowed(before: State, after: State, user_id: Str) -> Bool {
   claim if before.has_valid_jobs() and after.restarts_fairly(before, user_id) { result }
 
-  all_line_changes(before, after, (project, job, was, now) => {
-    proof before.has_one_line_at_most(project, job)
-    earlier = was.line(job) else return true
-    later = now.line(job) else return true
+  all_hold_changes(before, after, (project, job, was, now) => {
+    proof before.has_one_hold_at_most(project, job)
+    earlier = was.hold_of(job) else return true
+    later = now.hold_of(job) else return true
     if earlier.is_running or not later.is_running { return true }
     role = before.roles.get((project, user_id))
     is_own = before.jobs.get((project, job)) is some(row) and peek(row).artist == user_id
@@ -82,12 +83,12 @@ fn restarts_stand_alone(before: State, after: State) -> Bool {
     if before.has_valid_jobs() and after.restarts_fairly(before, user_id) { result }
   }
 
-  all_line_changes(before, after, (project, job, was, now) => {
-    proof before.has_one_line_at_most(project, job)
-    if was.line(job)?.is_running != false or now.line(job)?.is_running != true { return true }
+  all_hold_changes(before, after, (project, job, was, now) => {
+    proof before.has_one_hold_at_most(project, job)
+    if was.hold_of(job)?.is_running != false or now.hold_of(job)?.is_running != true { return true }
     now.spent == was.spent
       and now.holds.size == was.holds.size
-      and every at, line in now.holds { line.job == job or line == was.holds[at] }
+      and every at, hold in now.holds { hold.job == job or hold == was.holds[at] }
   })
 }
 
@@ -97,7 +98,7 @@ spec fn State.restarts_fairly(self, was: State, user_id: Str) -> Bool {
     if was.ledger_at(project) is some(earlier) and @ledger_at(project) is some(later) {
       identical(later, earlier) or later.restarts_none(earlier) or every job: Text {
         not later.restarts(earlier, job)
-          or (later.edits_only(earlier, job)
+          or (later.changes_only_hold_and_allowance(earlier, job)
             and was.lets_restart(user_id, project, job, later.is_cheaper(earlier, job)))
       }
     }
@@ -109,13 +110,13 @@ spec fn State.lets_restart(self, user_id: Str, project: Str, job: Str, is_cheape
   role == :lead or (role == :artist and @job_at(project, job)?.artist == user_id and is_cheaper)
 }
 
-// A change that switches a job's method leaves all of the ledger alone but that job's line, and
+// A change that switches a job's method leaves all of the ledger alone but that job's hold, and
 // doesn't restart it.
 fn switches_stand_alone(before: State, after: State) -> Bool {
   after.jobs.all_changes(before.jobs, ((project, job), earlier, later) => {
     if not is_switched(earlier, later) { return true }
     (was, now) = (ledger_of(before.projects.get(project)), ledger_of(after.projects.get(project)))
-    now.only_revises(was, job)
+    now.changes_only_hold_without_restart(was, job)
   })
 }
 
@@ -124,9 +125,9 @@ fn switches_stand_alone(before: State, after: State) -> Bool {
 fn spares_other_jobs(before: State, after: State) -> Bool {
   claim if after.spares_others(before) { result }
 
-  all_line_changes(before, after, (project, job, was, now) => {
-    earlier = was.line(job) else return true
-    later = now.line(job) else return true
+  all_hold_changes(before, after, (project, job, was, now) => {
+    earlier = was.hold_of(job) else return true
+    later = now.hold_of(job) else return true
     has_lost = later.reserved < earlier.reserved or (earlier.is_running and not later.is_running)
     is_own_doing = after.jobs.get((project, job)) != before.jobs.get((project, job))
       or later.estimate < earlier.estimate
@@ -137,7 +138,7 @@ fn spares_other_jobs(before: State, after: State) -> Bool {
     if has_changed_frame(before, after, project, job) { return true }
 
     own_hours_went_first = after.jobs.all_changes(before.jobs, ((id, charged), _, _) => {
-      id != project or (now.line(charged)?.reserved else 0) == 0
+      id != project or (now.hold_of(charged)?.reserved else 0) == 0
     })
 
     now.spent > was.spent and now.free() <= 0 and own_hours_went_first
@@ -156,11 +157,11 @@ pub spec fn State.spares_others(self, was: State) -> Bool {
   every project: Text {
     if was.ledger_at(project) is some(earlier) and @ledger_at(project) is some(later) {
       is_overrun = later.is_overrun(earlier) and every job: Text {
-        @jobs.row((project, job)) == was.jobs.row((project, job)) or later.holds_nothing_for(job)
+        @jobs.row((project, job)) == was.jobs.row((project, job)) or later.reserves_nothing_for(job)
       }
 
       is_overrun or every job: Text {
-        later.line(job) == earlier.line(job)
+        later.hold_of(job) == earlier.hold_of(job)
           or @jobs.row((project, job)) != was.jobs.row((project, job))
           or later.is_cheaper(earlier, job)
           or later.restarts(earlier, job)
