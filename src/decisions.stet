@@ -249,7 +249,7 @@ fn set_method(edit state: State, viewer: Viewer, job: Str, method: Method) {
   proved require state.job_at(id, job)?.method != method
   claim if succeeds and was.is_valid() { state.is_valid() and state.spares_others(was) }
   claim if succeeds {
-    state.moves_hours_in(was, id) and state.revises_shots_of(was, id, job)
+    state.moves_hours_in(was, id) and state.keeps_plans_and_qualities(was, id, job)
   }
 
   claim if succeeds and was.ledger_at(id) is some(earlier) and state.ledger_at(id) is some(later) {

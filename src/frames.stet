@@ -108,7 +108,7 @@ fn set_frame(
     state.is_valid() and state.spares_others(old state)
   }
 
-  claim if succeeds { state.revises_shots_of(old state, key.0, key.1) }
+  claim if succeeds { state.keeps_plans_and_qualities(old state, key.0, key.1) }
   claim if succeeds
       and (old state).is_valid()
       and (old state).job_at(key.0, key.1)?.method == :neighbors {

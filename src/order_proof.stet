@@ -19,7 +19,7 @@ pub proof fn State.estimates_ignore_history(
     identical(ours[at].plan, theirs[at].plan) and ours[at].quality == theirs[at].quality
   }
 
-  require every at in 0..ours.size { @has_frames_of(other, (project, job, at + 1)) }
+  require every at in 0..ours.size { @has_same_frames_as(other, (project, job, at + 1)) }
   claim every at in 0..ours.size { ours[at].exact_estimate() == theirs[at].exact_estimate() }
 
   @job_adds_up(project, job, ours)
@@ -36,12 +36,12 @@ pub proof fn State.estimates_ignore_history(
   }
 }
 
-pub spec fn State.has_frames_of(self, other: State, key: ShotKey) -> Bool {
+pub spec fn State.has_same_frames_as(self, other: State, key: ShotKey) -> Bool {
   every number: Int { @frame_at(key, number) == other.frame_at(key, number) }
 }
 
 proof fn State.shots_agree(self, other: State, key: ShotKey, ours: Shot, theirs: Shot) {
-  require @has_valid_shots(), other.has_valid_shots(), @has_frames_of(other, key)
+  require @has_valid_shots(), other.has_valid_shots(), @has_same_frames_as(other, key)
   require identical(@shot_at(key), some(ours)), identical(other.shot_at(key), some(theirs))
   require identical(ours.plan, theirs.plan), ours.method() == theirs.method()
   claim ours.agrees_with(theirs)

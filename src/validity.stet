@@ -128,47 +128,15 @@ pub spec fn State.moves_hours_in(self, was: State, project: Str) -> Bool {
     and later.allowance == earlier.allowance
 }
 
-// Whether all that has changed since `was` is that some of one job's shots have a lower quality.
-pub spec fn State.has_only_lowered(self, was: State, project: Str, job: Str) -> Bool {
-  identical(self, State { ..was, shots: @shots })
-    and @shots.has_same_origin(was.shots)
-    and every key: ShotKey {
-      identical(@shots.row(key), was.shots.row(key))
-        or (key.0 == project
-          and key.1 == job
-          and @shots.row(key)?.owner == project
-          and @shot_at(key) is some(later)
-          and was.shot_at(key) is some(earlier)
-          and later.is_lowered(earlier))
-    }
-}
-
-// The same, where some of its shots have another estimate.
-pub spec fn State.has_only_reestimated(self, was: State, project: Str, job: Str) -> Bool {
-  identical(self, State { ..was, shots: @shots })
-    and @shots.has_same_origin(was.shots)
-    and every key: ShotKey { @keeps_or_reestimates(was, project, job, key) }
-}
-
-// Whether a shot is as it was, or is one of this job's and only has another estimate.
-pub spec fn State.keeps_or_reestimates(
+// Whether each shot is as it was, or is one of this job's and has been edited as `is_allowed` says,
+// which is given the later shot and then the earlier.
+spec fn State.edits_shots_of(
   self,
   was: State,
   project: Str,
   job: Str,
-  key: ShotKey,
+  is_allowed: fn(Shot, Shot) -> Bool,
 ) -> Bool {
-  identical(@shots.row(key), was.shots.row(key))
-    or (key.0 == project
-      and key.1 == job
-      and @shots.row(key)?.owner == project
-      and @shot_at(key) is some(later)
-      and was.shot_at(key) is some(earlier)
-      and later.is_reestimated(earlier))
-}
-
-// Whether only this job's shots have changed, and they've kept their plans and their qualities.
-pub spec fn State.revises_shots_of(self, was: State, project: Str, job: Str) -> Bool {
   @shots.has_same_origin(was.shots) and every key: ShotKey {
     identical(@shots.row(key), was.shots.row(key))
       or (key.0 == project
@@ -176,7 +144,26 @@ pub spec fn State.revises_shots_of(self, was: State, project: Str, job: Str) -> 
         and @shots.row(key)?.owner == project
         and @shot_at(key) is some(later)
         and was.shot_at(key) is some(earlier)
-        and identical(later.plan, earlier.plan)
-        and later.quality == earlier.quality)
+        and is_allowed(later, earlier))
   }
+}
+
+// Whether all that has changed since `was` is that some of one job's shots have a lower quality.
+pub spec fn State.has_only_lowered(self, was: State, project: Str, job: Str) -> Bool {
+  identical(self, State { ..was, shots: @shots })
+    and @edits_shots_of(was, project, job, (later, earlier) => later.is_lowered(earlier))
+}
+
+// The same, where some of its shots have another estimate.
+pub spec fn State.has_only_reestimated(self, was: State, project: Str, job: Str) -> Bool {
+  identical(self, State { ..was, shots: @shots })
+    and @edits_shots_of(was, project, job, (later, earlier) => later.is_reestimated(earlier))
+}
+
+// Whether no other job's shots have changed, and this one's have kept their plans and qualities.
+// Unlike those two, it says nothing of the other tables.
+pub spec fn State.keeps_plans_and_qualities(self, was: State, project: Str, job: Str) -> Bool {
+  @edits_shots_of(was, project, job, (later, earlier) => {
+    identical(later.plan, earlier.plan) and later.quality == earlier.quality
+  })
 }

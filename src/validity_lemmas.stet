@@ -4,7 +4,10 @@ part of state
 
 // Shots stay valid if each is either valid afresh, or has changed at most in its quality.
 pub proof fn State.shots_stay_valid(self, was: State) {
-  spec is_safe = every key: ShotKey { @has_same_frames(was, key) or @is_shot_valid(key) }
+  spec is_safe = every key: ShotKey {
+    (@keeps_or_lowers_shot(was, key) and @keeps_frame_rows(was, key)) or @is_shot_valid(key)
+  }
+
   claim if was.has_valid_shots() and is_safe { @has_valid_shots() }
 }
 
@@ -149,17 +152,20 @@ pub proof fn State.reestimating_keeps_totals(
   }
 }
 
-spec fn State.has_same_frames(self, was: State, key: ShotKey) -> Bool {
-  (identical(@shots.row(key), was.shots.row(key))
-      or (@shot_at(key) is some(later)
-        and was.shot_at(key) is some(earlier)
-        and later.is_lowered(earlier)))
-    and every number: Int {
-      identical(
-        @frames.row((key.0, key.1, key.2, number)),
-        was.frames.row((key.0, key.1, key.2, number)),
-      )
-    }
+spec fn State.keeps_or_lowers_shot(self, was: State, key: ShotKey) -> Bool {
+  identical(@shots.row(key), was.shots.row(key))
+    or (@shot_at(key) is some(later)
+      and was.shot_at(key) is some(earlier)
+      and later.is_lowered(earlier))
+}
+
+spec fn State.keeps_frame_rows(self, was: State, key: ShotKey) -> Bool {
+  every number: Int {
+    identical(
+      @frames.row((key.0, key.1, key.2, number)),
+      was.frames.row((key.0, key.1, key.2, number)),
+    )
+  }
 }
 
 spec fn State.has_same_job(self, was: State, project: Str, job: Str) -> Bool {
