@@ -1,5 +1,16 @@
-// The lemmas that compare two shots, or two lists of them. Nothing here runs.
+// The lemmas about shots, and about a job's list of them. Nothing here runs.
 part of shot
+
+// The finished frames make just one timeline, so that's the one that a current shot goes by.
+proof fn Shot.is_current_on(self, finished: Map<Int, Render>, frames: List<Frame>) {
+  require @is_current(finished), @plan.is_timeline(finished, frames)
+  claim @plan.adds_up_to(frames, @frames_done, @spent)
+    and @plan.is_estimate(frames, @basis, @draft_left)
+
+  prove every other: List<Frame> {
+    if @plan.is_timeline(finished, other) { other == frames }
+  }
+}
 
 pub proof fn same_own_paces(was: [Shot], now: [Shot]) {
   require was.size == now.size, every at in 0..was.size { now[at].pace() == was[at].pace() }
@@ -8,17 +19,35 @@ pub proof fn same_own_paces(was: [Shot], now: [Shot]) {
   if was.size > 0 { same_own_paces(was[..was.size - 1], now[..now.size - 1]) }
 }
 
-pub spec fn Shot.has_paces_of(self, other: Shot) -> Bool {
-  @method() == other.method()
-    and @pace() == other.pace()
-    and @borrowed_pace() == other.borrowed_pace()
-}
-
 pub proof fn stay_in_step(was: [Shot], now: [Shot], method: Method) {
   require was.size == now.size, every at in 0..was.size { now[at].has_paces_of(was[at]) }
   claim if are_in_step(was, method) { are_in_step(now, method) }
 
   same_own_paces(was, now)
+}
+
+// A shot that's revised after just one frame is finished or corrected counts that frame once.
+pub proof fn Shot.counts_once(
+  self,
+  earlier: Shot,
+  finished: Map<Int, Render>,
+  frame: Int,
+  render: Render,
+  before: Map<Int, Render>,
+) {
+  require identical(@plan, earlier.plan), 1 <= frame <= @plan.greatest_length()
+  require @is_current(finished), earlier.is_current(before)
+  require finished.get(frame) == render
+  require every other: Int { other == frame or finished.get(other) == before.get(other) }
+  claim @counts_instead(earlier, frame, render, before.get(frame))
+
+  prove every was: List<Frame> {
+    every now: List<Frame> {
+      if @plan.is_timeline(before, was) and @plan.is_timeline(finished, now) {
+        now == was.with_item_at(frame - 1, :finished(render))
+      }
+    }
+  }
 }
 
 // A job's totals move just as those of its shot at `changed` do, however the others are estimated.
@@ -125,13 +154,6 @@ pub proof fn totals_follow_length(was: [Shot], now: [Shot], changed: Int) {
   claim now.sum(shot => Int(shot.plan.frames))
     == was.sum(shot => Int(shot.plan.frames)) + now[changed].plan.frames - was[changed].plan.frames
   claim now.sum(shot => Int(shot.spent)) == was.sum(shot => Int(shot.spent))
-}
-
-// Whether two shots have the same estimate, unless they've borrowed different paces.
-pub spec fn Shot.agrees_with(self, other: Shot) -> Bool {
-  @method() == other.method()
-    and @pace() == other.pace()
-    and (@borrowed_pace() != other.borrowed_pace() or @draft_left == other.draft_left)
 }
 
 pub proof fn Shot.agrees_if_current(
