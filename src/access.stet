@@ -1,10 +1,11 @@
-// Who may do what. Handlers look inside rows only through these functions, and don't test the
-// caller themselves.
+// Who may do what, and how a route finds what its path names. Handlers look inside rows only
+// through these functions, and don't test the caller themselves.
 import error
 import server/http
 import server/private_rows { Private, Reader }
 import server/saved_state { Tx }
 import ./estimate { Render }
+import ./ledger { Ledger }
 import ./shot { Shot }
 import ./state { Job, Project, Role, State, unsealed }
 
@@ -92,6 +93,11 @@ pub fn project(state: State, viewer: Viewer) -> Project {
 
 pub fn job(state: State, viewer: Viewer, id: Str) -> Job {
   open(viewer, error.found(state.jobs.get((viewer.project_id(), id))))
+}
+
+// Returns the position of a job's hold, and fails if the job is done or canceled.
+pub fn find_open(ledger: Ledger, job: Str) -> Size {
+  ledger.find(job) else fail error.conflict("That job has ended.", code: "job_ended")
 }
 
 // Returns a job's shots in the order of their numbers.

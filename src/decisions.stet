@@ -1,4 +1,5 @@
-// The routes by which people decide what becomes of a job.
+// The routes that decide what becomes of a job that's short of hours, or no longer wanted: it's
+// resumed, canceled or made cheaper.
 import error
 import json { Json }
 import server/http { Request, Response, SignedIn }
@@ -6,25 +7,15 @@ import server/private_rows { Private }
 import server/verbs { Verbs }
 import ./access { Viewer }
 import ./amounts { Allowance, Hours, Ms }
-import ./job_views { Choice }
-import ./ledger { Ledger, is_paused_if_short, keeps_the_rest_if_paused }
-import ./methods
-import ./shot { Method, Shot }
+import ./job_views
+import ./mix { Choice }
+import ./shot { Shot }
 import ./state { database, Job, State }
 
 pub fn add_routes(edit router: http.Router<Text>) {
   router.write("POST /projects/:project/jobs/:job/resume", resume)
   router.write("POST /projects/:project/jobs/:job/cancel", cancel)
   router.write("POST /projects/:project/jobs/:job/mix", apply_mix)
-
-  // A switch reads every finished frame, which in the largest job takes half the usual limit.
-  router.with(http.Options { cpu: 5s }, group => {
-    group.write("POST /projects/:project/jobs/:job/method", switch_method)
-  })
-}
-
-pub fn find_open(ledger: Ledger, job: Str) -> Size {
-  ledger.find(job) else fail error.conflict("That job has ended.", code: "job_ended")
 }
 
 data Grant is Json { extra_hours: Allowance }
@@ -62,7 +53,7 @@ fn resume_job(edit state: State, viewer: Viewer, job: Str, extra: Ms) {
 
   project = viewer.project_id()
   var row = access.project(state, viewer)
-  at = find_open(row.ledger, job)
+  at = access.find_open(row.ledger, job)
   if row.ledger.holds[at].is_running {
     fail error.conflict("That job isn't paused.", code: "not_paused")
   }
@@ -113,7 +104,7 @@ fn end_job(edit state: State, viewer: Viewer, job: Str) {
 
   project = viewer.project_id()
   var row = access.project(state, viewer), canceled = access.job(state, viewer, job)
-  row.ledger.close(find_open(row.ledger, job))
+  row.ledger.close(access.find_open(row.ledger, job))
   canceled.is_canceled = true
   state.projects.put(project, Private(project, row))
   state.jobs.put((project, job), Private(project, canceled))
@@ -138,13 +129,13 @@ fn apply_mix(
   request: Request,
   project: Str,
   job: Str,
-  mix: NewMix,
+  new: NewMix,
 ) -> Response {
   database.write(request, caller, (state, tx) => {
     viewer = access.writer_for(state, tx, project)
     viewer.permit(:change_job, about: access.job(state, viewer, job).artist)
-    if mix.needs_hours is some(needs) { refuse_if_stale(state, viewer, job, mix.shots, needs) }
-    make_cheaper(edit state, viewer, job, mix.shots)
+    if new.needs_hours is some(needs) { refuse_if_stale(state, viewer, job, new.shots, needs) }
+    make_cheaper(edit state, viewer, job, new.shots)
     http.json_of(200, job_views.details(state, viewer, job))
   })
 }
@@ -152,8 +143,8 @@ fn apply_mix(
 // Fails unless the job is open, and its present suggestion has just these choices and needs.
 fn refuse_if_stale(state: State, viewer: Viewer, job: Str, choices: [Choice], needs: Hours) {
   ledger = access.project(state, viewer).ledger
-  _ = find_open(ledger, job)
-  offer = job_views.cheaper_mix(ledger, job, access.shots(state, viewer, job))
+  _ = access.find_open(ledger, job)
+  offer = mix.cheaper_mix(ledger, job, access.shots(state, viewer, job))
   if not (offer is some(present) and present.shots == choices and present.needs.hours == needs) {
     fail error.conflict("That isn't the job's present suggestion.", code: "stale_mix")
   }
@@ -174,7 +165,7 @@ fn make_cheaper(edit state: State, viewer: Viewer, job: Str, choices: [Choice]) 
 
   project = viewer.project_id()
   var row = access.project(state, viewer)
-  at = find_open(row.ledger, job)
+  at = access.find_open(row.ledger, job)
   shots = lower_shots(edit state, viewer, job, choices)
   proof if (old state).is_valid() { state.lowering_keeps_totals(old state, project, job, shots) }
 
@@ -220,72 +211,4 @@ fn lower_shots(edit state: State, viewer: Viewer, job: Str, choices: [Choice]) -
   }
 
   shots
-}
-
-data NewMethod is Json { method: Method }
-
-// A lead has a job estimated the other way.
-fn switch_method(
-  caller: SignedIn<Text>,
-  request: Request,
-  project: Str,
-  job: Str,
-  new: NewMethod,
-) -> Response {
-  database.write(request, caller, (state, tx) => {
-    viewer = access.writer_for(state, tx, project)
-    present = access.job(state, viewer, job).method
-    viewer.permit(:switch_method)
-    _ = find_open(access.project(state, viewer).ledger, job)
-    if new.method != present { set_method(edit state, viewer, job, new.method) }
-    http.json_of(200, job_views.details(state, viewer, job))
-  })
-}
-
-// Gives an open job another method, and the estimate and reservation that follow from it.
-fn set_method(edit state: State, viewer: Viewer, job: Str, method: Method) {
-  spec was = old state
-  spec id = viewer.project_id()
-  proved require state.job_at(id, job)?.method != method
-  claim if succeeds and was.is_valid() { state.is_valid() and state.spares_others(was) }
-  claim if succeeds {
-    state.moves_hours_in(was, id) and state.keeps_plans_and_qualities(was, id, job)
-  }
-
-  claim if succeeds and was.ledger_at(id) is some(earlier) and state.ledger_at(id) is some(later) {
-    later.changes_only_hold_without_restart(earlier, job)
-      and later.restarts_none(earlier)
-      and is_paused_if_short(earlier, later, job)
-      and keeps_the_rest_if_paused(earlier, later, job)
-  }
-
-  claim if succeeds {
-    state.jobs.differs_only_at(was.jobs, (id, job))
-      and was.jobs.row((id, job))?.owner == id
-      and state.jobs.row((id, job))?.owner == id
-      and was.job_at(id, job) is some(earlier)
-      and state.job_at(id, job) == Job { ..earlier, method }
-  }
-
-  project = viewer.project_id()
-  var row = access.project(state, viewer), switched = access.job(state, viewer, job)
-  at = find_open(row.ledger, job)
-  shots = methods.revise_shots(edit state, viewer, job, method)
-  spec revised = state
-  switched.method = method
-
-  // To the ledger, this is a report that charges nothing.
-  row.ledger.record_frame(at, 0, shot.total_estimate(shots))
-  state.projects.put(project, Private(project, row))
-  state.jobs.put((project, job), Private(project, switched))
-  proof if was.is_valid() {
-    prove was.is_job_valid(project, job)
-    revised.reestimating_keeps_totals(was, project, job, shots)
-    prove state.has_shots(project, job, shots)
-    prove state.adds_up(project, job, shots)
-    state.is_job_valid_by(project, job, shots)
-    state.spares_others_with(was, project, job)
-    state.jobs_stay_valid_with(was, project, job)
-    state.shots_stay_valid(revised)
-  }
 }

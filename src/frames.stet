@@ -10,8 +10,8 @@ import ./amounts { FrameSeconds, Ms, Seconds }
 import ./estimate { Frame, Quality, Render }
 import ./job_views
 import ./ledger { Ledger, is_paused_if_short, keeps_the_rest_if_paused }
-import ./methods
 import ./paces { Pace, as_tested }
+import ./revisions
 import ./shot { Shot, total_estimate, totals_count_once }
 import ./state { database, Job, ShotKey, State, unsealed }
 
@@ -158,7 +158,7 @@ fn set_frame(
   replaced = save_frame(edit state, viewer, job_id, shot_number, frame, render)
   spec saved = state
 
-  shots = methods.lend_pace(edit state, viewer, job_id)
+  shots = revisions.lend_pace(edit state, viewer, job_id)
   spec lent = state
   var job = access.job(state, viewer, job_id)
   is_progress = replaced is none and frame <= shots[shot_number - 1].plan.frames

@@ -4,8 +4,8 @@ import json { Json }
 import ./access { Viewer }
 import ./amounts { Amount }
 import ./estimate { Quality }
-import ./ledger { Hold, Ledger, cautious }
-import ./mix
+import ./ledger { Hold }
+import ./mix { CheaperMix }
 import ./paces { Pace }
 import ./shot { Method, Shot, job_pace }
 import ./state { Job, State }
@@ -160,41 +160,6 @@ pub fn details(state: State, viewer: Viewer, id: Str) -> Details {
     summary: format.Flat(summary(state, viewer, id)),
     pace: job_pace(shots),
     shots: views,
-    cheaper_mix: cheaper_mix(access.project(state, viewer).ledger, id, shots),
-  }
-}
-
-// One shot's quality in a mix. A suggestion's list of these can be sent back as it is.
-pub data Choice { shot: Int, quality: Quality }
-
-// `shots` has only those that change. `needs` is what a lead would still have to add.
-pub data CheaperMix { shots: List<Choice>, estimate: Amount, saving: Amount, needs: Amount }
-
-// Returns none unless the job is paused, is short of hours, and has something to save.
-pub fn cheaper_mix(ledger: Ledger, job: Str, shots: [Shot]) -> CheaperMix? {
-  // What's sent names only the job's own shots, and lowers each, but never below its minimum.
-  claim if result is some(offer) {
-    every choice in offer.shots {
-      shots.get(choice.shot - 1) is some(shot)
-        and shot.plan.minimum.weight <= choice.quality.weight < shot.quality.weight
-    }
-  }
-
-  at = try ledger.find(job)
-  if ledger.holds[at].is_running { return none }
-  room = ledger.room_for(at)
-  qualities = mix.suggest(shots, room)
-  var changes = List<Choice>()
-  for position, quality in qualities {
-    if quality != shots[position].quality { changes.push(Choice { shot: position + 1, quality }) }
-  }
-
-  if changes.is_empty() { return none }
-  cost = mix.cost(shots, qualities)
-  CheaperMix {
-    shots: changes,
-    estimate: Amount(cost),
-    saving: Amount(ledger.holds[at].estimate - cost),
-    needs: Amount(max(cautious(cost) - room, 0)),
+    cheaper_mix: mix.cheaper_mix(access.project(state, viewer).ledger, id, shots),
   }
 }

@@ -6,7 +6,6 @@ import server/private_rows { Private }
 import server/verbs { Verbs }
 import ./access { Viewer }
 import ./amounts { Ms }
-import ./decisions { find_open }
 import ./estimate { Render }
 import ./job_views
 import ./ledger { Ledger, is_paused_if_short, keeps_the_rest_if_paused }
@@ -32,7 +31,7 @@ fn change_length(
     viewer = access.writer_for(state, tx, project)
     viewer.permit(:change_job, about: access.job(state, viewer, job).artist)
     present = access.shot(state, viewer, job, shot).plan.frames
-    _ = find_open(access.project(state, viewer).ledger, job)
+    _ = access.find_open(access.project(state, viewer).ledger, job)
     if new.frames != present {
       set_length(edit state, viewer, job, shot, new.frames, may_end: new.ends_job)
     }
@@ -200,7 +199,7 @@ fn revise_hold(edit ledger: Ledger, job: Str, estimate: Ms, is_done: Bool) {
       and keeps_the_rest_if_paused(was, ledger, job)
   }
 
-  at = find_open(ledger, job)
+  at = access.find_open(ledger, job)
   ledger.record_frame(at, 0, estimate)
   if is_done { ledger.close(at) }
 }

@@ -17,6 +17,7 @@ import ./frames
 import ./jobs
 import ./ledger
 import ./lengths
+import ./methods
 import ./projects
 import ./state { database }
 import ./team
@@ -45,6 +46,7 @@ fn add_routes(edit router: http.Router<Text>) {
   jobs.add_routes(edit router)
   frames.add_routes(edit router)
   decisions.add_routes(edit router)
+  methods.add_routes(edit router)
   lengths.add_routes(edit router)
   router.health("/healthz", () => true)
 }

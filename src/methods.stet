@@ -1,13 +1,93 @@
-// Keeps all of a job's shots in step with its method of estimating.
+// The route that switches a job's method of estimating.
+import json { Json }
+import server/http { Request, Response, SignedIn }
 import server/private_rows { Private }
+import server/verbs { Verbs }
 import ./access { Viewer }
-import ./estimate { Render }
-import ./paces { Pace, as_tested }
-import ./shot { Method, Shot, are_in_step, pace_to_lend, same_own_paces }
-import ./state { State }
+import ./job_views
+import ./ledger { is_paused_if_short, keeps_the_rest_if_paused }
+import ./paces { as_tested }
+import ./revisions { lend_pace, reestimate }
+import ./shot { Method, Shot, are_in_step }
+import ./state { database, Job, State }
+
+pub fn add_routes(edit router: http.Router<Text>) {
+  // A switch reads every finished frame, which in the largest job takes most of the usual limit.
+  router.with(http.Options { cpu: 5s }, group => {
+    group.write("POST /projects/:project/jobs/:job/method", switch_method)
+  })
+}
+
+data NewMethod is Json { method: Method }
+
+// A lead has a job estimated the other way.
+fn switch_method(
+  caller: SignedIn<Text>,
+  request: Request,
+  project: Str,
+  job: Str,
+  new: NewMethod,
+) -> Response {
+  database.write(request, caller, (state, tx) => {
+    viewer = access.writer_for(state, tx, project)
+    present = access.job(state, viewer, job).method
+    viewer.permit(:switch_method)
+    _ = access.find_open(access.project(state, viewer).ledger, job)
+    if new.method != present { set_method(edit state, viewer, job, new.method) }
+    http.json_of(200, job_views.details(state, viewer, job))
+  })
+}
+
+// Gives an open job another method, and the estimate and reservation that follow from it.
+fn set_method(edit state: State, viewer: Viewer, job: Str, method: Method) {
+  spec was = old state
+  spec id = viewer.project_id()
+  proved require state.job_at(id, job)?.method != method
+  claim if succeeds and was.is_valid() { state.is_valid() and state.spares_others(was) }
+  claim if succeeds {
+    state.moves_hours_in(was, id) and state.keeps_plans_and_qualities(was, id, job)
+  }
+
+  claim if succeeds and was.ledger_at(id) is some(earlier) and state.ledger_at(id) is some(later) {
+    later.changes_only_hold_without_restart(earlier, job)
+      and later.restarts_none(earlier)
+      and is_paused_if_short(earlier, later, job)
+      and keeps_the_rest_if_paused(earlier, later, job)
+  }
+
+  claim if succeeds {
+    state.jobs.differs_only_at(was.jobs, (id, job))
+      and was.jobs.row((id, job))?.owner == id
+      and state.jobs.row((id, job))?.owner == id
+      and was.job_at(id, job) is some(earlier)
+      and state.job_at(id, job) == Job { ..earlier, method }
+  }
+
+  project = viewer.project_id()
+  var row = access.project(state, viewer), switched = access.job(state, viewer, job)
+  at = access.find_open(row.ledger, job)
+  shots = revise_shots(edit state, viewer, job, method)
+  spec revised = state
+  switched.method = method
+
+  // To the ledger, this is a report that charges nothing.
+  row.ledger.record_frame(at, 0, shot.total_estimate(shots))
+  state.projects.put(project, Private(project, row))
+  state.jobs.put((project, job), Private(project, switched))
+  proof if was.is_valid() {
+    prove was.is_job_valid(project, job)
+    revised.reestimating_keeps_totals(was, project, job, shots)
+    prove state.has_shots(project, job, shots)
+    prove state.adds_up(project, job, shots)
+    state.is_job_valid_by(project, job, shots)
+    state.spares_others_with(was, project, job)
+    state.jobs_stay_valid_with(was, project, job)
+    state.shots_stay_valid(revised)
+  }
+}
 
 // Estimates each of a job's shots afresh by `method`, and returns them.
-pub fn revise_shots(edit state: State, viewer: Viewer, job: Str, method: Method) -> List<Shot> {
+fn revise_shots(edit state: State, viewer: Viewer, job: Str, method: Method) -> List<Shot> {
   spec was = old state
   spec project = viewer.project_id()
   claim state.has_shots(project, job, result) and state.has_only_reestimated(was, project, job)
@@ -24,70 +104,4 @@ pub fn revise_shots(edit state: State, viewer: Viewer, job: Str, method: Method)
 
   // Only now is the job's pace known.
   lend_pace(edit state, viewer, job)
-}
-
-// Revises the shots that borrow a pace, if the job's has changed. Returns all of its shots as they
-// now are.
-pub fn lend_pace(edit state: State, viewer: Viewer, job: Str) -> List<Shot> {
-  spec was = old state
-  spec project = viewer.project_id()
-  claim state.has_shots(project, job, result) and state.has_only_reestimated(was, project, job)
-  claim if was.has_valid_shots() { state.has_valid_shots() }
-  claim every method: Method {
-    if was.has_valid_shots() and was.goes_by(project, job, method) { are_in_step(result, method) }
-  }
-
-  claim if was.goes_by(project, job, :neighbors) { identical(state, was) }
-
-  var shots = access.shots(state, viewer, job)
-  spec earlier = shots
-  lent = pace_to_lend(shots)
-
-  for at in 0..shots.size {
-    invariant state.has_shots(project, job, shots) and state.has_only_reestimated(was, project, job)
-    invariant every i in 0..shots.size { shots[i].method() == earlier[i].method() }
-    invariant every i in 0..at { (shots[i].borrowed_pace() else lent) == lent }
-    invariant if was.has_valid_shots() {
-      state.has_valid_shots() and every i in 0..shots.size { shots[i].pace() == earlier[i].pace() }
-    }
-
-    if shots[at].borrowed_pace() is some(borrowed) and borrowed != lent {
-      reestimate(edit state, viewer, job, at + 1, edit shots[at], :pace, lent)
-    }
-  }
-
-  proof if was.has_valid_shots() { same_own_paces(earlier, shots) }
-  shots
-}
-
-// Estimates `revised`, which is a copy of the saved shot with this number, and saves it.
-fn reestimate(
-  edit state: State,
-  viewer: Viewer,
-  job: Str,
-  number: Int,
-  edit revised: Shot,
-  method: Method,
-  lent: Pace,
-) {
-  spec was = old state
-  spec key = (viewer.project_id(), job, number)
-  proved require identical(state.shot_at(key), some(revised))
-  claim identical(state, State { ..was, shots: state.shots })
-  claim state.shots.differs_only_at(was.shots, key)
-  claim state.shots.row(key)?.owner == key.0 and identical(state.shot_at(key), some(revised))
-  claim revised.is_reestimated(old revised) and revised.basis.follows(method, lent)
-  claim if was.has_valid_shots() {
-    state.has_valid_shots() and ((old revised).borrowed_pace() is none or revised.pace() is none)
-  }
-
-  project = viewer.project_id()
-  has_borrowed = method is :pace and revised.borrow(lent)
-  if not has_borrowed {
-    finished = access.finished_frames(state, viewer, job, number)
-    revised.reestimate(finished, method, lent)
-  }
-
-  state.shots.put((project, job, number), Private(project, revised))
-  proof if was.has_valid_shots() { prove was.is_shot_valid(key) }
 }

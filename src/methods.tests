@@ -1,5 +1,5 @@
-// Jobs that are estimated by pace. Most shots have 20 final frames, and were tested at an hour
-// each.
+// Jobs that are estimated by pace, and switches of method. Most shots have 20 final frames, and
+// were tested at an hour each.
 import json
 import tasks
 import server/scenarios { Reply, kill, start }

@@ -1,8 +1,43 @@
 // Suggests a cheaper mix of qualities for a job that doesn't fit in its project.
-import ./amounts { Ms }
+import ./amounts { Amount, Ms }
 import ./estimate { Quality }
-import ./ledger { cautious }
+import ./ledger { Ledger, cautious }
 import ./shot { Shot }
+
+// One shot's quality in a mix. A suggestion's list of these can be sent back as it is.
+pub data Choice { shot: Int, quality: Quality }
+
+// `shots` has only those that change. `needs` is what a lead would still have to add.
+pub data CheaperMix { shots: List<Choice>, estimate: Amount, saving: Amount, needs: Amount }
+
+// Returns none unless the job is paused, is short of hours, and has something to save.
+pub fn cheaper_mix(ledger: Ledger, job: Str, shots: [Shot]) -> CheaperMix? {
+  // What's sent names only the job's own shots, and lowers each, but never below its minimum.
+  claim if result is some(offer) {
+    every choice in offer.shots {
+      shots.get(choice.shot - 1) is some(shot)
+        and shot.plan.minimum.weight <= choice.quality.weight < shot.quality.weight
+    }
+  }
+
+  at = try ledger.find(job)
+  if ledger.holds[at].is_running { return none }
+  room = ledger.room_for(at)
+  qualities = suggest(shots, room)
+  var changes = List<Choice>()
+  for position, quality in qualities {
+    if quality != shots[position].quality { changes.push(Choice { shot: position + 1, quality }) }
+  }
+
+  if changes.is_empty() { return none }
+  cheaper = cost(shots, qualities)
+  CheaperMix {
+    shots: changes,
+    estimate: Amount(cheaper),
+    saving: Amount(ledger.holds[at].estimate - cheaper),
+    needs: Amount(max(cautious(cheaper) - room, 0)),
+  }
+}
 
 // The estimate for what's left of `shots`, with each at its quality in `mix`.
 pub fn cost(shots: [Shot], mix: [Quality]) -> Ms {

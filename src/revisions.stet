@@ -1,0 +1,72 @@
+// The steps that routes share to bring the rest of a job up to date with what they've changed.
+import server/private_rows { Private }
+import ./access { Viewer }
+import ./paces { Pace }
+import ./shot { Method, Shot, are_in_step, pace_to_lend, same_own_paces }
+import ./state { State }
+
+// Revises the shots that borrow a pace, if the job's has changed. Returns all of its shots as they
+// now are.
+pub fn lend_pace(edit state: State, viewer: Viewer, job: Str) -> List<Shot> {
+  spec was = old state
+  spec project = viewer.project_id()
+  claim state.has_shots(project, job, result) and state.has_only_reestimated(was, project, job)
+  claim if was.has_valid_shots() { state.has_valid_shots() }
+  claim every method: Method {
+    if was.has_valid_shots() and was.goes_by(project, job, method) { are_in_step(result, method) }
+  }
+
+  claim if was.goes_by(project, job, :neighbors) { identical(state, was) }
+
+  var shots = access.shots(state, viewer, job)
+  spec earlier = shots
+  lent = pace_to_lend(shots)
+
+  for at in 0..shots.size {
+    invariant state.has_shots(project, job, shots) and state.has_only_reestimated(was, project, job)
+    invariant every i in 0..shots.size { shots[i].method() == earlier[i].method() }
+    invariant every i in 0..at { (shots[i].borrowed_pace() else lent) == lent }
+    invariant if was.has_valid_shots() {
+      state.has_valid_shots() and every i in 0..shots.size { shots[i].pace() == earlier[i].pace() }
+    }
+
+    if shots[at].borrowed_pace() is some(borrowed) and borrowed != lent {
+      reestimate(edit state, viewer, job, at + 1, edit shots[at], :pace, lent)
+    }
+  }
+
+  proof if was.has_valid_shots() { same_own_paces(earlier, shots) }
+  shots
+}
+
+// Estimates `revised`, which is a copy of the saved shot with this number, and saves it.
+pub fn reestimate(
+  edit state: State,
+  viewer: Viewer,
+  job: Str,
+  number: Int,
+  edit revised: Shot,
+  method: Method,
+  lent: Pace,
+) {
+  spec was = old state
+  spec key = (viewer.project_id(), job, number)
+  proved require identical(state.shot_at(key), some(revised))
+  claim identical(state, State { ..was, shots: state.shots })
+  claim state.shots.differs_only_at(was.shots, key)
+  claim state.shots.row(key)?.owner == key.0 and identical(state.shot_at(key), some(revised))
+  claim revised.is_reestimated(old revised) and revised.basis.follows(method, lent)
+  claim if was.has_valid_shots() {
+    state.has_valid_shots() and ((old revised).borrowed_pace() is none or revised.pace() is none)
+  }
+
+  project = viewer.project_id()
+  has_borrowed = method is :pace and revised.borrow(lent)
+  if not has_borrowed {
+    finished = access.finished_frames(state, viewer, job, number)
+    revised.reestimate(finished, method, lent)
+  }
+
+  state.shots.put((project, job, number), Private(project, revised))
+  proof if was.has_valid_shots() { prove was.is_shot_valid(key) }
+}
