@@ -1,7 +1,40 @@
 // The rules about the hold that each open job has in its project's ledger.
 part of state
 
-// Whether `rule` holds of each job whose hold has been added, edited or removed. It's given the
+fn guard_ledgers(before: State, after: State, edit tx: Tx) {
+  user_id = copy tx.user_id
+
+  is_listed = lists_open_jobs(before, after)
+  tx.guard_rule("a job has a hold in its ledger exactly while it's open", is_listed)
+
+  kept = tx.keeps_rule("a canceled job stays canceled", canceled_jobs_stay_so(before, after))
+  proved require kept
+
+  may_restart = restarts_are_allowed(before, after, user_id)
+  tx.guard_rule("only a lead restarts a job, or its artist by making it cheaper", may_restart)
+
+  restarts_alone = restarts_stand_alone(before, after)
+  tx.guard_rule("a paused job never restarts by itself", restarts_alone)
+
+  spares_others = spares_other_jobs(before, after)
+  tx.guard_rule("an estimate never takes another job's hours", spares_others)
+
+  switches_alone = switches_stand_alone(before, after)
+  tx.guard_rule(
+    "a switch charges nothing, restarts nothing and changes no other job",
+    switches_alone,
+  )
+
+  if not tx.skips_proof {
+    proved require after.restarts_fairly(before, user_id)
+    proved require if before.is_valid() { after.spares_others(before) }
+    proved require if before.is_valid() {
+      is_listed and may_restart and restarts_alone and spares_others and switches_alone
+    }
+  }
+}
+
+// Whether `rule` is true of each job whose hold has been added, edited or removed. It's given the
 // project, the job, and the project's ledger as it was and as it now is.
 inline fn all_hold_changes(
   before: State,
@@ -36,29 +69,11 @@ fn State.is_listed_if_open(self, project: Str, job: Str, ledger: Ledger) -> Bool
   ledger.holds.count(hold => hold.job == job) == if is_open { 1 } else { 0 }
 }
 
-// A job's estimate goes stale if either its shots or its hold change alone.
-fn keeps_estimates_current(before: State, after: State) -> Bool {
-  // One change may revise all of a job's shots, which are then added up just once.
-  var jobs = List<(Text, Text)>()
-  _ = after.shots.all_changes(before.shots, ((project, job, _), _, _) => {
-    jobs.push_unique((project, job))
-    true
+fn canceled_jobs_stay_so(before: State, after: State) -> Bool {
+  after.jobs.all_changes(before.jobs, (_, was, now) => match (was, now) {
+    (some(earlier), some(later)) => peek(later).is_canceled or not peek(earlier).is_canceled
+    else => true
   })
-
-  jobs_revised = jobs.all(((project, job)) => after.is_estimate_current(project, job))
-  jobs_revised and all_hold_changes(before, after, (project, job, was, now) => {
-    was.hold_of(job)?.estimate == now.hold_of(job)?.estimate
-      or after.is_estimate_current(project, job)
-  })
-}
-
-// Whether an open job has a hold in the ledger, whose estimate is the total of its shots'.
-fn State.is_estimate_current(self, project: Str, job: Str) -> Bool {
-  row = @jobs.get((project, job)) else return false
-  if not peek(row).is_open() { return true }
-  var total = 0
-  for each in @shots.all().under((project, job)) { total += peek(each.value()).estimate() }
-  ledger_of(@projects.get(project)).hold_of(job)?.estimate == total
 }
 
 // A lead may restart a paused job, and so may its own artist by making it cheaper.
@@ -118,6 +133,10 @@ fn switches_stand_alone(before: State, after: State) -> Bool {
     (was, now) = (ledger_of(before.projects.get(project)), ledger_of(after.projects.get(project)))
     now.changes_only_hold_without_restart(was, job)
   })
+}
+
+fn is_switched(was: Private<Job>?, now: Private<Job>?) -> Bool {
+  was is some(earlier) and now is some(later) and peek(earlier).method != peek(later).method
 }
 
 // A job loses hours to another only when that one's frame has really used them, along with all of

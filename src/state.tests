@@ -135,8 +135,10 @@ test "a finished frame is charged once, and isn't estimated any more" {
 
   slip = each(Slip.all)
   rule = match slip {
-    :frame_not_saved | :job_not_charged | :charged_twice => "a finished frame is charged once"
-    :shot_not_revised | :old_estimate_kept => "a finished frame isn't estimated any more"
+    :frame_not_saved | :charged_twice => "a finished frame is charged once to its project"
+    :job_not_charged => "a project has spent what its jobs have"
+    :shot_not_revised => "a finished frame isn't estimated any more"
+    :old_estimate_kept => "a job's estimate is the total of its shots'"
   }
 
   expect broken_after(open_job, "farm", state => finish_frame(edit state, slip)) == rule
@@ -153,12 +155,12 @@ test "a job's estimate changes only with its shots" {
     edit_ledger(edit state, ledger => ledger.lower_estimate(0, 15))
   })
 
-  expect broken == "a finished frame isn't estimated any more"
+  expect broken == "a job's estimate is the total of its shots'"
 }
 
 test "a shot belongs to a job" {
   expect broken_by("lea", state => state.shots.put(("p", "k", 1), Private("p", two_frame_shot())))
-    == "a finished frame isn't estimated any more"
+    == "a shot belongs to a job"
 }
 
 fn resume_job(edit state: State) {
@@ -358,7 +360,11 @@ test "a corrected frame is charged just the difference" {
       edit_ledger(edit state, ledger => ledger.record_frame(0, charge, left))
     })
 
-    expect if charge == 2 { broken is none } else { broken == "a finished frame is charged once" }
+    expect if charge == 2 {
+      broken is none
+    } else {
+      broken == "a finished frame is charged once to its project"
+    }
   }
 }
 
