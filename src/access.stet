@@ -83,6 +83,8 @@ pub fn Viewer.permit(self, action: Action, about: Str? = none) {
   if not may(@role, action, about == @id) { fail error.forbidden(code: "not_allowed") }
 }
 
+// ## Reading the viewer's project
+
 fn open<T: Copy>(viewer: Viewer, stored: Private<T>) -> T {
   stored.read(viewer.reader) else panic("a row stays under its own project")
 }
@@ -170,4 +172,30 @@ pub fn finished_frames(
   }
 
   finished
+}
+
+// ## Saving a row under the viewer's project
+
+pub fn put_project(edit state: State, viewer: Viewer, take row: Project) {
+  state.projects.put(viewer.project_id(), Private(viewer.project_id(), row))
+}
+
+pub fn put_job(edit state: State, viewer: Viewer, job_id: Str, take row: Job) {
+  state.jobs.put((viewer.project_id(), job_id), Private(viewer.project_id(), row))
+}
+
+pub fn put_shot(edit state: State, viewer: Viewer, job_id: Str, number: Int, take row: Shot) {
+  state.shots.put((viewer.project_id(), job_id, number), Private(viewer.project_id(), row))
+}
+
+pub fn put_frame(
+  edit state: State,
+  viewer: Viewer,
+  job_id: Str,
+  shot_number: Int,
+  number: Int,
+  render: Render,
+) {
+  key = (viewer.project_id(), job_id, shot_number, number)
+  state.frames.put(key, Private(viewer.project_id(), render))
 }

@@ -3,7 +3,6 @@
 import error
 import json { Json }
 import server/http { Request, Response, SignedIn }
-import server/private_rows { Private }
 import server/verbs { Verbs }
 import ./access { Viewer }
 import ./amounts { Allowance, Hours, Ms }
@@ -38,31 +37,28 @@ fn resume(
 }
 
 fn resume_job(edit state: State, viewer: Viewer, job: Str, extra: Ms) {
-  claim if succeeds and (old state).is_valid() {
-    state.is_valid() and state.spares_others(old state)
-  }
-
   spec was = old state
-  spec id = viewer.project_id()
-  claim if succeeds { state.edits_ledger(was, id) }
-  claim if succeeds and was.ledger_at(id) is some(earlier) and state.ledger_at(id) is some(later) {
+  spec project = viewer.project_id()
+  claim if succeeds { state.stays_sound(was) and state.edits_ledger(was, project) }
+  claim if succeeds
+      and was.ledger_at(project) is some(earlier)
+      and state.ledger_at(project) is some(later) {
     later.changes_only_hold_and_allowance(earlier, job)
       and later.spent == earlier.spent
       and later.allowance == earlier.allowance + extra
   }
 
-  project = viewer.project_id()
-  var row = access.project(state, viewer)
-  at = access.find_open(row.ledger, job)
-  if row.ledger.holds[at].is_running {
+  var project_row = access.project(state, viewer)
+  at = access.find_open(project_row.ledger, job)
+  if project_row.ledger.holds[at].is_running {
     fail error.conflict("That job isn't paused.", code: "not_paused")
   }
 
-  if not row.ledger.resume(at, extra) {
+  if not project_row.ledger.resume(at, extra) {
     fail error.conflict("The job needs more hours than that.", code: "not_enough_hours")
   }
 
-  state.projects.put(project, Private(project, row))
+  access.put_project(edit state, viewer, project_row)
   proof if was.is_valid() {
     prove was.is_job_valid(project, job)
     state.job_stays_valid(was, project, job)
@@ -83,37 +79,33 @@ fn cancel(caller: SignedIn<Text>, request: Request, project: Str, job: Str) -> R
 
 // Marks an open job as canceled, and frees its reservation.
 fn end_job(edit state: State, viewer: Viewer, job: Str) {
-  claim if succeeds and (old state).is_valid() {
-    state.is_valid() and state.spares_others(old state)
-  }
-
   spec was = old state
-  spec id = viewer.project_id()
-  claim if succeeds { state.moves_hours_in(was, id) }
-  claim if succeeds and was.ledger_at(id) is some(earlier) and state.ledger_at(id) is some(later) {
-    later.restarts_none(earlier)
+  spec project = viewer.project_id()
+  claim if succeeds { state.stays_sound(was) }
+  claim if succeeds {
+    state.charges(was, project, 0) and state.restarts_no_job(was, project)
   }
 
   claim if succeeds {
-    state.jobs.differs_only_at(was.jobs, (id, job))
-      and was.jobs.row((id, job))?.owner == id
-      and state.jobs.row((id, job))?.owner == id
-      and was.job_at(id, job) is some(open)
-      and state.job_at(id, job) == Job { ..open, is_canceled: true }
+    state.edits_job(
+      was,
+      project,
+      job,
+      (later, earlier) => later == Job { ..earlier, is_canceled: true },
+    )
   }
 
-  project = viewer.project_id()
-  var row = access.project(state, viewer), canceled = access.job(state, viewer, job)
-  row.ledger.close(access.find_open(row.ledger, job))
-  canceled.is_canceled = true
-  state.projects.put(project, Private(project, row))
-  state.jobs.put((project, job), Private(project, canceled))
-  proof if (old state).is_valid() {
-    prove (old state).is_job_valid(project, job)
+  var project_row = access.project(state, viewer), job_row = access.job(state, viewer, job)
+  project_row.ledger.close(access.find_open(project_row.ledger, job))
+  job_row.is_canceled = true
+  access.put_project(edit state, viewer, project_row)
+  access.put_job(edit state, viewer, job, job_row)
+  proof if was.is_valid() {
+    prove was.is_job_valid(project, job)
     prove state.is_job_valid(project, job)
-    state.spares_others_with(old state, project, job)
-    state.jobs_stay_valid_with(old state, project, job)
-    state.shots_stay_valid(old state)
+    state.spares_others_with(was, project, job)
+    state.jobs_stay_valid_with(was, project, job)
+    state.shots_stay_valid(was)
   }
 }
 
@@ -152,47 +144,44 @@ fn refuse_if_stale(state: State, viewer: Viewer, job: Str, choices: [Choice], ne
 
 // Lowers an open job's shots, and its estimate with them.
 fn make_cheaper(edit state: State, viewer: Viewer, job: Str, choices: [Choice]) {
-  claim if succeeds and (old state).is_valid() {
-    state.is_valid() and state.spares_others(old state)
-  }
-
   spec was = old state
-  spec id = viewer.project_id()
-  claim if succeeds { state.moves_hours_in(was, id) }
-  claim if succeeds and was.ledger_at(id) is some(earlier) and state.ledger_at(id) is some(later) {
+  spec project = viewer.project_id()
+  claim if succeeds { state.stays_sound(was) and state.charges(was, project, 0) }
+  claim if succeeds
+      and was.ledger_at(project) is some(earlier)
+      and state.ledger_at(project) is some(later) {
     later.changes_only_hold_and_allowance(earlier, job) and later.is_cheaper(earlier, job)
   }
 
-  project = viewer.project_id()
-  var row = access.project(state, viewer)
-  at = access.find_open(row.ledger, job)
+  var project_row = access.project(state, viewer)
+  at = access.find_open(project_row.ledger, job)
   shots = lower_shots(edit state, viewer, job, choices)
-  proof if (old state).is_valid() { state.lowering_keeps_totals(old state, project, job, shots) }
+  proof if was.is_valid() { state.lowering_keeps_totals(was, project, job, shots) }
 
   // Otherwise an empty mix would restart a paused job without a lead.
   cheaper = shot.total_estimate(shots)
-  if cheaper == row.ledger.holds[at].estimate {
+  if cheaper == project_row.ledger.holds[at].estimate {
     fail error.conflict("That mix saves nothing.", code: "no_saving")
   }
 
-  row.ledger.lower_estimate(at, cheaper)
-  state.projects.put(project, Private(project, row))
-  proof if (old state).is_valid() {
-    prove (old state).is_job_valid(project, job)
+  project_row.ledger.lower_estimate(at, cheaper)
+  access.put_project(edit state, viewer, project_row)
+  proof if was.is_valid() {
+    prove was.is_job_valid(project, job)
     prove state.has_shots(project, job, shots)
     state.is_job_valid_by(project, job, shots)
-    state.spares_others_with(old state, project, job)
-    state.jobs_stay_valid_with(old state, project, job)
+    state.spares_others_with(was, project, job)
+    state.jobs_stay_valid_with(was, project, job)
   }
 }
 
 // Saves each choice, and returns all of the job's shots as they now are.
 fn lower_shots(edit state: State, viewer: Viewer, job: Str, choices: [Choice]) -> List<Shot> {
   spec was = old state
-  claim if succeeds { state.has_shots(viewer.project_id(), job, result) }
-  claim state.has_only_lowered(was, viewer.project_id(), job)
+  spec project = viewer.project_id()
+  claim if succeeds { state.has_shots(project, job, result) }
+  claim state.has_only_lowered(was, project, job)
 
-  project = viewer.project_id()
   var shots = access.shots(state, viewer, job)
   for position, choice in choices {
     invariant state.has_shots(project, job, shots) and state.has_only_lowered(was, project, job)
@@ -207,7 +196,7 @@ fn lower_shots(edit state: State, viewer: Viewer, job: Str, choices: [Choice]) -
       fail error.with_field(problem, "shots[{position}].quality")
     }
 
-    state.shots.put((project, job, choice.shot), Private(project, chosen))
+    access.put_shot(edit state, viewer, job, choice.shot, chosen)
   }
 
   shots

@@ -2,7 +2,6 @@
 import error
 import json { Json }
 import server/http { Request, Response, SignedIn }
-import server/private_rows { Private }
 import server/rules
 import server/verbs { Verbs }
 import ./access { Viewer }
@@ -94,106 +93,84 @@ fn correct(
 
 // Saves a frame's real time in place of any that it had, and revises its shot, any shots that
 // borrow its job's pace, the job and the project's ledger in turn.
-fn set_frame(
-  edit state: State,
-  viewer: Viewer,
-  job_id: Str,
-  shot_number: Int,
-  frame: Int,
-  render: Render,
-) {
-  spec key = (viewer.project_id(), job_id, shot_number)
+fn set_frame(edit state: State, viewer: Viewer, job: Str, number: Int, frame: Int, render: Render) {
+  spec was = old state
+  spec project = viewer.project_id()
+  spec key = (project, job, number)
+  spec rise = render.ms - (was.frame_at(key, frame)?.ms else 0)
   proved require state.frame_at(key, frame) != render
-  claim if succeeds and (old state).is_valid() {
-    state.is_valid() and state.spares_others(old state)
+  claim if succeeds {
+    state.stays_sound(was) and has_saved(was, state, key, frame, render)
   }
 
-  claim if succeeds { state.keeps_plans_and_qualities(old state, key.0, key.1) }
-  claim if succeeds
-      and (old state).is_valid()
-      and (old state).job_at(key.0, key.1)?.method == :neighbors {
-    has_revised(old state, state, key)
+  claim if succeeds { state.keeps_plans_and_qualities(was, project, job) }
+  claim if succeeds and was.is_valid() and was.job_at(project, job)?.method == :neighbors {
+    has_revised(was, state, key)
   }
-
-  claim if succeeds { has_saved(old state, state, key, frame, render) }
 
   // The project and the job are each charged the frame's real time, less any that it had before.
-  spec rise = render.ms - ((old state).frame_at(key, frame)?.ms else 0)
   claim if succeeds {
-    state.projects.differs_only_at((old state).projects, key.0)
-      and (old state).ledger_at(key.0) is some(earlier)
-      and state.ledger_at(key.0) is some(later)
-      and later.spent == earlier.spent + rise
-      and later.allowance == earlier.allowance
-      and later.restarts_none(earlier)
+    state.charges(was, project, rise) and state.restarts_no_job(was, project)
   }
 
-  claim if succeeds and (old state).is_valid() {
-    (old state).jobs.row((key.0, key.1))?.owner == key.0
-      and state.jobs.row((key.0, key.1))?.owner == key.0
-      and (old state).job_at(key.0, key.1) is some(earlier)
-      and state.job_at(key.0, key.1)?.spent == earlier.spent + rise
+  claim if succeeds and was.is_valid() {
+    state.edits_job(was, project, job, (later, earlier) => later.spent == earlier.spent + rise)
   }
 
   // A canceled job stays canceled, and no correction or cut frame finishes a job or reopens one.
-  spec is_cut = (old state).shot_at(key) is some(present) and frame > present.plan.frames
+  spec is_cut = was.shot_at(key) is some(present) and frame > present.plan.frames
   claim if succeeds {
-    state.jobs.differs_only_at((old state).jobs, (key.0, key.1))
-      and (old state).job_at(key.0, key.1) is some(earlier)
-      and state.job_at(key.0, key.1) is some(later)
-      and later.is_canceled == earlier.is_canceled
-      and later.method == earlier.method
-      and (((old state).frame_at(key, frame) is none and not is_cut)
-        or later.is_done() == earlier.is_done())
+    state.edits_job(was, project, job, (later, earlier) => {
+      later.is_canceled == earlier.is_canceled
+        and later.method == earlier.method
+        and ((was.frame_at(key, frame) is none and not is_cut)
+          or later.is_done() == earlier.is_done())
+    })
   }
 
-  claim if succeeds and (old state).is_valid() and state.job_at(key.0, key.1)?.is_open() == true {
-    (old state).ledger_at(key.0) is some(earlier)
-      and state.ledger_at(key.0) is some(later)
-      and is_paused_if_short(earlier, later, job_id)
-      and keeps_the_rest_if_paused(earlier, later, job_id)
+  claim if succeeds and was.is_valid() and state.job_at(project, job)?.is_open() == true {
+    state.pauses_fairly(was, project, job)
   }
 
-  id = viewer.project_id()
-  replaced = save_frame(edit state, viewer, job_id, shot_number, frame, render)
+  replaced = save_frame(edit state, viewer, job, number, frame, render)
   spec saved = state
 
-  shots = revisions.lend_pace(edit state, viewer, job_id)
+  shots = revisions.lend_pace(edit state, viewer, job)
   spec lent = state
-  var job = access.job(state, viewer, job_id)
-  is_progress = replaced is none and frame <= shots[shot_number - 1].plan.frames
-  if is_progress { job.frames_done += 1 }
-  job.spent = shots.sum(each => each.spent)
-  state.jobs.put((id, job_id), Private(id, job))
+  var job_row = access.job(state, viewer, job)
+  is_progress = replaced is none and frame <= shots[number - 1].plan.frames
+  if is_progress { job_row.frames_done += 1 }
+  job_row.spent = shots.sum(each => each.spent)
+  access.put_job(edit state, viewer, job, job_row)
 
-  var project = access.project(state, viewer)
+  var project_row = access.project(state, viewer)
   added = render.ms - (replaced?.ms else 0)
-  charge(edit project.ledger, job_id, job, added, total_estimate(shots), is_progress)
-  state.projects.put(id, Private(id, project))
-  proof if (old state).is_valid() {
-    prove (old state).is_job_valid(id, job_id)
-    if (old state).job_at(id, job_id) is some(row) {
-      prove saved.goes_by(id, job_id, row.method)
+  charge(edit project_row.ledger, job, job_row, added, total_estimate(shots), is_progress)
+  access.put_project(edit state, viewer, project_row)
+  proof if was.is_valid() {
+    prove was.is_job_valid(project, job)
+    if was.job_at(project, job) is some(row) {
+      prove saved.goes_by(project, job, row.method)
       prove every earlier: List<Shot> {
-        if (old state).has_shots(id, job_id, earlier) and row.has_totals_of(earlier) {
-          job.has_totals_of(shots) and job.spent == row.spent + added
+        if was.has_shots(project, job, earlier) and row.has_totals_of(earlier) {
+          job_row.has_totals_of(shots) and job_row.spent == row.spent + added
         }
       } by {
-        prove (old state).shot_at((id, job_id, earlier.size + 1)) is none
-        prove lent.shot_at((id, job_id, shots.size + 1)) is none
+        prove was.shot_at((project, job, earlier.size + 1)) is none
+        prove lent.shot_at((project, job, shots.size + 1)) is none
         prove earlier.size == shots.size
 
         // Other shots may have borrowed a new pace, but only this one counts another frame or time.
-        totals_count_once(earlier, shots, shot_number - 1, frame, render, replaced)
+        totals_count_once(earlier, shots, number - 1, frame, render, replaced)
       }
     }
 
-    prove state.job_at(id, job_id) is some(row) and row.has_totals_of(shots)
-    prove state.adds_up(id, job_id, shots)
-    prove state.changes_frame_of(old state, id, job_id)
+    prove state.job_at(project, job) is some(row) and row.has_totals_of(shots)
+    prove state.adds_up(project, job, shots)
+    prove state.changes_frame_of(was, project, job)
 
-    state.spares_others_with(old state, id, job_id)
-    state.jobs_stay_valid_with(old state, id, job_id)
+    state.spares_others_with(was, project, job)
+    state.jobs_stay_valid_with(was, project, job)
     state.shots_stay_valid(saved)
   }
 }
@@ -202,13 +179,14 @@ fn set_frame(
 fn save_frame(
   edit state: State,
   viewer: Viewer,
-  job_id: Str,
-  shot_number: Int,
+  job: Str,
+  number: Int,
   frame: Int,
   render: Render,
 ) -> Render? {
   spec was = old state
-  spec key = (viewer.project_id(), job_id, shot_number)
+  spec project = viewer.project_id()
+  spec key = (project, job, number)
   claim if succeeds { result == was.frame_at(key, frame) }
   claim if succeeds {
     has_revised(was, state, key) and has_saved(was, state, key, frame, render)
@@ -223,15 +201,14 @@ fn save_frame(
       and later.counts_instead(earlier, frame, render, result)
   }
 
-  id = viewer.project_id()
-  var revised = access.shot(state, viewer, job_id, shot_number)
-  replaced = access.frame(state, viewer, job_id, shot_number, frame)
-  state.frames.put((id, job_id, shot_number, frame), Private(id, render))
-  finished = access.finished_frames(state, viewer, job_id, shot_number)
+  var revised = access.shot(state, viewer, job, number)
+  replaced = access.frame(state, viewer, job, number, frame)
+  access.put_frame(edit state, viewer, job, number, frame, render)
+  finished = access.finished_frames(state, viewer, job, number)
   spec earlier = revised
   revised.revise(finished)
   spec later = revised
-  state.shots.put((id, job_id, shot_number), Private(id, revised))
+  access.put_shot(edit state, viewer, job, number, revised)
   proof if was.has_valid_shots() {
     prove was.is_shot_valid(key)
     prove every before: Map<Int, Render> {

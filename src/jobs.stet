@@ -31,63 +31,63 @@ fn submit(caller: SignedIn<Text>, request: Request, project: Str, new: ShotList)
   database.write(request, caller, (state, tx) => {
     viewer = access.writer_for(state, tx, project)
     viewer.permit(:submit_job)
-    id = tx.new_id()
-    save_job(edit state, viewer, id, new.name, tx.user_id, unstarted)
-    Created(job_views.details(state, viewer, id)).respond()
+    job = tx.new_id()
+    save_job(edit state, viewer, job, new.name, tx.user_id, unstarted)
+    Created(job_views.details(state, viewer, job)).respond()
   })
 }
 
 // Saves a job and its shots, and gives it a hold in the project's ledger.
-fn save_job(edit state: State, viewer: Viewer, id: Str, name: Name, artist: Str, new: Unstarted) {
-  claim if succeeds and (old state).is_valid() {
-    state.is_valid() and state.spares_others(old state)
-  }
-
+fn save_job(edit state: State, viewer: Viewer, job: Str, name: Name, artist: Str, new: Unstarted) {
   spec was = old state
-  spec owner = viewer.project_id()
-  claim if succeeds { state.moves_hours_in(was, owner) }
-  claim if succeeds
-      and was.ledger_at(owner) is some(earlier)
-      and state.ledger_at(owner) is some(later) {
-    later.restarts_none(earlier)
+  spec project = viewer.project_id()
+  claim if succeeds { state.stays_sound(was) }
+  claim if succeeds {
+    state.charges(was, project, 0) and state.restarts_no_job(was, project)
   }
 
-  project = viewer.project_id()
-  var row = access.project(state, viewer)
-  if row.ledger.holds.size >= max_open_jobs {
+  var project_row = access.project(state, viewer)
+  if project_row.ledger.holds.size >= max_open_jobs {
     fail error.conflict("A project can have 200 open jobs.", code: "too_many_jobs")
   }
 
-  job = Job { name, artist, frames: new.shots.sum(each => each.plan.frames), method: new.method }
-  prove job.frames >= 1
-  prove shot.are_in_step(new.shots, job.method)
-  prove job.has_totals_of(new.shots)
-  state.jobs.insert((project, id), Private(project, job))
-  insert_shots(edit state.shots, project, id, new.shots)
-  row.ledger.submit(id, shot.total_estimate(new.shots))
-  state.projects.put(project, Private(project, row))
-  proof if (old state).is_valid() {
-    prove (old state).is_job_valid(project, id)
-    prove (old state).has_shots(project, id, []) and (old state).adds_up(project, id, [])
-    prove state.has_shots(project, id, new.shots)
-    prove state.hold_count(project, id) == 1
-    prove state.job_at(project, id) is some(saved) and shot.are_in_step(new.shots, saved.method)
-    prove state.ledger_at(project)?.estimate_for(id) == new.shots.sum(each => each.exact_estimate())
-    prove state.adds_up(project, id, new.shots)
-    state.is_job_valid_by(project, id, new.shots)
-    state.spares_others_with(old state, project, id)
-    state.jobs_stay_valid_with(old state, project, id)
+  job_row = Job {
+    name,
+    artist,
+    frames: new.shots.sum(each => each.plan.frames),
+    method: new.method,
+  }
+
+  prove job_row.frames >= 1
+  prove shot.are_in_step(new.shots, job_row.method)
+  prove job_row.has_totals_of(new.shots)
+  state.jobs.insert((viewer.project_id(), job), Private(viewer.project_id(), job_row))
+  insert_shots(edit state.shots, viewer.project_id(), job, new.shots)
+  project_row.ledger.submit(job, shot.total_estimate(new.shots))
+  access.put_project(edit state, viewer, project_row)
+  proof if was.is_valid() {
+    prove was.is_job_valid(project, job)
+    prove was.has_shots(project, job, []) and was.adds_up(project, job, [])
+    prove state.has_shots(project, job, new.shots)
+    prove state.hold_count(project, job) == 1
+    prove state.job_at(project, job) is some(saved) and shot.are_in_step(new.shots, saved.method)
+    prove state.ledger_at(project)?.estimate_for(job)
+      == new.shots.sum(each => each.exact_estimate())
+    prove state.adds_up(project, job, new.shots)
+    state.is_job_valid_by(project, job, new.shots)
+    state.spares_others_with(was, project, job)
+    state.jobs_stay_valid_with(was, project, job)
     prove every key: ShotKey {
-      if key.0 == project and key.1 == id and 1 <= key.2 <= new.shots.size {
+      if key.0 == project and key.1 == job and 1 <= key.2 <= new.shots.size {
         state.is_shot_valid(key)
       }
     } by {
-      prove (old state).is_shot_valid(key) and (old state).shot_at(key) is none
+      prove was.is_shot_valid(key) and was.shot_at(key) is none
       prove state.has_frames(key, Map())
       prove identical(state.shot_at(key), some(new.shots[key.2 - 1]))
     }
 
-    state.shots_stay_valid(old state)
+    state.shots_stay_valid(was)
   }
 }
 

@@ -2,7 +2,6 @@
 import error
 import json { Json }
 import server/http { Request, Response, SignedIn }
-import server/private_rows { Private }
 import server/verbs { Verbs }
 import ./access { Viewer }
 import ./amounts { Ms }
@@ -46,95 +45,89 @@ fn change_length(
 fn set_length(
   edit state: State,
   viewer: Viewer,
-  job_id: Str,
+  job: Str,
   number: Int,
   frames: FrameNumber,
   may_end: Bool,
 ) {
   spec was = old state
-  spec key = (viewer.project_id(), job_id, number)
+  spec project = viewer.project_id()
+  spec key = (project, job, number)
   proved require state.shot_at(key)?.plan.frames != frames
-  claim if succeeds and was.is_valid() { state.is_valid() and state.spares_others(was) }
-  claim if succeeds {
-    state.moves_hours_in(was, key.0) and has_resized(was, state, key, frames)
-  }
-
-  claim if succeeds { state.shots.differs_only_at(was.shots, key) }
+  claim if succeeds { state.stays_sound(was) }
+  claim if succeeds { has_resized(was, state, key, frames) }
   claim identical(state.frames, was.frames)
-  claim if succeeds and not may_end { state.job_at(key.0, key.1)?.is_done() == false }
-  claim if succeeds
-      and was.ledger_at(key.0) is some(earlier)
-      and state.ledger_at(key.0) is some(later) {
-    later.restarts_none(earlier) and later.keeps_other_holds_exactly(earlier, job_id)
+  claim if succeeds {
+    state.charges(was, project, 0) and state.restarts_no_job(was, project)
   }
 
-  claim if succeeds and state.job_at(key.0, key.1)?.is_open() == true {
-    was.ledger_at(key.0) is some(earlier)
-      and state.ledger_at(key.0) is some(later)
-      and is_paused_if_short(earlier, later, job_id)
-      and keeps_the_rest_if_paused(earlier, later, job_id)
+  claim if succeeds
+      and was.ledger_at(project) is some(earlier)
+      and state.ledger_at(project) is some(later) {
+    later.keeps_other_holds_exactly(earlier, job)
+  }
+
+  claim if succeeds and state.job_at(project, job)?.is_open() == true {
+    state.pauses_fairly(was, project, job)
   }
 
   claim if succeeds {
-    state.jobs.differs_only_at(was.jobs, (key.0, key.1))
-      and was.jobs.row((key.0, key.1))?.owner == key.0
-      and state.jobs.row((key.0, key.1))?.owner == key.0
-      and was.job_at(key.0, key.1) is some(earlier)
-      and state.job_at(key.0, key.1) is some(later)
-      and later == Job { ..earlier, frames: later.frames, frames_done: later.frames_done }
+    state.edits_job(was, project, job, (later, earlier) => {
+      later == Job { ..earlier, frames: later.frames, frames_done: later.frames_done }
+        and (may_end or not later.is_done())
+    })
   }
 
-  id = viewer.project_id()
-  save_length(edit state, viewer, job_id, number, frames)
+  save_length(edit state, viewer, job, number, frames)
   spec saved = state
 
-  shots = access.shots(state, viewer, job_id)
-  var job = access.job(state, viewer, job_id)
-  job.frames = shots.sum(each => each.plan.frames)
-  job.frames_done = shots.sum(each => each.frames_done)
-  if job.is_done() and not may_end {
+  shots = access.shots(state, viewer, job)
+  var job_row = access.job(state, viewer, job)
+  job_row.frames = shots.sum(each => each.plan.frames)
+  job_row.frames_done = shots.sum(each => each.frames_done)
+  if job_row.is_done() and not may_end {
     fail error.conflict(
       "That length would end the job. If it should, send ends_job.",
       code: "would_end_job",
     )
   }
 
-  state.jobs.put((id, job_id), Private(id, job))
+  access.put_job(edit state, viewer, job, job_row)
 
-  var project = access.project(state, viewer)
-  revise_hold(edit project.ledger, job_id, total_estimate(shots), is_done: job.is_done())
-  state.projects.put(id, Private(id, project))
+  var project_row = access.project(state, viewer)
+  revise_hold(edit project_row.ledger, job, total_estimate(shots), is_done: job_row.is_done())
+  access.put_project(edit state, viewer, project_row)
   proof if was.is_valid() {
-    prove was.is_job_valid(id, job_id)
-    if was.job_at(id, job_id) is some(row) {
+    prove was.is_job_valid(project, job)
+    if was.job_at(project, job) is some(row) {
       prove every earlier: List<Shot> {
-        if was.has_shots(id, job_id, earlier) and row.has_totals_of(earlier) {
-          job.has_totals_of(shots)
-            and job.frames != row.frames
+        if was.has_shots(project, job, earlier) and row.has_totals_of(earlier) {
+          job_row.has_totals_of(shots)
+            and job_row.frames != row.frames
             and (not shot.are_in_step(earlier, row.method) or shot.are_in_step(shots, row.method))
         }
       } by {
-        prove was.shot_at((id, job_id, earlier.size + 1)) is none
-        prove saved.shot_at((id, job_id, shots.size + 1)) is none
+        prove was.shot_at((project, job, earlier.size + 1)) is none
+        prove saved.shot_at((project, job, shots.size + 1)) is none
         prove earlier.size == shots.size
         totals_follow_length(earlier, shots, number - 1)
         shot.stay_in_step(earlier, shots, row.method)
       }
     }
 
-    prove state.adds_up(id, job_id, shots)
-    state.spares_others_with(was, id, job_id)
-    state.jobs_stay_valid_with(was, id, job_id)
+    prove state.adds_up(project, job, shots)
+    state.spares_others_with(was, project, job)
+    state.jobs_stay_valid_with(was, project, job)
   }
 }
 
 // Saves just the shot, with its new length and the estimate for that.
-fn save_length(edit state: State, viewer: Viewer, job_id: Str, number: Int, frames: FrameNumber) {
+fn save_length(edit state: State, viewer: Viewer, job: Str, number: Int, frames: FrameNumber) {
   spec was = old state
-  spec key = (viewer.project_id(), job_id, number)
+  spec project = viewer.project_id()
+  spec key = (project, job, number)
   claim if succeeds {
-    state.shots.differs_only_at(was.shots, key)
-      and has_resized(was, state, key, frames)
+    has_resized(was, state, key, frames)
       and state.shot_at(key)?.method() == was.shot_at(key)?.method()
   }
 
@@ -147,13 +140,12 @@ fn save_length(edit state: State, viewer: Viewer, job_id: Str, number: Int, fram
       and later.has_paces_of(earlier)
   }
 
-  id = viewer.project_id()
-  var revised = access.shot(state, viewer, job_id, number)
-  finished = access.finished_frames(state, viewer, job_id, number)
+  var revised = access.shot(state, viewer, job, number)
+  finished = access.finished_frames(state, viewer, job, number)
   spec earlier = revised
   revised.set_length(frames, finished)
   spec later = revised
-  state.shots.put((id, job_id, number), Private(id, revised))
+  access.put_shot(edit state, viewer, job, number, revised)
   proof if was.has_valid_shots() {
     prove was.is_shot_valid(key)
     prove every before: Map<Int, Render> {
@@ -174,8 +166,10 @@ fn save_length(edit state: State, viewer: Viewer, job_id: Str, number: Int, fram
   }
 }
 
+// Whether this shot is the only one that has changed, and has just been given this length.
 spec fn has_resized(was: State, now: State, key: ShotKey, frames: Int) -> Bool {
-  now.shots.row(key)?.owner == key.0
+  now.shots.differs_only_at(was.shots, key)
+    and now.shots.row(key)?.owner == key.0
     and was.shot_at(key) is some(earlier)
     and now.shot_at(key) is some(later)
     and later.is_resized(earlier, frames)

@@ -1,11 +1,9 @@
 // The route that switches a job's method of estimating.
 import json { Json }
 import server/http { Request, Response, SignedIn }
-import server/private_rows { Private }
 import server/verbs { Verbs }
 import ./access { Viewer }
 import ./job_views
-import ./ledger { is_paused_if_short, keeps_the_rest_if_paused }
 import ./paces { as_tested }
 import ./revisions { lend_pace, reestimate }
 import ./shot { Method, Shot, are_in_step }
@@ -41,39 +39,38 @@ fn switch_method(
 // Gives an open job another method, and the estimate and reservation that follow from it.
 fn set_method(edit state: State, viewer: Viewer, job: Str, method: Method) {
   spec was = old state
-  spec id = viewer.project_id()
-  proved require state.job_at(id, job)?.method != method
-  claim if succeeds and was.is_valid() { state.is_valid() and state.spares_others(was) }
+  spec project = viewer.project_id()
+  proved require state.job_at(project, job)?.method != method
   claim if succeeds {
-    state.moves_hours_in(was, id) and state.keeps_plans_and_qualities(was, id, job)
+    state.stays_sound(was) and state.keeps_plans_and_qualities(was, project, job)
   }
 
-  claim if succeeds and was.ledger_at(id) is some(earlier) and state.ledger_at(id) is some(later) {
+  claim if succeeds {
+    state.charges(was, project, 0)
+      and state.restarts_no_job(was, project)
+      and state.pauses_fairly(was, project, job)
+  }
+
+  claim if succeeds
+      and was.ledger_at(project) is some(earlier)
+      and state.ledger_at(project) is some(later) {
     later.changes_only_hold_without_restart(earlier, job)
-      and later.restarts_none(earlier)
-      and is_paused_if_short(earlier, later, job)
-      and keeps_the_rest_if_paused(earlier, later, job)
   }
 
   claim if succeeds {
-    state.jobs.differs_only_at(was.jobs, (id, job))
-      and was.jobs.row((id, job))?.owner == id
-      and state.jobs.row((id, job))?.owner == id
-      and was.job_at(id, job) is some(earlier)
-      and state.job_at(id, job) == Job { ..earlier, method }
+    state.edits_job(was, project, job, (later, earlier) => later == Job { ..earlier, method })
   }
 
-  project = viewer.project_id()
-  var row = access.project(state, viewer), switched = access.job(state, viewer, job)
-  at = access.find_open(row.ledger, job)
+  var project_row = access.project(state, viewer), job_row = access.job(state, viewer, job)
+  at = access.find_open(project_row.ledger, job)
   shots = revise_shots(edit state, viewer, job, method)
   spec revised = state
-  switched.method = method
+  job_row.method = method
 
   // To the ledger, this is a report that charges nothing.
-  row.ledger.record_frame(at, 0, shot.total_estimate(shots))
-  state.projects.put(project, Private(project, row))
-  state.jobs.put((project, job), Private(project, switched))
+  project_row.ledger.record_frame(at, 0, shot.total_estimate(shots))
+  access.put_project(edit state, viewer, project_row)
+  access.put_job(edit state, viewer, job, job_row)
   proof if was.is_valid() {
     prove was.is_job_valid(project, job)
     revised.reestimating_keeps_totals(was, project, job, shots)

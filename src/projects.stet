@@ -93,7 +93,7 @@ fn set_allowance(
       fail error.conflict("More than that is already spent or reserved.", code: "hours_in_use")
     }
 
-    state.projects.put(project, Private(project, row))
+    access.put_project(edit state, viewer, row)
     http.json_of(200, view(project, row))
   })
 }

@@ -1,5 +1,4 @@
 // The steps that routes share to bring the rest of a job up to date with what they've changed.
-import server/private_rows { Private }
 import ./access { Viewer }
 import ./paces { Pace }
 import ./shot { Method, Shot, are_in_step, pace_to_lend, same_own_paces }
@@ -50,23 +49,23 @@ pub fn reestimate(
   lent: Pace,
 ) {
   spec was = old state
-  spec key = (viewer.project_id(), job, number)
+  spec project = viewer.project_id()
+  spec key = (project, job, number)
   proved require identical(state.shot_at(key), some(revised))
   claim identical(state, State { ..was, shots: state.shots })
   claim state.shots.differs_only_at(was.shots, key)
-  claim state.shots.row(key)?.owner == key.0 and identical(state.shot_at(key), some(revised))
+  claim state.shots.row(key)?.owner == project and identical(state.shot_at(key), some(revised))
   claim revised.is_reestimated(old revised) and revised.basis.follows(method, lent)
   claim if was.has_valid_shots() {
     state.has_valid_shots() and ((old revised).borrowed_pace() is none or revised.pace() is none)
   }
 
-  project = viewer.project_id()
   has_borrowed = method is :pace and revised.borrow(lent)
   if not has_borrowed {
     finished = access.finished_frames(state, viewer, job, number)
     revised.reestimate(finished, method, lent)
   }
 
-  state.shots.put((project, job, number), Private(project, revised))
+  access.put_shot(edit state, viewer, job, number, revised)
   proof if was.has_valid_shots() { prove was.is_shot_valid(key) }
 }

@@ -1,7 +1,7 @@
 // The stored data, and the rules that it follows. Rows are kept in memory, and each change is
 // synced to a log on disk before its response is sent.
 part access_rules, charge_rules, ledger_rules, limit_rules, shot_rules
-part order_proof, validity, validity_lemmas
+part change_terms, order_proof, validity, validity_lemmas
 
 import json { Json }
 import server/private_rows { Private }

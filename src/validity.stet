@@ -111,59 +111,3 @@ pub spec fn State.goes_by(self, project: Str, job: Str, method: Method) -> Bool 
     if @shot_at((project, job, number)) is some(saved) { saved.method() == method }
   }
 }
-
-// Whether this project's row was edited, and no other project's was.
-pub spec fn State.edits_ledger(self, was: State, project: Str) -> Bool {
-  @projects.differs_only_at(was.projects, project)
-    and @projects.row(project)?.owner == project
-    and was.projects.row(project) is not none
-}
-
-// The same, with no hours spent or given.
-pub spec fn State.moves_hours_in(self, was: State, project: Str) -> Bool {
-  @edits_ledger(was, project)
-    and was.ledger_at(project) is some(earlier)
-    and @ledger_at(project) is some(later)
-    and later.spent == earlier.spent
-    and later.allowance == earlier.allowance
-}
-
-// Whether each shot is as it was, or is one of this job's and has been edited as `is_allowed` says,
-// which is given the later shot and then the earlier.
-spec fn State.edits_shots_of(
-  self,
-  was: State,
-  project: Str,
-  job: Str,
-  is_allowed: fn(Shot, Shot) -> Bool,
-) -> Bool {
-  @shots.has_same_origin(was.shots) and every key: ShotKey {
-    identical(@shots.row(key), was.shots.row(key))
-      or (key.0 == project
-        and key.1 == job
-        and @shots.row(key)?.owner == project
-        and @shot_at(key) is some(later)
-        and was.shot_at(key) is some(earlier)
-        and is_allowed(later, earlier))
-  }
-}
-
-// Whether all that has changed since `was` is that some of one job's shots have a lower quality.
-pub spec fn State.has_only_lowered(self, was: State, project: Str, job: Str) -> Bool {
-  identical(self, State { ..was, shots: @shots })
-    and @edits_shots_of(was, project, job, (later, earlier) => later.is_lowered(earlier))
-}
-
-// The same, where some of its shots have another estimate.
-pub spec fn State.has_only_reestimated(self, was: State, project: Str, job: Str) -> Bool {
-  identical(self, State { ..was, shots: @shots })
-    and @edits_shots_of(was, project, job, (later, earlier) => later.is_reestimated(earlier))
-}
-
-// Whether no other job's shots have changed, and this one's have kept their plans and qualities.
-// Unlike those two, it says nothing of the other tables.
-pub spec fn State.keeps_plans_and_qualities(self, was: State, project: Str, job: Str) -> Bool {
-  @edits_shots_of(was, project, job, (later, earlier) => {
-    identical(later.plan, earlier.plan) and later.quality == earlier.quality
-  })
-}
