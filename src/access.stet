@@ -176,19 +176,25 @@ pub fn finished_frames(
 
 // ## Saving a row under the viewer's project
 
-pub fn put_project(edit state: State, viewer: Viewer, take row: Project) {
+pub inline fn put_project(edit state: State, viewer: Viewer, take row: Project) {
   state.projects.put(viewer.project_id(), Private(viewer.project_id(), row))
 }
 
-pub fn put_job(edit state: State, viewer: Viewer, job_id: Str, take row: Job) {
+pub inline fn put_job(edit state: State, viewer: Viewer, job_id: Str, take row: Job) {
   state.jobs.put((viewer.project_id(), job_id), Private(viewer.project_id(), row))
 }
 
-pub fn put_shot(edit state: State, viewer: Viewer, job_id: Str, number: Int, take row: Shot) {
+pub inline fn put_shot(
+  edit state: State,
+  viewer: Viewer,
+  job_id: Str,
+  number: Int,
+  take row: Shot,
+) {
   state.shots.put((viewer.project_id(), job_id, number), Private(viewer.project_id(), row))
 }
 
-pub fn put_frame(
+pub inline fn put_frame(
   edit state: State,
   viewer: Viewer,
   job_id: Str,

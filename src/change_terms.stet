@@ -58,6 +58,33 @@ pub spec fn State.edits_job(
     and is_expected(later, earlier)
 }
 
+// Whether a job's row and its hold have been brought up to date with its `shots`, and the job and
+// the project have each been charged `charge`.
+pub spec fn State.follows_shots(
+  self,
+  was: State,
+  project: Str,
+  job: Str,
+  shots: [Shot],
+  charge: Int,
+) -> Bool {
+  row = @job_at(project, job) else return false
+  estimate = shots.sum(shot => shot.exact_estimate())
+  row.frames == shots.sum(shot => Int(shot.plan.frames))
+    and row.frames_done == shots.sum(shot => Int(shot.frames_done))
+    and @edits_job(was, project, job, (later, earlier) => {
+      later.spent == earlier.spent + charge
+        and later
+          == Job { ..earlier, frames: row.frames, frames_done: row.frames_done, spent: row.spent }
+    })
+    and @charges(was, project, charge)
+    and @restarts_no_job(was, project)
+    and (not row.is_open() or @pauses_fairly(was, project, job))
+    and was.ledger_at(project) is some(earlier)
+    and @ledger_at(project) is some(later)
+    and later.has_revised_hold(earlier, job, estimate, row.is_open())
+}
+
 // ## Shots
 
 // Whether each shot is as it was, or is one of this job's and has been edited as `is_expected`

@@ -5,14 +5,13 @@ import server/http { Request, Response, SignedIn }
 import server/rules
 import server/verbs { Verbs }
 import ./access { Viewer }
-import ./amounts { FrameSeconds, Ms, Seconds }
+import ./amounts { FrameSeconds, Seconds }
 import ./estimate { Frame, Quality, Render }
 import ./job_views
-import ./ledger { Ledger, is_paused_if_short, keeps_the_rest_if_paused }
 import ./paces { Pace, as_tested }
 import ./revisions
-import ./shot { Shot, total_estimate, totals_count_once }
-import ./state { database, Job, ShotKey, State, unsealed }
+import ./shot { Shot, totals_count_once }
+import ./state { database, ShotKey, State, unsealed }
 
 pub fn add_routes(edit router: http.Router<Text>) {
   router.write("PUT /projects/:project/jobs/:job/shots/:shot/frames/:frame", report)
@@ -97,7 +96,7 @@ fn set_frame(edit state: State, viewer: Viewer, job: Str, number: Int, frame: In
   spec was = old state
   spec project = viewer.project_id()
   spec key = (project, job, number)
-  spec rise = render.ms - (was.frame_at(key, frame)?.ms else 0)
+  spec charge = render.ms - (was.frame_at(key, frame)?.ms else 0)
   proved require state.frame_at(key, frame) != render
   claim if succeeds {
     state.stays_sound(was) and has_saved(was, state, key, frame, render)
@@ -110,50 +109,42 @@ fn set_frame(edit state: State, viewer: Viewer, job: Str, number: Int, frame: In
 
   // The project and the job are each charged the frame's real time, less any that it had before.
   claim if succeeds {
-    state.charges(was, project, rise) and state.restarts_no_job(was, project)
+    state.charges(was, project, charge) and state.restarts_no_job(was, project)
   }
 
-  claim if succeeds and was.is_valid() {
-    state.edits_job(was, project, job, (later, earlier) => later.spent == earlier.spent + rise)
-  }
-
-  // A canceled job stays canceled, and no correction or cut frame finishes a job or reopens one.
-  spec is_cut = was.shot_at(key) is some(present) and frame > present.plan.frames
   claim if succeeds {
     state.edits_job(was, project, job, (later, earlier) => {
-      later.is_canceled == earlier.is_canceled
+      later.spent == earlier.spent + charge
+        and later.is_canceled == earlier.is_canceled
         and later.method == earlier.method
-        and ((was.frame_at(key, frame) is none and not is_cut)
-          or later.is_done() == earlier.is_done())
     })
   }
 
-  claim if succeeds and was.is_valid() and state.job_at(project, job)?.is_open() == true {
+  claim if succeeds and state.job_at(project, job)?.is_open() == true {
     state.pauses_fairly(was, project, job)
+  }
+
+  // No correction or cut frame finishes a job or reopens one.
+  spec is_cut = was.shot_at(key) is some(present) and frame > present.plan.frames
+  claim if succeeds and was.is_valid() and (is_cut or was.frame_at(key, frame) is not none) {
+    state.job_at(project, job)?.is_done() == was.job_at(project, job)?.is_done()
   }
 
   replaced = save_frame(edit state, viewer, job, number, frame, render)
   spec saved = state
-
   shots = revisions.lend_pace(edit state, viewer, job)
   spec lent = state
-  var job_row = access.job(state, viewer, job)
-  is_progress = replaced is none and frame <= shots[number - 1].plan.frames
-  if is_progress { job_row.frames_done += 1 }
-  job_row.spent = shots.sum(each => each.spent)
-  access.put_job(edit state, viewer, job, job_row)
-
-  var project_row = access.project(state, viewer)
-  added = render.ms - (replaced?.ms else 0)
-  charge(edit project_row.ledger, job, job_row, added, total_estimate(shots), is_progress)
-  access.put_project(edit state, viewer, project_row)
+  revisions.revise_job(edit state, viewer, job, shots, charge: render.ms - (replaced?.ms else 0))
   proof if was.is_valid() {
     prove was.is_job_valid(project, job)
-    if was.job_at(project, job) is some(row) {
+    if was.job_at(project, job) is some(row) and state.job_at(project, job) is some(job_row) {
       prove saved.goes_by(project, job, row.method)
       prove every earlier: List<Shot> {
         if was.has_shots(project, job, earlier) and row.has_totals_of(earlier) {
-          job_row.has_totals_of(shots) and job_row.spent == row.spent + added
+          job_row.has_totals_of(shots)
+            and job_row.frames == row.frames
+            and job_row.frames_done
+              == row.frames_done + if replaced is none and not is_cut { 1 } else { 0 }
         }
       } by {
         prove was.shot_at((project, job, earlier.size + 1)) is none
@@ -249,34 +240,6 @@ spec fn has_revised(was: State, now: State, key: ShotKey) -> Bool {
     and identical(later.plan, earlier.plan)
     and later.quality == earlier.quality
     and later.method() == earlier.method()
-}
-
-// Charges for a frame that `job` already counts. `added` is a new frame's time, or what a
-// correction adds to one. `is_progress` says whether the job has one less frame to render.
-fn charge(edit ledger: Ledger, job_id: Str, job: Job, added: Int, estimate: Ms, is_progress: Bool) {
-  spec was = old ledger
-  spec ends = is_progress and job.is_done() and not job.is_canceled
-  spec was_open = job.is_open() or ends
-  claim ledger.allowance == was.allowance and ledger.spent == was.spent + added
-  claim if was_open { was.hold_count(job_id) > 0 }
-  claim ledger.hold_count(job_id) == was.hold_count(job_id) - if ends { 1 } else { 0 }
-  claim if job.is_open() and was.hold_count(job_id) == 1 { ledger.estimate_for(job_id) == estimate }
-  claim ledger.keeps_other_counts_and_estimates(was, job_id)
-  claim ledger.restarts_none(was)
-  claim if job.is_open() { is_paused_if_short(was, ledger, job_id) }
-  claim if job.is_open() { keeps_the_rest_if_paused(was, ledger, job_id) }
-  claim if was.hold_count(job_id) == (if was_open { 1 } else { 0 }) {
-    ledger.keeps_other_holds_exactly(was, job_id)
-      or (ledger.is_overrun(was) and ledger.reserves_nothing_for(job_id))
-  }
-
-  if job.is_canceled or (job.is_done() and not is_progress) {
-    return ledger.record_late_frame(added)
-  }
-
-  at = ledger.find(job_id) else panic("a job is open until it's done or canceled")
-  ledger.record_frame(at, added, estimate)
-  if job.is_done() { ledger.close(at) }
 }
 
 // Where a frame's time comes from. The last two are estimates.

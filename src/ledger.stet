@@ -154,13 +154,14 @@ pub fn Ledger.submit(edit self, job: Str, estimate: Ms) {
   @holds.push(Hold { job, is_running, estimate, reserved: if is_running { wanted } else { 0 } })
 }
 
-// Charges a job for a frame, and takes its new estimate for the frames that are left. `charge` is a
-// new frame's time, or what a correction adds to a frame's, which is negative if the time fell.
+// Charges an open job, and takes its new estimate for the frames that are left. `charge` is a new
+// frame's time, or what a correction adds to a frame's, which is negative if the time fell. It's 0
+// for a switch of method or a change of length.
 //
 // A running job may grow into the free hours, and gives up its margin before it's paused. A paused
 // job keeps what's left of its reservation, which pays for frames that were already under way. A
 // fall goes back to the project, and not into that reservation.
-pub fn Ledger.record_frame(edit self, at: Size, charge: Int, estimate: Ms) {
+pub fn Ledger.revise(edit self, at: Size, charge: Int, estimate: Ms) {
   require at < @holds.size, charge >= -@spent
   spec was = old @holds
   spec others = was.sum(hold => hold.reserved) - was[at].reserved

@@ -96,6 +96,28 @@ pub spec fn Ledger.reserves_nothing_for(self, job: Str) -> Bool {
   (@hold_of(job)?.reserved else 0) == 0
 }
 
+// Whether a job that's open has kept its hold, with this estimate, and one that has ended has lost
+// it. Other jobs lose hours only to an overrun.
+pub spec fn Ledger.has_revised_hold(
+  self,
+  was: Ledger,
+  job: Str,
+  estimate: Int,
+  is_open: Bool,
+) -> Bool {
+  count = was.hold_count(job)
+  is_own_revised = if is_open {
+    count > 0 and @hold_count(job) == count and @has_new_estimate(was, job, estimate)
+  } else {
+    @hold_count(job) == max(count - 1, 0)
+  }
+
+  is_own_revised
+    and @keeps_other_counts_and_estimates(was, job)
+    and (@keeps_other_holds_exactly(was, job)
+      or (@is_overrun(was) and (count > 1 or @reserves_nothing_for(job))))
+}
+
 // Whether a job still runs exactly if it did before, and its new estimate fits in what's left
 // of the allowance without the hours that other jobs had reserved.
 pub spec fn is_paused_if_short(was: Ledger, now: Ledger, job: Str) -> Bool {

@@ -4,11 +4,10 @@ import json { Json }
 import server/http { Request, Response, SignedIn }
 import server/verbs { Verbs }
 import ./access { Viewer }
-import ./amounts { Ms }
 import ./estimate { Render }
 import ./job_views
-import ./ledger { Ledger, is_paused_if_short, keeps_the_rest_if_paused }
-import ./shot { FrameNumber, Shot, total_estimate, totals_follow_length }
+import ./revisions
+import ./shot { FrameNumber, Shot, totals_follow_length }
 import ./state { database, Job, ShotKey, State }
 
 pub fn add_routes(edit router: http.Router<Text>) {
@@ -80,26 +79,18 @@ fn set_length(
 
   save_length(edit state, viewer, job, number, frames)
   spec saved = state
-
   shots = access.shots(state, viewer, job)
-  var job_row = access.job(state, viewer, job)
-  job_row.frames = shots.sum(each => each.plan.frames)
-  job_row.frames_done = shots.sum(each => each.frames_done)
-  if job_row.is_done() and not may_end {
+  revisions.revise_job(edit state, viewer, job, shots, charge: 0)
+  if access.job(state, viewer, job).is_done() and not may_end {
     fail error.conflict(
       "That length would end the job. If it should, send ends_job.",
       code: "would_end_job",
     )
   }
 
-  access.put_job(edit state, viewer, job, job_row)
-
-  var project_row = access.project(state, viewer)
-  revise_hold(edit project_row.ledger, job, total_estimate(shots), is_done: job_row.is_done())
-  access.put_project(edit state, viewer, project_row)
   proof if was.is_valid() {
     prove was.is_job_valid(project, job)
-    if was.job_at(project, job) is some(row) {
+    if was.job_at(project, job) is some(row) and state.job_at(project, job) is some(job_row) {
       prove every earlier: List<Shot> {
         if was.has_shots(project, job, earlier) and row.has_totals_of(earlier) {
           job_row.has_totals_of(shots)
@@ -173,27 +164,4 @@ spec fn has_resized(was: State, now: State, key: ShotKey, frames: Int) -> Bool {
     and was.shot_at(key) is some(earlier)
     and now.shot_at(key) is some(later)
     and later.is_resized(earlier, frames)
-}
-
-// To the ledger, a change of length is a report that charges nothing.
-fn revise_hold(edit ledger: Ledger, job: Str, estimate: Ms, is_done: Bool) {
-  spec was = old ledger
-  claim ledger.allowance == was.allowance and ledger.spent == was.spent
-  claim succeeds == (was.hold_count(job) > 0)
-  claim if succeeds {
-    ledger.hold_count(job) == was.hold_count(job) - (if is_done { 1 } else { 0 })
-      and ledger.keeps_other_counts_and_estimates(was, job)
-      and ledger.keeps_other_holds_exactly(was, job)
-      and ledger.restarts_none(was)
-  }
-
-  claim if succeeds and not is_done {
-    ledger.has_new_estimate(was, job, estimate)
-      and is_paused_if_short(was, ledger, job)
-      and keeps_the_rest_if_paused(was, ledger, job)
-  }
-
-  at = access.find_open(ledger, job)
-  ledger.record_frame(at, 0, estimate)
-  if is_done { ledger.close(at) }
 }

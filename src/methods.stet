@@ -66,9 +66,7 @@ fn set_method(edit state: State, viewer: Viewer, job: Str, method: Method) {
   shots = revise_shots(edit state, viewer, job, method)
   spec revised = state
   job_row.method = method
-
-  // To the ledger, this is a report that charges nothing.
-  project_row.ledger.record_frame(at, 0, shot.total_estimate(shots))
+  project_row.ledger.revise(at, charge: 0, estimate: shot.total_estimate(shots))
   access.put_project(edit state, viewer, project_row)
   access.put_job(edit state, viewer, job, job_row)
   proof if was.is_valid() {

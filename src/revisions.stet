@@ -1,8 +1,45 @@
 // The steps that routes share to bring the rest of a job up to date with what they've changed.
 import ./access { Viewer }
+import ./amounts { Ms }
+import ./ledger { Ledger, is_paused_if_short, keeps_the_rest_if_paused }
 import ./paces { Pace }
-import ./shot { Method, Shot, are_in_step, pace_to_lend, same_own_paces }
+import ./shot { Method, Shot, are_in_step, pace_to_lend, same_own_paces, total_estimate }
 import ./state { State }
+
+// Brings a job's row and its project's ledger up to date with `shots`, which are all of its shots
+// as they're now saved. The job and the project are each charged `charge`.
+pub fn revise_job(edit state: State, viewer: Viewer, job: Str, shots: [Shot], charge: Int) {
+  spec was = old state
+  spec project = viewer.project_id()
+  claim if succeeds { state.follows_shots(was, project, job, shots, charge) }
+  claim identical(state.shots, was.shots) and identical(state.frames, was.frames)
+
+  var job_row = access.job(state, viewer, job), project_row = access.project(state, viewer)
+  job_row.frames = shots.sum(each => each.plan.frames)
+  job_row.frames_done = shots.sum(each => each.frames_done)
+  job_row.spent += charge
+  revise_hold(edit project_row.ledger, job, charge, total_estimate(shots), job_row.is_open())
+  access.put_job(edit state, viewer, job, job_row)
+  access.put_project(edit state, viewer, project_row)
+}
+
+// `is_open` says whether the job is open now. One that had already ended has no hold to revise.
+fn revise_hold(edit ledger: Ledger, job: Str, charge: Int, estimate: Ms, is_open: Bool) {
+  spec was = old ledger
+  claim ledger.allowance == was.allowance and ledger.spent == was.spent + charge
+  claim ledger.restarts_none(was) and ledger.has_revised_hold(was, job, estimate, is_open)
+  claim if is_open {
+    is_paused_if_short(was, ledger, job) and keeps_the_rest_if_paused(was, ledger, job)
+  }
+
+  at = ledger.find(job) else {
+    if is_open { panic("an open job has a hold") }
+    return ledger.record_late_frame(charge)
+  }
+
+  ledger.revise(at, charge, estimate)
+  if not is_open { ledger.close(at) }
+}
 
 // Revises the shots that borrow a pace, if the job's has changed. Returns all of its shots as they
 // now are.

@@ -127,7 +127,7 @@ fn finish_frame(edit state: State, slip: Slip? = none) {
   estimate = put_frame(edit state, 8, slip: slip)
   charge = if slip == :charged_twice { 16 } else { 8 }
   left = if slip == :old_estimate_kept { 16 } else { estimate }
-  edit_ledger(edit state, ledger => ledger.record_frame(0, charge, left))
+  edit_ledger(edit state, ledger => ledger.revise(0, charge, left))
 }
 
 test "a finished frame is charged once, and isn't estimated any more" {
@@ -325,7 +325,7 @@ test "a frame may pause its own job, and may use another's hours once its own ar
   ms: FrameMs = each(16, 32, 800)
   broken = broken_after(two_running_jobs, "farm", state => {
     left = put_frame(edit state, ms)
-    edit_ledger(edit state, ledger => ledger.record_frame(0, ms, left))
+    edit_ledger(edit state, ledger => ledger.revise(0, ms, left))
   })
 
   expect broken is none
@@ -340,7 +340,7 @@ fn one_frame_done(edit state: State) {
 fn correct_quality(edit state: State) {
   left = put_frame(edit state, 8, :draft)
   edit_ledger(edit state, ledger => {
-    ledger.record_frame(0, 0, left)
+    ledger.revise(0, 0, left)
     expect not ledger.holds[0].is_running
   })
 }
@@ -357,7 +357,7 @@ test "a corrected frame is charged just the difference" {
   for charge in [0, 2, 10] {
     broken = broken_after(one_frame_done, "lea", state => {
       left = put_frame(edit state, 10)
-      edit_ledger(edit state, ledger => ledger.record_frame(0, charge, left))
+      edit_ledger(edit state, ledger => ledger.revise(0, charge, left))
     })
 
     expect if charge == 2 {
@@ -387,7 +387,7 @@ test "an estimate never takes another job's hours" {
     left = put_frame(edit state, 16)
     edit_ledger(edit state, ledger => {
       ledger.close(1)
-      ledger.record_frame(0, 16, left)
+      ledger.revise(0, 16, left)
       ledger.submit("k", 16)
     })
   })
@@ -464,7 +464,7 @@ fn cut_shot(edit state: State, number: Int = 1, quality: Quality = :final) {
 fn put_cheaper_shot(edit state: State, number: Int, cheaper: Shot) {
   state.shots.put(("p", "j", number), Private("p", cheaper))
   saving = two_frame_shot().estimate() - cheaper.estimate()
-  edit_ledger(edit state, ledger => ledger.record_frame(0, 0, ledger.holds[0].estimate - saving))
+  edit_ledger(edit state, ledger => ledger.revise(0, 0, ledger.holds[0].estimate - saving))
 }
 
 test "only a lead or the job's artist changes a length" {
