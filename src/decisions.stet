@@ -39,13 +39,13 @@ fn resume(
 fn resume_job(edit state: State, viewer: Viewer, job: Str, extra: Ms) {
   spec was = old state
   spec project = viewer.project_id()
-  claim if succeeds { state.stays_sound(was) and state.edits_ledger(was, project) }
-  claim if succeeds
-      and was.ledger_at(project) is some(earlier)
-      and state.ledger_at(project) is some(later) {
-    later.changes_only_hold_and_allowance(earlier, job)
-      and later.spent == earlier.spent
-      and later.allowance == earlier.allowance + extra
+  claim if succeeds { state.stays_sound(was) }
+  claim if succeeds {
+    state.edits_ledger(was, project, (later, earlier) => {
+      later.changes_only_hold_and_allowance(earlier, job)
+        and later.spent == earlier.spent
+        and later.allowance == earlier.allowance + extra
+    })
   }
 
   var project_row = access.project(state, viewer)
@@ -59,12 +59,7 @@ fn resume_job(edit state: State, viewer: Viewer, job: Str, extra: Ms) {
   }
 
   access.put_project(edit state, viewer, project_row)
-  proof if was.is_valid() {
-    prove was.is_job_valid(project, job)
-    state.job_stays_valid(was, project, job)
-    state.spares_others_with(was, project, job)
-    state.jobs_stay_valid_with(was, project, job)
-  }
+  proof state.resuming_is_sound(was, project, job)
 }
 
 // This is also how a lead says no to a paused job.
@@ -100,13 +95,7 @@ fn end_job(edit state: State, viewer: Viewer, job: Str) {
   job_row.is_canceled = true
   access.put_project(edit state, viewer, project_row)
   access.put_job(edit state, viewer, job, job_row)
-  proof if was.is_valid() {
-    prove was.is_job_valid(project, job)
-    prove state.is_job_valid(project, job)
-    state.spares_others_with(was, project, job)
-    state.jobs_stay_valid_with(was, project, job)
-    state.shots_stay_valid(was)
-  }
+  proof state.canceling_is_sound(was, project, job)
 }
 
 // A mix that has `needs_hours` is a suggestion sent back, along with what that said it needs.
@@ -147,16 +136,16 @@ fn make_cheaper(edit state: State, viewer: Viewer, job: Str, choices: [Choice]) 
   spec was = old state
   spec project = viewer.project_id()
   claim if succeeds { state.stays_sound(was) and state.charges(was, project, 0) }
-  claim if succeeds
-      and was.ledger_at(project) is some(earlier)
-      and state.ledger_at(project) is some(later) {
-    later.changes_only_hold_and_allowance(earlier, job) and later.is_cheaper(earlier, job)
+  claim if succeeds {
+    state.edits_ledger(was, project, (later, earlier) => {
+      later.changes_only_hold_and_allowance(earlier, job) and later.is_cheaper(earlier, job)
+    })
   }
 
   var project_row = access.project(state, viewer)
   at = access.find_open(project_row.ledger, job)
   shots = lower_shots(edit state, viewer, job, choices)
-  proof if was.is_valid() { state.lowering_keeps_totals(was, project, job, shots) }
+  spec lowered = state
 
   // Otherwise an empty mix would restart a paused job without a lead.
   cheaper = shot.total_estimate(shots)
@@ -166,13 +155,7 @@ fn make_cheaper(edit state: State, viewer: Viewer, job: Str, choices: [Choice]) 
 
   project_row.ledger.lower_estimate(at, cheaper)
   access.put_project(edit state, viewer, project_row)
-  proof if was.is_valid() {
-    prove was.is_job_valid(project, job)
-    prove state.has_shots(project, job, shots)
-    state.is_job_valid_by(project, job, shots)
-    state.spares_others_with(was, project, job)
-    state.jobs_stay_valid_with(was, project, job)
-  }
+  proof state.mix_is_sound(was, lowered, project, job, shots)
 }
 
 // Saves each choice, and returns all of the job's shots as they now are.

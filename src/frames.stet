@@ -10,8 +10,8 @@ import ./estimate { Frame, Quality, Render }
 import ./job_views
 import ./paces { Pace, as_tested }
 import ./revisions
-import ./shot { Shot, totals_count_once }
-import ./state { database, ShotKey, State, unsealed }
+import ./shot { Shot }
+import ./state { database, State }
 
 pub fn add_routes(edit router: http.Router<Text>) {
   router.write("PUT /projects/:project/jobs/:job/shots/:shot/frames/:frame", report)
@@ -99,12 +99,12 @@ fn set_frame(edit state: State, viewer: Viewer, job: Str, number: Int, frame: In
   spec charge = render.ms - (was.frame_at(key, frame)?.ms else 0)
   proved require state.frame_at(key, frame) != render
   claim if succeeds {
-    state.stays_sound(was) and has_saved(was, state, key, frame, render)
+    state.stays_sound(was) and state.saves_frame(was, key, frame, render)
   }
 
   claim if succeeds { state.keeps_plans_and_qualities(was, project, job) }
   claim if succeeds and was.is_valid() and was.job_at(project, job)?.method == :neighbors {
-    has_revised(was, state, key)
+    state.revises_shot(was, key)
   }
 
   // The project and the job are each charged the frame's real time, less any that it had before.
@@ -135,35 +135,7 @@ fn set_frame(edit state: State, viewer: Viewer, job: Str, number: Int, frame: In
   shots = revisions.lend_pace(edit state, viewer, job)
   spec lent = state
   revisions.revise_job(edit state, viewer, job, shots, charge: render.ms - (replaced?.ms else 0))
-  proof if was.is_valid() {
-    prove was.is_job_valid(project, job)
-    if was.job_at(project, job) is some(row) and state.job_at(project, job) is some(job_row) {
-      prove saved.goes_by(project, job, row.method)
-      prove every earlier: List<Shot> {
-        if was.has_shots(project, job, earlier) and row.has_totals_of(earlier) {
-          job_row.has_totals_of(shots)
-            and job_row.frames == row.frames
-            and job_row.frames_done
-              == row.frames_done + if replaced is none and not is_cut { 1 } else { 0 }
-        }
-      } by {
-        prove was.shot_at((project, job, earlier.size + 1)) is none
-        prove lent.shot_at((project, job, shots.size + 1)) is none
-        prove earlier.size == shots.size
-
-        // Other shots may have borrowed a new pace, but only this one counts another frame or time.
-        totals_count_once(earlier, shots, number - 1, frame, render, replaced)
-      }
-    }
-
-    prove state.job_at(project, job) is some(row) and row.has_totals_of(shots)
-    prove state.adds_up(project, job, shots)
-    prove state.changes_frame_of(was, project, job)
-
-    state.spares_others_with(was, project, job)
-    state.jobs_stay_valid_with(was, project, job)
-    state.shots_stay_valid(saved)
-  }
+  proof state.frame_is_sound(was, saved, lent, key, frame, render, shots)
 }
 
 // Saves a frame's real time, works its shot's cost out again, and returns what it replaced.
@@ -180,66 +152,19 @@ fn save_frame(
   spec key = (project, job, number)
   claim if succeeds { result == was.frame_at(key, frame) }
   claim if succeeds {
-    has_revised(was, state, key) and has_saved(was, state, key, frame, render)
+    state.revises_shot(was, key) and state.saves_frame(was, key, frame, render)
   }
 
-  claim if succeeds and was.has_valid_shots() { state.has_valid_shots() }
-
-  // The frame is counted once, and at its real time.
-  claim if succeeds and was.has_valid_shots() {
-    was.shot_at(key) is some(earlier)
-      and state.shot_at(key) is some(later)
-      and later.counts_instead(earlier, frame, render, result)
-  }
+  claim if succeeds and was.has_valid_shots() { state.counts_frame_once(was, key, frame, render) }
 
   var revised = access.shot(state, viewer, job, number)
   replaced = access.frame(state, viewer, job, number, frame)
   access.put_frame(edit state, viewer, job, number, frame, render)
   finished = access.finished_frames(state, viewer, job, number)
-  spec earlier = revised
   revised.revise(finished)
-  spec later = revised
   access.put_shot(edit state, viewer, job, number, revised)
-  proof if was.has_valid_shots() {
-    prove was.is_shot_valid(key)
-    prove every before: Map<Int, Render> {
-      if was.has_frames(key, before)
-          and earlier.is_current(before)
-          and earlier.plan.covers(before) {
-        later.counts_instead(earlier, frame, render, replaced) and later.plan.covers(finished)
-      }
-    } by {
-      prove 1 <= frame <= later.plan.frames
-      prove before.get(frame) == replaced
-      later.counts_once(earlier, finished, frame, render, before)
-    }
-
-    prove identical(state.shot_at(key), some(later))
-    prove later.plan.covers(finished)
-    state.shots_stay_valid(was)
-  }
-
+  proof state.shot_counts_frame(was, key, frame, render, finished)
   replaced
-}
-
-// Whether this frame now has this render, and is the only one that has changed.
-spec fn has_saved(was: State, now: State, shot: ShotKey, frame: Int, render: Render) -> Bool {
-  key = (shot.0, shot.1, shot.2, frame)
-  now.frames.differs_only_at(was.frames, key)
-    and (was.frames.row(key) is none or was.frames.row(key)?.owner == shot.0)
-    and now.frames.row(key)?.owner == shot.0
-    and unsealed(now.frames.row(key)) == render
-}
-
-// Whether this shot is the only one that has changed, and it has kept its plan, quality and method.
-spec fn has_revised(was: State, now: State, key: ShotKey) -> Bool {
-  now.shots.differs_only_at(was.shots, key)
-    and now.shots.row(key)?.owner == key.0
-    and was.shot_at(key) is some(earlier)
-    and now.shot_at(key) is some(later)
-    and identical(later.plan, earlier.plan)
-    and later.quality == earlier.quality
-    and later.method() == earlier.method()
 }
 
 // Where a frame's time comes from. The last two are estimates.

@@ -3,7 +3,6 @@ import error
 import json { Json }
 import server/http { Created, Reply, Request, Response, SignedIn }
 import server/private_rows { Private }
-import server/store
 import server/verbs { Verbs }
 import ./access { Viewer }
 import ./job_views { Details, Summary }
@@ -11,7 +10,7 @@ import ./names { Name }
 import ./paging { Wanted }
 import ./shot { Shot }
 import ./shot_list { ShotList, Unstarted }
-import ./state { database, Job, ShotKey, State, unsealed }
+import ./state { adds_shots, database, Job, ShotTable, State }
 
 // Every change to a project rewrites its ledger, which has a hold for each open job.
 const max_open_jobs = 200
@@ -58,61 +57,20 @@ fn save_job(edit state: State, viewer: Viewer, job: Str, name: Name, artist: Str
     method: new.method,
   }
 
-  prove job_row.frames >= 1
-  prove shot.are_in_step(new.shots, job_row.method)
-  prove job_row.has_totals_of(new.shots)
   state.jobs.insert((viewer.project_id(), job), Private(viewer.project_id(), job_row))
   insert_shots(edit state.shots, viewer.project_id(), job, new.shots)
   project_row.ledger.submit(job, shot.total_estimate(new.shots))
   access.put_project(edit state, viewer, project_row)
-  proof if was.is_valid() {
-    prove was.is_job_valid(project, job)
-    prove was.has_shots(project, job, []) and was.adds_up(project, job, [])
-    prove state.has_shots(project, job, new.shots)
-    prove state.hold_count(project, job) == 1
-    prove state.job_at(project, job) is some(saved) and shot.are_in_step(new.shots, saved.method)
-    prove state.ledger_at(project)?.estimate_for(job)
-      == new.shots.sum(each => each.exact_estimate())
-    prove state.adds_up(project, job, new.shots)
-    state.is_job_valid_by(project, job, new.shots)
-    state.spares_others_with(was, project, job)
-    state.jobs_stay_valid_with(was, project, job)
-    prove every key: ShotKey {
-      if key.0 == project and key.1 == job and 1 <= key.2 <= new.shots.size {
-        state.is_shot_valid(key)
-      }
-    } by {
-      prove was.is_shot_valid(key) and was.shot_at(key) is none
-      prove state.has_frames(key, Map())
-      prove identical(state.shot_at(key), some(new.shots[key.2 - 1]))
-    }
-
-    state.shots_stay_valid(was)
-  }
+  proof state.submitting_is_sound(was, project, job, new.shots)
 }
-
-type ShotTable = store.Table<(Text, Text, Int), Private<Shot>>
 
 fn insert_shots(edit rows: ShotTable, project: Str, job: Str, shots: [Shot]) {
-  claim has_added(old rows, rows, project, job, shots)
+  claim adds_shots(old rows, rows, project, job, shots)
 
   for at, each in shots {
-    invariant has_added(old rows, rows, project, job, shots[..at])
+    invariant adds_shots(old rows, rows, project, job, shots[..at])
 
     rows.insert((project, job, at + 1), Private(project, each))
-  }
-}
-
-// Whether `now` is `was` with these shots added, and numbered from 1.
-spec fn has_added(was: ShotTable, now: ShotTable, project: Str, job: Str, shots: [Shot]) -> Bool {
-  now.has_same_origin(was) and every key: (Text, Text, Int) {
-    if key.0 == project and key.1 == job and 1 <= key.2 <= shots.size {
-      was.row(key) is none
-        and now.row(key)?.owner == project
-        and identical(unsealed(now.row(key)), some(shots[key.2 - 1]))
-    } else {
-      identical(now.row(key), was.row(key))
-    }
   }
 }
 

@@ -4,11 +4,10 @@ import json { Json }
 import server/http { Request, Response, SignedIn }
 import server/verbs { Verbs }
 import ./access { Viewer }
-import ./estimate { Render }
 import ./job_views
 import ./revisions
-import ./shot { FrameNumber, Shot, totals_follow_length }
-import ./state { database, Job, ShotKey, State }
+import ./shot { FrameNumber }
+import ./state { database, Job, State }
 
 pub fn add_routes(edit router: http.Router<Text>) {
   router.write("POST /projects/:project/jobs/:job/shots/:shot/length", change_length)
@@ -53,17 +52,19 @@ fn set_length(
   spec project = viewer.project_id()
   spec key = (project, job, number)
   proved require state.shot_at(key)?.plan.frames != frames
-  claim if succeeds { state.stays_sound(was) }
-  claim if succeeds { has_resized(was, state, key, frames) }
+  claim if succeeds {
+    state.stays_sound(was) and state.resizes_shot(was, key, frames)
+  }
+
   claim identical(state.frames, was.frames)
   claim if succeeds {
     state.charges(was, project, 0) and state.restarts_no_job(was, project)
   }
 
-  claim if succeeds
-      and was.ledger_at(project) is some(earlier)
-      and state.ledger_at(project) is some(later) {
-    later.keeps_other_holds_exactly(earlier, job)
+  claim if succeeds {
+    state.edits_ledger(was, project, (later, earlier) => {
+      later.keeps_other_holds_exactly(earlier, job)
+    })
   }
 
   claim if succeeds and state.job_at(project, job)?.is_open() == true {
@@ -88,28 +89,7 @@ fn set_length(
     )
   }
 
-  proof if was.is_valid() {
-    prove was.is_job_valid(project, job)
-    if was.job_at(project, job) is some(row) and state.job_at(project, job) is some(job_row) {
-      prove every earlier: List<Shot> {
-        if was.has_shots(project, job, earlier) and row.has_totals_of(earlier) {
-          job_row.has_totals_of(shots)
-            and job_row.frames != row.frames
-            and (not shot.are_in_step(earlier, row.method) or shot.are_in_step(shots, row.method))
-        }
-      } by {
-        prove was.shot_at((project, job, earlier.size + 1)) is none
-        prove saved.shot_at((project, job, shots.size + 1)) is none
-        prove earlier.size == shots.size
-        totals_follow_length(earlier, shots, number - 1)
-        shot.stay_in_step(earlier, shots, row.method)
-      }
-    }
-
-    prove state.adds_up(project, job, shots)
-    state.spares_others_with(was, project, job)
-    state.jobs_stay_valid_with(was, project, job)
-  }
+  proof state.length_is_sound(was, saved, key, frames, shots)
 }
 
 // Saves just the shot, with its new length and the estimate for that.
@@ -117,51 +97,12 @@ fn save_length(edit state: State, viewer: Viewer, job: Str, number: Int, frames:
   spec was = old state
   spec project = viewer.project_id()
   spec key = (project, job, number)
-  claim if succeeds {
-    has_resized(was, state, key, frames)
-      and state.shot_at(key)?.method() == was.shot_at(key)?.method()
-  }
-
-  // The shot is still charged for every one of its finished frames, and no pace has moved.
-  claim if succeeds and was.has_valid_shots() {
-    state.has_valid_shots()
-      and was.shot_at(key) is some(earlier)
-      and state.shot_at(key) is some(later)
-      and later.spent == earlier.spent
-      and later.has_paces_of(earlier)
-  }
+  claim if succeeds { state.resizes_shot(was, key, frames) }
+  claim if succeeds and was.has_valid_shots() { state.keeps_spent_and_paces(was, key) }
 
   var revised = access.shot(state, viewer, job, number)
   finished = access.finished_frames(state, viewer, job, number)
-  spec earlier = revised
   revised.set_length(frames, finished)
-  spec later = revised
   access.put_shot(edit state, viewer, job, number, revised)
-  proof if was.has_valid_shots() {
-    prove was.is_shot_valid(key)
-    prove every before: Map<Int, Render> {
-      if was.has_frames(key, before)
-          and earlier.is_current(before)
-          and earlier.plan.covers(before) {
-        later.plan.covers(finished)
-          and later.spent == earlier.spent
-          and later.pace() == earlier.pace()
-      }
-    } by {
-      later.keeps_spent_and_pace(earlier, finished, before)
-    }
-
-    prove identical(state.shot_at(key), some(later))
-    prove state.is_shot_valid(key)
-    state.shots_stay_valid(was)
-  }
-}
-
-// Whether this shot is the only one that has changed, and has just been given this length.
-spec fn has_resized(was: State, now: State, key: ShotKey, frames: Int) -> Bool {
-  now.shots.differs_only_at(was.shots, key)
-    and now.shots.row(key)?.owner == key.0
-    and was.shot_at(key) is some(earlier)
-    and now.shot_at(key) is some(later)
-    and later.is_resized(earlier, frames)
+  proof state.shot_ignores_length(was, key, frames, finished)
 }

@@ -51,10 +51,10 @@ fn set_method(edit state: State, viewer: Viewer, job: Str, method: Method) {
       and state.pauses_fairly(was, project, job)
   }
 
-  claim if succeeds
-      and was.ledger_at(project) is some(earlier)
-      and state.ledger_at(project) is some(later) {
-    later.changes_only_hold_without_restart(earlier, job)
+  claim if succeeds {
+    state.edits_ledger(was, project, (later, earlier) => {
+      later.changes_only_hold_without_restart(earlier, job)
+    })
   }
 
   claim if succeeds {
@@ -69,16 +69,7 @@ fn set_method(edit state: State, viewer: Viewer, job: Str, method: Method) {
   project_row.ledger.revise(at, charge: 0, estimate: shot.total_estimate(shots))
   access.put_project(edit state, viewer, project_row)
   access.put_job(edit state, viewer, job, job_row)
-  proof if was.is_valid() {
-    prove was.is_job_valid(project, job)
-    revised.reestimating_keeps_totals(was, project, job, shots)
-    prove state.has_shots(project, job, shots)
-    prove state.adds_up(project, job, shots)
-    state.is_job_valid_by(project, job, shots)
-    state.spares_others_with(was, project, job)
-    state.jobs_stay_valid_with(was, project, job)
-    state.shots_stay_valid(revised)
-  }
+  proof state.switch_is_sound(was, revised, project, job, method, shots)
 }
 
 // Estimates each of a job's shots afresh by `method`, and returns them.

@@ -3,7 +3,7 @@ import ./access { Viewer }
 import ./amounts { Ms }
 import ./ledger { Ledger, is_paused_if_short, keeps_the_rest_if_paused }
 import ./paces { Pace }
-import ./shot { Method, Shot, are_in_step, pace_to_lend, same_own_paces, total_estimate }
+import ./shot { Method, Shot, pace_to_lend, same_own_paces, total_estimate }
 import ./state { State }
 
 // Brings a job's row and its project's ledger up to date with `shots`, which are all of its shots
@@ -12,7 +12,6 @@ pub fn revise_job(edit state: State, viewer: Viewer, job: Str, shots: [Shot], ch
   spec was = old state
   spec project = viewer.project_id()
   claim if succeeds { state.follows_shots(was, project, job, shots, charge) }
-  claim identical(state.shots, was.shots) and identical(state.frames, was.frames)
 
   var job_row = access.job(state, viewer, job), project_row = access.project(state, viewer)
   job_row.frames = shots.sum(each => each.plan.frames)
@@ -46,13 +45,7 @@ fn revise_hold(edit ledger: Ledger, job: Str, charge: Int, estimate: Ms, is_open
 pub fn lend_pace(edit state: State, viewer: Viewer, job: Str) -> List<Shot> {
   spec was = old state
   spec project = viewer.project_id()
-  claim state.has_shots(project, job, result) and state.has_only_reestimated(was, project, job)
-  claim if was.has_valid_shots() { state.has_valid_shots() }
-  claim every method: Method {
-    if was.has_valid_shots() and was.goes_by(project, job, method) { are_in_step(result, method) }
-  }
-
-  claim if was.goes_by(project, job, :neighbors) { identical(state, was) }
+  claim state.has_lent_pace(was, project, job, result)
 
   var shots = access.shots(state, viewer, job)
   spec earlier = shots

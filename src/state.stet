@@ -1,7 +1,7 @@
 // The stored data, and the rules that it follows. Rows are kept in memory, and each change is
 // synced to a log on disk before its response is sent.
 part access_rules, charge_rules, ledger_rules, limit_rules, shot_rules
-part change_terms, order_proof, validity, validity_lemmas
+part change_lemmas, change_terms, order_proof, validity, validity_lemmas
 
 import json { Json }
 import server/private_rows { Private }
@@ -55,6 +55,8 @@ pub fn Job.is_open(self) -> Bool {
 
   not @is_done() and not @is_canceled
 }
+
+pub type ShotTable = store.Table<(Text, Text, Int), Private<Shot>>
 
 // Every key begins with a project's id, and that's also the owner of each `Private` row.
 pub type State {

@@ -28,37 +28,28 @@ pub proof fn State.jobs_stay_valid(self, was: State) {
   }
 }
 
-// So a change to one job only has to keep that job valid.
-pub proof fn State.jobs_stay_valid_with(self, was: State, project: Str, job: Str) {
-  require was.has_valid_jobs(), @is_job_valid(project, job)
-  require @projects.differs_only_at(was.projects, project)
-  require was.ledger_at(project) is some(earlier)
-    and @ledger_at(project) is some(later)
-    and later.keeps_other_counts_and_estimates(earlier, job)
+// So a change to one job is sound if it keeps that job and the shots valid, and either leaves the
+// other jobs' holds alone or is an overrun.
+proof fn State.stays_sound_with(self, was: State, project: Str, job: Str) {
+  require was.has_valid_jobs(), @is_job_valid(project, job), @has_valid_shots()
   require identical(@jobs, was.jobs) or @jobs.differs_only_at(was.jobs, (project, job))
   require every key: ShotKey {
     (key.0 == project and key.1 == job) or identical(@shots.row(key), was.shots.row(key))
   }
 
-  claim @has_valid_jobs()
-
-  @jobs_stay_valid(was)
-}
-
-// A change to one job spares the others if it leaves their holds alone, or is an overrun.
-pub proof fn State.spares_others_with(self, was: State, project: Str, job: Str) {
-  require @edits_ledger(was, project)
-  require identical(@jobs, was.jobs) or @jobs.differs_only_at(was.jobs, (project, job))
-  require was.ledger_at(project) is some(earlier) and @ledger_at(project) is some(later) and {
+  require @edits_ledger(was, project, (later, earlier) => {
     is_about_job = @jobs.row((project, job)) != was.jobs.row((project, job))
       or later.is_cheaper(earlier, job)
       or later.restarts(earlier, job)
       or @changes_frame_of(was, project, job)
-    (is_about_job and later.keeps_other_holds_exactly(earlier, job))
-      or (later.is_overrun(earlier) and later.reserves_nothing_for(job))
-  }
+    later.keeps_other_counts_and_estimates(earlier, job)
+      and ((is_about_job and later.keeps_other_holds_exactly(earlier, job))
+        or (later.is_overrun(earlier) and later.reserves_nothing_for(job)))
+  })
 
-  claim @spares_others(was)
+  claim @is_valid() and @spares_others(was)
+
+  @jobs_stay_valid(was)
 }
 
 pub proof fn new_state_is_valid() {
