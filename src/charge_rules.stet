@@ -59,14 +59,16 @@ fn counts_finished_frames(before: State, after: State) -> Bool {
 
 // A job's estimate goes stale if either its shots or its hold change alone.
 fn keeps_estimates_current(before: State, after: State) -> Bool {
-  // One change may revise all of a job's shots, which are then added up just once.
-  var jobs = List<(Text, Text)>()
-  _ = after.shots.all_changes(before.shots, ((project, job, _), _, _) => {
-    jobs.push_unique((project, job))
-    true
+  // One change may revise all of a job's shots, so a job that has passed isn't added up again. One
+  // that fails isn't listed, since `all_changes` asks about that row twice.
+  var passed = List<(Text, Text)>()
+  jobs_revised = after.shots.all_changes(before.shots, ((project, job, _), _, _) => {
+    if passed.has((project, job)) { return true }
+    is_current = after.is_estimate_current(project, job)
+    if is_current { passed.push((project, job)) }
+    is_current
   })
 
-  jobs_revised = jobs.all(((project, job)) => after.is_estimate_current(project, job))
   jobs_revised and all_hold_changes(before, after, (project, job, was, now) => {
     was.hold_of(job)?.estimate == now.hold_of(job)?.estimate
       or after.is_estimate_current(project, job)

@@ -47,7 +47,7 @@ fn save_job(edit state: State, viewer: Viewer, job: Str, name: Name, artist: Str
 
   var project_row = access.project(state, viewer)
   if project_row.ledger.holds.size >= max_open_jobs {
-    fail error.conflict("A project can have 200 open jobs.", code: "too_many_jobs")
+    fail error.conflict("A project can have {max_open_jobs} open jobs.", code: "too_many_jobs")
   }
 
   job_row = Job {

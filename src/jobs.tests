@@ -86,7 +86,9 @@ test "a project has at most 200 open jobs" with scenarios {
   with_server(() => {
     Team { artist, project, .. } = team_with(10)
     for _ in 0..200 { _ = add_job(artist, project, [new_shot(1, 1)]) }
-    expect refusal_in(post_job(artist, project, [new_shot(1, 1)])) == "409 too_many_jobs"
+    refused = post_job(artist, project, [new_shot(1, 1)])
+    expect refusal_in(refused) == "409 too_many_jobs"
+    expect refused.contains("A project can have 200 open jobs.")
   })
 }
 

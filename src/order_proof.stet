@@ -1,4 +1,5 @@
-// The proof that the order of reports, corrections and switches doesn't matter. Nothing here runs.
+// The proof that the order of reports, corrections, switches and changes of length doesn't matter.
+// Nothing here runs.
 part of state
 
 // However two states were reached, a job that has the same method, shots and finished frames in

@@ -1,5 +1,5 @@
 // Compares one job's estimates with a plain model that works them all out afresh, and so can't
-// depend on the order of events. Unlike model.tests, it has several shots, and times that need
+// depend on the order of events. Unlike model.tests, it checks each frame, and has times that need
 // rounding or run into the limit of 30 days. All times are drafts', in milliseconds.
 import server/scenarios
 import ./amounts { Seconds }

@@ -25,6 +25,8 @@ pub data Plan {
   frames_cut: Size = 0,
 } where frames + frames_cut <= max_frames
 
+// The claims in this file spell this sum out. The code calls this function, so if they did too, a
+// slip here would change both alike, and they'd still be proved.
 pub fn Plan.greatest_length(self) -> FrameNumber { @frames + @frames_cut }
 
 // Whether this is `earlier` with its end moved, and with every frame and test that it had.
