@@ -32,17 +32,11 @@ pub proof fn State.submitting_is_sound(
 
   if was.is_valid() {
     prove was.is_job_valid(project, job)
-    prove @job_at(project, job) is some(row) and row.frames >= 1 and row.has_totals_of(shots)
     prove was.has_shots(project, job, []) and was.adds_up(project, job, [])
-    prove @has_shots(project, job, shots)
-    prove @adds_up(project, job, shots)
-    @is_job_valid_by(project, job, shots)
     prove every key: ShotKey {
       if key.0 == project and key.1 == job and 1 <= key.2 <= shots.size { @is_shot_valid(key) }
     } by {
-      prove was.is_shot_valid(key) and was.shot_at(key) is none
       prove @has_frames(key, Map())
-      prove identical(@shot_at(key), some(shots[key.2 - 1]))
     }
 
     @shots_stay_valid(was)
@@ -63,8 +57,6 @@ pub proof fn State.resuming_is_sound(self, was: State, project: Str, job: Str) {
 
   if was.is_valid() {
     prove was.is_job_valid(project, job)
-    @job_stays_valid(was, project, job)
-    @shots_stay_valid(was)
     @stays_sound_with(was, project, job)
   }
 }
@@ -87,8 +79,6 @@ pub proof fn State.canceling_is_sound(self, was: State, project: Str, job: Str) 
 
   if was.is_valid() {
     prove was.is_job_valid(project, job)
-    prove @is_job_valid(project, job)
-    @shots_stay_valid(was)
     @stays_sound_with(was, project, job)
   }
 }
@@ -115,9 +105,6 @@ pub proof fn State.mix_is_sound(
   if was.is_valid() {
     lowered.lowering_keeps_totals(was, project, job, shots)
     prove was.is_job_valid(project, job)
-    prove @has_shots(project, job, shots)
-    prove @adds_up(project, job, shots)
-    @is_job_valid_by(project, job, shots)
     @shots_stay_valid(was)
     @stays_sound_with(was, project, job)
   }
@@ -150,9 +137,6 @@ pub proof fn State.switch_is_sound(
   if was.is_valid() {
     prove was.is_job_valid(project, job)
     revised.reestimating_keeps_totals(was, project, job, shots)
-    prove @has_shots(project, job, shots)
-    prove @adds_up(project, job, shots)
-    @is_job_valid_by(project, job, shots)
     @shots_stay_valid(revised)
     @stays_sound_with(was, project, job)
   }
@@ -185,12 +169,10 @@ pub proof fn State.shot_counts_frame(
           and later.plan.covers(finished)
       }
     } by {
-      prove before.get(frame) == was.frame_at(key, frame)
       later.counts_once(earlier, finished, frame, render, before)
     }
 
     prove later.plan.covers(finished)
-    prove @is_shot_valid(key)
     @shots_stay_valid(was)
   }
 }
@@ -294,7 +276,6 @@ pub proof fn State.shot_ignores_length(
       later.keeps_spent_and_pace(earlier, finished, before)
     }
 
-    prove @is_shot_valid(key)
     @shots_stay_valid(was)
   }
 }

@@ -83,7 +83,6 @@ fn revise_shots(edit state: State, viewer: Viewer, job: Str, method: Method) -> 
   for at in 0..shots.size {
     invariant state.has_shots(project, job, shots) and state.has_only_reestimated(was, project, job)
     invariant if was.has_valid_shots() { state.has_valid_shots() }
-    invariant every i in 0..at { shots[i].method() == method }
 
     reestimate(edit state, viewer, job, at + 1, edit shots[at], method, as_tested)
   }

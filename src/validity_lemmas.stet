@@ -167,9 +167,3 @@ spec fn State.has_same_job(self, was: State, project: Str, job: Str) -> Bool {
       identical(@shots.row((project, job, number)), was.shots.row((project, job, number)))
     }
 }
-
-pub proof fn State.job_stays_valid(self, was: State, project: Str, job: Str) {
-  claim if was.is_job_valid(project, job) and @has_same_job(was, project, job) {
-    @is_job_valid(project, job)
-  }
-}
