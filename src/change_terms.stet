@@ -2,7 +2,7 @@
 // with how it `was`. Nothing here runs.
 part of state
 
-// Every change has to claim this: valid data stays valid, and no other job loses hours unfairly.
+// Each change to a job claims this: valid data stays valid, and no other job loses hours unfairly.
 pub spec fn State.stays_sound(self, was: State) -> Bool {
   if was.is_valid() { @is_valid() and @spares_others(was) }
 }

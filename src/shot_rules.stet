@@ -43,7 +43,10 @@ fn lengths_stand_alone(before: State, after: State) -> Bool {
   })
 }
 
+// No row is ever removed, so only a new shot could lack a job. Most changes add none, and skip the
+// walk, which takes a while when all of a job's shots have been revised.
 fn shots_have_jobs(before: State, after: State) -> Bool {
+  if after.shots.size() == before.shots.size() { return true }
   after.shots.all_changes(before.shots, ((project, job, _), _, _) => after.jobs.has((project, job)))
 }
 
