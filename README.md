@@ -1,16 +1,17 @@
 # Render Hour Estimates
 
-An HTTP service that estimates what an architectural animation will cost to render, from a few timed
-test frames, and keeps each project within its allowance of render hours.
+This is an HTTP service that estimates what an architectural animation will cost to render, from a few
+timed test frames. It keeps each project within its allowance of render hours, so that one job can't burn
+the whole budget overnight.
 
-An artist submits a shot list, and the service reserves its estimate and a quarter more. As the render
-farm reports real times, the estimate and the reservation are revised. A job that would need another
-job's hours is paused. Its artist is then offered a cheaper mix of qualities, and a lead can give it
-more hours or cancel it. The service doesn't control the farm: each report's reply has the job's
-`status`, and the farm should start new frames only while that's `running`. It also has `qualities`,
-the present quality of each shot in order, which is what those frames should be rendered at.
+An artist submits a list of shots as a *job*. The service reserves the job's *cautious amount*, which is
+its estimate and a *margin* of a quarter more. As the render farm reports real times, those frames are
+*finished*, and the estimate and the reservation are revised. A job that would need another job's hours is
+paused. Its artist is then offered a cheaper *mix* of qualities, and a lead can give it more hours or
+cancel it. A job is *open* while it's running or paused, and has *ended* once it's done or canceled.
 
 ## Running it
+Build the server and start it:
 
     stet build
     tmp/main
@@ -19,12 +20,14 @@ It listens on 127.0.0.1:8080 and keeps its data in data/. Set `HOST`, `PORT` and
 those. Anyone who can reach it can make an account, so keep it on the firm's network. Anyone can also
 take any free name, even an email address, so a lead should ask someone for theirs before adding them.
 
-In another shell, sign up and create a project of 10 hours:
+In another shell, this takes a job through a pause and back. It needs curl and Python, and a server on
+which the name `lea` is still free.
 
 ```sh
 field() { python3 -c 'import json, sys; print(json.load(sys.stdin)[sys.argv[1]])' "$1"; }
 api() { path=$1; shift; curl -s "127.0.0.1:8080$path" -H "Authorization: Bearer $token" "$@"; }
 
+# Sign up, and create a project of 10 hours.
 token=$(curl -s 127.0.0.1:8080/join --json '{"name": "lea", "password": "a long password"}' | field token)
 project=/projects/$(api /projects --json '{"name": "Tower", "hours": 10}' | field id)
 
@@ -44,6 +47,8 @@ api $job/mix --json '{"shots": [{"shot": 1, "quality": "standard"}], "needs_hour
 api $job/resume --json '{"extra_hours": 0.05}' | field status
 ```
 
+It prints `paused`, the suggested mix, `paused` again and then `running`.
+
 **Send a suggested mix with its `needs` as `needs_hours`,** as above, because a shot's quality can't be
 raised again. The mix is then refused if the suggestion has changed since you fetched it, as when a lead
 has granted the hours or another job has taken some.
@@ -59,7 +64,7 @@ shot, and it learns nothing about one shot from another.
 **`pace`** compares finished frames with what the tests predicted. Choose it when the farm has odd
 frames, or when the tests may all be off in the same way. It ignores one odd frame, and believes a trend
 after three, even of shots that haven't started. So **it can wrongly pause a job whose first shot alone
-is slow.** A lead can then switch the job to `neighbors`, and resume it.
+is slow.** A lead can then switch the job to `neighbors`, and resume it. Paces are worked out like this:
 
 - A frame's *baseline* is its estimate from the test frames alone. A finished frame's *pace* is its time
   as a whole percent of that, rounded up, with both taken as drafts. A *median* is the middle value, or
@@ -95,27 +100,44 @@ is slow.** A lead can then switch the job to `neighbors`, and resume it.
 | `POST J/cancel` | | A lead, or the job's artist |
 | `GET /healthz` | | Anyone |
 
-- An account has up to 20 sessions, and each lasts 30 days from its login. One more login ends an
-  earlier session. So a farm should share one token among its machines, and log in again on a 401.
+### Logging in
+An account has up to 20 sessions, and each lasts 30 days from its login. One more login ends an earlier
+session. So a farm should share one token among its machines, and log in again on a 401.
+
+### Submitting and reading jobs
 - Shots and frames are numbered from 1. Hours may have two decimal places, and seconds three.
-- An amount in a reply has exact `seconds`, and `hours` rounded up. A job's `spent` is for its finished
-  frames, `estimate` is for the others, and `total` is both. A paused job has `needs`, which is what a
-  lead would have to add, and `GET J` has its `cheaper_mix` if it's short of hours and can save any.
 - A frame's time is taken to grow with its pixels, and to double with each quality: `draft`, `preview`,
   `standard` and `final`.
-- A report of a finished frame with another time or quality gets 409 `already_finished`. A lead can put
-  a wrong one right by a correction, which has a report's limits and reply, even once the job is done or
-  canceled. The project is charged or given back the difference, and the job is revised as after a
+- An amount in a reply has exact `seconds`, and `hours` rounded up. A job's `spent` is for its finished
+  frames, `estimate` is for the others, and `total` is both.
+- Projects are listed oldest first, and jobs newest first. Both lists take a `limit` of 1 to 200, and
+  `from`, which is the last page's `next`.
+
+### Reporting and correcting frames
+- The service doesn't control the farm. Each report's reply has the job's `status`, and the farm should
+  start new frames only while that's `running`. It also has `qualities`, the present quality of each shot
+  in order, which is what those frames should be rendered at.
+- A report of a finished frame gets 409 `already_finished` if its time or quality isn't the saved one.
+- A lead can put a wrong report right by a correction, which has a report's limits and reply, even once the
+  job has ended. The project is charged or given back the difference, and the job is revised as after a
   report, so one that's paused stays paused. Correcting an unreported frame gets 409 `not_finished`.
-- A switch of method replies as `GET J` does, with the job estimated afresh. It may pause the job, and
-  never restarts it. A done or canceled job gets 409 `job_ended`. Otherwise, a switch to the method
-  that it has changes nothing.
+
+### Getting a paused job going
+- A paused job has `needs`, which is what a lead would have to send as `extra_hours` to resume it.
+- `GET J` has its `cheaper_mix` if it's short of hours and can save any.
 - A mix with `needs_hours` is applied only if the job's present `cheaper_mix` shows those hours as its
   `needs`, and exactly those `shots`, in that order. Otherwise an open job gets 409 `stale_mix`, and
   nothing changes. A mix without it needn't have been suggested.
+
+### Switching a job's method
+A switch replies as `GET J` does, with the job estimated afresh. It may pause the job, and never restarts
+it. A job that has ended gets 409 `job_ended`. Otherwise, a switch to the method that it has changes
+nothing.
+
+### Changing a shot's length
 - A change of length grows or shrinks a shot at its end, to 1 to 20,000 frames. Like a switch, it replies
-  with the job estimated afresh, may pause it and never restarts it. A done or canceled job gets 409
-  `job_ended`. Otherwise, the length that the shot has changes nothing.
+  with the job estimated afresh, may pause it and never restarts it. A job that has ended gets 409
+  `job_ended`. Otherwise, asking for the length that the shot has changes nothing.
 - A cut that would leave the job nothing to render gets 409 `would_end_job`, and changes nothing. With
   `"ends_job": true`, the job is done for good. That field has no effect on any other change of length.
 - A *cut frame* is past its shot's present end, but within the greatest length that the shot has had. It's
@@ -124,36 +146,57 @@ is slow.** A lead can then switch the job to `neighbors`, and resume it.
 - `spent` includes finished cut frames, and the list of frames has them under `cut`. `frames`,
   `frames_done` and `estimate` go only by the present length.
 - Tests and finished frames past the end go on guiding estimates, baselines and paces, just as if the shot
-  had its greatest length. For a shot that an earlier version saved, that starts as its present length,
-  and any tests that were dropped stay dropped. After a new cut, an earlier version won't open the data.
-- It's safe to repeat a frame's report, and the reply always shows the job as it is now. To repeat
-  another write safely, send an `idempotency-key` header. For a day, a repeat then gets the first
-  reply, whose `status` may be out of date.
-- The lists of projects and jobs take `limit`, and `from`, which is the last page's `next`.
+  had its greatest length.
+
+### Retrying a request
+It's safe to repeat a frame's report. The reply always shows the job as it is now, even under an
+`idempotency-key` header. To repeat any other write safely, send that header. For a day, a repeat then gets
+the first reply, whose `status` may be out of date. So a late retry can't undo a newer change.
+
+## Limits
+- **`pace` learns nothing from shots of one or two frames,** such as stills, since a shot needs three
+  finished frames to have a pace. However slow they turn out, a job that has only such shots goes on being
+  estimated from its tests.
+- **`would_end_job` catches only a cut that ends the job at once.** Say that only frame 1 is finished, and
+  an artist types 2 for 25. The cut is accepted, and the report of frame 2 then ends the job for good.
+- **A switch in the largest job has been measured at 0.9 seconds,** and other writes wait for it. A report
+  there takes about 1 ms, or 3 ms if it moves the job's pace. That rises to 75 ms if the new pace also takes
+  frames in every shot past the limit of 30 days. A change of length takes about as long as a report.
 - A job has up to 200 shots. Each has up to 20,000 frames of up to 32,768 pixels a side and 30 days,
-  and 1 to 50 test frames. A project has up to 1,000 members and 10,000 jobs, of which 200 may be
-  running or paused. An account can create 1,000 projects.
-- In the largest job, a report takes about 1 ms, or 3 ms if it moves the job's pace. That rises to 75 ms
-  if the new pace also takes frames in every shot past the limit of 30 days. A change of length takes about
-  as long as a report. A switch takes up to half a second, and other writes wait for it.
+  and 1 to 50 test frames. A project has up to 1,000 members and 10,000 jobs, of which 200 may be open. An
+  account can create 1,000 projects.
+- Versions from before cut frames were kept can't open the data once this one has cut a shot. For a shot
+  that one of those saved, the greatest length starts as its present length, and any tests that were
+  dropped stay dropped.
 
-## What's proved, and what isn't
-Here a frame is *finished* once its report is accepted. A job is *open* until it's done or canceled, and
-its *cautious amount* is its estimate and a *margin* of a quarter more. A project's *ledger* lists each
-open job's status, estimate and reservation.
+## What's proved, and what's only tested
+The compiler proves, for every input, the three rules at the heart of the service:
+- A finished frame is charged once, at its real time, and is never estimated as well.
+- No shot goes below its minimum quality, and no suggested mix would take it there.
+- A running job whose revised estimate would eat into another job's reservation is paused, and no hour is
+  ever reserved twice.
 
-**Proved of the saved data, for every route, including any that's added later:**
+It also proves the estimates' arithmetic, and that only the team changes a project. The edges of the
+service are only tested: that a valid request is accepted and saved as it was sent, that most of a reply
+shows what was worked out, that retries are safe, and some of who may do what. `stet prove` runs the
+proofs, and `stet test --scripts` runs the tests.
+
+The rest of this page gives the detail. In it, a project's *ledger* has a *hold* for each open job, which
+is that job's status, estimate and reservation.
+
+### Proved of the saved data
+These hold for every route, including any that's added later.
 - A shot counts each finished frame at its real time, cut or not, and estimates only the unfinished
   frames within its length. A job's totals are the sums of its shots'. A project is charged exactly its
   finished frames' present times. Only a lead changes a finished frame, and it stays finished.
-- A job has one line in its project's ledger exactly while it's open, and the estimate there is the
+- A job has one hold in its project's ledger exactly while it's open, and the estimate there is the
   total of its shots'. A canceled job stays canceled.
 - Each shot is estimated by its job's method. By `pace`, a shot with no pace of its own takes the job's
   present one, and at least 100.
 - A job's estimates depend only on its present method, shots, test frames and finished frames, and not
   on the order of what led there.
 - Only a lead switches a job's method. That change charges nothing, restarts no job, and leaves the
-  allowance and every other job's line in the project's ledger alone.
+  allowance and every other job's hold in the project's ledger alone.
 - Reservations never add up to more than what's left of the allowance, and a running job's reservation
   always covers its estimate. That doesn't limit spending, since real frames can overdraw a project.
 - A job loses hours or is paused on another's account only when that one's frame has really used up its
@@ -170,7 +213,8 @@ open job's status, estimate and reservation.
 - Only the team changes a project, and only a lead changes the allowance or anyone's role, though
   anyone may leave. Only the farm or a lead finishes a frame.
 
-**Proved of the calculations, for every input:**
+### Proved of the calculations
+These hold for every input.
 - A shot is estimated with the frames, size and qualities that were sent, and its test frames are scaled
   in proportion to pixels and quality. Its first estimate covers every frame, and takes none to be free.
 - By `neighbors`, an untimed frame lies on the line between its nearest timed neighbors, or takes the
@@ -183,7 +227,7 @@ open job's status, estimate and reservation.
   exactly if its new estimate fits without any other job's reservation. One that is or becomes paused
   keeps its reservation, up to its cautious amount.
 - Saving a new length charges nothing, restarts no job, and leaves every finished frame, every other shot,
-  the allowance and every other job's line alone. It ends the job only if it's told that it may.
+  the allowance and every other job's hold alone. It ends the job only if it's told that it may.
 - A new length doesn't change its shot's pace, or the baseline, the pace or the time by `neighbors` of any
   frame that the shot has had.
 - The look-up for a report or a correction finds a frame exactly if it's within its shot's greatest length.
@@ -207,36 +251,38 @@ open job's status, estimate and reservation.
 - A project's name, hours, jobs, shots and frames can be read only for a member of its team. The check
   of membership refuses an outsider in the same way whatever is saved, even if there's no such project.
 
-**Where the proofs stop.** They trust the library's sign-in and store. They're about changes that are
+### Where the proofs stop
+They trust the library's sign-in and store. They're about changes that are
 saved and calls that return, so they don't show that a request is accepted, or that it can't panic. The
 facts that tie frames, shots, jobs and ledgers together (`State.is_valid` in src/validity.stet) are
 proved of an empty store and kept by every change, and nothing checks them of the data at startup.
+Many of the other proofs start from those facts.
 
-**Checked on every change, which is refused if it fails:** a project has a lead, and the limits on
-members, projects and jobs. Most of the proved rules about saved data are checked again there too. That
-a job's shots are numbered with no gaps is checked whenever they're listed.
+### Checked on every change
+A change is refused if it would leave a project without a lead, or pass a limit on members, projects or
+jobs. Most of the proved rules about saved data are checked again there too. That a job's shots are
+numbered with no gaps is checked whenever they're listed.
 
-**Only tested:**
-- That valid requests are accepted, and that the shots, frame times, hours, mixes, methods and lengths
-  in a request are the ones that get saved. That a cut is refused just when it needs `ends_job`.
-- That a mix with `needs_hours` does just what the present suggestion says, or nothing.
-- That the rest of a reply shows what was worked out. That includes a project's hours, a job's
-  `reserved`, `needs` and `method`, whether one that isn't running is paused, done or canceled, each
-  `pace`, the figures for each shot and frame, and which frames are listed under `cut`.
-- That `cheaper_mix` is offered when it should be and lists the whole mix, and that every report's reply
-  has the present `status` and `qualities`.
-- That a write isn't done again when it's repeated under its `idempotency-key`.
-- That asking for a job's present method or a shot's present length changes nothing, that neither can be
-  changed once the job has ended, and which error a refused length gets.
-- That a correction to what's already saved changes nothing, and that one of an unreported frame is
-  refused.
-- That only the team can list its members, and that someone who has left isn't sent an earlier reply
-  again when they repeat an `idempotency-key`.
-- Who may submit a job, repeat a report or a correction, apply a mix or cancel, and the limit on open
-  jobs.
-- That every route checks membership before it looks at the project, so that an outsider learns nothing
-  from its reply. How long a reply takes isn't tested.
-- Which shots a suggested mix spares first, and that it's given the hours that the job could have.
+### Only tested
+- Valid requests are accepted, and the shots, frame times, hours, mixes, methods and lengths in a request
+  are the ones that get saved. A cut is refused just when it needs `ends_job`.
+- A mix with `needs_hours` does just what the present suggestion says, or nothing.
+- The rest of a reply shows what was worked out. That includes a project's hours, a job's `reserved`,
+  `needs` and `method`, whether one that isn't running is paused, done or canceled, each `pace`, the
+  figures for each shot and frame, which frames are listed under `cut`, and the order and pages of a list.
+- `cheaper_mix` is offered when it should be, and lists the whole mix. Every report's reply has the present
+  `status` and `qualities`.
+- A suggested mix spares the right shots first, and is given the hours that the job could have.
+- A write isn't done again when it's repeated under its `idempotency-key`.
+- Asking for a job's present method or a shot's present length changes nothing, and neither can be changed
+  once the job has ended. A refused length gets the right error.
+- A correction to what's already saved changes nothing, and one of an unreported frame is refused.
+- Only the team can list its members, and someone who has left isn't sent an earlier reply again when they
+  repeat an `idempotency-key`.
+- Only the roles under "Routes" may submit a job, repeat a report or a correction, apply a mix or cancel.
+- A project has at most 200 open jobs.
+- Every route checks membership before it looks at the project, so that an outsider learns nothing from
+  its reply. How long a reply takes isn't tested.
 
 The tests compare the server with plain models, race requests against each other, crash it and fail
 its disk, break each checked rule on purpose, and run the largest job through the built program.
